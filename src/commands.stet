@@ -1,0 +1,32 @@
+// The requests that change something. Each edits a draft of the State, which is discarded if the
+// request is refused.
+import ./people { Person }
+import ./protocol { Command }
+import ./refusal { Refusal }
+import ./state { Horse, State }
+import ./values { Name }
+
+const max_horses = 5_000
+
+// Returns the reply.
+pub fn run(edit state: State, person: Person, command: Command) -> Text {
+  match command {
+    :board(horse, owner) => board(edit state, person, horse, owner)
+    :unboard(horse) => unboard(edit state, person, horse)
+  }
+
+  "OK"
+}
+
+fn board(edit state: State, person: Person, horse: Name, owner: Name) {
+  if person.role is not :manager { fail Refusal.forbidden }
+  if state.horses.has(horse) { fail Refusal.exists }
+  if state.horses.size() >= max_horses { fail Refusal.full }
+  state.horses.insert(horse, Horse { owner })
+}
+
+fn unboard(edit state: State, person: Person, horse: Name) {
+  if person.role is not :manager { fail Refusal.forbidden }
+  if not state.horses.has(horse) { fail Refusal.no_horse }
+  state.horses.remove(horse)
+}

@@ -1,0 +1,44 @@
+// relay --listen HOST:PORT --people FILE [--data DIR]
+//
+// A call relay for a boarding stable. README.md describes its protocol.
+import cli
+import net
+import system
+import tasks
+import server/config
+import server/listener
+import server/saved_state
+import ./state { database }
+import ./talk
+
+data Options is cli.Cli {
+  listen: net.Address,  // where clients connect
+  people: cli.File,     // who may sign in: a name, a role and a token on each line
+  data: cli.File?,      // the folder for saved data (data by default)
+}
+
+fn run_listener(address: net.Address, people_file: Path) {
+  has_listened = listener.serve(
+    address.host,
+    address.port,
+    talk.options,
+    port => Console.line("listening on {address.line_with_port(port)}"),
+    connection => talk.handle_connection(edit connection),
+    talk.send_goodbye,
+    background: () => config.reload_tokens(people_file, 1s),
+  )
+  if not has_listened { tasks.quit(1) }
+}
+
+fn main() {
+  system.private_file_modes()
+  options = cli.read<Options>("relay")
+  data: Path = options.data?.path() else "data"
+  people_file = options.people.path()
+  var tokens = config.LiveTokensState.new(config.tokens_from_file(people_file))
+  with config.LiveTokens = edit tokens {
+    with saved_state.Store = database.open_in(data) {
+      database.upkeep().run(() => run_listener(options.listen, people_file))
+    }
+  }
+}

@@ -1,0 +1,84 @@
+// These tests run the real main on a simulated network, disk and clock.
+import server/scenarios { power_loss, start, wait, write_bytes, write_file }
+
+with scenarios
+
+const people_file = """
+  meg 2 meg-0123456789abcdef
+  hal 1 hal-0123456789abcdef
+  ann 0 ann-0123456789abcdef
+  bo 0 bo-0123456789abcdef
+  cy 0 cy-0123456789abcdef
+
+  """
+
+fn with_server(scenario: fn()) {
+  scenarios.run(
+    main,
+    settings: ["--listen", "127.0.0.1:8090", "--people", "people"],
+    files: [("people", people_file)],
+    scenario,
+  )
+}
+
+// Sends a line on the named connection, which stays open, and returns the lines that arrive.
+fn send(connection: Str, line: Str) -> Text {
+  write_bytes(connection, "{line}\n", 10s).bytes().utf8_lossy().trim_end()
+}
+
+fn sign_in(name: Str) -> Text { send(name, "HELLO {name}-0123456789abcdef") }
+
+// ## Signing in
+
+test "nothing is run without a valid token" {
+  with_server(() => {
+    reply = write_bytes("stranger", "{each("HELLO wrong", "HORSES", "")}\nBOARD star ann\n", 1s)
+    expect reply.bytes() == "BYE unauthorized\n"
+    expect reply.is_closed()
+    expect sign_in("meg") == "OK meg manager"
+    expect send("meg", "HORSES") == "OK"
+  })
+}
+
+test "a change to the people file applies to open connections" {
+  with_server(() => {
+    expect sign_in("meg") == "OK meg manager"
+    write_file("people", "meg 0 meg-0123456789abcdef\ndee 7 dee-0123456789abcdef\n")
+    wait(3s)
+    expect send("meg", "BOARD star meg") == "BYE unauthorized"
+    expect sign_in("dee") == "BYE unauthorized"
+  })
+}
+
+test "a line that's too long ends the connection, and other mistakes don't" {
+  with_server(() => {
+    _ = sign_in("meg")
+    expect send("meg", "GALLOP") == "ERR unknown"
+    expect send("meg", "BOARD star") == "ERR usage"
+    expect send("meg", "BOARD Star ann") == "ERR usage"
+    expect send("meg", "x".repeat(1_025)) == "BYE too_long"
+  })
+}
+
+// ## Horses
+
+test "only a manager says who owns a horse, and that's saved" {
+  with_server(() => {
+    for name in ["meg", "hal"] { _ = sign_in(name) }
+    expect send("hal", "BOARD star hal") == "ERR forbidden"
+    expect send("meg", "BOARD star anne") == "ERR no_person"
+    for line in ["BOARD star ann", "BOARD moon bo", "BOARD dusty bo", "UNBOARD dusty"] {
+      expect send("meg", line) == "OK"
+    }
+
+    expect send("meg", "BOARD star bo") == "ERR exists"
+    expect send("meg", "UNBOARD dusty") == "ERR no_horse"
+    expect send("hal", "UNBOARD star") == "ERR forbidden"
+    expect send("hal", "HORSES") == "HORSE moon bo\nHORSE star ann\nOK"
+
+    power_loss()
+    start([])
+    expect sign_in("ann") == "OK ann client"
+    expect send("ann", "HORSES") == "HORSE star ann\nOK"
+  })
+}

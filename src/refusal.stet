@@ -1,0 +1,9 @@
+// Why a request was refused. The client gets "ERR" and the case's name.
+pub type Refusal =
+  | unknown    // There's no such command.
+  | usage      // An argument is missing, extra, malformed or out of range.
+  | forbidden  // The request isn't this person's to make.
+  | no_person  // The people file has no such name.
+  | no_horse   // No such horse boards here.
+  | exists     // A horse with that name boards here already.
+  | full       // A quota is used up.

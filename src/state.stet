@@ -1,0 +1,21 @@
+// All that the relay knows.
+import server/saved_state
+import server/store
+import ./refusal { Refusal }
+import ./values { Name }
+
+pub data Horse { owner: Name }
+
+pub data State { horses: store.Table<Name, Horse> = store.Table() }
+
+pub State is store.Tables
+
+pub const database = saved_state.Database<State>.new()
+
+pub State is saved_state.Stored {
+  fn rules(_before: State, _after: State, edit _tx: saved_state.Tx) {}
+}
+
+pub fn State.owner_of(self, horse: Name) -> Name {
+  @horses.get(horse)?.owner else fail Refusal.no_horse
+}

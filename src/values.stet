@@ -1,0 +1,9 @@
+// The values that requests carry. Each one's range is part of its type, so it's checked once, where
+// it's read from a request or from the disk.
+
+// A person's or a horse's name. It has one spelling, and can't hold the protocol's separators.
+pub type Name = Text where is_name(it)
+
+fn is_name(text: Str) -> Bool {
+  1 <= text.size <= 32 and text.bytes.all(c => c is 'a'..='z' | '0'..='9' | '-')
+}
