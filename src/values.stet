@@ -7,3 +7,8 @@ pub type Name = Text where is_name(it)
 fn is_name(text: Str) -> Bool {
   1 <= text.size <= 32 and text.bytes.all(c => c is 'a'..='z' | '0'..='9' | '-')
 }
+
+pub type Money = Decimal(2)
+pub type Amount = Money where 0 <= it <= 1_000_000_000
+
+pub type Matter = vet | farrier | dental | feed | tack | transport | other
