@@ -1,9 +1,11 @@
 // Why a request was refused. The client gets "ERR" and the case's name.
 pub type Refusal =
-  | unknown    // There's no such command.
-  | usage      // An argument is missing, extra, malformed or out of range.
-  | forbidden  // The request isn't this person's to make.
-  | no_person  // The people file has no such name.
-  | no_horse   // No such horse boards here.
-  | exists     // A horse with that name boards here already.
-  | full       // A quota is used up.
+  | unknown        // There's no such command.
+  | usage          // An argument is missing, extra, malformed or out of range.
+  | forbidden      // The request isn't this person's to make.
+  | no_person      // The people file has no such name.
+  | no_horse       // No such horse boards here.
+  | no_delegation  // There's no such delegation, or it's not this person's business.
+  | dates          // The delegation would end before it starts, or before today.
+  | exists         // A horse with that name boards here already.
+  | full           // A quota is used up.

@@ -1,0 +1,91 @@
+import ./values { Amount, Matter }
+
+fn january(day: time.Day) -> time.Date { time.Date { year: 2027, month: 1, day } }
+
+fn Book.give(
+  edit self,
+  giver: Name,
+  deputy: Name,
+  limit: Amount,
+  matters: List<Matter> = [:vet],
+  first: time.Day = 1,
+  last: time.Day = 31,
+  today: time.Day = 1,
+) -> ignorable Int {
+  terms = Terms { matters, limit, first_day: january(first), last_day: january(last) }
+  @delegate(giver, deputy, terms, january(today))
+}
+
+fn Book.who(self, amount: Amount, matter: Matter = :vet, day: time.Day = 15) -> Text {
+  @deciders(Expense { matter, amount, day: january(day) }).map(chain => chain.holder).join(" ")
+}
+
+test "a deputy has only what every link allows" {
+  var book = Book("ann")
+  book.give("ann", "bo", 100, matters: [:vet, :farrier], first: 10)
+  book.give("bo", "cy", 500, matters: [:vet, :feed], last: 20)
+
+  expect book.who(100) == "ann bo cy"
+  expect book.who(100.01) == "ann"
+  expect book.who(1, :farrier) == "ann bo"
+  expect book.who(1, :feed) == "ann"
+  expect book.who(1, day: 9) == "ann"
+  expect book.who(1, day: each(10, 20)) == "ann bo cy"
+  expect book.who(1, day: 21) == "ann bo"
+}
+
+test "two chains aren't added together, and nor are their terms mixed" {
+  var book = Book("ann")
+  book.give("ann", "bo", 100)
+  book.give("ann", "bo", 100)
+  book.give("ann", "bo", 900, matters: [:feed])
+  expect book.who(101) == "ann"
+}
+
+test "a deputy can't widen their authority by delegating in a circle" {
+  var book = Book("ann")
+  book.give("ann", "bo", 100)
+  book.give("bo", each<Name>("bo", "ann"), 9_000)
+  book.give("bo", "cy", 9_000)
+  book.give("cy", "bo", 9_000)
+  expect book.who(101) == "ann"
+
+  book.revoke("ann", 1, january(1))
+  expect book.delegations == []
+}
+
+test "only the owner and their deputies delegate, and only for days that are still to come" {
+  var book = Book("ann")
+  expect book.give("bo", "cy", 1) fails :forbidden
+  expect book.give("ann", "bo", 1, first: 3, last: 2) fails :dates
+  expect book.give("ann", "bo", 1, last: 2, today: 3) fails :dates
+  expect book.give("ann", "bo", 1, first: 3, last: 3, today: 3) == 1
+  expect book.give("bo", "cy", 1, today: 4) fails :forbidden
+}
+
+test "a deputy who is appointed again doesn't bring back their old deputies" {
+  var book = Book("ann")
+  book.give("ann", "bo", 100, last: 5)
+  book.give("bo", "cy", 100)
+  if each(true, false) { book.revoke("ann", 1, january(2)) }
+  expect book.give("ann", "bo", 100, today: 6) == 3
+  expect book.who(1) == "ann bo"
+}
+
+test "the owner, the giver or the deputy ends a delegation, and nobody else" {
+  var book = Book("ann")
+  book.give("ann", "dee", 100)
+  book.give("ann", "bo", 100)
+  book.give("bo", "cy", 100)
+  expect book.revoke("dee", 3, january(1)) fails :no_delegation
+  expect book.revoke("cy", 2, january(1)) fails :no_delegation
+  book.revoke(each<Name>("ann", "bo", "cy"), 3, january(1))
+  expect book.who(1) == "ann dee bo"
+}
+
+test "a book holds 200 delegations, and expired ones make room" {
+  var book = Book("ann")
+  for _ in 0..200 { book.give("ann", "bo", 1, last: 1) }
+  expect book.give("ann", "bo", 1) fails :full
+  expect book.give("ann", "bo", 1, today: 2) == 201
+}
