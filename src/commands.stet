@@ -1,5 +1,6 @@
 // The requests that change something. Each edits a draft of the State, which is discarded if the
 // request is refused.
+import ./now { Now }
 import ./people { Person }
 import ./protocol { Command }
 import ./refusal { Refusal }
@@ -9,10 +10,21 @@ import ./values { Name }
 const max_horses = 5_000
 
 // Returns the reply.
-pub fn run(edit state: State, person: Person, command: Command) -> Text {
+pub fn run(edit state: State, person: Person, command: Command, now: Now) -> Text {
   match command {
     :board(horse, owner) => board(edit state, person, horse, owner)
     :unboard(horse) => unboard(edit state, person, horse)
+    :delegate(owner, deputy, terms) => {
+      var book = state.book_of(owner)
+      id = book.delegate(person.name, deputy, terms, now.today())
+      state.books.put(owner, book)
+      return "OK {id}"
+    }
+    :revoke(owner, id) => {
+      var book = state.book_of(owner)
+      book.revoke(person.name, id, now.today())
+      state.books.put(owner, book)
+    }
   }
 
   "OK"

@@ -1,10 +1,12 @@
-// relay --listen HOST:PORT --people FILE [--data DIR]
+// relay --listen HOST:PORT --people FILE --zone ZONE [--data DIR]
 //
 // A call relay for a boarding stable. README.md describes its protocol.
 import cli
 import net
 import system
 import tasks
+import tzdata
+import zone { Zone }
 import server/config
 import server/listener
 import server/saved_state
@@ -14,16 +16,17 @@ import ./talk
 data Options is cli.Cli {
   listen: net.Address,  // where clients connect
   people: cli.File,     // who may sign in: a name, a role and a token on each line
+  zone: Text,           // the stable's time zone, such as Europe/Dublin
   data: cli.File?,      // the folder for saved data (data by default)
 }
 
-fn run_listener(address: net.Address, people_file: Path) {
+fn run_listener(address: net.Address, people_file: Path, stable_zone: Zone) {
   has_listened = listener.serve(
     address.host,
     address.port,
     talk.options,
     port => Console.line("listening on {address.line_with_port(port)}"),
-    connection => talk.handle_connection(edit connection),
+    connection => talk.handle_connection(edit connection, stable_zone),
     talk.send_goodbye,
     background: () => config.reload_tokens(people_file, 1s),
   )
@@ -33,12 +36,14 @@ fn run_listener(address: net.Address, people_file: Path) {
 fn main() {
   system.private_file_modes()
   options = cli.read<Options>("relay")
+  stable_zone =
+    tzdata.load(options.zone) else fail cli.invalid("relay", "--zone isn't the name of a time zone")
   data: Path = options.data?.path() else "data"
   people_file = options.people.path()
   var tokens = config.LiveTokensState.new(config.tokens_from_file(people_file))
   with config.LiveTokens = edit tokens {
     with saved_state.Store = database.open_in(data) {
-      database.upkeep().run(() => run_listener(options.listen, people_file))
+      database.upkeep().run(() => run_listener(options.listen, people_file, stable_zone))
     }
   }
 }

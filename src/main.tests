@@ -1,5 +1,8 @@
 // These tests run the real main on a simulated network, disk and clock.
-import server/scenarios { power_loss, start, wait, write_bytes, write_file }
+import time
+import server/scenarios {
+  checkpoint, close, move_clock, power_loss, start, wait, write_bytes, write_file,
+}
 
 with scenarios
 
@@ -15,7 +18,7 @@ const people_file = """
 fn with_server(scenario: fn()) {
   scenarios.run(
     main,
-    settings: ["--listen", "127.0.0.1:8090", "--people", "people"],
+    settings: ["--listen", "127.0.0.1:8090", "--people", "people", "--zone", "America/New_York"],
     files: [("people", people_file)],
     scenario,
   )
@@ -27,6 +30,11 @@ fn send(connection: Str, line: Str) -> Text {
 }
 
 fn sign_in(name: Str) -> Text { send(name, "HELLO {name}-0123456789abcdef") }
+
+fn set_clock(timestamp: Str) {
+  target = time.parse(timestamp) else panic("that isn't a timestamp")
+  move_clock(target - Moment.from_ms(checkpoint().at))
+}
 
 // ## Signing in
 
@@ -80,5 +88,32 @@ test "only a manager says who owns a horse, and that's saved" {
     start([])
     expect sign_in("ann") == "OK ann client"
     expect send("ann", "HORSES") == "HORSE star ann\nOK"
+  })
+}
+
+// ## Delegations
+
+test "delegations are saved, and end at the stable's midnight" {
+  with_server(() => {
+    set_clock("2027-01-07T23:58:00-05:00")
+    for name in ["ann", "bo"] { _ = sign_in(name) }
+    expect send("ann", "DELEGATE ann bob vet 5 2027-01-01 2027-01-07") == "ERR no_person"
+    expect send("ann", "DELEGATE ann bo vet,farrier 250.5 2027-01-01 2027-01-07") == "OK 1"
+    expect send("bo", "DELEGATE ann cy feed 80 2027-01-01 2027-12-31") == "OK 2"
+    expect send("bo", "DELEGATE ann hal all 1 2027-01-01 2027-12-31") == "OK 3"
+    expect send("ann", "REVOKE ann 3") == "OK"
+
+    power_loss()
+    start([])
+    close("ann")
+    for name in ["ann", "cy", "meg"] { _ = sign_in(name) }
+    first = "DELEGATION 1 ann bo vet,farrier 250.50 2027-01-01 2027-01-07 0.00"
+    second = "DELEGATION 2 bo cy feed 80.00 2027-01-01 2027-12-31 0.00"
+    expect send("ann", "DELEGATIONS ann") == "{first}\n{second}\nOK"
+    expect send("cy", "DELEGATIONS ann") == "{second}\nOK"
+    expect send("meg", "DELEGATIONS ann") == "OK"
+
+    wait(2m)
+    expect send("ann", "DELEGATIONS ann") == "OK"
   })
 }

@@ -1,19 +1,23 @@
 // The requests that only read.
+import ./books { Book }
+import ./delegations { Delegation }
+import ./now { Now }
 import ./people { Person }
 import ./protocol { Query }
 import ./state { State }
 
 // Returns the reply, which is a line for each item and then "OK".
-pub fn run(state: State, person: Person, query: Query) -> Text {
+pub fn run(state: State, person: Person, query: Query, now: Now) -> Text {
   var lines = match query {
-    :horses => horses(state, person)
+    :horses => list_horses(state, person)
+    :delegations(owner) => list_delegations(state.book_of(owner), person, now)
   }
 
   lines.push("OK")
   lines.join("\n")
 }
 
-fn horses(state: State, person: Person) -> List<Text> {
+fn list_horses(state: State, person: Person) -> List<Text> {
   var lines = List<Text>()
   for row in state.horses.all() {
     owner = row.value().owner
@@ -21,4 +25,17 @@ fn horses(state: State, person: Person) -> List<Text> {
   }
 
   lines
+}
+
+fn list_delegations(book: Book, person: Person, now: Now) -> List<Text> {
+  book.standing_delegations(now.today())
+    .filter(delegation => book.concerns(delegation, person.name))
+    .map(describe_delegation)
+}
+
+fn describe_delegation(delegation: Delegation) -> Text {
+  Delegation { id, giver, deputy, terms, spent } = delegation
+  matters = terms.matters.map(matter => "{matter.name}").join(",")
+  days = "{terms.first_day} {terms.last_day}"
+  "DELEGATION {id} {giver} {deputy} {matters} {terms.limit} {days} {spent}"
 }

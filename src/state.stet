@@ -1,12 +1,16 @@
 // All that the relay knows.
 import server/saved_state
 import server/store
+import ./books { Book }
 import ./refusal { Refusal }
 import ./values { Name }
 
 pub data Horse { owner: Name }
 
-pub data State { horses: store.Table<Name, Horse> = store.Table() }
+pub data State {
+  horses: store.Table<Name, Horse> = store.Table(),
+  books: store.Table<Name, Book> = store.Table(),
+}
 
 pub State is store.Tables
 
@@ -19,3 +23,5 @@ pub State is saved_state.Stored {
 pub fn State.owner_of(self, horse: Name) -> Name {
   @horses.get(horse)?.owner else fail Refusal.no_horse
 }
+
+pub fn State.book_of(self, owner: Name) -> Book { @books.get(owner) else Book(owner) }

@@ -1,9 +1,11 @@
 // Handles one connection. Nobody is told of a change until it's safely on disk.
 import error
 import net
+import zone { Zone }
 import server/listener
 import server/rules
 import ./commands
+import ./now { Now }
 import ./people { Person }
 import ./protocol
 import ./queries
@@ -18,7 +20,7 @@ pub const options: listener.Options = listener.Options {
   files_per_connection: 0,
 }
 
-pub fn handle_connection(edit connection: listener.Connection) {
+pub fn handle_connection(edit connection: listener.Connection, stable_zone: Zone) {
   connection.mark_idle()
   token = protocol.parse_hello(connection.read_line(max_line_size))
     else return connection.send("BYE unauthorized\n")
@@ -36,12 +38,12 @@ pub fn handle_connection(edit connection: listener.Connection) {
       return connection.send("BYE unauthorized\n")
     }
 
-    connection.send("{respond(person, line)}\n")
+    connection.send("{respond(person, line, stable_zone)}\n")
   }
 }
 
-fn respond(person: Person, line: [u8]) -> Text {
-  run_request(person, protocol.parse(line)) catch e {
+fn respond(person: Person, line: [u8], stable_zone: Zone) -> Text {
+  run_request(person, protocol.parse(line), stable_zone) catch e {
     match e {
       Refusal(reason) => "ERR {reason.name}"
       error.Error(failure) => {
@@ -52,12 +54,14 @@ fn respond(person: Person, line: [u8]) -> Text {
   }
 }
 
-fn run_request(person: Person, request: protocol.Request) -> Text {
+fn run_request(person: Person, request: protocol.Request, stable_zone: Zone) -> Text {
   match request {
-    :query(query) => queries.run(database.state(), person, query)
+    :query(query) => queries.run(database.state(), person, query, Now.read(stable_zone))
     :command(command) => {
       if command.beneficiary() is some(name) and not people.exists(name) { fail Refusal.no_person }
-      database.change(rules.no_caller(), (state, _) => commands.run(edit state, person, command))
+      database.change(rules.no_caller(), (state, _) => {
+        commands.run(edit state, person, command, Now.read(stable_zone))
+      })
     }
   }
 }

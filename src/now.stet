@@ -1,0 +1,12 @@
+// The time, as the rules are given it. They never read a clock themselves.
+import time
+import zone { Zone }
+
+pub data Now { moment: Moment, at_stable: zone.LocalTime }
+
+pub fn Now.read(stable_zone: Zone) -> Now {
+  moment = Clock.now()
+  Now { moment, at_stable: stable_zone.to_local(moment) }
+}
+
+pub fn Now.today(self) -> time.Date { @at_stable.date }

@@ -1,0 +1,30 @@
+test "an amount is plain digits, with two places at most" {
+  expect parse_amount("0") == 0
+  expect parse_amount("12.5") == 12.50
+  expect parse_amount("1000000000.00") == 1_000_000_000
+
+  wrong = each(
+    "",
+    "-1",
+    "+1",
+    ".5",
+    "5.",
+    "1.500",
+    "1,500",
+    "1e3",
+    "1000000000.01",
+    "99999999999999999999",
+  )
+  expect parse_amount(wrong) fails :usage
+}
+
+test "matters are a list, or all of them" {
+  expect parse_matters("feed,vet,feed") == [:feed, :vet]
+  expect parse_matters("all").size == Matter.all.size
+  expect parse_matters(each("", "vet,", "vets", "vet,all")) fails :usage
+}
+
+test "no line makes the parser panic" (line: List<u8>) {
+  _ = parse_hello(line)
+  _ = parse(line) catch _ { return }
+}
