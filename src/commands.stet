@@ -25,6 +25,8 @@ pub fn run(edit state: State, person: Person, command: Command, now: Now) -> Tex
       book.revoke(person.name, id, now.today())
       state.books.put(owner, book)
     }
+    :set_quiet_hours(some(hours)) => state.quiet_hours.put(person.name, hours)
+    :set_quiet_hours(none) => state.quiet_hours.remove(person.name)
   }
 
   "OK"

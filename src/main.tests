@@ -29,6 +29,10 @@ fn send(connection: Str, line: Str) -> Text {
   write_bytes(connection, "{line}\n", 10s).bytes().utf8_lossy().trim_end()
 }
 
+fn receive(connection: Str) -> Text {
+  write_bytes(connection, "", 200ms).bytes().utf8_lossy().trim_end()
+}
+
 fn sign_in(name: Str) -> Text { send(name, "HELLO {name}-0123456789abcdef") }
 
 fn set_clock(timestamp: Str) {
@@ -65,6 +69,16 @@ test "a line that's too long ends the connection, and other mistakes don't" {
     expect send("meg", "BOARD star") == "ERR usage"
     expect send("meg", "BOARD Star ann") == "ERR usage"
     expect send("meg", "x".repeat(1_025)) == "BYE too_long"
+  })
+}
+
+test "a person's new connection replaces their old one" {
+  with_server(() => {
+    _ = sign_in("meg")
+    expect send("meg", "BOARD star meg") == "OK"
+    expect send("tablet", "HELLO meg-0123456789abcdef") == "OK meg manager"
+    expect receive("meg") == "BYE replaced"
+    expect send("tablet", "WHO star vet 1") == "PERSON meg ready\nOK"
   })
 }
 
@@ -115,5 +129,33 @@ test "delegations are saved, and end at the stable's midnight" {
 
     wait(2m)
     expect send("ann", "DELEGATIONS ann") == "OK"
+  })
+}
+
+// It's noon. Ann owns Star, and lets Bo spend 300.00, who lets Cy spend 100.00. All are connected.
+fn with_stable(scenario: fn()) {
+  with_server(() => {
+    set_clock("2027-01-07T12:00:00-05:00")
+    for name in ["meg", "hal", "ann", "bo", "cy"] { expect sign_in(name).starts_with("OK") }
+    expect send("meg", "BOARD star ann") == "OK"
+    expect send("ann", "DELEGATE ann bo all 300 2027-01-01 2027-01-31") == "OK 1"
+    expect send("bo", "DELEGATE ann cy all 100 2027-01-01 2027-01-31") == "OK 2"
+    scenario()
+  })
+}
+
+test "WHO lists those who can say yes, and whether they can be rung" {
+  with_stable(() => {
+    expect send("ann", "QUIET 22:00 07:00 Asia/Tokio") == "ERR usage"
+    expect send("ann", "QUIET 22:00 07:00 Asia/Tokyo") == "OK"
+    expect send("bo", "QUIET 22:00 07:00") == "OK"
+    close("cy")
+    wait(1s)
+    expect send("hal", "WHO star vet 100")
+      == "PERSON ann quiet\nPERSON bo ready\nPERSON cy away\nOK"
+    expect send("bo", "WHO star vet 100") == "ERR forbidden"
+
+    expect send("ann", "QUIET off") == "OK"
+    expect send("ann", "WHO star vet 300.01") == "PERSON ann ready\nOK"
   })
 }

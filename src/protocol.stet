@@ -1,18 +1,24 @@
 // Parses a line into a request. README.md lists the commands.
 import time
+import tzdata
 import ./delegations { Terms }
+import ./quiet { QuietHours }
 import ./refusal { Refusal }
 import ./values { Amount, Matter, Money, Name }
 
 pub type Request = query(Query) | command(Command)
 
-pub type Query = horses | delegations(owner: Name)
+pub type Query =
+  | horses
+  | delegations(owner: Name)
+  | who(horse: Name, matter: Matter, amount: Amount)
 
 pub type Command =
   | board(horse: Name, owner: Name)
   | unboard(horse: Name)
   | delegate(owner: Name, deputy: Name, terms: Terms)
   | revoke(owner: Name, id: Int)
+  | set_quiet_hours(QuietHours?)
 
 // The name that has to be in the people file, so that nothing is given to a misspelled one.
 pub fn Command.beneficiary(self) -> Name? {
@@ -43,13 +49,19 @@ pub fn parse(line: [u8]) -> Request {
     }
     ["REVOKE", owner, id] => :command(:revoke(parse_name(owner), parse_id(id)))
     ["DELEGATIONS", owner] => :query(:delegations(parse_name(owner)))
+    ["QUIET", "off"] => :command(:set_quiet_hours(none))
+    ["QUIET", from, until] => :command(:set_quiet_hours(parse_hours(from, until, none)))
+    ["QUIET", from, until, zone] => :command(:set_quiet_hours(parse_hours(from, until, zone)))
+    ["WHO", horse, matter, amount] =>
+      :query(:who(parse_name(horse), parse_matter(matter), parse_amount(amount)))
     [verb, ..] if is_verb(verb) => fail Refusal.usage
     else => fail Refusal.unknown
   }
 }
 
 fn is_verb(word: Str) -> Bool {
-  word is "HELLO" | "BOARD" | "UNBOARD" | "HORSES" | "DELEGATE" | "REVOKE" | "DELEGATIONS"
+  word is "HELLO" | "BOARD" | "UNBOARD" | "HORSES" | "DELEGATE" | "REVOKE" | "DELEGATIONS" | "QUIET"
+    | "WHO"
 }
 
 fn parse_name(word: Str) -> Name { Name.of(word) else fail Refusal.usage }
@@ -63,6 +75,13 @@ fn parse_matters(word: Str) -> List<Matter> {
   for name in word.split(',') { matters.push_unique(parse_matter(name)) }
   matters
 }
+
+fn parse_hours(from: Str, until: Str, zone: Text?) -> QuietHours {
+  if zone is some(name) and tzdata.load(name) is none { fail Refusal.usage }
+  QuietHours { from: parse_time(from), until: parse_time(until), zone }
+}
+
+fn parse_time(word: Str) -> time.TimeOfDay { time.TimeOfDay.read(word) else fail Refusal.usage }
 
 // Money.read alone would also accept "1e3", and "1.500", by which some people mean 1,500.
 fn parse_amount(word: Str) -> Amount {

@@ -1,16 +1,20 @@
 // The requests that only read.
 import ./books { Book }
-import ./delegations { Delegation }
+import ./delegations { Delegation, Expense }
 import ./now { Now }
 import ./people { Person }
 import ./protocol { Query }
+import ./refusal { Refusal }
 import ./state { State }
+import ./values { Name }
 
 // Returns the reply, which is a line for each item and then "OK".
 pub fn run(state: State, person: Person, query: Query, now: Now) -> Text {
   var lines = match query {
     :horses => list_horses(state, person)
     :delegations(owner) => list_delegations(state.book_of(owner), person, now)
+    :who(horse, matter, amount) =>
+      list_deciders(state, person, horse, Expense { matter, amount, day: now.today() }, now)
   }
 
   lines.push("OK")
@@ -38,4 +42,18 @@ fn describe_delegation(delegation: Delegation) -> Text {
   matters = terms.matters.map(matter => "{matter.name}").join(",")
   days = "{terms.first_day} {terms.last_day}"
   "DELEGATION {id} {giver} {deputy} {matters} {terms.limit} {days} {spent}"
+}
+
+fn list_deciders(
+  state: State,
+  person: Person,
+  horse: Name,
+  expense: Expense,
+  now: Now,
+) -> List<Text> {
+  owner = state.owner_of(horse)
+  if not person.is_staff() and person.name != owner { fail Refusal.forbidden }
+  state.book_of(owner).deciders(expense).map(chain => {
+    "PERSON {chain.holder} {state.presence(chain.holder, now).name}"
+  })
 }

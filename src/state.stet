@@ -2,14 +2,19 @@
 import server/saved_state
 import server/store
 import ./books { Book }
+import ./now { Now }
+import ./phones { Phones }
+import ./quiet { QuietHours }
 import ./refusal { Refusal }
-import ./values { Name }
+import ./values { Name, Presence }
 
 pub data Horse { owner: Name }
 
 pub data State {
   horses: store.Table<Name, Horse> = store.Table(),
   books: store.Table<Name, Book> = store.Table(),
+  quiet_hours: store.Table<Name, QuietHours> = store.Table(),
+  phones: Phones = Phones(),
 }
 
 pub State is store.Tables
@@ -25,3 +30,8 @@ pub fn State.owner_of(self, horse: Name) -> Name {
 }
 
 pub fn State.book_of(self, owner: Name) -> Book { @books.get(owner) else Book(owner) }
+
+pub fn State.presence(self, person: Name, now: Now) -> Presence {
+  if not @phones.is_connected(person) { return :away }
+  if @quiet_hours.get(person) is some(hours) and hours.apply_at(now) { :quiet } else { :ready }
+}

@@ -7,7 +7,8 @@ import server/rules
 import ./commands
 import ./now { Now }
 import ./people { Person }
-import ./protocol
+import ./phones { Outbox, Session }
+import ./protocol { Request }
 import ./queries
 import ./refusal { Refusal }
 import ./state { database }
@@ -20,30 +21,83 @@ pub const options: listener.Options = listener.Options {
   files_per_connection: 0,
 }
 
+// However its connection ends, even in a panic, the person stops counting as connected.
+unique type SignedIn { session: Session } cleanup sign_out(session)
+
 pub fn handle_connection(edit connection: listener.Connection, stable_zone: Zone) {
   connection.mark_idle()
   token = protocol.parse_hello(connection.read_line(max_line_size))
     else return connection.send("BYE unauthorized\n")
+
   person =
     people.identify(connection.socket, token) else return connection.send("BYE unauthorized\n")
-  connection.send("OK {person.name} {person.role.name}\n")
 
+  signed_in = SignedIn { session: Session { name: person.name, id: Random.bytes(16) } }
+  converse(
+    edit connection,
+    signed_in.session,
+    person,
+    token,
+    stable_zone,
+  ) catch error.Error(failure) {
+    Log.line("can't serve {person.name}: {failure}")
+    connection.send("BYE unavailable\n")
+  }
+}
+
+fn converse(
+  edit connection: listener.Connection,
+  session: Session,
+  person: Person,
+  token: Str,
+  stable_zone: Zone,
+) {
+  sign_in(session)
+  connection.send("OK {person.name} {person.role.name}\n")
   connection.idle_timeout = forever  // People wait to be rung. TCP keepalive drops a dead line.
   loop {
+    news = database.watch(state => state.phones.has_news(session))
     connection.mark_idle()
-    line = connection.read_line(max_line_size)
+    line = connection.read_line_or(max_line_size, news.key, () => news.is_due())
 
-    // A connection can outlive its token.
+    // A connection can outlive its token, and may then neither act nor hear.
     if people.identify(connection.socket, token) != person {
       return connection.send("BYE unauthorized\n")
     }
 
-    connection.send("{respond(person, line, stable_zone)}\n")
+    reply = if line is some(request) {
+      respond(session, person, request, stable_zone) + "\n"
+    } else {
+      ""
+    }
+
+    // The notices go first, since a reply may only make sense after them.
+    outbox = take_outbox(session)
+    connection.send(outbox.text)
+    if outbox.is_last { return }
+    connection.send(reply)
   }
 }
 
-fn respond(person: Person, line: [u8], stable_zone: Zone) -> Text {
-  run_request(person, protocol.parse(line), stable_zone) catch e {
+fn sign_in(session: Session) {
+  database.change(rules.no_caller(), (state, _) => state.phones.connect(session))
+}
+
+fn sign_out(session: Session) {
+  database.change(rules.no_caller(), (state, _) => {
+    if state.phones.is_current(session) { state.phones.disconnect(session.name) }
+  }) catch e {
+    Log.line("can't sign {session.name} out: {e}")
+  }
+}
+
+fn take_outbox(session: Session) -> Outbox {
+  if not database.state().phones.has_news(session) { return Outbox {} }
+  database.change(rules.no_caller(), (state, _) => state.phones.take_outbox(session))
+}
+
+fn respond(session: Session, person: Person, line: [u8], stable_zone: Zone) -> Text {
+  run_request(session, person, protocol.parse(line), stable_zone) catch e {
     match e {
       Refusal(reason) => "ERR {reason.name}"
       error.Error(failure) => {
@@ -54,12 +108,13 @@ fn respond(person: Person, line: [u8], stable_zone: Zone) -> Text {
   }
 }
 
-fn run_request(person: Person, request: protocol.Request, stable_zone: Zone) -> Text {
+fn run_request(session: Session, person: Person, request: Request, stable_zone: Zone) -> Text {
   match request {
     :query(query) => queries.run(database.state(), person, query, Now.read(stable_zone))
     :command(command) => {
       if command.beneficiary() is some(name) and not people.exists(name) { fail Refusal.no_person }
       database.change(rules.no_caller(), (state, _) => {
+        if not state.phones.is_current(session) { fail Refusal.forbidden }
         commands.run(edit state, person, command, Now.read(stable_zone))
       })
     }

@@ -12,3 +12,6 @@ pub type Money = Decimal(2)
 pub type Amount = Money where 0 <= it <= 1_000_000_000
 
 pub type Matter = vet | farrier | dental | feed | tack | transport | other
+
+// Someone who's `quiet` is connected, and in their quiet hours.
+pub type Presence = ready | quiet | away

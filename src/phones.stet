@@ -1,0 +1,49 @@
+// Who is connected, and the notices that each has yet to be sent. Only a connection's own task
+// writes to its socket, so a slow reader holds up nobody else.
+import server/store
+import ./values { Name }
+
+// This has room for every open call to ring one person at once.
+const max_outbox_size = 512 << 10
+
+// One connection of one person. Their next connection takes its place.
+pub data Session { name: Name, id: List<u8> }
+
+// If `is_last` is set, the connection ends after `text` is sent.
+pub data Outbox { text: Text = "", is_last: Bool = false }
+
+data Phone { session: Session, outbox: Outbox = Outbox {} }
+
+pub type Phones { by_name: store.Table<Name, Phone, store.Unsaved> = store.Table() }
+pub Phones is store.Tables
+
+pub fn Phones.new() -> Phones { Phones {} }
+
+pub fn Phones.is_connected(self, name: Name) -> Bool { @by_name.has(name) }
+
+pub fn Phones.is_current(self, session: Session) -> Bool {
+  @by_name.read(session.name, phone => phone.session == session) else false
+}
+
+pub fn Phones.connect(edit self, session: Session) { @by_name.put(session.name, Phone { session }) }
+
+pub fn Phones.disconnect(edit self, name: Name) { @by_name.remove(name) }
+
+pub fn Phones.tell(edit self, name: Name, notice: Str) {
+  edit phone = @by_name.get_to_edit(name) else panic("whoever disconnects leaves their calls")
+  edit outbox = phone.outbox
+  if outbox.is_last { return }
+  outbox.is_last = outbox.text.size + notice.size > max_outbox_size
+  outbox.text.add(if outbox.is_last { "BYE too_slow\n" } else { "* {notice}\n" })
+}
+
+pub fn Phones.has_news(self, session: Session) -> Bool {
+  @by_name.read(session.name, phone => phone.session != session or phone.outbox.text != "")
+    else true
+}
+
+pub fn Phones.take_outbox(edit self, session: Session) -> Outbox {
+  if not @is_current(session) { return Outbox { text: "BYE replaced\n", is_last: true } }
+  edit phone = @by_name.get_to_edit(session.name) else panic("the session is current")
+  Outbox { text: replace(edit phone.outbox.text, ""), is_last: phone.outbox.is_last }
+}

@@ -1,0 +1,23 @@
+const ann = Session { name: "ann", id: [1] }
+
+test "notices are handed over once, in order, and only to the current session" {
+  var phones = Phones()
+  phones.connect(ann)
+  expect not phones.has_news(ann)
+  phones.tell("ann", "one")
+  phones.tell("ann", "two")
+  expect phones.has_news(ann)
+  expect phones.take_outbox(Session { ..ann, id: [2] })
+    == Outbox { text: "BYE replaced\n", is_last: true }
+  expect phones.take_outbox(ann) == Outbox { text: "* one\n* two\n" }
+  expect not phones.has_news(ann)
+}
+
+test "someone who falls too far behind is cut off, and not left with a gap" {
+  var phones = Phones()
+  phones.connect(ann)
+  for _ in 0..600 { phones.tell("ann", "x".repeat(1_000)) }
+  phones.tell("ann", "short")
+  outbox = phones.take_outbox(ann)
+  expect outbox.is_last and outbox.text.ends_with("x\nBYE too_slow\n")
+}

@@ -1,0 +1,30 @@
+// The hours of each day in which a person is rung only for an urgent call.
+import time { TimeOfDay }
+import tzdata
+import ./now { Now }
+
+// They include `from` and not `until`, and last all day if those are the same. A person who's away
+// can name their own time zone, and otherwise it's the stable's.
+pub data QuietHours { from: TimeOfDay, until: TimeOfDay, zone: Text? }
+
+pub fn QuietHours.apply_at(self, now: Now) -> Bool {
+  name = @zone else return @include(now.at_stable.time)
+  own_zone = tzdata.load(name) else panic("the zone was found when it was set")
+  @include(own_zone.to_local(now.moment).time)
+}
+
+// How far a clock has to go forward from one time to show the other.
+spec fn ms_forward(from: TimeOfDay, to: TimeOfDay) -> Int {
+  (to.ms_since_midnight() - from.ms_since_midnight()).floor_mod(86_400_000)
+}
+
+fn QuietHours.include(self, time_of_day: TimeOfDay) -> Bool {
+  claim result
+    == (ms_forward(@from, @until) == 0
+      or ms_forward(@from, time_of_day) < ms_forward(@from, @until))
+
+  has_begun = @from.ms_since_midnight() <= time_of_day.ms_since_midnight()
+  has_ended = @until.ms_since_midnight() <= time_of_day.ms_since_midnight()
+  crosses_midnight = @until.ms_since_midnight() <= @from.ms_since_midnight()
+  if crosses_midnight { has_begun or not has_ended } else { has_begun and not has_ended }
+}
