@@ -8,6 +8,19 @@ fn is_name(text: Str) -> Bool {
   1 <= text.size <= 32 and text.bytes.all(c => c is 'a'..='z' | '0'..='9' | '-')
 }
 
+// Words that are passed on to other people. With a control character, such as CR, they could pass
+// for a notice from the relay.
+pub type Speech = Text where is_speech(it)
+
+fn is_speech(text: Str) -> Bool {
+  if text.is_blank() { return false }
+  for char in text.chars {
+    if char.is_unsafe_to_print() { return false }
+  }
+
+  true
+}
+
 pub type Money = Decimal(2)
 pub type Amount = Money where 0 <= it <= 1_000_000_000
 

@@ -1,0 +1,115 @@
+// One open call, and the rule for whom it rings next.
+import time
+import ./delegations { Expense }
+import ./values { Amount, Matter, Name, Presence, Speech }
+
+const ring_time = 30s
+
+// What a hand wants decided.
+pub data Question { horse: Name, matter: Matter, estimate: Amount, is_urgent: Bool, reason: Speech }
+
+// Someone who has the authority for a call's present estimate.
+pub data Candidate { name: Name, presence: Presence }
+
+// How far a call has got in finding someone to decide.
+pub type Search =
+  | starting
+  | ringing(name: Name, until: MonotonicTime)
+  | found(name: Name)               // This person is on the call, and can decide.
+  | waiting(is_anyone_quiet: Bool)  // There's nobody to ring, unless the call becomes urgent.
+
+pub data Call {
+  caller: Name,
+  owner: Name,
+  question: Question,
+  search: Search = :starting,
+  answerers: List<Name> = [],  // Those who answered, and are still on the call.
+  passed: List<Name> = [],     // Those who hung up or let it ring out. They've had their turn.
+}
+
+pub fn Call.expense(self, today: time.Date) -> Expense {
+  Expense { matter: @question.matter, amount: @question.estimate, day: today }
+}
+
+pub fn Call.members(self) -> List<Name> { [@caller] + @answerers }
+
+pub fn Call.has_member(self, name: Name) -> Bool { name == @caller or @answerers.has(name) }
+
+pub fn Call.ringing(self) -> Name? {
+  if @search is :ringing(name, _) { name } else { none }
+}
+
+// Brings the search up to date. The candidates are in the order that they should be rung.
+pub fn Call.advance(edit self, candidates: [Candidate], now: MonotonicTime) {
+  // **Quiet hours.** Only an urgent call rings in them, or goes on ringing into them.
+  claim if @search is :ringing(name, _) {
+    any candidate in candidates {
+      candidate.name == name
+        and (candidate.presence is :ready or (candidate.presence is :quiet and @question.is_urgent))
+    }
+  }
+
+  // **Turns.** A new ring goes to the first who's due one, and the call waits only if nobody is.
+  claim if @search is :ringing(name, _) and (old self).ringing() != name {
+    candidates.first_where(candidate => @is_due_a_ring(candidate))?.name == name
+  }
+
+  claim if @search is :waiting(_) {
+    not any candidate in candidates { @is_due_a_ring(candidate) }
+  }
+
+  // **Escalation.** The search stops exactly when someone who answered has enough authority.
+  claim (@search is :found(_)) == any candidate in candidates { @answerers.has(candidate.name) }
+  claim @search is not :starting
+
+  // A turn is lost only by letting a ring run out.
+  claim @passed
+    == if old @search is :ringing(name, until) and now >= until {
+      old @passed + [name]
+    } else {
+      old @passed
+    }
+
+  claim @question == old @question and @answerers == old @answerers
+
+  if @search is :ringing(name, until) and now >= until { @passed.push(name) }
+  @search = @next_search(candidates, now)
+}
+
+spec fn Call.is_due_a_ring(self, candidate: Candidate) -> Bool {
+  candidate.name != @caller and not @passed.has(candidate.name) and match candidate.presence {
+    :ready => true
+    :quiet => @question.is_urgent
+    :away => false
+  }
+}
+
+fn Call.next_search(self, candidates: [Candidate], now: MonotonicTime) -> Search {
+  if candidates.first_where(candidate => @answerers.has(candidate.name)) is some(decider) {
+    return :found(decider.name)
+  }
+
+  // A ring isn't cut short for someone earlier in the order who has just become available.
+  if @search is :ringing(name, _)
+      and candidates.any(candidate => candidate.name == name and @may_ring(candidate)) {
+    return @search
+  }
+
+  if candidates.first_where(candidate => @may_ring(candidate)) is some(next) {
+    return :ringing(next.name, now + ring_time)
+  }
+
+  :waiting(
+    candidates.any(
+      candidate => candidate.presence is :quiet
+        and candidate.name != @caller
+        and not @question.is_urgent
+    )
+  )
+}
+
+fn Call.may_ring(self, candidate: Candidate) -> Bool {
+  is_reachable =
+    candidate.presence is :ready or (candidate.presence is :quiet and @question.is_urgent)
+  is_reachable and candidate.name != @caller and not @passed.has(candidate.name)
+}
