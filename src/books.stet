@@ -48,6 +48,10 @@ pub fn Book.deciders(self, expense: Expense) -> List<Chain> {
   find_chains(@owner, @delegations, @delegations.map(delegation => delegation.allows(expense)))
 }
 
+pub fn Book.can_decide(self, person: Name, expense: Expense) -> Bool {
+  @deciders(expense).any(chain => chain.holder == person)
+}
+
 // ## Giving and taking back
 
 // Leaves out the delegations that have expired, and those whose givers are cut off from the owner.

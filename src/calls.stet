@@ -13,7 +13,7 @@ pub data Candidate { name: Name, presence: Presence }
 
 // How far a call has got in finding someone to decide.
 pub type Search =
-  | starting
+  | starting  // The call is new, or its last ring was cut off. It's about to be advanced.
   | ringing(name: Name, until: MonotonicTime)
   | found(name: Name)               // This person is on the call, and can decide.
   | waiting(is_anyone_quiet: Bool)  // There's nobody to ring, unless the call becomes urgent.
@@ -38,6 +38,9 @@ pub fn Call.has_member(self, name: Name) -> Bool { name == @caller or @answerers
 pub fn Call.ringing(self) -> Name? {
   if @search is :ringing(name, _) { name } else { none }
 }
+
+// Whether this person is on the call, or being rung for it.
+pub fn Call.involves(self, name: Name) -> Bool { @has_member(name) or @ringing() == name }
 
 // Brings the search up to date. The candidates are in the order that they should be rung.
 pub fn Call.advance(edit self, candidates: [Candidate], now: MonotonicTime) {

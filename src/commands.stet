@@ -5,6 +5,7 @@ import ./people { Person }
 import ./protocol { Command }
 import ./refusal { Refusal }
 import ./state { Horse, State }
+import ./switchboard
 import ./values { Name }
 
 const max_horses = 5_000
@@ -27,6 +28,17 @@ pub fn run(edit state: State, person: Person, command: Command, now: Now) -> Tex
     }
     :set_quiet_hours(some(hours)) => state.quiet_hours.put(person.name, hours)
     :set_quiet_hours(none) => state.quiet_hours.remove(person.name)
+    :call(question) => {
+      if not person.is_staff() { fail Refusal.forbidden }
+      return "OK {switchboard.place_call(edit state, person.name, question)}"
+    }
+    :answer(id) => {
+      switchboard.answer(edit state, person.name, id, now)
+
+      // The estimate may have changed since a late answerer was rung.
+      return "OK {state.call(id).question.estimate}"
+    }
+    :hang_up(id) => switchboard.hang_up(edit state, person.name, id)
   }
 
   "OK"
@@ -43,4 +55,9 @@ fn unboard(edit state: State, person: Person, horse: Name) {
   if person.role is not :manager { fail Refusal.forbidden }
   if not state.horses.has(horse) { fail Refusal.no_horse }
   state.horses.remove(horse)
+
+  // If the horse is boarded again it may have a new owner, for whom these calls don't speak.
+  for (id, call) in state.calls_where(call => call.question.horse == horse) {
+    switchboard.end_call(edit state, id, call)
+  }
 }

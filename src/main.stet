@@ -5,11 +5,11 @@ import cli
 import net
 import system
 import tasks
-import tzdata
-import zone { Zone }
 import server/config
 import server/listener
 import server/saved_state
+import ./changes
+import ./now { TimeZone }
 import ./state { database }
 import ./talk
 
@@ -20,7 +20,7 @@ data Options is cli.Cli {
   data: cli.File?,      // the folder for saved data (data by default)
 }
 
-fn run_listener(address: net.Address, people_file: Path, stable_zone: Zone) {
+fn run_listener(address: net.Address, people_file: Path, stable_zone: TimeZone) {
   has_listened = listener.serve(
     address.host,
     address.port,
@@ -28,7 +28,12 @@ fn run_listener(address: net.Address, people_file: Path, stable_zone: Zone) {
     port => Console.line("listening on {address.line_with_port(port)}"),
     connection => talk.handle_connection(edit connection, stable_zone),
     talk.send_goodbye,
-    background: () => config.reload_tokens(people_file, 1s),
+    background: () => {
+      _ = tasks.all(
+        () => config.reload_tokens(people_file, 1s),
+        () => changes.keep_time(stable_zone),
+      )
+    },
   )
   if not has_listened { tasks.quit(1) }
 }
@@ -36,8 +41,8 @@ fn run_listener(address: net.Address, people_file: Path, stable_zone: Zone) {
 fn main() {
   system.private_file_modes()
   options = cli.read<Options>("relay")
-  stable_zone =
-    tzdata.load(options.zone) else fail cli.invalid("relay", "--zone isn't the name of a time zone")
+  stable_zone = TimeZone.named(options.zone)
+    else fail cli.invalid("relay", "--zone isn't the name of a time zone")
   data: Path = options.data?.path() else "data"
   people_file = options.people.path()
   var tokens = config.LiveTokensState.new(config.tokens_from_file(people_file))

@@ -159,3 +159,61 @@ test "WHO lists those who can say yes, and whether they can be rung" {
     expect send("ann", "WHO star vet 300.01") == "PERSON ann ready\nOK"
   })
 }
+
+// ## Calls
+
+test "a call rings each in turn until someone answers" {
+  with_stable(() => {
+    expect send("bo", "CALL star farrier 80 routine lost a shoe") == "ERR forbidden"
+    expect send("hal", "CALL star farrier 80 routine lost a shoe") == "* RINGING 1 ann\nOK 1"
+    ring = "* RING 1 hal star farrier 80.00 routine lost a shoe"
+    expect receive("ann") == ring
+    expect send("bo", "ANSWER 1") == "ERR no_call"
+
+    wait(28s)
+    expect receive("bo") == ""
+    wait(3s)
+    expect receive("ann") == "* STOP 1"
+    expect send("bo", "HANGUP 1") == "{ring}\nOK"
+    expect send("cy", "ANSWER 1") == "{ring}\n* FOUND 1 cy\nOK 80.00"
+    expect receive("hal") == "* RINGING 1 bo\n* RINGING 1 cy\n* JOINED 1 cy\n* FOUND 1 cy"
+    expect send("ann", "ANSWER 1") == "ERR no_call"
+
+    close("hal")
+    expect receive("cy") == "* ENDED 1"
+  })
+}
+
+test "a waiting call rings someone when their quiet hours end, or when they connect" {
+  with_stable(() => {
+    expect send("ann", "QUIET 11:00 12:01") == "OK"
+    close("bo")
+    wait(1s)
+    expect send("hal", "CALL star vet 200 routine lame") == "* WAITING 1 quiet\nOK 1"
+    expect receive("ann") == ""
+
+    wait(1m)
+    ring = "* RING 1 hal star vet 200.00 routine lame"
+    expect send("ann", "HANGUP 1") == "{ring}\nOK"
+    expect receive("hal") == "* RINGING 1 ann\n* WAITING 1 nobody"
+    expect sign_in("bo") == "OK bo client\n{ring}"
+    expect receive("cy") == ""
+
+    // Ann changes her mind.
+    expect send("ann", "ANSWER 1") == "* FOUND 1 ann\nOK 200.00"
+    expect receive("bo") == "* STOP 1"
+  })
+}
+
+test "a call moves on when a line drops, and ends when its horse leaves" {
+  with_stable(() => {
+    _ = send("hal", "CALL star vet 80 routine lame")
+    expect send("ann", "ANSWER 1").ends_with("OK 80.00")
+    close("ann")
+    expect receive("bo").starts_with("* RING 1")
+    expect send("meg", "UNBOARD star") == "OK"
+    expect receive("bo") == "* STOP 1"
+    expect receive("hal")
+      == "* JOINED 1 ann\n* FOUND 1 ann\n* LEFT 1 ann\n* RINGING 1 bo\n* ENDED 1"
+  })
+}

@@ -1,10 +1,11 @@
 // Parses a line into a request. README.md lists the commands.
 import time
-import tzdata
+import ./calls { Question }
 import ./delegations { Terms }
+import ./now { TimeZone }
 import ./quiet { QuietHours }
 import ./refusal { Refusal }
-import ./values { Amount, Matter, Money, Name }
+import ./values { Amount, Matter, Money, Name, Speech }
 
 pub type Request = query(Query) | command(Command)
 
@@ -19,6 +20,9 @@ pub type Command =
   | delegate(owner: Name, deputy: Name, terms: Terms)
   | revoke(owner: Name, id: Int)
   | set_quiet_hours(QuietHours?)
+  | call(Question)
+  | answer(id: Int)
+  | hang_up(id: Int)
 
 // The name that has to be in the people file, so that nothing is given to a misspelled one.
 pub fn Command.beneficiary(self) -> Name? {
@@ -51,9 +55,19 @@ pub fn parse(line: [u8]) -> Request {
     ["DELEGATIONS", owner] => :query(:delegations(parse_name(owner)))
     ["QUIET", "off"] => :command(:set_quiet_hours(none))
     ["QUIET", from, until] => :command(:set_quiet_hours(parse_hours(from, until, none)))
-    ["QUIET", from, until, zone] => :command(:set_quiet_hours(parse_hours(from, until, zone)))
+    ["QUIET", from, until, zone] =>
+      :command(:set_quiet_hours(parse_hours(from, until, parse_zone(zone))))
     ["WHO", horse, matter, amount] =>
       :query(:who(parse_name(horse), parse_matter(matter), parse_amount(amount)))
+    ["CALL", horse, matter, estimate, urgency, _, ..] => :command(:call(Question {
+      horse: parse_name(horse),
+      matter: parse_matter(matter),
+      estimate: parse_amount(estimate),
+      is_urgent: parse_urgency(urgency),
+      reason: parse_speech(text, skip: 5),
+    }))
+    ["ANSWER", id] => :command(:answer(parse_id(id)))
+    ["HANGUP", id] => :command(:hang_up(parse_id(id)))
     [verb, ..] if is_verb(verb) => fail Refusal.usage
     else => fail Refusal.unknown
   }
@@ -61,7 +75,7 @@ pub fn parse(line: [u8]) -> Request {
 
 fn is_verb(word: Str) -> Bool {
   word is "HELLO" | "BOARD" | "UNBOARD" | "HORSES" | "DELEGATE" | "REVOKE" | "DELEGATIONS" | "QUIET"
-    | "WHO"
+    | "WHO" | "CALL" | "ANSWER" | "HANGUP"
 }
 
 fn parse_name(word: Str) -> Name { Name.of(word) else fail Refusal.usage }
@@ -76,11 +90,24 @@ fn parse_matters(word: Str) -> List<Matter> {
   matters
 }
 
-fn parse_hours(from: Str, until: Str, zone: Text?) -> QuietHours {
-  if zone is some(name) and tzdata.load(name) is none { fail Refusal.usage }
+fn parse_urgency(word: Str) -> Bool {
+  match word {
+    "urgent" => true
+    "routine" => false
+    else => fail Refusal.usage
+  }
+}
+
+// Reads the rest of the line, after `skip` words.
+fn parse_speech(line: Str, skip: Size) -> Speech {
+  Speech.of(line.words().list()[skip..].join(" ")) else fail Refusal.usage
+}
+
+fn parse_hours(from: Str, until: Str, zone: TimeZone?) -> QuietHours {
   QuietHours { from: parse_time(from), until: parse_time(until), zone }
 }
 
+fn parse_zone(word: Str) -> TimeZone { TimeZone.named(word) else fail Refusal.usage }
 fn parse_time(word: Str) -> time.TimeOfDay { time.TimeOfDay.read(word) else fail Refusal.usage }
 
 // Money.read alone would also accept "1e3", and "1.500", by which some people mean 1,500.

@@ -1,16 +1,14 @@
 // The hours of each day in which a person is rung only for an urgent call.
 import time { TimeOfDay }
-import tzdata
-import ./now { Now }
+import ./now { Now, TimeZone }
 
 // They include `from` and not `until`, and last all day if those are the same. A person who's away
 // can name their own time zone, and otherwise it's the stable's.
-pub data QuietHours { from: TimeOfDay, until: TimeOfDay, zone: Text? }
+pub data QuietHours { from: TimeOfDay, until: TimeOfDay, zone: TimeZone? }
 
 pub fn QuietHours.apply_at(self, now: Now) -> Bool {
-  name = @zone else return @include(now.at_stable.time)
-  own_zone = tzdata.load(name) else panic("the zone was found when it was set")
-  @include(own_zone.to_local(now.moment).time)
+  own_zone = @zone else return @include(now.at_stable.time)
+  @include(own_zone.local_time(now.moment).time)
 }
 
 // How far a clock has to go forward from one time to show the other.

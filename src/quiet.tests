@@ -1,13 +1,13 @@
-fn is_quiet(from: Str, until: Str, timestamp: Str, zone: Text? = none) -> Bool {
+fn is_quiet(from: Str, until: Str, timestamp: Str, own_zone: Str? = none) -> Bool {
   moment = time.parse(timestamp) else panic("that isn't a timestamp")
-  stable_zone = tzdata.load("America/New_York") else panic("that's a zone")
+  stable_zone = TimeZone.named("America/New_York") else panic("that's a zone")
   hours = QuietHours {
     from: TimeOfDay.read(from) else panic("that isn't a time"),
     until: TimeOfDay.read(until) else panic("that isn't a time"),
-    zone,
+    zone: if own_zone is some(name) { TimeZone.named(name) } else { none },
   }
 
-  hours.apply_at(Now { ..Now.read(stable_zone), moment, at_stable: stable_zone.to_local(moment) })
+  hours.apply_at(Now { ..Now.read(stable_zone), moment, at_stable: stable_zone.local_time(moment) })
 }
 
 test "quiet hours include their start and not their end, across midnight too" {

@@ -2,6 +2,7 @@
 import server/saved_state
 import server/store
 import ./books { Book }
+import ./calls { Call }
 import ./now { Now }
 import ./phones { Phones }
 import ./quiet { QuietHours }
@@ -14,6 +15,11 @@ pub data State {
   horses: store.Table<Name, Horse> = store.Table(),
   books: store.Table<Name, Book> = store.Table(),
   quiet_hours: store.Table<Name, QuietHours> = store.Table(),
+  last_call_id: Int = 0,
+
+  // These end with their connections, so they aren't saved. They're here so that an approval and
+  // the news of it are one change.
+  calls: store.Table<Int, Call, store.Unsaved> = store.Table(),
   phones: Phones = Phones(),
 }
 
@@ -34,4 +40,16 @@ pub fn State.book_of(self, owner: Name) -> Book { @books.get(owner) else Book(ow
 pub fn State.presence(self, person: Name, now: Now) -> Presence {
   if not @phones.is_connected(person) { return :away }
   if @quiet_hours.get(person) is some(hours) and hours.apply_at(now) { :quiet } else { :ready }
+}
+
+pub fn State.call(self, id: Int) -> Call { @calls.get(id) else fail Refusal.no_call }
+
+// Returns them with their ids, oldest first.
+pub fn State.calls_where(self, matches: fn(Call) -> Bool) -> List<(Int, Call)> {
+  var found = List<(Int, Call)>()
+  for row in @calls.all() {
+    if matches(row.value()) { found.push((row.key(), row.value())) }
+  }
+
+  found
 }

@@ -1,17 +1,17 @@
 // Handles one connection. Nobody is told of a change until it's safely on disk.
 import error
 import net
-import zone { Zone }
 import server/listener
-import server/rules
+import ./changes
 import ./commands
-import ./now { Now }
+import ./now { Now, TimeZone }
 import ./people { Person }
-import ./phones { Outbox, Session }
+import ./phones { Session }
 import ./protocol { Request }
 import ./queries
 import ./refusal { Refusal }
 import ./state { database }
+import ./switchboard
 
 const max_line_size = 1_024
 
@@ -22,9 +22,10 @@ pub const options: listener.Options = listener.Options {
 }
 
 // However its connection ends, even in a panic, the person stops counting as connected.
-unique type SignedIn { session: Session } cleanup sign_out(session)
+unique type SignedIn { session: Session, stable_zone: TimeZone }
+  cleanup sign_out(session, stable_zone)
 
-pub fn handle_connection(edit connection: listener.Connection, stable_zone: Zone) {
+pub fn handle_connection(edit connection: listener.Connection, stable_zone: TimeZone) {
   connection.mark_idle()
   token = protocol.parse_hello(connection.read_line(max_line_size))
     else return connection.send("BYE unauthorized\n")
@@ -32,7 +33,7 @@ pub fn handle_connection(edit connection: listener.Connection, stable_zone: Zone
   person =
     people.identify(connection.socket, token) else return connection.send("BYE unauthorized\n")
 
-  signed_in = SignedIn { session: Session { name: person.name, id: Random.bytes(16) } }
+  signed_in = SignedIn { session: Session { name: person.name, id: Random.bytes(16) }, stable_zone }
   converse(
     edit connection,
     signed_in.session,
@@ -50,9 +51,9 @@ fn converse(
   session: Session,
   person: Person,
   token: Str,
-  stable_zone: Zone,
+  stable_zone: TimeZone,
 ) {
-  sign_in(session)
+  changes.make(stable_zone, (state, _) => switchboard.connect(edit state, session))
   connection.send("OK {person.name} {person.role.name}\n")
   connection.idle_timeout = forever  // People wait to be rung. TCP keepalive drops a dead line.
   loop {
@@ -72,31 +73,20 @@ fn converse(
     }
 
     // The notices go first, since a reply may only make sense after them.
-    outbox = take_outbox(session)
+    outbox = changes.take_outbox(session)
     connection.send(outbox.text)
     if outbox.is_last { return }
     connection.send(reply)
   }
 }
 
-fn sign_in(session: Session) {
-  database.change(rules.no_caller(), (state, _) => state.phones.connect(session))
-}
-
-fn sign_out(session: Session) {
-  database.change(rules.no_caller(), (state, _) => {
-    if state.phones.is_current(session) { state.phones.disconnect(session.name) }
-  }) catch e {
+fn sign_out(session: Session, stable_zone: TimeZone) {
+  changes.make(stable_zone, (state, _) => switchboard.disconnect(edit state, session)) catch e {
     Log.line("can't sign {session.name} out: {e}")
   }
 }
 
-fn take_outbox(session: Session) -> Outbox {
-  if not database.state().phones.has_news(session) { return Outbox {} }
-  database.change(rules.no_caller(), (state, _) => state.phones.take_outbox(session))
-}
-
-fn respond(session: Session, person: Person, line: [u8], stable_zone: Zone) -> Text {
+fn respond(session: Session, person: Person, line: [u8], stable_zone: TimeZone) -> Text {
   run_request(session, person, protocol.parse(line), stable_zone) catch e {
     match e {
       Refusal(reason) => "ERR {reason.name}"
@@ -108,14 +98,14 @@ fn respond(session: Session, person: Person, line: [u8], stable_zone: Zone) -> T
   }
 }
 
-fn run_request(session: Session, person: Person, request: Request, stable_zone: Zone) -> Text {
+fn run_request(session: Session, person: Person, request: Request, stable_zone: TimeZone) -> Text {
   match request {
     :query(query) => queries.run(database.state(), person, query, Now.read(stable_zone))
     :command(command) => {
       if command.beneficiary() is some(name) and not people.exists(name) { fail Refusal.no_person }
-      database.change(rules.no_caller(), (state, _) => {
+      changes.make(stable_zone, (state, now) => {
         if not state.phones.is_current(session) { fail Refusal.forbidden }
-        commands.run(edit state, person, command, Now.read(stable_zone))
+        commands.run(edit state, person, command, now)
       })
     }
   }

@@ -1,0 +1,36 @@
+// The one way to change the State, and the timer that keeps calls moving between requests.
+import tasks
+import server/rules
+import ./now { Now, TimeZone }
+import ./phones { Outbox, Session }
+import ./state { State, database }
+import ./switchboard
+
+// Runs `apply` on a draft of the State, brings the calls up to date, and waits until that's on
+// disk. If it's refused, nothing changes and nobody is told anything.
+pub fn make<T: Copy + Owned, E: Copy + Owned>(
+  stable_zone: TimeZone,
+  apply: pure fn(edit State, Now) -> T fails E uses nothing,
+) -> T {
+  database.change(rules.no_caller(), (state, _) => {
+    now = Now.read(stable_zone)
+    result = apply(edit state, now)
+    switchboard.advance(edit state, now)
+    result
+  })
+}
+
+pub fn take_outbox(session: Session) -> Outbox {
+  if not database.state().phones.has_news(session) { return Outbox {} }
+  database.change(rules.no_caller(), (state, _) => state.phones.take_outbox(session))
+}
+
+// Rings run out, quiet hours begin and end, and delegations expire, without anyone asking.
+pub fn keep_time(stable_zone: TimeZone) {
+  while tasks.sleep(1s) is :woke {
+    if database.state().calls.size() == 0 { continue }
+    tasks.isolated(() => make(stable_zone, (_, _) => {})) catch e {
+      Log.line("can't bring the calls up to date: {e}")
+    }
+  }
+}

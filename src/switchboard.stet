@@ -1,0 +1,139 @@
+// Connects people to calls, and tells them what happens.
+import ./calls { Call, Candidate, Question }
+import ./now { Now }
+import ./phones { Phones, Session }
+import ./refusal { Refusal }
+import ./state { State }
+import ./values { Name, Presence }
+
+const max_calls = 200
+const max_calls_per_caller = 20
+
+// ## Ringing
+
+// Brings every call up to date with the time, and with whatever has just changed. It follows each
+// change, so no command has to work out whom it affects.
+pub fn advance(edit state: State, now: Now) {
+  var presences = Map<Name, Presence>()  // Many calls may ask about one person's time zone.
+  for (id, before) in state.calls.all().to_list() {
+    candidates = state.book_of(before.owner).deciders(before.expense(now.today())).map(chain => {
+      presence = presences.get_or_insert_by(chain.holder, () => state.presence(chain.holder, now))
+      Candidate { name: chain.holder, presence }
+    })
+
+    var call = before
+    call.advance(candidates, now.steady)
+    if call.search == before.search { continue }
+
+    if before.ringing() is some(name) and not call.has_member(name) {
+      stop_ring(edit state.phones, id, name)
+    }
+
+    announce_search(edit state.phones, id, call)
+    state.calls.put(id, call)
+  }
+}
+
+fn announce_search(edit phones: Phones, id: Int, call: Call) {
+  match call.search {
+    :starting => panic("the call has been advanced")
+    :ringing(name, _) => {
+      phones.tell(name, "RING {id} {call.caller} {describe(call.question)}")
+      tell_members(edit phones, call, "RINGING {id} {name}")
+    }
+    :found(name) => tell_members(edit phones, call, "FOUND {id} {name}")
+    :waiting(true) => tell_members(edit phones, call, "WAITING {id} quiet")
+    :waiting(false) => tell_members(edit phones, call, "WAITING {id} nobody")
+  }
+}
+
+fn describe(question: Question) -> Text {
+  Question { horse, matter, estimate, is_urgent, reason } = question
+  "{horse} {matter.name} {estimate} {if is_urgent { "urgent" } else { "routine" }} {reason}"
+}
+
+fn stop_ring(edit phones: Phones, id: Int, name: Name) { phones.tell(name, "STOP {id}") }
+
+fn tell_members(edit phones: Phones, call: Call, notice: Str) {
+  for name in call.members() { phones.tell(name, notice) }
+}
+
+// ## Joining and leaving
+
+// Returns the call's id.
+pub fn place_call(edit state: State, caller: Name, question: Question) -> Int {
+  owner = state.owner_of(question.horse)
+  has_room = state.calls.size() < max_calls
+    and state.calls_where(call => call.caller == caller).size < max_calls_per_caller
+  if not has_room { fail Refusal.full }
+
+  state.last_call_id += 1
+  state.calls.insert(state.last_call_id, Call { caller, owner, question })
+  state.last_call_id
+}
+
+// Someone who has had their turn may still pick up, as long as nobody else has been found.
+pub fn answer(edit state: State, name: Name, id: Int, now: Now) {
+  var call = state.call(id)
+  is_late = call.passed.has(name) and call.search is not :found(_)
+  if call.ringing() != name and not is_late { fail Refusal.no_call }
+  if not state.book_of(call.owner).can_decide(name, call.expense(now.today())) {
+    fail Refusal.no_authority
+  }
+
+  tell_members(edit state.phones, call, "JOINED {id} {name}")
+  call.passed.retain(other => other != name)
+  call.answerers.push(name)
+  state.calls.put(id, call)
+}
+
+// The caller ends a call by hanging up, and anyone else passes it on.
+pub fn hang_up(edit state: State, name: Name, id: Int) {
+  var call = state.call(id)
+  if name == call.caller { return end_call(edit state, id, call) }
+  if not call.involves(name) { fail Refusal.no_call }
+
+  leave(edit state.phones, id, edit call, name)
+  call.passed.push(name)
+  state.calls.put(id, call)
+}
+
+fn leave(edit phones: Phones, id: Int, edit call: Call, name: Name) {
+  if call.ringing() == name { call.search = :starting }
+  at = call.answerers.find(name) else return
+  _ = call.answerers.remove(at)
+  tell_members(edit phones, call, "LEFT {id} {name}")
+}
+
+pub fn end_call(edit state: State, id: Int, call: Call) {
+  if call.ringing() is some(name) { stop_ring(edit state.phones, id, name) }
+  tell_members(edit state.phones, call, "ENDED {id}")
+  state.calls.remove(id)
+}
+
+// ## Connections
+
+pub fn connect(edit state: State, session: Session) {
+  if state.phones.is_connected(session.name) { drop_from_calls(edit state, session.name) }
+  state.phones.connect(session)
+}
+
+pub fn disconnect(edit state: State, session: Session) {
+  if not state.phones.is_current(session) { return }
+  drop_from_calls(edit state, session.name)
+  state.phones.disconnect(session.name)
+}
+
+// A dropped line isn't a refusal, so the person gets a new turn if they come back.
+fn drop_from_calls(edit state: State, name: Name) {
+  for (id, call) in state.calls_where(call => call.caller == name) {
+    end_call(edit state, id, call)
+  }
+
+  for (id, before) in state.calls_where(call => call.involves(name) or call.passed.has(name)) {
+    var call = before
+    leave(edit state.phones, id, edit call, name)
+    call.passed.retain(other => other != name)
+    state.calls.put(id, call)
+  }
+}
