@@ -4,9 +4,12 @@ import ./delegations { Expense }
 import ./values { Amount, Matter, Name, Presence, Speech }
 
 const ring_time = 30s
+const max_remarks_kept = 50
 
 // What a hand wants decided.
 pub data Question { horse: Name, matter: Matter, estimate: Amount, is_urgent: Bool, reason: Speech }
+
+pub data Remark { speaker: Name, words: Speech }
 
 // Someone who has the authority for a call's present estimate.
 pub data Candidate { name: Name, presence: Presence }
@@ -25,6 +28,7 @@ pub data Call {
   search: Search = :starting,
   answerers: List<Name> = [],  // Those who answered, and are still on the call.
   passed: List<Name> = [],     // Those who hung up or let it ring out. They've had their turn.
+  remarks: List<Remark> = [],  // The latest that were said, for whoever joins next.
 }
 
 pub fn Call.expense(self, today: time.Date) -> Expense {
@@ -41,6 +45,11 @@ pub fn Call.ringing(self) -> Name? {
 
 // Whether this person is on the call, or being rung for it.
 pub fn Call.involves(self, name: Name) -> Bool { @has_member(name) or @ringing() == name }
+
+pub fn Call.remember(edit self, remark: Remark) {
+  if @remarks.size == max_remarks_kept { _ = @remarks.remove(0) }
+  @remarks.push(remark)
+}
 
 // Brings the search up to date. The candidates are in the order that they should be rung.
 pub fn Call.advance(edit self, candidates: [Candidate], now: MonotonicTime) {

@@ -1,5 +1,6 @@
 // The requests that change something. Each edits a draft of the State, which is discarded if the
 // request is refused.
+import ./calls { Remark }
 import ./now { Now }
 import ./people { Person }
 import ./protocol { Command }
@@ -39,6 +40,7 @@ pub fn run(edit state: State, person: Person, command: Command, now: Now) -> Tex
       return "OK {state.call(id).question.estimate}"
     }
     :hang_up(id) => switchboard.hang_up(edit state, person.name, id)
+    :say(id, words) => switchboard.say(edit state, id, Remark { speaker: person.name, words })
   }
 
   "OK"

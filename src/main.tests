@@ -217,3 +217,33 @@ test "a call moves on when a line drops, and ends when its horse leaves" {
       == "* JOINED 1 ann\n* FOUND 1 ann\n* LEFT 1 ann\n* RINGING 1 bo\n* ENDED 1"
   })
 }
+
+test "only the people on a call hear it, and whoever joins hears what they missed" {
+  with_stable(() => {
+    _ = send("hal", "CALL star vet 80 routine lame")
+    expect send("hal", "SAY 1 left fore, since this morning") == "OK"
+    expect send("ann", "SAY 1 hello?") == "* RING 1 hal star vet 80.00 routine lame\nERR no_call"
+    expect send("meg", "SAY 1 hello?") == "ERR no_call"
+    expect send("ann", "ANSWER 1")
+      == "* SAID 1 hal left fore, since this morning\n* FOUND 1 ann\nOK 80.00"
+    expect send("ann", "SAY 1 ask Bo") == "OK"
+    expect receive("hal").ends_with("* SAID 1 ann ask Bo")
+
+    expect send("ann", "HANGUP 1") == "OK"
+    expect send("hal", "SAY 1 will do").ends_with("OK")
+    for name in ["ann", "cy", "meg"] { expect receive(name) == "" }
+    expect receive("bo") == "* RING 1 hal star vet 80.00 routine lame"
+  })
+}
+
+test "someone who is taken out of the people file hears no more" {
+  with_stable(() => {
+    _ = send("hal", "CALL star vet 80 routine lame")
+    expect send("ann", "ANSWER 1").ends_with("OK 80.00")
+    write_file("people", people_file.replace("ann 0", "# ann 0"))
+    wait(3s)
+    _ = send("hal", "SAY 1 still there?")
+    expect receive("ann") == "BYE unauthorized"
+    expect receive("bo").starts_with("* RING 1")
+  })
+}

@@ -23,6 +23,7 @@ pub type Command =
   | call(Question)
   | answer(id: Int)
   | hang_up(id: Int)
+  | say(id: Int, words: Speech)
 
 // The name that has to be in the people file, so that nothing is given to a misspelled one.
 pub fn Command.beneficiary(self) -> Name? {
@@ -68,6 +69,7 @@ pub fn parse(line: [u8]) -> Request {
     }))
     ["ANSWER", id] => :command(:answer(parse_id(id)))
     ["HANGUP", id] => :command(:hang_up(parse_id(id)))
+    ["SAY", id, _, ..] => :command(:say(parse_id(id), parse_speech(text, skip: 2)))
     [verb, ..] if is_verb(verb) => fail Refusal.usage
     else => fail Refusal.unknown
   }
@@ -75,7 +77,7 @@ pub fn parse(line: [u8]) -> Request {
 
 fn is_verb(word: Str) -> Bool {
   word is "HELLO" | "BOARD" | "UNBOARD" | "HORSES" | "DELEGATE" | "REVOKE" | "DELEGATIONS" | "QUIET"
-    | "WHO" | "CALL" | "ANSWER" | "HANGUP"
+    | "WHO" | "CALL" | "ANSWER" | "HANGUP" | "SAY"
 }
 
 fn parse_name(word: Str) -> Name { Name.of(word) else fail Refusal.usage }

@@ -24,6 +24,12 @@ test "matters are a list, or all of them" {
   expect parse_matters(each("", "vet,", "vets", "vet,all")) fails :usage
 }
 
+test "speech can't hold anything that would let it pass for a notice" {
+  expect parse("SAY 1  il boîte, côté gauche") == :command(:say(1, "il boîte, côté gauche"))
+  expect parse("SAY 1 ok\r* APPROVED 1") == :command(:say(1, "ok * APPROVED 1"))
+  expect parse("SAY 1 {each("", "\u{1b}[2K", "a\u{2028}b", "\u{202e}b")}") fails :usage
+}
+
 test "no line makes the parser panic" (line: List<u8>) {
   _ = parse_hello(line)
   _ = parse(line) catch _ { return }

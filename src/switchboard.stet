@@ -1,5 +1,5 @@
 // Connects people to calls, and tells them what happens.
-import ./calls { Call, Candidate, Question }
+import ./calls { Call, Candidate, Question, Remark }
 import ./now { Now }
 import ./phones { Phones, Session }
 import ./refusal { Refusal }
@@ -82,6 +82,7 @@ pub fn answer(edit state: State, name: Name, id: Int, now: Now) {
   }
 
   tell_members(edit state.phones, call, "JOINED {id} {name}")
+  for remark in call.remarks { state.phones.tell(name, said(id, remark)) }
   call.passed.retain(other => other != name)
   call.answerers.push(name)
   state.calls.put(id, call)
@@ -110,6 +111,21 @@ pub fn end_call(edit state: State, id: Int, call: Call) {
   tell_members(edit state.phones, call, "ENDED {id}")
   state.calls.remove(id)
 }
+
+// ## Talking
+
+pub fn say(edit state: State, id: Int, remark: Remark) {
+  var call = state.call(id)
+  if not call.has_member(remark.speaker) { fail Refusal.no_call }
+  for name in call.members() {
+    if name != remark.speaker { state.phones.tell(name, said(id, remark)) }
+  }
+
+  call.remember(remark)
+  state.calls.put(id, call)
+}
+
+fn said(id: Int, remark: Remark) -> Text { "SAID {id} {remark.speaker} {remark.words}" }
 
 // ## Connections
 
