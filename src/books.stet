@@ -48,8 +48,66 @@ pub fn Book.deciders(self, expense: Expense) -> List<Chain> {
   find_chains(@owner, @delegations, @delegations.map(delegation => delegation.allows(expense)))
 }
 
-pub fn Book.can_decide(self, person: Name, expense: Expense) -> Bool {
-  @deciders(expense).any(chain => chain.holder == person)
+// The chain by which this person may decide this expense.
+pub fn Book.chain_for(self, person: Name, expense: Expense) -> Chain {
+  claim if succeeds {
+    @authorizes(result.links, person, expense)
+      and passes_nobody_twice(@owner, @delegations, result.links)
+  }
+
+  claim if fails {
+    every links: [Size] { not @authorizes(links, person, expense) }
+  }
+
+  @deciders(expense).first_where(chain => chain.holder == person) else fail Refusal.no_authority
+}
+
+// Counts the expense against each limit along the person's chain, and returns the chain.
+pub fn Book.approve(edit self, person: Name, expense: Expense) -> Chain {
+  // It goes through exactly when some chain authorizes it.
+  claim if succeeds { (old self).authorizes(result.links, person, expense) }
+  claim if succeeds { passes_nobody_twice(@owner, old @delegations, result.links) }
+  claim if fails {
+    every links: [Size] { not (old self).authorizes(links, person, expense) }
+  }
+
+  claim if fails { identical(self, old self) }
+
+  // **To the cent.** Each link is charged the amount once, and nothing else changes.
+  claim @owner == old @owner and @delegations.size == old @delegations.size
+  claim if succeeds {
+    every link, after in @delegations {
+      after == Delegation { ..old @delegations[link], spent: after.spent }
+        and after.spent
+          == old @delegations[link].spent + if result.links.has(link) { expense.amount } else { 0 }
+    }
+  }
+
+  // However a deputy came by their authority, they spend from a limit that the owner set, and from
+  // one that was set for them.
+  claim if succeeds and person != @owner {
+    any link, after in @delegations {
+      after.giver == @owner and after.spent == old @delegations[link].spent + expense.amount
+    }
+  }
+
+  claim if succeeds and person != @owner {
+    any link, after in @delegations {
+      after.deputy == person and after.spent == old @delegations[link].spent + expense.amount
+    }
+  }
+
+  chain = @chain_for(person, expense)
+  for link in 0..@delegations.size {
+    if chain.links.has(link) { @delegations[link].spent += expense.amount }
+  }
+
+  // The owner's limit is the chain's first link.
+  prove if person != @owner {
+    chain.links.has(chain.links[0]) and @delegations[chain.links[0]].giver == @owner
+  }
+
+  chain
 }
 
 // ## Giving and taking back

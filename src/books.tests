@@ -20,6 +20,14 @@ fn Book.who(self, amount: Amount, matter: Matter = :vet, day: time.Day = 15) -> 
   @deciders(Expense { matter, amount, day: january(day) }).map(chain => chain.holder).join(" ")
 }
 
+fn Book.spend(edit self, person: Name, amount: Amount) {
+  _ = @approve(person, Expense { matter: :vet, amount, day: january(15) })
+}
+
+fn Book.spending(self) -> Text {
+  @delegations.map(delegation => "{delegation.spent}").join(" ")
+}
+
 test "a deputy has only what every link allows" {
   var book = Book("ann")
   book.give("ann", "bo", 100, matters: [:vet, :farrier], first: 10)
@@ -88,4 +96,40 @@ test "a book holds 200 delegations, and expired ones make room" {
   for _ in 0..200 { book.give("ann", "bo", 1, last: 1) }
   expect book.give("ann", "bo", 1) fails :full
   expect book.give("ann", "bo", 1, today: 2) == 201
+}
+
+test "an approval counts against each limit along its chain, to the cent" {
+  var book = Book("ann")
+  book.give("ann", "bo", 100)
+  book.give("bo", "cy", 80)
+  book.give("bo", "dee", 80)
+  book.spend("cy", 60.01)
+  book.spend("ann", 5_000)
+  expect book.spending() == "60.01 60.01 0.00"
+  expect book.spend("dee", 40) fails :no_authority
+  book.spend("dee", 39.99)
+  expect book.spending() == "100.00 60.01 39.99"
+  expect book.who(0.01) == "ann"
+}
+
+test "the shortest chain that covers an approval is charged, and a circle never is" {
+  var book = Book("ann")
+  book.give("ann", "bo", 100)
+  book.give("bo", "cy", 100)
+  book.give("cy", "bo", 100)
+  book.give("ann", "cy", 10)
+  book.spend("cy", 10)
+  book.spend("cy", 20)
+  book.spend("bo", 40)
+  expect book.spending() == "60.00 20.00 0.00 10.00"
+}
+
+test "a deputy can't refill the owner's limit by delegating afresh" {
+  var book = Book("ann")
+  book.give("ann", "bo", 100)
+  book.give("bo", "cy", 100)
+  book.spend("cy", 100)
+  book.revoke("bo", 2, january(1))
+  book.give("bo", "cy", 100)
+  expect book.spend("cy", 0.01) fails :no_authority
 }

@@ -77,9 +77,9 @@ pub fn answer(edit state: State, name: Name, id: Int, now: Now) {
   var call = state.call(id)
   is_late = call.passed.has(name) and call.search is not :found(_)
   if call.ringing() != name and not is_late { fail Refusal.no_call }
-  if not state.book_of(call.owner).can_decide(name, call.expense(now.today())) {
-    fail Refusal.no_authority
-  }
+
+  // This fails without one.
+  _ = state.book_of(call.owner).chain_for(name, call.expense(now.today()))
 
   tell_members(edit state.phones, call, "JOINED {id} {name}")
   for remark in call.remarks { state.phones.tell(name, said(id, remark)) }
