@@ -9,6 +9,11 @@ const max_remarks_kept = 50
 // What a hand wants decided.
 pub data Question { horse: Name, matter: Matter, estimate: Amount, is_urgent: Bool, reason: Speech }
 
+pub fn Question.describe(self) -> Text {
+  urgency = if @is_urgent { "urgent" } else { "routine" }
+  "{@horse} {@matter.name} {@estimate} {urgency} {@reason}"
+}
+
 pub data Remark { speaker: Name, words: Speech }
 
 // Someone who has the authority for a call's present estimate.

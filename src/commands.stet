@@ -1,6 +1,7 @@
 // The requests that change something. Each edits a draft of the State, which is discarded if the
 // request is refused.
 import ./calls { Remark }
+import ./decisions
 import ./now { Now }
 import ./people { Person }
 import ./protocol { Command }
@@ -41,6 +42,8 @@ pub fn run(edit state: State, person: Person, command: Command, now: Now) -> Tex
     }
     :hang_up(id) => switchboard.hang_up(edit state, person.name, id)
     :say(id, words) => switchboard.say(edit state, id, Remark { speaker: person.name, words })
+    :decide(id, verdict, amount) =>
+      decisions.decide(edit state, person.name, id, verdict, amount, now)
   }
 
   "OK"
@@ -60,6 +63,6 @@ fn unboard(edit state: State, person: Person, horse: Name) {
 
   // If the horse is boarded again it may have a new owner, for whom these calls don't speak.
   for (id, call) in state.calls_where(call => call.question.horse == horse) {
-    switchboard.end_call(edit state, id, call)
+    switchboard.end_call(edit state, id, call, "ENDED {id} unboarded")
   }
 }

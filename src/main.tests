@@ -180,7 +180,7 @@ test "a call rings each in turn until someone answers" {
     expect send("ann", "ANSWER 1") == "ERR no_call"
 
     close("hal")
-    expect receive("cy") == "* ENDED 1"
+    expect receive("cy") == "* ENDED 1 dropped"
   })
 }
 
@@ -214,7 +214,7 @@ test "a call moves on when a line drops, and ends when its horse leaves" {
     expect send("meg", "UNBOARD star") == "OK"
     expect receive("bo") == "* STOP 1"
     expect receive("hal")
-      == "* JOINED 1 ann\n* FOUND 1 ann\n* LEFT 1 ann\n* RINGING 1 bo\n* ENDED 1"
+      == "* JOINED 1 ann\n* FOUND 1 ann\n* LEFT 1 ann\n* RINGING 1 bo\n* ENDED 1 unboarded"
   })
 }
 
@@ -245,5 +245,67 @@ test "someone who is taken out of the people file hears no more" {
     _ = send("hal", "SAY 1 still there?")
     expect receive("ann") == "BYE unauthorized"
     expect receive("bo").starts_with("* RING 1")
+  })
+}
+
+// ## Decisions
+
+// Hal places a call with this id, and everyone before `decider` passes it on.
+fn reach(decider: Str, id: Int, estimate: Str) {
+  expect send("hal", "CALL star vet {estimate} routine lame").ends_with("OK {id}")
+  for name in ["ann", "bo", "cy"] {
+    if name == decider { break }
+    expect send(name, "HANGUP {id}").ends_with("OK")
+  }
+
+  expect send(decider, "ANSWER {id}").contains("* FOUND {id} {decider}")
+  _ = receive("hal")
+}
+
+// The last word of each line of a listing.
+fn last_words(listing: Str) -> Text {
+  listing.lines().map(line => line.words().last() else "").join(" ")
+}
+
+test "an approval ends its call, and is saved with its charges" {
+  with_stable(() => {
+    reach("cy", 1, "80.25")
+    expect send("hal", "APPROVE 1 80.25") == "ERR no_authority"
+    expect send("ann", "APPROVE 1 80.25") == "ERR no_call"
+    expect send("cy", "APPROVE 1 80") == "ERR stale"
+    expect send("cy", "APPROVE 1 80.25") == "* DECIDED 1 approved 80.25 cy\nOK"
+    expect send("cy", "APPROVE 1 80.25") == "ERR no_call"
+    expect receive("hal") == "* DECIDED 1 approved 80.25 cy"
+
+    power_loss()
+    start([])
+    _ = send("laptop", "HELLO ann-0123456789abcdef")
+    expect last_words(send("laptop", "DELEGATIONS ann")) == "80.25 80.25 OK"
+    listing = send("laptop", "DECISIONS ann")
+    expect listing.starts_with("DECISION 1 2027-01-07T17:00:")
+    expect listing.ends_with("Z approved ann>bo>cy hal star vet 80.25 routine lame\nOK")
+  })
+}
+
+test "a denial costs nothing, and a deputy sees only the decisions that went through them" {
+  with_stable(() => {
+    reach("bo", 1, "80")
+    expect send("bo", "DENY 1 80") == "* DECIDED 1 denied 80.00 bo\nOK"
+    expect last_words(send("ann", "DELEGATIONS ann")) == "0.00 0.00 OK"
+    for name in ["ann", "bo", "meg"] {
+      expect send(name, "DECISIONS ann").contains(" denied ann>bo hal ")
+    }
+
+    expect send("cy", "DECISIONS ann") == "OK"
+    expect send("ann", "DECISIONS ann 1") == "OK"
+    expect send("meg", "DECISIONS bo") == "OK"
+  })
+}
+
+test "a deputy who is revoked during a call can't decide it, and the search goes on" {
+  with_stable(() => {
+    reach("cy", 1, "80")
+    expect send("ann", "REVOKE ann 1") == "OK"
+    expect send("cy", "{each("APPROVE", "DENY")} 1 80") == "* WAITING 1 nobody\nERR no_authority"
   })
 }

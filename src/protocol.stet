@@ -5,6 +5,7 @@ import ./delegations { Terms }
 import ./now { TimeZone }
 import ./quiet { QuietHours }
 import ./refusal { Refusal }
+import ./state { Verdict }
 import ./values { Amount, Matter, Money, Name, Speech }
 
 pub type Request = query(Query) | command(Command)
@@ -13,6 +14,7 @@ pub type Query =
   | horses
   | delegations(owner: Name)
   | who(horse: Name, matter: Matter, amount: Amount)
+  | decisions(owner: Name, before: Int?)
 
 pub type Command =
   | board(horse: Name, owner: Name)
@@ -24,6 +26,7 @@ pub type Command =
   | answer(id: Int)
   | hang_up(id: Int)
   | say(id: Int, words: Speech)
+  | decide(id: Int, verdict: Verdict, amount: Amount)
 
 // The name that has to be in the people file, so that nothing is given to a misspelled one.
 pub fn Command.beneficiary(self) -> Name? {
@@ -70,6 +73,10 @@ pub fn parse(line: [u8]) -> Request {
     ["ANSWER", id] => :command(:answer(parse_id(id)))
     ["HANGUP", id] => :command(:hang_up(parse_id(id)))
     ["SAY", id, _, ..] => :command(:say(parse_id(id), parse_speech(text, skip: 2)))
+    ["APPROVE", id, amount] => :command(:decide(parse_id(id), :approved, parse_amount(amount)))
+    ["DENY", id, amount] => :command(:decide(parse_id(id), :denied, parse_amount(amount)))
+    ["DECISIONS", owner] => :query(:decisions(parse_name(owner), none))
+    ["DECISIONS", owner, before] => :query(:decisions(parse_name(owner), parse_id(before)))
     [verb, ..] if is_verb(verb) => fail Refusal.usage
     else => fail Refusal.unknown
   }
@@ -77,7 +84,7 @@ pub fn parse(line: [u8]) -> Request {
 
 fn is_verb(word: Str) -> Bool {
   word is "HELLO" | "BOARD" | "UNBOARD" | "HORSES" | "DELEGATE" | "REVOKE" | "DELEGATIONS" | "QUIET"
-    | "WHO" | "CALL" | "ANSWER" | "HANGUP" | "SAY"
+    | "WHO" | "CALL" | "ANSWER" | "HANGUP" | "SAY" | "APPROVE" | "DENY" | "DECISIONS"
 }
 
 fn parse_name(word: Str) -> Name { Name.of(word) else fail Refusal.usage }

@@ -1,12 +1,15 @@
 // The requests that only read.
+import time
 import ./books { Book }
 import ./delegations { Delegation, Expense }
 import ./now { Now }
 import ./people { Person }
 import ./protocol { Query }
 import ./refusal { Refusal }
-import ./state { State }
+import ./state { Decision, State }
 import ./values { Name }
+
+const decisions_per_page = 100
 
 // Returns the reply, which is a line for each item and then "OK".
 pub fn run(state: State, person: Person, query: Query, now: Now) -> Text {
@@ -15,6 +18,7 @@ pub fn run(state: State, person: Person, query: Query, now: Now) -> Text {
     :delegations(owner) => list_delegations(state.book_of(owner), person, now)
     :who(horse, matter, amount) =>
       list_deciders(state, person, horse, Expense { matter, amount, day: now.today() }, now)
+    :decisions(owner, before) => list_decisions(state, person, owner, before)
   }
 
   lines.push("OK")
@@ -56,4 +60,27 @@ fn list_deciders(
   state.book_of(owner).deciders(expense).map(chain => {
     "PERSON {chain.holder} {state.presence(chain.holder, now).name}"
   })
+}
+
+// Newest first. A deputy sees only the decisions that went through them.
+fn list_decisions(state: State, person: Person, owner: Name, before: Int?) -> List<Text> {
+  var lines = List<Text>()
+  end = before else state.last_call_id + 1
+  for row in state.decisions.all().under(owner).before((owner, end)).reversed() {
+    decision = row.value()
+    is_visible = person.is_staff()
+      or person.name == owner
+      or decision.links.any(link => link.deputy == person.name)
+    if is_visible { lines.push(describe_decision(owner, row.key().1, decision)) }
+    if lines.size == decisions_per_page { break }
+  }
+
+  lines
+}
+
+fn describe_decision(owner: Name, id: Int, decision: Decision) -> Text {
+  Decision { at, caller, question, verdict, links } = decision
+  var chain: Text = owner
+  for link in links { chain.add(">{link.deputy}") }
+  "DECISION {id} {time.format(at)} {verdict.name} {chain} {caller} {question.describe()}"
 }

@@ -8,6 +8,7 @@ pub type Refusal =
   | no_delegation  // There's no such delegation, or it's not this person's business.
   | no_call        // There's no such call, or this person isn't on it or being rung for it.
   | no_authority   // No chain of delegations lets this person decide that.
+  | stale          // That amount isn't the call's present estimate.
   | dates          // The delegation would end before it starts, or before today.
   | exists         // A horse with that name boards here already.
   | full           // A quota is used up.

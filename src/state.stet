@@ -2,19 +2,34 @@
 import server/saved_state
 import server/store
 import ./books { Book }
-import ./calls { Call }
+import ./calls { Call, Question }
 import ./now { Now }
 import ./phones { Phones }
 import ./quiet { QuietHours }
 import ./refusal { Refusal }
-import ./values { Name, Presence }
+import ./values { Amount, Name, Presence }
 
 pub data Horse { owner: Name }
+
+pub type Verdict = approved | denied
+
+// A delegation that a decision relied on. The delegation itself may be long gone.
+pub data Link { id: Int, deputy: Name }
+
+// The last link's deputy decided, or the owner did if there are no links.
+pub data Decision {
+  at: Moment,
+  caller: Name,
+  question: Question,
+  verdict: Verdict,
+  links: List<Link>,
+}
 
 pub data State {
   horses: store.Table<Name, Horse> = store.Table(),
   books: store.Table<Name, Book> = store.Table(),
   quiet_hours: store.Table<Name, QuietHours> = store.Table(),
+  decisions: store.Table<(Name, Int), Decision> = store.Table(),  // By owner and call.
   last_call_id: Int = 0,
 
   // These end with their connections, so they aren't saved. They're here so that an approval and
@@ -28,7 +43,28 @@ pub State is store.Tables
 pub const database = saved_state.Database<State>.new()
 
 pub State is saved_state.Stored {
-  fn rules(_before: State, _after: State, edit _tx: saved_state.Tx) {}
+  // This runs after every change, and nothing is saved if a rule is broken.
+  fn rules(before: State, after: State, edit tx: saved_state.Tx) {
+    decisions_are_fixed = after.decisions.all_old_rows(before.decisions, _ => false)
+    tx.guard_rule("a decision is never changed or removed", decisions_are_fixed)
+
+    are_charged = after.decisions.all_changes(before.decisions, (key, _, row) => {
+      decision = row else return true
+      is_charged(decision, before.book_of(key.0), after.book_of(key.0))
+    })
+
+    tx.guard_rule("a decision is saved together with its charge to each limit", are_charged)
+  }
+}
+
+fn is_charged(decision: Decision, before: Book, after: Book) -> Bool {
+  charge: Amount = if decision.verdict is :approved { decision.question.estimate } else { 0 }
+  decision.links.all(link => {
+    earlier =
+      before.delegations.first_where(delegation => delegation.id == link.id) else return false
+    later = after.delegations.first_where(delegation => delegation.id == link.id) else return false
+    later.spent - earlier.spent == charge
+  })
 }
 
 pub fn State.owner_of(self, horse: Name) -> Name {

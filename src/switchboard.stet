@@ -38,18 +38,13 @@ fn announce_search(edit phones: Phones, id: Int, call: Call) {
   match call.search {
     :starting => panic("the call has been advanced")
     :ringing(name, _) => {
-      phones.tell(name, "RING {id} {call.caller} {describe(call.question)}")
+      phones.tell(name, "RING {id} {call.caller} {call.question.describe()}")
       tell_members(edit phones, call, "RINGING {id} {name}")
     }
     :found(name) => tell_members(edit phones, call, "FOUND {id} {name}")
     :waiting(true) => tell_members(edit phones, call, "WAITING {id} quiet")
     :waiting(false) => tell_members(edit phones, call, "WAITING {id} nobody")
   }
-}
-
-fn describe(question: Question) -> Text {
-  Question { horse, matter, estimate, is_urgent, reason } = question
-  "{horse} {matter.name} {estimate} {if is_urgent { "urgent" } else { "routine" }} {reason}"
 }
 
 fn stop_ring(edit phones: Phones, id: Int, name: Name) { phones.tell(name, "STOP {id}") }
@@ -91,7 +86,7 @@ pub fn answer(edit state: State, name: Name, id: Int, now: Now) {
 // The caller ends a call by hanging up, and anyone else passes it on.
 pub fn hang_up(edit state: State, name: Name, id: Int) {
   var call = state.call(id)
-  if name == call.caller { return end_call(edit state, id, call) }
+  if name == call.caller { return end_call(edit state, id, call, "ENDED {id} hangup") }
   if not call.involves(name) { fail Refusal.no_call }
 
   leave(edit state.phones, id, edit call, name)
@@ -106,9 +101,9 @@ fn leave(edit phones: Phones, id: Int, edit call: Call, name: Name) {
   tell_members(edit phones, call, "LEFT {id} {name}")
 }
 
-pub fn end_call(edit state: State, id: Int, call: Call) {
+pub fn end_call(edit state: State, id: Int, call: Call, notice: Str) {
   if call.ringing() is some(name) { stop_ring(edit state.phones, id, name) }
-  tell_members(edit state.phones, call, "ENDED {id}")
+  tell_members(edit state.phones, call, notice)
   state.calls.remove(id)
 }
 
@@ -143,7 +138,7 @@ pub fn disconnect(edit state: State, session: Session) {
 // A dropped line isn't a refusal, so the person gets a new turn if they come back.
 fn drop_from_calls(edit state: State, name: Name) {
   for (id, call) in state.calls_where(call => call.caller == name) {
-    end_call(edit state, id, call)
+    end_call(edit state, id, call, "ENDED {id} dropped")
   }
 
   for (id, before) in state.calls_where(call => call.involves(name) or call.passed.has(name)) {
