@@ -51,6 +51,18 @@ pub fn Call.ringing(self) -> Name? {
 // Whether this person is on the call, or being rung for it.
 pub fn Call.involves(self, name: Name) -> Bool { @has_member(name) or @ringing() == name }
 
+// Whoever passed a call on may have been counting on someone further down to take it. So when it
+// becomes dearer or urgent, everyone gets a new turn.
+pub fn Call.set_estimate(edit self, estimate: Amount) {
+  if estimate > @question.estimate { @passed.clear() }
+  @question.estimate = estimate
+}
+
+pub fn Call.make_urgent(edit self) {
+  if not @question.is_urgent { @passed.clear() }
+  @question.is_urgent = true
+}
+
 pub fn Call.remember(edit self, remark: Remark) {
   if @remarks.size == max_remarks_kept { _ = @remarks.remove(0) }
   @remarks.push(remark)

@@ -42,6 +42,8 @@ pub fn run(edit state: State, person: Person, command: Command, now: Now) -> Tex
     }
     :hang_up(id) => switchboard.hang_up(edit state, person.name, id)
     :say(id, words) => switchboard.say(edit state, id, Remark { speaker: person.name, words })
+    :set_estimate(id, estimate) => switchboard.set_estimate(edit state, person.name, id, estimate)
+    :make_urgent(id) => switchboard.make_urgent(edit state, person.name, id)
     :decide(id, verdict, amount) =>
       decisions.decide(edit state, person.name, id, verdict, amount, now)
   }

@@ -309,3 +309,37 @@ test "a deputy who is revoked during a call can't decide it, and the search goes
     expect send("cy", "{each("APPROVE", "DENY")} 1 80") == "* WAITING 1 nobody\nERR no_authority"
   })
 }
+
+// ## Rising estimates
+
+test "an estimate that outgrows the deputy brings in someone with more authority" {
+  with_stable(() => {
+    reach("cy", 1, "80")
+    expect send("cy", "ESTIMATE 1 10") == "ERR forbidden"
+    expect send("hal", "ESTIMATE 1 100") == "* ESTIMATE 1 100.00\nOK"
+    expect send("hal", "ESTIMATE 1 100.01") == "* ESTIMATE 1 100.01\n* RINGING 1 ann\nOK"
+    expect send("cy", "APPROVE 1 100").ends_with("ERR stale")
+    expect send("cy", "APPROVE 1 100.01") == "ERR no_authority"
+    expect send("cy", "SAY 1 that's over my limit") == "OK"
+    expect send("ann", "HANGUP 1") == "* RING 1 hal star vet 100.01 routine lame\nOK"
+
+    expect send("bo", "ANSWER 1")
+      .ends_with("* SAID 1 cy that's over my limit\n* FOUND 1 bo\nOK 100.01")
+    expect send("bo", "APPROVE 1 100.01").ends_with("OK")
+    expect receive("cy").ends_with("* DECIDED 1 approved 100.01 bo")
+    expect last_words(send("ann", "DELEGATIONS ann")) == "100.01 0.00 OK"
+  })
+}
+
+test "a rising estimate doesn't break quiet hours, until the call is made urgent" {
+  with_stable(() => {
+    expect send("ann", "QUIET 09:00 17:00") == "OK"
+    _ = send("hal", "CALL star vet 200 routine off his feed")
+    expect send("hal", "ESTIMATE 1 2000") == "* ESTIMATE 1 2000.00\n* WAITING 1 quiet\nOK"
+    expect receive("bo").ends_with("* ESTIMATE 1 2000.00\n* STOP 1")
+    expect receive("ann") == ""
+
+    expect send("hal", "URGENT 1") == "* URGENT 1\n* RINGING 1 ann\nOK"
+    expect receive("ann") == "* RING 1 hal star vet 2000.00 urgent off his feed"
+  })
+}

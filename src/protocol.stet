@@ -26,6 +26,8 @@ pub type Command =
   | answer(id: Int)
   | hang_up(id: Int)
   | say(id: Int, words: Speech)
+  | set_estimate(id: Int, estimate: Amount)
+  | make_urgent(id: Int)
   | decide(id: Int, verdict: Verdict, amount: Amount)
 
 // The name that has to be in the people file, so that nothing is given to a misspelled one.
@@ -73,6 +75,8 @@ pub fn parse(line: [u8]) -> Request {
     ["ANSWER", id] => :command(:answer(parse_id(id)))
     ["HANGUP", id] => :command(:hang_up(parse_id(id)))
     ["SAY", id, _, ..] => :command(:say(parse_id(id), parse_speech(text, skip: 2)))
+    ["ESTIMATE", id, estimate] => :command(:set_estimate(parse_id(id), parse_amount(estimate)))
+    ["URGENT", id] => :command(:make_urgent(parse_id(id)))
     ["APPROVE", id, amount] => :command(:decide(parse_id(id), :approved, parse_amount(amount)))
     ["DENY", id, amount] => :command(:decide(parse_id(id), :denied, parse_amount(amount)))
     ["DECISIONS", owner] => :query(:decisions(parse_name(owner), none))
@@ -84,7 +88,8 @@ pub fn parse(line: [u8]) -> Request {
 
 fn is_verb(word: Str) -> Bool {
   word is "HELLO" | "BOARD" | "UNBOARD" | "HORSES" | "DELEGATE" | "REVOKE" | "DELEGATIONS" | "QUIET"
-    | "WHO" | "CALL" | "ANSWER" | "HANGUP" | "SAY" | "APPROVE" | "DENY" | "DECISIONS"
+    | "WHO" | "CALL" | "ANSWER" | "HANGUP" | "SAY" | "APPROVE" | "DENY" | "DECISIONS" | "ESTIMATE"
+    | "URGENT"
 }
 
 fn parse_name(word: Str) -> Name { Name.of(word) else fail Refusal.usage }

@@ -4,7 +4,7 @@ import ./now { Now }
 import ./phones { Phones, Session }
 import ./refusal { Refusal }
 import ./state { State }
-import ./values { Name, Presence }
+import ./values { Amount, Name, Presence }
 
 const max_calls = 200
 const max_calls_per_caller = 20
@@ -121,6 +121,28 @@ pub fn say(edit state: State, id: Int, remark: Remark) {
 }
 
 fn said(id: Int, remark: Remark) -> Text { "SAID {id} {remark.speaker} {remark.words}" }
+
+// ## Changing the question
+
+pub fn set_estimate(edit state: State, name: Name, id: Int, estimate: Amount) {
+  revise(edit state, name, id, "ESTIMATE {id} {estimate}", call => call.set_estimate(estimate))
+}
+
+pub fn make_urgent(edit state: State, name: Name, id: Int) {
+  revise(edit state, name, id, "URGENT {id}", call => call.make_urgent())
+}
+
+// Only the caller may, or a deputy could lower an estimate to fit their own limit.
+fn revise(edit state: State, name: Name, id: Int, notice: Str, change: fn(edit Call)) {
+  var call = state.call(id)
+  if not call.has_member(name) { fail Refusal.no_call }
+  if name != call.caller { fail Refusal.forbidden }
+
+  change(edit call)
+  tell_members(edit state.phones, call, notice)
+  if call.ringing() is some(rung) { state.phones.tell(rung, notice) }
+  state.calls.put(id, call)
+}
 
 // ## Connections
 
