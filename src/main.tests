@@ -1,7 +1,9 @@
 // These tests run the real main on a simulated network, disk and clock.
+import tasks
 import time
 import server/scenarios {
-  checkpoint, close, move_clock, power_loss, start, wait, write_bytes, write_file,
+  checkpoint, close, move_clock, power_loss, send_sigterm, set_disk_fault, start, wait, write_bytes,
+  write_file,
 }
 
 with scenarios
@@ -341,5 +343,81 @@ test "a rising estimate doesn't break quiet hours, until the call is made urgent
 
     expect send("hal", "URGENT 1") == "* URGENT 1\n* RINGING 1 ann\nOK"
     expect receive("ann") == "* RING 1 hal star vet 2000.00 urgent off his feed"
+  })
+}
+
+// ## Races and failures
+
+// Sends each line on its connection at the same moment. Returns the replies, without the notices.
+fn send_together(requests: [(Str, Str)]) -> List<Text> {
+  tasks.map(requests, ((name, line)) => {
+    send(name, line).lines().filter(received => not received.starts_with("* ")).join("\n")
+  })
+}
+
+test "when two deputies spend one limit at once, only one succeeds" {
+  with_stable(() => {
+    reach("bo", 1, "250")
+    reach("cy", 2, "50.01")
+    replies =
+      simulate(only: [], () => send_together([("bo", "APPROVE 1 250"), ("cy", "APPROVE 2 50.01")]))
+    expect replies.sorted() == ["ERR no_authority", "OK"]
+    spent = if replies[0] == "OK" { "250.00 0.00 OK" } else { "50.01 50.01 OK" }
+    expect last_words(send("ann", "DELEGATIONS ann")) == spent
+  })
+}
+
+test "an approval that crosses a new estimate is never for the new amount" {
+  with_stable(() => {
+    reach("bo", 1, "80")
+    replies =
+      simulate(only: [], () => send_together([("bo", "APPROVE 1 80"), ("hal", "ESTIMATE 1 90")]))
+    spent = last_words(send("ann", "DELEGATIONS ann"))
+    expect (replies == ["OK", "ERR no_call"] and spent == "80.00 0.00 OK")
+      or (replies == ["ERR stale", "OK"] and spent == "0.00 0.00 OK")
+  })
+}
+
+test "whatever fails, an approval is saved whole or not at all, and one that was heard is kept" {
+  with_stable(() => {
+    reach("cy", 1, "80")
+    heard = simulate(() => send("cy", "APPROVE 1 80") + receive("hal"))
+
+    _ = send("laptop", "HELLO ann-0123456789abcdef")
+    spent = last_words(send("laptop", "DELEGATIONS ann"))
+    decisions = last_words(send("laptop", "DECISIONS ann"))
+    was_saved = spent == "80.00 80.00 OK" and decisions == "lame OK"
+    was_dropped = spent == "0.00 0.00 OK" and decisions == "OK"
+    expect was_saved or (was_dropped and not heard.contains("DECIDED"))
+  })
+}
+
+test "with a full disk nothing is approved, but people can still talk, come and go" {
+  with_stable(() => {
+    reach("cy", 1, "80")
+    set_disk_fault(:full)
+    expect send("cy", "APPROVE 1 80") == "ERR unavailable"
+    expect send("cy", "SAY 1 that didn't work") == "OK"
+    close("cy")
+    expect receive("hal") == "* SAID 1 cy that didn't work\n* LEFT 1 cy\n* WAITING 1 nobody"
+    expect sign_in("cy").contains("* RING 1")
+
+    set_disk_fault(:ok)
+    _ = send("cy", "ANSWER 1")
+    expect send("cy", "APPROVE 1 80") == "* DECIDED 1 approved 80.00 cy\nOK"
+  })
+}
+
+test "a shutdown says goodbye, and a call's id isn't used again" {
+  with_stable(() => {
+    reach("ann", 1, "80")
+    since = checkpoint()
+    send_sigterm()
+    expect since.exit_codes() == [0]
+    expect receive("hal").ends_with("BYE shutdown")
+
+    start([])
+    _ = send("tablet", "HELLO hal-0123456789abcdef")
+    expect send("tablet", "CALL star vet 80 routine lame") == "* WAITING 2 nobody\nOK 2"
   })
 }
