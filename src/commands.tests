@@ -1,0 +1,310 @@
+// Runs random days at a small stable, and compares them with a model that's written from SPEC.md
+// and NOTES.md. The model tries every chain, counts in whole cents, and calls none of the rules.
+import random
+import time
+import ./now { TimeZone }
+import ./phones { Session }
+
+const names: List<Name> = ["ann", "bo", "cy", "dee", "hal"]  // Ann owns the horse, and Hal calls.
+const matters = ["vet", "feed"]
+const day_seconds = 86_400
+
+// ## The model
+
+data Grant { id: Int, giver: Name, deputy: Name, matters: Str, left: Int, first: Int, last: Int }
+
+data Asking {
+  matter: Str,
+  cents: Int,
+  is_urgent: Bool,
+  on_call: List<Name> = ["hal"],
+  had_turn: List<Name> = [],
+  rung: Name? = none,
+  rung_at: Int = 0,
+}
+
+data Model {
+  seconds: Int = 0,
+  grants: List<Grant> = [],
+  asking: Map<Int, Asking> = Map(),
+  quiet_from_hour: Map<Name, Int> = Map(),  // Quiet hours last for 12.
+  away: List<Name> = [],
+}
+
+fn Model.day(self) -> Int { @seconds / day_seconds }
+
+// Every chain that starts with `so_far`, and uses no grant twice. It may go in circles.
+fn all_chains(
+  grants: [Grant],
+  so_far: List<Int>,
+  holder: Name,
+  edit found: List<(List<Int>, Name)>,
+) {
+  found.push((so_far, holder))
+  for grant in grants {
+    if grant.giver == holder and not so_far.has(grant.id) {
+      all_chains(grants, so_far + [grant.id], grant.deputy, edit found)
+    }
+  }
+}
+
+fn chains_from_ann(grants: [Grant]) -> List<(List<Int>, Name)> {
+  var found = List<(List<Int>, Name)>()
+  all_chains(grants, [], "ann", edit found)
+  found.sorted_by(((ids, _)) => (ids.size, ids))
+}
+
+fn Model.chains_for(self, asking: Asking) -> List<(List<Int>, Name)> {
+  chains_from_ann(@grants.filter(grant => {
+    (grant.matters == "all" or grant.matters == asking.matter)
+      and grant.left >= asking.cents
+      and grant.first <= @day()
+  }))
+}
+
+fn Model.has_standing(self, name: Name) -> Bool {
+  chains_from_ann(@grants).any(((_, holder)) => holder == name)
+}
+
+fn Model.may_ring(self, name: Name, asking: Asking) -> Bool {
+  is_quiet =
+    @quiet_from_hour.get(name) is some(from) and (@seconds / 3_600 - from).floor_mod(24) < 12
+  name != "hal"
+    and not @away.has(name)
+    and not asking.had_turn.has(name)
+    and (asking.is_urgent or not is_quiet)
+}
+
+// Returns the start of each RING that should be sent, with the name of who gets it.
+fn Model.settle(edit self) -> List<Text> {
+  today = @day()
+  @grants.retain(grant => grant.last >= today)
+  @grants = @grants.filter(grant => @has_standing(grant.giver))
+
+  var rings = List<Text>()
+  for id in @asking.keys() {
+    var asking = @asking[id]
+    if asking.rung is some(name) and @seconds - asking.rung_at >= 30 { asking.had_turn.push(name) }
+    able = @chains_for(asking).map(((_, holder)) => holder)
+    is_found = able.any(name => name != "hal" and asking.on_call.has(name))
+    due = able.filter(name => not is_found and @may_ring(name, asking))
+    if not due.any(name => asking.rung == name) {
+      asking.rung = if due.is_empty() { none } else { due[0] }
+      asking.rung_at = @seconds
+      if asking.rung is some(name) { rings.push("{name} RING {id}") }
+    }
+
+    @asking[id] = asking
+  }
+
+  rings
+}
+
+// ## The relay, as talk.stet runs it but without a disk or a network
+
+type Stable {
+  state: State = State {},
+  model: Model = Model {},
+  start: MonotonicTime,
+  steps: Int = 0,
+  rng: random.Rng = random.new(0),
+}
+
+fn Stable.now(self) -> Now {
+  elapsed = Duration.from_seconds(@model.seconds)
+  utc = TimeZone.named("UTC") else panic("that's a zone")
+  moment = Moment.epoch() + elapsed
+  Now { moment, at_stable: utc.local_time(moment), steady: @start + elapsed }
+}
+
+fn session_of(name: Name) -> Session { Session { name, id: [] } }
+
+// Returns the id in the reply, or 0 if it has no id, or none if the command was refused.
+fn Stable.send(edit self, name: Name, line: Str) -> ignorable Int? {
+  :command(command) = protocol.parse(line) else panic("that isn't a command")
+  var draft = copy @state
+  reply = run(edit draft, Person { name, role: :manager }, command, @now()) catch _ { return none }
+  @state = draft
+  reply.trim_prefix("OK ").to_int() else 0
+}
+
+fn money(cents: Int) -> Text { "{cents / 100}.{(cents % 100).zero_pad(2)}" }
+fn date(day: Int) -> time.Date { time.date(Moment.from_seconds(day * day_seconds)) }
+
+// ## The steps
+
+fn Stable.delegate(edit self, giver: Name) {
+  if @model.grants.size == 7 { return }  // The model's search is exponential.
+  (deputy, covered, left) =
+    (names[@rng.below(5)], ["all", "all", "vet"][@rng.below(3)], @rng.below(16))
+  first = @model.day() + @rng.below(4) / 3
+  last = first + @rng.below(3)
+  id = @send(giver, "DELEGATE ann {deputy} {covered} {money(left)} {date(first)} {date(last)}")
+  expect (id is not none) == @model.has_standing(giver)
+  if id is some(number) {
+    @model.grants.push(Grant { id: number, giver, deputy, matters: covered, left, first, last })
+  }
+}
+
+fn Stable.revoke(edit self, name: Name) {
+  grant = @model.grants.get(@rng.below(7)) else return
+  may = name == "ann" or name == grant.giver or name == grant.deputy
+  expect (@send(name, "REVOKE ann {grant.id}") is not none) == may
+  if may { @model.grants.retain(other => other.id != grant.id) }
+}
+
+fn Stable.call(edit self) {
+  if @model.asking.size == 2 { return }
+  asking = Asking {
+    matter: matters[@rng.below(2)],
+    cents: @rng.below(6),
+    is_urgent: @rng.below(4) == 0,
+  }
+
+  urgency = if asking.is_urgent { "urgent" } else { "routine" }
+  id = @send("hal", "CALL star {asking.matter} {money(asking.cents)} {urgency} why")
+    else panic("refused")
+  @model.asking[id] = asking
+}
+
+fn Stable.come_or_go(edit self, name: Name) {
+  if name == "hal" { return }
+  if @model.away.has(name) {
+    switchboard.connect(edit @state, session_of(name))
+    return @model.away.retain(other => other != name)
+  }
+
+  switchboard.disconnect(edit @state, session_of(name))
+  @model.away.push(name)
+  for id in @model.asking.keys() {
+    @model.asking[id].on_call.retain(other => other != name)
+    @model.asking[id].had_turn.retain(other => other != name)
+  }
+}
+
+// Returns the start of each SAID that should be sent.
+fn Stable.act_on_call(edit self, name: Name, id: Int) -> List<Text> {
+  var asking = @model.asking[id]
+  chains = @model.chains_for(asking)
+  own_chain = chains.first_where(((_, holder)) => holder == name)
+  is_on = asking.on_call.has(name)
+  var heard = List<Text>()
+  match @rng.below(8) {
+    0..=2 if not is_on => {
+      is_found = chains.any(((_, holder)) => holder != "hal" and asking.on_call.has(holder))
+      may = own_chain is not none
+        and (asking.rung == name or (asking.had_turn.has(name) and not is_found))
+      expect (@send(name, "ANSWER {id}") is not none) == may
+      if may {
+        asking.on_call.push(name)
+        asking.had_turn.retain(other => other != name)
+      }
+    }
+    0..=3 => {
+      may = is_on and own_chain is not none
+      expect (@send(name, "APPROVE {id} {money(asking.cents)}") is not none) == may
+      if is_on and own_chain is some((ids, _)) {
+        for edit grant in @model.grants {
+          if ids.has(grant.id) { grant.left -= asking.cents }
+        }
+
+        @model.asking.retain((other, _) => other != id)
+        return []
+      }
+    }
+    4 if name != "hal" => {
+      may = is_on or asking.rung == name
+      expect (@send(name, "HANGUP {id}") is not none) == may
+      asking.on_call.retain(other => other != name)
+      if may { asking.had_turn.push(name) }
+    }
+    5 => {
+      cents = @rng.below(10)
+      @send("hal", "ESTIMATE {id} {money(cents)}")
+      if cents > asking.cents { asking.had_turn.clear() }
+      asking.cents = cents
+    }
+    6 if name == "hal" => {
+      @send("hal", "URGENT {id}")
+      if not asking.is_urgent { asking.had_turn.clear() }
+      asking.is_urgent = true
+    }
+    else => {
+      expect (@send(name, "SAY {id} step-{@steps}") is not none) == is_on
+      if is_on {
+        heard = asking.on_call.filter(other => other != name).map(other => "{other} SAID {id}")
+      }
+    }
+  }
+
+  @model.asking[id] = asking
+  heard
+}
+
+fn Stable.take_step(edit self) {
+  @steps += 1
+  name = names[@rng.below(5)]
+  var expected = List<Text>()
+  match @rng.below(20) {
+    0 => @come_or_go(name)
+    1 => @model.seconds += [10, 30, 8 * 3_600][@rng.below(3)]
+    _ if @model.away.has(name) => @come_or_go(name)
+    2..=6 => @delegate(name)
+    7 => @revoke(name)
+    8 => {
+      from = @rng.below(24)
+      @send(name, "QUIET {from.zero_pad(2)}:00 {((from + 12) % 24).zero_pad(2)}:00")
+      @model.quiet_from_hour[name] = from
+    }
+    9..=10 => @call()
+    else => {
+      if @model.asking.keys().get(@rng.below(2)) is some(id) { expected = @act_on_call(name, id) }
+    }
+  }
+
+  switchboard.advance(edit @state, @now())
+  expected.append(@model.settle())
+  expect @take_rings_and_speech().sorted() == expected.sorted()
+
+  left = @state.book_of("ann").standing_delegations(@now().today()).map(delegation => {
+    (delegation.id, (delegation.terms.limit - delegation.spent).units)
+  })
+
+  expect left == @model.grants.map(grant => (grant.id, grant.left))
+}
+
+// Leaves out what's played back to someone who has just answered.
+fn Stable.take_rings_and_speech(edit self) -> List<Text> {
+  var found = List<Text>()
+  for name in names {
+    if @model.away.has(name) { continue }
+    for line in @state.phones.take_outbox(session_of(name)).text.lines() {
+      words = line.words().list()
+      is_new_speech = words[1] == "SAID" and words[4] == "step-{@steps}"
+      if words[1] == "RING" or is_new_speech { found.push("{name} {words[1]} {words[2]}") }
+    }
+  }
+
+  found
+}
+
+test "who is rung, who hears, who may approve and what's left all match the model" {
+  set_time_limit(120s)
+  var stable = Stable { start: Clock.monotonic(), rng: random.new(each(0..150)) }
+  for name in names { switchboard.connect(edit stable.state, session_of(name)) }
+  stable.send("hal", "BOARD star ann")
+  for _ in 0..300 { stable.take_step() }
+}
+
+// ## Quotas
+
+test "a hand may have 20 calls open" {
+  var stable = Stable { start: Clock.monotonic() }
+  stable.send("hal", "BOARD star ann")
+  for id in 1..=20 {
+    expect stable.send("hal", "CALL star vet 1 routine why") == id
+  }
+
+  expect stable.send("hal", "CALL star vet 1 routine why") is none
+  expect stable.send("dee", "CALL star vet 1 routine why") == 21
+}
