@@ -6,18 +6,13 @@ import ./phones { Outbox, Session }
 import ./state { State, database }
 import ./switchboard
 
-// Runs `apply` on a draft of the State, brings the calls up to date, and waits until that's on
-// disk. If it's refused, nothing changes and nobody is told anything.
+// Runs `apply` on a draft of the State, and waits until its edits are on disk. If it's refused,
+// nothing changes and nobody is told anything.
 pub fn make<T: Copy + Owned, E: Copy + Owned>(
   stable_zone: TimeZone,
   apply: pure fn(edit State, Now) -> T fails E uses nothing,
 ) -> T {
-  database.change(rules.no_caller(), (state, _) => {
-    now = Now.read(stable_zone)
-    result = apply(edit state, now)
-    switchboard.advance(edit state, now)
-    result
-  })
+  database.change(rules.no_caller(), (state, _) => apply(edit state, Now.read(stable_zone)))
 }
 
 pub fn take_outbox(session: Session) -> Outbox {
@@ -29,7 +24,9 @@ pub fn take_outbox(session: Session) -> Outbox {
 pub fn keep_time(stable_zone: TimeZone) {
   while tasks.sleep(1s) is :woke {
     if database.state().calls.size() == 0 { continue }
-    tasks.isolated(() => make(stable_zone, (_, _) => {})) catch e {
+    tasks.isolated(
+      () => make(stable_zone, (state, now) => switchboard.advance(edit state, now))
+    ) catch e {
       Log.line("can't bring the calls up to date: {e}")
     }
   }

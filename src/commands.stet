@@ -14,6 +14,14 @@ const max_horses = 5_000
 
 // Returns the reply.
 pub fn run(edit state: State, person: Person, command: Command, now: Now) -> Text {
+  reply = apply(edit state, person, command, now)
+
+  // Talk is most of the traffic, and can't change who is rung.
+  if command is not :say(_, _) { switchboard.advance(edit state, now) }
+  reply
+}
+
+fn apply(edit state: State, person: Person, command: Command, now: Now) -> Text {
   match command {
     :board(horse, owner) => board(edit state, person, horse, owner)
     :unboard(horse) => unboard(edit state, person, horse)

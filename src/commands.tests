@@ -107,7 +107,17 @@ type Stable {
   model: Model = Model {},
   start: MonotonicTime,
   steps: Int = 0,
-  rng: random.Rng = random.new(0),
+  rng: random.Rng,
+}
+
+fn Stable.new(seed: Size) -> Stable {
+  var stable = Stable { start: Clock.monotonic(), rng: random.new(seed) }
+  for name in names {
+    switchboard.connect(edit stable.state, session_of(name), stable.now())
+  }
+
+  stable.send("hal", "BOARD star ann")
+  stable
 }
 
 fn Stable.now(self) -> Now {
@@ -170,11 +180,11 @@ fn Stable.call(edit self) {
 fn Stable.come_or_go(edit self, name: Name) {
   if name == "hal" { return }
   if @model.away.has(name) {
-    switchboard.connect(edit @state, session_of(name))
+    switchboard.connect(edit @state, session_of(name), @now())
     return @model.away.retain(other => other != name)
   }
 
-  switchboard.disconnect(edit @state, session_of(name))
+  switchboard.disconnect(edit @state, session_of(name), @now())
   @model.away.push(name)
   for id in @model.asking.keys() {
     @model.asking[id].on_call.retain(other => other != name)
@@ -247,7 +257,10 @@ fn Stable.take_step(edit self) {
   var expected = List<Text>()
   match @rng.below(20) {
     0 => @come_or_go(name)
-    1 => @model.seconds += [10, 30, 8 * 3_600][@rng.below(3)]
+    1 => {
+      @model.seconds += [10, 30, 8 * 3_600][@rng.below(3)]
+      switchboard.advance(edit @state, @now())
+    }
     _ if @model.away.has(name) => @come_or_go(name)
     2..=6 => @delegate(name)
     7 => @revoke(name)
@@ -262,7 +275,6 @@ fn Stable.take_step(edit self) {
     }
   }
 
-  switchboard.advance(edit @state, @now())
   expected.append(@model.settle())
   expect @take_rings_and_speech().sorted() == expected.sorted()
 
@@ -290,17 +302,14 @@ fn Stable.take_rings_and_speech(edit self) -> List<Text> {
 
 test "who is rung, who hears, who may approve and what's left all match the model" {
   set_time_limit(120s)
-  var stable = Stable { start: Clock.monotonic(), rng: random.new(each(0..150)) }
-  for name in names { switchboard.connect(edit stable.state, session_of(name)) }
-  stable.send("hal", "BOARD star ann")
+  var stable = Stable(each(0..150))
   for _ in 0..300 { stable.take_step() }
 }
 
 // ## Quotas
 
 test "a hand may have 20 calls open" {
-  var stable = Stable { start: Clock.monotonic() }
-  stable.send("hal", "BOARD star ann")
+  var stable = Stable(0)
   for id in 1..=20 {
     expect stable.send("hal", "CALL star vet 1 routine why") == id
   }

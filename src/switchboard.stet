@@ -11,8 +11,8 @@ const max_calls_per_caller = 20
 
 // ## Ringing
 
-// Brings every call up to date with the time, and with whatever has just changed. It follows each
-// change, so no command has to work out whom it affects.
+// Brings every call up to date with the time, and with whatever has just changed. It looks at them
+// all, so that no command has to work out which it affects.
 pub fn advance(edit state: State, now: Now) {
   var presences = Map<Name, Presence>()  // Many calls may ask about one person's time zone.
   for (id, before) in state.calls.all().to_list() {
@@ -146,15 +146,17 @@ fn revise(edit state: State, name: Name, id: Int, notice: Str, change: fn(edit C
 
 // ## Connections
 
-pub fn connect(edit state: State, session: Session) {
+pub fn connect(edit state: State, session: Session, now: Now) {
   if state.phones.is_connected(session.name) { drop_from_calls(edit state, session.name) }
   state.phones.connect(session)
+  advance(edit state, now)
 }
 
-pub fn disconnect(edit state: State, session: Session) {
+pub fn disconnect(edit state: State, session: Session, now: Now) {
   if not state.phones.is_current(session) { return }
   drop_from_calls(edit state, session.name)
   state.phones.disconnect(session.name)
+  advance(edit state, now)
 }
 
 // A dropped line isn't a refusal, so the person gets a new turn if they come back.

@@ -53,7 +53,7 @@ fn converse(
   token: Str,
   stable_zone: TimeZone,
 ) {
-  changes.make(stable_zone, (state, _) => switchboard.connect(edit state, session))
+  changes.make(stable_zone, (state, now) => switchboard.connect(edit state, session, now))
   connection.send("OK {person.name} {person.role.name}\n")
   connection.idle_timeout = forever  // People wait to be rung. TCP keepalive drops a dead line.
   loop {
@@ -81,7 +81,10 @@ fn converse(
 }
 
 fn sign_out(session: Session, stable_zone: TimeZone) {
-  changes.make(stable_zone, (state, _) => switchboard.disconnect(edit state, session)) catch e {
+  changes.make(
+    stable_zone,
+    (state, now) => switchboard.disconnect(edit state, session, now),
+  ) catch e {
     Log.line("can't sign {session.name} out: {e}")
   }
 }
