@@ -1,0 +1,116 @@
+#!/usr/bin/env python3
+"""Runs the built relay with every quota full, over real sockets. It prints how long things take."""
+import os
+import socket
+import subprocess
+import time
+from contextlib import contextmanager
+
+PORT = int(os.environ["PORT"])
+DEPUTIES = [f"deputy-{n}".ljust(32, "x") for n in range(200)]
+HANDS = [f"hand-{n}" for n in range(10)]
+ROLES = {"meg": 2, "ann": 0, **dict.fromkeys(HANDS, 1), **dict.fromkeys(DEPUTIES, 0)}
+
+
+class Client:
+    def __init__(self, name):
+        self.socket = socket.create_connection(("127.0.0.1", PORT), timeout=60)
+        self.lines = self.socket.makefile("r")
+        assert self.ask(f"HELLO {name}-0123456789abcdef")[-1].startswith(f"OK {name}")
+
+    def read_until(self, *starts):
+        lines = [self.lines.readline()]
+        while not lines[-1].startswith(starts):
+            assert lines[-1], f"the connection closed after {lines[-2:]}"
+            lines.append(self.lines.readline())
+        return [line.rstrip("\n") for line in lines]
+
+    def ask(self, line):
+        """Returns the lines that arrive, up to and including the reply."""
+        self.socket.sendall(f"{line}\n".encode())
+        return self.read_until("OK", "ERR")
+
+    def do(self, line):
+        reply = self.ask(line)[-1]
+        assert reply.startswith("OK"), f"{line[:60]}: {reply}"
+
+
+@contextmanager
+def relay(**settings):
+    """The relay is killed at the end, so it gets no chance to save anything more."""
+    flags = ["--listen", f"127.0.0.1:{PORT}", "--people", "people", "--zone", "America/New_York"]
+    command = [os.environ["PROGRAM"], *flags]
+    process = subprocess.Popen(command, stdout=subprocess.PIPE, env={**os.environ, **settings})
+    try:
+        assert process.stdout.readline().startswith(b"listening")
+        yield
+    finally:
+        process.kill()
+        process.wait()
+
+
+@contextmanager
+def timed(what):
+    start = time.monotonic()
+    yield
+    print(f"{time.monotonic() - start:7.3f} s  {what}", flush=True)
+
+
+def fill_the_stable(meg, ann, deputies):
+    with timed("board 5,000 horses"):
+        for n in range(5000):
+            meg.do(f"BOARD horse-{n} ann")
+    assert meg.ask("BOARD another ann") == ["ERR full"]
+    assert len(meg.ask("HORSES")) == 5001
+
+    with timed("delegate down a chain of 200"):
+        for giver, name in zip([ann, *deputies], DEPUTIES):
+            giver.do(f"DELEGATE ann {name} all 1000000000 2000-01-01 9999-12-31")
+    assert ann.ask("DELEGATE ann meg all 1 2000-01-01 9999-12-31") == ["ERR full"]
+    for person in [ann, *deputies]:
+        person.do("QUIET 00:00 00:00 Asia/Tokyo")
+
+
+def ring_the_last_deputy(hands):
+    with timed("place 200 calls"):
+        for hand in hands:
+            for _ in range(20):
+                hand.do("CALL horse-0 vet 0.07 routine ".ljust(1024, "x"))
+    with timed("sign in, and be rung for all 200"):
+        last = Client(DEPUTIES[-1])
+        assert len(last.read_until("* RING 200 ")) == 200
+    with timed("say 50 things while they ring"):
+        for _ in range(50):
+            hands[0].do("SAY 1 ".ljust(1024, "x"))
+    with timed("answer and approve them all"):
+        for call in range(1, 201):
+            last.do(f"ANSWER {call}")
+            last.do(f"APPROVE {call} 0.07")
+    return last
+
+
+def drop_a_reader_who_has_stopped(hand, reader):
+    hand.do("CALL horse-0 vet 1 routine lame")
+    reader.do("ANSWER 201")
+    with timed("talk until a deputy who isn't reading is dropped"):
+        for _ in range(20_000):
+            hand.do("SAY 201 ".ljust(1024, "x"))
+        reader.read_until("BYE too_slow")
+        hand.read_until("* LEFT 201")
+
+
+with open("people", "w") as people:
+    people.writelines(f"{name} {role} {name}-0123456789abcdef\n" for name, role in ROLES.items())
+
+with relay():
+    meg, ann = Client("meg"), Client("ann")
+    hands, deputies = [Client(name) for name in HANDS], [Client(name) for name in DEPUTIES[:-1]]
+    fill_the_stable(meg, ann, deputies)
+    last = ring_the_last_deputy(hands)
+    drop_a_reader_who_has_stopped(hands[0], last)
+
+with relay():
+    ann = Client("ann")
+    assert [line.split()[-1] for line in ann.ask("DELEGATIONS ann")] == ["14.00"] * 200 + ["OK"]
+    pages = ann.ask("DECISIONS ann")[:-1] + ann.ask("DECISIONS ann 101")[:-1]
+    assert [int(line.split()[1]) for line in pages] == list(range(200, 0, -1))
