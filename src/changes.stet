@@ -1,4 +1,4 @@
-// The one way to change the State, and the timer that keeps calls moving between requests.
+// How the State is changed, and the timer that keeps calls moving between requests.
 import tasks
 import server/rules
 import ./now { Now, TimeZone }
@@ -7,17 +7,25 @@ import ./state { State, database }
 import ./switchboard
 
 // Runs `apply` on a draft of the State, and waits until its edits are on disk. If it's refused,
-// nothing changes and nobody is told anything.
+// nothing changes and nobody is told anything. A vital change may use the store's reserve of disk
+// and memory.
 pub fn make<T: Copy + Owned, E: Copy + Owned>(
   stable_zone: TimeZone,
   apply: pure fn(edit State, Now) -> T fails E uses nothing,
+  is_vital: Bool = false,
 ) -> T {
-  database.change(rules.no_caller(), (state, _) => apply(edit state, Now.read(stable_zone)))
+  database.change(rules.no_caller(), (state, tx) => {
+    if is_vital { tx.allow_when_full() }
+    apply(edit state, Now.read(stable_zone))
+  })
 }
 
 pub fn take_outbox(session: Session) -> Outbox {
   if not database.state().phones.has_news(session) { return Outbox {} }
-  database.change(rules.no_caller(), (state, _) => state.phones.take_outbox(session))
+  database.change(rules.no_caller(), (state, tx) => {
+    tx.allow_when_full()
+    state.phones.take_outbox(session)
+  })
 }
 
 // Rings run out, quiet hours begin and end, and delegations expire, without anyone asking.
@@ -25,7 +33,7 @@ pub fn keep_time(stable_zone: TimeZone) {
   while tasks.sleep(1s) is :woke {
     if database.state().calls.size() == 0 { continue }
     tasks.isolated(
-      () => make(stable_zone, (state, now) => switchboard.advance(edit state, now))
+      () => make(stable_zone, (state, now) => switchboard.advance(edit state, now), is_vital: true)
     ) catch e {
       Log.line("can't bring the calls up to date: {e}")
     }

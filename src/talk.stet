@@ -53,7 +53,7 @@ fn converse(
   token: Str,
   stable_zone: TimeZone,
 ) {
-  changes.make(stable_zone, (state, now) => switchboard.connect(edit state, session, now))
+  sign_in(session, stable_zone)
   connection.send("OK {person.name} {person.role.name}\n")
   connection.idle_timeout = forever  // People wait to be rung. TCP keepalive drops a dead line.
   loop {
@@ -80,10 +80,19 @@ fn converse(
   }
 }
 
+fn sign_in(session: Session, stable_zone: TimeZone) {
+  changes.make(
+    stable_zone,
+    (state, now) => switchboard.connect(edit state, session, now),
+    is_vital: true,
+  )
+}
+
 fn sign_out(session: Session, stable_zone: TimeZone) {
   changes.make(
     stable_zone,
     (state, now) => switchboard.disconnect(edit state, session, now),
+    is_vital: true,
   ) catch e {
     Log.line("can't sign {session.name} out: {e}")
   }
@@ -109,7 +118,7 @@ fn run_request(session: Session, person: Person, request: Request, stable_zone: 
       changes.make(stable_zone, (state, now) => {
         if not state.phones.is_current(session) { fail Refusal.forbidden }
         commands.run(edit state, person, command, now)
-      })
+      }, is_vital: command is :revoke(_, _))
     }
   }
 }

@@ -1,59 +1,9 @@
 #!/usr/bin/env python3
 """Runs the built relay with every quota full, over real sockets. It prints how long things take."""
-import os
-import socket
-import subprocess
-import time
-from contextlib import contextmanager
+from support.relay import Client, relay, timed, write_people
 
-PORT = int(os.environ["PORT"])
 DEPUTIES = [f"deputy-{n}".ljust(32, "x") for n in range(200)]
 HANDS = [f"hand-{n}" for n in range(10)]
-ROLES = {"meg": 2, "ann": 0, **dict.fromkeys(HANDS, 1), **dict.fromkeys(DEPUTIES, 0)}
-
-
-class Client:
-    def __init__(self, name):
-        self.socket = socket.create_connection(("127.0.0.1", PORT), timeout=60)
-        self.lines = self.socket.makefile("r")
-        assert self.ask(f"HELLO {name}-0123456789abcdef")[-1].startswith(f"OK {name}")
-
-    def read_until(self, *starts):
-        lines = [self.lines.readline()]
-        while not lines[-1].startswith(starts):
-            assert lines[-1], f"the connection closed after {lines[-2:]}"
-            lines.append(self.lines.readline())
-        return [line.rstrip("\n") for line in lines]
-
-    def ask(self, line):
-        """Returns the lines that arrive, up to and including the reply."""
-        self.socket.sendall(f"{line}\n".encode())
-        return self.read_until("OK", "ERR")
-
-    def do(self, line):
-        reply = self.ask(line)[-1]
-        assert reply.startswith("OK"), f"{line[:60]}: {reply}"
-
-
-@contextmanager
-def relay(**settings):
-    """The relay is killed at the end, so it gets no chance to save anything more."""
-    flags = ["--listen", f"127.0.0.1:{PORT}", "--people", "people", "--zone", "America/New_York"]
-    command = [os.environ["PROGRAM"], *flags]
-    process = subprocess.Popen(command, stdout=subprocess.PIPE, env={**os.environ, **settings})
-    try:
-        assert process.stdout.readline().startswith(b"listening")
-        yield
-    finally:
-        process.kill()
-        process.wait()
-
-
-@contextmanager
-def timed(what):
-    start = time.monotonic()
-    yield
-    print(f"{time.monotonic() - start:7.3f} s  {what}", flush=True)
 
 
 def fill_the_stable(meg, ann, deputies):
@@ -99,8 +49,7 @@ def drop_a_reader_who_has_stopped(hand, reader):
         hand.read_until("* LEFT 201")
 
 
-with open("people", "w") as people:
-    people.writelines(f"{name} {role} {name}-0123456789abcdef\n" for name, role in ROLES.items())
+write_people({"meg": 2, "ann": 0, **dict.fromkeys(HANDS, 1), **dict.fromkeys(DEPUTIES, 0)})
 
 with relay():
     meg, ann = Client("meg"), Client("ann")
