@@ -15,3 +15,19 @@ SPEC.md is a short brief, so these were decided without asking.
 5. If someone who can say yes is there to be rung, they're rung in their turn, also when the estimate has outgrown the people on the call.
 6. I approve only the amount that I named, once, and an approval that anyone was told of is never lost.
 7. Only the people on a call hear it.
+
+## Other rules
+- Being a hand or a manager gives no authority over expenses.
+- Saying no takes the same authority as saying yes, costs nothing, and ends the call. Someone who only doesn't want to decide hangs up.
+- Authority is judged at the moment of the decision, by the stable's date. Someone who loses it, or whom the estimate outgrows, stays on the call and may still talk.
+- A deputy may delegate wider terms than their own, but only what every link allows can be used.
+- A delegation ends for good when it expires, or when no unexpired chain leads to its giver. Appointing that giver again doesn't bring it back.
+- Taking someone out of the people file cuts them off, but leaves the delegations to and from them for the owner to revoke. Don't give their name to someone else.
+- An urgent call rings in the same order as any other. Quiet hours stop a routine ring within a second, but don't end a conversation.
+- A call with nobody to ring stays open, and rings whoever becomes available. It ends if its caller hangs up or is disconnected, and open calls don't survive a restart.
+- A ring isn't cut short because someone earlier in the order becomes available.
+- Each person is rung once for a call. They get another turn if the estimate rises, the call becomes urgent, or they connect again. Someone who has had their turn may still answer, until someone else is found.
+- A person may be on several calls, but has one connection. A new one replaces the old, as if its line had dropped.
+- Whoever answers hears the last 50 things that were said. Talk isn't saved.
+- To change a horse's owner, unboard it and board it again.
+- The quotas are 5,000 horses, 200 delegations for each owner, 200 open calls, 20 for each caller, and 1,000,000,000.00 in one amount. Someone with 512 KB of notices unread is disconnected. Decisions are kept for good, in memory as well as on disk.
