@@ -220,6 +220,26 @@ test "a call moves on when a line drops, and ends when its horse leaves" {
   })
 }
 
+test "only the caller's hanging up ends a call" {
+  with_stable(() => {
+    _ = send("hal", "CALL star vet 80 routine lame")
+    expect send("meg", "HANGUP 1") == "ERR no_call"
+    expect send("hal", "HANGUP 1") == "* ENDED 1 hangup\nOK"
+    expect send("ann", "ANSWER 1").ends_with("* STOP 1\nERR no_call")
+  })
+}
+
+test "someone who changes phones during a call is rung again on the new one" {
+  with_stable(() => {
+    _ = send("hal", "CALL star vet 80 routine lame")
+    expect send("ann", "ANSWER 1").ends_with("OK 80.00")
+    expect send("tablet", "HELLO ann-0123456789abcdef")
+      == "OK ann client\n* RING 1 hal star vet 80.00 routine lame"
+    expect receive("ann") == "BYE replaced"
+    expect receive("hal").ends_with("* LEFT 1 ann\n* RINGING 1 ann")
+  })
+}
+
 test "only the people on a call hear it, and whoever joins hears what they missed" {
   with_stable(() => {
     _ = send("hal", "CALL star vet 80 routine lame")
