@@ -220,6 +220,20 @@ test "a call moves on when a line drops, and ends when its horse leaves" {
   })
 }
 
+test "a horse's leaving ends all of its calls, and no others" {
+  with_stable(() => {
+    for line in ["BOARD moon ann", "BOARD dusty bo"] { expect send("meg", line) == "OK" }
+    for horse in ["star", "moon", "dusty", "star"] {
+      _ = send("hal", "CALL {horse} vet 80 routine lame")
+    }
+
+    expect send("meg", "UNBOARD star") == "OK"
+    expect receive("hal") == "* ENDED 1 unboarded\n* ENDED 4 unboarded"
+    expect send("ann", "ANSWER 2").ends_with("OK 80.00")
+    expect send("bo", "ANSWER 3").ends_with("OK 80.00")
+  })
+}
+
 test "only the caller's hanging up ends a call" {
   with_stable(() => {
     _ = send("hal", "CALL star vet 80 routine lame")
@@ -332,6 +346,45 @@ test "a deputy who is revoked during a call can't decide it, and the search goes
   })
 }
 
+// ## The stable's date
+
+// By 23:58 at the stable, it has been the next day in UTC for five hours.
+
+test "on a delegation's last evening its deputy is rung and decides, but not after midnight" {
+  with_stable(() => {
+    set_clock("2027-01-31T23:58:00-05:00")
+    expect send("hal", "WHO star vet 200") == "PERSON ann ready\nPERSON bo ready\nOK"
+    expect send("bo", "DELEGATE ann meg feed 1 2027-01-31 2027-01-31") == "OK 3"
+    expect send("bo", "REVOKE ann 3") == "OK"
+    for id in 1..=2 { reach("bo", id, "120") }
+    verb = each("APPROVE", "DENY")
+    expect send("bo", "{verb} 1 120").ends_with("bo\nOK")
+
+    wait(2m)
+    expect send("bo", "{verb} 2 120") == "* WAITING 2 nobody\nERR no_authority"
+  })
+}
+
+test "on the evening before a delegation starts its deputy can't decide, and is rung at midnight" {
+  with_stable(() => {
+    set_clock("2027-01-07T23:58:00-05:00")
+    reach("cy", 1, "80")
+    expect send("ann", "QUIET 22:00 07:00") == "OK"
+    for name in ["cy", "meg"] {
+      expect send("ann", "DELEGATE ann {name} all 500 2027-01-08 2027-01-08").starts_with("OK")
+    }
+
+    expect send("hal", "ESTIMATE 1 400") == "* ESTIMATE 1 400.00\n* WAITING 1 quiet\nOK"
+    expect send("cy", "{each("APPROVE", "DENY")} 1 400").ends_with("ERR no_authority")
+    expect send("cy", "HANGUP 1") == "OK"
+    expect send("cy", "ANSWER 1") == "ERR no_authority"
+    expect receive("meg") == ""
+
+    wait(2m)
+    expect receive("meg") == "* RING 1 hal star vet 400.00 routine lame"
+  })
+}
+
 // ## Rising estimates
 
 test "an estimate that outgrows the deputy brings in someone with more authority" {
@@ -395,6 +448,18 @@ test "an approval that crosses a new estimate is never for the new amount" {
     spent = last_words(send("ann", "DELEGATIONS ann"))
     expect (replies == ["OK", "ERR no_call"] and spent == "80.00 0.00 OK")
       or (replies == ["ERR stale", "OK"] and spent == "0.00 0.00 OK")
+  })
+}
+
+// A call that the old connection places in time is ended by the new one.
+test "a command that crosses a new sign-in isn't run for the connection that was replaced" {
+  with_stable(() => {
+    _ = simulate(only: [], () => send_together([
+      ("tablet", "HELLO hal-0123456789abcdef"),
+      ("hal", "CALL star vet 80 routine lame"),
+    ]))
+
+    expect send("tablet", "SAY 1 hello?") == "ERR no_call"
   })
 }
 
