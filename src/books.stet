@@ -13,8 +13,14 @@ const max_delegations = 200
 pub type Book {
   pub readonly owner: Name,
   pub readonly delegations: List<Delegation> = [],  // Oldest first.
-  last_id: Int = 0,
+  pub readonly last_id: Int = 0,
 }
+  // No id is used twice, so a revocation or a decision names just one link.
+  claim every delegation in @delegations { delegation.id <= @last_id }
+  // allow(slow-guard): a book has 200 delegations at most.
+  claim every later in 0..@delegations.size {
+    every earlier in 0..later { @delegations[earlier].id < @delegations[later].id }
+  }
 
 pub Book is store.Row
 
@@ -112,26 +118,84 @@ pub fn Book.approve(edit self, person: Name, expense: Expense) -> Chain {
 
 // ## Giving and taking back
 
-// Leaves out the delegations that have expired, and those whose givers are cut off from the owner.
+// These links lead from the owner to the person, and none of them has expired.
+spec fn connects(
+  owner: Str,
+  all: [Delegation],
+  links: [Size],
+  person: Str,
+  day: time.Date,
+) -> Bool {
+  leads_to(owner, all, links, person) and every link in links { day <= all[link].terms.last_day }
+}
+
+pub spec fn has_standing(owner: Str, all: [Delegation], person: Str, today: time.Date) -> Bool {
+  any links: [Size] { connects(owner, all, links, person, today) }
+}
+
+// The delegations that haven't expired, and whose givers aren't cut off from the owner. Each keeps
+// its place in the order, its terms and what it has spent.
+pub spec fn still_standing(owner: Str, all: [Delegation], today: time.Date) -> [Delegation] {
+  all.filter(
+    delegation => today <= delegation.terms.last_day
+      and has_standing(owner, all, delegation.giver, today)
+  )
+}
+
+// A chain for each person who has standing.
+fn Book.unexpired_chains(self, today: time.Date) -> List<Chain> {
+  claim every person: Str {
+    is_holder(result, person) == has_standing(@owner, @delegations, person, today)
+  }
+
+  is_unexpired = @delegations.map(delegation => today <= delegation.terms.last_day)
+  chains = find_chains(@owner, @delegations, is_unexpired)
+  prove every chain in chains {
+    connects(@owner, @delegations, chain.links, chain.holder, today)
+  }
+
+  chains
+}
+
 pub fn Book.standing_delegations(self, today: time.Date) -> List<Delegation> {
-  unexpired = @delegations.filter(delegation => today <= delegation.terms.last_day)
-  chains = find_chains(@owner, unexpired, List.filled(unexpired.size, true))
-  unexpired.filter(delegation => chains.any(chain => chain.holder == delegation.giver))
+  claim result == still_standing(@owner, @delegations, today)
+
+  chains = @unexpired_chains(today)
+  @delegations.filter(
+    delegation => today <= delegation.terms.last_day
+      and chains.any(chain => chain.holder == delegation.giver)
+  )
 }
 
 // Returns the new delegation's id. Its terms may be wider than the giver's own, since every link is
 // tested when a chain is used.
 pub fn Book.delegate(edit self, giver: Name, deputy: Name, terms: Terms, today: time.Date) -> Int {
-  // Drop what has ended first, or the new delegation could bring it back to life.
-  @delegations = @standing_delegations(today)
+  spec standing = still_standing(old @owner, old @delegations, today)
+  claim succeeds
+    == (has_standing(old @owner, old @delegations, giver, today)
+      and terms.first_day <= terms.last_day
+      and today <= terms.last_day
+      and standing.size < 200)
 
-  is_deputy = @delegations.any(delegation => delegation.deputy == giver)
-  if giver != @owner and not is_deputy { fail Refusal.forbidden }
+  // It adds the one link, in the giver's name, and leaves alone all that still stand.
+  claim if succeeds {
+    @delegations == standing + [Delegation { id: result, giver, deputy, terms, spent: 0 }]
+      and result == @last_id
+      and @last_id == old @last_id + 1
+  }
+
+  claim @owner == old @owner
+  claim if fails { identical(self, old self) }
+
+  // Drop what has ended, or the new delegation could bring it back to life.
+  kept = @standing_delegations(today)
+
+  if not @unexpired_chains(today).any(chain => chain.holder == giver) { fail Refusal.forbidden }
   if terms.last_day < terms.first_day or terms.last_day < today { fail Refusal.dates }
-  if @delegations.size >= max_delegations { fail Refusal.full }
+  if kept.size >= max_delegations { fail Refusal.full }
 
   @last_id += 1
-  @delegations.push(Delegation { id: @last_id, giver, deputy, terms })
+  @delegations = kept + [Delegation { id: @last_id, giver, deputy, terms }]
   @last_id
 }
 
@@ -141,8 +205,24 @@ pub fn Book.concerns(self, delegation: Delegation, person: Name) -> Bool {
 }
 
 pub fn Book.revoke(edit self, person: Name, id: Int, today: time.Date) {
-  at = @delegations.find_where(delegation => delegation.id == id and @concerns(delegation, person))
-    else fail Refusal.no_delegation
-  _ = @delegations.remove(at)
+  claim succeeds == any delegation in old @delegations {
+    delegation.id == id
+      and (person == @owner or person == delegation.giver or person == delegation.deputy)
+  }
+
+  // It ends that link, and any that this cuts off, and leaves the others alone.
+  claim if succeeds {
+    @delegations
+      == still_standing(@owner, (old @delegations).filter(other => other.id != id), today)
+  }
+
+  claim @owner == old @owner and @last_id == old @last_id
+  claim if fails { identical(self, old self) }
+
+  if not @delegations.any(delegation => delegation.id == id and @concerns(delegation, person)) {
+    fail Refusal.no_delegation
+  }
+
+  @delegations.retain(other => other.id != id)
   @delegations = @standing_delegations(today)
 }

@@ -91,6 +91,20 @@ test "the owner, the giver or the deputy ends a delegation, and nobody else" {
   expect book.who(1) == "ann dee bo"
 }
 
+test "giving and revoking leave the other links, and what they have spent, alone" {
+  var book = Book("ann")
+  book.give("ann", "bo", 100)
+  book.give("ann", "cy", 100)
+  book.give("bo", "cy", 100)
+  book.give("cy", "dee", 200)
+  book.spend("bo", 1)
+  book.spend("dee", 99)
+  book.spend("dee", 20)
+  book.give("ann", "bo", 100)
+  book.revoke("ann", 2, january(1))
+  expect book.spending() == "21.00 20.00 119.00 0.00"
+}
+
 test "a book holds 200 delegations, and expired ones make room" {
   var book = Book("ann")
   for _ in 0..200 { book.give("ann", "bo", 1, last: 1) }
