@@ -3,7 +3,8 @@
 import time
 import server/store
 import ./delegations {
-  Chain, Delegation, Expense, Terms, find_chains, is_holder, leads_to, passes_nobody_twice,
+  Chain, Delegation, Expense, Terms, find_chains, is_holder, is_in_order, leads_to,
+  passes_nobody_twice, precedes,
 }
 import ./refusal { Refusal }
 import ./values { Name }
@@ -38,6 +39,15 @@ spec fn Book.authorizes(self, links: [Size], person: Str, expense: Expense) -> B
   }
 }
 
+// No other chain that authorizes its holder is shorter, or as short and older.
+spec fn Book.is_first_choice(self, chain: Chain, expense: Expense) -> Bool {
+  every links: [Size] {
+    if @authorizes(links, chain.holder, expense) {
+      chain.links == links or precedes(chain.links, links)
+    }
+  }
+}
+
 // Everyone who may decide this expense, in the order that they're rung.
 pub fn Book.deciders(self, expense: Expense) -> List<Chain> {
   claim result.size > 0 and result[0].holder == @owner
@@ -51,6 +61,10 @@ pub fn Book.deciders(self, expense: Expense) -> List<Chain> {
     }
   }
 
+  // **Turns.** Each is there once, in the order of the first chain that authorizes them.
+  claim is_in_order(result)
+  claim every chain in result { @is_first_choice(chain, expense) }
+
   find_chains(@owner, @delegations, @delegations.map(delegation => delegation.allows(expense)))
 }
 
@@ -59,6 +73,8 @@ pub fn Book.chain_for(self, person: Name, expense: Expense) -> Chain {
   claim if succeeds {
     @authorizes(result.links, person, expense)
       and passes_nobody_twice(@owner, @delegations, result.links)
+      and result.holder == person
+      and @is_first_choice(result, expense)
   }
 
   claim if fails {
@@ -73,6 +89,10 @@ pub fn Book.approve(edit self, person: Name, expense: Expense) -> Chain {
   // It goes through exactly when some chain authorizes it.
   claim if succeeds { (old self).authorizes(result.links, person, expense) }
   claim if succeeds { passes_nobody_twice(@owner, old @delegations, result.links) }
+  claim if succeeds {
+    result.holder == person and (old self).is_first_choice(result, expense)
+  }
+
   claim if fails {
     every links: [Size] { not (old self).authorizes(links, person, expense) }
   }

@@ -87,8 +87,25 @@ pub fn Call.advance(edit self, candidates: [Candidate], now: MonotonicTime) {
     not any candidate in candidates { @is_due_a_ring(candidate) }
   }
 
+  // A ring lasts for 30 seconds, and then the call moves on. It stops sooner only if someone is
+  // found, or its person is no longer due one.
+  claim if @search is :ringing(name, until) and (old self).ringing() != name { until == now + 30s }
+  claim if old @search is :ringing(name, until) {
+    if now >= until {
+      @ringing() != name
+    } else if any candidate in candidates { candidate.name == name and @is_due_a_ring(candidate) } {
+      @search == old @search or @search is :found(_)
+    } else {
+      @ringing() != name
+    }
+  }
+
   // **Escalation.** The search stops exactly when someone who answered has enough authority.
   claim (@search is :found(_)) == any candidate in candidates { @answerers.has(candidate.name) }
+  claim if @search is :found(name) {
+    @answerers.has(name) and any candidate in candidates { candidate.name == name }
+  }
+
   claim @search is not :starting
 
   // A turn is lost only by letting a ring run out.
@@ -99,7 +116,7 @@ pub fn Call.advance(edit self, candidates: [Candidate], now: MonotonicTime) {
       old @passed
     }
 
-  claim @question == old @question and @answerers == old @answerers
+  claim self == Call { ..old self, search: @search, passed: @passed }
 
   if @search is :ringing(name, until) and now >= until { @passed.push(name) }
   @search = @next_search(candidates, now)

@@ -1,4 +1,6 @@
 // One delegation, and the search for chains of them.
+part proofs/delegations
+
 import time
 import ./values { Amount, Matter, Name }
 
@@ -45,6 +47,23 @@ pub spec fn passes_nobody_twice(owner: Str, all: [Delegation], links: [Size]) ->
   }
 }
 
+// The shorter chain comes first. Of two that are as long, it's the one with the older delegation at
+// the first place where they differ.
+pub spec fn precedes(a: [Size], b: [Size]) -> Bool {
+  if a.size != b.size or a.size == 0 { return a.size < b.size }
+  last = a.size - 1
+  if a[..last] == b[..last] { a[last] < b[last] } else { precedes(a[..last], b[..last]) }
+}
+
+pub spec fn is_in_order(chains: [Chain]) -> Bool {
+  every later in 0..chains.size {
+    every earlier in 0..later {
+      precedes(chains[earlier].links, chains[later].links)
+        and chains[earlier].holder != chains[later].holder
+    }
+  }
+}
+
 spec fn are_usable(is_usable: [Bool], links: [Size]) -> Bool {
   every link in links { link < is_usable.size and is_usable[link] }
 }
@@ -57,41 +76,6 @@ spec fn is_sound(owner: Str, all: [Delegation], is_usable: [Bool], chain: Chain)
 
 pub spec fn is_holder(chains: [Chain], person: Str) -> Bool {
   any chain in chains { chain.holder == person }
-}
-
-// Whether `chains` has everyone whom `giver` names in the first `count` delegations, if usable.
-spec fn has_deputies_of(
-  chains: [Chain],
-  all: [Delegation],
-  is_usable: [Bool],
-  giver: Str,
-  count: Int,
-) -> Bool {
-  every link in 0..min(count, min(all.size, is_usable.size)) {
-    if is_usable[link] and all[link].giver == giver { is_holder(chains, all[link].deputy) }
-  }
-}
-
-// What the search knows once it has followed the delegations of the first `done` holders.
-spec fn is_under_way(
-  owner: Str,
-  all: [Delegation],
-  is_usable: [Bool],
-  chains: [Chain],
-  done: Int,
-) -> Bool {
-  chains.size > 0
-    and chains[0].holder == owner
-    and chains[0].links.is_empty()
-    and every chain in chains { is_sound(owner, all, is_usable, chain) }
-    and every chain in chains {
-      every step in 0..=chain.links.size {
-        is_holder(chains, person_after(owner, all, chain.links, step))
-      }
-    }
-    and every at in 0..min(done, chains.size) {
-      has_deputies_of(chains, all, is_usable, chains[at].holder, all.size)
-    }
 }
 
 // Returns a shortest chain for each person whom the usable delegations reach from the owner.
@@ -111,19 +95,42 @@ pub fn find_chains(owner: Name, all: [Delegation], is_usable: [Bool]) -> List<Ch
     }
   }
 
+  // Each is there once and in their turn, by the first of their chains.
+  claim is_in_order(result)
+  claim every links: [Size] {
+    every chain in result {
+      if leads_to(owner, all, links, chain.holder) and are_usable(is_usable, links) {
+        chain.links == links or precedes(chain.links, links)
+      }
+    }
+  }
+
   var chains: List<Chain> = [Chain { holder: owner, links: [] }]
   var next = 0
   while next < chains.size {
     invariant next <= chains.size and is_under_way(owner, all, is_usable, chains, next)
+    invariant is_in_order(chains) and has_the_best(chains, all, is_usable, next)
+    invariant if next < chains.size { all_precede(chains, chains[next].links, 0) }
 
     for link, delegation in all {
       invariant next < chains.size and is_under_way(owner, all, is_usable, chains, next)
       invariant has_deputies_of(chains, all, is_usable, chains[next].holder, link)
+      invariant is_in_order(chains) and has_the_best(chains, all, is_usable, next)
+      invariant none_is_better(chains, all, is_usable, chains[next], link)
+      invariant all_precede(chains, chains[next].links, link)
+
+      spec from = chains[next].links
+      proof steps_keep_order(from, link, from, link + 1)
+      proof all_precede_later(chains, from, link, from, link + 1)
 
       extends = is_usable[link] and delegation.giver == chains[next].holder
       if extends and not chains.any(chain => chain.holder == delegation.deputy) {
         chains.push(Chain { holder: delegation.deputy, links: chains[next].links + [link] })
       }
+    }
+
+    prove if next + 1 < chains.size { all_precede(chains, chains[next + 1].links, 0) } by {
+      all_precede_later(chains, chains[next].links, all.size, chains[next + 1].links, 0)
     }
 
     next += 1
@@ -139,23 +146,15 @@ pub fn find_chains(owner: Name, all: [Delegation], is_usable: [Bool]) -> List<Ch
     finished_search_follows(owner, all, is_usable, chains, links, links.size)
   }
 
-  chains
-}
-
-proof fn finished_search_follows(
-  owner: Str,
-  all: [Delegation],
-  is_usable: [Bool],
-  chains: [Chain],
-  links: [Size],
-  steps: Int,
-) {
-  require is_under_way(owner, all, is_usable, chains, chains.size)
-  require 0 <= steps <= links.size and are_usable(is_usable, links)
-  require leads_to(owner, all, links, person_after(owner, all, links, links.size))
-  claim is_holder(chains, person_after(owner, all, links, steps))
-
-  if steps > 0 {
-    finished_search_follows(owner, all, is_usable, chains, links, steps - 1)
+  prove every links: [Size] {
+    every chain in chains {
+      if leads_to(owner, all, links, chain.holder) and are_usable(is_usable, links) {
+        chain.links == links or precedes(chain.links, links)
+      }
+    }
+  } by {
+    finished_search_is_best(owner, all, is_usable, chains, links, links.size, chain)
   }
+
+  chains
 }
