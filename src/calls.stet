@@ -1,6 +1,7 @@
 // One open call, and the rule for whom it rings next.
 import time
 import ./delegations { Expense }
+import ./refusal { Refusal }
 import ./values { Amount, Matter, Name, Presence, Speech }
 
 const ring_time = 30s
@@ -26,14 +27,23 @@ pub type Search =
   | found(name: Name)               // This person is on the call, and can decide.
   | waiting(is_anyone_quiet: Bool)  // There's nobody to ring, unless the call becomes urgent.
 
-pub data Call {
-  caller: Name,
-  owner: Name,
-  question: Question,
-  search: Search = :starting,
-  answerers: List<Name> = [],  // Those who answered, and are still on the call.
-  passed: List<Name> = [],     // Those who hung up or let it ring out. They've had their turn.
-  remarks: List<Remark> = [],  // The latest that were said, for whoever joins next.
+pub type Call {
+  pub readonly caller: Name,
+  pub readonly owner: Name,
+  pub readonly question: Question,
+  pub readonly search: Search = :starting,
+  pub readonly answerers: List<Name> = [],  // Those who answered, and are still on the call.
+  // Those who hung up or let it ring out. They've had their turn.
+  pub readonly passed: List<Name> = [],
+  pub readonly remarks: List<Remark> = [],  // The latest that were said, for whoever joins next.
+}
+  // Nobody is on a call twice, or has a way to join it again while they're on it.
+  claim every name in @answerers { name != @caller and @answerers.count_of(name) == 1 }
+  claim every name in @passed { name != @caller and not @answerers.has(name) }
+  claim if @search is :ringing(name, _) { name != @caller and not @answerers.has(name) }
+
+pub fn Call.new(caller: Name, owner: Name, question: Question) -> Call {
+  Call { caller, owner, question }
 }
 
 pub fn Call.expense(self, today: time.Date) -> Expense {
@@ -50,6 +60,33 @@ pub fn Call.ringing(self) -> Name? {
 
 // Whether this person is on the call, or being rung for it.
 pub fn Call.involves(self, name: Name) -> Bool { @has_member(name) or @ringing() == name }
+
+// Someone who has had their turn may still pick up, as long as nobody else has been found.
+pub fn Call.join(edit self, name: Name) {
+  claim succeeds == old (@ringing() == name or (@passed.has(name) and @search is not :found(_)))
+  claim @answerers == if succeeds { old @answerers + [name] } else { old @answerers }
+
+  is_late = @passed.has(name) and @search is not :found(_)
+  if @ringing() != name and not is_late { fail Refusal.no_call }
+
+  // The ring is over. If it were left to run out, they'd count as having had their turn.
+  if @ringing() == name { @search = :starting }
+  @passed.retain(other => other != name)
+  @answerers.push(name)
+}
+
+// Takes this person off the call, or stops their ring. `has_passed` says that it was their choice,
+// which uses up their turn.
+pub fn Call.leave(edit self, name: Name, has_passed: Bool) {
+  require name != @caller
+  claim not @involves(name) and @passed.has(name) == has_passed
+  claim @answerers == (old @answerers).filter(other => other != name)
+
+  if @ringing() == name { @search = :starting }
+  @answerers.retain(other => other != name)
+  @passed.retain(other => other != name)
+  if has_passed { @passed.push(name) }
+}
 
 // Whoever passed a call on may have been counting on someone further down to take it. So when it
 // becomes dearer or urgent, everyone gets a new turn.

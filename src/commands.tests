@@ -317,3 +317,24 @@ test "a hand may have 20 calls open" {
   expect stable.send("hal", "CALL star vet 1 routine why") is none
   expect stable.send("dee", "CALL star vet 1 routine why") == 21
 }
+
+// ## Between two ticks of the timer
+
+test "someone who answers as their ring runs out can't join twice, and so hear on after leaving" {
+  var stable = Stable(0)
+  stable.send("ann", "DELEGATE ann bo all 5 {date(0)} {date(0)}")
+  stable.send("ann", "DELEGATE ann bo all 5 {date(1)} {date(1)}")
+  stable.send("hal", "CALL star vet 1 routine why")
+  stable.send("ann", "HANGUP 1")
+  stable.model.seconds = 30
+  expect stable.send("bo", "ANSWER 1") is not none
+
+  // Bo has no authority until midnight, and answers again before the timer has noticed it.
+  stable.send("ann", "REVOKE ann 1")
+  stable.model.seconds = day_seconds
+  second_answer = stable.send("bo", "ANSWER 1")
+  stable.send("bo", "HANGUP 1")
+  stable.send("hal", "SAY 1 private")
+  expect not stable.state.phones.take_outbox(session_of("bo")).text.contains("private")
+  expect second_answer is none
+}

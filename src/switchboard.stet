@@ -25,10 +25,7 @@ pub fn advance(edit state: State, now: Now) {
     call.advance(candidates, now.steady)
     if call.search == before.search { continue }
 
-    if before.ringing() is some(name) and not call.has_member(name) {
-      stop_ring(edit state.phones, id, name)
-    }
-
+    if before.ringing() is some(name) { stop_ring(edit state.phones, id, name) }
     announce_search(edit state.phones, id, call)
     state.calls.put(id, call)
   }
@@ -63,42 +60,36 @@ pub fn place_call(edit state: State, caller: Name, question: Question) -> Int {
   if not has_room { fail Refusal.full }
 
   state.last_call_id += 1
-  state.calls.insert(state.last_call_id, Call { caller, owner, question })
+  state.calls.insert(state.last_call_id, Call(caller, owner, question))
   state.last_call_id
 }
 
-// Someone who has had their turn may still pick up, as long as nobody else has been found.
 pub fn answer(edit state: State, name: Name, id: Int, now: Now) {
-  var call = state.call(id)
-  is_late = call.passed.has(name) and call.search is not :found(_)
-  if call.ringing() != name and not is_late { fail Refusal.no_call }
+  before = state.call(id)
+  var call = before
+  call.join(name)
 
   // This fails without one.
   _ = state.book_of(call.owner).chain_for(name, call.expense(now.today()))
 
-  tell_members(edit state.phones, call, "JOINED {id} {name}")
+  tell_members(edit state.phones, before, "JOINED {id} {name}")
   for remark in call.remarks { state.phones.tell(name, said(id, remark)) }
-  call.passed.retain(other => other != name)
-  call.answerers.push(name)
   state.calls.put(id, call)
 }
 
 // The caller ends a call by hanging up, and anyone else passes it on.
 pub fn hang_up(edit state: State, name: Name, id: Int) {
-  var call = state.call(id)
+  call = state.call(id)
   if name == call.caller { return end_call(edit state, id, call, "ENDED {id} hangup") }
   if not call.involves(name) { fail Refusal.no_call }
-
-  leave(edit state.phones, id, edit call, name)
-  call.passed.push(name)
-  state.calls.put(id, call)
+  leave(edit state, id, call, name, has_passed: true)
 }
 
-fn leave(edit phones: Phones, id: Int, edit call: Call, name: Name) {
-  if call.ringing() == name { call.search = :starting }
-  at = call.answerers.find(name) else return
-  _ = call.answerers.remove(at)
-  tell_members(edit phones, call, "LEFT {id} {name}")
+fn leave(edit state: State, id: Int, before: Call, name: Name, has_passed: Bool) {
+  var call = before
+  call.leave(name, has_passed)
+  if before.has_member(name) { tell_members(edit state.phones, call, "LEFT {id} {name}") }
+  state.calls.put(id, call)
 }
 
 pub fn end_call(edit state: State, id: Int, call: Call, notice: Str) {
@@ -165,10 +156,7 @@ fn drop_from_calls(edit state: State, name: Name) {
     end_call(edit state, id, call, "ENDED {id} dropped")
   }
 
-  for (id, before) in state.calls_where(call => call.involves(name) or call.passed.has(name)) {
-    var call = before
-    leave(edit state.phones, id, edit call, name)
-    call.passed.retain(other => other != name)
-    state.calls.put(id, call)
+  for (id, call) in state.calls_where(call => call.involves(name) or call.passed.has(name)) {
+    leave(edit state, id, call, name, has_passed: false)
   }
 }
