@@ -35,7 +35,7 @@ pub type Call {
   pub readonly answerers: List<Name> = [],  // Those who answered, and are still on the call.
   // Those who hung up or let it ring out. They've had their turn.
   pub readonly passed: List<Name> = [],
-  pub readonly remarks: List<Remark> = [],  // The latest that were said, for whoever joins next.
+  remarks: List<Remark> = [],  // The latest that were said, for whoever joins next.
 }
   // Nobody is on a call twice, or has a way to join it again while they're on it.
   claim every name in @answerers { name != @caller and @answerers.count_of(name) == 1 }
@@ -99,6 +99,8 @@ pub fn Call.make_urgent(edit self) {
   if not @question.is_urgent { @passed.clear() }
   @question.is_urgent = true
 }
+
+pub fn Call.latest_remarks(self) -> [Remark] { @remarks }
 
 pub fn Call.remember(edit self, remark: Remark) {
   if @remarks.size == max_remarks_kept { _ = @remarks.remove(0) }

@@ -72,7 +72,7 @@ fn unboard(edit state: State, person: Person, horse: Name) {
   state.horses.remove(horse)
 
   // If the horse is boarded again it may have a new owner, for whom these calls don't speak.
-  for (id, call) in state.calls_where(call => call.question.horse == horse) {
-    switchboard.end_call(edit state, id, call, "ENDED {id} unboarded")
+  for id in state.calls_where(call => call.question.horse == horse) {
+    switchboard.end_call(edit state, id, :ended(:unboarded))
   }
 }

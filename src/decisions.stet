@@ -37,5 +37,5 @@ pub fn decide(
     links,
   })
 
-  switchboard.end_call(edit state, id, call, "DECIDED {id} {verdict.name} {amount} {decider}")
+  switchboard.end_call(edit state, id, :decided(verdict, amount, decider))
 }

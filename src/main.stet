@@ -8,10 +8,17 @@ import tasks
 import server/config
 import server/listener
 import server/saved_state
+import ./calls
 import ./changes
+import ./notices
 import ./now { TimeZone }
+import ./phones
 import ./state { database }
 import ./talk
+
+// There's no way round the rules on who is sent a notice, or on who hears what a call has kept.
+claim never uses phones.Phones.tell except [notices.tell, notices.ring]
+claim never uses calls.Call.latest_remarks except [notices.replay]
 
 data Options is cli.Cli {
   listen: net.Address,  // where clients connect

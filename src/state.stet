@@ -80,11 +80,16 @@ pub fn State.presence(self, person: Name, now: Now) -> Presence {
 
 pub fn State.call(self, id: Int) -> Call { @calls.get(id) else fail Refusal.no_call }
 
-// Returns them with their ids, oldest first.
-pub fn State.calls_where(self, matches: fn(Call) -> Bool) -> List<(Int, Call)> {
-  var found = List<(Int, Call)>()
+// For an id that the relay has just looked up, and not one that a request gave.
+pub fn State.open_call(self, id: Int) -> Call {
+  @calls.get(id) else panic("the call is still open")
+}
+
+// Returns their ids, oldest first.
+pub fn State.calls_where(self, matches: fn(Call) -> Bool) -> List<Int> {
+  var found = List<Int>()
   for row in @calls.all() {
-    if matches(row.value()) { found.push((row.key(), row.value())) }
+    if matches(row.value()) { found.push(row.key()) }
   }
 
   found

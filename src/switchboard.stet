@@ -1,7 +1,8 @@
 // Connects people to calls, and tells them what happens.
 import ./calls { Call, Candidate, Question, Remark }
+import ./notices { Notice, replay, ring, tell, tell_members, tell_rung }
 import ./now { Now }
-import ./phones { Phones, Session }
+import ./phones { Session }
 import ./refusal { Refusal }
 import ./state { State }
 import ./values { Amount, Name, Presence }
@@ -25,29 +26,22 @@ pub fn advance(edit state: State, now: Now) {
     call.advance(candidates, now.steady)
     if call.search == before.search { continue }
 
-    if before.ringing() is some(name) { stop_ring(edit state.phones, id, name) }
-    announce_search(edit state.phones, id, call)
+    tell_rung(edit state, id, :stop)
     state.calls.put(id, call)
+    announce_search(edit state, id)
   }
 }
 
-fn announce_search(edit phones: Phones, id: Int, call: Call) {
-  match call.search {
+fn announce_search(edit state: State, id: Int) {
+  match state.open_call(id).search {
     :starting => panic("the call has been advanced")
     :ringing(name, _) => {
-      phones.tell(name, "RING {id} {call.caller} {call.question.describe()}")
-      tell_members(edit phones, call, "RINGING {id} {name}")
+      ring(edit state, name, id)
+      tell_members(edit state, id, :ringing(name))
     }
-    :found(name) => tell_members(edit phones, call, "FOUND {id} {name}")
-    :waiting(true) => tell_members(edit phones, call, "WAITING {id} quiet")
-    :waiting(false) => tell_members(edit phones, call, "WAITING {id} nobody")
+    :found(name) => tell_members(edit state, id, :found(name))
+    :waiting(is_anyone_quiet) => tell_members(edit state, id, :waiting(is_anyone_quiet))
   }
-}
-
-fn stop_ring(edit phones: Phones, id: Int, name: Name) { phones.tell(name, "STOP {id}") }
-
-fn tell_members(edit phones: Phones, call: Call, notice: Str) {
-  for name in call.members() { phones.tell(name, notice) }
 }
 
 // ## Joining and leaving
@@ -65,36 +59,36 @@ pub fn place_call(edit state: State, caller: Name, question: Question) -> Int {
 }
 
 pub fn answer(edit state: State, name: Name, id: Int, now: Now) {
-  before = state.call(id)
-  var call = before
+  var call = state.call(id)
   call.join(name)
 
   // This fails without one.
   _ = state.book_of(call.owner).chain_for(name, call.expense(now.today()))
 
-  tell_members(edit state.phones, before, "JOINED {id} {name}")
-  for remark in call.remarks { state.phones.tell(name, said(id, remark)) }
+  tell_members(edit state, id, :joined(name))
   state.calls.put(id, call)
+  replay(edit state, name, id)
 }
 
 // The caller ends a call by hanging up, and anyone else passes it on.
 pub fn hang_up(edit state: State, name: Name, id: Int) {
   call = state.call(id)
-  if name == call.caller { return end_call(edit state, id, call, "ENDED {id} hangup") }
+  if name == call.caller { return end_call(edit state, id, :ended(:hangup)) }
   if not call.involves(name) { fail Refusal.no_call }
-  leave(edit state, id, call, name, has_passed: true)
+  leave(edit state, name, id, has_passed: true)
 }
 
-fn leave(edit state: State, id: Int, before: Call, name: Name, has_passed: Bool) {
-  var call = before
+fn leave(edit state: State, name: Name, id: Int, has_passed: Bool) {
+  var call = state.open_call(id)
+  was_on_call = call.has_member(name)
   call.leave(name, has_passed)
-  if before.has_member(name) { tell_members(edit state.phones, call, "LEFT {id} {name}") }
   state.calls.put(id, call)
+  if was_on_call { tell_members(edit state, id, :left(name)) }
 }
 
-pub fn end_call(edit state: State, id: Int, call: Call, notice: Str) {
-  if call.ringing() is some(name) { stop_ring(edit state.phones, id, name) }
-  tell_members(edit state.phones, call, notice)
+pub fn end_call(edit state: State, id: Int, notice: Notice) {
+  tell_rung(edit state, id, :stop)
+  tell_members(edit state, id, notice)
   state.calls.remove(id)
 }
 
@@ -104,35 +98,35 @@ pub fn say(edit state: State, id: Int, remark: Remark) {
   var call = state.call(id)
   if not call.has_member(remark.speaker) { fail Refusal.no_call }
   for name in call.members() {
-    if name != remark.speaker { state.phones.tell(name, said(id, remark)) }
+    if name != remark.speaker { tell(edit state, name, id, :said(remark)) }
   }
 
   call.remember(remark)
   state.calls.put(id, call)
 }
 
-fn said(id: Int, remark: Remark) -> Text { "SAID {id} {remark.speaker} {remark.words}" }
-
 // ## Changing the question
 
 pub fn set_estimate(edit state: State, name: Name, id: Int, estimate: Amount) {
-  revise(edit state, name, id, "ESTIMATE {id} {estimate}", call => call.set_estimate(estimate))
+  revise(edit state, name, id, :estimate(estimate), call => call.set_estimate(estimate))
 }
 
 pub fn make_urgent(edit state: State, name: Name, id: Int) {
-  revise(edit state, name, id, "URGENT {id}", call => call.make_urgent())
+  revise(edit state, name, id, :urgent, call => call.make_urgent())
 }
 
 // Only the caller may, or a deputy could lower an estimate to fit their own limit.
-fn revise(edit state: State, name: Name, id: Int, notice: Str, change: fn(edit Call)) {
+fn revise(edit state: State, name: Name, id: Int, notice: Notice, change: fn(edit Call)) {
+  proved require notice is :estimate(_) | :urgent
+
   var call = state.call(id)
   if not call.has_member(name) { fail Refusal.no_call }
   if name != call.caller { fail Refusal.forbidden }
 
   change(edit call)
-  tell_members(edit state.phones, call, notice)
-  if call.ringing() is some(rung) { state.phones.tell(rung, notice) }
   state.calls.put(id, call)
+  tell_members(edit state, id, notice)
+  tell_rung(edit state, id, notice)
 }
 
 // ## Connections
@@ -152,11 +146,11 @@ pub fn disconnect(edit state: State, session: Session, now: Now) {
 
 // A dropped line isn't a refusal, so the person gets a new turn if they come back.
 fn drop_from_calls(edit state: State, name: Name) {
-  for (id, call) in state.calls_where(call => call.caller == name) {
-    end_call(edit state, id, call, "ENDED {id} dropped")
+  for id in state.calls_where(call => call.caller == name) {
+    end_call(edit state, id, :ended(:dropped))
   }
 
-  for (id, call) in state.calls_where(call => call.involves(name) or call.passed.has(name)) {
-    leave(edit state, id, call, name, has_passed: false)
+  for id in state.calls_where(call => call.involves(name) or call.passed.has(name)) {
+    leave(edit state, name, id, has_passed: false)
   }
 }

@@ -1,0 +1,73 @@
+// Every notice is sent from here. Each caller has to prove that the person may be sent it, by the
+// State as it stands at that moment.
+import ./calls { Remark }
+import ./state { State, Verdict }
+import ./values { Amount, Name }
+
+pub type Ending = hangup | dropped | unboarded
+
+pub type Notice =
+  | stop
+  | ringing(Name)
+  | found(Name)
+  | waiting(is_anyone_quiet: Bool)
+  | joined(Name)
+  | left(Name)
+  | said(Remark)
+  | estimate(Amount)
+  | urgent
+  | decided(verdict: Verdict, amount: Amount, decider: Name)
+  | ended(Ending)
+
+fn Notice.line(self, id: Int) -> Text {
+  match self {
+    :stop => "STOP {id}"
+    :ringing(name) => "RINGING {id} {name}"
+    :found(name) => "FOUND {id} {name}"
+    :waiting(true) => "WAITING {id} quiet"
+    :waiting(false) => "WAITING {id} nobody"
+    :joined(name) => "JOINED {id} {name}"
+    :left(name) => "LEFT {id} {name}"
+    :said(remark) => "SAID {id} {remark.speaker} {remark.words}"
+    :estimate(amount) => "ESTIMATE {id} {amount}"
+    :urgent => "URGENT {id}"
+    :decided(verdict, amount, decider) => "DECIDED {id} {verdict.name} {amount} {decider}"
+    :ended(ending) => "ENDED {id} {ending.name}"
+  }
+}
+
+pub fn tell(edit state: State, name: Name, id: Int, notice: Notice) {
+  // **Only the people on a call hear it.** Someone who is being rung hears only that the question
+  // has changed, or that their ring has stopped.
+  proved require state.calls.row(id) is some(call)
+    and (name == call.caller
+      or call.answerers.has(name)
+      or (call.ringing() == name and notice is :estimate(_) | :urgent | :stop))
+
+  state.phones.tell(name, notice.line(id))
+}
+
+pub fn tell_members(edit state: State, id: Int, notice: Notice) {
+  for name in state.open_call(id).members() { tell(edit state, name, id, notice) }
+}
+
+pub fn tell_rung(edit state: State, id: Int, notice: Notice) {
+  proved require notice is :estimate(_) | :urgent | :stop
+
+  if state.open_call(id).ringing() is some(name) { tell(edit state, name, id, notice) }
+}
+
+// Plays back what was said to someone who has just joined. Nothing else reads what a call keeps.
+pub fn replay(edit state: State, name: Name, id: Int) {
+  proved require state.calls.row(id) is some(call) and call.answerers.has(name)
+
+  call = state.open_call(id)
+  for remark in call.latest_remarks() { tell(edit state, name, id, :said(remark)) }
+}
+
+pub fn ring(edit state: State, name: Name, id: Int) {
+  proved require state.calls.row(id) is some(call) and call.ringing() == name
+
+  call = state.open_call(id)
+  state.phones.tell(name, "RING {id} {call.caller} {call.question.describe()}")
+}
