@@ -30,7 +30,7 @@ pub fn Book.new(owner: Name) -> Book { Book { owner } }
 // ## Who can say yes
 
 // These links lead from the owner to the person, and every one of them allows the expense.
-spec fn Book.authorizes(self, links: [Size], person: Str, expense: Expense) -> Bool {
+pub spec fn Book.authorizes(self, links: [Size], person: Str, expense: Expense) -> Bool {
   leads_to(@owner, @delegations, links, person) and every link in links {
     @delegations[link].terms.matters.has(expense.matter)
       and @delegations[link].terms.first_day <= expense.day

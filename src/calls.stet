@@ -161,7 +161,14 @@ pub fn Call.advance(edit self, candidates: [Candidate], now: MonotonicTime) {
   @search = @next_search(candidates, now)
 }
 
-spec fn Call.is_due_a_ring(self, candidate: Candidate) -> Bool {
+pub spec fn Call.has_same_people_and_question(self, other: Call) -> Bool {
+  @caller == other.caller
+    and @owner == other.owner
+    and @answerers == other.answerers
+    and @question == other.question
+}
+
+pub spec fn Call.is_due_a_ring(self, candidate: Candidate) -> Bool {
   candidate.name != @caller and not @passed.has(candidate.name) and match candidate.presence {
     :ready => true
     :quiet => @question.is_urgent

@@ -1,6 +1,7 @@
 // Every notice is sent from here. Each caller has to prove that the person may be sent it, by the
 // State as it stands at that moment.
 import ./calls { Remark }
+import ./now { Now }
 import ./state { State, Verdict }
 import ./values { Amount, Name }
 
@@ -43,16 +44,24 @@ pub fn tell(edit state: State, name: Name, id: Int, notice: Notice) {
     and (name == call.caller
       or call.answerers.has(name)
       or (call.ringing() == name and notice is :estimate(_) | :urgent | :stop))
+  claim state.phones.has_same_people(old state.phones)
 
   state.phones.tell(name, notice.line(id))
 }
 
 pub fn tell_members(edit state: State, id: Int, notice: Notice) {
-  for name in state.open_call(id).members() { tell(edit state, name, id, notice) }
+  claim state.phones.has_same_people(old state.phones)
+
+  for name in state.open_call(id).members() {
+    invariant state.phones.has_same_people(old state.phones)
+
+    tell(edit state, name, id, notice)
+  }
 }
 
 pub fn tell_rung(edit state: State, id: Int, notice: Notice) {
   proved require notice is :estimate(_) | :urgent | :stop
+  claim state.phones.has_same_people(old state.phones)
 
   if state.open_call(id).ringing() is some(name) { tell(edit state, name, id, notice) }
 }
@@ -65,8 +74,14 @@ pub fn replay(edit state: State, name: Name, id: Int) {
   for remark in call.latest_remarks() { tell(edit state, name, id, :said(remark)) }
 }
 
-pub fn ring(edit state: State, name: Name, id: Int) {
-  proved require state.calls.row(id) is some(call) and call.ringing() == name
+pub fn ring(edit state: State, name: Name, id: Int, now: ProofOnly<Now>) {
+  // **Quiet hours.** Nobody is rung in their own, unless the call is urgent. Nor is anyone rung
+  // about a call that they couldn't decide.
+  proved require state.calls.row(id) is some(call)
+    and call.ringing() == name
+    and (call.question.is_urgent or not state.is_quiet(name, now))
+    and state.can_decide(name, call, now)
+  claim state.phones.has_same_people(old state.phones)
 
   call = state.open_call(id)
   state.phones.tell(name, "RING {id} {call.caller} {call.question.describe()}")

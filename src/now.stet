@@ -24,6 +24,8 @@ pub data Now {
 }
 
 pub fn Now.read(stable_zone: TimeZone) -> Now {
+  claim result.at_stable == stable_zone.local_time(result.moment)
+
   moment = Clock.now()
   Now { moment, at_stable: stable_zone.local_time(moment), steady: Clock.monotonic() }
 }

@@ -29,7 +29,15 @@ pub fn Phones.connect(edit self, session: Session) { @by_name.put(session.name, 
 
 pub fn Phones.disconnect(edit self, name: Name) { @by_name.remove(name) }
 
+pub spec fn Phones.has_same_people(self, other: Phones) -> Bool {
+  every name: Name { @is_connected(name) == other.is_connected(name) }
+}
+
 pub fn Phones.tell(edit self, name: Name, notice: Str) {
+  // It goes to nobody else.
+  claim @by_name.differs_only_at(old @by_name, name)
+  claim @has_same_people(old self)
+
   edit phone = @by_name.get_to_edit(name) else panic("whoever disconnects leaves their calls")
   edit outbox = phone.outbox
   if outbox.is_last { return }
@@ -43,6 +51,13 @@ pub fn Phones.has_news(self, session: Session) -> Bool {
 }
 
 pub fn Phones.take_outbox(edit self, session: Session) -> Outbox {
+  // A connection gets its own person's notices, and none once it has been replaced.
+  claim if (old @by_name).row(session.name) is some(phone) and phone.session == session {
+    result == phone.outbox
+  } else {
+    result.text == "BYE replaced\n" and result.is_last
+  }
+
   if not @is_current(session) { return Outbox { text: "BYE replaced\n", is_last: true } }
   edit phone = @by_name.get_to_edit(session.name) else panic("the session is current")
   Outbox { text: replace(edit phone.outbox.text, ""), is_last: phone.outbox.is_last }

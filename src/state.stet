@@ -3,6 +3,7 @@ import server/saved_state
 import server/store
 import ./books { Book }
 import ./calls { Call, Question }
+import ./delegations { Expense }
 import ./now { Now }
 import ./phones { Phones }
 import ./quiet { QuietHours }
@@ -73,7 +74,33 @@ pub fn State.owner_of(self, horse: Name) -> Name {
 
 pub fn State.book_of(self, owner: Name) -> Book { @books.get(owner) else Book(owner) }
 
+// What a call asks for, on the stable's date.
+pub spec fn asked_for(call: Call, now: Now) -> Expense {
+  Expense { matter: call.question.matter, amount: call.question.estimate, day: now.at_stable.date }
+}
+
+// Some chain from the owner lets this person decide the call now.
+pub spec fn State.can_decide(self, person: Name, call: Call, now: Now) -> Bool {
+  any links: [Size] {
+    @book_of(call.owner).authorizes(links, person, asked_for(call, now))
+  }
+}
+
+pub spec fn State.is_quiet(self, person: Name, now: Now) -> Bool {
+  @quiet_hours.row(person) is some(hours) and hours.are_under_way(now)
+}
+
+pub spec fn State.is_shown_as(self, person: Name, presence: Presence, now: Now) -> Bool {
+  match presence {
+    :away => not @phones.is_connected(person)
+    :quiet => @phones.is_connected(person) and @is_quiet(person, now)
+    :ready => @phones.is_connected(person) and not @is_quiet(person, now)
+  }
+}
+
 pub fn State.presence(self, person: Name, now: Now) -> Presence {
+  claim @is_shown_as(person, result, now)
+
   if not @phones.is_connected(person) { return :away }
   if @quiet_hours.get(person) is some(hours) and hours.apply_at(now) { :quiet } else { :ready }
 }

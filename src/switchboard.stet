@@ -4,7 +4,7 @@ import ./notices { Notice, replay, ring, tell, tell_members, tell_rung }
 import ./now { Now }
 import ./phones { Session }
 import ./refusal { Refusal }
-import ./state { State }
+import ./state { State, asked_for }
 import ./values { Amount, Name, Presence }
 
 const max_calls = 200
@@ -12,36 +12,130 @@ const max_calls_per_caller = 20
 
 // ## Ringing
 
+spec fn is_due_a_ring(state: State, name: Name, call: Call, now: Now) -> Bool {
+  state.phones.is_connected(name)
+    and (call.question.is_urgent or not state.is_quiet(name, now))
+    and name != call.caller
+    and not call.passed.has(name)
+}
+
+// Someone on the call can decide it. Or else someone who can is being rung, unless nobody may be.
+spec fn is_up_to_date(state: State, call: Call, now: Now) -> Bool {
+  match call.search {
+    :starting => false
+    :found(name) => call.answerers.has(name) and state.can_decide(name, call, now)
+    :ringing(name, _) => state.can_decide(name, call, now) and is_due_a_ring(state, name, call, now)
+    :waiting(_) => every name: Name {
+      if state.can_decide(name, call, now) {
+        not call.answerers.has(name) and not is_due_a_ring(state, name, call, now)
+      }
+    }
+  }
+}
+
+// Nobody who's due a ring comes before this person, in the order that `deciders` is proved to give.
+spec fn is_next(state: State, name: Name, call: Call, now: Now) -> Bool {
+  chains = state.book_of(call.owner).deciders(asked_for(call, now))
+  every at, chain in chains {
+    if is_due_a_ring(state, chain.holder, call, now) {
+      any earlier in 0..=at { chains[earlier].holder == name }
+    }
+  }
+}
+
+// **Turns.** The call is open if it was, and is up to date. A ring that has run out is over, and a
+// new one goes to whoever is next.
+spec fn is_advanced(state: State, before: Call?, after: Call?, now: Now) -> Bool {
+  was = before else return after is none
+  call = after else return false
+  has_run_out = was.search is :ringing(_, until) and now.steady >= until
+  call.has_same_people_and_question(was)
+    and is_up_to_date(state, call, now)
+    and if call.ringing() is some(name) {
+      if was.ringing() == name { not has_run_out } else { is_next(state, name, call, now) }
+    }
+}
+
 // Brings every call up to date with the time, and with whatever has just changed. It looks at them
 // all, so that no command has to work out which it affects.
 pub fn advance(edit state: State, now: Now) {
-  var presences = Map<Name, Presence>()  // Many calls may ask about one person's time zone.
-  for (id, before) in state.calls.all().to_list() {
-    candidates = state.book_of(before.owner).deciders(before.expense(now.today())).map(chain => {
-      presence = presences.get_or_insert_by(chain.holder, () => state.presence(chain.holder, now))
-      Candidate { name: chain.holder, presence }
-    })
+  claim every id: Int {
+    is_advanced(old state, (old state).calls.row(id), state.calls.row(id), now)
+  }
 
-    var call = before
-    call.advance(candidates, now.steady)
+  claim state.phones.has_same_people(old state.phones)
+
+  var presences = Map<Name, Presence>()  // Many calls may ask about one person's time zone.
+  open_calls = state.calls.all().to_list()
+  for done, (id, before) in open_calls {
+    invariant is_fresh(presences, state, now) and state.phones.has_same_people(old state.phones)
+    invariant every at in 0..done {
+      is_advanced(old state, open_calls[at].1, state.calls.row(open_calls[at].0), now)
+    }
+
+    invariant every at in done..open_calls.size {
+      state.calls.row(open_calls[at].0) == open_calls[at].1
+    }
+
+    invariant every other: Int { state.calls.has(other) == (old state).calls.has(other) }
+
+    call = advanced(state, before, now, edit presences)
     if call.search == before.search { continue }
 
     tell_rung(edit state, id, :stop)
     state.calls.put(id, call)
-    announce_search(edit state, id)
+    match call.search {
+      :starting => panic("the call has been advanced")
+      :ringing(name, _) => {
+        ring(edit state, name, id, proof_only(now))
+        tell_members(edit state, id, :ringing(name))
+      }
+      :found(name) => tell_members(edit state, id, :found(name))
+      :waiting(is_anyone_quiet) => tell_members(edit state, id, :waiting(is_anyone_quiet))
+    }
   }
 }
 
-fn announce_search(edit state: State, id: Int) {
-  match state.open_call(id).search {
-    :starting => panic("the call has been advanced")
-    :ringing(name, _) => {
-      ring(edit state, name, id)
-      tell_members(edit state, id, :ringing(name))
+spec fn is_fresh(presences: Map<Name, Presence>, state: State, now: Now) -> Bool {
+  every name, presence in presences { state.is_shown_as(name, presence, now) }
+}
+
+fn advanced(state: State, before: Call, now: Now, edit presences: Map<Name, Presence>) -> Call {
+  proved require is_fresh(presences, state, now)
+  claim is_fresh(presences, state, now)
+  claim is_advanced(state, before, result, now)
+  claim if result.search == before.search { result == before }
+
+  chains = state.book_of(before.owner).deciders(before.expense(now.today()))
+  var candidates = List<Candidate>()
+  for at, chain in chains {
+    invariant is_fresh(presences, state, now) and candidates.size == at
+    invariant every i, candidate in candidates {
+      candidate.name == chains[i].holder
+        and state.is_shown_as(candidate.name, candidate.presence, now)
     }
-    :found(name) => tell_members(edit state, id, :found(name))
-    :waiting(is_anyone_quiet) => tell_members(edit state, id, :waiting(is_anyone_quiet))
+
+    presence = presences.get_or_insert_by(chain.holder, () => state.presence(chain.holder, now))
+    candidates.push(Candidate { name: chain.holder, presence })
   }
+
+  var call = before
+  call.advance(candidates, now.steady)
+  prove every i, candidate in candidates {
+    call.is_due_a_ring(candidate) == is_due_a_ring(state, chains[i].holder, call, now)
+  }
+
+  prove is_up_to_date(state, call, now)
+  prove if call.ringing() is some(name) and before.ringing() != name {
+    is_next(state, name, call, now)
+  } by {
+    if candidates.find_where(candidate => call.is_due_a_ring(candidate)) is some(first) {
+      prove call.ringing() == chains[first].holder
+      prove every at in 0..first { not is_due_a_ring(state, chains[at].holder, call, now) }
+    }
+  }
+
+  call
 }
 
 // ## Joining and leaving
