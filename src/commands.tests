@@ -2,6 +2,7 @@
 // and NOTES.md. The model tries every chain, counts in whole cents, and calls none of the rules.
 import random
 import time
+import server/saved_state
 import ./now { TimeZone }
 import ./phones { Session }
 
@@ -134,6 +135,9 @@ fn Stable.send(edit self, name: Name, line: Str) -> ignorable Int? {
   :command(command) = protocol.parse(line) else panic("that isn't a command")
   var draft = copy @state
   reply = run(edit draft, Person { name, role: :manager }, command, @now()) catch _ { return none }
+  var tx = saved_state.fake_tx("", Moment.epoch())
+  saved_state.run_rules(@state, draft, edit tx)
+  expect tx.broken_rule is none
   @state = draft
   reply.trim_prefix("OK ").to_int() else 0
 }

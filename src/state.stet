@@ -1,6 +1,7 @@
 // All that the relay knows.
 import server/saved_state
 import server/store
+import ./audit
 import ./books { Book }
 import ./calls { Call, Question }
 import ./delegations { Expense }
@@ -49,23 +50,32 @@ pub State is saved_state.Stored {
     decisions_are_fixed = after.decisions.all_old_rows(before.decisions, _ => false)
     tx.guard_rule("a decision is never changed or removed", decisions_are_fixed)
 
-    are_charged = after.decisions.all_changes(before.decisions, (key, _, row) => {
-      decision = row else return true
-      is_charged(decision, before.book_of(key.0), after.book_of(key.0))
+    var new_decisions = List<(Name, Decision)>()
+    _ = after.decisions.all_changes(before.decisions, (key, _, row) => {
+      if row is some(decision) { new_decisions.push((key.0, decision)) }
+      true
+    })
+
+    are_authorized = new_decisions.all(((owner, decision)) => {
+      audit.is_authorized(decision, owner, before.book_of(owner))
+    })
+
+    tx.guard_rule("a decision rests on one chain from the owner", are_authorized)
+
+    are_charged = new_decisions.all(((owner, decision)) => {
+      audit.is_charged(decision, before.book_of(owner), after.book_of(owner))
     })
 
     tx.guard_rule("a decision is saved together with its charge to each limit", are_charged)
-  }
-}
 
-fn is_charged(decision: Decision, before: Book, after: Book) -> Bool {
-  charge: Amount = if decision.verdict is :approved { decision.question.estimate } else { 0 }
-  decision.links.all(link => {
-    earlier =
-      before.delegations.first_where(delegation => delegation.id == link.id) else return false
-    later = after.delegations.first_where(delegation => delegation.id == link.id) else return false
-    later.spent - earlier.spent == charge
-  })
+    books_follow = after.books.all_changes(before.books, (owner, _, row) => {
+      book = row else return false
+      decisions = new_decisions.filter(new => new.0 == owner).map(new => new.1)
+      book.owner == owner and audit.follows_from(book, before.book_of(owner), decisions)
+    })
+
+    tx.guard_rule("a delegation changes only by the approvals that name it", books_follow)
+  }
 }
 
 pub fn State.owner_of(self, horse: Name) -> Name {

@@ -1,6 +1,6 @@
 // These tests break each rule in `State.rules` on purpose, which the commands never do.
 import time
-import ./delegations { Expense, Terms }
+import ./delegations { Terms }
 
 const day = time.Date { year: 2027, month: 1, day: 7 }
 
@@ -50,5 +50,106 @@ test "a decision can't be removed" {
   before.decisions.insert(("ann", 1), approval)
   var after = copy before
   after.decisions.remove(("ann", 1))
+  expect not is_allowed(before, after)
+}
+
+// ## Chains
+
+const terms = Terms { matters: [:vet], limit: 100, first_day: day, last_day: day }
+
+// Ann's links are numbered from 1, and so are Bo's.
+fn state_with_chains() -> State {
+  var state = State {}, anns = Book("ann"), bos = Book("bo")
+  pairs: List<(Name, Name)> = [("ann", "bo"), ("bo", "cy"), ("ann", "dee"), ("cy", "bo")]
+  for (giver, deputy) in pairs { _ = anns.delegate(giver, deputy, terms, day) }
+  _ = bos.delegate("bo", "cy", terms, day)
+  state.books.put("ann", anns)
+  state.books.put("bo", bos)
+  state
+}
+
+// A denial charges nothing, so only its chain can be at fault.
+fn may_deny(links: [(Int, Name)], question: Question = approval.question) -> Bool {
+  before = state_with_chains()
+  var after = copy before
+  after.decisions.insert(("ann", 1), Decision {
+    ..approval,
+    question,
+    verdict: :denied,
+    links: links.map(((id, deputy)) => Link { id, deputy }),
+  })
+
+  is_allowed(before, after)
+}
+
+test "a decision's links have to lead from the owner, one to the next, past nobody twice" {
+  expect may_deny([])
+  expect may_deny([(1, "bo"), (2, "cy")])
+  expect not may_deny([(2, "cy")])
+  expect not may_deny([(2, "cy"), (1, "bo")])
+  expect not may_deny([(3, "dee"), (2, "cy")])
+  expect not may_deny([(1, "dee")])
+  expect not may_deny([(9, "bo")])
+  expect not may_deny([(1, "bo"), (2, "cy"), (4, "bo")])
+}
+
+test "a decision's links have to allow its matter and its amount" {
+  expect may_deny([(1, "bo")], Question { ..approval.question, estimate: 100 })
+  expect not may_deny([(1, "bo")], Question { ..approval.question, estimate: 100.01 })
+  expect not may_deny([(1, "bo")], Question { ..approval.question, matter: :feed })
+}
+
+fn State.spend(edit self, owner: Name, person: Name, amount: Amount) {
+  var book = @book_of(owner)
+  _ = book.approve(person, Expense { matter: :vet, amount, day })
+  @books.put(owner, book)
+}
+
+test "an approval charges no link but its own, in its owner's book or in another" {
+  before = state_with_chains()
+  var after = copy before
+  after.spend("ann", "bo", 80)
+  after.decisions.insert(("ann", 1), approval)
+  expect is_allowed(before, after)
+
+  if each(true, false) { after.spend("ann", "dee", 80) } else { after.spend("bo", "cy", 80) }
+  expect not is_allowed(before, after)
+}
+
+test "what has been spent doesn't go up or down without a decision" {
+  before = state_after_spending(50)
+  var after = copy before
+  spent = each<Amount>(0, 49.99, 50, 50.01)
+  after.books.put("ann", state_after_spending(spent).book_of("ann"))
+  expect is_allowed(before, after) == (spent == 50)
+}
+
+test "a delegation can't be rewritten or brought back, and a book can't be lost or misfiled" {
+  var before = State {}, book = Book("ann"), rewritten = Book("ann")
+  _ = book.delegate("ann", "bo", terms, day)
+  var revoked = copy book
+  revoked.revoke("ann", 1, day)
+  before.books.put("ann", book)
+
+  var after = copy before
+  match each("limit", "deputy", "revived", "emptied", "removed", "misfiled") {
+    "limit" => {
+      _ = rewritten.delegate("ann", "bo", Terms { ..terms, limit: 101 }, day)
+      after.books.put("ann", rewritten)
+    }
+    "deputy" => {
+      _ = rewritten.delegate("ann", "cy", terms, day)
+      after.books.put("ann", rewritten)
+    }
+    "revived" => {
+      before.books.put("ann", revoked)
+      after = copy before
+      after.books.put("ann", book)
+    }
+    "emptied" => after.books.put("ann", Book("ann"))
+    "removed" => after.books.remove("ann")
+    else => after.books.put("bo", book)
+  }
+
   expect not is_allowed(before, after)
 }

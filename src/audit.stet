@@ -1,0 +1,47 @@
+// The checks that `State.rules` makes on each change. They share no code with the commands. None
+// can test dates, since the State doesn't know the stable's zone.
+import ./books { Book }
+import ./delegations { Delegation }
+import ./state { Decision }
+import ./values { Amount, Name }
+
+pub fn is_authorized(decision: Decision, owner: Name, book: Book) -> Bool {
+  var reached: List<Name> = [owner]
+  for link in decision.links {
+    delegation = find_link(book, link.id) else return false
+    is_next = delegation.giver == reached.last() and delegation.deputy == link.deputy
+    allows = delegation.terms.matters.has(decision.question.matter)
+      and decision.question.estimate <= delegation.terms.limit - delegation.spent
+    if not is_next or not allows or reached.has(link.deputy) { return false }
+    reached.push(link.deputy)
+  }
+
+  true
+}
+
+pub fn is_charged(decision: Decision, before: Book, after: Book) -> Bool {
+  decision.links.all(link => {
+    earlier = find_link(before, link.id) else return false
+    later = find_link(after, link.id) else return false
+    later.spent - earlier.spent == charge_to(link.id, decision)
+  })
+}
+
+// A delegation may be dropped, or added under an id that's never been used. The rest keep their
+// terms.
+pub fn follows_from(after: Book, before: Book, decisions: [Decision]) -> Bool {
+  before.last_id <= after.last_id and after.delegations.all(later => {
+    earlier = find_link(before, later.id) else return later.id > before.last_id and later.spent == 0
+    (later.giver, later.deputy, later.terms) == (earlier.giver, earlier.deputy, earlier.terms)
+      and later.spent - earlier.spent == decisions.sum(decision => charge_to(later.id, decision))
+  })
+}
+
+fn charge_to(id: Int, decision: Decision) -> Amount {
+  is_charged_to = decision.verdict is :approved and decision.links.any(link => link.id == id)
+  if is_charged_to { decision.question.estimate } else { 0 }
+}
+
+fn find_link(book: Book, id: Int) -> read Delegation? {
+  book.delegations.first_where(delegation => delegation.id == id)
+}
