@@ -7,7 +7,7 @@ import ./delegations {
   passes_nobody_twice, precedes,
 }
 import ./refusal { Refusal }
-import ./values { Name }
+import ./values { Amount, Name }
 
 const max_delegations = 200
 
@@ -40,7 +40,7 @@ pub spec fn Book.authorizes(self, links: [Size], person: Str, expense: Expense) 
 }
 
 // No other chain that authorizes its holder is shorter, or as short and older.
-spec fn Book.is_first_choice(self, chain: Chain, expense: Expense) -> Bool {
+pub spec fn Book.is_first_choice(self, chain: Chain, expense: Expense) -> Bool {
   every links: [Size] {
     if @authorizes(links, chain.holder, expense) {
       chain.links == links or precedes(chain.links, links)
@@ -84,6 +84,17 @@ pub fn Book.chain_for(self, person: Name, expense: Expense) -> Chain {
   @deciders(expense).first_where(chain => chain.holder == person) else fail Refusal.no_authority
 }
 
+// This book is `before` with the amount added once to each of these links.
+pub spec fn Book.is_charged(self, before: Book, links: [Size], amount: Amount) -> Bool {
+  @owner == before.owner
+    and @last_id == before.last_id
+    and @delegations.size == before.delegations.size
+    and every link, after in @delegations {
+      after == Delegation { ..before.delegations[link], spent: after.spent }
+        and after.spent == before.delegations[link].spent + if links.has(link) { amount } else { 0 }
+    }
+}
+
 // Counts the expense against each limit along the person's chain, and returns the chain.
 pub fn Book.approve(edit self, person: Name, expense: Expense) -> Chain {
   // It goes through exactly when some chain authorizes it.
@@ -101,13 +112,7 @@ pub fn Book.approve(edit self, person: Name, expense: Expense) -> Chain {
 
   // **To the cent.** Each link is charged the amount once, and nothing else changes.
   claim @owner == old @owner and @delegations.size == old @delegations.size
-  claim if succeeds {
-    every link, after in @delegations {
-      after == Delegation { ..old @delegations[link], spent: after.spent }
-        and after.spent
-          == old @delegations[link].spent + if result.links.has(link) { expense.amount } else { 0 }
-    }
-  }
+  claim if succeeds { @is_charged(old self, result.links, expense.amount) }
 
   // However a deputy came by their authority, they spend from a limit that the owner set, and from
   // one that was set for them.

@@ -1,7 +1,8 @@
 // A yes or a no, which ends its call and is kept for good.
+import ./delegations { Chain }
 import ./now { Now }
 import ./refusal { Refusal }
-import ./state { Decision, Link, State, Verdict }
+import ./state { Decision, Link, State, Verdict, asked_for }
 import ./switchboard
 import ./values { Amount, Name }
 
@@ -15,6 +16,37 @@ pub fn decide(
   amount: Amount,
   now: Now,
 ) {
+  // It goes through exactly for someone on the call who names its estimate, and whom a chain
+  // authorizes on the stable's date.
+  claim succeeds
+    == ((old state).calls.row(id) is some(asked)
+      and (decider == asked.caller or asked.answerers.has(decider))
+      and amount == asked.question.estimate
+      and (old state).can_decide(decider, asked, now))
+
+  // It ends the call, so it can't be made again, and it's recorded as it was asked.
+  claim if succeeds {
+    not state.calls.has(id) and state.calls.differs_only_at(old state.calls, id)
+  }
+
+  claim if succeeds and (old state).calls.row(id) is some(asked) {
+    state.decisions.row((asked.owner, id)) is some(saved)
+      and saved.verdict == verdict
+      and saved.question == asked.question
+      and state.books.differs_only_at(old state.books, asked.owner)
+  }
+
+  // A yes costs the amount that was named, along the decider's first chain. A no costs nothing.
+  claim if succeeds and (old state).calls.row(id) is some(asked) {
+    (before, after) = ((old state).book_of(asked.owner), state.book_of(asked.owner))
+    any chain: Chain {
+      chain.holder == decider
+        and before.authorizes(chain.links, decider, asked_for(asked, now))
+        and before.is_first_choice(chain, asked_for(asked, now))
+        and after.is_charged(before, chain.links, if verdict is :approved { amount } else { 0 })
+    }
+  }
+
   call = state.call(id)
   if not call.has_member(decider) { fail Refusal.no_call }
   if amount != call.question.estimate { fail Refusal.stale }
