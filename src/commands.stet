@@ -1,5 +1,6 @@
 // The requests that change something. Each edits a draft of the State, which is discarded if the
 // request is refused.
+import ./books { Book }
 import ./calls { Remark }
 import ./decisions
 import ./now { Now }
@@ -14,6 +15,60 @@ const max_horses = 5_000
 
 // Returns the reply.
 pub fn run(edit state: State, person: Person, command: Command, now: Now) -> Text {
+  // Each rule is handed what this person asked for, in their own name and at this time.
+  claim before Book.delegate(book, giver, deputy, terms, today) {
+    command is :delegate(owner, asked_deputy, asked_terms)
+      and book == (old state).book_of(owner)
+      and giver == person.name
+      and deputy == asked_deputy
+      and terms == asked_terms
+      and today == now.at_stable.date
+  }
+
+  claim before Book.revoke(book, revoker, id, today) {
+    command is :revoke(owner, asked_id)
+      and book == (old state).book_of(owner)
+      and revoker == person.name
+      and id == asked_id
+      and today == now.at_stable.date
+  }
+
+  claim before decisions.decide(_, decider, id, verdict, amount, at) {
+    command == :decide(id, verdict, amount) and decider == person.name and at == now
+  }
+
+  claim before switchboard.answer(_, name, id, at) {
+    command == :answer(id) and name == person.name and at == now
+  }
+
+  claim before switchboard.say(_, id, remark) {
+    command == :say(id, remark.words) and remark.speaker == person.name
+  }
+
+  claim before switchboard.advance(_, at) { at == now }
+  claim if succeeds and command is not :say(_, _) { switchboard.advance called }
+
+  // Only a command about an owner's authority touches their book.
+  claim if succeeds {
+    match command {
+      :delegate(owner, _, _) | :revoke(owner, _) =>
+        state.books.differs_only_at(old state.books, owner)
+      :decide(_, _, _) => true
+      else => identical(state.books, old state.books)
+    }
+  }
+
+  // A person's quiet hours are those that they last set themselves.
+  claim if succeeds and command is :set_quiet_hours(hours) {
+    state.quiet_hours.row(person.name) == hours
+  }
+
+  claim every other: Name {
+    if other != person.name or command is not :set_quiet_hours(_) {
+      state.quiet_hours.row(other) == (old state).quiet_hours.row(other)
+    }
+  }
+
   reply = apply(edit state, person, command, now)
 
   // Talk is most of the traffic, and can't change who is rung.
@@ -67,12 +122,26 @@ fn board(edit state: State, person: Person, horse: Name, owner: Name) {
 }
 
 fn unboard(edit state: State, person: Person, horse: Name) {
+  // It ends the calls about this horse, and leaves the others as they are.
+  claim if succeeds {
+    every id: Int {
+      before = (old state).calls.row(id)
+      state.calls.row(id) == if before?.question.horse == horse { none } else { before }
+    }
+  }
+
   if person.role is not :manager { fail Refusal.forbidden }
   if not state.horses.has(horse) { fail Refusal.no_horse }
   state.horses.remove(horse)
 
   // If the horse is boarded again it may have a new owner, for whom these calls don't speak.
-  for id in state.calls_where(call => call.question.horse == horse) {
+  ids = state.calls_where(call => call.question.horse == horse)
+  for done, id in ids {
+    invariant every other: Int {
+      state.calls.row(other)
+        == if ids[..done].has(other) { none } else { (old state).calls.row(other) }
+    }
+
     switchboard.end_call(edit state, id, :ended(:unboarded))
   }
 }

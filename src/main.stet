@@ -8,17 +8,30 @@ import tasks
 import server/config
 import server/listener
 import server/saved_state
+import ./books
 import ./calls
 import ./changes
+import ./commands
+import ./decisions
 import ./notices
 import ./now { TimeZone }
 import ./phones
 import ./state { database }
+import ./switchboard
 import ./talk
 
 // There's no way round the rules on who is sent a notice, or on who hears what a call has kept.
 claim never uses phones.Phones.tell except [notices.tell, notices.ring]
 claim never uses calls.Call.latest_remarks except [notices.replay]
+
+// Nor is there another way to join a call, or to give, end or spend a delegation.
+claim never uses calls.Call.join except [switchboard.answer]
+claim never uses books.Book.approve except [decisions.decide]
+claim never uses books.Book.delegate except [commands.run]
+claim never uses books.Book.revoke except [commands.run]
+claim never uses switchboard.answer except [commands.run]
+claim never uses decisions.decide except [commands.run]
+claim never uses commands.run except [talk.run_request]
 
 data Options is cli.Cli {
   listen: net.Address,  // where clients connect

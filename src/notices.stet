@@ -69,6 +69,7 @@ pub fn tell_rung(edit state: State, id: Int, notice: Notice) {
 // Plays back what was said to someone who has just joined. Nothing else reads what a call keeps.
 pub fn replay(edit state: State, name: Name, id: Int) {
   proved require state.calls.row(id) is some(call) and call.answerers.has(name)
+  claim before tell(_, _, told_id, _) { told_id == id }
 
   call = state.open_call(id)
   for remark in call.latest_remarks() { tell(edit state, name, id, :said(remark)) }

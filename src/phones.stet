@@ -22,6 +22,8 @@ pub fn Phones.new() -> Phones { Phones {} }
 pub fn Phones.is_connected(self, name: Name) -> Bool { @by_name.has(name) }
 
 pub fn Phones.is_current(self, session: Session) -> Bool {
+  claim result == (@by_name.row(session.name)?.session == session)
+
   @by_name.read(session.name, phone => phone.session == session) else false
 }
 

@@ -124,6 +124,10 @@ pub fn State.open_call(self, id: Int) -> Call {
 
 // Returns their ids, oldest first.
 pub fn State.calls_where(self, matches: fn(Call) -> Bool) -> List<Int> {
+  claim every id: Int {
+    result.has(id) == (@calls.row(id) is some(call) and matches(call))
+  }
+
   var found = List<Int>()
   for row in @calls.all() {
     if matches(row.value()) { found.push(row.key()) }

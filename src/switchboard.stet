@@ -153,6 +153,13 @@ pub fn place_call(edit state: State, caller: Name, question: Question) -> Int {
 }
 
 pub fn answer(edit state: State, name: Name, id: Int, now: Now) {
+  // Only someone who was rung, and who can decide the call, gets to join it.
+  claim succeeds
+    == ((old state).calls.row(id) is some(asked)
+      and (old state).can_decide(name, asked, now)
+      and (asked.ringing() == name or (asked.passed.has(name) and asked.search is not :found(_))))
+  claim before Call.join(_, joiner) { joiner == name }
+
   var call = state.call(id)
   call.join(name)
 
@@ -166,6 +173,9 @@ pub fn answer(edit state: State, name: Name, id: Int, now: Now) {
 
 // The caller ends a call by hanging up, and anyone else passes it on.
 pub fn hang_up(edit state: State, name: Name, id: Int) {
+  claim if succeeds and state.calls.row(id) is some(after) { not after.involves(name) }
+  claim if succeeds { state.calls.differs_only_at(old state.calls, id) }
+
   call = state.call(id)
   if name == call.caller { return end_call(edit state, id, :ended(:hangup)) }
   if not call.involves(name) { fail Refusal.no_call }
@@ -173,6 +183,11 @@ pub fn hang_up(edit state: State, name: Name, id: Int) {
 }
 
 fn leave(edit state: State, name: Name, id: Int, has_passed: Bool) {
+  claim state.calls.row(id) is some(after)
+    and not after.involves(name)
+    and after.passed.has(name) == has_passed
+  claim state.calls.differs_only_at(old state.calls, id)
+
   var call = state.open_call(id)
   was_on_call = call.has_member(name)
   call.leave(name, has_passed)
@@ -189,6 +204,11 @@ pub fn end_call(edit state: State, id: Int, notice: Notice) {
 // ## Talking
 
 pub fn say(edit state: State, id: Int, remark: Remark) {
+  // Only someone on the call may speak, and their words go to that call and no other.
+  claim succeeds == ((old state).calls.row(id) is some(asked) and asked.has_member(remark.speaker))
+  claim before tell(_, _, told_id, _) { told_id == id }
+  claim if succeeds { state.calls.differs_only_at(old state.calls, id) }
+
   var call = state.call(id)
   if not call.has_member(remark.speaker) { fail Refusal.no_call }
   for name in call.members() {
@@ -240,11 +260,22 @@ pub fn disconnect(edit state: State, session: Session, now: Now) {
 
 // A dropped line isn't a refusal, so the person gets a new turn if they come back.
 fn drop_from_calls(edit state: State, name: Name) {
+  claim every id: Int {
+    if state.calls.row(id) is some(call) { not call.involves(name) and not call.passed.has(name) }
+  }
+
   for id in state.calls_where(call => call.caller == name) {
     end_call(edit state, id, :ended(:dropped))
   }
 
-  for id in state.calls_where(call => call.involves(name) or call.passed.has(name)) {
+  ids = state.calls_where(call => call.involves(name) or call.passed.has(name))
+  for done, id in ids {
+    invariant every other: Int {
+      if state.calls.row(other) is some(call) and (call.involves(name) or call.passed.has(name)) {
+        ids[done..].has(other)
+      }
+    }
+
     leave(edit state, name, id, has_passed: false)
   }
 }

@@ -111,6 +111,11 @@ fn respond(session: Session, person: Person, line: [u8], stable_zone: TimeZone) 
 }
 
 fn run_request(session: Session, person: Person, request: Request, stable_zone: TimeZone) -> Text {
+  // A connection that has been replaced can't change anything.
+  claim before commands.run(state, actor, _, _) {
+    state.phones.is_current(session) and actor == person
+  }
+
   match request {
     :query(query) => queries.run(database.state(), person, query, Now.read(stable_zone))
     :command(command) => {
