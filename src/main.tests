@@ -2,8 +2,8 @@
 import tasks
 import time
 import server/scenarios {
-  checkpoint, close, move_clock, power_loss, send_sigterm, set_disk_fault, start, wait, write_bytes,
-  write_file,
+  checkpoint, close, count_writes_containing, move_clock, power_loss, send_sigterm, set_disk_fault,
+  start, wait, write_bytes, write_file,
 }
 
 with scenarios
@@ -269,6 +269,44 @@ test "only the people on a call hear it, and whoever joins hears what they misse
     expect send("hal", "SAY 1 will do").ends_with("OK")
     for name in ["ann", "cy", "meg"] { expect receive(name) == "" }
     expect receive("bo") == "* RING 1 hal star vet 80.00 routine lame"
+  })
+}
+
+// Ann has left the call, Bo is on it, Cy was never rung, and Meg manages the stable.
+test "nothing that an outsider is sent depends on what has been said" {
+  with_stable(() => {
+    _ = send("hal", "CALL star vet 80 routine lame")
+    for line in ["ANSWER 1", "HANGUP 1"] { expect send("ann", line).contains("OK") }
+    expect send("bo", "ANSWER 1").ends_with("OK 80.00")
+    for _ in 0..each(0, 1, 51) { _ = send("bo", "SAY 1 {"secret ".repeat(100)}") }
+
+    for name in ["ann", "cy", "meg"] {
+      for line in [
+        "ANSWER 1", "SAY 1 hi", "HANGUP 1", "ESTIMATE 1 9", "URGENT 1", "APPROVE 1 80", "DENY 1 9",
+      ] {
+        expect send(name, line) == "ERR no_call"
+        expect send(name, line.replace(" 1", " 2")) == "ERR no_call"
+      }
+    }
+
+    expect send("meg", "WHO star vet 80")
+      == "PERSON ann ready\nPERSON bo ready\nPERSON cy ready\nOK"
+
+    // Being rung isn't being on the call, and a decision doesn't keep the talk.
+    _ = send("hal", "ESTIMATE 1 400")
+    _ = send("bo", "SAY 1 secret")
+    expect receive("ann") == "* RING 1 hal star vet 400.00 routine lame"
+    _ = send("hal", "ESTIMATE 1 80")
+    expect send("bo", "APPROVE 1 80").ends_with("OK")
+    expect receive("ann") == "* ESTIMATE 1 80.00\n* STOP 1"
+    for name in ["ann", "meg"] {
+      listing = send(name, "DECISIONS ann")
+      expect listing.starts_with("DECISION 1 ") and listing.lines().size == 2
+      expect listing.ends_with("Z approved ann>bo hal star vet 80.00 routine lame\nOK")
+    }
+
+    expect receive("cy") == ""
+    expect count_writes_containing("secret") == 0
   })
 }
 

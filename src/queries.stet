@@ -1,6 +1,7 @@
 // The requests that only read.
 import time
 import ./books { Book }
+import ./calls { Call }
 import ./delegations { Delegation, Expense }
 import ./now { Now }
 import ./people { Person }
@@ -83,4 +84,28 @@ fn describe_decision(owner: Name, id: Int, decision: Decision) -> Text {
   var chain: Text = owner
   for link in links { chain.add(">{link.deputy}") }
   "DECISION {id} {time.format(at)} {verdict.name} {chain} {caller} {question.describe()}"
+}
+
+// ## What a reply can't give away
+
+type Outcome = replied(Text) | refused(Refusal)
+
+fn outcome(state: State, person: Person, query: Query, now: Now) -> Outcome {
+  :replied(run(state, person, query, now) catch reason { return :refused(reason) })
+}
+
+// No reply or refusal depends on any open call. Nothing calls this, since it's here to be proved.
+pub fn keeps_calls_private(
+  edit state: State,
+  person: Person,
+  query: Query,
+  now: Now,
+  id: Int,
+  other: Call?,
+) -> Bool fails nothing {
+  claim result
+
+  before = outcome(state, person, query, now)
+  if other is some(call) { state.calls.put(id, call) } else { state.calls.remove(id) }
+  before == outcome(state, person, query, now)
 }
