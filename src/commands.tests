@@ -24,6 +24,7 @@ data Asking {
   rung_at: Int = 0,
 }
 
+// Its times are the stable's, which is 5 hours behind UTC and 14 behind Tokyo.
 data Model {
   seconds: Int = 0,
   grants: List<Grant> = [],
@@ -123,9 +124,9 @@ fn Stable.new(seed: Size) -> Stable {
 
 fn Stable.now(self) -> Now {
   elapsed = Duration.from_seconds(@model.seconds)
-  utc = TimeZone.named("UTC") else panic("that's a zone")
-  moment = Moment.epoch() + elapsed
-  Now { moment, at_stable: utc.local_time(moment), steady: @start + elapsed }
+  stable_zone = TimeZone.named("America/Bogota") else panic("that's a zone")
+  moment = Moment.epoch() + 5h + elapsed
+  Now { moment, at_stable: stable_zone.local_time(moment), steady: @start + elapsed }
 }
 
 fn session_of(name: Name) -> Session { Session { name, id: [] } }
@@ -216,10 +217,12 @@ fn Stable.act_on_call(edit self, name: Name, id: Int) -> List<Text> {
     }
     0..=3 => {
       may = is_on and own_chain is not none
-      expect (@send(name, "APPROVE {id} {money(asking.cents)}") is not none) == may
+      (verb, charge) = if @rng.below(5) == 0 { ("DENY", 0) } else { ("APPROVE", asking.cents) }
+      expect @send(name, "{verb} {id} {money(asking.cents + 1)}") is none
+      expect (@send(name, "{verb} {id} {money(asking.cents)}") is not none) == may
       if is_on and own_chain is some((ids, _)) {
         for edit grant in @model.grants {
-          if ids.has(grant.id) { grant.left -= asking.cents }
+          if ids.has(grant.id) { grant.left -= charge }
         }
 
         @model.asking.retain((other, _) => other != id)
@@ -270,8 +273,9 @@ fn Stable.take_step(edit self) {
     7 => @revoke(name)
     8 => {
       from = @rng.below(24)
-      @send(name, "QUIET {from.zero_pad(2)}:00 {((from + 12) % 24).zero_pad(2)}:00")
-      @model.quiet_from_hour[name] = from
+      (zone, hours_ahead) = [("", 0), ("Asia/Tokyo", 14)][@rng.below(2)]
+      @send(name, "QUIET {from.zero_pad(2)}:00 {((from + 12) % 24).zero_pad(2)}:00 {zone}")
+      @model.quiet_from_hour[name] = from - hours_ahead
     }
     9..=10 => @call()
     else => {

@@ -207,6 +207,19 @@ test "a waiting call rings someone when their quiet hours end, or when they conn
   })
 }
 
+test "a ring stops within a second of the start of quiet hours, by the person's own clock" {
+  with_stable(() => {
+    expect send("ann", "QUIET 02:01 07:00 Asia/Tokyo") == "OK"
+    set_clock("2027-01-07T12:00:50-05:00")
+    _ = send("hal", "CALL star vet 80 routine lame")
+    wait(9s)
+    expect receive("ann") == "* RING 1 hal star vet 80.00 routine lame"
+    wait(1.7s)
+    expect receive("ann") == "* STOP 1"
+    expect receive("bo") == "* RING 1 hal star vet 80.00 routine lame"
+  })
+}
+
 test "a call moves on when a line drops, and ends when its horse leaves" {
   with_stable(() => {
     _ = send("hal", "CALL star vet 80 routine lame")
@@ -512,6 +525,44 @@ test "whatever fails, an approval is saved whole or not at all, and one that was
     was_saved = spent == "80.00 80.00 OK" and decisions == "lame OK"
     was_dropped = spent == "0.00 0.00 OK" and decisions == "OK"
     expect was_saved or (was_dropped and not heard.contains("DECIDED"))
+  })
+}
+
+test "while an approval is on its way to the disk, nobody is told of it or can look it up" {
+  with_stable(() => {
+    reach("cy", 1, "80")
+    set_disk_fault(:slow(5s))
+    heard = tasks.map(["cy", "hal", "ann", "bo"], name => {
+      if name != "cy" { wait(200ms) }
+      line = match name {
+        "cy" => "APPROVE 1 80"
+        "hal" => "SAY 1 well?"
+        "ann" => "DECISIONS ann"
+        else => "DELEGATIONS ann"
+      }
+
+      write_bytes(name, "{line}\n", 1s).bytes().utf8_lossy()
+    })
+
+    expect heard.map(last_words) == ["", "", "OK", "0.00 0.00 OK"]
+    set_disk_fault(:ok)
+    wait(30s)
+    expect receive("hal") == "* DECIDED 1 approved 80.00 cy\nERR no_call"
+  })
+}
+
+test "when two people on a call approve it at once, it's charged once" {
+  with_stable(() => {
+    reach("cy", 1, "80")
+    _ = send("hal", "ESTIMATE 1 200")
+    expect send("ann", "HANGUP 1").ends_with("OK")
+    expect send("bo", "ANSWER 1").ends_with("OK 200.00")
+    _ = send("hal", "ESTIMATE 1 80")
+    replies =
+      simulate(only: [], () => send_together([("bo", "APPROVE 1 80"), ("cy", "APPROVE 1 80")]))
+    expect replies.sorted() == ["ERR no_call", "OK"]
+    spent = if replies[0] == "OK" { "80.00 0.00 OK" } else { "80.00 80.00 OK" }
+    expect last_words(send("ann", "DELEGATIONS ann")) == spent
   })
 }
 

@@ -34,3 +34,22 @@ test "no line makes the parser panic" (line: List<u8>) {
   _ = parse_hello(line)
   _ = parse(line) catch _ { return }
 }
+
+type Cents = Int where 0 <= it <= 100_000_000_000
+
+test "every amount is read to the cent" (cents: Cents) {
+  expect parse_amount("{cents / 100}.{(cents % 100).zero_pad(2)}").units == cents
+}
+
+test "a word that's nearly right is refused, and not guessed at" {
+  line = each(
+    "CALL star vet 80 URGENT lame",
+    "CALL star vet 80 lame today",
+    "APPROVE -1 80",
+    "APPROVE 1",
+    "DELEGATE ann bo vet 80 2027-01-01 2027-02-30",
+    "QUIET 22:00 7am",
+    "QUIET 25:00 07:00",
+  )
+  expect parse(line) fails :usage
+}
