@@ -91,11 +91,17 @@ pub fn Call.leave(edit self, name: Name, has_passed: Bool) {
 // Whoever passed a call on may have been counting on someone further down to take it. So when it
 // becomes dearer or urgent, everyone gets a new turn.
 pub fn Call.set_estimate(edit self, estimate: Amount) {
+  claim @question == Question { ..old @question, estimate }
+  claim if estimate > old @question.estimate { @passed.is_empty() } else { @passed == old @passed }
+
   if estimate > @question.estimate { @passed.clear() }
   @question.estimate = estimate
 }
 
 pub fn Call.make_urgent(edit self) {
+  claim @question == Question { ..old @question, is_urgent: true }
+  claim if old @question.is_urgent { @passed == old @passed } else { @passed.is_empty() }
+
   if not @question.is_urgent { @passed.clear() }
   @question.is_urgent = true
 }

@@ -45,6 +45,19 @@ pub fn run(edit state: State, person: Person, command: Command, now: Now) -> Tex
     command == :say(id, remark.words) and remark.speaker == person.name
   }
 
+  claim before switchboard.place_call(_, caller, question) {
+    command == :call(question) and caller == person.name
+  }
+
+  claim before switchboard.set_estimate(_, name, id, estimate) {
+    command == :set_estimate(id, estimate) and name == person.name
+  }
+
+  claim before switchboard.make_urgent(_, name, id) {
+    command == :make_urgent(id) and name == person.name
+  }
+
+  claim before switchboard.hang_up(_, name, id) { command == :hang_up(id) and name == person.name }
   claim before switchboard.advance(_, at) { at == now }
   claim if succeeds and command is not :say(_, _) { switchboard.advance called }
 

@@ -22,10 +22,13 @@ import ./talk
 
 // There's no way round the rules on who is sent a notice, or on who hears what a call has kept.
 claim never uses phones.Phones.tell except [notices.tell, notices.ring]
+claim never uses notices.ring except [switchboard.advance]
 claim never uses calls.Call.latest_remarks except [notices.replay]
 
-// Nor is there another way to join a call, or to give, end or spend a delegation.
+// Nor is there another way to join a call, to make one urgent, or to give, end or spend a
+// delegation.
 claim never uses calls.Call.join except [switchboard.answer]
+claim never uses calls.Call.make_urgent except [switchboard.make_urgent]
 claim never uses books.Book.approve except [decisions.decide]
 claim never uses books.Book.delegate except [commands.run]
 claim never uses books.Book.revoke except [commands.run]

@@ -142,6 +142,15 @@ fn advanced(state: State, before: Call, now: Now, edit presences: Map<Name, Pres
 
 // Returns the call's id.
 pub fn place_call(edit state: State, caller: Name, question: Question) -> Int {
+  // The call is about the money of the horse's owner, and starts with just its caller on it.
+  claim if succeeds {
+    state.calls.row(result) is some(call)
+      and state.horses.row(question.horse)?.owner == call.owner
+      and call.caller == caller
+      and call.question == question
+      and call.answerers.is_empty()
+  }
+
   owner = state.owner_of(question.horse)
   has_room = state.calls.size() < max_calls
     and state.calls_where(call => call.caller == caller).size < max_calls_per_caller
@@ -232,6 +241,7 @@ pub fn make_urgent(edit state: State, name: Name, id: Int) {
 // Only the caller may, or a deputy could lower an estimate to fit their own limit.
 fn revise(edit state: State, name: Name, id: Int, notice: Notice, change: fn(edit Call)) {
   proved require notice is :estimate(_) | :urgent
+  claim succeeds == ((old state).calls.row(id)?.caller == name)
 
   var call = state.call(id)
   if not call.has_member(name) { fail Refusal.no_call }
