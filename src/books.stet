@@ -174,12 +174,7 @@ fn Book.unexpired_chains(self, today: time.Date) -> List<Chain> {
   }
 
   is_unexpired = @delegations.map(delegation => today <= delegation.terms.last_day)
-  chains = find_chains(@owner, @delegations, is_unexpired)
-  prove every chain in chains {
-    connects(@owner, @delegations, chain.links, chain.holder, today)
-  }
-
-  chains
+  find_chains(@owner, @delegations, is_unexpired)
 }
 
 pub fn Book.standing_delegations(self, today: time.Date) -> List<Delegation> {

@@ -120,7 +120,6 @@ pub fn find_chains(owner: Name, all: [Delegation], is_usable: [Bool]) -> List<Ch
       invariant all_precede(chains, chains[next].links, link)
 
       spec from = chains[next].links
-      proof steps_keep_order(from, link, from, link + 1)
       proof all_precede_later(chains, from, link, from, link + 1)
 
       extends = is_usable[link] and delegation.giver == chains[next].holder
@@ -129,6 +128,7 @@ pub fn find_chains(owner: Name, all: [Delegation], is_usable: [Bool]) -> List<Ch
       }
     }
 
+    // Whatever the next holder adds comes after all that has been found so far.
     prove if next + 1 < chains.size { all_precede(chains, chains[next + 1].links, 0) } by {
       all_precede_later(chains, chains[next].links, all.size, chains[next + 1].links, 0)
     }

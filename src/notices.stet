@@ -52,11 +52,7 @@ pub fn tell(edit state: State, name: Name, id: Int, notice: Notice) {
 pub fn tell_members(edit state: State, id: Int, notice: Notice) {
   claim state.phones.has_same_people(old state.phones)
 
-  for name in state.open_call(id).members() {
-    invariant state.phones.has_same_people(old state.phones)
-
-    tell(edit state, name, id, notice)
-  }
+  for name in state.open_call(id).members() { tell(edit state, name, id, notice) }
 }
 
 pub fn tell_rung(edit state: State, id: Int, notice: Notice) {

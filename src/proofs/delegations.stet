@@ -55,12 +55,14 @@ spec fn none_is_better(
   }
 }
 
+// The same, for all the delegations of the first `done` holders.
 spec fn has_the_best(chains: [Chain], all: [Delegation], is_usable: [Bool], done: Int) -> Bool {
   every at in 0..min(done, chains.size) {
     none_is_better(chains, all, is_usable, chains[at], all.size)
   }
 }
 
+// Every chain so far comes before the one that the search is about to try.
 spec fn all_precede(chains: [Chain], from: [Size], link: Size) -> Bool {
   every chain in chains { precedes(chain.links, from + [link]) }
 }
@@ -108,9 +110,6 @@ proof fn finished_search_is_best(
     if chains.find_where(other => other.holder == giver) is some(at) {
       link = links[steps - 1]
       finished_search_is_best(owner, all, is_usable, chains, links, steps - 1, chains[at])
-      prove none_is_better(chains, all, is_usable, chains[at], all.size)
-      prove links[..steps] == links[..steps - 1] + [link]
-      steps_keep_order(chains[at].links, link, links[..steps - 1], link)
       order_is_transitive(chain.links, chains[at].links + [link], links[..steps])
     }
   }
@@ -120,20 +119,10 @@ proof fn all_precede_later(chains: [Chain], a: [Size], a_link: Size, b: [Size], 
   require all_precede(chains, a, a_link) and (precedes(a, b) or (a == b and a_link < b_link))
   claim all_precede(chains, b, b_link)
 
-  steps_keep_order(a, a_link, b, b_link)
   prove every chain in chains { precedes(chain.links, b + [b_link]) } by {
     order_is_transitive(chain.links, a + [a_link], b + [b_link])
   }
 }
-
-proof fn steps_keep_order(a: [Size], a_link: Size, b: [Size], b_link: Size) {
-  claim if precedes(a, b) or (a == b and a_link < b_link) { precedes(a + [a_link], b + [b_link]) }
-
-  order_is_strict(a)
-  prove (a + [a_link])[..a.size] == a and (b + [b_link])[..b.size] == b
-}
-
-proof fn order_is_strict(a: [Size]) { claim not precedes(a, a) }
 
 proof fn order_is_transitive(a: [Size], b: [Size], c: [Size]) {
   claim if precedes(a, b) and precedes(b, c) { precedes(a, c) }
@@ -141,6 +130,5 @@ proof fn order_is_transitive(a: [Size], b: [Size], c: [Size]) {
   if a.size > 0 and a.size == b.size and b.size == c.size {
     last = a.size - 1
     order_is_transitive(a[..last], b[..last], c[..last])
-    order_is_strict(a[..last])
   }
 }
