@@ -1,8 +1,9 @@
 // The requests that change something. Each edits a draft of the State, which is discarded if the
 // request is refused.
-import ./books { Book }
+import ./books { Book, still_standing }
 import ./calls { Remark }
 import ./decisions
+import ./delegations { Delegation }
 import ./now { Now }
 import ./people { Person }
 import ./protocol { Command }
@@ -58,7 +59,9 @@ pub fn run(edit state: State, person: Person, command: Command, now: Now) -> Tex
   }
 
   claim before switchboard.hang_up(_, name, id) { command == :hang_up(id) and name == person.name }
-  claim before switchboard.advance(_, at) { at == now }
+
+  // The calls are then brought up to date.
+  claim before switchboard.advance(_, at) { at == now and apply returned _ }
   claim if succeeds and command is not :say(_, _) { switchboard.advance called }
 
   // Only a command about an owner's authority touches their book.
@@ -69,6 +72,20 @@ pub fn run(edit state: State, person: Person, command: Command, now: Now) -> Tex
       :decide(_, _, _) => true
       else => identical(state.books, old state.books)
     }
+  }
+
+  // What's given or revoked is kept in that book.
+  claim if succeeds and command is :delegate(owner, deputy, terms) {
+    (before, after) = ((old state).book_of(owner), state.book_of(owner))
+    after.delegations
+      == still_standing(before.owner, before.delegations, now.at_stable.date)
+        + [Delegation { id: after.last_id, giver: person.name, deputy, terms }]
+  }
+
+  claim if succeeds and command is :revoke(owner, id) {
+    before = (old state).book_of(owner)
+    others = before.delegations.filter(other => other.id != id)
+    state.book_of(owner).delegations == still_standing(before.owner, others, now.at_stable.date)
   }
 
   // A person's quiet hours are those that they last set themselves.

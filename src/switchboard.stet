@@ -24,7 +24,9 @@ spec fn is_up_to_date(state: State, call: Call, now: Now) -> Bool {
   match call.search {
     :starting => false
     :found(name) => call.answerers.has(name) and state.can_decide(name, call, now)
-    :ringing(name, _) => state.can_decide(name, call, now) and is_due_a_ring(state, name, call, now)
+    :ringing(name, _) => state.can_decide(name, call, now)
+      and is_due_a_ring(state, name, call, now)
+      and every answerer in call.answerers { not state.can_decide(answerer, call, now) }
     :waiting(_) => every name: Name {
       if state.can_decide(name, call, now) {
         not call.answerers.has(name) and not is_due_a_ring(state, name, call, now)
@@ -43,13 +45,16 @@ spec fn is_next(state: State, name: Name, call: Call, now: Now) -> Bool {
   }
 }
 
-// **Turns.** The call is open if it was, and is up to date. A ring that has run out is over, and a
-// new one goes to whoever is next.
+// **Turns.** The call is open if it was, and is up to date. A ring that has run out is over, and
+// nobody else loses their turn. A new ring goes to whoever is next.
 spec fn is_advanced(state: State, before: Call?, after: Call?, now: Now) -> Bool {
   was = before else return after is none
   call = after else return false
   has_run_out = was.search is :ringing(_, until) and now.steady >= until
   call.has_same_people_and_question(was)
+    and every name in call.passed {
+      was.passed.has(name) or (has_run_out and was.ringing() == name)
+    }
     and is_up_to_date(state, call, now)
     and if call.ringing() is some(name) {
       if was.ringing() == name { not has_run_out } else { is_next(state, name, call, now) }
@@ -123,6 +128,14 @@ fn advanced(state: State, before: Call, now: Now, edit presences: Map<Name, Pres
   call.advance(candidates, now.steady)
   prove every i, candidate in candidates {
     call.is_due_a_ring(candidate) == is_due_a_ring(state, chains[i].holder, call, now)
+  }
+
+  // The candidates are exactly those who can decide.
+  prove every candidate in candidates { state.can_decide(candidate.name, call, now) }
+  prove every name: Name {
+    if state.can_decide(name, call, now) {
+      any candidate in candidates { candidate.name == name }
+    }
   }
 
   prove is_up_to_date(state, call, now)
@@ -231,17 +244,25 @@ pub fn say(edit state: State, id: Int, remark: Remark) {
 // ## Changing the question
 
 pub fn set_estimate(edit state: State, name: Name, id: Int, estimate: Amount) {
+  claim succeeds == ((old state).calls.row(id)?.caller == name)
+  claim if succeeds and (old state).calls.row(id) is some(before) {
+    state.calls.row(id) is some(after)
+      and after.question == Question { ..before.question, estimate }
+      and if estimate > before.question.estimate { after.passed.is_empty() }
+  }
+
   revise(edit state, name, id, :estimate(estimate), call => call.set_estimate(estimate))
 }
 
 pub fn make_urgent(edit state: State, name: Name, id: Int) {
+  claim succeeds == ((old state).calls.row(id)?.caller == name)
+
   revise(edit state, name, id, :urgent, call => call.make_urgent())
 }
 
 // Only the caller may, or a deputy could lower an estimate to fit their own limit.
 fn revise(edit state: State, name: Name, id: Int, notice: Notice, change: fn(edit Call)) {
   proved require notice is :estimate(_) | :urgent
-  claim succeeds == ((old state).calls.row(id)?.caller == name)
 
   var call = state.call(id)
   if not call.has_member(name) { fail Refusal.no_call }
