@@ -3,7 +3,7 @@
 ## Open questions
 SPEC.md is a short brief, so these were decided without asking.
 - **Is a limit for each expense, or a total?** It's a total for the life of the delegation, shared by all of the owner's horses. It never refills.
-- **In what order are people rung?** The owner is first, then the deputies with the shortest chains, and among those, the one whose chain was recorded first.
+- **In what order are people rung?** The owner is first, then the deputies with the shortest chains, and among those, the one whose chain has the older delegation where the two part.
 - **May two chains be added together?** No. One chain has to cover the whole expense, and the shortest that does is charged.
 - **May a hand who is also a deputy approve their own call?** Yes, within their authority, since they may be the only deputy there is. The others are still rung.
 
@@ -28,6 +28,7 @@ SPEC.md is a short brief, so these were decided without asking.
 - A ring isn't cut short because someone earlier in the order becomes available.
 - Each person is rung once for a call. They get another turn if the estimate rises, the call becomes urgent, or they connect again. Someone who has had their turn may still answer, until someone else is found.
 - A person may be on several calls, but has one connection. A new one replaces the old, as if its line had dropped.
+- Being rung isn't being on a call. That person is told the question and any change to it, and none of the talk.
 - Whoever answers hears the last 50 things that were said. Talk isn't saved.
 - To change a horse's owner, unboard it and board it again.
 - The quotas are 5,000 horses, 200 delegations for each owner, 200 open calls, 20 for each caller, and 1,000,000,000.00 in one amount. Someone with 512 KB of notices unread is disconnected. Decisions are kept for good, in memory as well as on disk.

@@ -82,16 +82,43 @@ A name is up to 32 lower-case letters, digits and hyphens. An amount is like `80
 src/refusal.stet explains each word that can follow `ERR`, except two. `unavailable` means that the change couldn't be saved. After `uncertain`, or no reply, it may have been, so look before you send it again. NOTES.md has the finer rules.
 
 ## How sure it is
-**Proved,** for every set of delegations (src/delegations.stet and src/books.stet):
-- A deputy's approval goes through exactly when a chain leads from the owner to them, and each link allows that matter, that day and that amount on top of what it has spent. The people who qualify for a call are exactly those with such a chain, and the owner.
-- An approval charges its amount once to each link of one such chain, and to no other delegation. A refused one changes nothing.
+The numbers are those of the rules in NOTES.md. The proofs are about calls that return, and a panic in a change saves and sends nothing. They trust the libraries for the store and for time zones.
+
+### Proved
+**Authority and money (1, 2, 3, 6),** in src/delegations.stet, src/books.stet and src/decisions.stet:
+- A yes or a no goes through exactly when the person is on the call, names its present estimate, and is the owner or has a chain from the owner. Each link has to allow that matter, the stable's date, and that amount on top of what it has spent. The owner is whoever owned the horse when the call was placed.
+- A yes charges its amount once to each link of the person's shortest such chain, and to no other delegation. A no charges nothing. Either one is recorded, and ends the call.
 - The chain that's used passes nobody twice, and going round a circle would qualify nobody more.
+- A delegation is made only in the name of the person who asks, who has to be the owner or have an unexpired chain from them. It's accepted exactly when its dates make sense too, and there's room. Its id has never been used in that owner's book.
+- Exactly the owner, the giver and the deputy can revoke one. Giving and revoking drop the links that have expired or are cut off, and leave the others alone, with what they have spent.
 
-**Proved,** given who qualifies, in what order, and who is quiet (src/calls.stet and src/quiet.stet):
-- A call that isn't urgent never rings someone who is quiet. A time of day counts as quiet exactly when it's within the person's hours.
-- A new ring goes to the first person who can be rung and hasn't had their turn, and a call waits only if there's no such person.
-- The search stops exactly while someone who answered qualifies for the present estimate.
+**Ringing (4, 5),** in src/switchboard.stet, src/calls.stet and src/quiet.stet:
+- A `RING` is issued only to someone who can decide the call. Unless the call is urgent, their own clock is then outside their quiet hours. Only they can change those hours, and only the caller can make a call urgent.
+- Those who qualify are in this order: the owner, then by the length of their shortest chain, and then by the older delegation where those chains part.
+- After every command but `SAY`, each call is brought up to date. Then either someone who answered can decide it at its present estimate, or someone who can is being rung, or there's nobody who may be rung.
+- A new ring goes to the first in that order who is connected, may be disturbed, isn't the caller and hasn't had their turn. It's set for 30 seconds, and is over at the first update after that. A higher estimate gives everyone a new turn.
+- Unboarding a horse ends its calls and no others.
 
-**Checked on every change:** no delegation has spent more than its limit, a decision is saved only together with its charges, and a saved decision never changes.
+**Who hears a call (7),** in src/notices.stet, src/switchboard.stet and src/queries.stet:
+- A notice about a call is put only in the outbox of someone who is on it at that moment. Someone who is being rung gets only `RING`, `ESTIMATE`, `URGENT` and `STOP`.
+- A person joins only by their own `ANSWER`, if they were rung and can decide. Nobody is on a call twice, and hanging up takes them off it.
+- What a call keeps of its talk is read only to play it back to someone on it. No reply to `HORSES`, `DELEGATIONS`, `WHO` or `DECISIONS` depends on any open call, and nor does a refusal of one.
+- A connection that has been replaced can run no command, and takes no more notices from the outbox.
 
-**Only tested:** the rest, including the order of those who qualify, time zones, giving and revoking delegations, sign-in and roles, who hears what, and that each command hands the right facts to the proved rules. Random days at a stable are compared with a plain model (src/commands.tests). The whole server is run against races, crashes and a failing disk (src/main.tests), and with its quotas and its memory full (test/).
+src/commands.stet proves that these rules are handed the person and the arguments of the command, and src/main.stet rules out other ways to reach them.
+
+### Checked on every change
+These are tested as the relay runs (src/state.stet and src/audit.stet), and a change that fails one isn't saved. They cover commands that are added later, but they don't look at dates.
+- A decision's links lead from the owner, one to the next, and pass nobody twice. Each allows its matter and its amount.
+- A decision is saved only together with its charges, and then never changes.
+- What a delegation has spent moves only by the approvals that name it, and never passes its limit.
+- A delegation keeps its giver, deputy and terms, and one that has been dropped never comes back.
+
+### Only tested
+- **Before the proofs start:** reading a request, signing in, roles, and that the rules are given the zone from `--zone`.
+- **After they end:** the wording of notices and replies, that each one which is due is sent, and its way from the outbox to the socket.
+- **Between commands:** that the calls are brought up to date every second, and when someone comes or goes, and that a dropped line leaves its calls.
+- **The disk:** that nobody is told of an approval until it's saved, and that it then survives a crash.
+- **The listings:** what `HORSES`, `DELEGATIONS`, `WHO` and `DECISIONS` show, and to whom.
+
+Random days at a stable are compared with a plain model (src/commands.tests). The whole server is run across the stable's midnight, and against races, crashes and a failing disk (src/main.tests). The built relay is run with its quotas and its memory full (test/).
