@@ -129,9 +129,7 @@ pub fn find_chains(owner: Name, all: [Delegation], is_usable: [Bool]) -> List<Ch
     }
 
     // Whatever the next holder adds comes after all that has been found so far.
-    prove if next + 1 < chains.size { all_precede(chains, chains[next + 1].links, 0) } by {
-      all_precede_later(chains, chains[next].links, all.size, chains[next + 1].links, 0)
-    }
+    prove if next + 1 < chains.size { all_precede(chains, chains[next + 1].links, 0) }
 
     next += 1
   }

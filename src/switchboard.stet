@@ -144,7 +144,6 @@ fn advanced(state: State, before: Call, now: Now, edit presences: Map<Name, Pres
   } by {
     if candidates.find_where(candidate => call.is_due_a_ring(candidate)) is some(first) {
       prove call.ringing() == chains[first].holder
-      prove every at in 0..first { not is_due_a_ring(state, chains[at].holder, call, now) }
     }
   }
 
