@@ -162,6 +162,13 @@ test "WHO lists those who can say yes, and whether they can be rung" {
   })
 }
 
+test "WHO doesn't tell a client whether someone else's horse boards here" {
+  with_stable(() => {
+    expect send("bo", "WHO moon vet 1") == send("bo", "WHO star vet 1")
+    expect send("hal", "WHO moon vet 1") == "ERR no_horse"
+  })
+}
+
 // ## Calls
 
 test "a call rings each in turn until someone answers" {
