@@ -5,6 +5,7 @@ import time
 import server/saved_state
 import ./now { TimeZone }
 import ./phones { Session }
+import ./queries
 
 const names: List<Name> = ["ann", "bo", "cy", "dee", "hal"]  // Ann owns the horse, and Hal calls.
 const matters = ["vet", "feed"]
@@ -324,6 +325,61 @@ test "a hand may have 20 calls open" {
 
   expect stable.send("hal", "CALL star vet 1 routine why") is none
   expect stable.send("dee", "CALL star vet 1 routine why") == 21
+}
+
+// ## What a client can find out
+
+// Returns the reply or the refusal.
+fn Stable.reply_to_client(self, name: Name, line: Str) -> Text {
+  client = Person { name, role: :client }
+  var draft = copy @state
+  match protocol.parse(line) {
+    :query(query) => queries.run(draft, client, query, @now()) catch reason { reason.name }
+    :command(command) => run(edit draft, client, command, @now()) catch reason { reason.name }
+  }
+}
+
+test "no request tells a client anything about another owner's horses, deputies or calls" {
+  var stable = Stable(0)
+  for line in ["UNBOARD star", "BOARD moon dee"] { stable.send("hal", line) }
+  without_ann = copy stable
+
+  // Ann has a horse, a deputy, quiet hours, a decision and an open call. Dee has no part in them.
+  for (name, line) in [
+    ("hal", "BOARD star ann"),
+    ("ann", "DELEGATE ann bo all 5 {date(0)} {date(1)}"),
+    ("ann", "QUIET 00:00 00:00"),
+    ("hal", "CALL star vet 1 routine why"),
+    ("hal", "CALL star vet 1 routine why"),
+    ("bo", "ANSWER 1"),
+    ("bo", "APPROVE 1 1"),
+  ] {
+    expect stable.send(Name(name), line) is not none
+  }
+
+  (horse, owner, id) = (each("star", "moon"), each("ann", "dee"), each(1, 2))
+  for line in [
+    "BOARD {horse} {owner}",
+    "UNBOARD {horse}",
+    "HORSES",
+    "WHO {horse} vet 1",
+    "QUIET off",
+    "DELEGATE {owner} dee all 1 {date(0)} {date(0)}",
+    "REVOKE {owner} {id}",
+    "DELEGATIONS {owner}",
+    "CALL {horse} vet 1 routine why",
+    "ANSWER {id}",
+    "SAY {id} hi",
+    "HANGUP {id}",
+    "URGENT {id}",
+    "ESTIMATE {id} 1",
+    "APPROVE {id} 1",
+    "DENY {id} 2",
+    "DECISIONS {owner}",
+  ] {
+    expect (line, stable.reply_to_client("dee", line))
+      == (line, without_ann.reply_to_client("dee", line))
+  }
 }
 
 // ## Between two ticks of the timer
