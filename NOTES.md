@@ -18,6 +18,7 @@ SPEC.md is a short brief, so these were decided without asking.
 
 ## Other rules
 - Being a hand or a manager gives no authority over expenses.
+- A client can't find out whether someone else's horse boards here, unless they're a deputy whom a call about it reaches. So `WHO` refuses them with `forbidden` for any name but their own horse's.
 - Saying no takes the same authority as saying yes, costs nothing, and ends the call. Someone who only doesn't want to decide hangs up.
 - Authority is judged at the moment of the decision, by the stable's date. Someone who loses it, or whom the estimate outgrows, stays on the call and may still talk.
 - A deputy may delegate wider terms than their own, but only what every link allows can be used.

@@ -56,9 +56,10 @@ fn list_deciders(
   expense: Expense,
   now: Now,
 ) -> List<Text> {
-  owner = state.owner_of(horse)
-  if not person.is_staff() and person.name != owner { fail Refusal.forbidden }
-  state.book_of(owner).deciders(expense).map(chain => {
+  // A client gets the same refusal whether or not someone else's horse boards here.
+  is_own_horse = state.horses.get(horse)?.owner == person.name
+  if not person.is_staff() and not is_own_horse { fail Refusal.forbidden }
+  state.book_of(state.owner_of(horse)).deciders(expense).map(chain => {
     "PERSON {chain.holder} {state.presence(chain.holder, now).name}"
   })
 }
