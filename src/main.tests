@@ -64,6 +64,21 @@ test "a change to the people file applies to open connections" {
   })
 }
 
+test "a token has the role on its own line, whatever the person's other tokens have" {
+  with_server(() => {
+    lines = [
+      "hal 1 hal-0123456789abcdef",
+      "hal 2 office-0123456789abcdef",
+      "hal 7 lost-0123456789abcdef",
+    ]
+    write_file("people", lines.join("\n"))
+    wait(3s)
+    expect send("thief", "HELLO lost-0123456789abcdef") == "BYE unauthorized"
+    expect sign_in("hal") == "OK hal hand"
+    expect send("office", "HELLO office-0123456789abcdef") == "OK hal manager"
+  })
+}
+
 test "a line that's too long ends the connection, and other mistakes don't" {
   with_server(() => {
     _ = sign_in("meg")
