@@ -1,7 +1,9 @@
 // Who may sign in, and in what role. The people file says so, and may change at any time.
 import net
+import server/auth
 import server/auth_throttle
 import server/config
+import server/credentials
 import ./values { Name }
 
 // Each role may do all that the earlier ones may. None of them gives any authority over expenses.
@@ -11,14 +13,20 @@ pub data Person { name: Name, role: Role }
 
 pub fn Person.is_staff(self) -> Bool { @role is :hand | :manager }
 
-// Returns none unless the people file has this token now.
+// Returns none unless the people file has this token now. Wrong guesses are slowed down.
 pub fn identify(socket: net.Conn, token: Str) -> Person? {
+  source = auth_throttle.from_conn(socket).unless_long_token_text(token)
+  :valid(person) = auth_throttle.attempt(source, () => holder_of(token)) else return none
+  person
+}
+
+fn holder_of(token: Str) -> Person? {
   tokens = config.LiveTokens.tokens()
-  :valid(listed) = auth_throttle.verify_token_text(socket, token, tokens.value) else return none
-  name = Name.of(listed)
-  role = Role.all.first_where(role => tokens.names_with(Int(role)).has(listed))
+  :known(listed) = auth.by_token(credentials.any_from_text(token), tokens.value) else return none
+  name = Name.of(listed.caller_id)
+  role = Role.all.first_where(role => Int(role) == listed.role)
   if name is none or role is none {
-    Log.line("{listed} has a bad name or role in the people file")
+    Log.line("{listed.caller_id} has a bad name or role in the people file")
   }
 
   Person { name: try name, role: try role }
