@@ -492,6 +492,20 @@ test "a rising estimate doesn't break quiet hours, until the call is made urgent
   })
 }
 
+test "whoever is being rung when a call becomes dearer or urgent gets a whole turn at it" {
+  with_stable(() => {
+    _ = send("hal", "CALL star vet 500 routine lame")
+    wait(29s)
+    expect send("hal", each("ESTIMATE 1 2000", "URGENT 1")).ends_with("OK")
+    wait(28s)
+    expect receive("hal") == ""
+    expect not receive("ann").contains("STOP")
+    wait(3s)
+    expect receive("ann") == "* STOP 1"
+    expect receive("hal") == "* WAITING 1 nobody"
+  })
+}
+
 // ## Races and failures
 
 // Sends each line on its connection at the same moment. Returns the replies, without the notices.
