@@ -15,6 +15,10 @@ pub fn Question.describe(self) -> Text {
   "{@horse} {@matter.name} {@estimate} {urgency} {@reason}"
 }
 
+pub spec fn Question.is_graver_than(self, other: Question) -> Bool {
+  @estimate > other.estimate or (@is_urgent and not other.is_urgent)
+}
+
 pub data Remark { speaker: Name, words: Speech }
 
 // Someone who has the authority for a call's present estimate.
@@ -86,6 +90,11 @@ pub fn Call.leave(edit self, name: Name, has_passed: Bool) {
   @answerers.retain(other => other != name)
   @passed.retain(other => other != name)
   if has_passed { @passed.push(name) }
+}
+
+// Nobody has had their turn, or any part of it.
+pub spec fn Call.has_fresh_turns(self, now: MonotonicTime) -> Bool {
+  @passed.is_empty() and if @search is :ringing(_, until) { until == now + 30s }
 }
 
 // Whoever passed a call on may have been counting on someone further down to take it. So when it

@@ -64,6 +64,14 @@ pub fn run(edit state: State, person: Person, command: Command, now: Now) -> Tex
   claim before switchboard.advance(_, at) { at == now and apply returned _ }
   claim if succeeds and command is not :say(_, _) { switchboard.advance called }
 
+  // **A new turn.** When a call becomes dearer or urgent, nobody's turn is spent on what it was
+  // before, and that includes whoever is being rung.
+  claim if succeeds and command is :set_estimate(id, _) | :make_urgent(id) {
+    (old state).calls.row(id) is some(before)
+      and state.calls.row(id) is some(after)
+      and if after.question.is_graver_than(before.question) { after.has_fresh_turns(now.steady) }
+  }
+
   // Only a command about an owner's authority touches their book.
   claim if succeeds {
     match command {

@@ -25,6 +25,11 @@ data Asking {
   rung_at: Int = 0,
 }
 
+fn Asking.start_turns_again(edit self, seconds: Int) {
+  @had_turn.clear()
+  @rung_at = seconds
+}
+
 // Its times are the stable's, which is 5 hours behind UTC and 14 behind Tokyo.
 data Model {
   seconds: Int = 0,
@@ -239,12 +244,12 @@ fn Stable.act_on_call(edit self, name: Name, id: Int) -> List<Text> {
     5 => {
       cents = @rng.below(10)
       @send("hal", "ESTIMATE {id} {money(cents)}")
-      if cents > asking.cents { asking.had_turn.clear() }
+      if cents > asking.cents { asking.start_turns_again(@model.seconds) }
       asking.cents = cents
     }
     6 if name == "hal" => {
       @send("hal", "URGENT {id}")
-      if not asking.is_urgent { asking.had_turn.clear() }
+      if not asking.is_urgent { asking.start_turns_again(@model.seconds) }
       asking.is_urgent = true
     }
     else => {
