@@ -27,7 +27,7 @@ SPEC.md is a short brief, so these were decided without asking.
 - An urgent call rings in the same order as any other. Quiet hours stop a routine ring within a second, but don't end a conversation.
 - A call with nobody to ring stays open, and rings whoever becomes available. It ends if its caller hangs up or is disconnected, and open calls don't survive a restart.
 - A ring isn't cut short because someone earlier in the order becomes available.
-- Each person is rung once for a call. They get another turn if the estimate rises, the call becomes urgent, or they connect again. Someone who has had their turn may still answer, until someone else is found.
+- Each person is rung once for a call. They get another turn if the estimate rises, the call becomes urgent, or they connect again. For whoever is being rung at the time, that turn is a fresh 30 seconds of the same ring. Someone who has had their turn may still answer, until someone else is found.
 - A person may be on several calls, but has one connection. A new one replaces the old, as if its line had dropped.
 - Being rung isn't being on a call. That person is told the question and any change to it, and none of the talk.
 - Whoever answers hears the last 50 things that were said. Talk isn't saved.

@@ -69,7 +69,7 @@ A name is up to 32 lower-case letters, digits and hyphens. An amount is like `80
 
 | Notice | Meaning |
 |-|-|
-| `RING id caller horse matter estimate urgency reason…` | You're being rung, for 30 seconds. |
+| `RING id caller horse matter estimate urgency reason…` | You're being rung, for 30 seconds. They start again if the estimate rises or the call becomes urgent. |
 | `STOP id` | You no longer are. |
 | `RINGING id name` | The relay is ringing this person. |
 | `FOUND id name` | This person is on the call, and can decide it. |
@@ -96,7 +96,7 @@ The numbers are those of the rules in NOTES.md. The proofs are about calls that 
 - A `RING` is issued only to someone who can decide the call. Unless the call is urgent, their own clock is then outside their quiet hours. Only they can change those hours, and only the caller can make a call urgent.
 - Those who qualify are in this order: the owner, then by the length of their shortest chain, and then by the older delegation where those chains part.
 - After every command but `SAY`, each call is brought up to date. Then either someone who answered can decide it at its present estimate, or someone who can is being rung, or there's nobody who may be rung.
-- A new ring goes to the first in that order who is connected, may be disturbed, isn't the caller and hasn't had their turn. It's set for 30 seconds, and is over at the first update after that. A higher estimate gives everyone a new turn.
+- A new ring goes to the first in that order who is connected, may be disturbed, isn't the caller and hasn't had their turn. It's set for 30 seconds, and is over at the first update after that. When a call becomes dearer or urgent, everyone gets a new turn, and whoever is being rung has a full 30 seconds from then.
 - Unboarding a horse ends its calls and no others.
 
 **Who hears a call (7),** in src/notices.stet, src/switchboard.stet and src/queries.stet:

@@ -97,22 +97,31 @@ pub spec fn Call.has_fresh_turns(self, now: MonotonicTime) -> Bool {
   @passed.is_empty() and if @search is :ringing(_, until) { until == now + 30s }
 }
 
-// Whoever passed a call on may have been counting on someone further down to take it. So when it
-// becomes dearer or urgent, everyone gets a new turn.
-pub fn Call.set_estimate(edit self, estimate: Amount) {
+pub fn Call.set_estimate(edit self, estimate: Amount, now: MonotonicTime) {
   claim @question == Question { ..old @question, estimate }
-  claim if estimate > old @question.estimate { @passed.is_empty() } else { @passed == old @passed }
+  claim if estimate > old @question.estimate {
+    @has_fresh_turns(now)
+  } else {
+    @passed == old @passed
+  }
 
-  if estimate > @question.estimate { @passed.clear() }
+  if estimate > @question.estimate { @start_turns_again(now) }
   @question.estimate = estimate
 }
 
-pub fn Call.make_urgent(edit self) {
+pub fn Call.make_urgent(edit self, now: MonotonicTime) {
   claim @question == Question { ..old @question, is_urgent: true }
-  claim if old @question.is_urgent { @passed == old @passed } else { @passed.is_empty() }
+  claim if old @question.is_urgent { @passed == old @passed } else { @has_fresh_turns(now) }
 
-  if not @question.is_urgent { @passed.clear() }
+  if not @question.is_urgent { @start_turns_again(now) }
   @question.is_urgent = true
+}
+
+// Whoever passed a call on, or is letting it ring, may be counting on someone further down to take
+// it. So when it becomes dearer or urgent, everyone gets a new turn.
+fn Call.start_turns_again(edit self, now: MonotonicTime) {
+  @passed.clear()
+  if @ringing() is some(name) { @search = :ringing(name, now + ring_time) }
 }
 
 pub fn Call.latest_remarks(self) -> [Remark] { @remarks }

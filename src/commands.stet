@@ -50,12 +50,12 @@ pub fn run(edit state: State, person: Person, command: Command, now: Now) -> Tex
     command == :call(question) and caller == person.name
   }
 
-  claim before switchboard.set_estimate(_, name, id, estimate) {
-    command == :set_estimate(id, estimate) and name == person.name
+  claim before switchboard.set_estimate(_, name, id, estimate, at) {
+    command == :set_estimate(id, estimate) and name == person.name and at == now
   }
 
-  claim before switchboard.make_urgent(_, name, id) {
-    command == :make_urgent(id) and name == person.name
+  claim before switchboard.make_urgent(_, name, id, at) {
+    command == :make_urgent(id) and name == person.name and at == now
   }
 
   claim before switchboard.hang_up(_, name, id) { command == :hang_up(id) and name == person.name }
@@ -65,8 +65,9 @@ pub fn run(edit state: State, person: Person, command: Command, now: Now) -> Tex
   claim if succeeds and command is not :say(_, _) { switchboard.advance called }
 
   // **A new turn.** When a call becomes dearer or urgent, nobody's turn is spent on what it was
-  // before, and that includes whoever is being rung.
-  claim if succeeds and command is :set_estimate(id, _) | :make_urgent(id) {
+  // before, and that includes whoever is being rung. The steady clock stops after 18,000 years.
+  spec clock_runs = now.steady < now.steady + 30s
+  claim if succeeds and clock_runs and command is :set_estimate(id, _) | :make_urgent(id) {
     (old state).calls.row(id) is some(before)
       and state.calls.row(id) is some(after)
       and if after.question.is_graver_than(before.question) { after.has_fresh_turns(now.steady) }
@@ -143,8 +144,9 @@ fn apply(edit state: State, person: Person, command: Command, now: Now) -> Text 
     }
     :hang_up(id) => switchboard.hang_up(edit state, person.name, id)
     :say(id, words) => switchboard.say(edit state, id, Remark { speaker: person.name, words })
-    :set_estimate(id, estimate) => switchboard.set_estimate(edit state, person.name, id, estimate)
-    :make_urgent(id) => switchboard.make_urgent(edit state, person.name, id)
+    :set_estimate(id, estimate) =>
+      switchboard.set_estimate(edit state, person.name, id, estimate, now)
+    :make_urgent(id) => switchboard.make_urgent(edit state, person.name, id, now)
     :decide(id, verdict, amount) =>
       decisions.decide(edit state, person.name, id, verdict, amount, now)
   }

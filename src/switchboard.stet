@@ -46,7 +46,7 @@ spec fn is_next(state: State, name: Name, call: Call, now: Now) -> Bool {
 }
 
 // **Turns.** The call is open if it was, and is up to date. A ring that has run out is over, and
-// nobody else loses their turn. A new ring goes to whoever is next.
+// nobody else loses their turn. A new ring goes to whoever is next, for 30 seconds.
 spec fn is_advanced(state: State, before: Call?, after: Call?, now: Now) -> Bool {
   was = before else return after is none
   call = after else return false
@@ -56,8 +56,12 @@ spec fn is_advanced(state: State, before: Call?, after: Call?, now: Now) -> Bool
       was.passed.has(name) or (has_run_out and was.ringing() == name)
     }
     and is_up_to_date(state, call, now)
-    and if call.ringing() is some(name) {
-      if was.ringing() == name { not has_run_out } else { is_next(state, name, call, now) }
+    and if call.search is :ringing(name, until) {
+      if was.ringing() == name {
+        call.search == was.search and not has_run_out
+      } else {
+        until == now.steady + 30s and is_next(state, name, call, now)
+      }
     }
 }
 
@@ -242,21 +246,26 @@ pub fn say(edit state: State, id: Int, remark: Remark) {
 
 // ## Changing the question
 
-pub fn set_estimate(edit state: State, name: Name, id: Int, estimate: Amount) {
+pub fn set_estimate(edit state: State, name: Name, id: Int, estimate: Amount, now: Now) {
   claim succeeds == ((old state).calls.row(id)?.caller == name)
   claim if succeeds and (old state).calls.row(id) is some(before) {
     state.calls.row(id) is some(after)
       and after.question == Question { ..before.question, estimate }
-      and if estimate > before.question.estimate { after.passed.is_empty() }
+      and if estimate > before.question.estimate { after.has_fresh_turns(now.steady) }
   }
 
-  revise(edit state, name, id, :estimate(estimate), call => call.set_estimate(estimate))
+  revise(edit state, name, id, :estimate(estimate), call => call.set_estimate(estimate, now.steady))
 }
 
-pub fn make_urgent(edit state: State, name: Name, id: Int) {
+pub fn make_urgent(edit state: State, name: Name, id: Int, now: Now) {
   claim succeeds == ((old state).calls.row(id)?.caller == name)
+  claim if succeeds and (old state).calls.row(id) is some(before) {
+    state.calls.row(id) is some(after)
+      and after.question == Question { ..before.question, is_urgent: true }
+      and if not before.question.is_urgent { after.has_fresh_turns(now.steady) }
+  }
 
-  revise(edit state, name, id, :urgent, call => call.make_urgent())
+  revise(edit state, name, id, :urgent, call => call.make_urgent(now.steady))
 }
 
 // Only the caller may, or a deputy could lower an estimate to fit their own limit.
