@@ -618,6 +618,19 @@ test "with a full disk nothing is approved, but people can still talk, come and 
   })
 }
 
+test "a line that drops while the disk is failing leaves its call once the disk is back" {
+  with_stable(() => {
+    reach("bo", 1, "80")
+    set_disk_fault(:error)
+    expect send("ann", "QUIET 01:00 02:00") == "ERR uncertain"
+    close("bo")
+    wait(5s)
+    set_disk_fault(:ok)
+    wait(20s)
+    expect receive("hal") == "* LEFT 1 bo\n* RINGING 1 cy"
+  })
+}
+
 test "a shutdown says goodbye, and a call's id isn't used again" {
   with_stable(() => {
     reach("ann", 1, "80")
