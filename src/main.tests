@@ -631,6 +631,55 @@ test "a line that drops while the disk is failing leaves its call once the disk 
   })
 }
 
+// Hal has called, Cy is on the call, Ann is being rung, and Bo has yet to be. Meg looks on.
+fn with_everyone_in_a_part(scenario: fn()) {
+  with_stable(() => {
+    reach("cy", 1, "80")
+    expect send("ann", "DELEGATE ann hal feed 1 2027-01-01 2027-01-31") == "OK 3"
+    expect send("hal", "ESTIMATE 1 200").ends_with("* RINGING 1 ann\nOK")
+    for name in ["ann", "cy"] { _ = receive(name) }
+    scenario()
+  })
+}
+
+// This person and nobody else is away, and the call has carried on without them or ended.
+fn expect_gone(leaver: Str) {
+  lines = ["ann", "bo", "hal", "cy"].map(name => {
+    "PERSON {name} {if name == leaver { "away" } else { "ready" }}\n"
+  })
+
+  expect send("meg", "WHO star feed 1") == lines.join("") + "OK"
+  match leaver {
+    "hal" => expect receive("cy").ends_with("* ENDED 1 dropped")
+    "cy" => expect receive("hal").contains("* LEFT 1 cy")
+    "ann" => expect receive("bo").starts_with("* RING 1")
+    else => expect send("hal", "SAY 1 still here").ends_with("OK")
+  }
+}
+
+test "whatever the disk is doing when a line ends, and however it ends, its person is gone" {
+  with_everyone_in_a_part(() => {
+    leaver = each("hal", "ann", "bo", "cy")
+    set_disk_fault(each(:error, :full, :slow(2s)))
+    _ = write_bytes("meg", "BOARD moon ann\n", 200ms)
+    match each("closes", "is cut off", "tries another phone") {
+      "is cut off" => _ = write_bytes(leaver, "x".repeat(2_000), 200ms)
+      "tries another phone" => {
+        _ = write_bytes("tablet", "HELLO {leaver}-0123456789abcdef\n", 200ms)
+        close("tablet")
+      }
+      else => {}
+    }
+
+    close(leaver)
+    wait(3s)
+    set_disk_fault(:ok)
+    wait(15s)
+    _ = receive("meg")
+    expect_gone(leaver)
+  })
+}
+
 test "a shutdown says goodbye, and a call's id isn't used again" {
   with_stable(() => {
     reach("ann", 1, "80")
