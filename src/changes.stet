@@ -1,6 +1,7 @@
 // How the State is changed, and the timer that keeps calls moving between requests.
 import tasks
 import server/rules
+import ./lines { Lines }
 import ./now { Now, TimeZone }
 import ./phones { Outbox, Session }
 import ./state { State, database }
@@ -31,11 +32,18 @@ pub fn take_outbox(session: Session) -> Outbox {
 // Rings run out, quiet hours begin and end, and delegations expire, without anyone asking.
 pub fn keep_time(stable_zone: TimeZone) {
   while tasks.sleep(1s) is :woke {
-    if database.state().calls.size() == 0 { continue }
-    tasks.isolated(
-      () => make(stable_zone, (state, now) => switchboard.advance(edit state, now), is_vital: true)
-    ) catch e {
+    tasks.isolated(() => catch_up(stable_zone)) catch e {
       Log.line("can't bring the calls up to date: {e}")
     }
   }
+}
+
+// This also signs out anyone whose own connection couldn't, as when the disk was failing.
+fn catch_up(stable_zone: TimeZone) {
+  gone = database.state().phones.sessions().filter(session => not Lines.is_live(session))
+  if gone.is_empty() and database.state().calls.size() == 0 { return }
+  make(stable_zone, (state, now) => {
+    for session in gone { switchboard.disconnect(edit state, session, now) }
+    switchboard.advance(edit state, now)
+  }, is_vital: true)
 }

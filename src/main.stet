@@ -13,6 +13,7 @@ import ./calls
 import ./changes
 import ./commands
 import ./decisions
+import ./lines
 import ./notices
 import ./now { TimeZone }
 import ./phones
@@ -69,7 +70,7 @@ fn main() {
   data: Path = options.data?.path() else "data"
   people_file = options.people.path()
   var tokens = config.LiveTokensState.new(config.tokens_from_file(people_file))
-  with config.LiveTokens = edit tokens {
+  with config.LiveTokens = edit tokens, lines.Lines = lines.OpenLines() {
     with saved_state.Store = database.open_in(data) {
       database.upkeep().run(() => run_listener(options.listen, people_file, stable_zone))
     }

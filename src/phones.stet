@@ -27,6 +27,10 @@ pub fn Phones.is_current(self, session: Session) -> Bool {
   @by_name.read(session.name, phone => phone.session == session) else false
 }
 
+pub fn Phones.sessions(self) -> List<Session> {
+  @by_name.all().to_list().map(((_, phone)) => phone.session)
+}
+
 pub fn Phones.connect(edit self, session: Session) { @by_name.put(session.name, Phone { session }) }
 
 pub fn Phones.disconnect(edit self, name: Name) { @by_name.remove(name) }

@@ -4,6 +4,7 @@ import net
 import server/listener
 import ./changes
 import ./commands
+import ./lines { Lines }
 import ./now { Now, TimeZone }
 import ./people { Person }
 import ./phones { Session }
@@ -81,6 +82,7 @@ fn converse(
 }
 
 fn sign_in(session: Session, stable_zone: TimeZone) {
+  Lines.open(session)
   changes.make(
     stable_zone,
     (state, now) => switchboard.connect(edit state, session, now),
@@ -89,12 +91,13 @@ fn sign_in(session: Session, stable_zone: TimeZone) {
 }
 
 fn sign_out(session: Session, stable_zone: TimeZone) {
+  Lines.close(session)
   changes.make(
     stable_zone,
     (state, now) => switchboard.disconnect(edit state, session, now),
     is_vital: true,
   ) catch e {
-    Log.line("can't sign {session.name} out: {e}")
+    Log.line("can't sign {session.name} out yet: {e}")
   }
 }
 
