@@ -357,6 +357,16 @@ test "someone who is taken out of the people file hears no more" {
   })
 }
 
+test "a call moves on from someone who is taken out of the people file, though nobody speaks" {
+  with_stable(() => {
+    reach("bo", 1, "80")
+    write_file("people", people_file.replace("bo 0", "# bo 0"))
+    wait(3s)
+    expect receive("bo") == "BYE unauthorized"
+    expect receive("hal") == "* LEFT 1 bo\n* RINGING 1 cy"
+  })
+}
+
 // ## Decisions
 
 // Hal places a call with this id, and everyone before `decider` passes it on.
