@@ -690,6 +690,25 @@ test "whatever the disk is doing when a line ends, and however it ends, its pers
   })
 }
 
+test "whatever their part in a call, someone whose line in the people file changes is cut off" {
+  with_everyone_in_a_part(() => {
+    leaver = each("hal", "ann", "bo", "cy")
+    line = people_file.lines().first_where(line => line.starts_with(leaver)) else panic("listed")
+    replacement = each(
+      "",
+      "{leaver} 0 another-0123456789abcdef",
+      "{leaver} 2 {leaver}-0123456789abcdef",
+      "{leaver} 7 {leaver}-0123456789abcdef",
+      "dee 0 {leaver}-0123456789abcdef",
+    )
+
+    write_file("people", people_file.replace(line, replacement))
+    wait(3s)
+    expect receive(leaver) == "BYE unauthorized"
+    expect_gone(leaver)
+  })
+}
+
 test "a shutdown says goodbye, and a call's id isn't used again" {
   with_stable(() => {
     reach("ann", 1, "80")
