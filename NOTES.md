@@ -23,7 +23,9 @@ SPEC.md is a short brief, so these were decided without asking.
 - Authority is judged at the moment of the decision, by the stable's date. Someone who loses it, or whom the estimate outgrows, stays on the call and may still talk.
 - A deputy may delegate wider terms than their own, but only what every link allows can be used.
 - A delegation ends for good when it expires, or when no unexpired chain leads to its giver. Appointing that giver again doesn't bring it back.
-- Taking someone out of the people file cuts them off, but leaves the delegations to and from them for the owner to revoke. Don't give their name to someone else.
+- Taking someone out of the people file, or changing their token or role, cuts them off within a few seconds, as if their line had dropped. It leaves the delegations to and from them for the owner to revoke. Don't give their name to someone else.
+- A person may have several tokens, and each has the role on its own line.
+- While the disk is failing, every command is refused and calls stand still. Whoever left meanwhile is taken off their calls within a second of its recovery.
 - An urgent call rings in the same order as any other. Quiet hours stop a routine ring within a second, but don't end a conversation.
 - A call with nobody to ring stays open, and rings whoever becomes available. It ends if its caller hangs up or is disconnected, and open calls don't survive a restart.
 - A ring isn't cut short because someone earlier in the order becomes available.

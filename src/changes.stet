@@ -1,7 +1,7 @@
 // How the State is changed, and the timer that keeps calls moving between requests.
 import tasks
 import server/rules
-import ./lines { Lines }
+import ./lines
 import ./now { Now, TimeZone }
 import ./phones { Outbox, Session }
 import ./state { State, database }
@@ -38,9 +38,10 @@ pub fn keep_time(stable_zone: TimeZone) {
   }
 }
 
-// This also signs out anyone whose own connection couldn't, as when the disk was failing.
+// This also signs out anyone whose token has been taken away, or whose own connection couldn't sign
+// them out, as when the disk was failing.
 fn catch_up(stable_zone: TimeZone) {
-  gone = database.state().phones.sessions().filter(session => not Lines.is_live(session))
+  gone = database.state().phones.sessions().filter(session => not lines.is_live(session))
   if gone.is_empty() and database.state().calls.size() == 0 { return }
   make(stable_zone, (state, now) => {
     for session in gone { switchboard.disconnect(edit state, session, now) }

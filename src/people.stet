@@ -13,11 +13,17 @@ pub data Person { name: Name, role: Role }
 
 pub fn Person.is_staff(self) -> Bool { @role is :hand | :manager }
 
+// Who signed in, and with which token.
+pub type Credential { pub readonly person: Person, token: Text }
+
+// The people file still gives that token the same name and role.
+pub fn Credential.is_valid(self) -> Bool { holder_of(@token) == @person }
+
 // Returns none unless the people file has this token now. Wrong guesses are slowed down.
-pub fn identify(socket: net.Conn, token: Str) -> Person? {
+pub fn identify(socket: net.Conn, token: Str) -> Credential? {
   source = auth_throttle.from_conn(socket).unless_long_token_text(token)
   :valid(person) = auth_throttle.attempt(source, () => holder_of(token)) else return none
-  person
+  Credential { person, token }
 }
 
 fn holder_of(token: Str) -> Person? {

@@ -6,7 +6,7 @@ import ./changes
 import ./commands
 import ./lines { Lines }
 import ./now { Now, TimeZone }
-import ./people { Person }
+import ./people { Credential, Person }
 import ./phones { Session }
 import ./protocol { Request }
 import ./queries
@@ -31,18 +31,12 @@ pub fn handle_connection(edit connection: listener.Connection, stable_zone: Time
   token = protocol.parse_hello(connection.read_line(max_line_size))
     else return connection.send("BYE unauthorized\n")
 
-  person =
+  credential =
     people.identify(connection.socket, token) else return connection.send("BYE unauthorized\n")
-
-  signed_in = SignedIn { session: Session { name: person.name, id: Random.bytes(16) }, stable_zone }
-  converse(
-    edit connection,
-    signed_in.session,
-    person,
-    token,
-    stable_zone,
-  ) catch error.Error(failure) {
-    Log.line("can't serve {person.name}: {failure}")
+  name = credential.person.name
+  signed_in = SignedIn { session: Session { name, id: Random.bytes(16) }, stable_zone }
+  converse(edit connection, signed_in.session, credential, stable_zone) catch error.Error(failure) {
+    Log.line("can't serve {name}: {failure}")
     connection.send("BYE unavailable\n")
   }
 }
@@ -50,11 +44,11 @@ pub fn handle_connection(edit connection: listener.Connection, stable_zone: Time
 fn converse(
   edit connection: listener.Connection,
   session: Session,
-  person: Person,
-  token: Str,
+  credential: Credential,
   stable_zone: TimeZone,
 ) {
-  sign_in(session, stable_zone)
+  person = credential.person
+  sign_in(session, credential, stable_zone)
   connection.send("OK {person.name} {person.role.name}\n")
   connection.idle_timeout = forever  // People wait to be rung. TCP keepalive drops a dead line.
   loop {
@@ -63,9 +57,7 @@ fn converse(
     line = connection.read_line_or(max_line_size, news.key, () => news.is_due())
 
     // A connection can outlive its token, and may then neither act nor hear.
-    if people.identify(connection.socket, token) != person {
-      return connection.send("BYE unauthorized\n")
-    }
+    if not credential.is_valid() { return connection.send("BYE unauthorized\n") }
 
     reply = if line is some(request) {
       respond(session, person, request, stable_zone) + "\n"
@@ -81,8 +73,8 @@ fn converse(
   }
 }
 
-fn sign_in(session: Session, stable_zone: TimeZone) {
-  Lines.open(session)
+fn sign_in(session: Session, credential: Credential, stable_zone: TimeZone) {
+  Lines.open(session, credential)
   changes.make(
     stable_zone,
     (state, now) => switchboard.connect(edit state, session, now),
