@@ -85,9 +85,10 @@ src/refusal.stet explains each word that can follow `ERR`, except two. `unavaila
 The numbers are those of the rules in NOTES.md. The proofs are about calls that return, and a panic in a change saves and sends nothing. They trust the libraries for the store and for time zones.
 
 ### Proved
-**Authority and money (1, 2, 3, 6),** in src/delegations.stet, src/books.stet and src/decisions.stet:
+**Authority and money (1, 2, 3, 6),** in src/delegations.stet, src/books.stet, src/decisions.stet and src/notices.stet:
 - A yes or a no goes through exactly when the person is on the call, names its present estimate, and is the owner or has a chain from the owner. Each link has to allow that matter, the stable's date, and that amount on top of what it has spent. The owner is whoever owned the horse when the call was placed.
-- A yes charges its amount once to each link of the person's shortest such chain, and to no other delegation. A no charges nothing. Either one is recorded, and ends the call.
+- A yes charges its amount once to each link of the person's shortest such chain, and to no other delegation. A no charges nothing. Either one ends the call, and is recorded with its question, its caller and who decided.
+- A `DECIDED` notice gives only the verdict, the amount and the person that are in that record.
 - The chain that's used passes nobody twice, and going round a circle would qualify nobody more.
 - A delegation is made only in the name of the person who asks, who has to be the owner or have an unexpired chain from them. It's accepted exactly when its dates make sense too, and there's room. Its id has never been used in that owner's book.
 - Exactly the owner, the giver and the deputy can revoke one. Giving and revoking drop the links that have expired or are cut off, and leave the others alone, with what they have spent.

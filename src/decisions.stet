@@ -33,6 +33,9 @@ pub fn decide(
     state.decisions.row((asked.owner, id)) is some(saved)
       and saved.verdict == verdict
       and saved.question == asked.question
+      and saved.decider(state.book_of(asked.owner)) == decider
+      and saved.caller == asked.caller
+      and saved.at == now.moment
       and state.books.differs_only_at(old state.books, asked.owner)
   }
 

@@ -37,6 +37,17 @@ fn Notice.line(self, id: Int) -> Text {
   }
 }
 
+// A decision is announced only as it stands in the record.
+pub spec fn is_on_record(state: State, id: Int, notice: Notice) -> Bool {
+  if notice is :decided(verdict, amount, decider) {
+    state.calls.row(id) is some(call)
+      and state.decisions.row((call.owner, id)) is some(saved)
+      and saved.verdict == verdict
+      and saved.question.estimate == amount
+      and saved.decider(state.book_of(call.owner)) == decider
+  }
+}
+
 pub fn tell(edit state: State, name: Name, id: Int, notice: Notice) {
   // **Only the people on a call hear it.** Someone who is being rung hears only that the question
   // has changed, or that their ring has stopped.
@@ -44,12 +55,14 @@ pub fn tell(edit state: State, name: Name, id: Int, notice: Notice) {
     and (name == call.caller
       or call.answerers.has(name)
       or (call.ringing() == name and notice is :estimate(_) | :urgent | :stop))
+  proved require is_on_record(state, id, notice)
   claim state.phones.has_same_people(old state.phones)
 
   state.phones.tell(name, notice.line(id))
 }
 
 pub fn tell_members(edit state: State, id: Int, notice: Notice) {
+  proved require is_on_record(state, id, notice)
   claim state.phones.has_same_people(old state.phones)
 
   for name in state.open_call(id).members() { tell(edit state, name, id, notice) }

@@ -18,7 +18,6 @@ pub type Verdict = approved | denied
 // A delegation that a decision relied on. The delegation itself may be long gone.
 pub data Link { id: Int, deputy: Name }
 
-// The last link's deputy decided, or the owner did if there are no links.
 pub data Decision {
   at: Moment,
   caller: Name,
@@ -26,6 +25,8 @@ pub data Decision {
   verdict: Verdict,
   links: List<Link>,
 }
+
+pub spec fn Decision.decider(self, book: Book) -> Name { @links.last()?.deputy else book.owner }
 
 pub data State {
   horses: store.Table<Name, Horse> = store.Table(),

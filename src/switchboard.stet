@@ -1,6 +1,6 @@
 // Connects people to calls, and tells them what happens.
 import ./calls { Call, Candidate, Question, Remark }
-import ./notices { Notice, replay, ring, tell, tell_members, tell_rung }
+import ./notices { Notice, is_on_record, replay, ring, tell, tell_members, tell_rung }
 import ./now { Now }
 import ./phones { Session }
 import ./refusal { Refusal }
@@ -221,6 +221,8 @@ fn leave(edit state: State, name: Name, id: Int, has_passed: Bool) {
 }
 
 pub fn end_call(edit state: State, id: Int, notice: Notice) {
+  proved require is_on_record(state, id, notice)
+
   tell_rung(edit state, id, :stop)
   tell_members(edit state, id, notice)
   state.calls.remove(id)
