@@ -5,7 +5,11 @@ SPEC.md is a short brief, so these were decided without asking.
 - **Is a limit for each expense, or a total?** It's a total for the life of the delegation, shared by all of the owner's horses. It never refills.
 - **In what order are people rung?** The owner is first, then the deputies with the shortest chains, and among those, the one whose chain has the older delegation where the two part.
 - **May two chains be added together?** No. One chain has to cover the whole expense, and the shortest that does is charged.
-- **May a hand who is also a deputy approve their own call?** Yes, within their authority, since they may be the only deputy there is. The others are still rung.
+- **May a hand who is also a deputy approve their own call?** Yes, within their authority, since they may be the only deputy there is. The others are still rung. As the caller they also set the estimate, so they can lower it to fit their own limit, even with the owner on the call.
+- **Should someone who has passed be rung again when the deputy who took the call loses their authority?** They aren't. If that deputy is revoked, or spends their limit on another call, the hand may get `WAITING nobody` while the owner is connected. The alternative is a new turn for everyone, as when the estimate rises.
+- **May someone answer a missed ring after the call has become dearer or urgent?** No, they wait for their new turn, and the same goes for a ring that quiet hours stopped. The alternative is to let anyone who has been rung answer.
+- **Should a revoked deputy be taken off a call?** They aren't, and nobody can remove them. They hear the rest of it, and by flooding it with talk they can get a slow reader disconnected, which ends all of a hand's calls. The alternatives are to drop them, or to limit how fast anyone may talk.
+- **May a deputy use up the owner's 200 delegations?** Yes. The owner then gets `ERR full` until they revoke some, or revoke that deputy, which ends all of theirs. The alternative is to keep some room for the owner.
 
 ## Rules that must always hold
 1. Nobody spends my money unless a chain of delegations leads from me to them, and every link of it allows that matter, that day and that amount.
@@ -18,20 +22,22 @@ SPEC.md is a short brief, so these were decided without asking.
 
 ## Other rules
 - Being a hand or a manager gives no authority over expenses.
-- A client can't find out whether someone else's horse boards here, unless they're a deputy whom a call about it reaches. So `WHO` refuses them with `forbidden` for any name but their own horse's.
+- A client can't find out whether someone else's horse boards here, unless they're that owner's deputy. So `WHO` refuses them with `forbidden` for any name but their own horse's.
 - Saying no takes the same authority as saying yes, costs nothing, and ends the call. Someone who only doesn't want to decide hangs up.
 - Authority is judged at the moment of the decision, by the stable's date. Someone who loses it, or whom the estimate outgrows, stays on the call and may still talk.
 - A deputy may delegate wider terms than their own, but only what every link allows can be used.
 - A delegation ends for good when it expires, or when no unexpired chain leads to its giver. Appointing that giver again doesn't bring it back.
 - Taking someone out of the people file, or changing their token or role, cuts them off within a few seconds, as if their line had dropped. It leaves the delegations to and from them for the owner to revoke. Don't give their name to someone else.
+- A people file that has a malformed line, or no tokens, is ignored with a line in the log, and the last good one stays in force.
 - A person may have several tokens, and each has the role on its own line.
-- While the disk is failing, every command is refused and calls stand still. Whoever left meanwhile is taken off their calls within a second of its recovery.
+- While the disk is failing, and not just full, every command is refused and calls stand still. Whoever left meanwhile is taken off their calls within a second of its recovery.
 - An urgent call rings in the same order as any other. Quiet hours stop a routine ring within a second, but don't end a conversation.
 - A call with nobody to ring stays open, and rings whoever becomes available. It ends if its caller hangs up or is disconnected, and open calls don't survive a restart.
 - A ring isn't cut short because someone earlier in the order becomes available.
 - Each person is rung once for a call. They get another turn if the estimate rises, the call becomes urgent, or they connect again. For whoever is being rung at the time, that turn is a fresh 30 seconds of the same ring. Someone who has had their turn may still answer, until someone else is found.
 - A person may be on several calls, but has one connection. A new one replaces the old, as if its line had dropped.
 - Being rung isn't being on a call. That person is told the question and any change to it, and none of the talk.
+- `DECISIONS` is in the order that the calls were placed, which may not be the order that they were decided.
 - Whoever answers hears the last 50 things that were said. Talk isn't saved.
 - To change a horse's owner, unboard it and board it again.
 - The quotas are 5,000 horses, 200 delegations for each owner, 200 open calls, 20 for each caller, and 1,000,000,000.00 in one amount. Someone with 512 KB of notices unread is disconnected. Decisions are kept for good, in memory as well as on disk.

@@ -60,7 +60,7 @@ A name is up to 32 lower-case letters, digits and hyphens. An amount is like `80
 | `QUIET from until [zone]`, `QUIET off` | anyone | Sets your quiet hours, as in `QUIET 22:00 07:00 Asia/Tokyo`. Equal times mean all day. The default zone is the stable's. |
 | `WHO horse matter amount` | staff or the owner | Lists `PERSON name ready\|quiet\|away` for all who could say yes, in ringing order. |
 | `CALL horse matter estimate routine\|urgent reason…` | staff | Places a call, and replies `OK id`. |
-| `ANSWER id` | whoever was rung | Joins the call, and replies `OK estimate`. |
+| `ANSWER id` | whoever is being rung, or has had their turn | Joins the call, and replies `OK estimate`. |
 | `SAY id words…` | anyone on the call | Speaks to the others. |
 | `ESTIMATE id amount`, `URGENT id` | the caller | Revises the call. |
 | `APPROVE id amount`, `DENY id amount` | anyone on the call with the authority | Decides and ends the call. The amount has to be the present estimate. |
@@ -97,7 +97,7 @@ The numbers are those of the rules in NOTES.md. The proofs are about calls that 
 - A `RING` is issued only to someone who can decide the call. Unless the call is urgent, their own clock is then outside their quiet hours. Only they can change those hours, and only the caller can make a call urgent.
 - Those who qualify are in this order: the owner, then by the length of their shortest chain, and then by the older delegation where those chains part.
 - After every command but `SAY`, each call is brought up to date. Then either someone who answered can decide it at its present estimate, or someone who can is being rung, or there's nobody who may be rung.
-- A new ring goes to the first in that order who is connected, may be disturbed, isn't the caller and hasn't had their turn. It's set for 30 seconds, and is over at the first update after that. When a call becomes dearer or urgent, everyone gets a new turn, and whoever is being rung has a full 30 seconds from then.
+- A new ring goes to the first in that order who is connected, may be disturbed, isn't the caller and hasn't had their turn. It's set for 30 seconds, and is over at the first update after that. When a call becomes dearer or urgent, everyone gets a new turn, and any ring that goes on is set for 30 seconds from then.
 - Unboarding a horse ends its calls and no others.
 
 **Who hears a call (7),** in src/notices.stet, src/switchboard.stet and src/queries.stet:
@@ -118,8 +118,8 @@ These are tested as the relay runs (src/state.stet and src/audit.stet), and a ch
 ### Only tested
 - **Before the proofs start:** reading a request, signing in, roles, and that the rules are given the zone from `--zone`.
 - **After they end:** the wording of notices and replies, that each one which is due is sent, and its way from the outbox to the socket.
-- **Between commands:** that the calls are brought up to date every second, and when someone comes or goes, and that a dropped line leaves its calls.
+- **Between commands:** that the calls are brought up to date every second, and when someone comes or goes, and that someone leaves their calls when their line drops or their token is taken away.
 - **The disk:** that nobody is told of an approval until it's saved, and that it then survives a crash.
-- **The listings:** what `HORSES`, `DELEGATIONS`, `WHO` and `DECISIONS` show, and to whom.
+- **The listings:** what `HORSES`, `DELEGATIONS`, `WHO` and `DECISIONS` show, and to whom, and that no reply tells a client about another owner's horses.
 
 Random days at a stable are compared with a plain model (src/commands.tests). The whole server is run across the stable's midnight, and against races, crashes and a failing disk (src/main.tests). The built relay is run with its quotas and its memory full (test/).
