@@ -8,6 +8,7 @@ SPEC.md is a short brief, so these were decided without asking.
 - **May a hand who is also a deputy approve their own call?** Yes, within their authority, since they may be the only deputy there is. The others are still rung. As the caller they also set the estimate, so they can lower it to fit their own limit, even with the owner on the call.
 - **Should someone who has passed be rung again when the deputy who took the call loses their authority?** They aren't. If that deputy is revoked, or spends their limit on another call, the hand may get `WAITING nobody` while the owner is connected. The alternative is a new turn for everyone, as when the estimate rises.
 - **May someone answer a missed ring after the call has become dearer or urgent?** No, they wait for their new turn, and the same goes for a ring that quiet hours stopped. The alternative is to let anyone who has been rung answer.
+- **Should a new connection keep a ring?** It does, with a fresh 30 seconds, if its person is still first in line. So a phone that keeps replacing its connection keeps the call from those behind it. The alternative is to ring the next person first.
 - **Should a revoked deputy be taken off a call?** They aren't, and nobody can remove them. They hear the rest of it, and by flooding it with talk they can get a slow reader disconnected, which ends all of a hand's calls. The alternatives are to drop them, or to limit how fast anyone may talk.
 - **May a deputy use up the owner's 200 delegations?** Yes. The owner then gets `ERR full` until they revoke some, or revoke that deputy, which ends all of theirs. The alternative is to keep some room for the owner.
 
