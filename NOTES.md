@@ -2,10 +2,6 @@
 
 ## Open questions
 SPEC.md is a short brief, so these were decided without asking.
-- **Is a limit for each expense, or a total?** It's a total for the life of the delegation, shared by all of the owner's horses. It never refills.
-- **In what order are people rung?** The owner is first, then the deputies with the shortest chains, and among those, the one whose chain has the older delegation where the two part.
-- **May two chains be added together?** No. One chain has to cover the whole expense, and the shortest that does is charged.
-- **May a hand who is also a deputy approve their own call?** Yes, within their authority, since they may be the only deputy there is. The others are still rung. As the caller they also set the estimate, so they can lower it to fit their own limit, even with the owner on the call.
 - **Should someone who has passed be rung again when the deputy who took the call loses their authority?** They aren't. If that deputy is revoked, or spends their limit on another call, the hand may get `WAITING nobody` while the owner is connected. The alternative is a new turn for everyone, as when the estimate rises.
 - **May someone answer a missed ring after the call has become dearer or urgent?** No, they wait for their new turn, and the same goes for a ring that quiet hours stopped. The alternative is to let anyone who has been rung answer.
 - **Should a new connection keep a ring?** It does, with a fresh 30 seconds, if its person is still first in line. So a phone that keeps replacing its connection keeps the call from those behind it. The alternative is to ring the next person first.
@@ -22,6 +18,10 @@ SPEC.md is a short brief, so these were decided without asking.
 7. Only the people on a call hear it.
 
 ## Other rules
+- A limit is a total for the life of the delegation, shared by all of the owner's horses. It never refills.
+- The owner is rung first, then the deputies with the shortest chains, and among those, the one whose chain has the older delegation where the two part.
+- Chains aren't added together. One has to cover the whole expense, and the shortest that does is charged.
+- A hand who is also a deputy may approve their own call, within their authority, even at an estimate that they lowered. The others are still rung.
 - Being a hand or a manager gives no authority over expenses.
 - A client can't find out whether someone else's horse boards here, unless they're that owner's deputy. So `WHO` refuses them with `forbidden` for any name but their own horse's.
 - Saying no takes the same authority as saying yes, costs nothing, and ends the call. Someone who only doesn't want to decide hangs up.
@@ -39,6 +39,6 @@ SPEC.md is a short brief, so these were decided without asking.
 - A person may be on several calls, but has one connection. A new one replaces the old, as if its line had dropped.
 - Being rung isn't being on a call. That person is told the question and any change to it, and none of the talk.
 - `DECISIONS` is in the order that the calls were placed, which may not be the order that they were decided.
-- Whoever answers hears the last 50 things that were said. Talk isn't saved.
+- Whoever answers hears the last 50 things that were said. Talk isn't saved, and has no speed limit.
 - To change a horse's owner, unboard it and board it again.
 - The quotas are 5,000 horses, 200 delegations for each owner, 200 open calls, 20 for each caller, and 1,000,000,000.00 in one amount. Someone with 512 KB of notices unread is disconnected. Decisions are kept for good, in memory as well as on disk.
