@@ -149,13 +149,20 @@ test "delegations are saved, and end at the stable's midnight" {
   })
 }
 
-// It's noon. Ann owns Star, and lets Bo spend 300.00, who lets Cy spend 100.00. All are connected.
-fn with_stable(scenario: fn()) {
+// It's noon. Ann owns Star, and lets Bo spend 300.00. All are connected.
+fn with_one_deputy(scenario: fn()) {
   with_server(() => {
     set_clock("2027-01-07T12:00:00-05:00")
     for name in ["meg", "hal", "ann", "bo", "cy"] { expect sign_in(name).starts_with("OK") }
     expect send("meg", "BOARD star ann") == "OK"
     expect send("ann", "DELEGATE ann bo all 300 2027-01-01 2027-01-31") == "OK 1"
+    scenario()
+  })
+}
+
+// Bo also lets Cy spend 100.00.
+fn with_stable(scenario: fn()) {
+  with_one_deputy(() => {
     expect send("bo", "DELEGATE ann cy all 100 2027-01-01 2027-01-31") == "OK 2"
     scenario()
   })
@@ -513,6 +520,64 @@ test "whoever is being rung when a call becomes dearer or urgent gets a whole tu
     wait(3s)
     expect receive("ann") == "* STOP 1"
     expect receive("hal") == "* WAITING 1 nobody"
+  })
+}
+
+// ## Losing the person who was found
+
+const colic_ring = "* RING 1 hal star vet 200.00 urgent colic"
+
+// Ann has passed an urgent call on, and Bo has answered it.
+fn with_bo_on_the_call(scenario: fn()) {
+  with_one_deputy(() => {
+    _ = send("hal", "CALL star vet 200 urgent colic")
+    expect send("ann", "HANGUP 1") == "{colic_ring}\nOK"
+    expect send("bo", "ANSWER 1") == "{colic_ring}\n* FOUND 1 bo\nOK 200.00"
+    _ = receive("hal")
+    scenario()
+  })
+}
+
+test "the owner is rung again when the deputy who took the call spends their limit elsewhere" {
+  with_bo_on_the_call(() => {
+    _ = send("hal", "CALL star farrier 150 routine shoe")
+    expect send("ann", "HANGUP 2").ends_with("OK")
+    expect send("bo", "ANSWER 2").ends_with("OK 150.00")
+    _ = receive("hal")
+    expect send("bo", "APPROVE 2 150").ends_with("OK")
+    expect receive("ann") == colic_ring
+    expect send("hal", "SAY 1 hold on") == "* DECIDED 2 approved 150.00 bo\n* RINGING 1 ann\nOK"
+    expect receive("bo") == "* SAID 1 hal hold on"
+  })
+}
+
+test "the owner is rung again when the deputy's line drops or is replaced" {
+  with_bo_on_the_call(() => {
+    if each(true, false) {
+      close("bo")
+    } else {
+      expect send("tablet", "HELLO bo-0123456789abcdef") == "OK bo client"
+    }
+
+    expect receive("hal") == "* LEFT 1 bo\n* RINGING 1 ann"
+    expect receive("ann") == colic_ring
+  })
+}
+
+test "a deputy who hangs up only passes the call on" {
+  with_bo_on_the_call(() => {
+    expect send("bo", "HANGUP 1") == "OK"
+    expect receive("hal") == "* LEFT 1 bo\n* WAITING 1 nobody"
+    expect receive("ann") == ""
+  })
+}
+
+test "a deputy who is left with only another matter stays on the call, and the owner is rung" {
+  with_bo_on_the_call(() => {
+    expect send("ann", "DELEGATE ann bo feed 50 2027-01-01 2027-01-31") == "OK 2"
+    expect send("ann", "REVOKE ann 1") == "{colic_ring}\nOK"
+    expect send("hal", "SAY 1 hold on") == "* RINGING 1 ann\nOK"
+    expect receive("bo") == "* SAID 1 hal hold on"
   })
 }
 
