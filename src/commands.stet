@@ -73,6 +73,9 @@ pub fn run(edit state: State, person: Person, command: Command, now: Now) -> Tex
       and if after.question.is_graver_than(before.question) { after.has_fresh_turns(now.steady) }
   }
 
+  // Only hanging up can leave a call with nobody to decide it and turns that are spent.
+  claim if succeeds and command is not :hang_up(_) { switchboard.renews_turns(old state, state) }
+
   // Only a command about an owner's authority touches their book.
   claim if succeeds {
     match command {

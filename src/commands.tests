@@ -23,6 +23,7 @@ data Asking {
   had_turn: List<Name> = [],
   rung: Name? = none,
   rung_at: Int = 0,
+  had_decider: Bool = false,  // Someone on it could decide it, and nobody has hung up since.
 }
 
 fn Asking.start_turns_again(edit self, seconds: Int) {
@@ -95,6 +96,8 @@ fn Model.settle(edit self) -> List<Text> {
     if asking.rung is some(name) and @seconds - asking.rung_at >= 30 { asking.had_turn.push(name) }
     able = @chains_for(asking).map(((_, holder)) => holder)
     is_found = able.any(name => name != "hal" and asking.on_call.has(name))
+    if asking.had_decider and not is_found { asking.had_turn.clear() }
+    asking.had_decider = is_found
     due = able.filter(name => not is_found and @may_ring(name, asking))
     if not due.any(name => asking.rung == name) {
       asking.rung = if due.is_empty() { none } else { due[0] }
@@ -239,7 +242,10 @@ fn Stable.act_on_call(edit self, name: Name, id: Int) -> List<Text> {
       may = is_on or asking.rung == name
       expect (@send(name, "HANGUP {id}") is not none) == may
       asking.on_call.retain(other => other != name)
-      if may { asking.had_turn.push(name) }
+      if may {
+        asking.had_turn.push(name)
+        asking.had_decider = false
+      }
     }
     5 => {
       cents = @rng.below(10)

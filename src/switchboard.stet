@@ -46,7 +46,8 @@ spec fn is_next(state: State, name: Name, call: Call, now: Now) -> Bool {
 }
 
 // **Turns.** The call is open if it was, and is up to date. A ring that has run out is over, and
-// nobody else loses their turn. A new ring goes to whoever is next, for 30 seconds.
+// nobody else loses their turn. A new ring goes to whoever is next, for 30 seconds. If the call has
+// lost the person who was found, everyone has a new turn, unless that person chose to pass it on.
 spec fn is_advanced(state: State, before: Call?, after: Call?, now: Now) -> Bool {
   was = before else return after is none
   call = after else return false
@@ -56,6 +57,9 @@ spec fn is_advanced(state: State, before: Call?, after: Call?, now: Now) -> Bool
       was.passed.has(name) or (has_run_out and was.ringing() == name)
     }
     and is_up_to_date(state, call, now)
+    and if was.search is :found(name) and call.search is not :found(_) {
+      call.passed.is_empty() or (was.passed.has(name) and state.can_decide(name, was, now))
+    }
     and if call.search is :ringing(name, until) {
       if was.ringing() == name {
         call.search == was.search and not has_run_out
@@ -63,6 +67,18 @@ spec fn is_advanced(state: State, before: Call?, after: Call?, now: Now) -> Bool
         until == now.steady + 30s and is_next(state, name, call, now)
       }
     }
+}
+
+// **No stall.** Wherever a call had someone on it to decide and now has nobody, nobody's turn at it
+// is spent.
+pub spec fn renews_turns(before: State, after: State) -> Bool {
+  every id: Int {
+    if before.calls.row(id) is some(was) and after.calls.row(id) is some(call) {
+      if was.search is :found(name) and was.answerers.has(name) {
+        call.search is :found(_) or call.passed.is_empty()
+      }
+    }
+  }
 }
 
 // Brings every call up to date with the time, and with whatever has just changed. It looks at them
@@ -287,12 +303,16 @@ fn revise(edit state: State, name: Name, id: Int, notice: Notice, change: fn(edi
 // ## Connections
 
 pub fn connect(edit state: State, session: Session, now: Now) {
+  claim renews_turns(old state, state)
+
   if state.phones.is_connected(session.name) { drop_from_calls(edit state, session.name) }
   state.phones.connect(session)
   advance(edit state, now)
 }
 
 pub fn disconnect(edit state: State, session: Session, now: Now) {
+  claim renews_turns(old state, state)
+
   if not state.phones.is_current(session) { return }
   drop_from_calls(edit state, session.name)
   state.phones.disconnect(session.name)
