@@ -2,7 +2,6 @@
 
 ## Open questions
 SPEC.md is a short brief, so these were decided without asking.
-- **Should someone who has passed be rung again when the deputy who took the call loses their authority?** They aren't. If that deputy is revoked, or spends their limit on another call, the hand may get `WAITING nobody` while the owner is connected. The alternative is a new turn for everyone, as when the estimate rises.
 - **May someone answer a missed ring after the call has become dearer or urgent?** No, they wait for their new turn, and the same goes for a ring that quiet hours stopped. The alternative is to let anyone who has been rung answer.
 - **Should a new connection keep a ring?** It does, with a fresh 30 seconds, if its person is still first in line. So a phone that keeps replacing its connection keeps the call from those behind it. The alternative is to ring the next person first.
 - **Should a revoked deputy be taken off a call?** They aren't, and nobody can remove them. They hear the rest of it, and by flooding it with talk they can get a slow reader disconnected, which ends all of a hand's calls. The alternatives are to drop them, or to limit how fast anyone may talk.
@@ -16,6 +15,7 @@ SPEC.md is a short brief, so these were decided without asking.
 5. If someone who can say yes is there to be rung, they're rung in their turn, also when the estimate has outgrown the people on the call.
 6. I approve only the amount that I named, once, and an approval that anyone was told of is never lost.
 7. Only the people on a call hear it.
+8. When a lost line or lost authority leaves a call with nobody on it to decide, everyone who can say yes gets another turn.
 
 ## Other rules
 - A limit is a total for the life of the delegation, shared by all of the owner's horses. It never refills.
@@ -36,6 +36,7 @@ SPEC.md is a short brief, so these were decided without asking.
 - A call with nobody to ring stays open, and rings whoever becomes available. It ends if its caller hangs up or is disconnected, and open calls don't survive a restart.
 - A ring isn't cut short because someone earlier in the order becomes available.
 - Each person is rung once for a call. They get another turn if the estimate rises, the call becomes urgent, or they connect again. For whoever is being rung at the time, that turn is a fresh 30 seconds of the same ring. Someone who has had their turn may still answer, until someone else is found.
+- When a call had found someone, and is left with nobody who answered and can decide it, everyone gets a new turn, in the usual order. That includes a line that drops or is replaced. A `HANGUP` only passes the call on.
 - A person may be on several calls, but has one connection. A new one replaces the old, as if its line had dropped.
 - Being rung isn't being on a call. That person is told the question and any change to it, and none of the talk.
 - `DECISIONS` is in the order that the calls were placed, which may not be the order that they were decided.

@@ -118,7 +118,7 @@ pub fn Call.make_urgent(edit self, now: MonotonicTime) {
 }
 
 // Whoever passed a call on, or is letting it ring, may be counting on someone further down to take
-// it. So when it becomes dearer or urgent, everyone gets a new turn.
+// it. So when it becomes dearer or urgent, or loses whoever took it, everyone gets a new turn.
 fn Call.start_turns_again(edit self, now: MonotonicTime) {
   @passed.clear()
   if @ringing() is some(name) { @search = :ringing(name, now + ring_time) }
@@ -171,17 +171,21 @@ pub fn Call.advance(edit self, candidates: [Candidate], now: MonotonicTime) {
 
   claim @search is not :starting
 
-  // A turn is lost only by letting a ring run out.
-  claim @passed
-    == if old @search is :ringing(name, until) and now >= until {
-      old @passed + [name]
-    } else {
-      old @passed
-    }
+  // A turn is lost only by letting a ring run out. All are given back when the person who was found
+  // is lost, unless they could still decide and chose to hang up.
+  spec was_passed_on = old @search is :found(name)
+    and (old @passed).has(name)
+    and any candidate in candidates { candidate.name == name }
+  claim @passed == match old @search {
+    :ringing(name, until) if now >= until => old @passed + [name]
+    :found(_) if @search is not :found(_) and not was_passed_on => []
+    else => old @passed
+  }
 
   claim self == Call { ..old self, search: @search, passed: @passed }
 
   if @search is :ringing(name, until) and now >= until { @passed.push(name) }
+  if @has_lost_its_decider(candidates) { @start_turns_again(now) }
   @search = @next_search(candidates, now)
 }
 
@@ -198,6 +202,14 @@ pub spec fn Call.is_due_a_ring(self, candidate: Candidate) -> Bool {
     :quiet => @question.is_urgent
     :away => false
   }
+}
+
+// Someone who could decide and hangs up isn't lost. They've only passed the call on.
+fn Call.has_lost_its_decider(self, candidates: [Candidate]) -> Bool {
+  :found(decider) = @search else return false
+  not candidates.any(candidate => {
+    @answerers.has(candidate.name) or (candidate.name == decider and @passed.has(decider))
+  })
 }
 
 fn Call.next_search(self, candidates: [Candidate], now: MonotonicTime) -> Search {

@@ -395,6 +395,17 @@ test "no request tells a client anything about another owner's horses, deputies 
 
 // ## Between two ticks of the timer
 
+test "the owner is rung again when a deputy hangs up just after their authority has ended" {
+  var stable = Stable(0)
+  stable.send("ann", "DELEGATE ann bo all 5 {date(0)} {date(0)}")
+  stable.send("hal", "CALL star vet 1 routine why")
+  stable.send("ann", "HANGUP 1")
+  stable.send("bo", "ANSWER 1")
+  stable.model.seconds = day_seconds
+  stable.send("bo", "HANGUP 1")
+  expect stable.state.call(1).ringing() == "ann"
+}
+
 test "someone who answers as their ring runs out can't join twice, and so hear on after leaving" {
   var stable = Stable(0)
   stable.send("ann", "DELEGATE ann bo all 5 {date(0)} {date(0)}")

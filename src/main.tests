@@ -370,7 +370,7 @@ test "a call moves on from someone who is taken out of the people file, though n
     write_file("people", people_file.replace("bo 0", "# bo 0"))
     wait(3s)
     expect receive("bo") == "BYE unauthorized"
-    expect receive("hal") == "* LEFT 1 bo\n* RINGING 1 cy"
+    expect receive("hal") == "* LEFT 1 bo\n* RINGING 1 ann"
   })
 }
 
@@ -431,8 +431,8 @@ test "a denial costs nothing, and a deputy sees only the decisions that went thr
 test "a deputy who is revoked during a call can't decide it, and the search goes on" {
   with_stable(() => {
     reach("cy", 1, "80")
-    expect send("ann", "REVOKE ann 1") == "OK"
-    expect send("cy", "{each("APPROVE", "DENY")} 1 80") == "* WAITING 1 nobody\nERR no_authority"
+    expect send("ann", "REVOKE ann 1") == "* RING 1 hal star vet 80.00 routine lame\nOK"
+    expect send("cy", "{each("APPROVE", "DENY")} 1 80") == "* RINGING 1 ann\nERR no_authority"
   })
 }
 
@@ -451,7 +451,7 @@ test "on a delegation's last evening its deputy is rung and decides, but not aft
     expect send("bo", "{verb} 1 120").ends_with("bo\nOK")
 
     wait(2m)
-    expect send("bo", "{verb} 2 120") == "* WAITING 2 nobody\nERR no_authority"
+    expect send("bo", "{verb} 2 120") == "* RINGING 2 ann\nERR no_authority"
   })
 }
 
@@ -577,7 +577,7 @@ test "a deputy who is left with only another matter stays on the call, and the o
     expect send("ann", "DELEGATE ann bo feed 50 2027-01-01 2027-01-31") == "OK 2"
     expect send("ann", "REVOKE ann 1") == "{colic_ring}\nOK"
     expect send("hal", "SAY 1 hold on") == "* RINGING 1 ann\nOK"
-    expect receive("bo") == "* SAID 1 hal hold on"
+    expect receive("bo") == "* RINGING 1 ann\n* SAID 1 hal hold on"
   })
 }
 
@@ -597,7 +597,13 @@ test "when two deputies spend one limit at once, only one succeeds" {
     replies =
       simulate(only: [], () => send_together([("bo", "APPROVE 1 250"), ("cy", "APPROVE 2 50.01")]))
     expect replies.sorted() == ["ERR no_authority", "OK"]
-    spent = if replies[0] == "OK" { "250.00 0.00 OK" } else { "50.01 50.01 OK" }
+    (spent, ring) = if replies[0] == "OK" {
+      ("250.00 0.00 OK", "* RING 2 hal star vet 50.01 routine lame")
+    } else {
+      ("50.01 50.01 OK", "* RING 1 hal star vet 250.00 routine lame")
+    }
+
+    expect receive("ann") == ring
     expect last_words(send("ann", "DELEGATIONS ann")) == spent
   })
 }
@@ -684,7 +690,8 @@ test "with a full disk nothing is approved, but people can still talk, come and 
     expect send("cy", "APPROVE 1 80") == "ERR unavailable"
     expect send("cy", "SAY 1 that didn't work") == "OK"
     close("cy")
-    expect receive("hal") == "* SAID 1 cy that didn't work\n* LEFT 1 cy\n* WAITING 1 nobody"
+    expect receive("hal") == "* SAID 1 cy that didn't work\n* LEFT 1 cy\n* RINGING 1 ann"
+    for name in ["ann", "bo"] { expect send(name, "HANGUP 1").ends_with("OK") }
     expect sign_in("cy").contains("* RING 1")
 
     set_disk_fault(:ok)
@@ -702,7 +709,7 @@ test "a line that drops while the disk is failing leaves its call once the disk 
     wait(5s)
     set_disk_fault(:ok)
     wait(20s)
-    expect receive("hal") == "* LEFT 1 bo\n* RINGING 1 cy"
+    expect receive("hal") == "* LEFT 1 bo\n* RINGING 1 ann"
   })
 }
 
