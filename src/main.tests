@@ -581,6 +581,46 @@ test "a deputy who is left with only another matter stays on the call, and the o
   })
 }
 
+// ## Answering late
+
+test "the owner can pick up a call that became urgent after they passed it on" {
+  with_one_deputy(() => {
+    _ = send("hal", "CALL star vet 200 routine colic")
+    expect send("ann", "HANGUP 1").ends_with("OK")
+    expect send("hal", "URGENT 1").ends_with("OK")
+    expect send("cy", "ANSWER 1") == "ERR no_call"
+    expect send("ann", "ANSWER 1") == "* FOUND 1 ann\nOK 200.00"
+    expect receive("bo").ends_with("* URGENT 1\n* STOP 1")
+    expect send("bo", "ANSWER 1") == "ERR no_call"
+  })
+}
+
+test "someone may answer after quiet hours or a dropped line ended their ring" {
+  with_one_deputy(() => {
+    _ = send("hal", "CALL star vet 200 routine colic")
+    if each(true, false) {
+      expect send("ann", "QUIET 00:00 00:00").ends_with("* STOP 1\nOK")
+    } else {
+      close("ann")
+      expect receive("hal") == "* RINGING 1 bo"
+      expect sign_in("ann") == "OK ann client"
+    }
+
+    expect send("ann", "ANSWER 1") == "* FOUND 1 ann\nOK 200.00"
+  })
+}
+
+test "someone who was rung has no authority while the estimate is beyond them" {
+  with_one_deputy(() => {
+    _ = send("hal", "CALL star vet 200 routine colic")
+    expect send("ann", "HANGUP 1").ends_with("OK")
+    _ = send("hal", "ESTIMATE 1 400")
+    expect send("bo", "ANSWER 1").ends_with("* STOP 1\nERR no_authority")
+    _ = send("hal", "ESTIMATE 1 300")
+    expect send("bo", "ANSWER 1") == "* FOUND 1 bo\nOK 300.00"
+  })
+}
+
 // ## Races and failures
 
 // Sends each line on its connection at the same moment. Returns the replies, without the notices.
