@@ -21,6 +21,7 @@ data Asking {
   is_urgent: Bool,
   on_call: List<Name> = ["hal"],
   had_turn: List<Name> = [],
+  ever_rung: List<Name> = [],
   rung: Name? = none,
   rung_at: Int = 0,
   had_decider: Bool = false,  // Someone on it could decide it, and nobody has hung up since.
@@ -102,7 +103,10 @@ fn Model.settle(edit self) -> List<Text> {
     if not due.any(name => asking.rung == name) {
       asking.rung = if due.is_empty() { none } else { due[0] }
       asking.rung_at = @seconds
-      if asking.rung is some(name) { rings.push("{name} RING {id}") }
+      if asking.rung is some(name) {
+        rings.push("{name} RING {id}")
+        asking.ever_rung.push(name)
+      }
     }
 
     @asking[id] = asking
@@ -216,10 +220,12 @@ fn Stable.act_on_call(edit self, name: Name, id: Int) -> List<Text> {
   match @rng.below(8) {
     0..=2 if not is_on => {
       is_found = chains.any(((_, holder)) => holder != "hal" and asking.on_call.has(holder))
-      may = own_chain is not none
-        and (asking.rung == name or (asking.had_turn.has(name) and not is_found))
-      expect (@send(name, "ANSWER {id}") is not none) == may
-      if may {
+      if is_found or not asking.ever_rung.has(name) {
+        expect @reply_to_client(name, "ANSWER {id}") == "no_call"
+      } else if own_chain is none {
+        expect @reply_to_client(name, "ANSWER {id}") == "no_authority"
+      } else {
+        expect @send(name, "ANSWER {id}") is not none
         asking.on_call.push(name)
         asking.had_turn.retain(other => other != name)
       }
