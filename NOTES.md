@@ -2,7 +2,6 @@
 
 ## Open questions
 SPEC.md is a short brief, so these were decided without asking.
-- **May someone answer a missed ring after the call has become dearer or urgent?** No, they wait for their new turn, and the same goes for a ring that quiet hours stopped. The alternative is to let anyone who has been rung answer.
 - **Should a new connection keep a ring?** It does, with a fresh 30 seconds, if its person is still first in line. So a phone that keeps replacing its connection keeps the call from those behind it. The alternative is to ring the next person first.
 - **Should a revoked deputy be taken off a call?** They aren't, and nobody can remove them. They hear the rest of it, and by flooding it with talk they can get a slow reader disconnected, which ends all of a hand's calls. The alternatives are to drop them, or to limit how fast anyone may talk.
 - **May a deputy use up the owner's 200 delegations?** Yes. The owner then gets `ERR full` until they revoke some, or revoke that deputy, which ends all of theirs. The alternative is to keep some room for the owner.
@@ -16,6 +15,7 @@ SPEC.md is a short brief, so these were decided without asking.
 6. I approve only the amount that I named, once, and an approval that anyone was told of is never lost.
 7. Only the people on a call hear it.
 8. When a lost line or lost authority leaves a call with nobody on it to decide, everyone who can say yes gets another turn.
+9. Nobody joins a call unless they were rung for it and can decide it.
 
 ## Other rules
 - A limit is a total for the life of the delegation, shared by all of the owner's horses. It never refills.
@@ -35,7 +35,8 @@ SPEC.md is a short brief, so these were decided without asking.
 - An urgent call rings in the same order as any other. Quiet hours stop a routine ring within a second, but don't end a conversation.
 - A call with nobody to ring stays open, and rings whoever becomes available. It ends if its caller hangs up or is disconnected, and open calls don't survive a restart.
 - A ring isn't cut short because someone earlier in the order becomes available.
-- Each person is rung once for a call. They get another turn if the estimate rises, the call becomes urgent, or they connect again. For whoever is being rung at the time, that turn is a fresh 30 seconds of the same ring. Someone who has had their turn may still answer, until someone else is found.
+- Each person is rung once for a call. They get another turn if the estimate rises, the call becomes urgent, or they connect again. For whoever is being rung at the time, that turn is a fresh 30 seconds of the same ring.
+- Anyone who has ever been rung for a call, and isn't on it, may answer while it has nobody found, however their ring ended and whatever has changed since. If they can't decide it now, they get `ERR no_authority`. Any other `ANSWER` gets `ERR no_call`.
 - When a call had found someone, and is left with nobody who answered and can decide it, everyone gets a new turn, in the usual order. That includes a line that drops or is replaced. A `HANGUP` only passes the call on.
 - A person may be on several calls, but has one connection. A new one replaces the old, as if its line had dropped.
 - Being rung isn't being on a call. That person is told the question and any change to it, and none of the talk.

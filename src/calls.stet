@@ -39,12 +39,25 @@ pub type Call {
   pub readonly answerers: List<Name> = [],  // Those who answered, and are still on the call.
   // Those who hung up or let it ring out. They've had their turn.
   pub readonly passed: List<Name> = [],
+  pub readonly ever_rung: List<Name> = [],
   remarks: List<Remark> = [],  // The latest that were said, for whoever joins next.
 }
   // Nobody is on a call twice, or has a way to join it again while they're on it.
   claim every name in @answerers { name != @caller and @answerers.count_of(name) == 1 }
   claim every name in @passed { name != @caller and not @answerers.has(name) }
   claim if @search is :ringing(name, _) { name != @caller and not @answerers.has(name) }
+
+  // Whoever is on it or being rung counts as having been rung, and the caller never does.
+  claim every name in @answerers { @ever_rung.has(name) }
+  claim if @search is :ringing(name, _) { @ever_rung.has(name) }
+  claim not @ever_rung.has(@caller)
+
+  // Only a ring makes someone count so, and nothing undoes it.
+  claim every method {
+    every name: Name {
+      @ever_rung.has(name) == ((old @ever_rung).has(name) or @ringing() == name)
+    }
+  }
 
 pub fn Call.new(caller: Name, owner: Name, question: Question) -> Call {
   Call { caller, owner, question }
@@ -65,13 +78,13 @@ pub fn Call.ringing(self) -> Name? {
 // Whether this person is on the call, or being rung for it.
 pub fn Call.involves(self, name: Name) -> Bool { @has_member(name) or @ringing() == name }
 
-// Someone who has had their turn may still pick up, as long as nobody else has been found.
+// Anyone who has been rung may pick up, however their ring ended, as long as nobody has been found.
 pub fn Call.join(edit self, name: Name) {
-  claim succeeds == old (@ringing() == name or (@passed.has(name) and @search is not :found(_)))
+  claim succeeds
+    == old (@ever_rung.has(name) and not @answerers.has(name) and @search is not :found(_))
   claim @answerers == if succeeds { old @answerers + [name] } else { old @answerers }
 
-  is_late = @passed.has(name) and @search is not :found(_)
-  if @ringing() != name and not is_late { fail Refusal.no_call }
+  if not @ever_rung.has(name) or @has_member(name) or @search is :found(_) { fail Refusal.no_call }
 
   // The ring is over. If it were left to run out, they'd count as having had their turn.
   if @ringing() == name { @search = :starting }
@@ -182,11 +195,12 @@ pub fn Call.advance(edit self, candidates: [Candidate], now: MonotonicTime) {
     else => old @passed
   }
 
-  claim self == Call { ..old self, search: @search, passed: @passed }
+  claim self == Call { ..old self, search: @search, passed: @passed, ever_rung: @ever_rung }
 
   if @search is :ringing(name, until) and now >= until { @passed.push(name) }
   if @has_lost_its_decider(candidates) { @start_turns_again(now) }
   @search = @next_search(candidates, now)
+  if @search is :ringing(name, _) { @ever_rung.push_unique(name) }
 }
 
 pub spec fn Call.has_same_people_and_question(self, other: Call) -> Bool {

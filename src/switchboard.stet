@@ -198,7 +198,9 @@ pub fn answer(edit state: State, name: Name, id: Int, now: Now) {
   claim succeeds
     == ((old state).calls.row(id) is some(asked)
       and (old state).can_decide(name, asked, now)
-      and (asked.ringing() == name or (asked.passed.has(name) and asked.search is not :found(_))))
+      and asked.ever_rung.has(name)
+      and not asked.answerers.has(name)
+      and asked.search is not :found(_))
   claim before Call.join(_, joiner) { joiner == name }
 
   var call = state.call(id)
