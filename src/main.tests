@@ -581,6 +581,59 @@ test "a deputy who is left with only another matter stays on the call, and the o
   })
 }
 
+// ## Deputies who are cut off
+
+test "a revoked deputy is taken off the call, and can't hear it, speak on it or join it again" {
+  with_bo_on_the_call(() => {
+    expect send("ann", "REVOKE ann 1") == "{colic_ring}\nOK"
+    expect send("hal", "SAY 1 private") == "* LEFT 1 bo\n* RINGING 1 ann\nOK"
+    expect receive("bo") == "* LEFT 1 bo"
+    expect send("bo", "SAY 1 hello") == "ERR no_call"
+    expect send("bo", "ANSWER 1") == "ERR no_authority"
+  })
+}
+
+test "a deputy is taken off the call within a second of the midnight that ends their authority" {
+  with_one_deputy(() => {
+    expect send("ann", "DELEGATE ann cy all 100 2027-01-01 2027-01-07") == "OK 2"
+    _ = send("hal", "CALL star vet 80 urgent cut")
+    for name in ["ann", "bo"] { expect send(name, "HANGUP 1").ends_with("OK") }
+    expect send("cy", "ANSWER 1").ends_with("OK 80.00")
+    _ = receive("hal")
+
+    set_clock("2027-01-07T23:59:50-05:00")
+    wait(9s)
+    expect receive("cy") == ""
+    wait(1.6s)
+    expect receive("cy") == "* LEFT 1 cy"
+    expect receive("hal") == "* LEFT 1 cy\n* RINGING 1 ann"
+    expect receive("ann") == "* RING 1 hal star vet 80.00 urgent cut"
+  })
+}
+
+test "a revocation takes off all whom it cuts off, but not the caller, nor from other owners' calls" {
+  with_stable(() => {
+    reach("cy", 1, "80")
+    _ = send("hal", "ESTIMATE 1 200")
+    expect send("ann", "HANGUP 1").ends_with("OK")
+    expect send("bo", "ANSWER 1").ends_with("OK 200.00")
+    expect send("bo", "DELEGATE ann hal all 1 2027-01-01 2027-01-31") == "OK 3"
+
+    expect send("meg", "BOARD moon meg") == "OK"
+    expect send("meg", "DELEGATE meg bo all 5 2027-01-01 2027-01-31") == "OK 1"
+    _ = send("hal", "CALL moon vet 5 routine cut")
+    expect send("meg", "HANGUP 2").ends_with("OK")
+    expect send("bo", "ANSWER 2").ends_with("OK 5.00")
+    for name in ["hal", "cy"] { _ = receive(name) }
+
+    expect send("ann", "REVOKE ann 1").ends_with("OK")
+    expect send("hal", "SAY 1 private") == "* LEFT 1 cy\n* LEFT 1 bo\n* RINGING 1 ann\nOK"
+    expect send("hal", "SAY 2 hello") == "OK"
+    expect receive("cy") == "* LEFT 1 cy"
+    expect receive("bo") == "* LEFT 1 cy\n* LEFT 1 bo\n* SAID 2 hal hello"
+  })
+}
+
 // ## Answering late
 
 test "the owner can pick up a call that became urgent after they passed it on" {
@@ -656,6 +709,23 @@ test "an approval that crosses a new estimate is never for the new amount" {
     spent = last_words(send("ann", "DELEGATIONS ann"))
     expect (replies == ["OK", "ERR no_call"] and spent == "80.00 0.00 OK")
       or (replies == ["ERR stale", "OK"] and spent == "0.00 0.00 OK")
+  })
+}
+
+test "words that cross a revocation reach the deputy only if they came first" {
+  with_bo_on_the_call(() => {
+    heard = simulate(only: [], () => {
+      tasks.map([("ann", "REVOKE ann 1"), ("hal", "SAY 1 hi")], ((name, line)) => send(name, line))
+    })
+
+    _ = send("hal", "SAY 1 private")
+    expected = if heard[1].starts_with("OK") {
+      "* SAID 1 hal hi\n* LEFT 1 bo"
+    } else {
+      "* LEFT 1 bo"
+    }
+
+    expect receive("bo") == expected
   })
 }
 
