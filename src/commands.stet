@@ -76,6 +76,9 @@ pub fn run(edit state: State, person: Person, command: Command, now: Now) -> Tex
   // Only hanging up can leave a call with nobody to decide it and turns that are spent.
   claim if succeeds and command is not :hang_up(_) { switchboard.renews_turns(old state, state) }
 
+  // **Cut off.** Whatever ended a deputy's authority, they're no longer there to hear the call.
+  claim if succeeds and command is not :say(_, _) { state.has_nobody_cut_off(now) }
+
   // Only a command about an owner's authority touches their book.
   claim if succeeds {
     match command {

@@ -85,15 +85,20 @@ fn Model.may_ring(self, name: Name, asking: Asking) -> Bool {
     and (asking.is_urgent or not is_quiet)
 }
 
-// Returns the start of each RING that should be sent, with the name of who gets it.
+// Returns the start of each RING that should be sent, and of each LEFT that tells someone that
+// they've been taken off, with the name of who gets it.
 fn Model.settle(edit self) -> List<Text> {
   today = @day()
   @grants.retain(grant => grant.last >= today)
   @grants = @grants.filter(grant => @has_standing(grant.giver))
 
-  var rings = List<Text>()
+  var notices = List<Text>()
   for id in @asking.keys() {
     var asking = @asking[id]
+    cut_off = asking.on_call.filter(name => name != "hal" and not @has_standing(name))
+    asking.on_call.retain(name => not cut_off.has(name))
+    for name in cut_off { notices.push("{name} LEFT {id}") }
+
     if asking.rung is some(name) and @seconds - asking.rung_at >= 30 { asking.had_turn.push(name) }
     able = @chains_for(asking).map(((_, holder)) => holder)
     is_found = able.any(name => name != "hal" and asking.on_call.has(name))
@@ -104,7 +109,7 @@ fn Model.settle(edit self) -> List<Text> {
       asking.rung = if due.is_empty() { none } else { due[0] }
       asking.rung_at = @seconds
       if asking.rung is some(name) {
-        rings.push("{name} RING {id}")
+        notices.push("{name} RING {id}")
         asking.ever_rung.push(name)
       }
     }
@@ -112,7 +117,7 @@ fn Model.settle(edit self) -> List<Text> {
     @asking[id] = asking
   }
 
-  rings
+  notices
 }
 
 // ## The relay, as talk.stet runs it but without a disk or a network
@@ -302,7 +307,7 @@ fn Stable.take_step(edit self) {
   }
 
   expected.append(@model.settle())
-  expect @take_rings_and_speech().sorted() == expected.sorted()
+  expect @take_notices().sorted() == expected.sorted()
 
   left = @state.book_of("ann").standing_delegations(@now().today()).map(delegation => {
     (delegation.id, (delegation.terms.limit - delegation.spent).units)
@@ -311,15 +316,18 @@ fn Stable.take_step(edit self) {
   expect left == @model.grants.map(grant => (grant.id, grant.left))
 }
 
-// Leaves out what's played back to someone who has just answered.
-fn Stable.take_rings_and_speech(edit self) -> List<Text> {
+// Takes those that the model predicts. That leaves out what's played back to someone who answers.
+fn Stable.take_notices(edit self) -> List<Text> {
   var found = List<Text>()
   for name in names {
     if @model.away.has(name) { continue }
     for line in @state.phones.take_outbox(session_of(name)).text.lines() {
       words = line.words().list()
       is_new_speech = words[1] == "SAID" and words[4] == "step-{@steps}"
-      if words[1] == "RING" or is_new_speech { found.push("{name} {words[1]} {words[2]}") }
+      is_taken_off = words[1] == "LEFT" and words[3] == name
+      if words[1] == "RING" or is_new_speech or is_taken_off {
+        found.push("{name} {words[1]} {words[2]}")
+      }
     }
   }
 

@@ -2,7 +2,7 @@
 import server/saved_state
 import server/store
 import ./audit
-import ./books { Book }
+import ./books { Book, has_standing }
 import ./calls { Call, Question }
 import ./delegations { Expense }
 import ./now { Now }
@@ -94,6 +94,21 @@ pub spec fn asked_for(call: Call, now: Now) -> Expense {
 pub spec fn State.can_decide(self, person: Name, call: Call, now: Now) -> Bool {
   any links: [Size] {
     @book_of(call.owner).authorizes(links, person, asked_for(call, now))
+  }
+}
+
+// Some unexpired chain leads from the owner to this person, for whatever matter or amount.
+pub spec fn State.stands_for(self, person: Name, owner: Name, now: Now) -> Bool {
+  book = @book_of(owner)
+  has_standing(book.owner, book.delegations, person, now.at_stable.date)
+}
+
+// Of those who have answered a call and are still on it, nobody is cut off from its owner.
+pub spec fn State.has_nobody_cut_off(self, now: Now) -> Bool {
+  every id: Int {
+    if @calls.row(id) is some(call) {
+      every name in call.answerers { @stands_for(name, call.owner, now) }
+    }
   }
 }
 

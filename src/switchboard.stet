@@ -88,6 +88,7 @@ pub fn advance(edit state: State, now: Now) {
     is_advanced(old state, (old state).calls.row(id), state.calls.row(id), now)
   }
 
+  claim state.has_nobody_cut_off(now)
   claim state.phones.has_same_people(old state.phones)
 
   var presences = Map<Name, Presence>()  // Many calls may ask about one person's time zone.
