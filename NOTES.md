@@ -3,7 +3,6 @@
 ## Open questions
 SPEC.md is a short brief, so these were decided without asking.
 - **Should a new connection keep a ring?** It does, with a fresh 30 seconds, if its person is still first in line. So a phone that keeps replacing its connection keeps the call from those behind it. The alternative is to ring the next person first.
-- **Should a revoked deputy be taken off a call?** They aren't, and nobody can remove them. They hear the rest of it, and by flooding it with talk they can get a slow reader disconnected, which ends all of a hand's calls. The alternatives are to drop them, or to limit how fast anyone may talk.
 - **May a deputy use up the owner's 200 delegations?** Yes. The owner then gets `ERR full` until they revoke some, or revoke that deputy, which ends all of theirs. The alternative is to keep some room for the owner.
 
 ## Rules that must always hold
@@ -16,6 +15,7 @@ SPEC.md is a short brief, so these were decided without asking.
 7. Only the people on a call hear it.
 8. When a lost line or lost authority leaves a call with nobody on it to decide, everyone who can say yes gets another turn.
 9. Nobody joins a call unless they were rung for it and can decide it.
+10. Once I've cut a deputy off, they hear nothing more of a call that they answered about my horse.
 
 ## Other rules
 - A limit is a total for the life of the delegation, shared by all of the owner's horses. It never refills.
@@ -25,7 +25,9 @@ SPEC.md is a short brief, so these were decided without asking.
 - Being a hand or a manager gives no authority over expenses.
 - A client can't find out whether someone else's horse boards here, unless they're that owner's deputy. So `WHO` refuses them with `forbidden` for any name but their own horse's.
 - Saying no takes the same authority as saying yes, costs nothing, and ends the call. Someone who only doesn't want to decide hangs up.
-- Authority is judged at the moment of the decision, by the stable's date. Someone who loses it, or whom the estimate outgrows, stays on the call and may still talk.
+- Authority is judged at the moment of the decision, by the stable's date.
+- Someone who answered is taken off the call as soon as no unexpired chain leads to them from the owner, for any matter or amount: at once for a revocation, and within a second for an expiry. Everyone on the call, themselves included, gets `LEFT`, and then the search goes on. Several go one by one, in the order that they answered.
+- The caller is never taken off. Someone who has only spent their limit, whom the estimate outgrew, or whose only chain has yet to start, stays and may still talk.
 - A deputy may delegate wider terms than their own, but only what every link allows can be used.
 - A delegation ends for good when it expires, or when no unexpired chain leads to its giver. Appointing that giver again doesn't bring it back.
 - Taking someone out of the people file, or changing their token or role, cuts them off within a few seconds, as if their line had dropped. It leaves the delegations to and from them for the owner to revoke. Don't give their name to someone else.

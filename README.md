@@ -74,7 +74,7 @@ A name is up to 32 lower-case letters, digits and hyphens. An amount is like `80
 | `RINGING id name` | The relay is ringing this person. |
 | `FOUND id name` | This person is on the call, and can decide it. |
 | `WAITING id quiet\|nobody` | There's nobody to ring for now. With `quiet`, an urgent call would reach someone. |
-| `JOINED id name`, `LEFT id name`, `SAID id name words…` | The conversation. |
+| `JOINED id name`, `LEFT id name`, `SAID id name words…` | The conversation. A `LEFT` with your own name means that you've been taken off the call, since no unexpired chain leads to you from the owner. |
 | `ESTIMATE id amount`, `URGENT id` | The caller has revised the call. |
 | `DECIDED id approved\|denied amount name` | The decision, which is already on disk. |
 | `ENDED id hangup\|dropped\|unboarded` | The call is over, with no decision. |

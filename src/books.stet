@@ -177,6 +177,14 @@ fn Book.unexpired_chains(self, today: time.Date) -> List<Chain> {
   find_chains(@owner, @delegations, is_unexpired)
 }
 
+pub fn Book.people_with_standing(self, today: time.Date) -> Set<Name> {
+  claim every person: Name {
+    result.has(person) == has_standing(@owner, @delegations, person, today)
+  }
+
+  Set.of(@unexpired_chains(today).map(chain => chain.holder))
+}
+
 pub fn Book.standing_delegations(self, today: time.Date) -> List<Delegation> {
   claim result == still_standing(@owner, @delegations, today)
 

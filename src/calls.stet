@@ -203,11 +203,8 @@ pub fn Call.advance(edit self, candidates: [Candidate], now: MonotonicTime) {
   if @search is :ringing(name, _) { @ever_rung.push_unique(name) }
 }
 
-pub spec fn Call.has_same_people_and_question(self, other: Call) -> Bool {
-  @caller == other.caller
-    and @owner == other.owner
-    and @answerers == other.answerers
-    and @question == other.question
+pub spec fn Call.asks_the_same(self, other: Call) -> Bool {
+  @caller == other.caller and @owner == other.owner and @question == other.question
 }
 
 pub spec fn Call.is_due_a_ring(self, candidate: Candidate) -> Bool {

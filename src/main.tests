@@ -432,7 +432,7 @@ test "a deputy who is revoked during a call can't decide it, and the search goes
   with_stable(() => {
     reach("cy", 1, "80")
     expect send("ann", "REVOKE ann 1") == "* RING 1 hal star vet 80.00 routine lame\nOK"
-    expect send("cy", "{each("APPROVE", "DENY")} 1 80") == "* RINGING 1 ann\nERR no_authority"
+    expect send("cy", "{each("APPROVE", "DENY")} 1 80") == "* LEFT 1 cy\nERR no_call"
   })
 }
 
@@ -446,6 +446,9 @@ test "on a delegation's last evening its deputy is rung and decides, but not aft
     expect send("hal", "WHO star vet 200") == "PERSON ann ready\nPERSON bo ready\nOK"
     expect send("bo", "DELEGATE ann meg feed 1 2027-01-31 2027-01-31") == "OK 3"
     expect send("bo", "REVOKE ann 3") == "OK"
+
+    // This keeps him on the call after midnight.
+    expect send("ann", "DELEGATE ann bo feed 1 2027-02-01 2027-02-01") == "OK 4"
     for id in 1..=2 { reach("bo", id, "120") }
     verb = each("APPROVE", "DENY")
     expect send("bo", "{verb} 1 120").ends_with("bo\nOK")

@@ -131,6 +131,34 @@ pub fn State.presence(self, person: Name, now: Now) -> Presence {
   if @quiet_hours.get(person) is some(hours) and hours.apply_at(now) { :quiet } else { :ready }
 }
 
+// Returns each person who is still on a call that they answered but is cut off from its owner,
+// after the call's id.
+pub fn State.answerers_cut_off(self, now: Now) -> List<(Int, Name)> {
+  claim every id: Int {
+    every name: Name {
+      result.has((id, name))
+        == (@calls.row(id) is some(call)
+          and call.answerers.has(name)
+          and not @stands_for(name, call.owner, now))
+    }
+  }
+
+  var found = List<(Int, Name)>()
+  var by_owner = Map<Name, Set<Name>>()  // Many calls may be about one owner's horses.
+  for row in @calls.all() {
+    call = row.value()
+    for name in call.answerers {
+      people = by_owner.get_or_insert_by(
+        call.owner,
+        () => @book_of(call.owner).people_with_standing(now.today()),
+      )
+      if not people.has(name) { found.push((row.key(), name)) }
+    }
+  }
+
+  found
+}
+
 pub fn State.call(self, id: Int) -> Call { @calls.get(id) else fail Refusal.no_call }
 
 // For an id that the relay has just looked up, and not one that a request gave.

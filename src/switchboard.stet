@@ -52,7 +52,7 @@ spec fn is_advanced(state: State, before: Call?, after: Call?, now: Now) -> Bool
   was = before else return after is none
   call = after else return false
   has_run_out = was.search is :ringing(_, until) and now.steady >= until
-  call.has_same_people_and_question(was)
+  call.asks_the_same(was)
     and every name in call.passed {
       was.passed.has(name) or (has_run_out and was.ringing() == name)
     }
@@ -88,7 +88,42 @@ pub fn advance(edit state: State, now: Now) {
     is_advanced(old state, (old state).calls.row(id), state.calls.row(id), now)
   }
 
-  claim state.has_nobody_cut_off(now)
+  claim state.has_nobody_cut_off(now) and has_lost_only_the_cut_off(old state, state, now)
+  claim state.phones.has_same_people(old state.phones)
+
+  take_off_the_cut_off(edit state, now)
+  advance_searches(edit state, now)
+}
+
+// Exactly those who answered, and whom an unexpired chain still reaches, are still on each call.
+spec fn has_lost_only_the_cut_off(before: State, after: State, now: Now) -> Bool {
+  every id: Int {
+    if before.calls.row(id) is some(was) and after.calls.row(id) is some(call) {
+      every name: Name {
+        call.answerers.has(name)
+          == (was.answerers.has(name) and before.stands_for(name, was.owner, now))
+      }
+    }
+  }
+}
+
+fn take_off_the_cut_off(edit state: State, now: Now) {
+  claim has_lost_only_the_cut_off(old state, state, now)
+  claim state.phones.has_same_people(old state.phones)
+
+  for (id, name) in state.answerers_cut_off(now) {
+    tell_members(edit state, id, :left(name))  // They're told too, so it comes first.
+    var call = state.open_call(id)
+    call.leave(name, has_passed: false)
+    state.calls.put(id, call)
+  }
+}
+
+fn advance_searches(edit state: State, now: Now) {
+  claim every id: Int {
+    is_advanced(old state, (old state).calls.row(id), state.calls.row(id), now)
+  }
+
   claim state.phones.has_same_people(old state.phones)
 
   var presences = Map<Name, Presence>()  // Many calls may ask about one person's time zone.
