@@ -637,6 +637,44 @@ test "a revocation takes off all whom it cuts off, but not the caller, nor from 
   })
 }
 
+// ## A phone that replaces its connection
+
+test "when the person being rung replaces their connection, the next is rung before them" {
+  with_one_deputy(() => {
+    _ = send("hal", "CALL star vet 200 urgent colic")
+    wait(20s)
+    expect send("tablet", "HELLO ann-0123456789abcdef") == "OK ann client"
+    expect receive("hal") == "* RINGING 1 bo"
+    wait(28s)
+    expect receive("tablet") == ""
+    wait(3s)
+    expect receive("tablet") == colic_ring
+    expect receive("hal") == "* RINGING 1 ann"
+  })
+}
+
+test "a phone that keeps replacing its connection doesn't keep a call from anyone behind it" {
+  with_stable(() => {
+    _ = send("hal", "CALL star vet 80 urgent cut")
+    for number in 1..=4 {
+      wait(20s)
+      _ = send("phone-{number}", "HELLO ann-0123456789abcdef")
+    }
+
+    expect receive("hal") == "* RINGING 1 bo\n* RINGING 1 ann\n* RINGING 1 cy"
+  })
+}
+
+test "a new connection is rung at once if nobody else is due" {
+  with_one_deputy(() => {
+    expect send("bo", "QUIET 00:00 00:00") == "OK"
+    _ = send("hal", "CALL star vet 200 routine colic")
+    expect send("tablet", "HELLO ann-0123456789abcdef")
+      == "OK ann client\n* RING 1 hal star vet 200.00 routine colic"
+    expect receive("hal") == "* RINGING 1 ann"
+  })
+}
+
 // ## Answering late
 
 test "the owner can pick up a call that became urgent after they passed it on" {
