@@ -24,6 +24,7 @@ data Asking {
   ever_rung: List<Name> = [],
   rung: Name? = none,
   rung_at: Int = 0,
+  goes_last: Name? = none,    // Their ring has just been cut off by a new connection.
   had_decider: Bool = false,  // Someone on it could decide it, and nobody has hung up since.
 }
 
@@ -106,7 +107,8 @@ fn Model.settle(edit self) -> List<Text> {
     asking.had_decider = is_found
     due = able.filter(name => not is_found and @may_ring(name, asking))
     if not due.any(name => asking.rung == name) {
-      asking.rung = if due.is_empty() { none } else { due[0] }
+      in_order = due.sorted_by(name => asking.goes_last == name)
+      asking.rung = if in_order.is_empty() { none } else { in_order[0] }
       asking.rung_at = @seconds
       if asking.rung is some(name) {
         notices.push("{name} RING {id}")
@@ -114,6 +116,7 @@ fn Model.settle(edit self) -> List<Text> {
       }
     }
 
+    asking.goes_last = none
     @asking[id] = asking
   }
 
@@ -207,11 +210,21 @@ fn Stable.come_or_go(edit self, name: Name) {
     return @model.away.retain(other => other != name)
   }
 
-  switchboard.disconnect(edit @state, session_of(name), @now())
-  @model.away.push(name)
+  if @rng.below(2) == 0 {
+    switchboard.connect(edit @state, session_of(name), @now())  // This replaces their connection.
+  } else {
+    switchboard.disconnect(edit @state, session_of(name), @now())
+    @model.away.push(name)
+  }
+
   for id in @model.asking.keys() {
-    @model.asking[id].on_call.retain(other => other != name)
-    @model.asking[id].had_turn.retain(other => other != name)
+    edit asking = @model.asking[id]
+    asking.on_call.retain(other => other != name)
+    asking.had_turn.retain(other => other != name)
+    if asking.rung == name {
+      asking.rung = none
+      asking.goes_last = name
+    }
   }
 }
 

@@ -45,6 +45,14 @@ spec fn is_next(state: State, name: Name, call: Call, now: Now) -> Bool {
   }
 }
 
+spec fn is_the_only_one_due(state: State, name: Name, call: Call, now: Now) -> Bool {
+  every other: Name {
+    if state.can_decide(other, call, now) and is_due_a_ring(state, other, call, now) {
+      other == name
+    }
+  }
+}
+
 // **Turns.** The call is open if it was, and is up to date. A ring that has run out is over, and
 // nobody else loses their turn. A new ring goes to whoever is next, for 30 seconds. If the call has
 // lost the person who was found, everyone has a new turn, unless that person chose to pass it on.
@@ -342,6 +350,13 @@ fn revise(edit state: State, name: Name, id: Int, notice: Notice, change: fn(edi
 
 pub fn connect(edit state: State, session: Session, now: Now) {
   claim renews_turns(old state, state)
+
+  // **No phone holds up a call.** Signing in again keeps a ring only if nobody else could take it.
+  claim every id: Int {
+    if (old state).calls.row(id)?.ringing() == session.name and state.calls.row(id) is some(call) {
+      call.ringing() != session.name or is_the_only_one_due(state, session.name, call, now)
+    }
+  }
 
   if state.phones.is_connected(session.name) { drop_from_calls(edit state, session.name) }
   state.phones.connect(session)
