@@ -2,7 +2,6 @@
 
 ## Open questions
 SPEC.md is a short brief, so these were decided without asking.
-- **Should a new connection keep a ring?** It does, with a fresh 30 seconds, if its person is still first in line. So a phone that keeps replacing its connection keeps the call from those behind it. The alternative is to ring the next person first.
 - **May a deputy use up the owner's 200 delegations?** Yes. The owner then gets `ERR full` until they revoke some, or revoke that deputy, which ends all of theirs. The alternative is to keep some room for the owner.
 
 ## Rules that must always hold
@@ -40,7 +39,7 @@ SPEC.md is a short brief, so these were decided without asking.
 - Each person is rung once for a call. They get another turn if the estimate rises, the call becomes urgent, or they connect again. For whoever is being rung at the time, that turn is a fresh 30 seconds of the same ring.
 - Anyone who has ever been rung for a call, and isn't on it, may answer while it has nobody found, however their ring ended and whatever has changed since. If they can't decide it now, they get `ERR no_authority`. Any other `ANSWER` gets `ERR no_call`.
 - When a call had found someone, and is left with nobody who answered and can decide it, everyone gets a new turn, in the usual order. That includes a line that drops or is replaced. A `HANGUP` only passes the call on.
-- A person may be on several calls, but has one connection. A new one replaces the old, as if its line had dropped.
+- A person may be on several calls, but has one connection. A new one replaces the old, as if its line had dropped. So if they were being rung, the next person who's due is rung, and the new connection gets its turn afterwards in the usual order, or at once if nobody else is due.
 - Being rung isn't being on a call. That person is told the question and any change to it, and none of the talk.
 - `DECISIONS` is in the order that the calls were placed, which may not be the order that they were decided.
 - Whoever answers hears the last 50 things that were said. Talk isn't saved, and has no speed limit.

@@ -26,7 +26,9 @@ pub data Candidate { name: Name, presence: Presence }
 
 // How far a call has got in finding someone to decide.
 pub type Search =
-  | starting  // The call is new, or its last ring was cut off. It's about to be advanced.
+  | starting  // The call is new, or its last ring was answered. It's about to be advanced.
+  // The same, but this person has hung up on the ring or lost their line.
+  | interrupted(name: Name)
   | ringing(name: Name, until: MonotonicTime)
   | found(name: Name)               // This person is on the call, and can decide.
   | waiting(is_anyone_quiet: Bool)  // There's nobody to ring, unless the call becomes urgent.
@@ -99,7 +101,7 @@ pub fn Call.leave(edit self, name: Name, has_passed: Bool) {
   claim not @involves(name) and @passed.has(name) == has_passed
   claim @answerers == (old @answerers).filter(other => other != name)
 
-  if @ringing() == name { @search = :starting }
+  if @ringing() == name { @search = :interrupted(name) }
   @answerers.retain(other => other != name)
   @passed.retain(other => other != name)
   if has_passed { @passed.push(name) }
@@ -155,8 +157,16 @@ pub fn Call.advance(edit self, candidates: [Candidate], now: MonotonicTime) {
   }
 
   // **Turns.** A new ring goes to the first who's due one, and the call waits only if nobody is.
+  // Someone whose ring has just been interrupted comes last.
   claim if @search is :ringing(name, _) and (old self).ringing() != name {
-    candidates.first_where(candidate => @is_due_a_ring(candidate))?.name == name
+    first = candidates.first_where(
+      candidate => @is_due_a_ring(candidate) and old @search != :interrupted(candidate.name)
+    )
+    if first is some(next) {
+      next.name == name
+    } else {
+      old @search == :interrupted(name) and not @passed.has(name)
+    }
   }
 
   claim if @search is :waiting(_) {
@@ -182,7 +192,7 @@ pub fn Call.advance(edit self, candidates: [Candidate], now: MonotonicTime) {
     @answerers.has(name) and any candidate in candidates { candidate.name == name }
   }
 
-  claim @search is not :starting
+  claim @search is not :starting | :interrupted(_)
 
   // A turn is lost only by letting a ring run out. All are given back when the person who was found
   // is lost, unless they could still decide and chose to hang up.
@@ -234,9 +244,12 @@ fn Call.next_search(self, candidates: [Candidate], now: MonotonicTime) -> Search
     return @search
   }
 
-  if candidates.first_where(candidate => @may_ring(candidate)) is some(next) {
-    return :ringing(next.name, now + ring_time)
-  }
+  // Someone whose ring was interrupted comes last, or a phone that kept replacing its connection
+  // would keep the call from everyone behind it.
+  next = candidates.first_where(
+    candidate => @may_ring(candidate) and @search != :interrupted(candidate.name)
+  ) else candidates.first_where(candidate => @may_ring(candidate))
+  if next is some(candidate) { return :ringing(candidate.name, now + ring_time) }
 
   :waiting(
     candidates.any(

@@ -1,5 +1,5 @@
 // Connects people to calls, and tells them what happens.
-import ./calls { Call, Candidate, Question, Remark }
+import ./calls { Call, Candidate, Question, Remark, Search }
 import ./notices { Notice, is_on_record, replay, ring, tell, tell_members, tell_rung }
 import ./now { Now }
 import ./phones { Session }
@@ -22,7 +22,7 @@ spec fn is_due_a_ring(state: State, name: Name, call: Call, now: Now) -> Bool {
 // Someone on the call can decide it. Or else someone who can is being rung, unless nobody may be.
 spec fn is_up_to_date(state: State, call: Call, now: Now) -> Bool {
   match call.search {
-    :starting => false
+    :starting | :interrupted(_) => false
     :found(name) => call.answerers.has(name) and state.can_decide(name, call, now)
     :ringing(name, _) => state.can_decide(name, call, now)
       and is_due_a_ring(state, name, call, now)
@@ -36,10 +36,12 @@ spec fn is_up_to_date(state: State, call: Call, now: Now) -> Bool {
 }
 
 // Nobody who's due a ring comes before this person, in the order that `deciders` is proved to give.
-spec fn is_next(state: State, name: Name, call: Call, now: Now) -> Bool {
+// But someone whose ring has just been interrupted comes after everyone else.
+spec fn is_next(state: State, name: Name, before: Search, call: Call, now: Now) -> Bool {
+  if before == :interrupted(name) { return is_the_only_one_due(state, name, call, now) }
   chains = state.book_of(call.owner).deciders(asked_for(call, now))
   every at, chain in chains {
-    if is_due_a_ring(state, chain.holder, call, now) {
+    if is_due_a_ring(state, chain.holder, call, now) and before != :interrupted(chain.holder) {
       any earlier in 0..=at { chains[earlier].holder == name }
     }
   }
@@ -72,7 +74,7 @@ spec fn is_advanced(state: State, before: Call?, after: Call?, now: Now) -> Bool
       if was.ringing() == name {
         call.search == was.search and not has_run_out
       } else {
-        until == now.steady + 30s and is_next(state, name, call, now)
+        until == now.steady + 30s and is_next(state, name, was.search, call, now)
       }
     }
 }
@@ -154,7 +156,7 @@ fn advance_searches(edit state: State, now: Now) {
     tell_rung(edit state, id, :stop)
     state.calls.put(id, call)
     match call.search {
-      :starting => panic("the call has been advanced")
+      :starting | :interrupted(_) => panic("the call has been advanced")
       :ringing(name, _) => {
         ring(edit state, name, id, proof_only(now))
         tell_members(edit state, id, :ringing(name))
@@ -204,9 +206,11 @@ fn advanced(state: State, before: Call, now: Now, edit presences: Map<Name, Pres
 
   prove is_up_to_date(state, call, now)
   prove if call.ringing() is some(name) and before.ringing() != name {
-    is_next(state, name, call, now)
+    is_next(state, name, before.search, call, now)
   } by {
-    if candidates.find_where(candidate => call.is_due_a_ring(candidate)) is some(first) {
+    if candidates.find_where(
+      candidate => call.is_due_a_ring(candidate) and before.search != :interrupted(candidate.name)
+    ) is some(first) {
       prove call.ringing() == chains[first].holder
     }
   }
