@@ -168,6 +168,16 @@ fn with_stable(scenario: fn()) {
   })
 }
 
+test "a deputy can't use up the owner's last 20 delegations" {
+  with_one_deputy(() => {
+    line = "DELEGATE ann cy all 1 2027-01-01 2027-01-31"
+    for id in 2..=180 { expect send("bo", line) == "OK {id}" }
+    expect send("bo", line) == "ERR full"
+    for id in 181..=200 { expect send("ann", line) == "OK {id}" }
+    expect send("ann", line) == "ERR full"
+  })
+}
+
 test "WHO lists those who can say yes, and whether they can be rung" {
   with_stable(() => {
     expect send("ann", "QUIET 22:00 07:00 Asia/Tokio") == "ERR usage"
