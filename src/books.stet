@@ -205,6 +205,9 @@ pub fn Book.delegate(edit self, giver: Name, deputy: Name, terms: Terms, today: 
       and today <= terms.last_day
       and standing.size < 200)
 
+  // **No lockout.** Whatever anyone else gives, it leaves the owner room for 20 of their own.
+  claim if succeeds and giver != @owner { @delegations.size + 20 <= 200 }
+
   // It adds the one link, in the giver's name, and leaves alone all that still stand.
   claim if succeeds {
     @delegations == standing + [Delegation { id: result, giver, deputy, terms, spent: 0 }]
