@@ -2,7 +2,6 @@
 
 ## Open questions
 SPEC.md is a short brief, so these were decided without asking.
-- **May a deputy use up the owner's 200 delegations?** Yes. The owner then gets `ERR full` until they revoke some, or revoke that deputy, which ends all of theirs. The alternative is to keep some room for the owner.
 
 ## Rules that must always hold
 1. Nobody spends my money unless a chain of delegations leads from me to them, and every link of it allows that matter, that day and that amount.
@@ -44,4 +43,5 @@ SPEC.md is a short brief, so these were decided without asking.
 - `DECISIONS` is in the order that the calls were placed, which may not be the order that they were decided.
 - Whoever answers hears the last 50 things that were said. Talk isn't saved, and has no speed limit.
 - To change a horse's owner, unboard it and board it again.
+- The last 20 of an owner's 200 delegations are their own: with 180 or more standing, anyone else gets `ERR full`. Saved delegations all stay, whoever gave them.
 - The quotas are 5,000 horses, 200 delegations for each owner, 200 open calls, 20 for each caller, and 1,000,000,000.00 in one amount. Someone with 512 KB of notices unread is disconnected. Decisions are kept for good, in memory as well as on disk.

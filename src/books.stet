@@ -10,6 +10,7 @@ import ./refusal { Refusal }
 import ./values { Amount, Name }
 
 const max_delegations = 200
+const places_kept_for_owner = 20
 
 pub type Book {
   pub readonly owner: Name,
@@ -203,7 +204,7 @@ pub fn Book.delegate(edit self, giver: Name, deputy: Name, terms: Terms, today: 
     == (has_standing(old @owner, old @delegations, giver, today)
       and terms.first_day <= terms.last_day
       and today <= terms.last_day
-      and standing.size < 200)
+      and standing.size < if giver == @owner { 200 } else { 180 })
 
   // **No lockout.** Whatever anyone else gives, it leaves the owner room for 20 of their own.
   claim if succeeds and giver != @owner { @delegations.size + 20 <= 200 }
@@ -223,7 +224,8 @@ pub fn Book.delegate(edit self, giver: Name, deputy: Name, terms: Terms, today: 
 
   if not @unexpired_chains(today).any(chain => chain.holder == giver) { fail Refusal.forbidden }
   if terms.last_day < terms.first_day or terms.last_day < today { fail Refusal.dates }
-  if kept.size >= max_delegations { fail Refusal.full }
+  places = if giver == @owner { max_delegations } else { max_delegations - places_kept_for_owner }
+  if kept.size >= places { fail Refusal.full }
 
   @last_id += 1
   @delegations = kept + [Delegation { id: @last_id, giver, deputy, terms }]

@@ -112,6 +112,19 @@ test "a book holds 200 delegations, and expired ones make room" {
   expect book.give("ann", "bo", 1, today: 2) == 201
 }
 
+test "a book that deputies have filled past 180 keeps all that it has" {
+  terms = Terms { matters: [:vet], limit: 1, first_day: january(1), last_day: january(31) }
+  saved = List.filled_by(200, at => {
+    Delegation { id: at + 1, giver: if at == 0 { "ann" } else { "bo" }, deputy: "bo", terms }
+  })
+
+  var book = Book { owner: "ann", delegations: saved, last_id: 200 }
+  book.revoke("ann", 200, january(1))
+  expect book.give("bo", "cy", 1) fails :full
+  expect book.give("ann", "cy", 1) == 201
+  expect book.delegations[..199] == saved[..199]
+}
+
 test "an approval counts against each limit along its chain, to the cent" {
   var book = Book("ann")
   book.give("ann", "bo", 100)

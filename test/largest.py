@@ -13,8 +13,8 @@ def fill_the_stable(meg, ann, deputies):
     assert meg.ask("BOARD another ann") == ["ERR full"]
     assert len(meg.ask("HORSES")) == 5001
 
-    with timed("delegate down a chain of 200"):
-        for giver, name in zip([ann, *deputies], DEPUTIES):
+    with timed("delegate down a chain of 180, and to 20 more from the owner"):
+        for giver, name in zip([ann, *deputies[20:], *[ann] * 20], DEPUTIES[20:] + DEPUTIES[:20]):
             giver.do(f"DELEGATE ann {name} all 1000000000 2000-01-01 9999-12-31")
     assert ann.ask("DELEGATE ann meg all 1 2000-01-01 9999-12-31") == ["ERR full"]
     for person in [ann, *deputies]:
@@ -60,6 +60,7 @@ with relay():
 
 with relay():
     ann = Client("ann")
-    assert [line.split()[-1] for line in ann.ask("DELEGATIONS ann")] == ["14.00"] * 200 + ["OK"]
+    spent = [line.split()[-1] for line in ann.ask("DELEGATIONS ann")]
+    assert spent == ["14.00"] * 180 + ["0.00"] * 20 + ["OK"]
     pages = ann.ask("DECISIONS ann")[:-1] + ann.ask("DECISIONS ann 101")[:-1]
     assert [int(line.split()[1]) for line in pages] == list(range(200, 0, -1))
