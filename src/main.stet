@@ -6,6 +6,7 @@ import net
 import system
 import tasks
 import server/config
+import server/credentials
 import server/listener
 import server/saved_state
 import ./books
@@ -16,6 +17,7 @@ import ./decisions
 import ./lines
 import ./notices
 import ./now { TimeZone }
+import ./people
 import ./phones
 import ./state { database }
 import ./switchboard
@@ -36,6 +38,11 @@ claim never uses books.Book.revoke except [commands.run]
 claim never uses switchboard.answer except [commands.run]
 claim never uses decisions.decide except [commands.run]
 claim never uses commands.run except [talk.run_request]
+
+// A token is looked up only within the limit on guesses, or to see that one which has signed in is
+// still good.
+claim never uses credentials.any_from_text except [people.holder_of]
+claim never uses people.holder_of except [people.identify, people.Credential.is_valid]
 
 data Options is cli.Cli {
   listen: net.Address,  // where clients connect

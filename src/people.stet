@@ -21,6 +21,10 @@ pub fn Credential.is_valid(self) -> Bool { holder_of(@token) == @person }
 
 // Returns none unless the people file has this token now. Wrong guesses are slowed down.
 pub fn identify(socket: net.Conn, token: Str) -> Credential? {
+  claim if result is some(credential) {
+    any auth_throttle.attempt<Person>(_, _) returned :valid(person) { person == credential.person }
+  }
+
   source = auth_throttle.from_conn(socket).unless_long_token_text(token)
   :valid(person) = auth_throttle.attempt(source, () => holder_of(token)) else return none
   Credential { person, token }
