@@ -122,6 +122,8 @@ pub fn run(edit state: State, person: Person, command: Command, now: Now) -> Tex
 }
 
 fn apply(edit state: State, person: Person, command: Command, now: Now) -> Text {
+  claim if succeeds and command is not :hang_up(_) { switchboard.keeps_the_found(old state, state) }
+
   match command {
     :board(horse, owner) => board(edit state, person, horse, owner)
     :unboard(horse) => unboard(edit state, person, horse)

@@ -99,16 +99,21 @@ pub spec fn State.can_decide(self, person: Name, call: Call, now: Now) -> Bool {
 
 // Some unexpired chain leads from the owner to this person, for whatever matter or amount.
 pub spec fn State.stands_for(self, person: Name, owner: Name, now: Now) -> Bool {
+  opaque
   book = @book_of(owner)
   has_standing(book.owner, book.delegations, person, now.at_stable.date)
 }
 
-// Of those who have answered a call and are still on it, nobody is cut off from its owner.
+// This person answered the call and is still on it, but no longer stands for its owner.
+pub spec fn State.is_cut_off(self, person: Name, id: Int, now: Now) -> Bool {
+  @calls.row(id) is some(call)
+    and call.answerers.has(person)
+    and not @stands_for(person, call.owner, now)
+}
+
 pub spec fn State.has_nobody_cut_off(self, now: Now) -> Bool {
   every id: Int {
-    if @calls.row(id) is some(call) {
-      every name in call.answerers { @stands_for(name, call.owner, now) }
-    }
+    every name: Name { not @is_cut_off(name, id, now) }
   }
 }
 
@@ -135,19 +140,33 @@ pub fn State.presence(self, person: Name, now: Now) -> Presence {
 // after the call's id.
 pub fn State.answerers_cut_off(self, now: Now) -> List<(Int, Name)> {
   claim every id: Int {
-    every name: Name {
-      result.has((id, name))
-        == (@calls.row(id) is some(call)
-          and call.answerers.has(name)
-          and not @stands_for(name, call.owner, now))
-    }
+    every name: Name { result.has((id, name)) == @is_cut_off(name, id, now) }
   }
 
   var found = List<(Int, Name)>()
   var by_owner = Map<Name, Set<Name>>()  // Many calls may be about one owner's horses.
   for row in @calls.all() {
+    invariant @is_standing_cached(by_owner, now)
+    invariant every id: Int {
+      every name: Name {
+        found.has((id, name)) == (@is_cut_off(name, id, now) and not _rest.rows_left().has(id))
+      }
+    }
+
+    spec earlier = found
     call = row.value()
-    for name in call.answerers {
+    for at, name in call.answerers {
+      invariant @is_standing_cached(by_owner, now)
+      invariant every id: Int {
+        every other: Name {
+          found.has((id, other))
+            == (earlier.has((id, other))
+              or (id == row.key()
+                and call.answerers[..at].has(other)
+                and not @stands_for(other, call.owner, now)))
+        }
+      }
+
       people = by_owner.get_or_insert_by(
         call.owner,
         () => @book_of(call.owner).people_with_standing(now.today()),
@@ -157,6 +176,12 @@ pub fn State.answerers_cut_off(self, now: Now) -> List<(Int, Name)> {
   }
 
   found
+}
+
+spec fn State.is_standing_cached(self, by_owner: Map<Name, Set<Name>>, now: Now) -> Bool {
+  every owner, people in by_owner {
+    every name: Name { people.has(name) == @stands_for(name, owner, now) }
+  }
 }
 
 pub fn State.call(self, id: Int) -> Call { @calls.get(id) else fail Refusal.no_call }

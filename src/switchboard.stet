@@ -79,13 +79,24 @@ spec fn is_advanced(state: State, before: Call?, after: Call?, now: Now) -> Bool
     }
 }
 
-// **No stall.** Wherever a call had someone on it to decide and now has nobody, nobody's turn at it
-// is spent.
+// **No stall.** Wherever a call had found someone who hadn't hung up, and now has nobody, nobody's
+// turn at it is spent.
 pub spec fn renews_turns(before: State, after: State) -> Bool {
   every id: Int {
     if before.calls.row(id) is some(was) and after.calls.row(id) is some(call) {
-      if was.search is :found(name) and was.answerers.has(name) {
+      if was.search is :found(name) and not was.passed.has(name) {
         call.search is :found(_) or call.passed.is_empty()
+      }
+    }
+  }
+}
+
+// Whoever had been found for a call is still found, and hasn't spent their turn.
+pub spec fn keeps_the_found(before: State, after: State) -> Bool {
+  every id: Int {
+    if before.calls.row(id) is some(was) and after.calls.row(id) is some(call) {
+      if was.search is :found(name) and not was.passed.has(name) {
+        call.search == was.search and not call.passed.has(name)
       }
     }
   }
@@ -98,30 +109,86 @@ pub fn advance(edit state: State, now: Now) {
     is_advanced(old state, (old state).calls.row(id), state.calls.row(id), now)
   }
 
-  claim state.has_nobody_cut_off(now) and has_lost_only_the_cut_off(old state, state, now)
+  claim has_lost_only_the_cut_off(old state, state, now)
+  claim state.has_nobody_cut_off(now)
+  claim renews_turns(old state, state)
+  claim every id: Int {
+    if (old state).calls.row(id) is some(was) and state.calls.row(id) is some(call) {
+      if was.has_fresh_turns(now.steady) and now.steady < now.steady + 30s {
+        call.has_fresh_turns(now.steady)
+      }
+    }
+  } by {
+    if state.calls.row(id) is some(call) and not call.passed.is_empty() {
+      prove call.passed.has(call.passed[0])
+    }
+  }
+
   claim state.phones.has_same_people(old state.phones)
 
   take_off_the_cut_off(edit state, now)
+  spec midway = state
   advance_searches(edit state, now)
-}
-
-// Exactly those who answered, and whom an unexpired chain still reaches, are still on each call.
-spec fn has_lost_only_the_cut_off(before: State, after: State, now: Now) -> Bool {
-  every id: Int {
-    if before.calls.row(id) is some(was) and after.calls.row(id) is some(call) {
-      every name: Name {
-        call.answerers.has(name)
-          == (was.answerers.has(name) and before.stands_for(name, was.owner, now))
+  prove every id: Int {
+    is_advanced(old state, (old state).calls.row(id), state.calls.row(id), now)
+  } by {
+    prove has_same_search((old state).calls.row(id), midway.calls.row(id))
+    prove is_advanced(midway, midway.calls.row(id), state.calls.row(id), now)
+    if (old state).calls.row(id) is some(was) and state.calls.row(id) is some(call) {
+      prove is_up_to_date(old state, call, now)
+      prove if call.ringing() is some(name) and was.ringing() != name {
+        is_next(old state, name, was.search, call, now)
       }
     }
   }
 }
 
+// Exactly those who answered, and aren't cut off, are still on each call.
+spec fn has_lost_only_the_cut_off(before: State, after: State, now: Now) -> Bool {
+  every id: Int {
+    if before.calls.row(id) is some(was) and after.calls.row(id) is some(call) {
+      every name: Name {
+        call.answerers.has(name)
+          == (was.answerers.has(name) and not before.is_cut_off(name, id, now))
+      }
+    }
+  }
+}
+
+// The call is open if it was, and its search has got just as far.
+spec fn has_same_search(before: Call?, after: Call?) -> Bool {
+  was = before else return after is none
+  after is some(call)
+    and call.asks_the_same(was)
+    and call.search == was.search
+    and call.passed == was.passed
+}
+
 fn take_off_the_cut_off(edit state: State, now: Now) {
   claim has_lost_only_the_cut_off(old state, state, now)
+  claim every id: Int {
+    has_same_search((old state).calls.row(id), state.calls.row(id))
+  }
+
   claim state.phones.has_same_people(old state.phones)
 
-  for (id, name) in state.answerers_cut_off(now) {
+  cut_off = state.answerers_cut_off(now)
+  for done, (id, name) in cut_off {
+    invariant state.phones.has_same_people(old state.phones)
+    invariant every other: Int {
+      has_same_search((old state).calls.row(other), state.calls.row(other))
+    }
+
+    invariant every other: Int {
+      if (old state).calls.row(other) is some(was) and state.calls.row(other) is some(call) {
+        every person: Name {
+          call.answerers.has(person)
+            == (was.answerers.has(person) and not cut_off[..done].has((other, person)))
+        }
+      }
+    }
+
+    prove (old state).is_cut_off(name, id, now)
     tell_members(edit state, id, :left(name))  // They're told too, so it comes first.
     var call = state.open_call(id)
     call.leave(name, has_passed: false)
@@ -132,6 +199,10 @@ fn take_off_the_cut_off(edit state: State, now: Now) {
 fn advance_searches(edit state: State, now: Now) {
   claim every id: Int {
     is_advanced(old state, (old state).calls.row(id), state.calls.row(id), now)
+  }
+
+  claim every id: Int {
+    state.calls.row(id)?.answerers == (old state).calls.row(id)?.answerers
   }
 
   claim state.phones.has_same_people(old state.phones)
@@ -149,6 +220,9 @@ fn advance_searches(edit state: State, now: Now) {
     }
 
     invariant every other: Int { state.calls.has(other) == (old state).calls.has(other) }
+    invariant every other: Int {
+      state.calls.row(other)?.answerers == (old state).calls.row(other)?.answerers
+    }
 
     call = advanced(state, before, now, edit presences)
     if call.search == before.search { continue }
@@ -174,7 +248,7 @@ spec fn is_fresh(presences: Map<Name, Presence>, state: State, now: Now) -> Bool
 fn advanced(state: State, before: Call, now: Now, edit presences: Map<Name, Presence>) -> Call {
   proved require is_fresh(presences, state, now)
   claim is_fresh(presences, state, now)
-  claim is_advanced(state, before, result, now)
+  claim is_advanced(state, before, result, now) and result.answerers == before.answerers
   claim if result.search == before.search { result == before }
 
   chains = state.book_of(before.owner).deciders(before.expense(now.today()))
@@ -231,6 +305,8 @@ pub fn place_call(edit state: State, caller: Name, question: Question) -> Int {
       and call.answerers.is_empty()
   }
 
+  claim if succeeds { keeps_the_found(old state, state) }
+
   owner = state.owner_of(question.horse)
   has_room = state.calls.size() < max_calls
     and state.calls_where(call => call.caller == caller).size < max_calls_per_caller
@@ -250,6 +326,7 @@ pub fn answer(edit state: State, name: Name, id: Int, now: Now) {
       and not asked.answerers.has(name)
       and asked.search is not :found(_))
   claim before Call.join(_, joiner) { joiner == name }
+  claim if succeeds { keeps_the_found(old state, state) }
 
   var call = state.call(id)
   call.join(name)
@@ -300,6 +377,7 @@ pub fn say(edit state: State, id: Int, remark: Remark) {
   // Only someone on the call may speak, and their words go to that call and no other.
   claim succeeds == ((old state).calls.row(id) is some(asked) and asked.has_member(remark.speaker))
   claim before tell(_, _, told_id, _) { told_id == id }
+  claim if succeeds { keeps_the_found(old state, state) }
   claim if succeeds { state.calls.differs_only_at(old state.calls, id) }
 
   var call = state.call(id)
@@ -322,6 +400,8 @@ pub fn set_estimate(edit state: State, name: Name, id: Int, estimate: Amount, no
       and if estimate > before.question.estimate { after.has_fresh_turns(now.steady) }
   }
 
+  claim if succeeds { keeps_the_found(old state, state) }
+
   revise(edit state, name, id, :estimate(estimate), call => call.set_estimate(estimate, now.steady))
 }
 
@@ -332,6 +412,8 @@ pub fn make_urgent(edit state: State, name: Name, id: Int, now: Now) {
       and after.question == Question { ..before.question, is_urgent: true }
       and if not before.question.is_urgent { after.has_fresh_turns(now.steady) }
   }
+
+  claim if succeeds { keeps_the_found(old state, state) }
 
   revise(edit state, name, id, :urgent, call => call.make_urgent(now.steady))
 }
@@ -357,7 +439,9 @@ pub fn connect(edit state: State, session: Session, now: Now) {
 
   // **No phone holds up a call.** Signing in again keeps a ring only if nobody else could take it.
   claim every id: Int {
-    if (old state).calls.row(id)?.ringing() == session.name and state.calls.row(id) is some(call) {
+    was_rung = (old state).phones.is_connected(session.name)
+      and (old state).calls.row(id)?.ringing() == session.name
+    if was_rung and state.calls.row(id) is some(call) {
       call.ringing() != session.name or is_the_only_one_due(state, session.name, call, now)
     }
   }
@@ -382,7 +466,15 @@ fn drop_from_calls(edit state: State, name: Name) {
     if state.calls.row(id) is some(call) { not call.involves(name) and not call.passed.has(name) }
   }
 
+  claim every id: Int {
+    has_only_lost(name, (old state).calls.row(id), state.calls.row(id))
+  }
+
   for id in state.calls_where(call => call.caller == name) {
+    invariant every other: Int {
+      state.calls.row(other) is none or state.calls.row(other) == (old state).calls.row(other)
+    }
+
     end_call(edit state, id, :ended(:dropped))
   }
 
@@ -394,6 +486,20 @@ fn drop_from_calls(edit state: State, name: Name) {
       }
     }
 
+    invariant every other: Int {
+      has_only_lost(name, (old state).calls.row(other), state.calls.row(other))
+        or (ids[done..].has(other) and state.calls.row(other) == (old state).calls.row(other))
+    }
+
     leave(edit state, name, id, has_passed: false)
   }
+}
+
+// If the call is still open, its search is where it was, but for this person's ring. Nobody has
+// lost a turn.
+spec fn has_only_lost(name: Name, before: Call?, after: Call?) -> Bool {
+  call = after else return true
+  was = before else return false
+  call.search == if was.ringing() == name { :interrupted(name) } else { was.search }
+    and every other in call.passed { was.passed.has(other) }
 }
