@@ -146,7 +146,6 @@ pub fn State.answerers_cut_off(self, now: Now) -> List<(Int, Name)> {
   var found = List<(Int, Name)>()
   var by_owner = Map<Name, Set<Name>>()  // Many calls may be about one owner's horses.
   for row in @calls.all() {
-    invariant @is_standing_cached(by_owner, now)
     invariant every id: Int {
       every name: Name {
         found.has((id, name)) == (@is_cut_off(name, id, now) and not _rest.rows_left().has(id))
