@@ -112,6 +112,8 @@ pub fn advance(edit state: State, now: Now) {
   claim has_lost_only_the_cut_off(old state, state, now)
   claim state.has_nobody_cut_off(now)
   claim renews_turns(old state, state)
+
+  // New turns that a command has just given are left whole.
   claim every id: Int {
     if (old state).calls.row(id) is some(was) and state.calls.row(id) is some(call) {
       if was.has_fresh_turns(now.steady) and now.steady < now.steady + 30s {
@@ -225,6 +227,14 @@ fn advance_searches(edit state: State, now: Now) {
     }
 
     call = advanced(state, before, now, edit presences)
+
+    // Who is connected hasn't changed since the start, so neither has whom to ring.
+    prove is_up_to_date(old state, call, now)
+    prove if call.ringing() is some(name) and before.ringing() != name {
+      is_next(old state, name, before.search, call, now)
+    }
+
+    prove is_advanced(old state, before, call, now)
     if call.search == before.search { continue }
 
     tell_rung(edit state, id, :stop)
@@ -237,6 +247,17 @@ fn advance_searches(edit state: State, now: Now) {
       }
       :found(name) => tell_members(edit state, id, :found(name))
       :waiting(is_anyone_quiet) => tell_members(edit state, id, :waiting(is_anyone_quiet))
+    }
+  }
+
+  prove every id: Int {
+    is_advanced(old state, (old state).calls.row(id), state.calls.row(id), now)
+  } by {
+    if open_calls.find_where(entry => entry.0 == id) is some(at) {
+      prove (old state).calls.row(id) == open_calls[at].1
+      prove is_advanced(old state, open_calls[at].1, state.calls.row(id), now)
+    } else {
+      prove not (old state).calls.has(id)
     }
   }
 }
@@ -437,7 +458,7 @@ fn revise(edit state: State, name: Name, id: Int, notice: Notice, change: fn(edi
 pub fn connect(edit state: State, session: Session, now: Now) {
   claim renews_turns(old state, state)
 
-  // **No phone holds up a call.** Signing in again keeps a ring only if nobody else could take it.
+  // Signing in again keeps a ring only if nobody else could take it.
   claim every id: Int {
     was_rung = (old state).phones.is_connected(session.name)
       and (old state).calls.row(id)?.ringing() == session.name
