@@ -2,6 +2,9 @@
 
 ## Open questions
 SPEC.md is a short brief, so these were decided without asking.
+- **Should two bad phones be able to hold up a call?** They can. Someone who replaces their connection goes last for just one ring, so two who keep doing it pass the ring between them, and nobody behind both is rung. The alternative is to put them behind everyone who hasn't been rung yet.
+- **Should everyone get a new turn when a deputy is lost while still being rung?** They don't, since nobody had been found. So the hand may get `WAITING nobody` while an owner who passed is ready, though that owner may still answer.
+- **Does a caller who could decide their own call count as someone on it to decide?** No. When the person who was found is lost, everyone gets a new turn all the same.
 
 ## Rules that must always hold
 1. Nobody spends my money unless a chain of delegations leads from me to them, and every link of it allows that matter, that day and that amount.
@@ -30,7 +33,7 @@ SPEC.md is a short brief, so these were decided without asking.
 - A delegation ends for good when it expires, or when no unexpired chain leads to its giver. Appointing that giver again doesn't bring it back.
 - Taking someone out of the people file, or changing their token or role, cuts them off within a few seconds, as if their line had dropped. It leaves the delegations to and from them for the owner to revoke. Don't give their name to someone else.
 - A people file that has a malformed line, or no tokens, is ignored with a line in the log, and the last good one stays in force.
-- A public address gets 30 wrong tokens, and then one more every 2 seconds. While it has no tries left, even a right token gets `BYE unauthorized`, unless it has 16 bytes or more. Local and private addresses aren't limited, so nobody is behind a proxy.
+- A public address gets 30 wrong tokens, and then one more every 2 seconds. While it has no tries left, even a right token gets `BYE unauthorized`, unless it has 16 bytes or more. Local and private addresses aren't limited, so behind a local proxy nobody is.
 - A person may have several tokens, and each has the role on its own line.
 - While the disk is failing, and not just full, every command is refused and calls stand still. Whoever left meanwhile is taken off their calls within a second of its recovery.
 - An urgent call rings in the same order as any other. Quiet hours stop a routine ring within a second, but don't end a conversation.

@@ -90,21 +90,25 @@ The numbers are those of the rules in NOTES.md. The proofs are about calls that 
 - A yes charges its amount once to each link of the person's shortest such chain, and to no other delegation. A no charges nothing. Either one ends the call, and is recorded with its question, its caller and who decided.
 - A `DECIDED` notice gives only the verdict, the amount and the person that are in that record.
 - The chain that's used passes nobody twice, and going round a circle would qualify nobody more.
-- A delegation is made only in the name of the person who asks, who has to be the owner or have an unexpired chain from them. It's accepted exactly when its dates make sense too, and there's room. Its id has never been used in that owner's book.
+- A delegation is made only in the name of the person who asks, who has to be the owner or have an unexpired chain from them. It's accepted exactly when its dates make sense too, and there's room: fewer than 200 standing for the owner, and fewer than 180 for anyone else. Its id has never been used in that owner's book.
 - Exactly the owner, the giver and the deputy can revoke one. Giving and revoking drop the links that have expired or are cut off, and leave the others alone, with what they have spent.
 
-**Ringing (4, 5),** in src/switchboard.stet, src/calls.stet and src/quiet.stet:
+**Ringing (4, 5, 8),** in src/switchboard.stet, src/calls.stet and src/quiet.stet:
 - A `RING` is issued only to someone who can decide the call. Unless the call is urgent, their own clock is then outside their quiet hours. Only they can change those hours, and only the caller can make a call urgent.
 - Those who qualify are in this order: the owner, then by the length of their shortest chain, and then by the older delegation where those chains part.
 - After every command but `SAY`, each call is brought up to date. Then either someone who answered can decide it at its present estimate, or someone who can is being rung, or there's nobody who may be rung.
-- A new ring goes to the first in that order who is connected, may be disturbed, isn't the caller and hasn't had their turn. It's set for 30 seconds, and is over at the first update after that. When a call becomes dearer or urgent, everyone gets a new turn, and any ring that goes on is set for 30 seconds from then.
+- A new ring goes to the first in that order who is connected, may be disturbed, isn't the caller and hasn't had their turn. But someone who replaces their connection while being rung gets the next ring only if nobody else is due. A ring is set for 30 seconds, and is over at the first update after that. When a call becomes dearer or urgent, everyone gets a new turn, and any ring that goes on is set for 30 seconds from then.
+- When a call had someone who answered and could decide it, and any command but `HANGUP`, an update, or someone's signing in or out leaves it with none, everyone gets a new turn.
 - Unboarding a horse ends its calls and no others.
 
-**Who hears a call (7),** in src/notices.stet, src/switchboard.stet and src/queries.stet:
+**Who hears a call (7, 9, 10),** in src/notices.stet, src/switchboard.stet and src/queries.stet:
 - A notice about a call is put only in the outbox of someone who is on it at that moment. Someone who is being rung gets only `RING`, `ESTIMATE`, `URGENT` and `STOP`.
-- A person joins only by their own `ANSWER`, if they were rung and can decide. Nobody is on a call twice, and hanging up takes them off it.
+- A person joins only by their own `ANSWER`. It goes through exactly when they have ever been rung for the call, aren't on it and can decide it, and nobody is found. Nobody is on a call twice, and hanging up takes them off it.
+- Each update takes off exactly those who answered and to whom no unexpired chain leads from the owner. So none of them is left on a call after a `REVOKE`, or any other command but `SAY`.
 - What a call keeps of its talk is read only to play it back to someone on it. No reply to `HORSES`, `DELEGATIONS`, `WHO` or `DECISIONS` depends on any open call, and nor does a refusal of one.
 - A connection that has been replaced can run no command, and takes no more notices from the outbox.
+
+**Signing in,** in src/people.stet: nobody signs in unless the library's limit on wrong guesses has let their try through.
 
 src/commands.stet proves that these rules are handed the person and the arguments of the command, and src/main.stet rules out other ways to reach them.
 
@@ -116,10 +120,10 @@ These are tested as the relay runs (src/state.stet and src/audit.stet), and a ch
 - A delegation keeps its giver, deputy and terms, and one that has been dropped never comes back.
 
 ### Only tested
-- **Before the proofs start:** reading a request, signing in, roles, and that the rules are given the zone from `--zone`.
-- **After they end:** the wording of notices and replies, that each one which is due is sent, and its way from the outbox to the socket.
-- **Between commands:** that the calls are brought up to date every second, and when someone comes or goes, and that someone leaves their calls when their line drops or their token is taken away.
+- **Before the proofs start:** reading a request, the rest of signing in (including that wrong guesses are counted by address), roles, and that the rules are given the zone from `--zone`.
+- **After they end:** the wording of notices and replies, which refusal is given, that each notice which is due is sent, and its way from the outbox to the socket.
+- **Between commands:** that the calls are brought up to date every second, which is what takes off a deputy at midnight, and when someone comes or goes, and that someone leaves their calls when their line drops or their token is taken away.
 - **The disk:** that nobody is told of an approval until it's saved, and that it then survives a crash.
 - **The listings:** what `HORSES`, `DELEGATIONS`, `WHO` and `DECISIONS` show, and to whom, and that no reply tells a client about another owner's horses.
 
-Random days at a stable are compared with a plain model (src/commands.tests). The whole server is run across the stable's midnight, and against races, crashes and a failing disk (src/main.tests). The built relay is run with its quotas and its memory full (test/).
+Random days at a stable are compared with a plain model (src/commands.tests). The whole server is run across the stable's midnight, and against races, crashes and a failing disk (src/main.tests), and tokens are guessed from a public address (src/talk.tests). The built relay is run with its quotas and its memory full (test/).
