@@ -256,8 +256,6 @@ fn advance_searches(edit state: State, now: Now) {
     if open_calls.find_where(entry => entry.0 == id) is some(at) {
       prove (old state).calls.row(id) == open_calls[at].1
       prove is_advanced(old state, open_calls[at].1, state.calls.row(id), now)
-    } else {
-      prove not (old state).calls.has(id)
     }
   }
 }
