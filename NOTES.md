@@ -2,9 +2,10 @@
 
 ## Open questions
 SPEC.md is a short brief, so these were decided without asking.
-- **Should two bad phones be able to hold up a call?** They can. Someone who replaces their connection goes last for just one ring, so two who keep doing it pass the ring between them, and nobody behind both is rung. The alternative is to put them behind everyone who hasn't been rung yet.
-- **Should everyone get a new turn when a deputy is lost while still being rung?** They don't, since nobody had been found. So the hand may get `WAITING nobody` while an owner who passed is ready, though that owner may still answer.
-- **Does a caller who could decide their own call count as someone on it to decide?** No. When the person who was found is lost, everyone gets a new turn all the same.
+- **Should a kept call ring its own caller, if they come back as a client?** It doesn't, even if they own the horse. They aren't on it, and can't answer it, until they sign in as staff or someone takes it over.
+- **Should two bad phones be able to hold up someone's second turn?** They can. They only go behind those who have never been rung, so they can still pass the ring between them ahead of someone who has a new turn. That person may answer without being rung.
+- **Does hanging up on a routine call count for the rest of it?** Only until that person's next turn. If they're rung again, as for a higher estimate, and let that ring out, they're rung again after 30 minutes.
+- **Should someone who takes a call over be able to decide it?** They can, like any caller who is a deputy. So a hand with a small limit may take over a call, lower its estimate and approve it.
 
 ## Rules that must always hold
 1. Nobody spends my money unless a chain of delegations leads from me to them, and every link of it allows that matter, that day and that amount.
@@ -13,10 +14,13 @@ SPEC.md is a short brief, so these were decided without asking.
 4. I'm not rung in my quiet hours unless the call is urgent.
 5. If someone who can say yes is there to be rung, they're rung in their turn, also when the estimate has outgrown the people on the call.
 6. I approve only the amount that I named, once, and an approval that anyone was told of is never lost.
-7. Only the people on a call hear it.
+7. Only the people on a call hear it. `CALLS` shows its question, and none of its talk, to staff and to the owner.
 8. When a lost line or lost authority leaves a call with nobody on it to decide, everyone who can say yes gets another turn.
-9. Nobody joins a call unless they were rung for it and can decide it.
-10. Once I've cut a deputy off, they hear nothing more of a call that they answered about my horse.
+9. Nobody joins a call unless they were rung for it and can decide it, or they're staff and return to it or take it over as its caller.
+10. Once I've cut a deputy off, they hear nothing more of a call that they answered about my horse, beyond what `CALLS` shows to all staff.
+11. Once I've been told that a call is kept, it's never lost. It stays open until it ends in exactly one way, which `CALLS` shows for 7 days.
+12. Nothing is decided on a kept call from its deadline on.
+13. Nobody takes my call over while I'm on it.
 
 ## Other rules
 - A limit is a total for the life of the delegation, shared by all of the owner's horses. It never refills.
@@ -37,15 +41,23 @@ SPEC.md is a short brief, so these were decided without asking.
 - A person may have several tokens, and each has the role on its own line.
 - While the disk is failing, and not just full, every command is refused and calls stand still. Whoever left meanwhile is taken off their calls within a second of its recovery.
 - An urgent call rings in the same order as any other. Quiet hours stop a routine ring within a second, but don't end a conversation.
-- A call with nobody to ring stays open, and rings whoever becomes available. It ends if its caller hangs up or is disconnected, and open calls don't survive a restart.
+- A call with nobody to ring stays open, and rings whoever becomes available. It ends if its caller hangs up. Unless it's kept, it also ends with its caller's line or a restart.
+- A kept call ends within a second of its deadline, by the wall clock, and every command treats it as over from the deadline on. Until then it counts towards both quotas on calls, even while it's unattended.
+- When a kept call's caller loses their line, the others get `LEFT`, and it's rung, answered and decided as ever, under that caller's name. When they sign in again as staff, everyone on it gets `JOINED`, themselves included. Replacing a connection is leaving and returning.
+- After a restart, a kept call has its id, caller, owner, deadline and latest estimate and urgency. It's unattended, nobody is on it or counts as rung, and its talk is gone. If its deadline has passed, it has expired.
+- `TAKE` is refused with `forbidden` for a client, then `no_call` unless the call is unattended, then `forbidden` for someone who has ever answered it, even before it was kept or before a restart, and then `full` for someone with 20 calls. It stops the taker's ring. The former caller is then like anyone else.
+- `CALLS` shows staff every call, and anyone else those that were placed while they owned the horse. An expired call's 7 days run from its deadline.
+- With a full disk, a kept call still expires, and people can still talk on it, come and go. But it can't be kept longer, revised, taken over, answered by someone new or ended by a command.
 - A ring isn't cut short because someone earlier in the order becomes available.
 - Each person is rung once for a call. They get another turn if the estimate rises, the call becomes urgent, or they connect again. For whoever is being rung at the time, that turn is a fresh 30 seconds of the same ring.
+- When an urgent call has had nobody found or being rung for 60 seconds on end, everyone gets a new turn. A routine call does that after 30 minutes, but not for those who hung up. Quiet hours hold throughout.
 - Anyone who has ever been rung for a call, and isn't on it, may answer while it has nobody found, however their ring ended and whatever has changed since. If they can't decide it now, they get `ERR no_authority`. Any other `ANSWER` gets `ERR no_call`.
-- When a call had found someone, and is left with nobody who answered and can decide it, everyone gets a new turn, in the usual order. That includes a line that drops or is replaced. A `HANGUP` only passes the call on.
-- A person may be on several calls, but has one connection. A new one replaces the old, as if its line had dropped. So if they were being rung, the next person who's due is rung, and the new connection gets its turn afterwards in the usual order, or at once if nobody else is due.
+- When a call had found someone, and is left with nobody who answered and can decide it, everyone gets a new turn, in the usual order. That includes a line that drops or is replaced. A `HANGUP` only passes the call on. A caller who could decide it doesn't count as found, and losing someone who is only being rung gives nobody a new turn.
+- A person may be on several calls, but has one connection. A new one replaces the old, as if its line had dropped. So if they were being rung, the next person who's due is rung, and the new connection gets its turn afterwards, or at once if nobody else is due.
+- Someone whose line drops or is replaced while they're being rung goes, for the rest of that call, behind everyone due who has never been rung for it.
 - Being rung isn't being on a call. That person is told the question and any change to it, and none of the talk.
 - `DECISIONS` is in the order that the calls were placed, which may not be the order that they were decided.
-- Whoever answers hears the last 50 things that were said. Talk isn't saved, and has no speed limit.
+- Whoever answers, returns or takes over hears the last 50 things that were said. Talk isn't saved, and has no speed limit.
 - To change a horse's owner, unboard it and board it again.
 - The last 20 of an owner's 200 delegations are their own: with 180 or more standing, anyone else gets `ERR full`. Saved delegations all stay, whoever gave them.
-- The quotas are 5,000 horses, 200 delegations for each owner, 200 open calls, 20 for each caller, and 1,000,000,000.00 in one amount. Someone with 512 KB of notices unread is disconnected. Decisions are kept for good, in memory as well as on disk.
+- The quotas are 5,000 horses, 200 delegations for each owner, 200 open calls, 20 for each caller, and 1,000,000,000.00 in one amount. Someone with 512 KB of notices unread is disconnected, not counting talk that's played back to them. Decisions are kept for good, in memory as well as on disk.
