@@ -42,7 +42,8 @@ pub type Call {
   // Those who hung up or let it ring out. They've had their turn.
   pub readonly passed: List<Name> = [],
   pub readonly ever_rung: List<Name> = [],
-  remarks: List<Remark> = [],  // The latest that were said, for whoever joins next.
+  pub readonly bad_phones: List<Name> = [],  // Those who have lost their line while being rung.
+  remarks: List<Remark> = [],                // The latest that were said, for whoever joins next.
 }
   // Nobody is on a call twice, or has a way to join it again while they're on it.
   claim every name in @answerers { name != @caller and @answerers.count_of(name) == 1 }
@@ -51,7 +52,8 @@ pub type Call {
 
   // Whoever is on it or being rung counts as having been rung, and the caller never does.
   claim every name in @answerers { @ever_rung.has(name) }
-  claim if @search is :ringing(name, _) { @ever_rung.has(name) }
+  claim if @search is :ringing(name, _) | :interrupted(name) { @ever_rung.has(name) }
+  claim every name in @bad_phones { @ever_rung.has(name) }
   claim not @ever_rung.has(@caller)
 
   // Only a ring makes someone count so, and nothing undoes it.
@@ -100,8 +102,17 @@ pub fn Call.leave(edit self, name: Name, has_passed: Bool) {
   require name != @caller
   claim not @involves(name) and @passed.has(name) == has_passed
   claim @answerers == (old @answerers).filter(other => other != name)
+  claim every other: Name {
+    @bad_phones.has(other)
+      == ((old @bad_phones).has(other)
+        or (other == name and (old self).ringing() == name and not has_passed))
+  }
 
-  if @ringing() == name { @search = :interrupted(name) }
+  if @ringing() == name {
+    @search = :interrupted(name)
+    if not has_passed { @bad_phones.push_unique(name) }
+  }
+
   @answerers.retain(other => other != name)
   @passed.retain(other => other != name)
   if has_passed { @passed.push(name) }
@@ -157,10 +168,16 @@ pub fn Call.advance(edit self, candidates: [Candidate], now: MonotonicTime) {
   }
 
   // **Turns.** A new ring goes to the first who's due one, and the call waits only if nobody is.
-  // Someone whose ring has just been interrupted comes last.
+  // Someone whose ring has just been interrupted comes last, and a bad phone comes after everyone
+  // due who has never been rung.
   claim if @search is :ringing(name, _) and (old self).ringing() != name {
+    is_anyone_new = any candidate in candidates {
+      @is_due_a_ring(candidate) and not (old @ever_rung).has(candidate.name)
+    }
+
     first = candidates.first_where(
-      candidate => @is_due_a_ring(candidate) and old @search != :interrupted(candidate.name)
+      candidate => @is_due_a_ring(candidate)
+        and not (old self).puts_back(candidate.name, is_anyone_new)
     )
     if first is some(next) {
       next.name == name
@@ -225,6 +242,12 @@ pub spec fn Call.is_due_a_ring(self, candidate: Candidate) -> Bool {
   }
 }
 
+// This person has lost their place in the order. `is_anyone_new` says that someone who has never
+// been rung for the call is due a ring.
+pub spec fn Call.puts_back(self, name: Name, is_anyone_new: Bool) -> Bool {
+  @search == :interrupted(name) or (is_anyone_new and @bad_phones.has(name))
+}
+
 // Someone who could decide and hangs up isn't lost. They've only passed the call on.
 fn Call.has_lost_its_decider(self, candidates: [Candidate]) -> Bool {
   :found(decider) = @search else return false
@@ -245,9 +268,14 @@ fn Call.next_search(self, candidates: [Candidate], now: MonotonicTime) -> Search
   }
 
   // Someone whose ring was interrupted comes last, or a phone that kept replacing its connection
-  // would keep the call from everyone behind it.
+  // would keep the call from everyone behind it. Two such phones could still pass the ring between
+  // them, so they also wait until everyone has been rung once.
+  is_anyone_new =
+    candidates.any(candidate => @may_ring(candidate) and not @ever_rung.has(candidate.name))
   next = candidates.first_where(
-    candidate => @may_ring(candidate) and @search != :interrupted(candidate.name)
+    candidate => @may_ring(candidate)
+      and @search != :interrupted(candidate.name)
+      and not (is_anyone_new and @bad_phones.has(candidate.name))
   ) else candidates.first_where(candidate => @may_ring(candidate))
   if next is some(candidate) { return :ringing(candidate.name, now + ring_time) }
 

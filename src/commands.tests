@@ -22,6 +22,7 @@ data Asking {
   on_call: List<Name> = ["hal"],
   had_turn: List<Name> = [],
   ever_rung: List<Name> = [],
+  lost_a_ring: List<Name> = [],  // Their line has dropped or been replaced during one.
   rung: Name? = none,
   rung_at: Int = 0,
   goes_last: Name? = none,    // Their ring has just been cut off by a new connection.
@@ -107,7 +108,14 @@ fn Model.settle(edit self) -> List<Text> {
     asking.had_decider = is_found
     due = able.filter(name => not is_found and @may_ring(name, asking))
     if not due.any(name => asking.rung == name) {
-      in_order = due.sorted_by(name => asking.goes_last == name)
+      // Someone who has lost a ring moves to just behind the last who has never had one.
+      last_new = due.find_last_where(name => not asking.ever_rung.has(name)) else -1
+      in_order = due.sorted_by(name => {
+        place = due.find(name) else panic("they're due")
+        is_moved = asking.lost_a_ring.has(name) and place < last_new
+        (asking.goes_last == name, if is_moved { last_new } else { place }, is_moved)
+      })
+
       asking.rung = if in_order.is_empty() { none } else { in_order[0] }
       asking.rung_at = @seconds
       if asking.rung is some(name) {
@@ -224,6 +232,7 @@ fn Stable.come_or_go(edit self, name: Name) {
     if asking.rung == name {
       asking.rung = none
       asking.goes_last = name
+      asking.lost_a_ring.push(name)
     }
   }
 }

@@ -671,7 +671,28 @@ test "a phone that keeps replacing its connection doesn't keep a call from anyon
       _ = send("phone-{number}", "HELLO ann-0123456789abcdef")
     }
 
-    expect receive("hal") == "* RINGING 1 bo\n* RINGING 1 ann\n* RINGING 1 cy"
+    wait(2s)  // Cy's ring runs out.
+    expect receive("hal") == "* RINGING 1 bo\n* RINGING 1 cy\n* RINGING 1 ann"
+  })
+}
+
+test "two bad phones go behind everyone who has never been rung" {
+  with_one_deputy(() => {
+    expect send("ann", "DELEGATE ann cy all 300 2027-01-01 2027-01-31") == "OK 2"
+    expect send("hal", "CALL star vet 200 urgent colic") == "* RINGING 1 ann\nOK 1"
+    is_dropped = each(false, true)
+    for (name, next) in [("ann", "bo"), ("bo", "cy")] {
+      if is_dropped {
+        close(name)
+        wait(1s)
+      }
+
+      expect send("{name}-2", "HELLO {name}-0123456789abcdef") == "OK {name} client"
+      expect receive("hal") == "* RINGING 1 {next}"
+    }
+
+    expect send("cy", "HANGUP 1") == "{colic_ring}\nOK"
+    expect receive("hal") == "* RINGING 1 ann"
   })
 }
 

@@ -1,5 +1,5 @@
 // Connects people to calls, and tells them what happens.
-import ./calls { Call, Candidate, Question, Remark, Search }
+import ./calls { Call, Candidate, Question, Remark }
 import ./notices { Notice, is_on_record, replay, ring, tell, tell_members, tell_rung }
 import ./now { Now }
 import ./phones { Session }
@@ -36,12 +36,18 @@ spec fn is_up_to_date(state: State, call: Call, now: Now) -> Bool {
 }
 
 // Nobody who's due a ring comes before this person, in the order that `deciders` is proved to give.
-// But someone whose ring has just been interrupted comes after everyone else.
-spec fn is_next(state: State, name: Name, before: Search, call: Call, now: Now) -> Bool {
-  if before == :interrupted(name) { return is_the_only_one_due(state, name, call, now) }
+// But someone whose ring has just been interrupted comes after everyone else, and a bad phone comes
+// after everyone due who has never been rung.
+spec fn is_next(state: State, name: Name, was: Call, call: Call, now: Now) -> Bool {
+  if was.search == :interrupted(name) { return is_the_only_one_due(state, name, call, now) }
   chains = state.book_of(call.owner).deciders(asked_for(call, now))
-  every at, chain in chains {
-    if is_due_a_ring(state, chain.holder, call, now) and before != :interrupted(chain.holder) {
+  is_anyone_new = any chain in chains {
+    is_due_a_ring(state, chain.holder, call, now) and not was.ever_rung.has(chain.holder)
+  }
+
+  not was.puts_back(name, is_anyone_new) and every at, chain in chains {
+    if is_due_a_ring(state, chain.holder, call, now)
+        and not was.puts_back(chain.holder, is_anyone_new) {
       any earlier in 0..=at { chains[earlier].holder == name }
     }
   }
@@ -74,7 +80,7 @@ spec fn is_advanced(state: State, before: Call?, after: Call?, now: Now) -> Bool
       if was.ringing() == name {
         call.search == was.search and not has_run_out
       } else {
-        until == now.steady + 30s and is_next(state, name, was.search, call, now)
+        until == now.steady + 30s and is_next(state, name, was, call, now)
       }
     }
 }
@@ -139,7 +145,7 @@ pub fn advance(edit state: State, now: Now) {
     if (old state).calls.row(id) is some(was) and state.calls.row(id) is some(call) {
       prove is_up_to_date(old state, call, now)
       prove if call.ringing() is some(name) and was.ringing() != name {
-        is_next(old state, name, was.search, call, now)
+        is_next(old state, name, was, call, now)
       }
     }
   }
@@ -164,6 +170,8 @@ spec fn has_same_search(before: Call?, after: Call?) -> Bool {
     and call.asks_the_same(was)
     and call.search == was.search
     and call.passed == was.passed
+    and call.ever_rung == was.ever_rung
+    and call.bad_phones == was.bad_phones
 }
 
 fn take_off_the_cut_off(edit state: State, now: Now) {
@@ -231,7 +239,7 @@ fn advance_searches(edit state: State, now: Now) {
     // Who is connected hasn't changed since the start, so neither has whom to ring.
     prove is_up_to_date(old state, call, now)
     prove if call.ringing() is some(name) and before.ringing() != name {
-      is_next(old state, name, before.search, call, now)
+      is_next(old state, name, before, call, now)
     }
 
     prove is_advanced(old state, before, call, now)
@@ -299,10 +307,15 @@ fn advanced(state: State, before: Call, now: Now, edit presences: Map<Name, Pres
 
   prove is_up_to_date(state, call, now)
   prove if call.ringing() is some(name) and before.ringing() != name {
-    is_next(state, name, before.search, call, now)
+    is_next(state, name, before, call, now)
   } by {
+    is_anyone_new = any candidate in candidates {
+      call.is_due_a_ring(candidate) and not before.ever_rung.has(candidate.name)
+    }
+
     if candidates.find_where(
-      candidate => call.is_due_a_ring(candidate) and before.search != :interrupted(candidate.name)
+      candidate => call.is_due_a_ring(candidate)
+        and not before.puts_back(candidate.name, is_anyone_new)
     ) is some(first) {
       prove call.ringing() == chains[first].holder
     }
