@@ -5,6 +5,8 @@ import ./refusal { Refusal }
 import ./values { Amount, Matter, Name, Presence, Speech }
 
 const ring_time = 30s
+const urgent_pause = 60s  // How long a call waits before it rings people again.
+const routine_pause = 30m
 const max_remarks_kept = 50
 
 // What a hand wants decided.
@@ -41,6 +43,8 @@ pub type Call {
   pub readonly answerers: List<Name> = [],  // Those who answered, and are still on the call.
   // Those who hung up or let it ring out. They've had their turn.
   pub readonly passed: List<Name> = [],
+  pub readonly hung_up: List<Name> = [],              // Those of them who hung up.
+  pub readonly waiting_since: MonotonicTime? = none,  // It has had nobody found or being rung.
   pub readonly ever_rung: List<Name> = [],
   pub readonly bad_phones: List<Name> = [],  // Those who have lost their line while being rung.
   remarks: List<Remark> = [],                // The latest that were said, for whoever joins next.
@@ -49,6 +53,9 @@ pub type Call {
   claim every name in @answerers { name != @caller and @answerers.count_of(name) == 1 }
   claim every name in @passed { name != @caller and not @answerers.has(name) }
   claim if @search is :ringing(name, _) { name != @caller and not @answerers.has(name) }
+
+  claim every name in @hung_up { @passed.has(name) }
+  claim (@waiting_since is not none) == (@search is :waiting(_))
 
   // Whoever is on it or being rung counts as having been rung, and the caller never does.
   claim every name in @answerers { @ever_rung.has(name) }
@@ -92,7 +99,7 @@ pub fn Call.join(edit self, name: Name) {
 
   // The ring is over. If it were left to run out, they'd count as having had their turn.
   if @ringing() == name { @search = :starting }
-  @passed.retain(other => other != name)
+  @give_turn_back(name)
   @answerers.push(name)
 }
 
@@ -101,6 +108,10 @@ pub fn Call.join(edit self, name: Name) {
 pub fn Call.leave(edit self, name: Name, has_passed: Bool) {
   require name != @caller
   claim not @involves(name) and @passed.has(name) == has_passed
+  claim every other: Name {
+    @hung_up.has(other) == if other == name { has_passed } else { (old @hung_up).has(other) }
+  }
+
   claim @answerers == (old @answerers).filter(other => other != name)
   claim every other: Name {
     @bad_phones.has(other)
@@ -114,8 +125,16 @@ pub fn Call.leave(edit self, name: Name, has_passed: Bool) {
   }
 
   @answerers.retain(other => other != name)
+  @give_turn_back(name)
+  if has_passed {
+    @passed.push(name)
+    @hung_up.push(name)
+  }
+}
+
+fn Call.give_turn_back(edit self, name: Name) {
+  @hung_up.retain(other => other != name)
   @passed.retain(other => other != name)
-  if has_passed { @passed.push(name) }
 }
 
 // Nobody has had their turn, or any part of it.
@@ -146,6 +165,7 @@ pub fn Call.make_urgent(edit self, now: MonotonicTime) {
 // Whoever passed a call on, or is letting it ring, may be counting on someone further down to take
 // it. So when it becomes dearer or urgent, or loses whoever took it, everyone gets a new turn.
 fn Call.start_turns_again(edit self, now: MonotonicTime) {
+  @hung_up.clear()
   @passed.clear()
   if @ringing() is some(name) { @search = :ringing(name, now + ring_time) }
 }
@@ -212,22 +232,57 @@ pub fn Call.advance(edit self, candidates: [Candidate], now: MonotonicTime) {
   claim @search is not :starting | :interrupted(_)
 
   // A turn is lost only by letting a ring run out. All are given back when the person who was found
-  // is lost, unless they could still decide and chose to hang up.
+  // is lost, unless they could still decide and chose to hang up. They're also given back after a
+  // long wait, but a routine call leaves out those who hung up.
   spec was_passed_on = old @search is :found(name)
     and (old @passed).has(name)
     and any candidate in candidates { candidate.name == name }
   claim @passed == match old @search {
     :ringing(name, until) if now >= until => old @passed + [name]
     :found(_) if @search is not :found(_) and not was_passed_on => []
+    :waiting(_) if (old self).has_waited_long(now) => if @question.is_urgent {
+      []
+    } else {
+      old @hung_up
+    }
     else => old @passed
   }
 
-  claim self == Call { ..old self, search: @search, passed: @passed, ever_rung: @ever_rung }
+  claim @hung_up == if @passed.is_empty() { [] } else { old @hung_up }
+
+  // The wait is timed from when it began, or from when it last gave everyone a new turn.
+  claim if @search is :waiting(_) {
+    goes_on = old @search is :waiting(_) and not (old self).has_waited_long(now)
+    @waiting_since == if goes_on { old @waiting_since } else { now }
+  }
+
+  claim self == Call {
+    ..old self,
+    search: @search,
+    passed: @passed,
+    hung_up: @hung_up,
+    waiting_since: @waiting_since,
+    ever_rung: @ever_rung,
+  }
 
   if @search is :ringing(name, until) and now >= until { @passed.push(name) }
   if @has_lost_its_decider(candidates) { @start_turns_again(now) }
+  @ring_again_if_due(now)
   @search = @next_search(candidates, now)
+  @waiting_since = if @search is :waiting(_) { @waiting_since else now } else { none }
   if @search is :ringing(name, _) { @ever_rung.push_unique(name) }
+}
+
+pub spec fn Call.has_waited_long(self, now: MonotonicTime) -> Bool {
+  @waiting_since is some(since) and now >= since + if @question.is_urgent { 60s } else { 1_800s }
+}
+
+fn Call.ring_again_if_due(edit self, now: MonotonicTime) {
+  since = @waiting_since else return
+  pause = if @question.is_urgent { urgent_pause } else { routine_pause }
+  if now < since + pause { return }
+  if @question.is_urgent { @start_turns_again(now) } else { @passed = @hung_up }
+  @waiting_since = now
 }
 
 pub spec fn Call.asks_the_same(self, other: Call) -> Bool {

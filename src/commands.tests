@@ -21,6 +21,8 @@ data Asking {
   is_urgent: Bool,
   on_call: List<Name> = ["hal"],
   had_turn: List<Name> = [],
+  hung_up: List<Name> = [],  // That's how their last turn ended.
+  idle_since: Int? = none,
   ever_rung: List<Name> = [],
   lost_a_ring: List<Name> = [],  // Their line has dropped or been replaced during one.
   rung: Name? = none,
@@ -101,11 +103,23 @@ fn Model.settle(edit self) -> List<Text> {
     asking.on_call.retain(name => not cut_off.has(name))
     for name in cut_off { notices.push("{name} LEFT {id}") }
 
-    if asking.rung is some(name) and @seconds - asking.rung_at >= 30 { asking.had_turn.push(name) }
+    if asking.rung is some(name)
+        and @seconds - asking.rung_at >= 30
+        and not asking.had_turn.has(name) {
+      asking.had_turn.push(name)
+      asking.hung_up.retain(other => other != name)
+    }
+
     able = @chains_for(asking).map(((_, holder)) => holder)
     is_found = able.any(name => name != "hal" and asking.on_call.has(name))
     if asking.had_decider and not is_found { asking.had_turn.clear() }
     asking.had_decider = is_found
+    pause = if asking.is_urgent { 60 } else { 30 * 60 }
+    if asking.idle_since is some(since) and @seconds - since >= pause {
+      asking.had_turn.retain(name => not asking.is_urgent and asking.hung_up.has(name))
+      asking.idle_since = none
+    }
+
     due = able.filter(name => not is_found and @may_ring(name, asking))
     if not due.any(name => asking.rung == name) {
       // Someone who has lost a ring moves to just behind the last who has never had one.
@@ -124,6 +138,8 @@ fn Model.settle(edit self) -> List<Text> {
       }
     }
 
+    is_idle = not is_found and asking.rung is none
+    asking.idle_since = if is_idle { asking.idle_since else @seconds } else { none }
     asking.goes_last = none
     @asking[id] = asking
   }
@@ -277,6 +293,7 @@ fn Stable.act_on_call(edit self, name: Name, id: Int) -> List<Text> {
       asking.on_call.retain(other => other != name)
       if may {
         asking.had_turn.push(name)
+        asking.hung_up.push(name)
         asking.had_decider = false
       }
     }
@@ -310,7 +327,7 @@ fn Stable.take_step(edit self) {
   match @rng.below(20) {
     0 => @come_or_go(name)
     1 => {
-      @model.seconds += [10, 30, 8 * 3_600][@rng.below(3)]
+      @model.seconds += [10, 30, 60, 30 * 60, 8 * 3_600, 8 * 3_600][@rng.below(6)]
       switchboard.advance(edit @state, @now())
     }
     _ if @model.away.has(name) => @come_or_go(name)

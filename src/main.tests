@@ -706,6 +706,53 @@ test "a new connection is rung at once if nobody else is due" {
   })
 }
 
+// ## Ringing again
+
+// Ann hangs up, and Bo lets it ring out. This returns within a third of a second of the WAITING.
+fn exhaust_turns(urgency: Str) {
+  _ = send("hal", "CALL star vet 200 {urgency} colic")
+  expect send("ann", "HANGUP 1").ends_with("OK")
+  expect receive("hal") == "* RINGING 1 bo"
+  expect write_bytes("hal", "", 32s).bytes() == "* WAITING 1 nobody\n"
+}
+
+test "an urgent call rings everyone again after each 60 seconds of waiting" {
+  with_one_deputy(() => {
+    exhaust_turns("urgent")
+    for _ in 0..2 {
+      wait(59s)
+      expect receive("hal") == ""
+      wait(2s)
+      expect receive("hal") == "* RINGING 1 ann"
+      for name in ["ann", "bo"] { expect send(name, "HANGUP 1").ends_with("{colic_ring}\nOK") }
+      expect receive("hal") == "* RINGING 1 bo\n* WAITING 1 nobody"
+    }
+  })
+}
+
+test "a routine call rings again after 30 minutes, but not those who hung up" {
+  with_one_deputy(() => {
+    exhaust_turns("routine")
+    wait(30m - 2s)
+    expect receive("hal") == ""
+    wait(3s)
+    expect receive("hal") == "* RINGING 1 bo"
+    wait(31s)
+    expect receive("hal") == "* WAITING 1 nobody"
+    expect receive("ann") == ""
+  })
+}
+
+test "a new turn that comes in quiet hours waits for their end" {
+  with_one_deputy(() => {
+    exhaust_turns("routine")
+    expect send("bo", "QUIET 12:00 12:40").ends_with("* STOP 1\nOK")
+    wait(39m)
+    expect receive("hal") == "* WAITING 1 quiet"
+    expect write_bytes("hal", "", 1m).bytes() == "* RINGING 1 bo\n"
+  })
+}
+
 // ## Answering late
 
 test "the owner can pick up a call that became urgent after they passed it on" {

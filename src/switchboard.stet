@@ -64,6 +64,7 @@ spec fn is_the_only_one_due(state: State, name: Name, call: Call, now: Now) -> B
 // **Turns.** The call is open if it was, and is up to date. A ring that has run out is over, and
 // nobody else loses their turn. A new ring goes to whoever is next, for 30 seconds. If the call has
 // lost the person who was found, everyone has a new turn, unless that person chose to pass it on.
+// After a long wait everyone has one too, but for those who hung up on a routine call.
 spec fn is_advanced(state: State, before: Call?, after: Call?, now: Now) -> Bool {
   was = before else return after is none
   call = after else return false
@@ -75,6 +76,9 @@ spec fn is_advanced(state: State, before: Call?, after: Call?, now: Now) -> Bool
     and is_up_to_date(state, call, now)
     and if was.search is :found(name) and call.search is not :found(_) {
       call.passed.is_empty() or (was.passed.has(name) and state.can_decide(name, was, now))
+    }
+    and if was.has_waited_long(now.steady) {
+      every name in call.passed { not call.question.is_urgent and was.hung_up.has(name) }
     }
     and if call.search is :ringing(name, until) {
       if was.ringing() == name {
@@ -170,6 +174,8 @@ spec fn has_same_search(before: Call?, after: Call?) -> Bool {
     and call.asks_the_same(was)
     and call.search == was.search
     and call.passed == was.passed
+    and call.hung_up == was.hung_up
+    and call.waiting_since == was.waiting_since
     and call.ever_rung == was.ever_rung
     and call.bad_phones == was.bad_phones
 }
@@ -243,7 +249,11 @@ fn advance_searches(edit state: State, now: Now) {
     }
 
     prove is_advanced(old state, before, call, now)
-    if call.search == before.search { continue }
+    if call.search == before.search {
+      // New turns aren't news while there's still nobody to ring.
+      if call.waiting_since != before.waiting_since { state.calls.put(id, call) }
+      continue
+    }
 
     tell_rung(edit state, id, :stop)
     state.calls.put(id, call)
@@ -276,7 +286,9 @@ fn advanced(state: State, before: Call, now: Now, edit presences: Map<Name, Pres
   proved require is_fresh(presences, state, now)
   claim is_fresh(presences, state, now)
   claim is_advanced(state, before, result, now) and result.answerers == before.answerers
-  claim if result.search == before.search { result == before }
+  claim if result.search == before.search and result.waiting_since == before.waiting_since {
+    result == before
+  }
 
   chains = state.book_of(before.owner).deciders(before.expense(now.today()))
   var candidates = List<Candidate>()
