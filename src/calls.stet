@@ -39,6 +39,7 @@ pub type Call {
   pub readonly caller: Name,
   pub readonly owner: Name,
   pub readonly question: Question,
+  pub readonly deadline: Moment? = none,  // Only a kept call has one.
   pub readonly search: Search = :starting,
   pub readonly answerers: List<Name> = [],  // Those who answered, and are still on the call.
   // Those who hung up or let it ring out. They've had their turn.
@@ -161,6 +162,14 @@ pub fn Call.make_urgent(edit self, now: MonotonicTime) {
   if not @question.is_urgent { @start_turns_again(now) }
   @question.is_urgent = true
 }
+
+pub fn Call.keep(edit self, deadline: Moment) {
+  claim self == Call { ..old self, deadline }
+
+  @deadline = deadline
+}
+
+pub fn Call.is_overdue(self, now: Moment) -> Bool { @deadline is some(end) and now >= end }
 
 // Whoever passed a call on, or is letting it ring, may be counting on someone further down to take
 // it. So when it becomes dearer or urgent, or loses whoever took it, everyone gets a new turn.
@@ -286,7 +295,10 @@ fn Call.ring_again_if_due(edit self, now: MonotonicTime) {
 }
 
 pub spec fn Call.asks_the_same(self, other: Call) -> Bool {
-  @caller == other.caller and @owner == other.owner and @question == other.question
+  @caller == other.caller
+    and @owner == other.owner
+    and @question == other.question
+    and @deadline == other.deadline
 }
 
 pub spec fn Call.is_due_a_ring(self, candidate: Candidate) -> Bool {

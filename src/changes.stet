@@ -29,13 +29,27 @@ pub fn take_outbox(session: Session) -> Outbox {
   })
 }
 
-// Rings run out, quiet hours begin and end, and delegations expire, without anyone asking.
+// Rings run out, quiet hours begin and end, and delegations and calls expire, without anyone
+// asking.
 pub fn keep_time(stable_zone: TimeZone) {
-  while tasks.sleep(1s) is :woke {
+  while tasks.sleep(time_to_next_tick()) is :woke {
     tasks.isolated(() => catch_up(stable_zone)) catch e {
       Log.line("can't bring the calls up to date: {e}")
     }
   }
+}
+
+// A deadline gets a tick of its own, which leaves the whole second for the news to arrive.
+fn time_to_next_tick() -> Duration {
+  now = Clock.now()
+  var pause = 1s
+  for row in database.state().calls.all() {
+    if row.value().deadline is some(deadline) and deadline > now {
+      pause = min(pause, deadline - now)
+    }
+  }
+
+  pause
 }
 
 // This also signs out anyone whose token has been taken away, or whose own connection couldn't sign
@@ -44,6 +58,7 @@ fn catch_up(stable_zone: TimeZone) {
   gone = database.state().phones.sessions().filter(session => not lines.is_live(session))
   if gone.is_empty() and database.state().calls.size() == 0 { return }
   make(stable_zone, (state, now) => {
+    switchboard.expire(edit state, now)
     for session in gone { switchboard.disconnect(edit state, session, now) }
     switchboard.advance(edit state, now)
   }, is_vital: true)

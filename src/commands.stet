@@ -58,6 +58,10 @@ pub fn run(edit state: State, person: Person, command: Command, now: Now) -> Tex
     command == :make_urgent(id) and name == person.name and at == now
   }
 
+  claim before switchboard.keep(_, name, id, minutes, at) {
+    command == :keep(id, minutes) and name == person.name and at == now
+  }
+
   claim before switchboard.hang_up(_, name, id) { command == :hang_up(id) and name == person.name }
 
   // The calls are then brought up to date.
@@ -114,6 +118,12 @@ pub fn run(edit state: State, person: Person, command: Command, now: Now) -> Tex
     }
   }
 
+  // **The deadline.** Whatever the timer is doing, a kept call can't be decided from then on.
+  claim if succeeds and command is :decide(id, _, _) {
+    if (old state).calls.row(id)?.deadline is some(deadline) { now.moment < deadline }
+  }
+
+  switchboard.expire(edit state, now)
   reply = apply(edit state, person, command, now)
 
   // Talk is most of the traffic, and can't change who is rung.
@@ -155,6 +165,7 @@ fn apply(edit state: State, person: Person, command: Command, now: Now) -> Text 
     :set_estimate(id, estimate) =>
       switchboard.set_estimate(edit state, person.name, id, estimate, now)
     :make_urgent(id) => switchboard.make_urgent(edit state, person.name, id, now)
+    :keep(id, minutes) => switchboard.keep(edit state, person.name, id, minutes, now)
     :decide(id, verdict, amount) =>
       decisions.decide(edit state, person.name, id, verdict, amount, now)
   }

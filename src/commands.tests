@@ -436,6 +436,7 @@ test "no request tells a client anything about another owner's horses, deputies 
     "SAY {id} hi",
     "HANGUP {id}",
     "URGENT {id}",
+    "KEEP {id} 5",
     "ESTIMATE {id} 1",
     "APPROVE {id} 1",
     "DENY {id} 2",
@@ -457,6 +458,23 @@ test "the owner is rung again when a deputy hangs up just after their authority 
   stable.model.seconds = day_seconds
   stable.send("bo", "HANGUP 1")
   expect stable.state.call(1).ringing() == "ann"
+}
+
+test "a kept call is over from the moment of its deadline, before the timer has noticed" {
+  var stable = Stable(0)
+  stable.send("hal", "CALL star vet 1 routine why")
+  stable.send("hal", "KEEP 1 1")
+  stable.send("ann", "ANSWER 1")
+  stable.model.seconds = each(59, 60)
+  (name, line) = each(
+    ("ann", "APPROVE 1 1"),
+    ("ann", "DENY 1 1"),
+    ("ann", "SAY 1 wait"),
+    ("hal", "KEEP 1 5"),
+    ("hal", "HANGUP 1"),
+  )
+  expect stable.reply_to_client(Name(name), line)
+    == if stable.model.seconds == 59 { "OK" } else { "no_call" }
 }
 
 test "someone who answers as their ring runs out can't join twice, and so hear on after leaving" {

@@ -11,6 +11,7 @@ with scenarios
 const people_file = """
   meg 2 meg-0123456789abcdef
   hal 1 hal-0123456789abcdef
+  ida 1 ida-0123456789abcdef
   ann 0 ann-0123456789abcdef
   bo 0 bo-0123456789abcdef
   cy 0 cy-0123456789abcdef
@@ -335,6 +336,7 @@ test "nothing that an outsider is sent depends on what has been said" {
     for name in ["ann", "cy", "meg"] {
       for line in [
         "ANSWER 1", "SAY 1 hi", "HANGUP 1", "ESTIMATE 1 9", "URGENT 1", "APPROVE 1 80", "DENY 1 9",
+        "KEEP 1 5",
       ] {
         expect send(name, line) == "ERR no_call"
         expect send(name, line.replace(" 1", " 2")) == "ERR no_call"
@@ -790,6 +792,76 @@ test "someone who was rung has no authority while the estimate is beyond them" {
     expect send("bo", "ANSWER 1").ends_with("* STOP 1\nERR no_authority")
     _ = send("hal", "ESTIMATE 1 300")
     expect send("bo", "ANSWER 1") == "* FOUND 1 bo\nOK 300.00"
+  })
+}
+
+// ## Kept calls
+
+const abscess = "star vet 200.00 routine abscess"
+
+// The stable of `with_one_deputy`, but only the hands Hal and Ida are connected.
+fn with_hands_alone(scenario: fn()) {
+  with_one_deputy(() => {
+    for name in ["meg", "ann", "bo", "cy"] { close(name) }
+    expect sign_in("ida") == "OK ida hand"
+    scenario()
+  })
+}
+
+// Hal keeps call 1. Returns its deadline.
+fn keep_for(minutes: Int) -> Text {
+  due = Moment.from_ms(checkpoint().at) + 1m * minutes
+  ["*", "KEPT", "1", deadline, "OK"] =
+    send("hal", "KEEP 1 {minutes}").words().list() else panic("the call is kept")
+  expect time.parse(deadline) is some(moment) and (moment - due).abs() < 100ms
+  deadline
+}
+
+// Hal places call 1, and keeps it for ten hours. Returns its deadline.
+fn keep_the_call() -> Text {
+  expect send("hal", "CALL star vet 200 routine abscess").ends_with("OK 1")
+  keep_for(600)
+}
+
+fn bo_answers() {
+  expect sign_in("bo") == "OK bo client\n* RING 1 hal {abscess}"
+  expect send("bo", "ANSWER 1") == "* FOUND 1 bo\nOK 200.00"
+  expect receive("hal") == "* RINGING 1 bo\n* JOINED 1 bo\n* FOUND 1 bo"
+}
+
+fn wait_until(timestamp: Str, offset: Duration) {
+  target = time.parse(timestamp) else panic("that isn't a timestamp")
+  wait(target + offset - Moment.from_ms(checkpoint().at))
+}
+
+test "only its caller keeps a call, and only those on it are told" {
+  with_hands_alone(() => {
+    _ = keep_the_call()
+    bo_answers()
+    expect send("ida", "KEEP 1 5") == "ERR no_call"
+    expect send("bo", "KEEP 1 5") == "ERR forbidden"
+    for line in ["KEEP 1 0", "KEEP 1 4321"] { expect send("hal", line) == "ERR usage" }
+
+    _ = send("hal", "ESTIMATE 1 400")
+    expect sign_in("ann").contains("* RING 1")
+    for name in ["hal", "bo"] { _ = receive(name) }
+    deadline = keep_for(4_320)
+    expect receive("bo") == "* KEPT 1 {deadline}"
+    for name in ["ann", "ida"] { expect receive(name) == "" }
+  })
+}
+
+test "a kept call ends at its latest deadline, and nothing is spent" {
+  with_hands_alone(() => {
+    _ = keep_the_call()
+    if each(true, false) { _ = keep_for(1) }
+    deadline = keep_for(each(1, 2))
+    bo_answers()
+    wait_until(deadline, -300ms)
+    expect receive("bo") == ""
+    for name in ["bo", "hal"] { expect receive(name) == "* ENDED 1 expired" }
+    expect send("bo", "APPROVE 1 200") == "ERR no_call"
+    expect last_words(send("bo", "DELEGATIONS ann")) == "0.00 OK"
   })
 }
 

@@ -1,11 +1,12 @@
 // Every notice is sent from here. Each caller has to prove that the person may be sent it, by the
 // State as it stands at that moment.
+import time
 import ./calls { Remark }
 import ./now { Now }
 import ./state { State, Verdict }
 import ./values { Amount, Name }
 
-pub type Ending = hangup | dropped | unboarded
+pub type Ending = hangup | dropped | unboarded | expired
 
 pub type Notice =
   | stop
@@ -17,6 +18,7 @@ pub type Notice =
   | said(Remark)
   | estimate(Amount)
   | urgent
+  | kept(deadline: Moment)
   | decided(verdict: Verdict, amount: Amount, decider: Name)
   | ended(Ending)
 
@@ -32,6 +34,7 @@ fn Notice.line(self, id: Int) -> Text {
     :said(remark) => "SAID {id} {remark.speaker} {remark.words}"
     :estimate(amount) => "ESTIMATE {id} {amount}"
     :urgent => "URGENT {id}"
+    :kept(deadline) => "KEPT {id} {time.format(deadline)}"
     :decided(verdict, amount, decider) => "DECIDED {id} {verdict.name} {amount} {decider}"
     :ended(ending) => "ENDED {id} {ending.name}"
   }

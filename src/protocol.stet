@@ -6,7 +6,7 @@ import ./now { TimeZone }
 import ./quiet { QuietHours }
 import ./refusal { Refusal }
 import ./state { Verdict }
-import ./values { Amount, Matter, Money, Name, Speech }
+import ./values { Amount, Matter, Minutes, Money, Name, Speech }
 
 pub type Request = query(Query) | command(Command)
 
@@ -28,6 +28,7 @@ pub type Command =
   | say(id: Int, words: Speech)
   | set_estimate(id: Int, estimate: Amount)
   | make_urgent(id: Int)
+  | keep(id: Int, minutes: Minutes)
   | decide(id: Int, verdict: Verdict, amount: Amount)
 
 // The name that has to be in the people file, so that nothing is given to a misspelled one.
@@ -77,6 +78,7 @@ pub fn parse(line: [u8]) -> Request {
     ["SAY", id, _, ..] => :command(:say(parse_id(id), parse_speech(text, skip: 2)))
     ["ESTIMATE", id, estimate] => :command(:set_estimate(parse_id(id), parse_amount(estimate)))
     ["URGENT", id] => :command(:make_urgent(parse_id(id)))
+    ["KEEP", id, minutes] => :command(:keep(parse_id(id), parse_minutes(minutes)))
     ["APPROVE", id, amount] => :command(:decide(parse_id(id), :approved, parse_amount(amount)))
     ["DENY", id, amount] => :command(:decide(parse_id(id), :denied, parse_amount(amount)))
     ["DECISIONS", owner] => :query(:decisions(parse_name(owner), none))
@@ -89,13 +91,18 @@ pub fn parse(line: [u8]) -> Request {
 fn is_verb(word: Str) -> Bool {
   word is "HELLO" | "BOARD" | "UNBOARD" | "HORSES" | "DELEGATE" | "REVOKE" | "DELEGATIONS" | "QUIET"
     | "WHO" | "CALL" | "ANSWER" | "HANGUP" | "SAY" | "APPROVE" | "DENY" | "DECISIONS" | "ESTIMATE"
-    | "URGENT"
+    | "URGENT" | "KEEP"
 }
 
 fn parse_name(word: Str) -> Name { Name.of(word) else fail Refusal.usage }
 fn parse_id(word: Str) -> Int { word.parse_digits(10) else fail Refusal.usage }
 fn parse_date(word: Str) -> time.Date { time.Date.read(word) else fail Refusal.usage }
 fn parse_matter(word: Str) -> Matter { Matter.from_name(word) else fail Refusal.usage }
+
+fn parse_minutes(word: Str) -> Minutes {
+  number = word.parse_digits(10) else fail Refusal.usage
+  Minutes.of(number) else fail Refusal.usage
+}
 
 fn parse_matters(word: Str) -> List<Matter> {
   if word == "all" { return copy Matter.all[..] }

@@ -18,6 +18,13 @@ test "an amount is plain digits, with two places at most" {
   expect parse_amount(wrong) fails :usage
 }
 
+test "a call is kept for 1 to 4,320 whole minutes" {
+  expect parse_minutes("1") == 1 and parse_minutes("4320") == 4_320
+  expect parse(
+    "KEEP 1 {each("", "0", "4321", "-1", "+1", "1.5", "5 5", "99999999999999999999")}"
+  ) fails :usage
+}
+
 test "matters are a list, or all of them" {
   expect parse_matters("feed,vet,feed") == [:feed, :vet]
   expect parse_matters("all").size == Matter.all.size

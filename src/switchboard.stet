@@ -5,7 +5,7 @@ import ./now { Now }
 import ./phones { Session }
 import ./refusal { Refusal }
 import ./state { State, asked_for }
-import ./values { Amount, Name, Presence }
+import ./values { Amount, Minutes, Name, Presence }
 
 const max_calls = 200
 const max_calls_per_caller = 20
@@ -462,18 +462,63 @@ pub fn make_urgent(edit state: State, name: Name, id: Int, now: Now) {
   revise(edit state, name, id, :urgent, call => call.make_urgent(now.steady))
 }
 
-// Only the caller may, or a deputy could lower an estimate to fit their own limit.
 fn revise(edit state: State, name: Name, id: Int, notice: Notice, change: fn(edit Call)) {
   proved require notice is :estimate(_) | :urgent
 
-  var call = state.call(id)
-  if not call.has_member(name) { fail Refusal.no_call }
-  if name != call.caller { fail Refusal.forbidden }
-
+  var call = own_call(state, name, id)
   change(edit call)
   state.calls.put(id, call)
   tell_members(edit state, id, notice)
   tell_rung(edit state, id, notice)
+}
+
+// Only the caller may change a call, or a deputy could lower an estimate to fit their own limit.
+fn own_call(state: State, name: Name, id: Int) -> Call {
+  call = state.call(id)
+  if not call.has_member(name) { fail Refusal.no_call }
+  if name != call.caller { fail Refusal.forbidden }
+  call
+}
+
+// ## Kept calls
+
+pub fn keep(edit state: State, name: Name, id: Int, minutes: Minutes, now: Now) {
+  claim succeeds == ((old state).calls.row(id)?.caller == name)
+  claim if succeeds {
+    state.calls.row(id)?.deadline == now.moment + Duration.from_seconds(60 * minutes)
+  }
+
+  claim if succeeds { keeps_the_found(old state, state) }
+
+  var call = own_call(state, name, id)
+  deadline = now.moment + 1m * minutes
+  call.keep(deadline)
+  state.calls.put(id, call)
+  tell_members(edit state, id, :kept(deadline))
+}
+
+// Every change to the calls starts with this, so that none depends on the timer's getting there
+// first.
+pub fn expire(edit state: State, now: Now) {
+  // It ends the calls whose deadline has come, and leaves the others as they are.
+  claim every id: Int {
+    before = (old state).calls.row(id)
+    is_over = before?.deadline is some(deadline) and now.moment >= deadline
+    state.calls.row(id) == if is_over { none } else { before }
+  }
+
+  claim state.phones.has_same_people(old state.phones)
+
+  ids = state.calls_where(call => call.is_overdue(now.moment))
+  for done, id in ids {
+    invariant state.phones.has_same_people(old state.phones)
+    invariant every other: Int {
+      state.calls.row(other)
+        == if ids[..done].has(other) { none } else { (old state).calls.row(other) }
+    }
+
+    end_call(edit state, id, :ended(:expired))
+  }
 }
 
 // ## Connections
@@ -490,6 +535,7 @@ pub fn connect(edit state: State, session: Session, now: Now) {
     }
   }
 
+  expire(edit state, now)
   if state.phones.is_connected(session.name) { drop_from_calls(edit state, session.name) }
   state.phones.connect(session)
   advance(edit state, now)
@@ -499,6 +545,7 @@ pub fn disconnect(edit state: State, session: Session, now: Now) {
   claim renews_turns(old state, state)
 
   if not state.phones.is_current(session) { return }
+  expire(edit state, now)
   drop_from_calls(edit state, session.name)
   state.phones.disconnect(session.name)
   advance(edit state, now)

@@ -24,6 +24,9 @@ fn is_speech(text: Str) -> Bool {
 pub type Money = Decimal(2)
 pub type Amount = Money where 0 <= it <= 1_000_000_000
 
+// How long a call may be kept.
+pub type Minutes = Int where 1 <= it <= 4_320
+
 pub type Matter = vet | farrier | dental | feed | tack | transport | other
 
 // Someone who's `quiet` is connected, and in their quiet hours.
