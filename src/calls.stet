@@ -40,6 +40,7 @@ pub type Call {
   pub readonly owner: Name,
   pub readonly question: Question,
   pub readonly deadline: Moment? = none,  // Only a kept call has one.
+  pub readonly is_attended: Bool = true,  // Its caller is on it.
   pub readonly search: Search = :starting,
   pub readonly answerers: List<Name> = [],  // Those who answered, and are still on the call.
   // Those who hung up or let it ring out. They've had their turn.
@@ -50,6 +51,9 @@ pub type Call {
   pub readonly bad_phones: List<Name> = [],  // Those who have lost their line while being rung.
   remarks: List<Remark> = [],                // The latest that were said, for whoever joins next.
 }
+  // Only a kept call outlasts its caller's line.
+  claim @is_attended or @deadline is not none
+
   // Nobody is on a call twice, or has a way to join it again while they're on it.
   claim every name in @answerers { name != @caller and @answerers.count_of(name) == 1 }
   claim every name in @passed { name != @caller and not @answerers.has(name) }
@@ -79,9 +83,13 @@ pub fn Call.expense(self, today: time.Date) -> Expense {
   Expense { matter: @question.matter, amount: @question.estimate, day: today }
 }
 
-pub fn Call.members(self) -> List<Name> { [@caller] + @answerers }
+pub fn Call.is_attended_by(self, name: Name) -> Bool { @is_attended and name == @caller }
 
-pub fn Call.has_member(self, name: Name) -> Bool { name == @caller or @answerers.has(name) }
+pub fn Call.members(self) -> List<Name> {
+  if @is_attended { [@caller] + @answerers } else { @answerers }
+}
+
+pub fn Call.has_member(self, name: Name) -> Bool { @is_attended_by(name) or @answerers.has(name) }
 
 pub fn Call.ringing(self) -> Name? {
   if @search is :ringing(name, _) { name } else { none }
@@ -167,6 +175,19 @@ pub fn Call.keep(edit self, deadline: Moment) {
   claim self == Call { ..old self, deadline }
 
   @deadline = deadline
+}
+
+pub fn Call.lose_caller(edit self) {
+  require @deadline is not none
+  claim self == Call { ..old self, is_attended: false }
+
+  @is_attended = false
+}
+
+pub fn Call.regain_caller(edit self) {
+  claim self == Call { ..old self, is_attended: true }
+
+  @is_attended = true
 }
 
 pub fn Call.is_overdue(self, now: Moment) -> Bool { @deadline is some(end) and now >= end }
@@ -299,6 +320,7 @@ pub spec fn Call.asks_the_same(self, other: Call) -> Bool {
     and @owner == other.owner
     and @question == other.question
     and @deadline == other.deadline
+    and @is_attended == other.is_attended
 }
 
 pub spec fn Call.is_due_a_ring(self, candidate: Candidate) -> Bool {

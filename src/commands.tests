@@ -160,7 +160,7 @@ type Stable {
 fn Stable.new(seed: Size) -> Stable {
   var stable = Stable { start: Clock.monotonic(), rng: random.new(seed) }
   for name in names {
-    switchboard.connect(edit stable.state, session_of(name), stable.now())
+    switchboard.connect(edit stable.state, session_of(name), true, stable.now())
   }
 
   stable.send("hal", "BOARD star ann")
@@ -230,12 +230,13 @@ fn Stable.call(edit self) {
 fn Stable.come_or_go(edit self, name: Name) {
   if name == "hal" { return }
   if @model.away.has(name) {
-    switchboard.connect(edit @state, session_of(name), @now())
+    switchboard.connect(edit @state, session_of(name), true, @now())
     return @model.away.retain(other => other != name)
   }
 
   if @rng.below(2) == 0 {
-    switchboard.connect(edit @state, session_of(name), @now())  // This replaces their connection.
+    // This replaces their connection.
+    switchboard.connect(edit @state, session_of(name), true, @now())
   } else {
     switchboard.disconnect(edit @state, session_of(name), @now())
     @model.away.push(name)
@@ -389,6 +390,25 @@ test "a hand may have 20 calls open" {
 
   expect stable.send("hal", "CALL star vet 1 routine why") is none
   expect stable.send("dee", "CALL star vet 1 routine why") == 21
+}
+
+test "unattended calls count towards both quotas, until their deadlines" {
+  var stable = Stable(0)
+  for id in 1..=200 {
+    hand = Name("hand-{(id - 1) / 20}")
+    switchboard.connect(edit stable.state, session_of(hand), true, stable.now())
+    expect stable.send(hand, "CALL star vet 1 routine why") == id
+    stable.send(hand, "KEEP {id} 1")
+    if id == 20 {
+      expect stable.send(hand, "CALL star vet 1 routine why") is none
+    }
+
+    switchboard.disconnect(edit stable.state, session_of(hand), stable.now())
+  }
+
+  expect stable.send("hal", "CALL star vet 1 routine why") is none
+  stable.model.seconds = 60
+  expect stable.send("hal", "CALL star vet 1 routine why") == 201
 }
 
 // ## What a client can find out

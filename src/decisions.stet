@@ -20,7 +20,7 @@ pub fn decide(
   // authorizes on the stable's date.
   claim succeeds
     == ((old state).calls.row(id) is some(asked)
-      and (decider == asked.caller or asked.answerers.has(decider))
+      and ((decider == asked.caller and asked.is_attended) or asked.answerers.has(decider))
       and amount == asked.question.estimate
       and (old state).can_decide(decider, asked, now))
 

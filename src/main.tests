@@ -865,6 +865,58 @@ test "a kept call ends at its latest deadline, and nothing is spent" {
   })
 }
 
+// ## While the caller is away
+
+fn drop_line(name: Str) {
+  close(name)
+  wait(100ms)
+}
+
+test "a caller who returns is back on their kept call, and hears what they missed" {
+  with_hands_alone(() => {
+    _ = keep_the_call()
+    bo_answers()
+    close("hal")
+    expect receive("bo") == "* LEFT 1 hal"
+    expect send("bo", "SAY 1 which foot") == "OK"
+    expect sign_in("hal") == "OK hal hand\n* JOINED 1 hal\n* SAID 1 bo which foot"
+    expect receive("bo") == "* JOINED 1 hal"
+    expect send("hal", "HANGUP 1") == "* ENDED 1 hangup\nOK"
+  })
+}
+
+test "a caller's new connection leaves and returns, which ends only the calls that aren't kept" {
+  with_hands_alone(() => {
+    _ = keep_the_call()
+    bo_answers()
+    _ = send("hal", "CALL star feed 20 routine hay")
+    expect send("bo", "ANSWER 2").ends_with("OK 20.00")
+    expect send("tablet", "HELLO hal-0123456789abcdef") == "OK hal hand\n* JOINED 1 hal"
+    expect receive("bo") == "* ENDED 2 dropped\n* LEFT 1 hal\n* JOINED 1 hal"
+  })
+}
+
+test "a caller who comes back as a client isn't on the call, and can do nothing with it" {
+  with_hands_alone(() => {
+    expect sign_in("ann") == "OK ann client"
+    expect send("ann", "DELEGATE ann hal all 300 2027-01-01 2027-01-31") == "OK 2"
+    drop_line("ann")
+    _ = keep_the_call()
+    bo_answers()
+    write_file("people", people_file.replace("hal 1", "hal 0"))
+    wait(3s)
+    expect receive("hal") == "BYE unauthorized"
+    expect send("tablet", "HELLO hal-0123456789abcdef") == "OK hal client"
+    expect send("bo", "SAY 1 private") == "* LEFT 1 hal\nOK"
+    expect send("bo", "HANGUP 1") == "OK"
+    for line in [
+      "SAY 1 hi", "HANGUP 1", "KEEP 1 5", "ESTIMATE 1 9", "URGENT 1", "ANSWER 1", "APPROVE 1 200",
+    ] {
+      expect send("tablet", line) == "ERR no_call"
+    }
+  })
+}
+
 // ## Races and failures
 
 // Sends each line on its connection at the same moment. Returns the replies, without the notices.

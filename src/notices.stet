@@ -55,7 +55,7 @@ pub fn tell(edit state: State, name: Name, id: Int, notice: Notice) {
   // **Only the people on a call hear it.** Someone who is being rung hears only that the question
   // has changed, or that their ring has stopped.
   proved require state.calls.row(id) is some(call)
-    and (name == call.caller
+    and ((name == call.caller and call.is_attended)
       or call.answerers.has(name)
       or (call.ringing() == name and notice is :estimate(_) | :urgent | :stop))
   proved require is_on_record(state, id, notice)
@@ -80,7 +80,7 @@ pub fn tell_rung(edit state: State, id: Int, notice: Notice) {
 
 // Plays back what was said to someone who has just joined. Nothing else reads what a call keeps.
 pub fn replay(edit state: State, name: Name, id: Int) {
-  proved require state.calls.row(id) is some(call) and call.answerers.has(name)
+  proved require state.calls.row(id) is some(call) and call.has_member(name)
   claim before tell(_, _, told_id, _) { told_id == id }
 
   call = state.open_call(id)

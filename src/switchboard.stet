@@ -389,8 +389,8 @@ pub fn hang_up(edit state: State, name: Name, id: Int) {
   claim if succeeds { state.calls.differs_only_at(old state.calls, id) }
 
   call = state.call(id)
-  if name == call.caller { return end_call(edit state, id, :ended(:hangup)) }
   if not call.involves(name) { fail Refusal.no_call }
+  if name == call.caller { return end_call(edit state, id, :ended(:hangup)) }
   leave(edit state, name, id, has_passed: true)
 }
 
@@ -402,7 +402,7 @@ fn leave(edit state: State, name: Name, id: Int, has_passed: Bool) {
 
   var call = state.open_call(id)
   was_on_call = call.has_member(name)
-  call.leave(name, has_passed)
+  if name == call.caller { call.lose_caller() } else { call.leave(name, has_passed) }
   state.calls.put(id, call)
   if was_on_call { tell_members(edit state, id, :left(name)) }
 }
@@ -436,8 +436,13 @@ pub fn say(edit state: State, id: Int, remark: Remark) {
 
 // ## Changing the question
 
+// This person is the call's caller, and is on it.
+spec fn is_own_call(state: State, name: Name, id: Int) -> Bool {
+  state.calls.row(id) is some(call) and call.caller == name and call.is_attended
+}
+
 pub fn set_estimate(edit state: State, name: Name, id: Int, estimate: Amount, now: Now) {
-  claim succeeds == ((old state).calls.row(id)?.caller == name)
+  claim succeeds == is_own_call(old state, name, id)
   claim if succeeds and (old state).calls.row(id) is some(before) {
     state.calls.row(id) is some(after)
       and after.question == Question { ..before.question, estimate }
@@ -450,7 +455,7 @@ pub fn set_estimate(edit state: State, name: Name, id: Int, estimate: Amount, no
 }
 
 pub fn make_urgent(edit state: State, name: Name, id: Int, now: Now) {
-  claim succeeds == ((old state).calls.row(id)?.caller == name)
+  claim succeeds == is_own_call(old state, name, id)
   claim if succeeds and (old state).calls.row(id) is some(before) {
     state.calls.row(id) is some(after)
       and after.question == Question { ..before.question, is_urgent: true }
@@ -483,7 +488,7 @@ fn own_call(state: State, name: Name, id: Int) -> Call {
 // ## Kept calls
 
 pub fn keep(edit state: State, name: Name, id: Int, minutes: Minutes, now: Now) {
-  claim succeeds == ((old state).calls.row(id)?.caller == name)
+  claim succeeds == is_own_call(old state, name, id)
   claim if succeeds {
     state.calls.row(id)?.deadline == now.moment + Duration.from_seconds(60 * minutes)
   }
@@ -523,7 +528,7 @@ pub fn expire(edit state: State, now: Now) {
 
 // ## Connections
 
-pub fn connect(edit state: State, session: Session, now: Now) {
+pub fn connect(edit state: State, session: Session, is_staff: Bool, now: Now) {
   claim renews_turns(old state, state)
 
   // Signing in again keeps a ring only if nobody else could take it.
@@ -538,7 +543,18 @@ pub fn connect(edit state: State, session: Session, now: Now) {
   expire(edit state, now)
   if state.phones.is_connected(session.name) { drop_from_calls(edit state, session.name) }
   state.phones.connect(session)
+  if is_staff { return_to_calls(edit state, session.name) }
   advance(edit state, now)
+}
+
+fn return_to_calls(edit state: State, name: Name) {
+  for id in state.calls_where(call => call.caller == name) {
+    var call = state.open_call(id)
+    call.regain_caller()
+    state.calls.put(id, call)
+    tell_members(edit state, id, :joined(name))
+    replay(edit state, name, id)
+  }
 }
 
 pub fn disconnect(edit state: State, session: Session, now: Now) {
@@ -561,7 +577,7 @@ fn drop_from_calls(edit state: State, name: Name) {
     has_only_lost(name, (old state).calls.row(id), state.calls.row(id))
   }
 
-  for id in state.calls_where(call => call.caller == name) {
+  for id in state.calls_where(call => call.caller == name and call.deadline is none) {
     invariant every other: Int {
       state.calls.row(other) is none or state.calls.row(other) == (old state).calls.row(other)
     }

@@ -77,7 +77,7 @@ fn sign_in(session: Session, credential: Credential, stable_zone: TimeZone) {
   Lines.open(session, credential)
   changes.make(
     stable_zone,
-    (state, now) => switchboard.connect(edit state, session, now),
+    (state, now) => switchboard.connect(edit state, session, credential.person.is_staff(), now),
     is_vital: true,
   )
 }
