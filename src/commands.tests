@@ -411,6 +411,19 @@ test "unattended calls count towards both quotas, until their deadlines" {
   expect stable.send("hal", "CALL star vet 1 routine why") == 201
 }
 
+test "a caller who returns to 20 calls that are full of talk hears it all, and stays connected" {
+  var stable = Stable(0)
+  for id in 1..=20 {
+    stable.send("hal", "CALL star vet 1 routine why")
+    stable.send("hal", "KEEP {id} 1")
+    for _ in 0..50 { stable.send("hal", "SAY {id} {"x".repeat(1_000)}") }
+  }
+
+  switchboard.connect(edit stable.state, session_of("hal"), true, stable.now())
+  outbox = stable.state.phones.take_outbox(session_of("hal"))
+  expect not outbox.is_last and outbox.text.count("* SAID") == 1_000
+}
+
 // ## What a client can find out
 
 // Returns the reply or the refusal.

@@ -51,7 +51,7 @@ pub spec fn is_on_record(state: State, id: Int, notice: Notice) -> Bool {
   }
 }
 
-pub fn tell(edit state: State, name: Name, id: Int, notice: Notice) {
+pub fn tell(edit state: State, name: Name, id: Int, notice: Notice, is_playback: Bool = false) {
   // **Only the people on a call hear it.** Someone who is being rung hears only that the question
   // has changed, or that their ring has stopped.
   proved require state.calls.row(id) is some(call)
@@ -61,7 +61,7 @@ pub fn tell(edit state: State, name: Name, id: Int, notice: Notice) {
   proved require is_on_record(state, id, notice)
   claim state.phones.has_same_people(old state.phones)
 
-  state.phones.tell(name, notice.line(id))
+  state.phones.tell(name, notice.line(id), is_playback)
 }
 
 pub fn tell_members(edit state: State, id: Int, notice: Notice) {
@@ -81,10 +81,12 @@ pub fn tell_rung(edit state: State, id: Int, notice: Notice) {
 // Plays back what was said to someone who has just joined. Nothing else reads what a call keeps.
 pub fn replay(edit state: State, name: Name, id: Int) {
   proved require state.calls.row(id) is some(call) and call.has_member(name)
-  claim before tell(_, _, told_id, _) { told_id == id }
+  claim before tell(_, _, told_id, _, _) { told_id == id }
 
   call = state.open_call(id)
-  for remark in call.latest_remarks() { tell(edit state, name, id, :said(remark)) }
+  for remark in call.latest_remarks() {
+    tell(edit state, name, id, :said(remark), is_playback: true)
+  }
 }
 
 pub fn ring(edit state: State, name: Name, id: Int, now: ProofOnly<Now>) {

@@ -12,7 +12,11 @@ pub data Session { name: Name, id: List<u8> }
 // If `is_last` is set, the connection ends after `text` is sent.
 pub data Outbox { text: Text = "", is_last: Bool = false }
 
-data Phone { session: Session, outbox: Outbox = Outbox {} }
+data Phone {
+  session: Session,
+  outbox: Outbox = Outbox {},
+  playback_size: Int = 0,  // How much of the outbox is talk that's being played back.
+}
 
 pub type Phones { by_name: store.Table<Name, Phone, store.Unsaved> = store.Table() }
 pub Phones is store.Tables
@@ -39,16 +43,20 @@ pub spec fn Phones.has_same_people(self, other: Phones) -> Bool {
   every name: Name { @is_connected(name) == other.is_connected(name) }
 }
 
-pub fn Phones.tell(edit self, name: Name, notice: Str) {
+// Playback doesn't count towards the limit on an outbox. A caller who returns to 20 calls can be
+// due twice that much at once, and would be cut off each time that they signed in.
+pub fn Phones.tell(edit self, name: Name, notice: Str, is_playback: Bool = false) {
   // It goes to nobody else.
   claim @by_name.differs_only_at(old @by_name, name)
   claim @has_same_people(old self)
 
   edit phone = @by_name.get_to_edit(name) else panic("whoever disconnects leaves their calls")
+  if phone.outbox.is_last { return }
+  line = "* {notice}\n"
+  if is_playback { phone.playback_size += line.size }
   edit outbox = phone.outbox
-  if outbox.is_last { return }
-  outbox.is_last = outbox.text.size + notice.size > max_outbox_size
-  outbox.text.add(if outbox.is_last { "BYE too_slow\n" } else { "* {notice}\n" })
+  outbox.is_last = outbox.text.size + notice.size - phone.playback_size > max_outbox_size
+  outbox.text.add(if outbox.is_last { "BYE too_slow\n" } else { line })
 }
 
 pub fn Phones.has_news(self, session: Session) -> Bool {
@@ -66,5 +74,6 @@ pub fn Phones.take_outbox(edit self, session: Session) -> Outbox {
 
   if not @is_current(session) { return Outbox { text: "BYE replaced\n", is_last: true } }
   edit phone = @by_name.get_to_edit(session.name) else panic("the session is current")
+  phone.playback_size = 0
   Outbox { text: replace(edit phone.outbox.text, ""), is_last: phone.outbox.is_last }
 }

@@ -21,3 +21,13 @@ test "someone who falls too far behind is cut off, and not left with a gap" {
   outbox = phones.take_outbox(ann)
   expect outbox.is_last and outbox.text.ends_with("x\nBYE too_slow\n")
 }
+
+test "playback neither fills an outbox nor leaves more room in the next" {
+  var phones = Phones()
+  phones.connect(ann)
+  for _ in 0..1_000 { phones.tell("ann", "x".repeat(1_000), is_playback: true) }
+  for _ in 0..500 { phones.tell("ann", "x".repeat(1_000)) }
+  expect not phones.take_outbox(ann).is_last
+  for _ in 0..600 { phones.tell("ann", "x".repeat(1_000)) }
+  expect phones.take_outbox(ann).is_last
+}
