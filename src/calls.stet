@@ -1,6 +1,7 @@
 // One open call, and the rule for whom it rings next.
 import time
 import ./delegations { Expense }
+import ./keeping { KeptCall }
 import ./refusal { Refusal }
 import ./values { Amount, Matter, Name, Presence, Speech }
 
@@ -77,6 +78,20 @@ pub type Call {
 
 pub fn Call.new(caller: Name, owner: Name, question: Question) -> Call {
   Call { caller, owner, question }
+}
+
+// Nobody is on it or counts as rung, and its talk is gone.
+pub fn Call.restored(kept: KeptCall) -> Call {
+  claim result.to_keep() == kept
+  claim not result.is_attended and result.answerers.is_empty() and result.ever_rung.is_empty()
+
+  KeptCall { caller, owner, question, deadline } = kept
+  Call { caller, owner, question, deadline, is_attended: false }
+}
+
+// Returns none unless the call is kept.
+pub fn Call.to_keep(self) -> KeptCall? {
+  KeptCall { caller: @caller, owner: @owner, question: @question, deadline: try @deadline }
 }
 
 pub fn Call.expense(self, today: time.Date) -> Expense {

@@ -1,6 +1,7 @@
 // How the State is changed, and the timer that keeps calls moving between requests.
 import tasks
 import server/rules
+import ./keeping
 import ./lines
 import ./now { Now, TimeZone }
 import ./phones { Outbox, Session }
@@ -29,14 +30,44 @@ pub fn take_outbox(session: Session) -> Outbox {
   })
 }
 
+// This has to come before any other change, which would take a kept call that isn't open to have
+// expired.
+pub fn restore_calls(stable_zone: TimeZone) {
+  make(stable_zone, (state, now) => {
+    keeping.restore(edit state)
+    switchboard.expire(edit state, now)
+    switchboard.advance(edit state, now)
+  }, is_vital: true)
+}
+
 // Rings run out, quiet hours begin and end, and delegations and calls expire, without anyone
 // asking.
 pub fn keep_time(stable_zone: TimeZone) {
-  while tasks.sleep(time_to_next_tick()) is :woke {
-    tasks.isolated(() => catch_up(stable_zone)) catch e {
-      Log.line("can't bring the calls up to date: {e}")
-    }
+  while tasks.sleep(time_to_next_tick()) is :woke { tick(stable_zone) }
+}
+
+// These are two changes, since only the first needs room on the disk.
+fn tick(stable_zone: TimeZone) {
+  tasks.isolated(() => update_records(stable_zone)) catch e {
+    Log.line("can't update the records of kept calls: {e}")
   }
+
+  tasks.isolated(() => catch_up(stable_zone)) catch e {
+    Log.line("can't bring the calls up to date: {e}")
+  }
+}
+
+fn update_records(stable_zone: TimeZone) {
+  if not has_overdue_call() and keeping.unrecorded_expiries(database.state()).is_empty() { return }
+  make(stable_zone, (state, now) => {
+    switchboard.expire(edit state, now)
+    keeping.record_expiries(edit state)
+  }, is_vital: true)
+}
+
+fn has_overdue_call() -> Bool {
+  now = Clock.now()
+  not database.state().calls_where(call => call.is_overdue(now)).is_empty()
 }
 
 // A deadline gets a tick of its own, which leaves the whole second for the news to arrive.

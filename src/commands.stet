@@ -4,6 +4,7 @@ import ./books { Book, still_standing }
 import ./calls { Remark }
 import ./decisions
 import ./delegations { Delegation }
+import ./keeping
 import ./now { Now }
 import ./people { Person }
 import ./protocol { Command }
@@ -62,7 +63,9 @@ pub fn run(edit state: State, person: Person, command: Command, now: Now) -> Tex
     command == :keep(id, minutes) and name == person.name and at == now
   }
 
-  claim before switchboard.hang_up(_, name, id) { command == :hang_up(id) and name == person.name }
+  claim before switchboard.hang_up(_, name, id, at) {
+    command == :hang_up(id) and name == person.name and at == now
+  }
 
   // The calls are then brought up to date.
   claim before switchboard.advance(_, at) { at == now and apply returned _ }
@@ -136,7 +139,7 @@ fn apply(edit state: State, person: Person, command: Command, now: Now) -> Text 
 
   match command {
     :board(horse, owner) => board(edit state, person, horse, owner)
-    :unboard(horse) => unboard(edit state, person, horse)
+    :unboard(horse) => unboard(edit state, person, horse, now)
     :delegate(owner, deputy, terms) => {
       var book = state.book_of(owner)
       id = book.delegate(person.name, deputy, terms, now.today())
@@ -160,7 +163,7 @@ fn apply(edit state: State, person: Person, command: Command, now: Now) -> Text 
       // The estimate may have changed since a late answerer was rung.
       return "OK {state.call(id).question.estimate}"
     }
-    :hang_up(id) => switchboard.hang_up(edit state, person.name, id)
+    :hang_up(id) => switchboard.hang_up(edit state, person.name, id, now)
     :say(id, words) => switchboard.say(edit state, id, Remark { speaker: person.name, words })
     :set_estimate(id, estimate) =>
       switchboard.set_estimate(edit state, person.name, id, estimate, now)
@@ -180,7 +183,7 @@ fn board(edit state: State, person: Person, horse: Name, owner: Name) {
   state.horses.insert(horse, Horse { owner })
 }
 
-fn unboard(edit state: State, person: Person, horse: Name) {
+fn unboard(edit state: State, person: Person, horse: Name, now: Now) {
   // It ends the calls about this horse, and leaves the others as they are.
   claim if succeeds {
     every id: Int {
@@ -201,6 +204,7 @@ fn unboard(edit state: State, person: Person, horse: Name) {
         == if ids[..done].has(other) { none } else { (old state).calls.row(other) }
     }
 
+    keeping.record_end(edit state, id, :unboarded, now.moment)
     switchboard.end_call(edit state, id, :ended(:unboarded))
   }
 }

@@ -1,5 +1,6 @@
 // A yes or a no, which ends its call and is kept for good.
 import ./delegations { Chain }
+import ./keeping
 import ./now { Now }
 import ./refusal { Refusal }
 import ./state { Decision, Link, State, Verdict, asked_for }
@@ -72,5 +73,11 @@ pub fn decide(
     links,
   })
 
+  keeping.record_end(
+    edit state,
+    id,
+    if verdict is :approved { :approved } else { :denied },
+    now.moment,
+  )
   switchboard.end_call(edit state, id, :decided(verdict, amount, decider))
 }

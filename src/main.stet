@@ -80,6 +80,7 @@ fn main() {
   var tokens = config.LiveTokensState.new(config.tokens_from_file(people_file))
   with config.LiveTokens = edit tokens, lines.Lines = lines.OpenLines() {
     with saved_state.Store = database.open_in(data) {
+      changes.restore_calls(stable_zone)
       database.upkeep().run(() => run_listener(options.listen, people_file, stable_zone))
     }
   }

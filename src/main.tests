@@ -2,8 +2,8 @@
 import tasks
 import time
 import server/scenarios {
-  checkpoint, close, count_writes_containing, move_clock, power_loss, send_sigterm, set_disk_fault,
-  start, wait, write_bytes, write_file,
+  checkpoint, close, count_writes_containing, kill, move_clock, power_loss, send_sigterm,
+  set_disk_fault, start, wait, write_bytes, write_file,
 }
 
 with scenarios
@@ -917,6 +917,54 @@ test "a caller who comes back as a client isn't on the call, and can do nothing 
   })
 }
 
+// ## Restarts
+
+// The relay stops in each way while these people are connected, and starts again.
+fn restart(connected: [Str], downtime: Duration = 0s) {
+  match each("kill", "power loss", "shutdown") {
+    "kill" => kill()
+    "power loss" => power_loss()
+    else => send_sigterm()
+  }
+
+  for name in connected { close(name) }
+  move_clock(downtime)
+  start([])
+}
+
+test "a kept call survives a restart as it was last revised, and one that isn't kept doesn't" {
+  with_hands_alone(() => {
+    _ = keep_the_call()
+    for line in ["ESTIMATE 1 450", "URGENT 1", "CALL star feed 20 routine hay"] {
+      expect send("hal", line).contains("OK")
+    }
+
+    restart(["hal", "ida"])
+    expect sign_in("ida") == "OK ida hand"
+    expect sign_in("bo") == "OK bo client"
+    expect sign_in("ann") == "OK ann client\n* RING 1 hal star vet 450.00 urgent abscess"
+    expect send("ida", "CALL star feed 20 routine hay").ends_with("OK 3")
+  })
+}
+
+test "after a restart nobody is on a kept call or counts as rung, and its talk is gone" {
+  with_hands_alone(() => {
+    deadline = keep_the_call()
+    bo_answers()
+    expect send("bo", "SAY 1 secret") == "OK"
+    _ = send("hal", "ESTIMATE 1 450")
+    expect count_writes_containing("secret") == 0
+
+    restart(["hal", "bo"])
+    expect sign_in("hal") == "OK hal hand\n* JOINED 1 hal"
+    expect sign_in("bo") == "OK bo client"
+    for line in ["SAY 1 hi", "ANSWER 1"] { expect send("bo", line) == "ERR no_call" }
+    set_clock(deadline)
+    wait(1s)
+    expect receive("hal") == "* ENDED 1 expired"
+  })
+}
+
 // ## Races and failures
 
 // Sends each line on its connection at the same moment. Returns the replies, without the notices.
@@ -1050,6 +1098,21 @@ test "with a full disk nothing is approved, but people can still talk, come and 
     set_disk_fault(:ok)
     _ = send("cy", "ANSWER 1")
     expect send("cy", "APPROVE 1 80") == "* DECIDED 1 approved 80.00 cy\nOK"
+  })
+}
+
+test "with a full disk a kept call still expires, and holds up no other" {
+  with_hands_alone(() => {
+    _ = keep_the_call()
+    deadline = keep_for(1)
+    bo_answers()
+    _ = send("hal", "CALL star feed 400 routine hay")
+    set_disk_fault(:full)
+    expect send("hal", "KEEP 1 600") == "ERR unavailable"
+    wait_until(deadline, 500ms)
+    expect receive("bo") == "* ENDED 1 expired"
+    expect sign_in("ann") == "OK ann client\n* RING 2 hal star feed 400.00 routine hay"
+    expect send("hal", "SAY 2 hello") == "* ENDED 1 expired\n* RINGING 2 ann\nOK"
   })
 }
 

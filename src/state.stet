@@ -5,6 +5,7 @@ import ./audit
 import ./books { Book, has_standing }
 import ./calls { Call, Question }
 import ./delegations { Expense }
+import ./keeping { EndedCall, KeptCall }
 import ./now { Now }
 import ./phones { Phones }
 import ./quiet { QuietHours }
@@ -34,9 +35,11 @@ pub data State {
   quiet_hours: store.Table<Name, QuietHours> = store.Table(),
   decisions: store.Table<(Name, Int), Decision> = store.Table(),  // By owner and call.
   last_call_id: Int = 0,
+  kept_calls: store.Table<Int, KeptCall> = store.Table(),
+  ended_calls: store.Table<Int, EndedCall> = store.Table(),  // Only those that were kept.
 
-  // These end with their connections, so they aren't saved. They're here so that an approval and
-  // the news of it are one change.
+  // These depend on connections, so they aren't saved, apart from what's in `kept_calls`. They're
+  // here so that an approval and the news of it are one change.
   calls: store.Table<Int, Call, store.Unsaved> = store.Table(),
   phones: Phones = Phones(),
 }

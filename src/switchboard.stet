@@ -1,5 +1,6 @@
 // Connects people to calls, and tells them what happens.
 import ./calls { Call, Candidate, Question, Remark }
+import ./keeping
 import ./notices { Notice, is_on_record, replay, ring, tell, tell_members, tell_rung }
 import ./now { Now }
 import ./phones { Session }
@@ -384,14 +385,15 @@ pub fn answer(edit state: State, name: Name, id: Int, now: Now) {
 }
 
 // The caller ends a call by hanging up, and anyone else passes it on.
-pub fn hang_up(edit state: State, name: Name, id: Int) {
+pub fn hang_up(edit state: State, name: Name, id: Int, now: Now) {
   claim if succeeds and state.calls.row(id) is some(after) { not after.involves(name) }
   claim if succeeds { state.calls.differs_only_at(old state.calls, id) }
 
   call = state.call(id)
   if not call.involves(name) { fail Refusal.no_call }
-  if name == call.caller { return end_call(edit state, id, :ended(:hangup)) }
-  leave(edit state, name, id, has_passed: true)
+  if name != call.caller { return leave(edit state, name, id, has_passed: true) }
+  keeping.record_end(edit state, id, :hangup, now.moment)
+  end_call(edit state, id, :ended(:hangup))
 }
 
 fn leave(edit state: State, name: Name, id: Int, has_passed: Bool) {
@@ -472,7 +474,7 @@ fn revise(edit state: State, name: Name, id: Int, notice: Notice, change: fn(edi
 
   var call = own_call(state, name, id)
   change(edit call)
-  state.calls.put(id, call)
+  keeping.save(edit state, id, call)
   tell_members(edit state, id, notice)
   tell_rung(edit state, id, notice)
 }
@@ -498,7 +500,7 @@ pub fn keep(edit state: State, name: Name, id: Int, minutes: Minutes, now: Now) 
   var call = own_call(state, name, id)
   deadline = now.moment + 1m * minutes
   call.keep(deadline)
-  state.calls.put(id, call)
+  keeping.save(edit state, id, call)
   tell_members(edit state, id, :kept(deadline))
 }
 
