@@ -30,7 +30,7 @@ pub data Candidate { name: Name, presence: Presence }
 // How far a call has got in finding someone to decide.
 pub type Search =
   | starting  // The call is new, or its last ring was answered. It's about to be advanced.
-  // The same, but this person has hung up on the ring or lost their line.
+  // The same, but this person has hung up on the ring, lost their line or taken the call over.
   | interrupted(name: Name)
   | ringing(name: Name, until: MonotonicTime)
   | found(name: Name)               // This person is on the call, and can decide.
@@ -49,6 +49,7 @@ pub type Call {
   pub readonly hung_up: List<Name> = [],              // Those of them who hung up.
   pub readonly waiting_since: MonotonicTime? = none,  // It has had nobody found or being rung.
   pub readonly ever_rung: List<Name> = [],
+  pub readonly ever_answered: List<Name> = [],
   pub readonly bad_phones: List<Name> = [],  // Those who have lost their line while being rung.
   remarks: List<Remark> = [],                // The latest that were said, for whoever joins next.
 }
@@ -63,11 +64,10 @@ pub type Call {
   claim every name in @hung_up { @passed.has(name) }
   claim (@waiting_since is not none) == (@search is :waiting(_))
 
-  // Whoever is on it or being rung counts as having been rung, and the caller never does.
+  // Whoever is on it or being rung counts as having been rung.
   claim every name in @answerers { @ever_rung.has(name) }
   claim if @search is :ringing(name, _) | :interrupted(name) { @ever_rung.has(name) }
   claim every name in @bad_phones { @ever_rung.has(name) }
-  claim not @ever_rung.has(@caller)
 
   // Only a ring makes someone count so, and nothing undoes it.
   claim every method {
@@ -75,6 +75,19 @@ pub type Call {
       @ever_rung.has(name) == ((old @ever_rung).has(name) or @ringing() == name)
     }
   }
+
+  // Whoever has answered is remembered for good, and never becomes the caller.
+  claim every name in @answerers { @ever_answered.has(name) }
+  claim every method {
+    every name: Name {
+      @ever_answered.has(name) == ((old @ever_answered).has(name) or @answerers.has(name))
+    }
+  }
+
+  claim every method { @caller == old @caller or not @ever_answered.has(@caller) }
+
+  // Nobody takes a call over while its caller is on it.
+  claim every method { @caller == old @caller or not old @is_attended }
 
 pub fn Call.new(caller: Name, owner: Name, question: Question) -> Call {
   Call { caller, owner, question }
@@ -85,13 +98,19 @@ pub fn Call.restored(kept: KeptCall) -> Call {
   claim result.to_keep() == kept
   claim not result.is_attended and result.answerers.is_empty() and result.ever_rung.is_empty()
 
-  KeptCall { caller, owner, question, deadline } = kept
-  Call { caller, owner, question, deadline, is_attended: false }
+  KeptCall { caller, owner, question, deadline, ever_answered } = kept
+  Call { caller, owner, question, deadline, ever_answered, is_attended: false }
 }
 
 // Returns none unless the call is kept.
 pub fn Call.to_keep(self) -> KeptCall? {
-  KeptCall { caller: @caller, owner: @owner, question: @question, deadline: try @deadline }
+  KeptCall {
+    caller: @caller,
+    owner: @owner,
+    question: @question,
+    deadline: try @deadline,
+    ever_answered: @ever_answered,
+  }
 }
 
 pub fn Call.expense(self, today: time.Date) -> Expense {
@@ -116,14 +135,19 @@ pub fn Call.involves(self, name: Name) -> Bool { @has_member(name) or @ringing()
 // Anyone who has been rung may pick up, however their ring ended, as long as nobody has been found.
 pub fn Call.join(edit self, name: Name) {
   claim succeeds
-    == old (@ever_rung.has(name) and not @answerers.has(name) and @search is not :found(_))
+    == old (@ever_rung.has(name)
+      and name != @caller
+      and not @answerers.has(name)
+      and @search is not :found(_))
   claim @answerers == if succeeds { old @answerers + [name] } else { old @answerers }
 
-  if not @ever_rung.has(name) or @has_member(name) or @search is :found(_) { fail Refusal.no_call }
+  is_outsider = name != @caller and not @answerers.has(name)
+  if not @ever_rung.has(name) or not is_outsider or @search is :found(_) { fail Refusal.no_call }
 
   // The ring is over. If it were left to run out, they'd count as having had their turn.
   if @ringing() == name { @search = :starting }
   @give_turn_back(name)
+  @ever_answered.push_unique(name)
   @answerers.push(name)
 }
 
@@ -202,6 +226,20 @@ pub fn Call.lose_caller(edit self) {
 pub fn Call.regain_caller(edit self) {
   claim self == Call { ..old self, is_attended: true }
 
+  @is_attended = true
+}
+
+// Someone who has answered may not, or a deputy who was cut off could come back as the caller.
+pub fn Call.take_over(edit self, name: Name) {
+  claim succeeds == old (not @is_attended and not @ever_answered.has(name))
+  claim if succeeds { @is_attended_by(name) }
+
+  if @is_attended { fail Refusal.no_call }
+  if @ever_answered.has(name) { fail Refusal.forbidden }
+
+  if @ringing() == name { @search = :interrupted(name) }
+  @give_turn_back(name)
+  @caller = name
   @is_attended = true
 }
 

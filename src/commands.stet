@@ -63,6 +63,10 @@ pub fn run(edit state: State, person: Person, command: Command, now: Now) -> Tex
     command == :keep(id, minutes) and name == person.name and at == now
   }
 
+  claim before switchboard.take_over(_, name, id) {
+    command == :take_over(id) and name == person.name and person.role is :hand | :manager
+  }
+
   claim before switchboard.hang_up(_, name, id, at) {
     command == :hang_up(id) and name == person.name and at == now
   }
@@ -169,6 +173,11 @@ fn apply(edit state: State, person: Person, command: Command, now: Now) -> Text 
       switchboard.set_estimate(edit state, person.name, id, estimate, now)
     :make_urgent(id) => switchboard.make_urgent(edit state, person.name, id, now)
     :keep(id, minutes) => switchboard.keep(edit state, person.name, id, minutes, now)
+    :take_over(id) => {
+      if not person.is_staff() { fail Refusal.forbidden }
+      switchboard.take_over(edit state, person.name, id)
+      return "OK {state.call(id).question.estimate}"
+    }
     :decide(id, verdict, amount) =>
       decisions.decide(edit state, person.name, id, verdict, amount, now)
   }

@@ -470,6 +470,7 @@ test "no request tells a client anything about another owner's horses, deputies 
     "HANGUP {id}",
     "URGENT {id}",
     "KEEP {id} 5",
+    "TAKE {id}",
     "ESTIMATE {id} 1",
     "APPROVE {id} 1",
     "DENY {id} 2",

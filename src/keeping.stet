@@ -4,7 +4,13 @@ import ./state { State }
 import ./values { Name }
 
 // All of a kept call that survives a restart.
-pub data KeptCall { caller: Name, owner: Name, question: Question, deadline: Moment }
+pub data KeptCall {
+  caller: Name,
+  owner: Name,
+  question: Question,
+  deadline: Moment,
+  ever_answered: List<Name>,
+}
 
 pub type Outcome = approved | denied | expired | hangup | unboarded
 

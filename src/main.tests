@@ -965,6 +965,100 @@ test "after a restart nobody is on a kept call or counts as rung, and its talk i
   })
 }
 
+// ## Taking over
+
+test "a hand takes over an unattended call, and its former caller is like anyone else" {
+  with_hands_alone(() => {
+    _ = keep_the_call()
+    drop_line("hal")
+    expect send("ida", "TAKE 1") == "* JOINED 1 ida\nOK 200.00"
+    expect sign_in("hal") == "OK hal hand"
+    for line in ["ESTIMATE 1 250", "TAKE 1"] { expect send("hal", line) == "ERR no_call" }
+    expect send("ida", "ESTIMATE 1 250") == "* ESTIMATE 1 250.00\nOK"
+    expect sign_in("ann") == "OK ann client\n* RING 1 ida star vet 250.00 routine abscess"
+    expect send("ann", "ANSWER 1") == "* FOUND 1 ann\nOK 250.00"
+    expect send("ann", "DENY 1 250") == "* DECIDED 1 denied 250.00 ann\nOK"
+    expect send("ann", "DECISIONS ann")
+      .ends_with("denied ann ida star vet 250.00 routine abscess\nOK")
+  })
+}
+
+test "whoever takes a call over joins those on it, hears its talk, and has it after a restart" {
+  with_hands_alone(() => {
+    _ = keep_the_call()
+    bo_answers()
+    for id in 1..=2 {
+      expect send("ida", "TAKE {id}") == "ERR no_call"
+      expect send("bo", "TAKE {id}") == "ERR forbidden"
+    }
+
+    expect send("hal", "SAY 1 vet comes at nine") == "OK"
+    drop_line("hal")
+    expect send("bo", "TAKE 1") == "* SAID 1 hal vet comes at nine\n* LEFT 1 hal\nERR forbidden"
+    expect sign_in("meg") == "OK meg manager"
+    expect send("meg", "TAKE 1") == "* JOINED 1 meg\n* SAID 1 hal vet comes at nine\nOK 200.00"
+    expect receive("bo") == "* JOINED 1 meg"
+
+    restart(["meg"])
+    expect sign_in("hal") == "OK hal hand"
+    expect sign_in("meg") == "OK meg manager\n* JOINED 1 meg"
+  })
+}
+
+// Ann has also let Ida spend 300.00.
+fn with_ida_a_deputy(scenario: fn()) {
+  with_hands_alone(() => {
+    _ = sign_in("ann")
+    expect send("ann", "DELEGATE ann ida all 300 2027-01-01 2027-01-31") == "OK 2"
+    drop_line("ann")
+    scenario()
+  })
+}
+
+test "taking a call over stops one's own ring, and the search goes on" {
+  with_ida_a_deputy(() => {
+    _ = keep_the_call()
+    drop_line("hal")
+    expect receive("ida") == "* RING 1 hal {abscess}"
+    expect send("ida", "TAKE 1") == "* STOP 1\n* JOINED 1 ida\n* WAITING 1 nobody\nOK 200.00"
+    expect send("ida", "ANSWER 1") == "ERR no_call"
+  })
+}
+
+test "someone who has ever answered a call can't take it over, even after a restart" {
+  with_ida_a_deputy(() => {
+    _ = send("hal", "CALL star vet 200 routine abscess")
+    is_kept_first = each(true, false)
+    if is_kept_first { _ = keep_for(600) }
+    for line in ["ANSWER 1", "HANGUP 1"] { expect send("ida", line).contains("OK") }
+    _ = receive("hal")
+    if not is_kept_first { _ = keep_for(600) }
+    expect send("ida", "TAKE 1") == "ERR no_call"
+    drop_line("hal")
+    expect send("ida", "TAKE 1") == "ERR forbidden"
+
+    restart(["ida"])
+    expect sign_in("ida") == "OK ida hand\n* RING 1 hal {abscess}"
+    expect send("ida", "TAKE 1") == "ERR forbidden"
+  })
+}
+
+test "someone with 20 calls can't take another over" {
+  with_hands_alone(() => {
+    _ = keep_the_call()
+    for id in 2..=21 {
+      expect send("ida", "CALL star feed 20 routine hay").ends_with("OK {id}")
+    }
+
+    expect send("ida", "TAKE 1") == "ERR no_call"
+    drop_line("hal")
+    expect send("ida", "TAKE 1") == "ERR full"
+    _ = send("ida", "HANGUP 2")
+    expect send("ida", "TAKE 1").ends_with("OK 200.00")
+    expect send("ida", "CALL star feed 20 routine hay") == "ERR full"
+  })
+}
+
 // ## Races and failures
 
 // Sends each line on its connection at the same moment. Returns the replies, without the notices.
@@ -1000,6 +1094,19 @@ test "an approval that crosses a new estimate is never for the new amount" {
     spent = last_words(send("ann", "DELEGATIONS ann"))
     expect (replies == ["OK", "ERR no_call"] and spent == "80.00 0.00 OK")
       or (replies == ["ERR stale", "OK"] and spent == "0.00 0.00 OK")
+  })
+}
+
+test "when two people go for an unattended call at once, only one gets it" {
+  with_hands_alone(() => {
+    _ = keep_the_call()
+    drop_line("hal")
+    _ = sign_in("meg")
+    (rival, line) = each(("meg", "TAKE 1"), ("hal", "HELLO hal-0123456789abcdef"))
+    replies = simulate(only: [], () => send_together([("ida", "TAKE 1"), (rival, line)]))
+    (winner, loser) = if replies[0] == "OK 200.00" { ("ida", rival) } else { (rival, "ida") }
+    expect send(winner, "URGENT 1") == "* URGENT 1\nOK"
+    expect send(loser, "URGENT 1") == "ERR no_call"
   })
 }
 

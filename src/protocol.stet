@@ -29,6 +29,7 @@ pub type Command =
   | set_estimate(id: Int, estimate: Amount)
   | make_urgent(id: Int)
   | keep(id: Int, minutes: Minutes)
+  | take_over(id: Int)
   | decide(id: Int, verdict: Verdict, amount: Amount)
 
 // The name that has to be in the people file, so that nothing is given to a misspelled one.
@@ -79,6 +80,7 @@ pub fn parse(line: [u8]) -> Request {
     ["ESTIMATE", id, estimate] => :command(:set_estimate(parse_id(id), parse_amount(estimate)))
     ["URGENT", id] => :command(:make_urgent(parse_id(id)))
     ["KEEP", id, minutes] => :command(:keep(parse_id(id), parse_minutes(minutes)))
+    ["TAKE", id] => :command(:take_over(parse_id(id)))
     ["APPROVE", id, amount] => :command(:decide(parse_id(id), :approved, parse_amount(amount)))
     ["DENY", id, amount] => :command(:decide(parse_id(id), :denied, parse_amount(amount)))
     ["DECISIONS", owner] => :query(:decisions(parse_name(owner), none))
@@ -91,7 +93,7 @@ pub fn parse(line: [u8]) -> Request {
 fn is_verb(word: Str) -> Bool {
   word is "HELLO" | "BOARD" | "UNBOARD" | "HORSES" | "DELEGATE" | "REVOKE" | "DELEGATIONS" | "QUIET"
     | "WHO" | "CALL" | "ANSWER" | "HANGUP" | "SAY" | "APPROVE" | "DENY" | "DECISIONS" | "ESTIMATE"
-    | "URGENT" | "KEEP"
+    | "URGENT" | "KEEP" | "TAKE"
 }
 
 fn parse_name(word: Str) -> Name { Name.of(word) else fail Refusal.usage }

@@ -353,13 +353,15 @@ pub fn place_call(edit state: State, caller: Name, question: Question) -> Int {
   claim if succeeds { keeps_the_found(old state, state) }
 
   owner = state.owner_of(question.horse)
-  has_room = state.calls.size() < max_calls
-    and state.calls_where(call => call.caller == caller).size < max_calls_per_caller
-  if not has_room { fail Refusal.full }
+  if state.calls.size() >= max_calls or is_at_quota(state, caller) { fail Refusal.full }
 
   state.last_call_id += 1
   state.calls.insert(state.last_call_id, Call(caller, owner, question))
   state.last_call_id
+}
+
+fn is_at_quota(state: State, caller: Name) -> Bool {
+  state.calls_where(call => call.caller == caller).size >= max_calls_per_caller
 }
 
 pub fn answer(edit state: State, name: Name, id: Int, now: Now) {
@@ -368,6 +370,7 @@ pub fn answer(edit state: State, name: Name, id: Int, now: Now) {
     == ((old state).calls.row(id) is some(asked)
       and (old state).can_decide(name, asked, now)
       and asked.ever_rung.has(name)
+      and name != asked.caller
       and not asked.answerers.has(name)
       and asked.search is not :found(_))
   claim before Call.join(_, joiner) { joiner == name }
@@ -380,7 +383,7 @@ pub fn answer(edit state: State, name: Name, id: Int, now: Now) {
   _ = state.book_of(call.owner).chain_for(name, call.expense(now.today()))
 
   tell_members(edit state, id, :joined(name))
-  state.calls.put(id, call)
+  keeping.save(edit state, id, call)
   replay(edit state, name, id)
 }
 
@@ -504,6 +507,35 @@ pub fn keep(edit state: State, name: Name, id: Int, minutes: Minutes, now: Now) 
   tell_members(edit state, id, :kept(deadline))
 }
 
+pub fn take_over(edit state: State, name: Name, id: Int) {
+  // Nobody takes a call whose caller is on it, or one that they have ever answered.
+  claim if succeeds {
+    (old state).calls.row(id) is some(before)
+      and not before.is_attended
+      and not before.ever_answered.has(name)
+      and is_own_call(state, name, id)
+  }
+
+  claim if succeeds { state.calls.differs_only_at(old state.calls, id) }
+  claim if succeeds { keeps_the_found(old state, state) }
+
+  var call = state.call(id)
+  was_being_rung = call.ringing() == name
+  call.take_over(name)
+  if is_at_quota(state, name) { fail Refusal.full }
+
+  if was_being_rung { tell_rung(edit state, id, :stop) }
+  keeping.save(edit state, id, call)
+  welcome_caller(edit state, name, id)
+}
+
+fn welcome_caller(edit state: State, name: Name, id: Int) {
+  proved require is_own_call(state, name, id)
+
+  tell_members(edit state, id, :joined(name))
+  replay(edit state, name, id)
+}
+
 // Every change to the calls starts with this, so that none depends on the timer's getting there
 // first.
 pub fn expire(edit state: State, now: Now) {
@@ -554,8 +586,7 @@ fn return_to_calls(edit state: State, name: Name) {
     var call = state.open_call(id)
     call.regain_caller()
     state.calls.put(id, call)
-    tell_members(edit state, id, :joined(name))
-    replay(edit state, name, id)
+    welcome_caller(edit state, name, id)
   }
 }
 
