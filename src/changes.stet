@@ -46,6 +46,12 @@ pub fn keep_time(stable_zone: TimeZone) {
   while tasks.sleep(time_to_next_tick()) is :woke { tick(stable_zone) }
 }
 
+// A listing can't tell from the clock that a call has expired, since an approval that came just in
+// time may still be on its way to the disk. This waits for that, and doesn't wait for the timer.
+pub fn settle_overdue_calls(stable_zone: TimeZone) {
+  if has_overdue_call() { tick(stable_zone) }
+}
+
 // These are two changes, since only the first needs room on the disk.
 fn tick(stable_zone: TimeZone) {
   tasks.isolated(() => update_records(stable_zone)) catch e {

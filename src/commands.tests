@@ -448,6 +448,7 @@ test "no request tells a client anything about another owner's horses, deputies 
     ("ann", "QUIET 00:00 00:00"),
     ("hal", "CALL star vet 1 routine why"),
     ("hal", "CALL star vet 1 routine why"),
+    ("hal", "KEEP 1 5"),
     ("bo", "ANSWER 1"),
     ("bo", "APPROVE 1 1"),
   ] {
@@ -471,6 +472,7 @@ test "no request tells a client anything about another owner's horses, deputies 
     "URGENT {id}",
     "KEEP {id} 5",
     "TAKE {id}",
+    "CALLS",
     "ESTIMATE {id} 1",
     "APPROVE {id} 1",
     "DENY {id} 2",

@@ -3,6 +3,8 @@ import ./calls { Call, Question }
 import ./state { State }
 import ./values { Name }
 
+const time_on_board = 7 * 24h
+
 // All of a kept call that survives a restart.
 pub data KeptCall {
   caller: Name,
@@ -15,6 +17,8 @@ pub data KeptCall {
 pub type Outcome = approved | denied | expired | hangup | unboarded
 
 pub data EndedCall { caller: Name, owner: Name, question: Question, outcome: Outcome, at: Moment }
+
+pub fn EndedCall.is_recent(self, now: Moment) -> Bool { now - @at < time_on_board }
 
 pub fn KeptCall.ended(self, outcome: Outcome, at: Moment) -> EndedCall {
   EndedCall { caller: @caller, owner: @owner, question: @question, outcome, at }

@@ -346,6 +346,10 @@ test "nothing that an outsider is sent depends on what has been said" {
     expect send("meg", "WHO star vet 80")
       == "PERSON ann ready\nPERSON bo ready\nPERSON cy ready\nOK"
 
+    for name in ["ann", "meg"] {
+      expect send(name, "CALLS") == "CALL 1 open - hal star vet 80.00 routine lame\nOK"
+    }
+
     // Being rung isn't being on the call, and a decision doesn't keep the talk.
     _ = send("hal", "ESTIMATE 1 400")
     _ = send("bo", "SAY 1 secret")
@@ -862,6 +866,7 @@ test "a kept call ends at its latest deadline, and nothing is spent" {
     for name in ["bo", "hal"] { expect receive(name) == "* ENDED 1 expired" }
     expect send("bo", "APPROVE 1 200") == "ERR no_call"
     expect last_words(send("bo", "DELEGATIONS ann")) == "0.00 OK"
+    expect send("ida", "CALLS") == "CALL 1 expired {deadline} hal {abscess}\nOK"
   })
 }
 
@@ -934,13 +939,18 @@ fn restart(connected: [Str], downtime: Duration = 0s) {
 
 test "a kept call survives a restart as it was last revised, and one that isn't kept doesn't" {
   with_hands_alone(() => {
-    _ = keep_the_call()
+    deadline = keep_the_call()
     for line in ["ESTIMATE 1 450", "URGENT 1", "CALL star feed 20 routine hay"] {
       expect send("hal", line).contains("OK")
     }
 
+    rest = "{deadline} hal star vet 450.00 urgent abscess"
+    expect send("ida", "CALLS")
+      == "CALL 1 kept {rest}\nCALL 2 open - hal star feed 20.00 routine hay\nOK"
+
     restart(["hal", "ida"])
     expect sign_in("ida") == "OK ida hand"
+    expect send("ida", "CALLS") == "CALL 1 unattended {rest}\nOK"
     expect sign_in("bo") == "OK bo client"
     expect sign_in("ann") == "OK ann client\n* RING 1 hal star vet 450.00 urgent abscess"
     expect send("ida", "CALL star feed 20 routine hay").ends_with("OK 3")
@@ -978,6 +988,8 @@ test "a hand takes over an unattended call, and its former caller is like anyone
     expect sign_in("ann") == "OK ann client\n* RING 1 ida star vet 250.00 routine abscess"
     expect send("ann", "ANSWER 1") == "* FOUND 1 ann\nOK 250.00"
     expect send("ann", "DENY 1 250") == "* DECIDED 1 denied 250.00 ann\nOK"
+    expect send("ann", "CALLS")
+      == "CALL 1 denied {decided_at()} ida star vet 250.00 routine abscess\nOK"
     expect send("ann", "DECISIONS ann")
       .ends_with("denied ann ida star vet 250.00 routine abscess\nOK")
   })
@@ -1056,6 +1068,106 @@ test "someone with 20 calls can't take another over" {
     _ = send("ida", "HANGUP 2")
     expect send("ida", "TAKE 1").ends_with("OK 200.00")
     expect send("ida", "CALL star feed 20 routine hay") == "ERR full"
+  })
+}
+
+// ## The board
+
+// The time of Ann's latest decision, which she looks up.
+fn decided_at() -> Text { send("ann", "DECISIONS ann").words().list()[2] }
+
+test "an unattended call is rung, answered and approved, and the board shows it" {
+  with_hands_alone(() => {
+    deadline = keep_the_call()
+    expect send("hal", "SAY 1 vet comes at nine") == "OK"
+    drop_line("hal")
+    expect send("ida", "CALLS") == "CALL 1 unattended {deadline} hal {abscess}\nOK"
+    expect sign_in("bo") == "OK bo client\n* RING 1 hal {abscess}"
+    expect send("bo", "ANSWER 1") == "* SAID 1 hal vet comes at nine\n* FOUND 1 bo\nOK 200.00"
+    expect send("bo", "APPROVE 1 200") == "* DECIDED 1 approved 200.00 bo\nOK"
+    expect last_words(send("bo", "DELEGATIONS ann")) == "200.00 OK"
+
+    expect sign_in("hal") == "OK hal hand"
+    expect sign_in("ann") == "OK ann client"
+    listing = "CALL 1 approved {decided_at()} hal {abscess}\nOK"
+    for name in ["hal", "ann"] { expect send(name, "CALLS") == listing }
+    expect send("bo", "CALLS") == "OK"
+  })
+}
+
+test "a kept call stays ended as it first ended, and is listed for 7 days" {
+  with_hands_alone(() => {
+    _ = keep_the_call()
+    bo_answers()
+    _ = sign_in("meg")
+    (name, line, status) = each(
+      ("bo", "APPROVE 1 200", "approved"),
+      ("bo", "DENY 1 200", "denied"),
+      ("hal", "HANGUP 1", "hangup"),
+      ("meg", "UNBOARD star", "unboarded"),
+    )
+    ended = Moment.from_ms(checkpoint().at)
+    expect send(name, line).ends_with("OK")
+    listing = send("ida", "CALLS")
+    at = listing.words().list()[3]
+    expect listing == "CALL 1 {status} {at} hal {abscess}\nOK"
+    expect time.parse(at) is some(moment) and (moment - ended).abs() < 100ms
+
+    restart(["hal", "ida"], downtime: 7 * 24h - 1m)
+    expect sign_in("hal") == "OK hal hand"
+    expect send("hal", "CALLS") == listing
+    wait(1m)
+    expect send("hal", "CALLS") == "OK"
+  })
+}
+
+test "a call whose deadline passes while the relay is down has expired, and rings nobody" {
+  with_hands_alone(() => {
+    deadline = keep_the_call()
+    restart(["hal", "ida"], downtime: 11h)
+    for name in ["ann", "bo", "hal"] { expect sign_in(name).lines().size == 1 }
+    listing = "CALL 1 expired {deadline} hal {abscess}\nOK"
+    expect send("ann", "CALLS") == listing
+
+    set_clock(deadline)
+    move_clock(7 * 24h - 5s)
+    wait(2s)
+    expect send("ann", "CALLS") == listing
+    wait(3s)
+    expect send("ann", "CALLS") == "OK"
+  })
+}
+
+test "an expired call stays so when the clock is set back, even after a restart" {
+  with_hands_alone(() => {
+    deadline = keep_the_call()
+    move_clock(11h)
+    listing = "CALL 1 expired {deadline} hal {abscess}\nOK"
+    expect send("ida", "CALLS") == listing
+    restart(["hal", "ida"], downtime: -11h)
+    expect sign_in("hal") == "OK hal hand"
+    expect send("hal", "CALLS") == listing
+  })
+}
+
+test "the board goes by id, and shows a client the calls placed while they owned the horse" {
+  with_one_deputy(() => {
+    _ = keep_the_call()
+    for line in ["UNBOARD star", "BOARD star cy"] { expect send("meg", line) == "OK" }
+    for id in 2..=4 {
+      expect send("hal", "CALL star feed 20 routine hay").ends_with("OK {id}")
+    }
+
+    for line in ["KEEP 3 5", "HANGUP 3", "HANGUP 4"] { expect send("hal", line).ends_with("OK") }
+    for (name, expected) in [
+      ("meg", "1 unboarded,2 open,3 hangup"),
+      ("ann", "1 unboarded"),
+      ("cy", "2 open,3 hangup"),
+      ("bo", ""),
+    ] {
+      calls = send(name, "CALLS").lines().filter(line => line.starts_with("CALL "))
+      expect calls.map(line => line.words().list()[1..3].join(" ")).join(",") == expected
+    }
   })
 }
 
@@ -1176,6 +1288,52 @@ test "while an approval is on its way to the disk, nobody is told of it or can l
   })
 }
 
+test "a call that's approved just in time is never listed as expired, however slow the disk" {
+  with_hands_alone(() => {
+    _ = keep_the_call()
+    deadline = keep_for(1)
+    bo_answers()
+    wait_until(deadline, -1s)
+    set_disk_fault(:slow(3s))
+    _ = write_bytes("bo", "APPROVE 1 200\n", 1.5s)
+    expect send("ida", "CALLS").starts_with("CALL 1 approved ")
+  })
+}
+
+test "whatever fails, a call that anyone was told is kept is still there" {
+  with_hands_alone(() => {
+    _ = send("hal", "CALL star vet 200 routine abscess")
+    bo_answers()
+    heard = simulate(() => send("hal", "KEEP 1 600") + " " + receive("bo"))
+
+    power_loss()
+    start([])
+    _ = send("laptop", "HELLO ann-0123456789abcdef")
+    listing = send("laptop", "CALLS")
+    if heard.cut_text("* KEPT 1 ").1 is some(rest) {
+      expect listing == "CALL 1 unattended {rest.words().list()[0]} hal {abscess}\nOK"
+    } else {
+      expect listing == "OK" or listing.starts_with("CALL 1 unattended ")
+    }
+  })
+}
+
+test "whatever fails, a kept call is approved and charged, or is still open and costs nothing" {
+  with_hands_alone(() => {
+    _ = keep_the_call()
+    bo_answers()
+    heard = simulate(() => send("bo", "APPROVE 1 200") + receive("hal"))
+
+    power_loss()
+    start([])
+    _ = send("laptop", "HELLO ann-0123456789abcdef")
+    outcome =
+      (send("laptop", "CALLS").words().list()[2], last_words(send("laptop", "DELEGATIONS ann")))
+    expect outcome == ("approved", "200.00 OK")
+      or (outcome == ("unattended", "0.00 OK") and not heard.contains("DECIDED"))
+  })
+}
+
 test "when two people on a call approve it at once, it's charged once" {
   with_stable(() => {
     reach("cy", 1, "80")
@@ -1220,6 +1378,7 @@ test "with a full disk a kept call still expires, and holds up no other" {
     expect receive("bo") == "* ENDED 1 expired"
     expect sign_in("ann") == "OK ann client\n* RING 2 hal star feed 400.00 routine hay"
     expect send("hal", "SAY 2 hello") == "* ENDED 1 expired\n* RINGING 2 ann\nOK"
+    expect send("ida", "CALLS").starts_with("CALL 1 expired {deadline} hal {abscess}\nCALL 2 open")
   })
 }
 

@@ -12,6 +12,7 @@ pub type Request = query(Query) | command(Command)
 
 pub type Query =
   | horses
+  | calls
   | delegations(owner: Name)
   | who(horse: Name, matter: Matter, amount: Amount)
   | decisions(owner: Name, before: Int?)
@@ -81,6 +82,7 @@ pub fn parse(line: [u8]) -> Request {
     ["URGENT", id] => :command(:make_urgent(parse_id(id)))
     ["KEEP", id, minutes] => :command(:keep(parse_id(id), parse_minutes(minutes)))
     ["TAKE", id] => :command(:take_over(parse_id(id)))
+    ["CALLS"] => :query(:calls)
     ["APPROVE", id, amount] => :command(:decide(parse_id(id), :approved, parse_amount(amount)))
     ["DENY", id, amount] => :command(:decide(parse_id(id), :denied, parse_amount(amount)))
     ["DECISIONS", owner] => :query(:decisions(parse_name(owner), none))
@@ -93,7 +95,7 @@ pub fn parse(line: [u8]) -> Request {
 fn is_verb(word: Str) -> Bool {
   word is "HELLO" | "BOARD" | "UNBOARD" | "HORSES" | "DELEGATE" | "REVOKE" | "DELEGATIONS" | "QUIET"
     | "WHO" | "CALL" | "ANSWER" | "HANGUP" | "SAY" | "APPROVE" | "DENY" | "DECISIONS" | "ESTIMATE"
-    | "URGENT" | "KEEP" | "TAKE"
+    | "URGENT" | "KEEP" | "TAKE" | "CALLS"
 }
 
 fn parse_name(word: Str) -> Name { Name.of(word) else fail Refusal.usage }

@@ -1,6 +1,7 @@
 // The requests that only read.
 import time
 import ./books { Book }
+import ./call_board
 import ./calls { Call }
 import ./delegations { Delegation, Expense }
 import ./now { Now }
@@ -16,6 +17,7 @@ const decisions_per_page = 100
 pub fn run(state: State, person: Person, query: Query, now: Now) -> Text {
   var lines = match query {
     :horses => list_horses(state, person)
+    :calls => call_board.entries(state, person, now.moment).map(entry => entry.describe())
     :delegations(owner) => list_delegations(state.book_of(owner), person, now)
     :who(horse, matter, amount) =>
       list_deciders(state, person, horse, Expense { matter, amount, day: now.today() }, now)
@@ -95,7 +97,8 @@ fn outcome(state: State, person: Person, query: Query, now: Now) -> Outcome {
   :replied(run(state, person, query, now) catch reason { return :refused(reason) })
 }
 
-// No reply or refusal depends on any open call. Nothing calls this, since it's here to be proved.
+// No reply or refusal depends on any open call, except the reply to CALLS. Nothing calls this,
+// since it's here to be proved.
 pub fn keeps_calls_private(
   edit state: State,
   person: Person,
@@ -104,7 +107,7 @@ pub fn keeps_calls_private(
   id: Int,
   other: Call?,
 ) -> Bool fails nothing {
-  claim result
+  claim result or query is :calls
 
   before = outcome(state, person, query, now)
   if other is some(call) { state.calls.put(id, call) } else { state.calls.remove(id) }

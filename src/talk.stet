@@ -112,7 +112,10 @@ fn run_request(session: Session, person: Person, request: Request, stable_zone: 
   }
 
   match request {
-    :query(query) => queries.run(database.state(), person, query, Now.read(stable_zone))
+    :query(query) => {
+      if query is :calls { changes.settle_overdue_calls(stable_zone) }
+      queries.run(database.state(), person, query, Now.read(stable_zone))
+    }
     :command(command) => {
       if command.beneficiary() is some(name) and not people.exists(name) { fail Refusal.no_person }
       changes.make(stable_zone, (state, now) => {
