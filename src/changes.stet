@@ -64,10 +64,14 @@ fn tick(stable_zone: TimeZone) {
 }
 
 fn update_records(stable_zone: TimeZone) {
-  if not has_overdue_call() and keeping.unrecorded_expiries(database.state()).is_empty() { return }
+  is_due = has_overdue_call()
+    or not keeping.unrecorded_expiries(database.state()).is_empty()
+    or not keeping.old_calls(database.state(), Clock.now()).is_empty()
+  if not is_due { return }
   make(stable_zone, (state, now) => {
     switchboard.expire(edit state, now)
     keeping.record_expiries(edit state)
+    keeping.forget_old_calls(edit state, now.moment)
   }, is_vital: true)
 }
 

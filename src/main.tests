@@ -1118,6 +1118,11 @@ test "a kept call stays ended as it first ended, and is listed for 7 days" {
     expect send("hal", "CALLS") == listing
     wait(1m)
     expect send("hal", "CALLS") == "OK"
+
+    // Its record is gone, and not just hidden.
+    wait(1s)
+    move_clock(-1h)
+    expect send("hal", "CALLS") == "OK"
   })
 }
 

@@ -5,7 +5,7 @@ import ./audit
 import ./books { Book, has_standing }
 import ./calls { Call, Question }
 import ./delegations { Expense }
-import ./keeping { EndedCall, KeptCall }
+import ./keeping { EndedCall, EndedIndexes, KeptCall }
 import ./now { Now }
 import ./phones { Phones }
 import ./quiet { QuietHours }
@@ -36,7 +36,7 @@ pub data State {
   decisions: store.Table<(Name, Int), Decision> = store.Table(),  // By owner and call.
   last_call_id: Int = 0,
   kept_calls: store.Table<Int, KeptCall> = store.Table(),
-  ended_calls: store.Table<Int, EndedCall> = store.Table(),  // Only those that were kept.
+  ended_calls: store.Table<Int, EndedCall, store.InMemory, EndedIndexes> = store.Table(),
 
   // These depend on connections, so they aren't saved, apart from what's in `kept_calls`. They're
   // here so that an approval and the news of it are one change.
