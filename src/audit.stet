@@ -1,7 +1,9 @@
 // The checks that `State.rules` makes on each change. They share no code with the commands. None
 // can test dates, since the State doesn't know the stable's zone.
 import ./books { Book }
+import ./calls { Call }
 import ./delegations { Delegation }
+import ./keeping { EndedCall, KeptCall }
 import ./state { Decision }
 import ./values { Amount, Name }
 
@@ -44,4 +46,31 @@ fn charge_to(id: Int, decision: Decision) -> Amount {
 
 fn find_link(book: Book, id: Int) -> read Delegation? {
   book.delegations.first_where(delegation => delegation.id == id)
+}
+
+pub fn is_saved_as(call: Call, saved: KeptCall?) -> Bool {
+  kept = saved else return call.deadline is none
+  call.deadline == kept.deadline
+    and (call.caller, call.owner, call.question) == (kept.caller, kept.owner, kept.question)
+    and call.ever_answered == kept.ever_answered
+}
+
+// A call expires at its deadline, or else ends before it. It's decided exactly as its decision
+// says.
+pub fn is_end_of(ended: EndedCall, kept: KeptCall, decision: Decision?) -> Bool {
+  is_timely = if ended.outcome is :expired {
+    ended.at == kept.deadline
+  } else {
+    ended.at < kept.deadline
+  }
+
+  is_as_decided = if decision is some(made) {
+    made.verdict.name == ended.outcome.name and made.at == ended.at
+  } else {
+    ended.outcome is not :approved | :denied
+  }
+
+  is_timely
+    and is_as_decided
+    and (ended.caller, ended.owner, ended.question) == (kept.caller, kept.owner, kept.question)
 }

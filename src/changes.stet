@@ -69,9 +69,10 @@ fn update_records(stable_zone: TimeZone) {
     or not keeping.old_calls(database.state(), Clock.now()).is_empty()
   if not is_due { return }
   make(stable_zone, (state, now) => {
+    // This comes first, since a call's end may not be recorded and forgotten in one change.
+    keeping.forget_old_calls(edit state, now.moment)
     switchboard.expire(edit state, now)
     keeping.record_expiries(edit state)
-    keeping.forget_old_calls(edit state, now.moment)
   }, is_vital: true)
 }
 

@@ -1143,6 +1143,18 @@ test "a call whose deadline passes while the relay is down has expired, and ring
   })
 }
 
+test "a call that expired over 7 days before a restart is never listed, and is forgotten" {
+  with_hands_alone(() => {
+    _ = keep_the_call()
+    restart(["hal", "ida"], downtime: 8 * 24h)
+    _ = sign_in("hal")
+    expect send("hal", "CALLS") == "OK"
+    wait(3s)
+    move_clock(-48h)
+    expect send("hal", "CALLS") == "OK"
+  })
+}
+
 test "an expired call stays so when the clock is set back, even after a restart" {
   with_hands_alone(() => {
     deadline = keep_the_call()

@@ -79,7 +79,43 @@ pub State is saved_state.Stored {
     })
 
     tx.guard_rule("a delegation changes only by the approvals that name it", books_follow)
+
+    guard_kept_calls(before, after, edit tx)
   }
+}
+
+fn guard_kept_calls(before: State, after: State, edit tx: saved_state.Tx) {
+  are_saved = after.calls.all_changes(before.calls, (id, _, row) => {
+    call = row else return true
+    audit.is_saved_as(call, after.kept_calls.get(id)) and not after.ended_calls.has(id)
+  })
+
+  tx.guard_rule("a kept call is saved with each change to it", are_saved)
+
+  are_accounted_for = after.kept_calls.all_changes(before.kept_calls, (id, _, row) => {
+    if row is none { return after.ended_calls.has(id) }
+    after.calls.get(id) is some(call) and audit.is_saved_as(call, row)
+  })
+
+  tx.guard_rule("a kept call stays saved until its end is", are_accounted_for)
+
+  end_once = after.ended_calls.all_changes(before.ended_calls, (id, earlier, row) => {
+    ended = row else return true
+    kept = before.kept_calls.get(id) else return false
+    earlier is none
+      and not after.calls.has(id)
+      and not after.kept_calls.has(id)
+      and audit.is_end_of(ended, kept, after.decisions.get((kept.owner, id)))
+  })
+
+  tx.guard_rule("a kept call ends in one way", end_once)
+
+  are_in_time = after.decisions.all_changes(before.decisions, ((_, id), _, row) => {
+    kept = before.kept_calls.get(id) else return not before.ended_calls.has(id)
+    row is some(decision) and decision.at < kept.deadline and after.ended_calls.has(id)
+  })
+
+  tx.guard_rule("a decision on a kept call comes before its deadline, and ends it", are_in_time)
 }
 
 pub fn State.owner_of(self, horse: Name) -> Name {

@@ -1,6 +1,7 @@
 // These tests break each rule in `State.rules` on purpose, which the commands never do.
 import time
 import ./delegations { Terms }
+import ./keeping { Outcome }
 
 const day = time.Date { year: 2027, month: 1, day: 7 }
 
@@ -152,4 +153,71 @@ test "a delegation can't be rewritten or brought back, and a book can't be lost 
   }
 
   expect not is_allowed(before, after)
+}
+
+// ## Kept calls
+
+const deadline = Moment.epoch() + 1h
+
+fn state_with_kept_call() -> State {
+  var state = State {}, call = Call("hal", "ann", approval.question)
+  call.keep(deadline)
+  keeping.save(edit state, 1, call)
+  state
+}
+
+test "a kept call can't change without being saved, or be dropped from the disk" {
+  before = state_with_kept_call()
+  expect is_allowed(State {}, before)
+
+  var after = copy before, call = before.open_call(1)
+  call.keep(deadline + 1h)
+  match each("unsaved", "only saved", "dropped") {
+    "unsaved" => after.calls.put(1, call)
+    "only saved" => after.kept_calls.put(1, call.to_keep() else panic("it's kept"))
+    else => {
+      after.calls.remove(1)
+      after.kept_calls.remove(1)
+    }
+  }
+
+  expect not is_allowed(before, after)
+}
+
+fn State.end(edit self, outcome: Outcome, at: Moment) {
+  keeping.record_end(edit self, 1, outcome, at)
+  @calls.remove(1)
+}
+
+test "a kept call that has ended can't open again, end another way or be decided" {
+  var before = state_with_kept_call()
+  call = before.open_call(1)
+  before.end(:hangup, Moment.epoch())
+
+  var after = copy before
+  match each("reopened", "rewritten", "decided") {
+    "reopened" => keeping.save(edit after, 1, call)
+    "rewritten" => _ = after.ended_calls.update(1, ended => { ended.outcome = :unboarded })
+    else => after.decisions.insert(("ann", 1), Decision { ..approval, links: [] })
+  }
+
+  expect not is_allowed(before, after)
+}
+
+test "a kept call is decided only before its deadline, and ends as it was decided" {
+  before = state_with_kept_call()
+  (at, outcome, is_decided) = (each(deadline - 1us, deadline), each(Outcome.all), each(true, false))
+  var after = copy before
+  if is_decided {
+    after.decisions.insert(("ann", 1), Decision { ..approval, at, links: [] })
+  }
+
+  after.end(outcome, at)
+
+  expect is_allowed(before, after) == match outcome {
+    :approved => is_decided and at < deadline
+    :denied => false
+    :expired => not is_decided and at == deadline
+    :hangup | :unboarded => not is_decided and at < deadline
+  }
 }
