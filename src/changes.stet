@@ -33,11 +33,7 @@ pub fn take_outbox(session: Session) -> Outbox {
 // This has to come before any other change, which would take a kept call that isn't open to have
 // expired.
 pub fn restore_calls(stable_zone: TimeZone) {
-  make(stable_zone, (state, now) => {
-    keeping.restore(edit state)
-    switchboard.expire(edit state, now)
-    switchboard.advance(edit state, now)
-  }, is_vital: true)
+  make(stable_zone, (state, now) => switchboard.start(edit state, now), is_vital: true)
 }
 
 // Rings run out, quiet hours begin and end, and delegations and calls expire, without anyone

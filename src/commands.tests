@@ -4,7 +4,7 @@ import random
 import time
 import server/saved_state
 import ./now { TimeZone }
-import ./phones { Session }
+import ./phones { Phones, Session }
 import ./queries
 
 const names: List<Name> = ["ann", "bo", "cy", "dee", "hal"]  // Ann owns the horse, and Hal calls.
@@ -19,7 +19,10 @@ data Asking {
   matter: Str,
   cents: Int,
   is_urgent: Bool,
+  caller: Name = "hal",
+  deadline: Int? = none,
   on_call: List<Name> = ["hal"],
+  ever_answered: List<Name> = [],
   had_turn: List<Name> = [],
   hung_up: List<Name> = [],  // That's how their last turn ended.
   idle_since: Int? = none,
@@ -41,11 +44,44 @@ data Model {
   seconds: Int = 0,
   grants: List<Grant> = [],
   asking: Map<Int, Asking> = Map(),
+  ended: List<(Int, Text, Int)> = [],  // Each kept call's id, its line on the board, and its end.
   quiet_from_hour: Map<Name, Int> = Map(),  // Quiet hours last for 12.
   away: List<Name> = [],
 }
 
 fn Model.day(self) -> Int { @seconds / day_seconds }
+
+fn board_line(id: Int, status: Str, seconds: Int?, asking: Asking) -> Text {
+  at: Text = if seconds is some(n) { time.format(Moment.from_seconds(n) + 5h) } else { "-" }
+  urgency = if asking.is_urgent { "urgent" } else { "routine" }
+  "CALL {id} {status} {at} {asking.caller} star {asking.matter} {money(asking.cents)} {urgency} why"
+}
+
+fn Model.end(edit self, id: Int, status: Str, at: Int) {
+  asking = @asking[id]
+  if asking.deadline is not none { @ended.push((id, board_line(id, status, at, asking), at)) }
+  @asking.retain((other, _) => other != id)
+}
+
+fn Model.board(self) -> List<Text> {
+  var lines = @ended
+    .filter(((_, _, at)) => @seconds < at + 7 * day_seconds)
+    .map(((id, line, _)) => (id, line))
+  for id, asking in @asking {
+    is_attended = asking.on_call.has(asking.caller)
+    status = if asking.deadline is none {
+      "open"
+    } else if is_attended {
+      "kept"
+    } else {
+      "unattended"
+    }
+
+    lines.push((id, board_line(id, status, asking.deadline, asking)))
+  }
+
+  lines.sorted().map(((_, line)) => line)
+}
 
 // Every chain that starts with `so_far`, and uses no grant twice. It may go in circles.
 fn all_chains(
@@ -83,14 +119,14 @@ fn Model.has_standing(self, name: Name) -> Bool {
 fn Model.may_ring(self, name: Name, asking: Asking) -> Bool {
   is_quiet =
     @quiet_from_hour.get(name) is some(from) and (@seconds / 3_600 - from).floor_mod(24) < 12
-  name != "hal"
+  name != asking.caller
     and not @away.has(name)
     and not asking.had_turn.has(name)
     and (asking.is_urgent or not is_quiet)
 }
 
-// Returns the start of each RING that should be sent, and of each LEFT that tells someone that
-// they've been taken off, with the name of who gets it.
+// Returns the start of each RING that should be sent, each ENDED for an expiry, and each LEFT that
+// tells someone that they've been taken off, with the name of who gets it.
 fn Model.settle(edit self) -> List<Text> {
   today = @day()
   @grants.retain(grant => grant.last >= today)
@@ -99,7 +135,13 @@ fn Model.settle(edit self) -> List<Text> {
   var notices = List<Text>()
   for id in @asking.keys() {
     var asking = @asking[id]
-    cut_off = asking.on_call.filter(name => name != "hal" and not @has_standing(name))
+    if asking.deadline is some(deadline) and @seconds >= deadline {
+      for name in asking.on_call { notices.push("{name} ENDED {id}") }
+      @end(id, "expired", deadline)
+      continue
+    }
+
+    cut_off = asking.on_call.filter(name => name != asking.caller and not @has_standing(name))
     asking.on_call.retain(name => not cut_off.has(name))
     for name in cut_off { notices.push("{name} LEFT {id}") }
 
@@ -111,7 +153,7 @@ fn Model.settle(edit self) -> List<Text> {
     }
 
     able = @chains_for(asking).map(((_, holder)) => holder)
-    is_found = able.any(name => name != "hal" and asking.on_call.has(name))
+    is_found = able.any(name => name != asking.caller and asking.on_call.has(name))
     if asking.had_decider and not is_found { asking.had_turn.clear() }
     asking.had_decider = is_found
     pause = if asking.is_urgent { 60 } else { 30 * 60 }
@@ -154,6 +196,7 @@ type Stable {
   model: Model = Model {},
   start: MonotonicTime,
   steps: Int = 0,
+  keeps_calls: Bool = false,  // Callers also come and go, and the relay restarts.
   rng: random.Rng,
 }
 
@@ -214,7 +257,7 @@ fn Stable.revoke(edit self, name: Name) {
 }
 
 fn Stable.call(edit self) {
-  if @model.asking.size == 2 { return }
+  if @model.asking.size == 2 or @model.away.has("hal") { return }
   asking = Asking {
     matter: matters[@rng.below(2)],
     cents: @rng.below(6),
@@ -227,11 +270,13 @@ fn Stable.call(edit self) {
   @model.asking[id] = asking
 }
 
-fn Stable.come_or_go(edit self, name: Name) {
-  if name == "hal" { return }
+// Returns the start of each JOINED that tells someone that they're back on a call.
+fn Stable.come_or_go(edit self, name: Name) -> List<Text> {
+  if name == "hal" and not @keeps_calls { return [] }
   if @model.away.has(name) {
     switchboard.connect(edit @state, session_of(name), true, @now())
-    return @model.away.retain(other => other != name)
+    @model.away.retain(other => other != name)
+    return @model.bring_back(name)
   }
 
   if @rng.below(2) == 0 {
@@ -242,6 +287,7 @@ fn Stable.come_or_go(edit self, name: Name) {
     @model.away.push(name)
   }
 
+  @model.asking.retain((_, asking) => asking.caller != name or asking.deadline is not none)
   for id in @model.asking.keys() {
     edit asking = @model.asking[id]
     asking.on_call.retain(other => other != name)
@@ -252,6 +298,58 @@ fn Stable.come_or_go(edit self, name: Name) {
       asking.lost_a_ring.push(name)
     }
   }
+
+  if @model.away.has(name) { [] } else { @model.bring_back(name) }
+}
+
+fn Model.bring_back(edit self, name: Name) -> List<Text> {
+  ids = @asking.keys().filter(id => @asking[id].caller == name)
+  for id in ids { @asking[id].on_call.push(name) }
+  ids.map(id => "{name} JOINED {id}")
+}
+
+// The tables that aren't saved are emptied.
+fn Stable.restart(edit self) {
+  @state.calls.clear()
+  @state.phones = Phones()
+  switchboard.start(edit @state, @now())
+
+  @model.away = names
+  @model.asking.retain((_, asking) => asking.deadline is not none)
+  for id in @model.asking.keys() {
+    Asking { matter, cents, is_urgent, caller, deadline, ever_answered, .. } = @model.asking[id]
+    @model.asking[id] = Asking {
+      matter,
+      cents,
+      is_urgent,
+      caller,
+      deadline,
+      ever_answered,
+      on_call: [],
+    }
+  }
+}
+
+// Returns the start of each JOINED that tells someone that they've taken the call over.
+fn Stable.keep_or_take(edit self, name: Name, id: Int) -> List<Text> {
+  var asking = @model.asking[id]
+  if asking.on_call.has(asking.caller) {
+    expect @send(name, "TAKE {id}") is none
+    if name != asking.caller { expect @send(name, "KEEP {id} 1") is none }
+    minutes = [1, 30, 600, 4_320][@rng.below(4)]
+    expect @send(asking.caller, "KEEP {id} {minutes}") is not none
+    @model.asking[id].deadline = @model.seconds + 60 * minutes
+    return []
+  }
+
+  may = not asking.ever_answered.has(name)
+  expect (@send(name, "TAKE {id}") is not none) == may
+  if not may { return [] }
+  asking.caller = name
+  asking.on_call.push(name)
+  if asking.rung == name { asking.rung = none }
+  @model.asking[id] = asking
+  ["{name} JOINED {id}"]
 }
 
 // Returns the start of each SAID that should be sent.
@@ -260,10 +358,11 @@ fn Stable.act_on_call(edit self, name: Name, id: Int) -> List<Text> {
   chains = @model.chains_for(asking)
   own_chain = chains.first_where(((_, holder)) => holder == name)
   is_on = asking.on_call.has(name)
+  is_attended = asking.on_call.has(asking.caller)
   var heard = List<Text>()
   match @rng.below(8) {
     0..=2 if not is_on => {
-      is_found = chains.any(((_, holder)) => holder != "hal" and asking.on_call.has(holder))
+      is_found = chains.any(((_, holder)) => holder != asking.caller and asking.on_call.has(holder))
       if is_found or not asking.ever_rung.has(name) {
         expect @reply_to_client(name, "ANSWER {id}") == "no_call"
       } else if own_chain is none {
@@ -271,6 +370,7 @@ fn Stable.act_on_call(edit self, name: Name, id: Int) -> List<Text> {
       } else {
         expect @send(name, "ANSWER {id}") is not none
         asking.on_call.push(name)
+        asking.ever_answered.push(name)
         asking.had_turn.retain(other => other != name)
       }
     }
@@ -284,11 +384,16 @@ fn Stable.act_on_call(edit self, name: Name, id: Int) -> List<Text> {
           if ids.has(grant.id) { grant.left -= charge }
         }
 
-        @model.asking.retain((other, _) => other != id)
+        @model.end(id, if verb == "DENY" { "denied" } else { "approved" }, @model.seconds)
         return []
       }
     }
-    4 if name != "hal" => {
+    4 if name == asking.caller and @keeps_calls => {
+      expect @send(name, "HANGUP {id}") is not none
+      @model.end(id, "hangup", @model.seconds)
+      return []
+    }
+    4 if name != asking.caller => {
       may = is_on or asking.rung == name
       expect (@send(name, "HANGUP {id}") is not none) == may
       asking.on_call.retain(other => other != name)
@@ -298,14 +403,14 @@ fn Stable.act_on_call(edit self, name: Name, id: Int) -> List<Text> {
         asking.had_decider = false
       }
     }
-    5 => {
+    5 if is_attended => {
       cents = @rng.below(10)
-      @send("hal", "ESTIMATE {id} {money(cents)}")
+      @send(asking.caller, "ESTIMATE {id} {money(cents)}")
       if cents > asking.cents { asking.start_turns_again(@model.seconds) }
       asking.cents = cents
     }
-    6 if name == "hal" => {
-      @send("hal", "URGENT {id}")
+    6 if name == asking.caller => {
+      @send(name, "URGENT {id}")
       if not asking.is_urgent { asking.start_turns_again(@model.seconds) }
       asking.is_urgent = true
     }
@@ -325,13 +430,15 @@ fn Stable.take_step(edit self) {
   @steps += 1
   name = names[@rng.below(5)]
   var expected = List<Text>()
-  match @rng.below(20) {
-    0 => @come_or_go(name)
+  match @rng.below(if @keeps_calls { 26 } else { 20 }) {
+    0 => expected = @come_or_go(name)
     1 => {
       @model.seconds += [10, 30, 60, 30 * 60, 8 * 3_600, 8 * 3_600][@rng.below(6)]
+      switchboard.expire(edit @state, @now())
       switchboard.advance(edit @state, @now())
+      if @keeps_calls and @rng.below(2) == 0 { keeping.record_expiries(edit @state) }
     }
-    _ if @model.away.has(name) => @come_or_go(name)
+    _ if @model.away.has(name) => expected = @come_or_go(name)
     2..=6 => @delegate(name)
     7 => @revoke(name)
     8 => {
@@ -341,6 +448,15 @@ fn Stable.take_step(edit self) {
       @model.quiet_from_hour[name] = from - hours_ahead
     }
     9..=10 => @call()
+    20..=22 => {
+      if @model.asking.keys().get(@rng.below(2)) is some(id) { expected = @keep_or_take(name, id) }
+    }
+    23 if @rng.below(4) == 0 => @restart()
+    23..=25 => {
+      if @model.asking.values().get(@rng.below(2)) is some(asking) {
+        expected = @come_or_go(asking.caller)
+      }
+    }
     else => {
       if @model.asking.keys().get(@rng.below(2)) is some(id) { expected = @act_on_call(name, id) }
     }
@@ -348,6 +464,8 @@ fn Stable.take_step(edit self) {
 
   expected.append(@model.settle())
   expect @take_notices().sorted() == expected.sorted()
+
+  expect @reply_to_client("ann", "CALLS") == (@model.board() + ["OK"]).join("\n")
 
   left = @state.book_of("ann").standing_delegations(@now().today()).map(delegation => {
     (delegation.id, (delegation.terms.limit - delegation.spent).units)
@@ -364,8 +482,9 @@ fn Stable.take_notices(edit self) -> List<Text> {
     for line in @state.phones.take_outbox(session_of(name)).text.lines() {
       words = line.words().list()
       is_new_speech = words[1] == "SAID" and words[4] == "step-{@steps}"
-      is_taken_off = words[1] == "LEFT" and words[3] == name
-      if words[1] == "RING" or is_new_speech or is_taken_off {
+      is_about_them = words[1] is "LEFT" | "JOINED" and words[3] == name
+      is_expiry = words[1] == "ENDED" and words[3] == "expired"
+      if words[1] == "RING" or is_new_speech or is_about_them or is_expiry {
         found.push("{name} {words[1]} {words[2]}")
       }
     }
@@ -378,6 +497,13 @@ test "who is rung, who hears, who may approve and what's left all match the mode
   set_time_limit(120s)
   var stable = Stable(each(0..150))
   for _ in 0..300 { stable.take_step() }
+}
+
+test "they still match when calls are kept, left and taken over, and so does the board" {
+  set_time_limit(120s)
+  var stable = Stable(each(0..100))
+  stable.keeps_calls = true
+  for _ in 0..400 { stable.take_step() }
 }
 
 // ## Quotas

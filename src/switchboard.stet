@@ -560,6 +560,13 @@ pub fn expire(edit state: State, now: Now) {
   }
 }
 
+// After a restart, each kept call waits for someone to ring, unless its deadline has passed.
+pub fn start(edit state: State, now: Now) {
+  keeping.restore(edit state)
+  expire(edit state, now)
+  advance(edit state, now)
+}
+
 // ## Connections
 
 pub fn connect(edit state: State, session: Session, is_staff: Bool, now: Now) {
