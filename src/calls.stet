@@ -51,7 +51,8 @@ pub type Call {
   pub readonly ever_rung: List<Name> = [],
   pub readonly ever_answered: List<Name> = [],
   pub readonly bad_phones: List<Name> = [],  // Those who have lost their line while being rung.
-  remarks: List<Remark> = [],                // The latest that were said, for whoever joins next.
+  // The latest that were said, for whoever joins next. Copies of a call share them.
+  remarks: List<Frozen<Remark>> = [],
 }
   // Only a kept call outlasts its caller's line.
   claim @is_attended or @deadline is not none
@@ -253,11 +254,11 @@ fn Call.start_turns_again(edit self, now: MonotonicTime) {
   if @ringing() is some(name) { @search = :ringing(name, now + ring_time) }
 }
 
-pub fn Call.latest_remarks(self) -> [Remark] { @remarks }
+pub fn Call.latest_remarks(self) -> [Frozen<Remark>] { @remarks }
 
 pub fn Call.remember(edit self, remark: Remark) {
   if @remarks.size == max_remarks_kept { _ = @remarks.remove(0) }
-  @remarks.push(remark)
+  @remarks.push(Frozen.of(remark))
 }
 
 // Brings the search up to date. The candidates are in the order that they should be rung.
