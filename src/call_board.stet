@@ -44,6 +44,10 @@ pub fn entries(state: State, person: Person, now: Moment) -> List<Entry> {
     state.calls.all().keys() + state.kept_calls.all().keys() + state.ended_calls.all().keys()
   ids.sort()
   ids.dedup()
+  prove every id: Int {
+    if state.calls.has(id) or state.kept_calls.has(id) or state.ended_calls.has(id) { ids.has(id) }
+  }
+
   ids.filter_map(id => {
     entry = try entry_for(state, id, now)
     if person.is_staff() or person.name == entry.owner { entry } else { none }
@@ -51,6 +55,8 @@ pub fn entries(state: State, person: Person, now: Moment) -> List<Entry> {
 }
 
 fn entry_for(state: State, id: Int, now: Moment) -> Entry? {
+  claim if result is some(entry) { entry.id == id }
+
   // An open call is always shown, and one that has ended is shown as it's recorded, for 7 days.
   claim if state.calls.row(id) is some(call) {
     result is some(entry) and entry.status is not :ended(_, _) and entry.owner == call.owner

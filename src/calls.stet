@@ -290,6 +290,13 @@ pub fn Call.advance(edit self, candidates: [Candidate], now: MonotonicTime) {
     }
   }
 
+  // However many bad phones there are, they keep nobody from their first ring.
+  claim if @search is :ringing(name, _) and (old self).ringing() != name and @bad_phones.has(name) {
+    every candidate in candidates {
+      if @is_due_a_ring(candidate) { (old @ever_rung).has(candidate.name) }
+    }
+  }
+
   claim if @search is :waiting(_) {
     not any candidate in candidates { @is_due_a_ring(candidate) }
   }

@@ -130,6 +130,14 @@ pub fn run(edit state: State, person: Person, command: Command, now: Now) -> Tex
     if (old state).calls.row(id)?.deadline is some(deadline) { now.moment < deadline }
   }
 
+  // Before then, only a decision, its caller's hanging up or its horse's leaving ends it.
+  claim if succeeds {
+    every id: Int {
+      switchboard.is_still_kept(id, old state, state, now)
+        or may_end(id, old state, person, command)
+    }
+  }
+
   switchboard.expire(edit state, now)
   reply = apply(edit state, person, command, now)
 
@@ -138,7 +146,24 @@ pub fn run(edit state: State, person: Person, command: Command, now: Now) -> Tex
   reply
 }
 
+spec fn may_end(id: Int, state: State, person: Person, command: Command) -> Bool {
+  call = state.calls.row(id) else return false
+  match command {
+    :decide(decided, _, _) => decided == id
+    :hang_up(hung_up) => hung_up == id and call.is_attended_by(person.name)
+    :unboard(horse) => horse == call.question.horse
+    else => false
+  }
+}
+
 fn apply(edit state: State, person: Person, command: Command, now: Now) -> Text {
+  claim if succeeds {
+    every id: Int {
+      switchboard.is_still_kept(id, old state, state, now)
+        or may_end(id, old state, person, command)
+    }
+  }
+
   claim if succeeds and command is not :hang_up(_) { switchboard.keeps_the_found(old state, state) }
 
   match command {

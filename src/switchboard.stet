@@ -252,7 +252,7 @@ fn advance_searches(edit state: State, now: Now) {
     prove is_advanced(old state, before, call, now)
     if call.search == before.search {
       // New turns aren't news while there's still nobody to ring.
-      if call.waiting_since != before.waiting_since { state.calls.put(id, call) }
+      if call != before { state.calls.put(id, call) }
       continue
     }
 
@@ -273,7 +273,7 @@ fn advance_searches(edit state: State, now: Now) {
     is_advanced(old state, (old state).calls.row(id), state.calls.row(id), now)
   } by {
     if open_calls.find_where(entry => entry.0 == id) is some(at) {
-      prove (old state).calls.row(id) == open_calls[at].1
+      prove identical((old state).calls.row(id), some(open_calls[at].1))
       prove is_advanced(old state, open_calls[at].1, state.calls.row(id), now)
     }
   }
@@ -287,9 +287,6 @@ fn advanced(state: State, before: Call, now: Now, edit presences: Map<Name, Pres
   proved require is_fresh(presences, state, now)
   claim is_fresh(presences, state, now)
   claim is_advanced(state, before, result, now) and result.answerers == before.answerers
-  claim if result.search == before.search and result.waiting_since == before.waiting_since {
-    result == before
-  }
 
   chains = state.book_of(before.owner).deciders(before.expense(now.today()))
   var candidates = List<Candidate>()
@@ -350,7 +347,9 @@ pub fn place_call(edit state: State, caller: Name, question: Question) -> Int {
       and call.answerers.is_empty()
   }
 
-  claim if succeeds { keeps_the_found(old state, state) }
+  claim if succeeds {
+    keeps_the_found(old state, state) and keeps_the_kept(old state, state)
+  }
 
   owner = state.owner_of(question.horse)
   if state.calls.size() >= max_calls or is_at_quota(state, caller) { fail Refusal.full }
@@ -374,7 +373,9 @@ pub fn answer(edit state: State, name: Name, id: Int, now: Now) {
       and not asked.answerers.has(name)
       and asked.search is not :found(_))
   claim before Call.join(_, joiner) { joiner == name }
-  claim if succeeds { keeps_the_found(old state, state) }
+  claim if succeeds {
+    keeps_the_found(old state, state) and keeps_the_kept(old state, state)
+  }
 
   var call = state.call(id)
   call.join(name)
@@ -390,6 +391,7 @@ pub fn answer(edit state: State, name: Name, id: Int, now: Now) {
 // The caller ends a call by hanging up, and anyone else passes it on.
 pub fn hang_up(edit state: State, name: Name, id: Int, now: Now) {
   claim if succeeds and state.calls.row(id) is some(after) { not after.involves(name) }
+  claim if succeeds and not is_own_call(old state, name, id) { keeps_the_kept(old state, state) }
   claim if succeeds { state.calls.differs_only_at(old state.calls, id) }
 
   call = state.call(id)
@@ -400,6 +402,7 @@ pub fn hang_up(edit state: State, name: Name, id: Int, now: Now) {
 }
 
 fn leave(edit state: State, name: Name, id: Int, has_passed: Bool) {
+  proved require not has_passed or state.calls.row(id)?.caller != name
   claim state.calls.row(id) is some(after)
     and not after.involves(name)
     and after.passed.has(name) == has_passed
@@ -426,7 +429,10 @@ pub fn say(edit state: State, id: Int, remark: Remark) {
   // Only someone on the call may speak, and their words go to that call and no other.
   claim succeeds == ((old state).calls.row(id) is some(asked) and asked.has_member(remark.speaker))
   claim before tell(_, _, told_id, _, _) { told_id == id }
-  claim if succeeds { keeps_the_found(old state, state) }
+  claim if succeeds {
+    keeps_the_found(old state, state) and keeps_the_kept(old state, state)
+  }
+
   claim if succeeds { state.calls.differs_only_at(old state.calls, id) }
 
   var call = state.call(id)
@@ -454,7 +460,9 @@ pub fn set_estimate(edit state: State, name: Name, id: Int, estimate: Amount, no
       and if estimate > before.question.estimate { after.has_fresh_turns(now.steady) }
   }
 
-  claim if succeeds { keeps_the_found(old state, state) }
+  claim if succeeds {
+    keeps_the_found(old state, state) and keeps_the_kept(old state, state)
+  }
 
   revise(edit state, name, id, :estimate(estimate), call => call.set_estimate(estimate, now.steady))
 }
@@ -467,7 +475,9 @@ pub fn make_urgent(edit state: State, name: Name, id: Int, now: Now) {
       and if not before.question.is_urgent { after.has_fresh_turns(now.steady) }
   }
 
-  claim if succeeds { keeps_the_found(old state, state) }
+  claim if succeeds {
+    keeps_the_found(old state, state) and keeps_the_kept(old state, state)
+  }
 
   revise(edit state, name, id, :urgent, call => call.make_urgent(now.steady))
 }
@@ -492,13 +502,29 @@ fn own_call(state: State, name: Name, id: Int) -> Call {
 
 // ## Kept calls
 
+// **Never lost.** If this call was kept, and its deadline hasn't come, it's still open and kept.
+pub spec fn is_still_kept(id: Int, before: State, after: State, now: Now) -> Bool {
+  if before.calls.row(id)?.deadline is some(deadline) and now.moment < deadline {
+    after.calls.row(id)?.deadline is not none
+  }
+}
+
+// Every call that was kept is still open and kept.
+pub spec fn keeps_the_kept(before: State, after: State) -> Bool {
+  every id: Int {
+    if before.calls.row(id)?.deadline is not none { after.calls.row(id)?.deadline is not none }
+  }
+}
+
 pub fn keep(edit state: State, name: Name, id: Int, minutes: Minutes, now: Now) {
   claim succeeds == is_own_call(old state, name, id)
   claim if succeeds {
     state.calls.row(id)?.deadline == now.moment + Duration.from_seconds(60 * minutes)
   }
 
-  claim if succeeds { keeps_the_found(old state, state) }
+  claim if succeeds {
+    keeps_the_found(old state, state) and keeps_the_kept(old state, state)
+  }
 
   var call = own_call(state, name, id)
   deadline = now.moment + 1m * minutes
@@ -517,7 +543,9 @@ pub fn take_over(edit state: State, name: Name, id: Int) {
   }
 
   claim if succeeds { state.calls.differs_only_at(old state.calls, id) }
-  claim if succeeds { keeps_the_found(old state, state) }
+  claim if succeeds {
+    keeps_the_found(old state, state) and keeps_the_kept(old state, state)
+  }
 
   var call = state.call(id)
   was_being_rung = call.ringing() == name
@@ -571,6 +599,20 @@ pub fn start(edit state: State, now: Now) {
 
 pub fn connect(edit state: State, session: Session, is_staff: Bool, now: Now) {
   claim renews_turns(old state, state)
+  claim every id: Int { is_still_kept(id, old state, state, now) }
+
+  // They're back on their own calls exactly if they're staff, and no other caller comes or goes.
+  claim every id: Int {
+    if (old state).calls.row(id) is some(was) and state.calls.row(id) is some(call) {
+      call.caller == was.caller
+        and call.is_attended
+          == if was.caller != session.name {
+            was.is_attended
+          } else {
+            is_staff or (was.is_attended and not (old state).phones.is_connected(session.name))
+          }
+    }
+  }
 
   // Signing in again keeps a ring only if nobody else could take it.
   claim every id: Int {
@@ -589,7 +631,20 @@ pub fn connect(edit state: State, session: Session, is_staff: Bool, now: Now) {
 }
 
 fn return_to_calls(edit state: State, name: Name) {
-  for id in state.calls_where(call => call.caller == name) {
+  claim every id: Int {
+    has_regained(name, (old state).calls.row(id), state.calls.row(id))
+  }
+
+  claim state.phones.has_same_people(old state.phones)
+
+  ids = state.calls_where(call => call.caller == name)
+  for done, id in ids {
+    invariant state.phones.has_same_people(old state.phones)
+    invariant every other: Int {
+      has_regained(name, (old state).calls.row(other), state.calls.row(other))
+        or (ids[done..].has(other) and state.calls.row(other) == (old state).calls.row(other))
+    }
+
     var call = state.open_call(id)
     call.regain_caller()
     state.calls.put(id, call)
@@ -597,8 +652,20 @@ fn return_to_calls(edit state: State, name: Name) {
   }
 }
 
+// The call is as it was, except that it's attended if this person is its caller.
+spec fn has_regained(name: Name, before: Call?, after: Call?) -> Bool {
+  was = before else return after is none
+  after is some(call)
+    and call.caller == was.caller
+    and call.deadline == was.deadline
+    and call.search == was.search
+    and call.passed == was.passed
+    and call.is_attended == (was.is_attended or was.caller == name)
+}
+
 pub fn disconnect(edit state: State, session: Session, now: Now) {
   claim renews_turns(old state, state)
+  claim every id: Int { is_still_kept(id, old state, state, now) }
 
   if not state.phones.is_current(session) { return }
   expire(edit state, now)
@@ -619,7 +686,9 @@ fn drop_from_calls(edit state: State, name: Name) {
 
   for id in state.calls_where(call => call.caller == name and call.deadline is none) {
     invariant every other: Int {
-      state.calls.row(other) is none or state.calls.row(other) == (old state).calls.row(other)
+      before = (old state).calls.row(other)
+      state.calls.row(other) == before
+        or (state.calls.row(other) is none and before?.caller == name and before?.deadline is none)
     }
 
     end_call(edit state, id, :ended(:dropped))
@@ -642,11 +711,14 @@ fn drop_from_calls(edit state: State, name: Name) {
   }
 }
 
-// If the call is still open, its search is where it was, but for this person's ring. Nobody has
-// lost a turn.
+// The call is still open, unless it was this person's and wasn't kept. Its search is where it was,
+// but for this person's ring. Nobody has lost a turn.
 spec fn has_only_lost(name: Name, before: Call?, after: Call?) -> Bool {
-  call = after else return true
-  was = before else return false
-  call.search == if was.ringing() == name { :interrupted(name) } else { was.search }
+  was = before else return after is none
+  call = after else return was.caller == name and was.deadline is none
+  call.caller == was.caller
+    and call.deadline == was.deadline
+    and call.is_attended == (was.is_attended and was.caller != name)
+    and call.search == if was.ringing() == name { :interrupted(name) } else { was.search }
     and every other in call.passed { was.passed.has(other) }
 }
