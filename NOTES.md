@@ -39,7 +39,7 @@ SPEC.md is a short brief, so these were decided without asking.
 - A people file that has a malformed line, or no tokens, is ignored with a line in the log, and the last good one stays in force.
 - A public address gets 30 wrong tokens, and then one more every 2 seconds. While it has no tries left, even a right token gets `BYE unauthorized`, unless it has 16 bytes or more. Local and private addresses aren't limited, so behind a local proxy nobody is.
 - A person may have several tokens, and each has the role on its own line.
-- While the disk is failing, and not just full, every command is refused and calls stand still. Whoever left meanwhile is taken off their calls within a second of its recovery.
+- While the disk is failing, and not just full, every command is refused and calls stand still, so `CALLS` may show one as open past its deadline. Whoever left meanwhile is taken off their calls within a second of its recovery.
 - An urgent call rings in the same order as any other. Quiet hours stop a routine ring within a second, but don't end a conversation.
 - A call with nobody to ring stays open, and rings whoever becomes available. It ends if its caller hangs up. Unless it's kept, it also ends with its caller's line or a restart.
 - A kept call ends within a second of its deadline, by the wall clock, and every command treats it as over from the deadline on. Until then it counts towards both quotas on calls, even while it's unattended.
@@ -47,7 +47,8 @@ SPEC.md is a short brief, so these were decided without asking.
 - After a restart, a kept call has its id, caller, owner, deadline and latest estimate and urgency. It's unattended, nobody is on it or counts as rung, and its talk is gone. If its deadline has passed, it has expired.
 - `TAKE` is refused with `forbidden` for a client, then `no_call` unless the call is unattended, then `forbidden` for someone who has ever answered it, even before it was kept or before a restart, and then `full` for someone with 20 calls. It stops the taker's ring. The former caller is then like anyone else.
 - `CALLS` shows staff every call, and anyone else those that were placed while they owned the horse. An expired call's 7 days run from its deadline.
-- With a full disk, a kept call still expires, and people can still talk on it, come and go. But it can't be kept longer, revised, taken over, answered by someone new or ended by a command.
+- With a full disk, a kept call still expires, and people can still talk on it, come and go. But it can't be kept longer, revised, taken over, answered by someone new or ended by a command. Full memory also refuses someone new who answers.
+- `CALLS` has no pages. If its reply would take about a fifth of the relay's memory, the connection that asked is closed instead.
 - A ring isn't cut short because someone earlier in the order becomes available.
 - Each person is rung once for a call. They get another turn if the estimate rises, the call becomes urgent, or they connect again. For whoever is being rung at the time, that turn is a fresh 30 seconds of the same ring.
 - When an urgent call has had nobody found or being rung for 60 seconds on end, everyone gets a new turn. A routine call does that after 30 minutes, but not for those who hung up. Quiet hours hold throughout.

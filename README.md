@@ -1,5 +1,5 @@
 # Who Can Say Yes
-A call relay for a boarding stable. A hand calls about a horse's expense, and the relay rings the people who may approve it, one at a time, and carries the conversation. Owners say who may decide for them, for which matters, up to what total and on which dates, and deputies may delegate further. If the estimate outgrows the people on the call, the relay rings someone with more authority.
+A call relay for a boarding stable. A hand calls about a horse's expense, and the relay rings the people who may approve it, one at a time, and carries the conversation. Owners say who may decide for them, for which matters, up to what total and on which dates, and deputies may delegate further. If the estimate outgrows the people on the call, the relay rings someone with more authority. A hand who can't hold the line may keep the call, which then waits for its answer for up to three days.
 
 ## Running it
 Build it with `stet build`. The people file has a name, a role and a secret token on each line, and is read again when it changes. Role 0 is a client (an owner or a deputy), 1 is a hand, who may also place calls, and 2 is a manager, who may also say who owns each horse.
@@ -63,9 +63,14 @@ A name is up to 32 lower-case letters, digits and hyphens. An amount is like `80
 | `ANSWER id` | anyone who has been rung for it, while nobody is found | Joins the call, and replies `OK estimate`. |
 | `SAY id words…` | anyone on the call | Speaks to the others. |
 | `ESTIMATE id amount`, `URGENT id` | the caller | Revises the call. |
+| `KEEP id minutes` | the caller | Keeps the call for 1 to 4,320 minutes from now, even if their line drops or the relay restarts. They're back on it when they sign in as staff. |
+| `TAKE id` | staff who have never answered it | Makes you the caller of a kept call whose caller is away, and replies `OK estimate`. |
+| `CALLS` | anyone | Lists the open calls, and the kept ones that ended in the last 7 days, as `CALL id status time caller horse matter estimate urgency reason…`. A client sees those placed while they owned the horse. |
 | `APPROVE id amount`, `DENY id amount` | anyone on the call with the authority | Decides and ends the call. The amount has to be the present estimate. |
 | `HANGUP id` | anyone on the call, or being rung | Passes the call on. From the caller, it ends it. |
 | `DECISIONS owner [before-id]` | anyone | Lists the newest 100 as `DECISION id time approved\|denied owner>deputy>… caller horse matter amount urgency reason…`. Staff and the owner see all, and a deputy sees those that went through them. |
+
+A call's status is `open` (not kept), `kept`, `unattended`, `approved`, `denied`, `expired`, `hangup` or `unboarded`. Its time is `-` for `open`, the deadline for `kept`, `unattended` and `expired`, and otherwise when it ended. Times are in UTC, like `2027-01-08T03:00:01.015402Z`.
 
 | Notice | Meaning |
 |-|-|
@@ -73,11 +78,12 @@ A name is up to 32 lower-case letters, digits and hyphens. An amount is like `80
 | `STOP id` | You no longer are. |
 | `RINGING id name` | The relay is ringing this person. |
 | `FOUND id name` | This person is on the call, and can decide it. |
-| `WAITING id quiet\|nobody` | There's nobody to ring for now. With `quiet`, an urgent call would reach someone. |
-| `JOINED id name`, `LEFT id name`, `SAID id name words…` | The conversation. A `LEFT` with your own name means that you've been taken off the call, since no unexpired chain leads to you from the owner. |
+| `WAITING id quiet\|nobody` | There's nobody to ring for now. With `quiet`, an urgent call would reach someone. People are rung again after 60 seconds, or 30 minutes for a routine call. |
+| `JOINED id name`, `LEFT id name`, `SAID id name words…` | The conversation. A `LEFT` with your own name means that you've been taken off the call, since no unexpired chain leads to you from the owner. A `JOINED` with your own name means that you're on it as its caller. |
 | `ESTIMATE id amount`, `URGENT id` | The caller has revised the call. |
+| `KEPT id deadline` | The call is on disk, and stays open until then unless it's ended. |
 | `DECIDED id approved\|denied amount name` | The decision, which is already on disk. |
-| `ENDED id hangup\|dropped\|unboarded` | The call is over, with no decision. |
+| `ENDED id hangup\|dropped\|unboarded\|expired` | The call is over, with no decision. |
 
 src/refusal.stet explains each word that can follow `ERR`, except two. `unavailable` means that the change couldn't be saved. After `uncertain`, or no reply, it may have been, so look before you send it again. NOTES.md has the finer rules.
 
@@ -86,7 +92,7 @@ The numbers are those of the rules in NOTES.md. The proofs are about calls that 
 
 ### Proved
 **Authority and money (1, 2, 3, 6),** in src/delegations.stet, src/books.stet, src/decisions.stet and src/notices.stet:
-- A yes or a no goes through exactly when the person is on the call, names its present estimate, and is the owner or has a chain from the owner. Each link has to allow that matter, the stable's date, and that amount on top of what it has spent. The owner is whoever owned the horse when the call was placed.
+- A yes or a no goes through exactly when the call is open, and the person is on it, names its present estimate, and is the owner or has a chain from the owner. Each link has to allow that matter, the stable's date, and that amount on top of what it has spent. The owner is whoever owned the horse when the call was placed.
 - A yes charges its amount once to each link of the person's shortest such chain, and to no other delegation. A no charges nothing. Either one ends the call, and is recorded with its question, its caller and who decided.
 - A `DECIDED` notice gives only the verdict, the amount and the person that are in that record.
 - The chain that's used passes nobody twice, and going round a circle would qualify nobody more.
@@ -97,33 +103,44 @@ The numbers are those of the rules in NOTES.md. The proofs are about calls that 
 - A `RING` is issued only to someone who can decide the call. Unless the call is urgent, their own clock is then outside their quiet hours. Only they can change those hours, and only the caller can make a call urgent.
 - Those who qualify are in this order: the owner, then by the length of their shortest chain, and then by the older delegation where those chains part.
 - After every command but `SAY`, each call is brought up to date. Then either someone who answered can decide it at its present estimate, or someone who can is being rung, or there's nobody who may be rung.
-- A new ring goes to the first in that order who is connected, may be disturbed, isn't the caller and hasn't had their turn. But someone who replaces their connection while being rung gets the next ring only if nobody else is due. A ring is set for 30 seconds, and is over at the first update after that. When a call becomes dearer or urgent, everyone gets a new turn, and any ring that goes on is set for 30 seconds from then.
+- A new ring goes to the first in that order who is connected, may be disturbed, isn't the caller and hasn't had their turn. But someone who replaces their connection while being rung gets the next ring only if nobody else is due, and someone who has lost a ring with their line comes after everyone due who has never been rung. A ring is set for 30 seconds, and is over at the first update after that. When a call becomes dearer or urgent, everyone gets a new turn, and any ring that goes on is set for 30 seconds from then.
 - When a call had someone who answered and could decide it, and any command but `HANGUP`, an update, or someone's signing in or out leaves it with none, everyone gets a new turn.
+- At the first update after a call has waited for 60 seconds, everyone gets a new turn if it's urgent. If it's routine that takes 30 minutes, and leaves out exactly those whose last turn ended in their hanging up.
 - Unboarding a horse ends its calls and no others.
 
 **Who hears a call (7, 9, 10),** in src/notices.stet, src/switchboard.stet and src/queries.stet:
 - A notice about a call is put only in the outbox of someone who is on it at that moment. Someone who is being rung gets only `RING`, `ESTIMATE`, `URGENT` and `STOP`.
-- A person joins only by their own `ANSWER`. It goes through exactly when they have ever been rung for the call, aren't on it and can decide it, and nobody is found. Nobody is on a call twice, and hanging up takes them off it.
+- A person joins only by their own `ANSWER` or `TAKE`, or by signing in. `ANSWER` goes through exactly when they have been rung for the call, aren't on it or its caller, and can decide it, and nobody is found. Nobody is on a call twice, and hanging up takes them off it.
+- `TAKE` goes through only for staff who have never answered the call. Signing in puts someone back on their own calls if they're staff, and changes no call's caller.
 - Each update takes off exactly those who answered and to whom no unexpired chain leads from the owner. So none of them is left on a call after a `REVOKE`, or any other command but `SAY`.
 - What a call keeps of its talk is read only to play it back to someone on it. No reply to `HORSES`, `DELEGATIONS`, `WHO` or `DECISIONS` depends on any open call, and nor does a refusal of one.
 - A connection that has been replaced can run no command, and takes no more notices from the outbox.
+
+**Kept calls (11, 12, 13),** in src/commands.stet, src/switchboard.stet, src/call_board.stet and src/keeping.stet:
+- Only a caller who is on the call can keep it, and its deadline is then that many minutes away. Before its deadline, nobody's signing in or out ends it, and no command does but a decision on it, its caller's `HANGUP` or its horse's `UNBOARD`.
+- No yes or no goes through from the deadline on, whatever the timer is doing.
+- A call's caller never changes while they're on it.
+- `CALLS` has every open call, and every call whose end was recorded for a time in the last 7 days, with that outcome and time. It has no call that ended earlier. A client gets exactly those placed while they owned the horse. Clearing out old records spares any that's under 7 days old.
 
 **Signing in,** in src/people.stet: nobody signs in unless the library's limit on wrong guesses has let their try through.
 
 src/commands.stet proves that these rules are handed the person and the arguments of the command, and src/main.stet rules out other ways to reach them.
 
 ### Checked on every change
-These are tested as the relay runs (src/state.stet and src/audit.stet), and a change that fails one isn't saved. They cover commands that are added later, but they don't look at dates.
+These are tested as the relay runs (src/state.stet and src/audit.stet), and a change that fails one isn't saved. They cover commands that are added later, but they don't look at a delegation's dates.
 - A decision's links lead from the owner, one to the next, and pass nobody twice. Each allows its matter and its amount.
 - A decision is saved only together with its charges, and then never changes.
 - What a delegation has spent moves only by the approvals that name it, and never passes its limit.
 - A delegation keeps its giver, deputy and terms, and one that has been dropped never comes back.
+- A kept call's caller, owner, question and deadline, and who has answered it, are saved with each change to them. They stay saved until its end is.
+- A kept call's end is recorded once, and isn't rewritten. It's an expiry at the deadline, or comes before it, and it agrees with any decision.
 
 ### Only tested
-- **Before the proofs start:** reading a request, the rest of signing in (including that wrong guesses are counted by address), roles, and that the rules are given the zone from `--zone`.
+- **Before the proofs start:** reading a request, the rest of signing in (including that wrong guesses are counted by address, and who counts as staff), roles, and that the rules are given the zone from `--zone`.
 - **After they end:** the wording of notices and replies, which refusal is given, that each notice which is due is sent, and its way from the outbox to the socket.
-- **Between commands:** that the calls are brought up to date every second, which is what takes off a deputy at midnight, and when someone comes or goes, and that someone leaves their calls when their line drops or their token is taken away.
-- **The disk:** that nobody is told of an approval until it's saved, and that it then survives a crash.
-- **The listings:** what `HORSES`, `DELEGATIONS`, `WHO` and `DECISIONS` show, and to whom, and that no reply tells a client about another owner's horses.
+- **Between commands:** that the calls are brought up to date every second, which is what takes off a deputy at midnight, ends a call at its deadline and rings people again, and when someone comes or goes, and that someone leaves their calls when their line drops or their token is taken away.
+- **The disk:** that nobody is told of an approval or a kept call until it's saved, that it then survives a crash, and that kept calls are opened again after a restart.
+- **Taking over:** that `TAKE` goes through when it should, and the quota on it.
+- **The listings:** the order of `CALLS` and the rest of what its lines say, what `HORSES`, `DELEGATIONS`, `WHO` and `DECISIONS` show, and to whom, and that no reply tells a client about another owner's horses.
 
 Random days at a stable are compared with a plain model (src/commands.tests). The whole server is run across the stable's midnight, and against races, crashes and a failing disk (src/main.tests), and tokens are guessed from a public address (src/talk.tests). The built relay is run with its quotas and its memory full (test/).

@@ -6,7 +6,7 @@ pub type Refusal =
   | no_person      // The people file has no such name.
   | no_horse       // No such horse boards here.
   | no_delegation  // There's no such delegation, or it's not this person's business.
-  | no_call        // There's no such call, or this person isn't on it and may not answer it.
+  | no_call        // There's no such call, or this person isn't on it and may not join it now.
   | no_authority   // No chain of delegations lets this person decide that.
   | stale          // That amount isn't the call's present estimate.
   | dates          // The delegation would end before it starts, or before today.
