@@ -140,6 +140,7 @@ These are tested as the relay runs (src/state.stet and src/audit.stet), and a ch
 - **After they end:** the wording of notices and replies, which refusal is given, that each notice which is due is sent, and its way from the outbox to the socket.
 - **Between commands:** that the calls are brought up to date every second, which is what takes off a deputy at midnight, ends a call at its deadline and rings people again, and when someone comes or goes, and that someone leaves their calls when their line drops or their token is taken away.
 - **The disk:** that nobody is told of an approval or a kept call until it's saved, that it then survives a crash, and that kept calls are opened again after a restart.
+- **Turns:** that a `HANGUP` is noted as hanging up, and a line that's lost during a ring as a lost ring.
 - **Taking over:** that `TAKE` goes through when it should, and the quota on it.
 - **The listings:** the order of `CALLS` and the rest of what its lines say, what `HORSES`, `DELEGATIONS`, `WHO` and `DECISIONS` show, and to whom, and that no reply tells a client about another owner's horses.
 
