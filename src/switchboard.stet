@@ -42,15 +42,21 @@ spec fn is_up_to_date(state: State, call: Call, now: Now) -> Bool {
 spec fn is_next(state: State, name: Name, was: Call, call: Call, now: Now) -> Bool {
   if was.search == :interrupted(name) { return is_the_only_one_due(state, name, call, now) }
   chains = state.book_of(call.owner).deciders(asked_for(call, now))
-  is_anyone_new = any chain in chains {
-    is_due_a_ring(state, chain.holder, call, now) and not was.ever_rung.has(chain.holder)
-  }
-
+  is_anyone_new = is_anyone_new_due(state, was, call, now)
   not was.puts_back(name, is_anyone_new) and every at, chain in chains {
     if is_due_a_ring(state, chain.holder, call, now)
         and not was.puts_back(chain.holder, is_anyone_new) {
       any earlier in 0..=at { chains[earlier].holder == name }
     }
+  }
+}
+
+// Someone who can decide the call is due a ring, and has never had one.
+spec fn is_anyone_new_due(state: State, was: Call, call: Call, now: Now) -> Bool {
+  any name: Name {
+    state.can_decide(name, call, now)
+      and is_due_a_ring(state, name, call, now)
+      and not was.ever_rung.has(name)
   }
 }
 
@@ -274,6 +280,8 @@ fn advance_searches(edit state: State, now: Now) {
   } by {
     if open_calls.find_where(entry => entry.0 == id) is some(at) {
       prove identical((old state).calls.row(id), some(open_calls[at].1))
+      prove is_advanced(old state, open_calls[at].1, state.calls.row(open_calls[at].0), now)
+      prove identical(state.calls.row(id), state.calls.row(open_calls[at].0))
       prove is_advanced(old state, open_calls[at].1, state.calls.row(id), now)
     }
   }
@@ -323,6 +331,7 @@ fn advanced(state: State, before: Call, now: Now, edit presences: Map<Name, Pres
       call.is_due_a_ring(candidate) and not before.ever_rung.has(candidate.name)
     }
 
+    prove is_anyone_new == is_anyone_new_due(state, before, call, now)
     if candidates.find_where(
       candidate => call.is_due_a_ring(candidate)
         and not before.puts_back(candidate.name, is_anyone_new)
