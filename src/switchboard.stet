@@ -137,10 +137,6 @@ pub fn advance(edit state: State, now: Now) {
         call.has_fresh_turns(now.steady)
       }
     }
-  } by {
-    if state.calls.row(id) is some(call) and not call.passed.is_empty() {
-      prove call.passed.has(call.passed[0])
-    }
   }
 
   claim state.phones.has_same_people(old state.phones)
@@ -279,7 +275,6 @@ fn advance_searches(edit state: State, now: Now) {
     is_advanced(old state, (old state).calls.row(id), state.calls.row(id), now)
   } by {
     if open_calls.find_where(entry => entry.0 == id) is some(at) {
-      prove identical((old state).calls.row(id), some(open_calls[at].1))
       prove is_advanced(old state, open_calls[at].1, state.calls.row(open_calls[at].0), now)
       prove identical(state.calls.row(id), state.calls.row(open_calls[at].0))
       prove is_advanced(old state, open_calls[at].1, state.calls.row(id), now)
@@ -587,7 +582,6 @@ pub fn expire(edit state: State, now: Now) {
 
   ids = state.calls_where(call => call.is_overdue(now.moment))
   for done, id in ids {
-    invariant state.phones.has_same_people(old state.phones)
     invariant every other: Int {
       state.calls.row(other)
         == if ids[..done].has(other) { none } else { (old state).calls.row(other) }
