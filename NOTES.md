@@ -1,11 +1,8 @@
 # Notes
 
 ## Open questions
-SPEC.md is a short brief, so these were decided without asking.
-- **Should a kept call ring its own caller, if they come back as a client?** It doesn't, even if they own the horse. They aren't on it, and can't answer it, until they sign in as staff or someone takes it over.
-- **Should two bad phones be able to hold up someone's second turn?** They can. They only go behind those who have never been rung, so they can still pass the ring between them ahead of someone who has a new turn. That person may answer without being rung.
-- **Does hanging up on a routine call count for the rest of it?** Only until that person's next turn. If they're rung again, as for a higher estimate, and let that ring out, they're rung again after 30 minutes.
-- **Should someone who takes a call over be able to decide it?** They can, like any caller who is a deputy. So a hand with a small limit may take over a call, lower its estimate and approve it.
+- **Should `LIMIT` take an amount below what the delegation has spent?** It doesn't, since the limit would then be overspent, against rule 2. It replies `ERR spent`, and the old limit stays in force. To stop further spending, name exactly what has been spent, which `DELEGATIONS` shows.
+- **Should a giver be able to raise a limit that the owner has lowered?** They can, since both may change it and the last word counts. The giver's own limit still caps what goes through them.
 
 ## Rules that must always hold
 1. Nobody spends my money unless a chain of delegations leads from me to them, and every link of it allows that matter, that day and that amount.
@@ -21,9 +18,13 @@ SPEC.md is a short brief, so these were decided without asking.
 11. Once I've been told that a call is kept, it's never lost. It stays open until it ends in exactly one way, which `CALLS` shows for 7 days.
 12. Nothing is decided on a kept call from its deadline on.
 13. Nobody takes my call over while I'm on it.
+14. Only I, or whoever gave a delegation of my authority, can change its limit.
+15. Changing a limit changes nothing else about that delegation, and nothing about any other that stands.
 
 ## Other rules
-- A limit is a total for the life of the delegation, shared by all of the owner's horses. It never refills.
+- A limit is a total for the life of the delegation, shared by all of the owner's horses. It never refills, but `LIMIT` changes the total, up or down, even before the delegation starts or when the quotas are full.
+- `LIMIT` is refused with `no_delegation` unless `DELEGATIONS` lists it for that person, then `forbidden` unless they're the owner or its giver, and then `spent`.
+- A new limit counts at once, also for open calls, which go on as for anyone who has gained or lost authority. It has no notice of its own, and leaves past decisions as they are.
 - The owner is rung first, then the deputies with the shortest chains, and among those, the one whose chain has the older delegation where the two part.
 - Chains aren't added together. One has to cover the whole expense, and the shortest that does is charged.
 - A hand who is also a deputy may approve their own call, within their authority, even at an estimate that they lowered. The others are still rung.
@@ -32,7 +33,7 @@ SPEC.md is a short brief, so these were decided without asking.
 - Saying no takes the same authority as saying yes, costs nothing, and ends the call. Someone who only doesn't want to decide hangs up.
 - Authority is judged at the moment of the decision, by the stable's date.
 - Someone who answered is taken off the call as soon as no unexpired chain leads to them from the owner, for any matter or amount: at once for a revocation, and within a second for an expiry. Everyone on the call, themselves included, gets `LEFT`, and then the search goes on. Several go one by one, in the order that they answered.
-- The caller is never taken off. Someone who has only spent their limit, whom the estimate outgrew, or whose only chain has yet to start, stays and may still talk.
+- The caller is never taken off. Someone who has only spent their limit or had it lowered, whom the estimate outgrew, or whose only chain has yet to start, stays and may still talk.
 - A deputy may delegate wider terms than their own, but only what every link allows can be used.
 - A delegation ends for good when it expires, or when no unexpired chain leads to its giver. Appointing that giver again doesn't bring it back.
 - Taking someone out of the people file, or changing their token or role, cuts them off within a few seconds, as if their line had dropped. It leaves the delegations to and from them for the owner to revoke. Don't give their name to someone else.
@@ -44,18 +45,21 @@ SPEC.md is a short brief, so these were decided without asking.
 - A call with nobody to ring stays open, and rings whoever becomes available. It ends if its caller hangs up. Unless it's kept, it also ends with its caller's line or a restart.
 - A kept call ends within a second of its deadline, by the wall clock, and every command treats it as over from the deadline on. Until then it counts towards both quotas on calls, even while it's unattended.
 - When a kept call's caller loses their line, the others get `LEFT`, and it's rung, answered and decided as ever, under that caller's name. When they sign in again as staff, everyone on it gets `JOINED`, themselves included. Replacing a connection is leaving and returning.
+- A kept call doesn't ring its own caller if they come back as a client, even if they own the horse. They aren't on it, and can't answer it, until they sign in as staff or someone takes it over.
 - After a restart, a kept call has its id, caller, owner, deadline and latest estimate and urgency. It's unattended, nobody is on it or counts as rung, and its talk is gone. If its deadline has passed, it has expired.
 - `TAKE` is refused with `forbidden` for a client, then `no_call` unless the call is unattended, then `forbidden` for someone who has ever answered it, even before it was kept or before a restart, and then `full` for someone with 20 calls. It stops the taker's ring. The former caller is then like anyone else.
+- Someone who takes a call over may decide it, like any caller who is a deputy, even at an estimate that they lowered.
 - `CALLS` shows staff every call, and anyone else those that were placed while they owned the horse. An expired call's 7 days run from its deadline.
 - With a full disk, a kept call still expires, and people can still talk on it, come and go. But it can't be kept longer, revised, taken over, answered by someone new or ended by a command. Full memory also refuses someone new who answers.
 - `CALLS` has no pages. If its reply would take about a fifth of the relay's memory, the connection that asked is closed instead.
 - A ring isn't cut short because someone earlier in the order becomes available.
 - Each person is rung once for a call. They get another turn if the estimate rises, the call becomes urgent, or they connect again. For whoever is being rung at the time, that turn is a fresh 30 seconds of the same ring.
 - When an urgent call has had nobody found or being rung for 60 seconds on end, everyone gets a new turn. A routine call does that after 30 minutes, but not for those who hung up. Quiet hours hold throughout.
+- Hanging up on a routine call counts only until that person's next turn. If they're rung again, as for a higher estimate, and let that ring out, they're rung again after 30 minutes.
 - Anyone who has ever been rung for a call, and isn't on it, may answer while it has nobody found, however their ring ended and whatever has changed since. If they can't decide it now, they get `ERR no_authority`. Any other `ANSWER` gets `ERR no_call`.
 - When a call had found someone, and is left with nobody who answered and can decide it, everyone gets a new turn, in the usual order. That includes a line that drops or is replaced. A `HANGUP` only passes the call on. A caller who could decide it doesn't count as found, and losing someone who is only being rung gives nobody a new turn.
 - A person may be on several calls, but has one connection. A new one replaces the old, as if its line had dropped. So if they were being rung, the next person who's due is rung, and the new connection gets its turn afterwards, or at once if nobody else is due.
-- Someone whose line drops or is replaced while they're being rung goes, for the rest of that call, behind everyone due who has never been rung for it.
+- Someone whose line drops or is replaced while they're being rung goes, for the rest of that call, behind everyone due who has never been rung for it. Two such phones can still pass the ring between them ahead of someone who has a new turn, who may answer without being rung again.
 - Being rung isn't being on a call. That person is told the question and any change to it, and none of the talk.
 - `DECISIONS` is in the order that the calls were placed, which may not be the order that they were decided.
 - Whoever answers, returns or takes over hears the last 50 things that were said. Talk isn't saved, and has no speed limit.
