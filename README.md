@@ -56,6 +56,7 @@ A name is up to 32 lower-case letters, digits and hyphens. An amount is like `80
 | `HORSES` | anyone | Lists `HORSE horse owner`. A client sees only their own. |
 | `DELEGATE owner deputy matters limit first last` | the owner or a deputy | Passes on the owner's authority, and replies `OK id`. `matters` is `all`, or a list with commas. Both dates are included. |
 | `REVOKE owner id` | the owner, its giver or its deputy | Ends a delegation. |
+| `LIMIT owner id amount` | the owner or its giver | Makes that amount a delegation's total limit, at once, and changes nothing else about it. It can't be less than what the delegation has spent. |
 | `DELEGATIONS owner` | anyone | Lists `DELEGATION id giver deputy matters limit first last spent`, for those that you could revoke. |
 | `QUIET from until [zone]`, `QUIET off` | anyone | Sets your quiet hours, as in `QUIET 22:00 07:00 Asia/Tokyo`. Equal times mean all day. The default zone is the stable's. |
 | `WHO horse matter amount` | staff or the owner | Lists `PERSON name ready\|quiet\|away` for all who could say yes, in ringing order. |

@@ -2,7 +2,7 @@
 // can test dates, since the State doesn't know the stable's zone.
 import ./books { Book }
 import ./calls { Call }
-import ./delegations { Delegation }
+import ./delegations { Delegation, Terms }
 import ./keeping { EndedCall, KeptCall }
 import ./state { Decision }
 import ./values { Amount, Name }
@@ -37,6 +37,28 @@ pub fn follows_from(after: Book, before: Book, decisions: [Decision]) -> Bool {
     (later.giver, later.deputy, later.terms) == (earlier.giver, earlier.deputy, earlier.terms)
       and later.spent - earlier.spent == decisions.sum(decision => charge_to(later.id, decision))
   })
+}
+
+// One delegation has a new limit, and all else in the book is as it was.
+pub fn differs_by_one_limit(after: Book, before: Book) -> Bool {
+  if after.last_id != before.last_id or after.delegations.size != before.delegations.size {
+    return false
+  }
+
+  var changed = 0
+  for link, later in after.delegations {
+    earlier = before.delegations[link]
+    if not is_same_but_for_limit(later, earlier) { return false }
+    if later.terms.limit != earlier.terms.limit { changed += 1 }
+  }
+
+  changed == 1
+}
+
+fn is_same_but_for_limit(later: Delegation, earlier: Delegation) -> Bool {
+  terms = Terms { ..earlier.terms, limit: later.terms.limit }
+  (later.id, later.giver, later.deputy, later.terms, later.spent)
+    == (earlier.id, earlier.giver, earlier.deputy, terms, earlier.spent)
 }
 
 fn charge_to(id: Int, decision: Decision) -> Amount {

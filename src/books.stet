@@ -259,3 +259,16 @@ pub fn Book.revoke(edit self, person: Name, id: Int, today: time.Date) {
   @delegations.retain(other => other.id != id)
   @delegations = @standing_delegations(today)
 }
+
+// ## Changing a limit
+
+pub fn Book.set_limit(edit self, person: Name, id: Int, limit: Amount, today: time.Date) {
+  delegation = @standing_delegations(today).first_where(other => other.id == id)
+    else fail Refusal.no_delegation
+  if not @concerns(delegation, person) { fail Refusal.no_delegation }
+  if person != @owner and person != delegation.giver { fail Refusal.forbidden }
+  if limit < delegation.spent { fail Refusal.spent }
+
+  link = @delegations.find_where(other => other.id == id) else panic("what stands is in the book")
+  @delegations[link].terms.limit = limit
+}

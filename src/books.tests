@@ -160,3 +160,60 @@ test "a deputy can't refill the owner's limit by delegating afresh" {
   book.give("bo", "cy", 100)
   expect book.spend("cy", 0.01) fails :no_authority
 }
+
+// ## Changing a limit
+
+test "a limit goes down as far as what has been spent, and no further" {
+  var book = Book("ann")
+  book.give("ann", "bo", 100)
+  book.spend("bo", 60)
+  expect book.set_limit("ann", 1, each<Amount>(0, 59.99), january(15)) fails :spent
+  expect book.who(40) == "ann bo"
+  book.set_limit("ann", 1, 60, january(15))
+  expect book.who(0.01) == "ann"
+  expect book.spending() == "60.00"
+}
+
+test "a deputy changes their own limit only if they're also the owner or its giver" {
+  var book = Book("ann")
+  book.give("ann", "bo", 100)
+  book.give("bo", "ann", 100)
+  book.give("bo", "bo", 100)
+  expect book.set_limit("bo", 1, 9_000, january(1)) fails :forbidden
+  book.set_limit("ann", 2, 9_000, january(1))
+  book.set_limit("bo", 3, 9_000, january(1))
+  expect book.delegations.map(delegation => delegation.terms.limit) == [100, 9_000, 9_000]
+  expect book.who(100.01) == "ann"
+}
+
+test "being further up a chain gives no say over a limit, nor a way to find out what's spent" {
+  var book = Book("ann")
+  book.give("ann", "bo", 100)
+  book.give("bo", "cy", 100)
+  book.give("cy", "dee", 100)
+  book.spend("dee", 60)
+  expect book.set_limit("bo", 3, each<Amount>(0, 100), january(15)) fails :no_delegation
+}
+
+test "a limit can change before its delegation starts, but not once it has expired or is cut off" {
+  var book = Book("ann")
+  book.give("ann", "bo", 100, first: 10, last: 20)
+  book.give("bo", "cy", 100)
+  for id in 1..=2 {
+    book.set_limit("ann", id, 200, january(each<time.Day>(1, 20)))
+  }
+
+  expect book.who(200) == "ann bo cy"
+  expect book.who(1, day: 9) == "ann"
+  expect book.set_limit(each<Name>("ann", "bo"), each(1, 2), 300, january(21)) fails :no_delegation
+}
+
+test "the quotas don't stand in the way of a new limit" {
+  var book = Book("ann")
+  book.give("ann", "bo", 1)
+  book.give("bo", "cy", 1)
+  for _ in 2..200 { book.give("ann", "dee", 1) }
+  book.set_limit("ann", 1, 5, january(1))
+  book.set_limit("bo", 2, 5, january(1))
+  expect book.who(5) == "ann bo cy"
+}

@@ -93,7 +93,7 @@ pub fn run(edit state: State, person: Person, command: Command, now: Now) -> Tex
   // Only a command about an owner's authority touches their book.
   claim if succeeds {
     match command {
-      :delegate(owner, _, _) | :revoke(owner, _) =>
+      :delegate(owner, _, _) | :revoke(owner, _) | :set_limit(owner, _, _) =>
         state.books.differs_only_at(old state.books, owner)
       :decide(_, _, _) => true
       else => identical(state.books, old state.books)
@@ -178,6 +178,11 @@ fn apply(edit state: State, person: Person, command: Command, now: Now) -> Text 
     :revoke(owner, id) => {
       var book = state.book_of(owner)
       book.revoke(person.name, id, now.today())
+      state.books.put(owner, book)
+    }
+    :set_limit(owner, id, limit) => {
+      var book = state.book_of(owner)
+      book.set_limit(person.name, id, limit, now.today())
       state.books.put(owner, book)
     }
     :set_quiet_hours(some(hours)) => state.quiet_hours.put(person.name, hours)

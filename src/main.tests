@@ -1188,6 +1188,87 @@ test "the board goes by id, and shows a client the calls placed while they owned
   })
 }
 
+// ## Changing a limit
+
+// Ann lets Bo spend 300.00 on the vet, and Bo lets Cy spend 200.00. Cy has approved call 1, for
+// 120.00. All are connected, and Ann is quiet all day.
+fn with_120_spent(scenario: fn()) {
+  with_server(() => {
+    set_clock("2027-01-07T12:00:00-05:00")
+    for name in ["meg", "hal", "ann", "bo", "cy"] { expect sign_in(name).starts_with("OK") }
+    expect send("meg", "BOARD star ann") == "OK"
+    expect send("ann", "DELEGATE ann bo vet 300 2027-01-01 2099-12-31") == "OK 1"
+    expect send("bo", "DELEGATE ann cy vet 200 2027-01-01 2099-12-31") == "OK 2"
+    reach("cy", 1, "120")
+    expect send("cy", "APPROVE 1 120").ends_with("OK")
+    expect receive("hal") == "* DECIDED 1 approved 120.00 cy"
+    expect send("ann", "QUIET 00:00 00:00") == "OK"
+    scenario()
+  })
+}
+
+// Ann's listing of those two delegations.
+fn listing_with_limits(bos: Str, cys: Str) -> Text {
+  rest = "2027-01-01 2099-12-31 120.00"
+  "DELEGATION 1 ann bo vet {bos} {rest}\nDELEGATION 2 bo cy vet {cys} {rest}\nOK"
+}
+
+test "a new limit is saved, and changes nothing else" {
+  with_120_spent(() => {
+    for _ in 0..2 { expect send("ann", "LIMIT ann 1 400") == "OK" }
+    expect send("ann", "DELEGATIONS ann") == listing_with_limits("400.00", "200.00")
+
+    restart(["ann"])
+    expect sign_in("ann") == "OK ann client"
+    expect send("ann", "DELEGATIONS ann") == listing_with_limits("400.00", "200.00")
+    expect send("ann", "DELEGATE ann cy feed 5 2027-01-01 2099-12-31") == "OK 3"
+  })
+}
+
+test "the giver or the owner changes a limit, and the narrowest link still decides" {
+  with_120_spent(() => {
+    everyone = "PERSON ann quiet\nPERSON bo ready\nPERSON cy ready\nOK"
+    expect send("bo", "LIMIT ann 2 1000") == "OK"
+    expect send("hal", "WHO star vet 180") == everyone
+    expect send("hal", "WHO star vet 180.01") == "PERSON ann quiet\nOK"
+    expect send("ann", "LIMIT ann 2 150") == "OK"
+    expect send("hal", "WHO star vet 30") == everyone
+    expect send("hal", "WHO star vet 30.01") == "PERSON ann quiet\nPERSON bo ready\nOK"
+  })
+}
+
+test "a LIMIT that's refused leaves the limits as they were" {
+  with_120_spent(() => {
+    for line in ["LIMIT ann 1 400", "LIMIT ann 1 0"] {
+      expect send("bo", line) == "ERR forbidden"
+      for name in ["cy", "meg"] { expect send(name, line) == "ERR no_delegation" }
+    }
+
+    for line in ["LIMIT ann 9 400", "LIMIT bo 1 400"] {
+      expect send("ann", line) == "ERR no_delegation"
+    }
+
+    for line in ["LIMIT ann 1", "LIMIT ann 1 400.001", "LIMIT ann 1 1000000000.01"] {
+      expect send("ann", line) == "ERR usage"
+    }
+
+    expect send("ann", "LIMIT ann 1 119.99") == "ERR spent"
+    expect send("ann", "DELEGATIONS ann") == listing_with_limits("300.00", "200.00")
+  })
+}
+
+test "a delegation that has been cut off or has expired has no limit to change" {
+  with_120_spent(() => {
+    expect send("ann", "REVOKE ann 1") == "OK"
+    for name in ["ann", "bo"] { expect send(name, "LIMIT ann 2 400") == "ERR no_delegation" }
+    expect send("ann", "DELEGATE ann bo vet 300 2027-01-01 2027-01-07") == "OK 3"
+    set_clock("2027-01-07T23:59:00-05:00")
+    expect send("ann", "LIMIT ann 3 350") == "OK"
+    wait(1m)
+    expect send("ann", "LIMIT ann 3 400") == "ERR no_delegation"
+  })
+}
+
 // ## Races and failures
 
 // Sends each line on its connection at the same moment. Returns the replies, without the notices.

@@ -22,6 +22,7 @@ pub type Command =
   | unboard(horse: Name)
   | delegate(owner: Name, deputy: Name, terms: Terms)
   | revoke(owner: Name, id: Int)
+  | set_limit(owner: Name, id: Int, limit: Amount)
   | set_quiet_hours(QuietHours?)
   | call(Question)
   | answer(id: Int)
@@ -61,6 +62,8 @@ pub fn parse(line: [u8]) -> Request {
       :command(:delegate(parse_name(owner), parse_name(deputy), terms))
     }
     ["REVOKE", owner, id] => :command(:revoke(parse_name(owner), parse_id(id)))
+    ["LIMIT", owner, id, limit] =>
+      :command(:set_limit(parse_name(owner), parse_id(id), parse_amount(limit)))
     ["DELEGATIONS", owner] => :query(:delegations(parse_name(owner)))
     ["QUIET", "off"] => :command(:set_quiet_hours(none))
     ["QUIET", from, until] => :command(:set_quiet_hours(parse_hours(from, until, none)))
@@ -95,7 +98,7 @@ pub fn parse(line: [u8]) -> Request {
 fn is_verb(word: Str) -> Bool {
   word is "HELLO" | "BOARD" | "UNBOARD" | "HORSES" | "DELEGATE" | "REVOKE" | "DELEGATIONS" | "QUIET"
     | "WHO" | "CALL" | "ANSWER" | "HANGUP" | "SAY" | "APPROVE" | "DENY" | "DECISIONS" | "ESTIMATE"
-    | "URGENT" | "KEEP" | "TAKE" | "CALLS"
+    | "URGENT" | "KEEP" | "TAKE" | "CALLS" | "LIMIT"
 }
 
 fn parse_name(word: Str) -> Name { Name.of(word) else fail Refusal.usage }

@@ -10,5 +10,6 @@ pub type Refusal =
   | no_authority   // No chain of delegations lets this person decide that.
   | stale          // That amount isn't the call's present estimate.
   | dates          // The delegation would end before it starts, or before today.
+  | spent          // The delegation has already spent more than that limit.
   | exists         // A horse with that name boards here already.
   | full           // A quota is used up.

@@ -75,10 +75,16 @@ pub State is saved_state.Stored {
     books_follow = after.books.all_changes(before.books, (owner, _, row) => {
       book = row else return false
       decisions = new_decisions.filter(new => new.0 == owner).map(new => new.1)
-      book.owner == owner and audit.follows_from(book, before.book_of(owner), decisions)
+      earlier = before.book_of(owner)
+      book.owner == owner
+        and (audit.follows_from(book, earlier, decisions)
+          or (decisions.is_empty() and audit.differs_by_one_limit(book, earlier)))
     })
 
-    tx.guard_rule("a delegation changes only by the approvals that name it", books_follow)
+    tx.guard_rule(
+      "a delegation changes only by the approvals that name it, or in its limit alone",
+      books_follow,
+    )
 
     guard_kept_calls(before, after, edit tx)
   }

@@ -4,6 +4,7 @@ import ./delegations { Terms }
 import ./keeping { Outcome }
 
 const day = time.Date { year: 2027, month: 1, day: 7 }
+const next_day = time.Date { year: 2027, month: 1, day: 8 }
 
 const approval = Decision {
   at: Moment.epoch(),
@@ -133,9 +134,13 @@ test "a delegation can't be rewritten or brought back, and a book can't be lost 
   before.books.put("ann", book)
 
   var after = copy before
-  match each("limit", "deputy", "revived", "emptied", "removed", "misfiled") {
-    "limit" => {
-      _ = rewritten.delegate("ann", "bo", Terms { ..terms, limit: 101 }, day)
+  match each("matters", "dates", "deputy", "revived", "emptied", "removed", "misfiled") {
+    "matters" => {
+      _ = rewritten.delegate("ann", "bo", Terms { ..terms, matters: [:feed] }, day)
+      after.books.put("ann", rewritten)
+    }
+    "dates" => {
+      _ = rewritten.delegate("ann", "bo", Terms { ..terms, last_day: next_day }, day)
       after.books.put("ann", rewritten)
     }
     "deputy" => {
@@ -152,6 +157,43 @@ test "a delegation can't be rewritten or brought back, and a book can't be lost 
     else => after.books.put("bo", book)
   }
 
+  expect not is_allowed(before, after)
+}
+
+// ## Changing a limit
+
+test "a new limit is saved only if nothing else in its book changes with it" {
+  before = state_with_chains()
+  var after = copy before, book = before.book_of("ann")
+  book.set_limit("ann", 1, each<Amount>(99, 101), day)
+  after.books.put("ann", book)
+  expect is_allowed(before, after)
+
+  match each("another limit", "given", "revoked", "spent", "spent elsewhere", "decided") {
+    "another limit" => book.set_limit("ann", 2, 101, day)
+    "given" => _ = book.delegate("ann", "cy", terms, day)
+    "revoked" => book.revoke("ann", 4, day)
+    "spent" => _ = book.approve("bo", Expense { matter: :vet, amount: 1, day })
+    "spent elsewhere" => _ = book.approve("dee", Expense { matter: :vet, amount: 1, day })
+    else => after.decisions.insert(("ann", 1), Decision { ..approval, verdict: :denied })
+  }
+
+  after.books.put("ann", book)
+  expect not is_allowed(before, after)
+}
+
+test "a new limit can't bring a new deputy, new matters or new dates with it" {
+  raised = Terms { ..terms, limit: 101 }
+  (deputy, new_terms) = each(
+    ("cy", raised),
+    ("bo", Terms { ..raised, matters: [:feed] }),
+    ("bo", Terms { ..raised, last_day: next_day }),
+  )
+
+  before = state_after_spending(0)
+  var after = copy before, rewritten = Book("ann")
+  _ = rewritten.delegate("ann", Name(deputy), new_terms, day)
+  after.books.put("ann", rewritten)
   expect not is_allowed(before, after)
 }
 
