@@ -570,6 +570,14 @@ test "the owner is rung again when the deputy who took the call spends their lim
   })
 }
 
+test "the owner is rung again when she lowers the limit of the deputy who took the call" {
+  with_bo_on_the_call(() => {
+    expect send("ann", "LIMIT ann 1 200") == "OK"
+    expect send("ann", "LIMIT ann 1 199.99") == "{colic_ring}\nOK"
+    for name in ["hal", "bo"] { expect receive(name) == "* RINGING 1 ann" }
+  })
+}
+
 test "the owner is rung again when the deputy's line drops or is replaced" {
   with_bo_on_the_call(() => {
     if each(true, false) {
@@ -1269,6 +1277,55 @@ test "a delegation that has been cut off or has expired has no limit to change" 
   })
 }
 
+test "a waiting call rings a deputy as soon as their limit covers it" {
+  with_120_spent(() => {
+    past_decisions = send("ann", "DECISIONS ann")
+    expect send("hal", "CALL star vet 280 routine abscess") == "* WAITING 2 quiet\nOK 2"
+    expect send("ann", "LIMIT ann 1 399.99") == "OK"
+    for name in ["meg", "hal", "ann", "bo", "cy"] { expect receive(name) == "" }
+
+    expect send("ann", "LIMIT ann 1 400") == "OK"
+    expect receive("bo") == "* RING 2 hal star vet 280.00 routine abscess"
+    expect receive("hal") == "* RINGING 2 bo"
+    expect send("ann", "DECISIONS ann") == past_decisions
+    expect send("bo", "ANSWER 2") == "* FOUND 2 bo\nOK 280.00"
+    expect send("bo", "APPROVE 2 280") == "* DECIDED 2 approved 280.00 bo\nOK"
+    expect last_words(send("ann", "DELEGATIONS ann")) == "400.00 120.00 OK"
+  })
+}
+
+test "a lower limit stops its deputy's ring" {
+  with_120_spent(() => {
+    expect send("hal", "CALL star vet 150 routine abscess") == "* RINGING 2 bo\nOK 2"
+    expect receive("bo") == "* RING 2 hal star vet 150.00 routine abscess"
+    expect send("ann", "LIMIT ann 1 250") == "OK"
+    expect receive("bo") == "* STOP 2"
+    expect receive("hal") == "* WAITING 2 quiet"
+    expect send("bo", "ANSWER 2") == "ERR no_authority"
+  })
+}
+
+fn bo_answers_for_150() {
+  expect send("hal", "CALL star vet 150 routine abscess") == "* RINGING 2 bo\nOK 2"
+  expect send("bo", "ANSWER 2").ends_with("* FOUND 2 bo\nOK 150.00")
+  expect receive("hal") == "* JOINED 2 bo\n* FOUND 2 bo"
+}
+
+test "a deputy whose limit is lowered stays on the call, and can decide once it's raised" {
+  with_120_spent(() => {
+    bo_answers_for_150()
+    expect send("ann", "LIMIT ann 1 250") == "OK"
+    for name in ["hal", "bo"] { expect receive(name) == "* WAITING 2 quiet" }
+    expect send("bo", "SAY 2 I'll ask Ann") == "OK"
+    expect receive("hal") == "* SAID 2 bo I'll ask Ann"
+    expect send("bo", "APPROVE 2 150") == "ERR no_authority"
+
+    expect send("ann", "LIMIT ann 1 270") == "OK"
+    for name in ["hal", "bo"] { expect receive(name) == "* FOUND 2 bo" }
+    expect send("bo", "APPROVE 2 150") == "* DECIDED 2 approved 150.00 bo\nOK"
+  })
+}
+
 // ## Races and failures
 
 // Sends each line on its connection at the same moment. Returns the replies, without the notices.
@@ -1304,6 +1361,30 @@ test "an approval that crosses a new estimate is never for the new amount" {
     spent = last_words(send("ann", "DELEGATIONS ann"))
     expect (replies == ["OK", "ERR no_call"] and spent == "80.00 0.00 OK")
       or (replies == ["ERR stale", "OK"] and spent == "0.00 0.00 OK")
+  })
+}
+
+test "when an approval crosses a lower limit, only one of them goes through" {
+  with_120_spent(() => {
+    bo_answers_for_150()
+    replies =
+      simulate(only: [], () => send_together([("bo", "APPROVE 2 150"), ("ann", "LIMIT ann 1 250")]))
+    first = send("ann", "DELEGATIONS ann").lines()[0].replace(" 2027-01-01 2099-12-31", "")
+    expect (replies == ["OK", "ERR spent"] and first.ends_with("300.00 270.00"))
+      or (replies == ["ERR no_authority", "OK"] and first.ends_with("250.00 120.00"))
+  })
+}
+
+test "whatever fails, a limit that got its OK is kept, and nothing else changes" {
+  with_120_spent(() => {
+    reply = simulate(() => send("ann", "LIMIT ann 1 250"))
+
+    power_loss()
+    start([])
+    _ = send("laptop", "HELLO ann-0123456789abcdef")
+    listing = send("laptop", "DELEGATIONS ann")
+    expect listing == listing_with_limits("250.00", "200.00")
+      or (listing == listing_with_limits("300.00", "200.00") and not reply.starts_with("OK"))
   })
 }
 
