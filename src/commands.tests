@@ -13,7 +13,16 @@ const day_seconds = 86_400
 
 // ## The model
 
-data Grant { id: Int, giver: Name, deputy: Name, matters: Str, left: Int, first: Int, last: Int }
+data Grant {
+  id: Int,
+  giver: Name,
+  deputy: Name,
+  matters: Str,
+  left: Int,
+  first: Int,
+  last: Int,
+  spent: Int = 0,
+}
 
 data Asking {
   matter: Str,
@@ -256,6 +265,28 @@ fn Stable.revoke(edit self, name: Name) {
   if may { @model.grants.retain(other => other.id != grant.id) }
 }
 
+fn Stable.set_limit(edit self, name: Name) {
+  // The id may be of one that has ended, or was never given.
+  grant = @model.grants.get(@rng.below(4)) else return
+  (id, cents) = (grant.id + [-1, 0, 0, 0, 1][@rng.below(5)], @rng.below([3, 16][@rng.below(2)]))
+  line = "LIMIT ann {id} {money(cents)}"
+  expected = @model.set_limit(name, id, cents)
+  expect @reply_to_client(name, line) == expected
+  expect (@send(name, line) is not none) == (expected == "OK")
+}
+
+// Returns the reply or the refusal.
+fn Model.set_limit(edit self, name: Name, id: Int, cents: Int) -> Text {
+  edit grant = @grants.first_where(other => other.id == id) else return "no_delegation"
+  if name != "ann" and name != grant.giver {
+    return if name == grant.deputy { "forbidden" } else { "no_delegation" }
+  }
+
+  if cents < grant.spent { return "spent" }
+  grant.left = cents - grant.spent
+  "OK"
+}
+
 fn Stable.call(edit self) {
   if @model.asking.size == 2 or @model.away.has("hal") { return }
   asking = Asking {
@@ -381,7 +412,10 @@ fn Stable.act_on_call(edit self, name: Name, id: Int) -> List<Text> {
       expect (@send(name, "{verb} {id} {money(asking.cents)}") is not none) == may
       if is_on and own_chain is some((ids, _)) {
         for edit grant in @model.grants {
-          if ids.has(grant.id) { grant.left -= charge }
+          if ids.has(grant.id) {
+            grant.left -= charge
+            grant.spent += charge
+          }
         }
 
         @model.end(id, if verb == "DENY" { "denied" } else { "approved" }, @model.seconds)
@@ -430,7 +464,7 @@ fn Stable.take_step(edit self) {
   @steps += 1
   name = names[@rng.below(5)]
   var expected = List<Text>()
-  match @rng.below(if @keeps_calls { 26 } else { 20 }) {
+  match @rng.below(if @keeps_calls { 28 } else { 22 }) {
     0 => expected = @come_or_go(name)
     1 => {
       @model.seconds += [10, 30, 60, 30 * 60, 8 * 3_600, 8 * 3_600][@rng.below(6)]
@@ -448,11 +482,12 @@ fn Stable.take_step(edit self) {
       @model.quiet_from_hour[name] = from - hours_ahead
     }
     9..=10 => @call()
-    20..=22 => {
+    20..=21 => @set_limit(name)
+    22..=24 => {
       if @model.asking.keys().get(@rng.below(2)) is some(id) { expected = @keep_or_take(name, id) }
     }
-    23 if @rng.below(4) == 0 => @restart()
-    23..=25 => {
+    25 if @rng.below(4) == 0 => @restart()
+    25..=27 => {
       if @model.asking.values().get(@rng.below(2)) is some(asking) {
         expected = @come_or_go(asking.caller)
       }
@@ -496,14 +531,14 @@ fn Stable.take_notices(edit self) -> List<Text> {
 test "who is rung, who hears, who may approve and what's left all match the model" {
   set_time_limit(120s)
   var stable = Stable(each(0..150))
-  for _ in 0..300 { stable.take_step() }
+  for _ in 0..330 { stable.take_step() }
 }
 
 test "they still match when calls are kept, left and taken over, and so does the board" {
   set_time_limit(120s)
   var stable = Stable(each(0..100))
   stable.keeps_calls = true
-  for _ in 0..400 { stable.take_step() }
+  for _ in 0..440 { stable.take_step() }
 }
 
 // ## Quotas
@@ -590,6 +625,7 @@ test "no request tells a client anything about another owner's horses, deputies 
     "QUIET off",
     "DELEGATE {owner} dee all 1 {date(0)} {date(0)}",
     "REVOKE {owner} {id}",
+    "LIMIT {owner} {id} 0",
     "DELEGATIONS {owner}",
     "CALL {horse} vet 1 routine why",
     "ANSWER {id}",
