@@ -20,5 +20,7 @@ with relay(STET_MEMORY="48M"):
     assert reply == ["ERR unavailable"], reply
 
     ann = Client("ann")
+    ann.do("LIMIT ann 1 50")
+    assert ann.ask("DELEGATIONS ann")[0].split()[5] == "50.00"
     ann.do("REVOKE ann 1")
     assert ann.ask("DELEGATIONS ann") == ["OK"]

@@ -21,13 +21,19 @@ def fill_the_stable(meg, ann, deputies):
         person.do("QUIET 00:00 00:00 Asia/Tokyo")
 
 
-def ring_the_last_deputy(hands):
+def ring_the_last_deputy(ann, hands):
     with timed("place 200 calls"):
         for hand in hands:
             for _ in range(20):
                 hand.do("CALL horse-0 vet 0.07 routine ".ljust(1024, "x"))
     with timed("sign in, and be rung for all 200"):
         last = Client(DEPUTIES[-1])
+        assert len(last.read_until("* RING 200 ")) == 200
+    with timed("lower the chain's first limit, which stops all 200"):
+        ann.do("LIMIT ann 1 0.06")
+        assert len(last.read_until("* STOP 200")) == 200
+    with timed("raise it to the most, which rings them again"):
+        ann.do("LIMIT ann 1 1000000000")
         assert len(last.read_until("* RING 200 ")) == 200
     with timed("say 50 things while they ring"):
         for _ in range(50):
@@ -43,10 +49,15 @@ def drop_a_reader_who_has_stopped(hand, reader):
     hand.do("CALL horse-0 vet 1 routine lame")
     reader.do("ANSWER 201")
     with timed("talk until a deputy who isn't reading is dropped"):
+        heard = []
         for _ in range(20_000):
-            hand.do("SAY 201 ".ljust(1024, "x"))
+            heard += hand.ask("SAY 201 ".ljust(1024, "x"))
+            assert heard.pop() == "OK"
         reader.read_until("BYE too_slow")
-        hand.read_until("* LEFT 201")
+
+        # They leave once their socket takes the BYE, which may be before they read it.
+        if not any(notice.startswith("* LEFT 201") for notice in heard):
+            hand.read_until("* LEFT 201")
 
 
 write_people({"meg": 2, "ann": 0, **dict.fromkeys(HANDS, 1), **dict.fromkeys(DEPUTIES, 0)})
@@ -55,7 +66,7 @@ with relay():
     meg, ann = Client("meg"), Client("ann")
     hands, deputies = [Client(name) for name in HANDS], [Client(name) for name in DEPUTIES[:-1]]
     fill_the_stable(meg, ann, deputies)
-    last = ring_the_last_deputy(hands)
+    last = ring_the_last_deputy(ann, hands)
     drop_a_reader_who_has_stopped(hands[0], last)
 
 with relay():
