@@ -24,6 +24,15 @@ pub type Book {
     every earlier in 0..later { @delegations[earlier].id < @delegations[later].id }
   }
 
+  // There's just one way to change a limit.
+  claim every method except [set_limit] {
+    every after in @delegations {
+      every before in old @delegations {
+        if after.id == before.id { after.terms.limit == before.terms.limit }
+      }
+    }
+  }
+
 pub Book is store.Row
 
 pub fn Book.new(owner: Name) -> Book { Book { owner } }
@@ -262,7 +271,46 @@ pub fn Book.revoke(edit self, person: Name, id: Int, today: time.Date) {
 
 // ## Changing a limit
 
+// The delegation stands, this person is the owner or gave it, and it hasn't spent more than this.
+pub spec fn Book.may_set_limit(
+  self,
+  person: Name,
+  id: Int,
+  limit: Amount,
+  today: time.Date,
+) -> Bool {
+  any delegation in still_standing(@owner, @delegations, today) {
+    delegation.id == id
+      and (person == @owner or person == delegation.giver)
+      and delegation.spent <= limit
+  }
+}
+
+// This book is `before` with this limit on that delegation.
+pub spec fn Book.has_new_limit(self, before: Book, id: Int, limit: Amount) -> Bool {
+  @owner == before.owner
+    and @last_id == before.last_id
+    and @delegations.size == before.delegations.size
+    and every link, after in @delegations {
+      was = before.delegations[link]
+      (after.id, after.giver, after.deputy, after.spent)
+          == (was.id, was.giver, was.deputy, was.spent)
+        and after.terms == if was.id == id { Terms { ..was.terms, limit } } else { was.terms }
+    }
+}
+
 pub fn Book.set_limit(edit self, person: Name, id: Int, limit: Amount, today: time.Date) {
+  claim succeeds == (old self).may_set_limit(person, id, limit, today)
+  claim if succeeds { @has_new_limit(old self, id, limit) }
+  claim if fails { identical(self, old self) }
+
+  // Whatever is asked for, no deputy changes what someone else gave, and nothing is overspent.
+  claim every link, was in old @delegations {
+    if person != @owner and person != was.giver { @delegations.get(link) == was }
+  }
+
+  claim every after in @delegations { after.spent <= after.terms.limit }
+
   delegation = @standing_delegations(today).first_where(other => other.id == id)
     else fail Refusal.no_delegation
   if not @concerns(delegation, person) { fail Refusal.no_delegation }

@@ -35,6 +35,15 @@ pub fn run(edit state: State, person: Person, command: Command, now: Now) -> Tex
       and today == now.at_stable.date
   }
 
+  claim before Book.set_limit(book, setter, id, limit, today) {
+    command is :set_limit(owner, asked_id, asked_limit)
+      and book == (old state).book_of(owner)
+      and setter == person.name
+      and id == asked_id
+      and limit == asked_limit
+      and today == now.at_stable.date
+  }
+
   claim before decisions.decide(_, decider, id, verdict, amount, at) {
     command == :decide(id, verdict, amount) and decider == person.name and at == now
   }
@@ -112,6 +121,13 @@ pub fn run(edit state: State, person: Person, command: Command, now: Now) -> Tex
     before = (old state).book_of(owner)
     others = before.delegations.filter(other => other.id != id)
     state.book_of(owner).delegations == still_standing(before.owner, others, now.at_stable.date)
+  }
+
+  // So is a new limit, exactly when it's this person's to set.
+  claim if command is :set_limit(owner, id, limit) {
+    before = (old state).book_of(owner)
+    succeeds == before.may_set_limit(person.name, id, limit, now.at_stable.date)
+      and if succeeds { state.book_of(owner).has_new_limit(before, id, limit) }
   }
 
   // A person's quiet hours are those that they last set themselves.

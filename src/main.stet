@@ -29,7 +29,7 @@ claim never uses notices.ring except [switchboard.advance_searches]
 claim never uses switchboard.advance_searches except [switchboard.advance]
 claim never uses calls.Call.latest_remarks except [notices.replay]
 
-// Nor is there another way to join a call, to make one urgent, or to give, end or spend a
+// Nor is there another way to join a call, to make one urgent, or to give, change, end or spend a
 // delegation.
 claim never uses calls.Call.join except [switchboard.answer]
 claim never uses calls.Call.take_over except [switchboard.take_over]
@@ -38,6 +38,7 @@ claim never uses calls.Call.make_urgent except [switchboard.make_urgent]
 claim never uses books.Book.approve except [decisions.decide]
 claim never uses books.Book.delegate except [commands.run]
 claim never uses books.Book.revoke except [commands.run]
+claim never uses books.Book.set_limit except [commands.run]
 claim never uses switchboard.answer except [commands.run]
 claim never uses switchboard.take_over except [commands.run]
 claim never uses decisions.decide except [commands.run]
