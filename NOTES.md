@@ -22,7 +22,7 @@
 15. Changing a limit changes nothing else about that delegation, and nothing about any other that stands.
 
 ## Other rules
-- A limit is a total for the life of the delegation, shared by all of the owner's horses. It never refills, but `LIMIT` changes the total, up or down, even before the delegation starts or when the quotas are full.
+- A limit is a total for the life of the delegation, shared by all of the owner's horses. It never refills, but `LIMIT` changes the total, up or down, even before the delegation starts or when the quotas or the relay's memory are full.
 - `LIMIT` is refused with `no_delegation` unless `DELEGATIONS` lists it for that person, then `forbidden` unless they're the owner or its giver, and then `spent`.
 - A new limit counts at once, also for open calls, which go on as for anyone who has gained or lost authority. It has no notice of its own, and leaves past decisions as they are.
 - The owner is rung first, then the deputies with the shortest chains, and among those, the one whose chain has the older delegation where the two part.

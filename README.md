@@ -92,13 +92,14 @@ src/refusal.stet explains each word that can follow `ERR`, except two. `unavaila
 The numbers are those of the rules in NOTES.md. The proofs are about calls that return, and a panic in a change saves and sends nothing. They trust the libraries for the store and for time zones.
 
 ### Proved
-**Authority and money (1, 2, 3, 6),** in src/delegations.stet, src/books.stet, src/decisions.stet and src/notices.stet:
+**Authority and money (1, 2, 3, 6, 14, 15),** in src/delegations.stet, src/books.stet, src/decisions.stet and src/notices.stet:
 - A yes or a no goes through exactly when the call is open, and the person is on it, names its present estimate, and is the owner or has a chain from the owner. Each link has to allow that matter, the stable's date, and that amount on top of what it has spent. The owner is whoever owned the horse when the call was placed.
 - A yes charges its amount once to each link of the person's shortest such chain, and to no other delegation. A no charges nothing. Either one ends the call, and is recorded with its question, its caller and who decided.
 - A `DECIDED` notice gives only the verdict, the amount and the person that are in that record.
 - The chain that's used passes nobody twice, and going round a circle would qualify nobody more.
 - A delegation is made only in the name of the person who asks, who has to be the owner or have an unexpired chain from them. It's accepted exactly when its dates make sense too, and there's room: fewer than 200 standing for the owner, and fewer than 180 for anyone else. Its id has never been used in that owner's book.
 - Exactly the owner, the giver and the deputy can revoke one. Giving and revoking drop the links that have expired or are cut off, and leave the others alone, with what they have spent.
+- `LIMIT` goes through exactly when the delegation hasn't expired or been cut off, the person is the owner or its giver, and the amount is at least what it has spent. It sets that one limit, and changes nothing else about any delegation, their order or the next id. Nothing else changes a limit.
 
 **Ringing (4, 5, 8),** in src/switchboard.stet, src/calls.stet and src/quiet.stet:
 - A `RING` is issued only to someone who can decide the call. Unless the call is urgent, their own clock is then outside their quiet hours. Only they can change those hours, and only the caller can make a call urgent.
@@ -132,7 +133,8 @@ These are tested as the relay runs (src/state.stet and src/audit.stet), and a ch
 - A decision's links lead from the owner, one to the next, and pass nobody twice. Each allows its matter and its amount.
 - A decision is saved only together with its charges, and then never changes.
 - What a delegation has spent moves only by the approvals that name it, and never passes its limit.
-- A delegation keeps its giver, deputy and terms, and one that has been dropped never comes back.
+- A delegation keeps its giver, its deputy and all its terms but the limit, and one that has been dropped never comes back.
+- A new limit is saved only if nothing else about that owner's delegations changes with it.
 - A kept call's caller, owner, question and deadline, and who has answered it, are saved with each change to them. They stay saved until its end is.
 - A kept call's end is recorded once, and isn't rewritten. It's an expiry at the deadline, or comes before it, and it agrees with any decision.
 
@@ -140,7 +142,7 @@ These are tested as the relay runs (src/state.stet and src/audit.stet), and a ch
 - **Before the proofs start:** reading a request, the rest of signing in (including that wrong guesses are counted by address, and who counts as staff), roles, and that the rules are given the zone from `--zone`.
 - **After they end:** the wording of notices and replies, which refusal is given, that each notice which is due is sent, and its way from the outbox to the socket.
 - **Between commands:** that the calls are brought up to date every second, which is what takes off a deputy at midnight, ends a call at its deadline and rings people again, and when someone comes or goes, and that someone leaves their calls when their line drops or their token is taken away.
-- **The disk:** that nobody is told of an approval or a kept call until it's saved, that it then survives a crash, and that kept calls are opened again after a restart.
+- **The disk:** that nobody is told of an approval, a new limit or a kept call until it's saved, that it then survives a crash, and that kept calls are opened again after a restart.
 - **Turns:** that a `HANGUP` is noted as hanging up, and a line that's lost during a ring as a lost ring.
 - **Taking over:** that `TAKE` goes through when it should, and the quota on it.
 - **The listings:** the order of `CALLS` and the rest of what its lines say, what `HORSES`, `DELEGATIONS`, `WHO` and `DECISIONS` show, and to whom, and that no reply tells a client about another owner's horses.
