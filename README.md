@@ -92,41 +92,51 @@ src/refusal.stet explains each word that can follow `ERR`, except two. `unavaila
 The numbers are those of the rules in NOTES.md. The proofs are about calls that return, and a panic in a change saves and sends nothing. They trust the libraries for the store and for time zones.
 
 ### Proved
+Two gaps apply throughout:
+- "Goes through exactly when" is about the rule's own answer. A command that the rule allows is still refused if it can't be saved, as when the disk or memory is full. That nothing else refuses it on the way is only tested.
+- The rules go by a call's present owner, deadline and question, which includes its estimate and urgency. What `CALL`, `ESTIMATE`, `URGENT` and `KEEP` set is proved. That other commands, such as `ANSWER` and `TAKE`, leave these alone is only tested.
+
 **Authority and money (1, 2, 3, 6, 14, 15),** in src/delegations.stet, src/books.stet, src/decisions.stet and src/notices.stet:
-- A yes or a no goes through exactly when the call is open, and the person is on it, names its present estimate, and is the owner or has a chain from the owner. Each link has to allow that matter, the stable's date, and that amount on top of what it has spent. The owner is whoever owned the horse when the call was placed.
+- A new call's owner is whoever owns the horse then.
+- A yes or a no goes through exactly when the person is on the open call, names its present estimate, and is its owner or has a chain of delegations from them. Each link has to allow that matter, the stable's date, and that amount on top of what it has spent.
 - A yes charges its amount once to each link of the person's shortest such chain, and to no other delegation. A no charges nothing. Either one ends the call, and is recorded with its question, its caller and who decided.
 - A `DECIDED` notice gives only the verdict, the amount and the person that are in that record.
 - The chain that's used passes nobody twice, and going round a circle would qualify nobody more.
-- A delegation is made only in the name of the person who asks, who has to be the owner or have an unexpired chain from them. It's accepted exactly when its dates make sense too, and there's room: fewer than 200 standing for the owner, and fewer than 180 for anyone else. Its id has never been used in that owner's book.
+- `DELEGATE` to someone in the people file goes through exactly when the giver is the owner or has an unexpired chain from them, the dates make sense, and there's room. The owner has room while fewer than 200 of their delegations stand, and anyone else while fewer than 180 do.
+- A new delegation's giver is the person who asked, and its id has never been used for that owner.
 - Exactly the owner, the giver and the deputy can revoke one. Giving and revoking drop the links that have expired or are cut off, and leave the others alone, with what they have spent.
 - `LIMIT` goes through exactly when the delegation hasn't expired or been cut off, the person is the owner or its giver, and the amount is at least what it has spent. It sets that one limit, and changes nothing else about any delegation, their order or the next id. Nothing else changes a limit.
 
-**Ringing (4, 5, 8),** in src/switchboard.stet, src/calls.stet and src/quiet.stet:
-- A `RING` is issued only to someone who can decide the call. Unless the call is urgent, their own clock is then outside their quiet hours. Only they can change those hours, and only the caller can make a call urgent.
+**Ringing (4, 5, 8),** in src/switchboard.stet, src/calls.stet and src/quiet.stet. An *update* is when the relay looks again at who is on each call and whom to ring.
+- A `RING` is issued only to someone who can decide the call. Unless the call is urgent, their own clock is then outside their quiet hours. Only they can change those hours, and only the caller can send `URGENT`.
 - Those who qualify are in this order: the owner, then by the length of their shortest chain, and then by the older delegation where those chains part.
-- After every command but `SAY`, each call is brought up to date. Then either someone who answered can decide it at its present estimate, or someone who can is being rung, or there's nobody who may be rung.
-- A new ring goes to the first in that order who is connected, may be disturbed, isn't the caller and hasn't had their turn. But someone who replaces their connection while being rung gets the next ring only if nobody else is due, and someone who has lost a ring with their line comes after everyone due who has never been rung. A ring is set for 30 seconds, and is over at the first update after that. When a call becomes dearer or urgent, everyone gets a new turn, and any ring that goes on is set for 30 seconds from then.
-- When a call had someone who answered and could decide it, and any command but `HANGUP`, an update, or someone's signing in or out leaves it with none, everyone gets a new turn.
-- At the first update after a call has waited for 60 seconds, everyone gets a new turn if it's urgent. If it's routine that takes 30 minutes, and leaves out exactly those whose last turn ended in their hanging up.
+- An update follows every command that goes through, but `SAY`. Then for each call, either someone who answered can decide it at its present estimate, or someone who can is being rung, or there's nobody who may be rung.
+- A new ring goes to the first in that order who is due one: they're connected, may be disturbed, aren't the caller and haven't had their turn.
+- There are two exceptions. Someone who replaces their connection while being rung gets the next ring only if nobody else is due. Someone whose line dropped during a ring comes after everyone due who has never been rung.
+- A ring is set for 30 seconds, and is over at the first update after that. When a call becomes dearer or urgent, everyone gets a new turn, and any ring that goes on is set for 30 seconds from then.
+- When a call loses the last person who answered and could decide it, everyone gets a new turn, unless it was by a `HANGUP`.
+- Once an urgent call has had nobody to ring for 60 seconds, the next update gives everyone a new turn. A routine call takes 30 minutes, and leaves out those who hung up on their last turn.
 - Unboarding a horse ends its calls and no others.
 
 **Who hears a call (7, 9, 10),** in src/notices.stet, src/switchboard.stet and src/queries.stet:
-- A notice about a call is put only in the outbox of someone who is on it at that moment. Someone who is being rung gets only `RING`, `ESTIMATE`, `URGENT` and `STOP`.
+- A notice about a call is queued only for those who are on it at that moment, or being rung for it. Someone who is being rung gets only `RING`, `ESTIMATE`, `URGENT` and `STOP`.
 - A person joins only by their own `ANSWER` or `TAKE`, or by signing in. `ANSWER` goes through exactly when they have been rung for the call, aren't on it or its caller, and can decide it, and nobody is found. Nobody is on a call twice, and hanging up takes them off it.
 - `TAKE` goes through only for staff who have never answered the call. Signing in puts someone back on their own calls if they're staff, and changes no call's caller.
 - Each update takes off exactly those who answered and to whom no unexpired chain leads from the owner. So none of them is left on a call after a `REVOKE`, or any other command but `SAY`.
-- What a call keeps of its talk is read only to play it back to someone on it. No reply to `HORSES`, `DELEGATIONS`, `WHO` or `DECISIONS` depends on any open call, and nor does a refusal of one.
-- A connection that has been replaced can run no command, and takes no more notices from the outbox.
+- What a call keeps of its talk is read only to play it back to someone on it.
+- `HORSES`, `DELEGATIONS`, `WHO` and `DECISIONS` give away nothing of a call's talk, or of an open call that isn't kept. The proof leaves out what's saved of a kept call, such as its question and its caller.
+- A connection that has been replaced can run no command, and takes no more queued notices.
 
 **Kept calls (11, 12, 13),** in src/commands.stet, src/switchboard.stet, src/call_board.stet and src/keeping.stet:
 - Only a caller who is on the call can keep it, and its deadline is then that many minutes away. Before its deadline, nobody's signing in or out ends it, and no command does but a decision on it, its caller's `HANGUP` or its horse's `UNBOARD`.
 - No yes or no goes through from the deadline on, whatever the timer is doing.
 - A call's caller never changes while they're on it.
-- `CALLS` has every open call, and every call whose end was recorded for a time in the last 7 days, with that outcome and time. It has no call that ended earlier. A client gets exactly those placed while they owned the horse. Clearing out old records spares any that's under 7 days old.
+- `CALLS` has every open call, and every call whose end was recorded for a time in the last 7 days, with that outcome and time. It has no call that ended earlier. Clearing out old records spares any that's under 7 days old.
+- A client's `CALLS` list has exactly those placed while they owned the horse. That each person is sent their own list is only tested.
 
-**Signing in,** in src/people.stet: nobody signs in unless the library's limit on wrong guesses has let their try through.
+**Signing in,** in src/people.stet: nobody signs in unless the library's limit on wrong guesses has let their try through. That limit doesn't apply to local and private addresses, such as a proxy's, or to tokens of 16 bytes or more.
 
-src/commands.stet proves that these rules are handed the person and the arguments of the command, and src/main.stet rules out other ways to reach them.
+src/commands.stet proves that these rules are handed the person and the arguments of the command, except for `CALLS` and `UNBOARD`. src/main.stet rules out other ways to reach them.
 
 ### Checked on every change
 These are tested as the relay runs (src/state.stet and src/audit.stet), and a change that fails one isn't saved. They cover commands that are added later, but they don't look at a delegation's dates.
@@ -140,7 +150,7 @@ These are tested as the relay runs (src/state.stet and src/audit.stet), and a ch
 
 ### Only tested
 - **Before the proofs start:** reading a request, the rest of signing in (including that wrong guesses are counted by address, and who counts as staff), roles, and that the rules are given the zone from `--zone`.
-- **After they end:** the wording of notices and replies, which refusal is given, that each notice which is due is sent, and its way from the outbox to the socket.
+- **After they end:** the wording of notices and replies, which refusal is given, that each notice which is due is sent, and its way from the queue to the socket.
 - **Between commands:** that the calls are brought up to date every second, which is what takes off a deputy at midnight, ends a call at its deadline and rings people again, and when someone comes or goes, and that someone leaves their calls when their line drops or their token is taken away.
 - **The disk:** that nobody is told of an approval, a new limit or a kept call until it's saved, that it then survives a crash, and that kept calls are opened again after a restart.
 - **Turns:** that a `HANGUP` is noted as hanging up, and a line that's lost during a ring as a lost ring.
