@@ -52,3 +52,58 @@ In a scratch copy I made these slips together, and all 216 claims were still pro
 - `APPROVE` and `DENY` are refused above 500.00, whoever sends them.
 - `CALLS` treats everyone as a manager.
 - `HORSES` shows anyone the question of a kept call, from its saved copy.
+
+## 2027-01-07, at 66d103d (a second look at the same code)
+Two more bugs. Like the one above, which is still open, both need the relay's memory to be full. I saw no wrong charge, lost decision, lost kept call or panic.
+
+### What I tried
+On the built relay, over sockets:
+- Twelve clients at once for 70 seconds, two pairs of them under one name, through 22 kills and shutdowns. They made 5,056 decisions and kept 6,666 calls. Every `DECIDED` and `KEPT` was on record, and each link of a chain of six had spent just what its approvals add up to.
+- Data saved by the builds of 339f156 and 375efc5, and a handover by `STET_TAKE_OVER` while calls were being decided and kept.
+- Signing in, ringing and restarting with memory full, and restarting with 400,000 decisions.
+- A reader who is slow or has stopped, and 500 requests sent at once on a half-closed connection.
+- Ids of 64 bits and more, owners whose names begin alike, odd tokens, and a people file with CRLF, a byte order mark, a hashed or repeated token, or a bad name or role.
+
+On the real `main`, with a simulated clock and disk:
+- Midnight during a call, one delegation taking over from another then, both changes of daylight saving time, and a clock that's set back.
+- A full disk, a restart on one, and carrying on without a restart after `ERR uncertain` for `KEEP`, `APPROVE`, `ESTIMATE`, `HANGUP` and `REVOKE`.
+
+Nobody has yet tried a disk that's really full. I didn't check what README.md calls proved.
+
+### Bugs
+Both start the relay with `STET_MEMORY=48M`. Meg has sent `BOARD star ann` and `BOARD own meg`, and "fills the memory" as in the review above.
+
+**1. With memory full and many calls ringing, the calls stop moving and nobody can sign in.**
+
+Input: Ann has sent `DELEGATE ann bo vet 300 2027-01-01 2099-12-31`, and she and Bo are away. Cy, who owns another horse, is connected and has given one delegation. Ten hands send `CALL star vet 5 urgent colic`, 190 times in all. Ann signs in and is rung for all of them, and then Bo signs in. Neither answers. Meg fills the memory, which takes 10 to 20 seconds. Ida, a hand with no part in any call, then signs in and out once a second.
+
+Right answer: each ring ends after 30 seconds and the next person is rung (rule 5), Ida gets `OK ida hand`, and Cy's `REVOKE cy 1` gets `OK`. NOTES.md has calls stand still only while the disk is failing, and test/full_memory.py says that an owner can still sign in and take back their authority. With only 10,000 decisions in memory, all of that went right.
+
+What it did: in 3 runs of 4, a ring stood still for a minute or more. In the worst, Ann's second ring began at 122 seconds and hadn't ended when I stopped at 300, so Bo wasn't rung. From 151 seconds on, every `HELLO` of Ida's got `BYE unavailable`, and at the end Cy's `REVOKE cy 1` got `ERR unavailable`. The log had "can't bring the calls up to date" 150 times. A restart cleared it. With 20, 60 or 100 calls, I saw no stall of more than about 2 seconds.
+
+**2. With memory full, someone who has many calls or much talk waiting can't sign in.**
+
+Input for an owner: while Ann is away, three hands each send `CALL star vet 5 urgent colic` 20 times. Meg fills the memory. Ann then connects and sends `HELLO` every 3 seconds.
+
+Input for a hand: Hal places 10 calls, keeps each for 600 minutes, sends 50 `SAY` lines of 1,024 bytes on each, and drops his line. Meg fills the memory. Hal then connects and sends `HELLO` every 5 seconds.
+
+Right answer: Ann gets `OK ann client` and her rings, by rule 5 and test/full_memory.py. Hal gets `OK hal hand`, and is back on his calls, as README.md says of `KEEP`. He was, before the memory was full.
+
+What it did: Ann got `BYE unavailable` in 17 tries of 20, including the last 16, so she could neither answer nor revoke. Hal was turned away in all 24 tries, over two minutes. Unlike in bug 1, Ida could still sign in.
+- With 190 calls in lines of 1,024 bytes for Ann, or 20 such kept calls for Hal, every try was closed with no reply, not even a `BYE`. Hal's 20 calls also shut him out at `STET_MEMORY=128M`.
+- With 20 short calls Ann was refused once in 20 tries, and with 5 never.
+
+### For the owner to decide
+I saw each of these. NOTES.md allows the first five, but they could hurt someone.
+1. **One bad phone can keep the owner from ever being rung again.** Ann missed her ring for an urgent call. Bo never answered, and his phone connected again every minute. Each time he was rung, which started the 60-second wait again. In five minutes he was rung five times and Ann once, though `WHO` showed her as ready, and another `URGENT` didn't help. For a routine call, connecting every 20 minutes did the same for four simulated hours.
+2. **A condition that comes with a yes is lost if the hand is away.** Hal kept a call and his line dropped. Ann sent `SAY 1 yes but no penicillin, he is allergic`, and approved it. Hal signed in and got no notice. `CALLS` and `DECISIONS` showed a plain approval, and nobody ever heard her words.
+3. **A deputy who can't decide a call can end it by talking.** The estimate had risen to 5,000.00, past Bo's limit, and Ann was being rung. Bo sent 3 MB of `SAY` in 4 seconds, while Hal read about 120 KB a second. Hal got `BYE too_slow`, his urgent call ended as `dropped`, and Ann got `STOP`. You have already settled that talk needs no speed limit.
+4. **A long board costs a hand their calls.** At `STET_MEMORY=48M`, with 9,000 ended calls of 1 KB on the board, Hal's `CALLS` closed his line with no `BYE`. That ended the urgent call that he was on with Ann.
+5. **With a full disk, an owner is rung for a kept call that she can't answer.** Ann's `ANSWER` got `ERR unavailable`, so she couldn't even talk. NOTES.md doesn't say that a new urgent `CALL` is refused too, or that once a write has failed, the relay won't start again until there's room. This was on the simulated disk, and nothing was lost.
+
+NOTES.md can be read to rule out the next two, though you could fairly want them.
+
+6. **Setting the clock back over midnight revives an expired delegation.** Bo's ended, he was taken off the call, and `DELEGATIONS` listed nothing. With the clock a minute back, it was listed again, along with the one that he had given Cy, and he approved 100.00. NOTES.md says that a delegation "ends for good when it expires".
+7. **Some typos in the people file take effect.** With `Hal 1` or `hal 11` for `hal 1`, Hal got `BYE unauthorized` within 3 seconds, and his urgent call ended as `dropped`. With `hal hand`, the last good file stayed in force, as NOTES.md says of "a malformed line".
+
+One more isn't in NOTES.md or README.md. **Words with an invisible direction mark are refused.** An urgent `CALL` got a bare `ERR usage` for Hebrew with U+200F, and for a phone number between U+202A and U+202C, as a pasted one can be. The hand can't see what's wrong with the line.
