@@ -1,8 +1,7 @@
 # Notes
 
 ## Open questions
-- **Should `LIMIT` take an amount below what the delegation has spent?** It doesn't, since the limit would then be overspent, against rule 2. It replies `ERR spent`, and the old limit stays in force. To stop further spending, name exactly what has been spent, which `DELEGATIONS` shows.
-- **Should a giver be able to raise a limit that the owner has lowered?** They can, since both may change it and the last word counts. The giver's own limit still caps what goes through them.
+None.
 
 ## Rules that must always hold
 1. Nobody spends my money unless a chain of delegations leads from me to them, and every link of it allows that matter, that day and that amount.
@@ -23,7 +22,8 @@
 
 ## Other rules
 - A limit is a total for the life of the delegation, shared by all of the owner's horses. It never refills, but `LIMIT` changes the total, up or down, even before the delegation starts or when the quotas or the relay's memory are full.
-- `LIMIT` is refused with `no_delegation` unless `DELEGATIONS` lists it for that person, then `forbidden` unless they're the owner or its giver, and then `spent`.
+- `LIMIT` is refused with `no_delegation` unless `DELEGATIONS` lists it for that person, then `forbidden` unless they're the owner or its giver, and then `spent`. To stop further spending, name exactly what has been spent.
+- A giver may raise a limit that the owner has lowered. The last word counts.
 - A new limit counts at once, also for open calls, which go on as for anyone who has gained or lost authority. It has no notice of its own, and leaves past decisions as they are.
 - The owner is rung first, then the deputies with the shortest chains, and among those, the one whose chain has the older delegation where the two part.
 - Chains aren't added together. One has to cover the whole expense, and the shortest that does is charged.
@@ -35,9 +35,10 @@
 - Someone who answered is taken off the call as soon as no unexpired chain leads to them from the owner, for any matter or amount: at once for a revocation, and within a second for an expiry. Everyone on the call, themselves included, gets `LEFT`, and then the search goes on. Several go one by one, in the order that they answered.
 - The caller is never taken off. Someone who has only spent their limit or had it lowered, whom the estimate outgrew, or whose only chain has yet to start, stays and may still talk.
 - A deputy may delegate wider terms than their own, but only what every link allows can be used.
-- A delegation ends for good when it expires, or when no unexpired chain leads to its giver. Appointing that giver again doesn't bring it back.
+- A delegation ends for good when it expires, or when no unexpired chain leads to its giver. Appointing that giver again doesn't bring it back. But a clock that's set back can revive an expired delegation, and those that hang from it.
 - Taking someone out of the people file, or changing their token or role, cuts them off within a few seconds, as if their line had dropped. It leaves the delegations to and from them for the owner to revoke. Don't give their name to someone else.
-- A people file that has a malformed line, or no tokens, is ignored with a line in the log, and the last good one stays in force.
+- A people file that has a malformed line, or no tokens, is ignored with a line in the log, and the last good one stays in force. But a bad name or role on a well-formed line, as in `Hal 1` or `hal 11`, cuts that person off.
+- Words with an invisible direction mark, such as U+200F, get `ERR usage`.
 - A public address gets 30 wrong tokens, and then one more every 2 seconds. While it has no tries left, even a right token gets `BYE unauthorized`, unless it has 16 bytes or more. Local and private addresses aren't limited, so behind a local proxy nobody is.
 - A person may have several tokens, and each has the role on its own line.
 - While the disk is failing, and not just full, every command is refused and calls stand still, so `CALLS` may show one as open past its deadline. Whoever left meanwhile is taken off their calls within a second of its recovery.
@@ -47,10 +48,10 @@
 - When a kept call's caller loses their line, the others get `LEFT`, and it's rung, answered and decided as ever, under that caller's name. When they sign in again as staff, everyone on it gets `JOINED`, themselves included. Replacing a connection is leaving and returning.
 - A kept call doesn't ring its own caller if they come back as a client, even if they own the horse. They aren't on it, and can't answer it, until they sign in as staff or someone takes it over.
 - After a restart, a kept call has its id, caller, owner, deadline and latest estimate and urgency. It's unattended, nobody is on it or counts as rung, and its talk is gone. If its deadline has passed, it has expired.
-- `TAKE` is refused with `forbidden` for a client, then `no_call` unless the call is unattended, then `forbidden` for someone who has ever answered it, even before it was kept or before a restart, and then `full` for someone with 20 calls. It stops the taker's ring. The former caller is then like anyone else.
+- `TAKE` is refused with `forbidden` for a client, then `no_call` unless the call is unattended, then `forbidden` for someone who has ever answered it, even before it was kept or before a restart, and then `full` for someone with 20 calls. It stops the taker's ring, and doesn't tell them who is on the call. The former caller is then like anyone else.
 - Someone who takes a call over may decide it, like any caller who is a deputy, even at an estimate that they lowered.
 - `CALLS` shows staff every call, and anyone else those that were placed while they owned the horse. An expired call's 7 days run from its deadline.
-- With a full disk, a kept call still expires, and people can still talk on it, come and go. But it can't be kept longer, revised, taken over, answered by someone new or ended by a command. Full memory also refuses someone new who answers.
+- With a full disk, a kept call still expires, and people can still talk on it, come and go. But it can't be kept longer, revised, taken over, answered by someone new or ended by a command. A full disk also refuses a new call, and can prevent a restart until there's room. Full memory also refuses someone new who answers.
 - `CALLS` has no pages. If its reply would take about a fifth of the relay's memory, the connection that asked is closed instead.
 - A ring isn't cut short because someone earlier in the order becomes available.
 - Each person is rung once for a call. They get another turn if the estimate rises, the call becomes urgent, or they connect again. For whoever is being rung at the time, that turn is a fresh 30 seconds of the same ring.
