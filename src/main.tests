@@ -891,7 +891,7 @@ test "a caller who returns is back on their kept call, and hears what they misse
     bo_answers()
     close("hal")
     expect receive("bo") == "* LEFT 1 hal"
-    expect send("bo", "SAY 1 which foot") == "OK"
+    expect send("bo", "SAY 1 which foot") == "OK unattended"
     expect sign_in("hal") == "OK hal hand\n* JOINED 1 hal\n* SAID 1 bo which foot"
     expect receive("bo") == "* JOINED 1 hal"
     expect send("hal", "HANGUP 1") == "* ENDED 1 hangup\nOK"
@@ -920,7 +920,7 @@ test "a caller who comes back as a client isn't on the call, and can do nothing 
     wait(3s)
     expect receive("hal") == "BYE unauthorized"
     expect send("tablet", "HELLO hal-0123456789abcdef") == "OK hal client"
-    expect send("bo", "SAY 1 private") == "* LEFT 1 hal\nOK"
+    expect send("bo", "SAY 1 private") == "* LEFT 1 hal\nOK unattended"
     expect send("bo", "HANGUP 1") == "OK"
     for line in [
       "SAY 1 hi", "HANGUP 1", "KEEP 1 5", "ESTIMATE 1 9", "URGENT 1", "ANSWER 1", "APPROVE 1 200",
@@ -1193,6 +1193,45 @@ test "the board goes by id, and shows a client the calls placed while they owned
       calls = send(name, "CALLS").lines().filter(line => line.starts_with("CALL "))
       expect calls.map(line => line.words().list()[1..3].join(" ")).join(",") == expected
     }
+  })
+}
+
+// ## Words with a decision
+
+test "a condition on a yes reaches a caller who was away, even after a restart" {
+  with_one_deputy(() => {
+    _ = send("hal", "CALL star vet 200 urgent colic")
+    _ = keep_for(600)
+    drop_line("hal")
+    expect send("ann", "ANSWER 1").ends_with("OK 200.00")
+    expect send("ann", "SAY 1 is he eating") == "OK unattended"
+    expect send("ann", "APPROVE 1 200 no penicillin")
+      == "* DECIDED 1 approved 200.00 ann\n* NOTE 1 no penicillin\nOK"
+
+    restart(["ann", "bo"])
+    for name in ["hal", "ida", "ann", "bo"] { expect sign_in(name).lines().size == 1 }
+    (at, rest) = (decided_at(), "hal star vet 200.00 urgent colic\nNOTE 1 no penicillin\nOK")
+    for name in ["hal", "ida", "ann"] {
+      expect send(name, "CALLS") == "CALL 1 approved {at} {rest}"
+      expect send(name, "DECISIONS ann") == "DECISION 1 {at} approved ann {rest}"
+    }
+
+    for line in ["CALLS", "DECISIONS ann"] { expect send("bo", line) == "OK" }
+    expect count_writes_containing("is he eating") == 0
+  })
+}
+
+test "a decision's words are sent only if it goes through, and only to those on the call" {
+  with_one_deputy(() => {
+    reach("ann", 1, "200")
+    expect send("ann", "SAY 1 hello") == "OK"
+    expect send("ann", "DENY 1 199 wait") == "ERR stale"
+    expect receive("hal") == "* SAID 1 ann hello"
+
+    news = "* DECIDED 1 denied 200.00 ann\n* NOTE 1 wait until morning"
+    expect send("ann", "DENY 1 200 wait until morning") == "{news}\nOK"
+    expect receive("hal") == news
+    for name in ["bo", "meg"] { expect receive(name) == "" }
   })
 }
 
