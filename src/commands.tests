@@ -48,12 +48,15 @@ fn Asking.start_turns_again(edit self, seconds: Int) {
   @rung_at = seconds
 }
 
+data Ruling { id: Int, deputies: List<Name>, words: Text }
+
 // Its times are the stable's, which is 5 hours behind UTC and 14 behind Tokyo.
 data Model {
   seconds: Int = 0,
   grants: List<Grant> = [],
   asking: Map<Int, Asking> = Map(),
   ended: List<(Int, Text, Int)> = [],  // Each kept call's id, its line on the board, and its end.
+  rulings: List<Ruling> = [],
   quiet_from_hour: Map<Name, Int> = Map(),  // Quiet hours last for 12.
   away: List<Name> = [],
 }
@@ -70,6 +73,20 @@ fn Model.end(edit self, id: Int, status: Str, at: Int) {
   asking = @asking[id]
   if asking.deadline is not none { @ended.push((id, board_line(id, status, at, asking), at)) }
   @asking.retain((other, _) => other != id)
+}
+
+// What follows each line that shows how this call was decided.
+fn Model.note(self, id: Int, prefix: Str = "") -> Text {
+  ruling = @rulings.first_where(other => other.id == id and other.words != "") else return ""
+  "\n{prefix}NOTE {id} {ruling.words}"
+}
+
+// The start of each DECISION that this client is shown, with its NOTE.
+fn Model.decisions_for(self, name: Name) -> List<Text> {
+  @rulings
+    .filter(ruling => name == "ann" or ruling.deputies.has(name))
+    .sorted_by(ruling => -ruling.id)
+    .map(ruling => "DECISION {ruling.id}{@note(ruling.id)}")
 }
 
 fn Model.board(self) -> List<Text> {
@@ -89,7 +106,7 @@ fn Model.board(self) -> List<Text> {
     lines.push((id, board_line(id, status, asking.deadline, asking)))
   }
 
-  lines.sorted().map(((_, line)) => line)
+  lines.sorted().map(((id, line)) => line + @note(id))
 }
 
 // Every chain that starts with `so_far`, and uses no grant twice. It may go in circles.
@@ -383,7 +400,7 @@ fn Stable.keep_or_take(edit self, name: Name, id: Int) -> List<Text> {
   ["{name} JOINED {id}"]
 }
 
-// Returns the start of each SAID that should be sent.
+// Returns the start of each SAID and DECIDED that should be sent.
 fn Stable.act_on_call(edit self, name: Name, id: Int) -> List<Text> {
   var asking = @model.asking[id]
   chains = @model.chains_for(asking)
@@ -408,8 +425,9 @@ fn Stable.act_on_call(edit self, name: Name, id: Int) -> List<Text> {
     0..=3 => {
       may = is_on and own_chain is not none
       (verb, charge) = if @rng.below(5) == 0 { ("DENY", 0) } else { ("APPROVE", asking.cents) }
-      expect @send(name, "{verb} {id} {money(asking.cents + 1)}") is none
-      expect (@send(name, "{verb} {id} {money(asking.cents)}") is not none) == may
+      words: Text = if @steps % 3 == 0 { "" } else { "only until {@steps}" }
+      expect @send(name, "{verb} {id} {money(asking.cents + 1)} {words}") is none
+      expect (@send(name, "{verb} {id} {money(asking.cents)} {words}") is not none) == may
       if is_on and own_chain is some((ids, _)) {
         for edit grant in @model.grants {
           if ids.has(grant.id) {
@@ -419,7 +437,9 @@ fn Stable.act_on_call(edit self, name: Name, id: Int) -> List<Text> {
         }
 
         @model.end(id, if verb == "DENY" { "denied" } else { "approved" }, @model.seconds)
-        return []
+        deputies = @model.grants.filter(grant => ids.has(grant.id)).map(grant => grant.deputy)
+        @model.rulings.push(Ruling { id, deputies, words })
+        return asking.on_call.map(other => "{other} DECIDED {id}{@model.note(id, "* ")}")
       }
     }
     4 if name == asking.caller and @keeps_calls => {
@@ -451,6 +471,8 @@ fn Stable.act_on_call(edit self, name: Name, id: Int) -> List<Text> {
     else => {
       expect (@send(name, "SAY {id} step-{@steps}") is not none) == is_on
       if is_on {
+        expect @reply_to_client(name, "SAY {id} hi")
+          == if is_attended { "OK" } else { "OK unattended" }
         heard = asking.on_call.filter(other => other != name).map(other => "{other} SAID {id}")
       }
     }
@@ -502,6 +524,12 @@ fn Stable.take_step(edit self) {
 
   expect @reply_to_client("ann", "CALLS") == (@model.board() + ["OK"]).join("\n")
 
+  listed = @reply_to_client(name, "DECISIONS ann").lines().map(line => {
+    if line.starts_with("DECISION") { line.words().list()[..2].join(" ") } else { "{line}" }
+  })
+
+  expect listed.join("\n") == (@model.decisions_for(name) + ["OK"]).join("\n")
+
   left = @state.book_of("ann").standing_delegations(@now().today()).map(delegation => {
     (delegation.id, (delegation.terms.limit - delegation.spent).units)
   })
@@ -509,18 +537,26 @@ fn Stable.take_step(edit self) {
   expect left == @model.grants.map(grant => (grant.id, grant.left))
 }
 
+fn Stable.take_news(edit self, name: Name) -> Text {
+  @state.phones.take_outbox(session_of(name)).text
+}
+
 // Takes those that the model predicts. That leaves out what's played back to someone who answers.
 fn Stable.take_notices(edit self) -> List<Text> {
   var found = List<Text>()
   for name in names {
     if @model.away.has(name) { continue }
-    for line in @state.phones.take_outbox(session_of(name)).text.lines() {
+    lines = @take_news(name).lines().map(line => "{line}")
+    for at, line in lines {
       words = line.words().list()
       is_new_speech = words[1] == "SAID" and words[4] == "step-{@steps}"
       is_about_them = words[1] is "LEFT" | "JOINED" and words[3] == name
       is_expiry = words[1] == "ENDED" and words[3] == "expired"
-      if words[1] == "RING" or is_new_speech or is_about_them or is_expiry {
+      if words[1] is "RING" | "DECIDED" or is_new_speech or is_about_them or is_expiry {
         found.push("{name} {words[1]} {words[2]}")
+      } else if words[1] == "NOTE" {
+        expect lines[at - 1].starts_with("* DECIDED ")
+        found[found.size - 1].add("\n{line}")
       }
     }
   }
@@ -583,6 +619,31 @@ test "a caller who returns to 20 calls that are full of talk hears it all, and s
   switchboard.connect(edit stable.state, session_of("hal"), true, stable.now())
   outbox = stable.state.phones.take_outbox(session_of("hal"))
   expect not outbox.is_last and outbox.text.count("* SAID") == 1_000
+}
+
+test "however far behind a reader is, they get a decision with its words or not at all" {
+  var stable = Stable(0)
+  stable.send("hal", "CALL star vet 1 routine why")
+  stable.send("ann", "ANSWER 1")
+  room = each(0..12) * 10
+  _ = stable.take_news("hal")
+  stable.state.phones.tell("hal", "x".repeat((512 << 10) - room))
+  stable.send("ann", "APPROVE 1 1 no penicillin")
+
+  whole = "x\n* DECIDED 1 approved 1.00 ann\n* NOTE 1 no penicillin\n"
+  expect stable.take_news("hal").ends_with(if room >= 60 { whole } else { "x\nBYE too_slow\n" })
+}
+
+test "a page has 100 decisions, however many have words" {
+  var stable = Stable(0)
+  for id in 1..=101 {
+    for line in ["CALL star vet 1 routine why", "APPROVE {id} 1 gently"] {
+      stable.send("ann", line)
+    }
+  }
+
+  page = stable.reply_to_client("ann", "DECISIONS ann")
+  expect page.count("DECISION ") == 100 and page.ends_with("\nNOTE 2 gently\nOK")
 }
 
 // ## What a client can find out
@@ -690,6 +751,6 @@ test "someone who answers as their ring runs out can't join twice, and so hear o
   second_answer = stable.send("bo", "ANSWER 1")
   stable.send("bo", "HANGUP 1")
   stable.send("hal", "SAY 1 private")
-  expect not stable.state.phones.take_outbox(session_of("bo")).text.contains("private")
+  expect not stable.take_news("bo").contains("private")
   expect second_answer is none
 }
