@@ -19,6 +19,7 @@ None.
 13. Nobody takes my call over while I'm on it.
 14. Only I, or whoever gave a delegation of my authority, can change its limit.
 15. Changing a limit changes nothing else about that delegation, and nothing about any other that stands.
+16. Whoever is shown my decision is shown the words that I gave with it.
 
 ## Other rules
 - A limit is a total for the life of the delegation, shared by all of the owner's horses. It never refills, but `LIMIT` changes the total, up or down, even before the delegation starts or when the quotas or the relay's memory are full.

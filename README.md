@@ -62,14 +62,16 @@ A name is up to 32 lower-case letters, digits and hyphens. An amount is like `80
 | `WHO horse matter amount` | staff or the owner | Lists `PERSON name ready\|quiet\|away` for all who could say yes, in ringing order. |
 | `CALL horse matter estimate routine\|urgent reason…` | staff | Places a call, and replies `OK id`. |
 | `ANSWER id` | anyone who has been rung for it, while nobody is found | Joins the call, and replies `OK estimate`. |
-| `SAY id words…` | anyone on the call | Speaks to the others. |
+| `SAY id words…` | anyone on the call | Speaks to the others. It replies `OK unattended` if the caller is away, and so may never hear it. |
 | `ESTIMATE id amount`, `URGENT id` | the caller | Revises the call. |
 | `KEEP id minutes` | the caller | Keeps the call for 1 to 4,320 minutes from now, even if their line drops or the relay restarts. They're back on it when they sign in as staff. |
 | `TAKE id` | staff who have never answered it | Makes you the caller of a kept call whose caller is away, and replies `OK estimate`. |
 | `CALLS` | anyone | Lists the open calls, and the kept ones that ended in the last 7 days, as `CALL id status time caller horse matter estimate urgency reason…`. A client sees those placed while they owned the horse. |
-| `APPROVE id amount`, `DENY id amount` | anyone on the call with the authority | Decides and ends the call. The amount has to be the present estimate. |
+| `APPROVE id amount [words…]`, `DENY id amount [words…]` | anyone on the call with the authority | Decides and ends the call. The amount has to be the present estimate. Any words are saved with the decision. |
 | `HANGUP id` | anyone on the call, or being rung | Passes the call on. From the caller, it ends it. |
 | `DECISIONS owner [before-id]` | anyone | Lists the newest 100 as `DECISION id time approved\|denied owner>deputy>… caller horse matter amount urgency reason…`. Staff and the owner see all, and a deputy sees those that went through them. |
+
+**Put any condition in the decision itself,** as in `APPROVE 1 200 no penicillin`, and not in a `SAY`. Talk isn't saved, and is gone when the call ends. A decision's words directly follow its line in `DECISIONS` and in `CALLS`, as `NOTE id words…`.
 
 A call's status is `open` (not kept), `kept`, `unattended`, `approved`, `denied`, `expired`, `hangup` or `unboarded`. Its time is `-` for `open`, the deadline for `kept`, `unattended` and `expired`, and otherwise when it ended. Times are in UTC, like `2027-01-08T03:00:01.015402Z`.
 
@@ -84,6 +86,7 @@ A call's status is `open` (not kept), `kept`, `unattended`, `approved`, `denied`
 | `ESTIMATE id amount`, `URGENT id` | The caller has revised the call. |
 | `KEPT id deadline` | The call is on disk, and stays open until then unless it's ended. |
 | `DECIDED id approved\|denied amount name` | The decision, which is already on disk. |
+| `NOTE id words…` | The words that were given with the decision, if any. It directly follows `DECIDED`. |
 | `ENDED id hangup\|dropped\|unboarded\|expired` | The call is over, with no decision. |
 
 src/refusal.stet explains each word that can follow `ERR`, except two. `unavailable` means that the change couldn't be saved. After `uncertain`, or no reply, it may have been, so look before you send it again. NOTES.md has the finer rules.

@@ -1,10 +1,11 @@
 // What CALLS shows.
 import time
 import ./calls { Question }
+import ./decisions { with_note }
 import ./keeping { EndedCall, Outcome }
 import ./people { Person }
 import ./state { State }
-import ./values { Name }
+import ./values { Name, Speech }
 
 pub type Status =
   | open
@@ -12,7 +13,14 @@ pub type Status =
   | unattended(deadline: Moment)
   | ended(outcome: Outcome, at: Moment)
 
-pub data Entry { id: Int, status: Status, caller: Name, owner: Name, question: Question }
+pub data Entry {
+  id: Int,
+  status: Status,
+  caller: Name,
+  owner: Name,
+  question: Question,
+  words: Speech? = none,  // Those of its decision.
+}
 
 pub fn Entry.describe(self) -> Text {
   status = match @status {
@@ -22,7 +30,7 @@ pub fn Entry.describe(self) -> Text {
     :ended(outcome, at) => "{outcome.name} {time.format(at)}"
   }
 
-  "CALL {@id} {status} {@caller} {@question.describe()}"
+  with_note("CALL {@id} {status} {@caller} {@question.describe()}", @id, @words)
 }
 
 // Returns the calls that this person may see, by rising id.
@@ -57,6 +65,11 @@ pub fn entries(state: State, person: Person, now: Moment) -> List<Entry> {
 fn entry_for(state: State, id: Int, now: Moment) -> Entry? {
   claim if result is some(entry) { entry.id == id }
 
+  // A decision is never shown without its words.
+  claim if result is some(entry) and entry.status is :ended(_, _) {
+    entry.words == state.decisions.row((entry.owner, id))?.words
+  }
+
   // An open call is always shown, and one that has ended is shown as it's recorded, for 7 days.
   claim if state.calls.row(id) is some(call) {
     result is some(entry) and entry.status is not :ended(_, _) and entry.owner == call.owner
@@ -86,5 +99,6 @@ fn entry_for(state: State, id: Int, now: Moment) -> Entry? {
     else state.kept_calls.get(id).map(kept => kept.ended(:expired, kept.deadline)))
   if not ended.is_recent(now) { return none }
   EndedCall { caller, owner, question, outcome, at } = ended
-  Entry { id, status: :ended(outcome, at), caller, owner, question }
+  words = state.decisions.get((owner, id))?.words
+  Entry { id, status: :ended(outcome, at), caller, owner, question, words }
 }

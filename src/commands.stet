@@ -44,8 +44,8 @@ pub fn run(edit state: State, person: Person, command: Command, now: Now) -> Tex
       and today == now.at_stable.date
   }
 
-  claim before decisions.decide(_, decider, id, verdict, amount, at) {
-    command == :decide(id, verdict, amount) and decider == person.name and at == now
+  claim before decisions.decide(_, decider, id, verdict, amount, words, at) {
+    command == :decide(id, verdict, amount, words) and decider == person.name and at == now
   }
 
   claim before switchboard.answer(_, name, id, at) {
@@ -104,7 +104,7 @@ pub fn run(edit state: State, person: Person, command: Command, now: Now) -> Tex
     match command {
       :delegate(owner, _, _) | :revoke(owner, _) | :set_limit(owner, _, _) =>
         state.books.differs_only_at(old state.books, owner)
-      :decide(_, _, _) => true
+      :decide(_, _, _, _) => true
       else => identical(state.books, old state.books)
     }
   }
@@ -142,7 +142,7 @@ pub fn run(edit state: State, person: Person, command: Command, now: Now) -> Tex
   }
 
   // **The deadline.** Whatever the timer is doing, a kept call can't be decided from then on.
-  claim if succeeds and command is :decide(id, _, _) {
+  claim if succeeds and command is :decide(id, _, _, _) {
     if (old state).calls.row(id)?.deadline is some(deadline) { now.moment < deadline }
   }
 
@@ -165,7 +165,7 @@ pub fn run(edit state: State, person: Person, command: Command, now: Now) -> Tex
 spec fn may_end(id: Int, state: State, person: Person, command: Command) -> Bool {
   call = state.calls.row(id) else return false
   match command {
-    :decide(decided, _, _) => decided == id
+    :decide(decided, _, _, _) => decided == id
     :hang_up(hung_up) => hung_up == id and call.is_attended_by(person.name)
     :unboard(horse) => horse == call.question.horse
     else => false
@@ -214,7 +214,10 @@ fn apply(edit state: State, person: Person, command: Command, now: Now) -> Text 
       return "OK {state.call(id).question.estimate}"
     }
     :hang_up(id) => switchboard.hang_up(edit state, person.name, id, now)
-    :say(id, words) => switchboard.say(edit state, id, Remark { speaker: person.name, words })
+    :say(id, words) => {
+      switchboard.say(edit state, id, Remark { speaker: person.name, words })
+      if not state.call(id).is_attended { return "OK unattended" }
+    }
     :set_estimate(id, estimate) =>
       switchboard.set_estimate(edit state, person.name, id, estimate, now)
     :make_urgent(id) => switchboard.make_urgent(edit state, person.name, id, now)
@@ -224,8 +227,8 @@ fn apply(edit state: State, person: Person, command: Command, now: Now) -> Text 
       switchboard.take_over(edit state, person.name, id)
       return "OK {state.call(id).question.estimate}"
     }
-    :decide(id, verdict, amount) =>
-      decisions.decide(edit state, person.name, id, verdict, amount, now)
+    :decide(id, verdict, amount, words) =>
+      decisions.decide(edit state, person.name, id, verdict, amount, words, now)
   }
 
   "OK"

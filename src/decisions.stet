@@ -5,7 +5,7 @@ import ./now { Now }
 import ./refusal { Refusal }
 import ./state { Decision, Link, State, Verdict, asked_for }
 import ./switchboard
-import ./values { Amount, Name }
+import ./values { Amount, Name, Speech }
 
 // The decider names the amount, so that an estimate that changes as they speak isn't what they
 // decide. A no takes as much authority as a yes, or a junior deputy could overrule the owner.
@@ -15,6 +15,7 @@ pub fn decide(
   id: Int,
   verdict: Verdict,
   amount: Amount,
+  words: Speech?,
   now: Now,
 ) {
   // It goes through exactly for someone on the call who names its estimate, and whom a chain
@@ -33,6 +34,7 @@ pub fn decide(
   claim if succeeds and (old state).calls.row(id) is some(asked) {
     state.decisions.row((asked.owner, id)) is some(saved)
       and saved.verdict == verdict
+      and saved.words == words
       and saved.question == asked.question
       and saved.decider(state.book_of(asked.owner)) == decider
       and saved.caller == asked.caller
@@ -71,6 +73,7 @@ pub fn decide(
     question: call.question,
     verdict,
     links,
+    words,
   })
 
   keeping.record_end(
@@ -79,5 +82,11 @@ pub fn decide(
     if verdict is :approved { :approved } else { :denied },
     now.moment,
   )
-  switchboard.end_call(edit state, id, :decided(verdict, amount, decider))
+  switchboard.end_call(edit state, id, :decided(verdict, amount, decider, words))
+}
+
+// Returns a line that shows a decision, along with any words that it has. They're kept in one text,
+// so that no limit on a page or an outbox can come between them.
+pub fn with_note(line: Str, id: Int, words: Speech?, prefix: Str = "") -> Text {
+  if words is some(note) { "{line}\n{prefix}NOTE {id} {note}" } else { line }
 }

@@ -2,9 +2,10 @@
 // State as it stands at that moment.
 import time
 import ./calls { Remark }
+import ./decisions { with_note }
 import ./now { Now }
 import ./state { State, Verdict }
-import ./values { Amount, Name }
+import ./values { Amount, Name, Speech }
 
 pub type Ending = hangup | dropped | unboarded | expired
 
@@ -19,7 +20,7 @@ pub type Notice =
   | estimate(Amount)
   | urgent
   | kept(deadline: Moment)
-  | decided(verdict: Verdict, amount: Amount, decider: Name)
+  | decided(verdict: Verdict, amount: Amount, decider: Name, words: Speech?)
   | ended(Ending)
 
 fn Notice.line(self, id: Int) -> Text {
@@ -35,17 +36,19 @@ fn Notice.line(self, id: Int) -> Text {
     :estimate(amount) => "ESTIMATE {id} {amount}"
     :urgent => "URGENT {id}"
     :kept(deadline) => "KEPT {id} {time.format(deadline)}"
-    :decided(verdict, amount, decider) => "DECIDED {id} {verdict.name} {amount} {decider}"
+    :decided(verdict, amount, decider, words) =>
+      with_note("DECIDED {id} {verdict.name} {amount} {decider}", id, words, prefix: "* ")
     :ended(ending) => "ENDED {id} {ending.name}"
   }
 }
 
 // A decision is announced only as it stands in the record.
 pub spec fn is_on_record(state: State, id: Int, notice: Notice) -> Bool {
-  if notice is :decided(verdict, amount, decider) {
+  if notice is :decided(verdict, amount, decider, words) {
     state.calls.row(id) is some(call)
       and state.decisions.row((call.owner, id)) is some(saved)
       and saved.verdict == verdict
+      and saved.words == words
       and saved.question.estimate == amount
       and saved.decider(state.book_of(call.owner)) == decider
   }

@@ -32,7 +32,7 @@ pub type Command =
   | make_urgent(id: Int)
   | keep(id: Int, minutes: Minutes)
   | take_over(id: Int)
-  | decide(id: Int, verdict: Verdict, amount: Amount)
+  | decide(id: Int, verdict: Verdict, amount: Amount, words: Speech?)
 
 // The name that has to be in the people file, so that nothing is given to a misspelled one.
 pub fn Command.beneficiary(self) -> Name? {
@@ -86,8 +86,10 @@ pub fn parse(line: [u8]) -> Request {
     ["KEEP", id, minutes] => :command(:keep(parse_id(id), parse_minutes(minutes)))
     ["TAKE", id] => :command(:take_over(parse_id(id)))
     ["CALLS"] => :query(:calls)
-    ["APPROVE", id, amount] => :command(:decide(parse_id(id), :approved, parse_amount(amount)))
-    ["DENY", id, amount] => :command(:decide(parse_id(id), :denied, parse_amount(amount)))
+    ["APPROVE", id, amount, ..] =>
+      :command(:decide(parse_id(id), :approved, parse_amount(amount), parse_note(text)))
+    ["DENY", id, amount, ..] =>
+      :command(:decide(parse_id(id), :denied, parse_amount(amount), parse_note(text)))
     ["DECISIONS", owner] => :query(:decisions(parse_name(owner), none))
     ["DECISIONS", owner, before] => :query(:decisions(parse_name(owner), parse_id(before)))
     [verb, ..] if is_verb(verb) => fail Refusal.usage
@@ -129,6 +131,11 @@ fn parse_urgency(word: Str) -> Bool {
 // Reads the rest of the line, after `skip` words.
 fn parse_speech(line: Str, skip: Size) -> Speech {
   Speech.of(line.words().list()[skip..].join(" ")) else fail Refusal.usage
+}
+
+// Reads any words that follow a decision's amount.
+fn parse_note(line: Str) -> Speech? {
+  if line.words().count() > 3 { parse_speech(line, skip: 3) } else { none }
 }
 
 fn parse_hours(from: Str, until: Str, zone: TimeZone?) -> QuietHours {

@@ -37,6 +37,12 @@ test "speech can't hold anything that would let it pass for a notice" {
   expect parse("SAY 1 {each("", "\u{1b}[2K", "a\u{2028}b", "\u{202e}b")}") fails :usage
 }
 
+test "a decision may end with words, which are read as speech is" {
+  expect parse("DENY 1 80 ") == :command(:decide(1, :denied, 80, none))
+  expect parse("APPROVE 1 80 not\r* today") == :command(:decide(1, :approved, 80, "not * today"))
+  expect parse("APPROVE 1 80 {each("\u{1b}[2K", "a\u{2028}b", "a\u{200f}")}") fails :usage
+}
+
 test "no line makes the parser panic" (line: List<u8>) {
   _ = parse_hello(line)
   _ = parse(line) catch _ { return }

@@ -3,6 +3,7 @@ import time
 import ./books { Book }
 import ./call_board
 import ./calls { Call }
+import ./decisions { with_note }
 import ./delegations { Delegation, Expense }
 import ./now { Now }
 import ./people { Person }
@@ -83,10 +84,11 @@ fn list_decisions(state: State, person: Person, owner: Name, before: Int?) -> Li
 }
 
 fn describe_decision(owner: Name, id: Int, decision: Decision) -> Text {
-  Decision { at, caller, question, verdict, links } = decision
+  Decision { at, caller, question, verdict, links, words } = decision
   var chain: Text = owner
   for link in links { chain.add(">{link.deputy}") }
-  "DECISION {id} {time.format(at)} {verdict.name} {chain} {caller} {question.describe()}"
+  line = "DECISION {id} {time.format(at)} {verdict.name} {chain} {caller} {question.describe()}"
+  with_note(line, id, words)
 }
 
 // ## What a reply can't give away

@@ -10,7 +10,7 @@ import ./now { Now }
 import ./phones { Phones }
 import ./quiet { QuietHours }
 import ./refusal { Refusal }
-import ./values { Amount, Name, Presence }
+import ./values { Amount, Name, Presence, Speech }
 
 pub data Horse { owner: Name }
 
@@ -25,6 +25,7 @@ pub data Decision {
   question: Question,
   verdict: Verdict,
   links: List<Link>,
+  words: Speech? = none,  // What the decider gave with it, such as a condition.
 }
 
 pub spec fn Decision.decider(self, book: Book) -> Name { @links.last()?.deputy else book.owner }
