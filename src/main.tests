@@ -767,6 +767,51 @@ test "a new turn that comes in quiet hours waits for their end" {
   })
 }
 
+// ## Repeats
+
+// Hal calls, nobody answers, and Bo connects again at each of these times. Returns each RINGING and
+// WAITING that Hal gets from then on, after its time in seconds, to the nearest 5.
+fn rings_as_bo_reconnects(times: [Int], until: Int) -> List<Text> {
+  began = Moment.from_ms(checkpoint().at)
+  _ = send("hal", "CALL star vet 200 urgent colic")
+  var heard = List<Text>()
+  for second in 5..=until by 5 {
+    wait_until(time.format(began), 1s * second)
+    if times.has(second) { _ = send("phone-{second}", "HELLO bo-0123456789abcdef") }
+    wait(2s)
+    for line in receive("hal").lines() { heard.push("{second} {last_words(line)}") }
+  }
+
+  heard
+}
+
+test "a phone that keeps connecting doesn't put off the owner's next turn" {
+  with_one_deputy(() => {
+    (times, expected) = each<(List<Int>, Str)>(
+      ([75], "75 bo, 105 nobody, 120 ann, 150 bo"),
+      ([110], "110 bo, 150 ann"),
+      ([70, 90, 110, 130], "70 bo, 90 bo, 110 bo, 130 ann"),
+    )
+    expect rings_as_bo_reconnects(times, until: 150).join(", ") == "30 bo, 60 nobody, {expected}"
+  })
+}
+
+test "two bad phones don't keep a call that has become urgent from someone who hung up on it" {
+  with_one_deputy(() => {
+    expect send("ann", "DELEGATE ann cy vet 300 2027-01-01 2027-01-31") == "OK 2"
+    _ = send("hal", "CALL star vet 200 routine colic")
+    for name in ["ann", "bo", "cy"] { expect send(name, "HANGUP 1").ends_with("OK") }
+    expect send("hal", "URGENT 1").ends_with("* URGENT 1\n* RINGING 1 ann\nOK")
+    for (name, next) in [("ann", "bo"), ("bo", "cy")] {
+      expect send("{name}-2", "HELLO {name}-0123456789abcdef") == "OK {name} client"
+      expect receive("hal") == "* RINGING 1 {next}"
+    }
+
+    expect send("cy", "HANGUP 1") == "{colic_ring}\nOK"
+    expect receive("hal") == "* RINGING 1 ann"
+  })
+}
+
 // ## Answering late
 
 test "the owner can pick up a call that became urgent after they passed it on" {
