@@ -36,6 +36,8 @@ data Asking {
   hung_up: List<Name> = [],  // That's how their last turn ended.
   idle_since: Int? = none,
   ever_rung: List<Name> = [],
+  rung_lately: List<Name> = [],  // Since everyone last got a new turn.
+  is_repeat: Bool = false,
   lost_a_ring: List<Name> = [],  // Their line has dropped or been replaced during one.
   rung: Name? = none,
   rung_at: Int = 0,
@@ -46,6 +48,8 @@ data Asking {
 fn Asking.start_turns_again(edit self, seconds: Int) {
   @had_turn.clear()
   @rung_at = seconds
+  @rung_lately = if @rung is some(name) { [name] } else { [] }
+  @is_repeat = false
 }
 
 data Ruling { id: Int, deputies: List<Name>, words: Text }
@@ -171,20 +175,22 @@ fn Model.settle(edit self) -> List<Text> {
     asking.on_call.retain(name => not cut_off.has(name))
     for name in cut_off { notices.push("{name} LEFT {id}") }
 
-    if asking.rung is some(name)
-        and @seconds - asking.rung_at >= 30
-        and not asking.had_turn.has(name) {
+    if asking.rung is some(name) and asking.had_turn.has(name) { asking.rung = none }
+    if asking.rung is some(name) and @seconds - asking.rung_at >= 30 {
       asking.had_turn.push(name)
       asking.hung_up.retain(other => other != name)
+      asking.rung = none
     }
 
     able = @chains_for(asking).map(((_, holder)) => holder)
     is_found = able.any(name => name != asking.caller and asking.on_call.has(name))
-    if asking.had_decider and not is_found { asking.had_turn.clear() }
+    if asking.had_decider and not is_found { asking.start_turns_again(@seconds) }
     asking.had_decider = is_found
     pause = if asking.is_urgent { 60 } else { 30 * 60 }
     if asking.idle_since is some(since) and @seconds - since >= pause {
-      asking.had_turn.retain(name => not asking.is_urgent and asking.hung_up.has(name))
+      left_out = asking.had_turn.filter(name => not asking.is_urgent and asking.hung_up.has(name))
+      asking.start_turns_again(@seconds)
+      asking.had_turn = left_out
       asking.idle_since = none
     }
 
@@ -195,7 +201,8 @@ fn Model.settle(edit self) -> List<Text> {
       in_order = due.sorted_by(name => {
         place = due.find(name) else panic("they're due")
         is_moved = asking.lost_a_ring.has(name) and place < last_new
-        (asking.goes_last == name, if is_moved { last_new } else { place }, is_moved)
+        is_repeat = asking.rung_lately.has(name)
+        (is_repeat, asking.goes_last == name, if is_moved { last_new } else { place }, is_moved)
       })
 
       asking.rung = if in_order.is_empty() { none } else { in_order[0] }
@@ -203,10 +210,12 @@ fn Model.settle(edit self) -> List<Text> {
       if asking.rung is some(name) {
         notices.push("{name} RING {id}")
         asking.ever_rung.push(name)
+        asking.is_repeat = asking.rung_lately.has(name)
+        asking.rung_lately.push(name)
       }
     }
 
-    is_idle = not is_found and asking.rung is none
+    is_idle = not is_found and (asking.rung is none or asking.is_repeat)
     asking.idle_since = if is_idle { asking.idle_since else @seconds } else { none }
     asking.goes_last = none
     @asking[id] = asking
@@ -575,6 +584,41 @@ test "they still match when calls are kept, left and taken over, and so does the
   var stable = Stable(each(0..100))
   stable.keeps_calls = true
   for _ in 0..440 { stable.take_step() }
+}
+
+// ## Bad phones
+
+// Four people can say yes, so between two of one person's rings there's room for one wait, and for
+// each of the other three to have a turn before it and a turn after it.
+test "however the other phones come and go, someone who stays ready is rung again, in full" {
+  set_time_limit(120s)
+  var stable = Stable(each(0..8))
+  (steady, (urgency, pause)) = (names[each(0..4)], each(("urgent", 60), ("routine", 1_800)))
+  for deputy in names[1..4] {
+    stable.send("ann", "DELEGATE ann {deputy} all 5 {date(0)} {date(0)}")
+  }
+
+  stable.send("hal", "CALL star vet 1 {urgency} why")
+
+  rarity = 1 + stable.rng.below(12)
+  var last_news = 0
+  for seconds in 0..2 * pause + 900 by 5 {
+    stable.model.seconds = seconds
+    for name in names[..4] {
+      if name == steady or stable.rng.below(rarity) != 0 { continue }
+      if stable.rng.below(4) == 0 {
+        switchboard.disconnect(edit stable.state, session_of(name), stable.now())
+      } else {
+        switchboard.connect(edit stable.state, session_of(name), false, stable.now())
+      }
+    }
+
+    switchboard.advance(edit stable.state, stable.now())
+    news = stable.take_news(steady)
+    if news.contains("* STOP") { expect seconds - last_news == 30 }
+    if news != "" { last_news = seconds }
+    expect seconds - last_news < pause + 2 * 3 * 30
+  }
 }
 
 // ## Quotas
