@@ -1,7 +1,7 @@
 # Notes
 
 ## Open questions
-None.
+- **Does a repeat still count as waiting once it has had its fresh 30 seconds?** It doesn't, since those are that person's new turn. So if Bo alone can be rung, and his repeat runs on from 120 seconds to 150, the next turns come at 210, and not at 180.
 
 ## Rules that must always hold
 1. Nobody spends my money unless a chain of delegations leads from me to them, and every link of it allows that matter, that day and that amount.
@@ -20,6 +20,7 @@ None.
 14. Only I, or whoever gave a delegation of my authority, can change its limit.
 15. Changing a limit changes nothing else about that delegation, and nothing about any other that stands.
 16. Whoever is shown my decision is shown the words that I gave with it.
+17. However often other phones reconnect, someone who can say yes and stays ready gets each of their turns.
 
 ## Other rules
 - A limit is a total for the life of the delegation, shared by all of the owner's horses. It never refills, but `LIMIT` changes the total, up or down, even before the delegation starts or when the quotas or the relay's memory are full.
@@ -56,12 +57,13 @@ None.
 - `CALLS` has no pages. If its reply would take about a fifth of the relay's memory, the connection that asked is closed instead.
 - A ring isn't cut short because someone earlier in the order becomes available.
 - Each person is rung once for a call. They get another turn if the estimate rises, the call becomes urgent, or they connect again. For whoever is being rung at the time, that turn is a fresh 30 seconds of the same ring.
-- When an urgent call has had nobody found or being rung for 60 seconds on end, everyone gets a new turn. A routine call does that after 30 minutes, but not for those who hung up. Quiet hours hold throughout.
+- A ring is a *repeat* if that person has already been rung since everyone last got a new turn, counting a ring that went on through that moment. Someone due a repeat goes behind everyone else who's due.
+- When an urgent call has had nobody found, and no ring but repeats, for 60 seconds on end, everyone gets a new turn. A routine call does that after 30 minutes, but not for those who hung up. If that comes during a ring, the ring gets its fresh 30 seconds, with no notice. Quiet hours hold throughout.
 - Hanging up on a routine call counts only until that person's next turn. If they're rung again, as for a higher estimate, and let that ring out, they're rung again after 30 minutes.
 - Anyone who has ever been rung for a call, and isn't on it, may answer while it has nobody found, however their ring ended and whatever has changed since. If they can't decide it now, they get `ERR no_authority`. Any other `ANSWER` gets `ERR no_call`.
 - When a call had found someone, and is left with nobody who answered and can decide it, everyone gets a new turn, in the usual order. That includes a line that drops or is replaced. A `HANGUP` only passes the call on. A caller who could decide it doesn't count as found, and losing someone who is only being rung gives nobody a new turn.
 - A person may be on several calls, but has one connection. A new one replaces the old, as if its line had dropped. So if they were being rung, the next person who's due is rung, and the new connection gets its turn afterwards, or at once if nobody else is due.
-- Someone whose line drops or is replaced while they're being rung goes, for the rest of that call, behind everyone due who has never been rung for it. Two such phones can still pass the ring between them ahead of someone who has a new turn, who may answer without being rung again.
+- Someone whose line drops or is replaced while they're being rung goes, for the rest of that call, behind everyone due who has never been rung for it.
 - Being rung isn't being on a call. That person is told the question and any change to it, and none of the talk.
 - `DECISIONS` is in the order that the calls were placed, which may not be the order that they were decided.
 - Whoever answers, returns or takes over hears the last 50 things that were said. Talk isn't saved, and has no speed limit.

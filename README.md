@@ -77,7 +77,7 @@ A call's status is `open` (not kept), `kept`, `unattended`, `approved`, `denied`
 
 | Notice | Meaning |
 |-|-|
-| `RING id caller horse matter estimate urgency reason…` | You're being rung, for 30 seconds. They start again if the estimate rises or the call becomes urgent. |
+| `RING id caller horse matter estimate urgency reason…` | You're being rung, for 30 seconds. They start again if everyone gets a new turn, as when the estimate rises or the call becomes urgent. |
 | `STOP id` | You no longer are. |
 | `RINGING id name` | The relay is ringing this person. |
 | `FOUND id name` | This person is on the call, and can decide it. |

@@ -29,7 +29,7 @@ pub data Candidate { name: Name, presence: Presence }
 
 // How far a call has got in finding someone to decide.
 pub type Search =
-  | starting  // The call is new, or its last ring was answered. It's about to be advanced.
+  | starting  // The call is new, or its last ring was answered or ran out. It's about to move on.
   // The same, but this person has hung up on the ring, lost their line or taken the call over.
   | interrupted(name: Name)
   | ringing(name: Name, until: MonotonicTime)
@@ -46,8 +46,11 @@ pub type Call {
   pub readonly answerers: List<Name> = [],  // Those who answered, and are still on the call.
   // Those who hung up or let it ring out. They've had their turn.
   pub readonly passed: List<Name> = [],
-  pub readonly hung_up: List<Name> = [],              // Those of them who hung up.
-  pub readonly waiting_since: MonotonicTime? = none,  // It has had nobody found or being rung.
+  pub readonly hung_up: List<Name> = [],  // Those of them who hung up.
+  // Since then it has had nobody found, and no ring but repeats.
+  pub readonly waiting_since: MonotonicTime? = none,
+  // A round starts when everyone gets a new turn. Another ring for one of these is a repeat.
+  pub readonly rung_this_round: List<Name> = [],
   pub readonly ever_rung: List<Name> = [],
   pub readonly ever_answered: List<Name> = [],
   pub readonly bad_phones: List<Name> = [],  // Those who have lost their line while being rung.
@@ -63,11 +66,13 @@ pub type Call {
   claim if @search is :ringing(name, _) { name != @caller and not @answerers.has(name) }
 
   claim every name in @hung_up { @passed.has(name) }
-  claim (@waiting_since is not none) == (@search is :waiting(_))
+  claim if @search is :waiting(_) { @waiting_since is not none }
+  claim if @search is :found(_) { @waiting_since is none }
 
   // Whoever is on it or being rung counts as having been rung.
   claim every name in @answerers { @ever_rung.has(name) }
-  claim if @search is :ringing(name, _) | :interrupted(name) { @ever_rung.has(name) }
+  claim if @search is :ringing(name, _) | :interrupted(name) { @rung_this_round.has(name) }
+  claim every name in @rung_this_round { @ever_rung.has(name) }
   claim every name in @bad_phones { @ever_rung.has(name) }
 
   // Only a ring makes someone count so, and nothing undoes it.
@@ -128,6 +133,11 @@ pub fn Call.has_member(self, name: Name) -> Bool { @is_attended_by(name) or @ans
 
 pub fn Call.ringing(self) -> Name? {
   if @search is :ringing(name, _) { name } else { none }
+}
+
+// The same, unless that ring has run out.
+pub fn Call.ringing_at(self, now: MonotonicTime) -> Name? {
+  if @search is :ringing(name, until) and now < until { name } else { none }
 }
 
 // Whether this person is on the call, or being rung for it.
@@ -250,8 +260,18 @@ pub fn Call.is_overdue(self, now: Moment) -> Bool { @deadline is some(end) and n
 // it. So when it becomes dearer or urgent, or loses whoever took it, everyone gets a new turn.
 fn Call.start_turns_again(edit self, now: MonotonicTime) {
   @hung_up.clear()
-  @passed.clear()
-  if @ringing() is some(name) { @search = :ringing(name, now + ring_time) }
+  @start_round(now)
+}
+
+// All who haven't hung up get a new turn. A ring that goes on becomes its person's turn, even if it
+// began as a repeat.
+fn Call.start_round(edit self, now: MonotonicTime) {
+  @passed = @hung_up
+  @rung_this_round = if @search is :ringing(name, _) | :interrupted(name) { [name] } else { [] }
+  if @ringing() is some(name) {
+    @search = :ringing(name, now + ring_time)
+    @waiting_since = none
+  }
 }
 
 pub fn Call.latest_remarks(self) -> [Frozen<Remark>] { @remarks }
@@ -272,16 +292,23 @@ pub fn Call.advance(edit self, candidates: [Candidate], now: MonotonicTime) {
   }
 
   // **Turns.** A new ring goes to the first who's due one, and the call waits only if nobody is.
-  // Someone whose ring has just been interrupted comes last, and a bad phone comes after everyone
-  // due who has never been rung.
-  claim if @search is :ringing(name, _) and (old self).ringing() != name {
+  // Someone whose ring has just been interrupted comes last, a repeat comes after every other ring
+  // that's due, and a bad phone comes after everyone due who has never been rung.
+  spec has_waited_long = (old self).has_waited_long(now)
+  spec carried_on = (old self).ringing_at(now)
+  claim if @search is :ringing(name, _) and carried_on != name {
     is_anyone_new = any candidate in candidates {
       @is_due_a_ring(candidate) and not (old @ever_rung).has(candidate.name)
+    }
+
+    is_anyone_owed = any candidate in candidates {
+      @is_due_a_ring(candidate) and not @is_repeat(candidate.name)
     }
 
     first = candidates.first_where(
       candidate => @is_due_a_ring(candidate)
         and not (old self).puts_back(candidate.name, is_anyone_new)
+        and not (is_anyone_owed and @is_repeat(candidate.name))
     )
     if first is some(next) {
       next.name == name
@@ -291,7 +318,7 @@ pub fn Call.advance(edit self, candidates: [Candidate], now: MonotonicTime) {
   }
 
   // However many bad phones there are, they keep nobody from their first ring.
-  claim if @search is :ringing(name, _) and (old self).ringing() != name and @bad_phones.has(name) {
+  claim if @search is :ringing(name, _) and carried_on != name and @bad_phones.has(name) {
     every candidate in candidates {
       if @is_due_a_ring(candidate) { (old @ever_rung).has(candidate.name) }
     }
@@ -302,13 +329,14 @@ pub fn Call.advance(edit self, candidates: [Candidate], now: MonotonicTime) {
   }
 
   // A ring lasts for 30 seconds, and then the call moves on. It stops sooner only if someone is
-  // found, or its person is no longer due one.
-  claim if @search is :ringing(name, until) and (old self).ringing() != name { until == now + 30s }
+  // found, or its person is no longer due one. They start again if the wait runs out meanwhile.
+  claim if @search is :ringing(name, until) and carried_on != name { until == now + 30s }
   claim if old @search is :ringing(name, until) {
     if now >= until {
-      @ringing() != name
+      @ringing() != name or has_waited_long
     } else if any candidate in candidates { candidate.name == name and @is_due_a_ring(candidate) } {
-      @search == old @search or @search is :found(_)
+      @search == :ringing(name, if has_waited_long { now + 30s } else { until })
+        or @search is :found(_)
     } else {
       @ringing() != name
     }
@@ -328,23 +356,35 @@ pub fn Call.advance(edit self, candidates: [Candidate], now: MonotonicTime) {
   spec was_passed_on = old @search is :found(name)
     and (old @passed).has(name)
     and any candidate in candidates { candidate.name == name }
+  spec has_lost_decider = old @search is :found(_)
+    and not was_passed_on
+    and not any candidate in candidates { (old @answerers).has(candidate.name) }
   claim @passed == match old @search {
+    _ if has_lost_decider => []
+    _ if has_waited_long => if @question.is_urgent { [] } else { old @hung_up }
     :ringing(name, until) if now >= until => old @passed + [name]
-    :found(_) if @search is not :found(_) and not was_passed_on => []
-    :waiting(_) if (old self).has_waited_long(now) => if @question.is_urgent {
-      []
-    } else {
-      old @hung_up
-    }
     else => old @passed
   }
 
   claim @hung_up == if @passed.is_empty() { [] } else { old @hung_up }
 
-  // The wait is timed from when it began, or from when it last gave everyone a new turn.
-  claim if @search is :waiting(_) {
-    goes_on = old @search is :waiting(_) and not (old self).has_waited_long(now)
-    @waiting_since == if goes_on { old @waiting_since } else { now }
+  // **Repeats.** A ring is one if its person was rung earlier in the round, or as it started.
+  claim every name: Name {
+    goes_on = carried_on == name and @ringing() == name
+    @is_repeat(name)
+      == if has_lost_decider or has_waited_long {
+        (carried_on == name and not goes_on) or old @search == :interrupted(name)
+      } else if goes_on {
+        (old self).is_repeat(name)
+      } else {
+        (old @rung_this_round).has(name)
+      }
+  }
+
+  // The wait is timed from when it began, or from when it last gave everyone a new turn. No repeat
+  // starts it again.
+  claim if @waiting_since is some(since) {
+    since == if has_waited_long { now } else { old @waiting_since else now }
   }
 
   claim self == Call {
@@ -353,15 +393,37 @@ pub fn Call.advance(edit self, candidates: [Candidate], now: MonotonicTime) {
     passed: @passed,
     hung_up: @hung_up,
     waiting_since: @waiting_since,
+    rung_this_round: @rung_this_round,
     ever_rung: @ever_rung,
   }
 
-  if @search is :ringing(name, until) and now >= until { @passed.push(name) }
+  if @search is :ringing(name, until) and now >= until {
+    @passed.push(name)
+    @search = :starting
+  }
+
   if @has_lost_its_decider(candidates) { @start_turns_again(now) }
   @ring_again_if_due(now)
-  @search = @next_search(candidates, now)
-  @waiting_since = if @search is :waiting(_) { @waiting_since else now } else { none }
-  if @search is :ringing(name, _) { @ever_rung.push_unique(name) }
+  next = @next_search(candidates, now)
+  if next != @search { @move_to(next, now) }
+}
+
+fn Call.move_to(edit self, next: Search, now: MonotonicTime) {
+  proved require next is not :interrupted(_)
+  proved require if next is :ringing(name, _) { name != @caller and not @answerers.has(name) }
+
+  is_repeat = next is :ringing(name, _) and @rung_this_round.has(name)
+  @search = next
+  @waiting_since = if is_repeat or next is :waiting(_) { @waiting_since else now } else { none }
+  if next is :ringing(name, _) {
+    @rung_this_round.push_unique(name)
+    @ever_rung.push_unique(name)
+  }
+}
+
+// This person's ring is a repeat, and so counts as waiting. If they have none, their next would be.
+pub spec fn Call.is_repeat(self, name: Name) -> Bool {
+  if @ringing() == name { @waiting_since is not none } else { @rung_this_round.has(name) }
 }
 
 pub spec fn Call.has_waited_long(self, now: MonotonicTime) -> Bool {
@@ -372,8 +434,8 @@ fn Call.ring_again_if_due(edit self, now: MonotonicTime) {
   since = @waiting_since else return
   pause = if @question.is_urgent { urgent_pause } else { routine_pause }
   if now < since + pause { return }
-  if @question.is_urgent { @start_turns_again(now) } else { @passed = @hung_up }
   @waiting_since = now
+  if @question.is_urgent { @start_turns_again(now) } else { @start_round(now) }
 }
 
 pub spec fn Call.asks_the_same(self, other: Call) -> Bool {
@@ -419,13 +481,17 @@ fn Call.next_search(self, candidates: [Candidate], now: MonotonicTime) -> Search
 
   // Someone whose ring was interrupted comes last, or a phone that kept replacing its connection
   // would keep the call from everyone behind it. Two such phones could still pass the ring between
-  // them, so they also wait until everyone has been rung once.
+  // them, so they also wait until everyone has been rung once, and any repeat waits until everyone
+  // has been rung in this round.
+  is_anyone_owed =
+    candidates.any(candidate => @may_ring(candidate) and not @rung_this_round.has(candidate.name))
   is_anyone_new =
     candidates.any(candidate => @may_ring(candidate) and not @ever_rung.has(candidate.name))
   next = candidates.first_where(
     candidate => @may_ring(candidate)
       and @search != :interrupted(candidate.name)
       and not (is_anyone_new and @bad_phones.has(candidate.name))
+      and not (is_anyone_owed and @rung_this_round.has(candidate.name))
   ) else candidates.first_where(candidate => @may_ring(candidate))
   if next is some(candidate) { return :ringing(candidate.name, now + ring_time) }
 

@@ -763,6 +763,27 @@ test "the owner is rung again when a deputy hangs up just after their authority 
   expect stable.state.call(1).ringing() == "ann"
 }
 
+test "a repeat that ends just as the wait does is over, and one that lasts longer is a new turn" {
+  var stable = Stable(0)
+  stable.send("hal", "CALL star vet 1 urgent why")
+  (connects_at, expected) =
+    each((60, "* STOP 1\n* RING 1 hal star vet 1.00 urgent why\n"), (61, ""))
+  for seconds in 1..=180 {
+    stable.model.seconds = seconds
+    switchboard.advance(edit stable.state, stable.now())
+    if seconds == connects_at {
+      switchboard.connect(edit stable.state, session_of("ann"), false, stable.now())
+    }
+
+    news = stable.take_news("ann")
+    if seconds == 90 {
+      expect news == expected
+    } else {
+      expect (news != "") == [1, 30, connects_at, 120, 180].has(seconds)
+    }
+  }
+}
+
 test "a kept call is over from the moment of its deadline, before the timer has noticed" {
   var stable = Stable(0)
   stable.send("hal", "CALL star vet 1 routine why")

@@ -37,15 +37,21 @@ spec fn is_up_to_date(state: State, call: Call, now: Now) -> Bool {
 }
 
 // Nobody who's due a ring comes before this person, in the order that `deciders` is proved to give.
-// But someone whose ring has just been interrupted comes after everyone else, and a bad phone comes
-// after everyone due who has never been rung.
+// But someone whose ring has just been interrupted comes after everyone else, a repeat comes after
+// every other ring that's due, and a bad phone comes after everyone due who has never been rung.
 spec fn is_next(state: State, name: Name, was: Call, call: Call, now: Now) -> Bool {
   if was.search == :interrupted(name) { return is_the_only_one_due(state, name, call, now) }
   chains = state.book_of(call.owner).deciders(asked_for(call, now))
   is_anyone_new = is_anyone_new_due(state, was, call, now)
-  not was.puts_back(name, is_anyone_new) and every at, chain in chains {
+  is_anyone_owed = is_anyone_owed_a_turn(state, call, now)
+  if was.puts_back(name, is_anyone_new) or (is_anyone_owed and call.is_repeat(name)) {
+    return false
+  }
+
+  every at, chain in chains {
     if is_due_a_ring(state, chain.holder, call, now)
-        and not was.puts_back(chain.holder, is_anyone_new) {
+        and not was.puts_back(chain.holder, is_anyone_new)
+        and not (is_anyone_owed and call.is_repeat(chain.holder)) {
       any earlier in 0..=at { chains[earlier].holder == name }
     }
   }
@@ -57,6 +63,15 @@ spec fn is_anyone_new_due(state: State, was: Call, call: Call, now: Now) -> Bool
     state.can_decide(name, call, now)
       and is_due_a_ring(state, name, call, now)
       and not was.ever_rung.has(name)
+  }
+}
+
+// Someone who can decide the call is due a ring that isn't a repeat.
+spec fn is_anyone_owed_a_turn(state: State, call: Call, now: Now) -> Bool {
+  any name: Name {
+    state.can_decide(name, call, now)
+      and is_due_a_ring(state, name, call, now)
+      and not call.is_repeat(name)
   }
 }
 
@@ -88,10 +103,16 @@ spec fn is_advanced(state: State, before: Call?, after: Call?, now: Now) -> Bool
       every name in call.passed { not call.question.is_urgent and was.hung_up.has(name) }
     }
     and if call.search is :ringing(name, until) {
-      if was.ringing() == name {
-        call.search == was.search and not has_run_out
+      if was.ringing_at(now.steady) == name {
+        if was.has_waited_long(now.steady) {
+          until == now.steady + 30s
+        } else {
+          call.search == was.search
+        }
       } else {
-        until == now.steady + 30s and is_next(state, name, was, call, now)
+        until == now.steady + 30s
+          and (was.ringing() != name or was.has_waited_long(now.steady))
+          and is_next(state, name, was, call, now)
       }
     }
 }
@@ -151,7 +172,7 @@ pub fn advance(edit state: State, now: Now) {
     prove is_advanced(midway, midway.calls.row(id), state.calls.row(id), now)
     if (old state).calls.row(id) is some(was) and state.calls.row(id) is some(call) {
       prove is_up_to_date(old state, call, now)
-      prove if call.ringing() is some(name) and was.ringing() != name {
+      prove if call.ringing() is some(name) and was.ringing_at(now.steady) != name {
         is_next(old state, name, was, call, now)
       }
     }
@@ -179,6 +200,7 @@ spec fn has_same_search(before: Call?, after: Call?) -> Bool {
     and call.passed == was.passed
     and call.hung_up == was.hung_up
     and call.waiting_since == was.waiting_since
+    and call.rung_this_round == was.rung_this_round
     and call.ever_rung == was.ever_rung
     and call.bad_phones == was.bad_phones
 }
@@ -247,13 +269,14 @@ fn advance_searches(edit state: State, now: Now) {
 
     // Who is connected hasn't changed since the start, so neither has whom to ring.
     prove is_up_to_date(old state, call, now)
-    prove if call.ringing() is some(name) and before.ringing() != name {
+    prove if call.ringing() is some(name) and before.ringing_at(now.steady) != name {
       is_next(old state, name, before, call, now)
     }
 
     prove is_advanced(old state, before, call, now)
-    if call.search == before.search {
-      // New turns aren't news while there's still nobody to ring.
+    rings_on = call.ringing() is some(rung) and before.ringing_at(now.steady) == rung
+    if rings_on or call.search == before.search {
+      // New turns aren't news while the same ring goes on, or there's still nobody to ring.
       if call != before { state.calls.put(id, call) }
       continue
     }
@@ -319,7 +342,7 @@ fn advanced(state: State, before: Call, now: Now, edit presences: Map<Name, Pres
   }
 
   prove is_up_to_date(state, call, now)
-  prove if call.ringing() is some(name) and before.ringing() != name {
+  prove if call.ringing() is some(name) and before.ringing_at(now.steady) != name {
     is_next(state, name, before, call, now)
   } by {
     is_anyone_new = any candidate in candidates {
@@ -327,9 +350,15 @@ fn advanced(state: State, before: Call, now: Now, edit presences: Map<Name, Pres
     }
 
     prove is_anyone_new == is_anyone_new_due(state, before, call, now)
+    is_anyone_owed = any candidate in candidates {
+      call.is_due_a_ring(candidate) and not call.is_repeat(candidate.name)
+    }
+
+    prove is_anyone_owed == is_anyone_owed_a_turn(state, call, now)
     if candidates.find_where(
       candidate => call.is_due_a_ring(candidate)
         and not before.puts_back(candidate.name, is_anyone_new)
+        and not (is_anyone_owed and call.is_repeat(candidate.name))
     ) is some(first) {
       prove call.ringing() == chains[first].holder
     }
