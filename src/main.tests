@@ -852,6 +852,38 @@ test "someone who was rung has no authority while the estimate is beyond them" {
   })
 }
 
+test "the owner can join a deputy who has taken the call, and either may decide" {
+  with_bo_on_the_call(() => {
+    wait(2m)
+    expect send("ann", "ANSWER 1") == "* FOUND 1 ann\nOK 200.00"
+    for name in ["hal", "bo"] { expect receive(name) == "* JOINED 1 ann\n* FOUND 1 ann" }
+    expect send("ann", "ANSWER 1") == "ERR no_call"
+
+    (decider, spent) = each(("ann", "0.00"), ("bo", "200.00"))
+    expect send(decider, "APPROVE 1 200") == "* DECIDED 1 approved 200.00 {decider}\nOK"
+    expect last_words(send(decider, "DELEGATIONS ann")) == "{spent} OK"
+  })
+}
+
+test "an owner who joins a deputy and leaves again leaves the call with them" {
+  with_bo_on_the_call(() => {
+    expect send("ann", "ANSWER 1").ends_with("OK 200.00")
+    if each(true, false) { expect send("ann", "HANGUP 1") == "OK" } else { drop_line("ann") }
+    for name in ["hal", "bo"] {
+      expect receive(name) == "* JOINED 1 ann\n* FOUND 1 ann\n* LEFT 1 ann\n* FOUND 1 bo"
+    }
+  })
+}
+
+test "an owner who was never rung can't join a deputy" {
+  with_hands_alone(() => {
+    _ = send("hal", "CALL {abscess}")
+    bo_answers()
+    expect sign_in("ann") == "OK ann client"
+    expect send("ann", "ANSWER 1") == "ERR no_call"
+  })
+}
+
 // ## Kept calls
 
 const abscess = "star vet 200.00 routine abscess"
