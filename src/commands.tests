@@ -420,7 +420,7 @@ fn Stable.act_on_call(edit self, name: Name, id: Int) -> List<Text> {
   match @rng.below(8) {
     0..=2 if not is_on => {
       is_found = chains.any(((_, holder)) => holder != asking.caller and asking.on_call.has(holder))
-      if is_found or not asking.ever_rung.has(name) {
+      if (is_found and name != "ann") or not asking.ever_rung.has(name) {
         expect @reply_to_client(name, "ANSWER {id}") == "no_call"
       } else if own_chain is none {
         expect @reply_to_client(name, "ANSWER {id}") == "no_authority"

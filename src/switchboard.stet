@@ -405,6 +405,13 @@ pub fn answer(edit state: State, name: Name, id: Int, now: Now) {
       and name != asked.caller
       and not asked.answerers.has(name)
       and asked.search is not :found(_))
+
+  // Nothing that anyone else does on a call can keep its owner off it, once they've been rung.
+  claim if (old state).calls.row(id) is some(asked) and name == asked.owner {
+    succeeds
+      == (asked.ever_rung.has(name) and name != asked.caller and not asked.answerers.has(name))
+  }
+
   claim before Call.join(_, joiner) { joiner == name }
   claim if succeeds {
     keeps_the_found(old state, state) and keeps_the_kept(old state, state)
