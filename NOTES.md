@@ -60,7 +60,7 @@
 - A ring is a *repeat* if that person has already been rung since everyone last got a new turn, counting a ring that went on through that moment. Someone due a repeat goes behind everyone else who's due.
 - When an urgent call has had nobody found, and no ring but repeats, for 60 seconds on end, everyone gets a new turn. A routine call does that after 30 minutes, but not for those who hung up. If that comes during a ring, the ring gets its fresh 30 seconds, with no notice. Quiet hours hold throughout.
 - Hanging up on a routine call counts only until that person's next turn. If they're rung again, as for a higher estimate, and let that ring out, they're rung again after 30 minutes.
-- Anyone who has ever been rung for a call, and isn't on it, may answer while it has nobody found, however their ring ended and whatever has changed since. If they can't decide it now, they get `ERR no_authority`. Any other `ANSWER` gets `ERR no_call`.
+- Anyone who has ever been rung for a call, and isn't on it, may answer while it has nobody found, however their ring ended and whatever has changed since. If they can't decide it now, they get `ERR no_authority`. Its owner, once rung, may answer even though a deputy is found. The owner is then the one who's found, the deputy stays on, and either may decide. Any other `ANSWER` gets `ERR no_call`.
 - When a call had found someone, and is left with nobody who answered and can decide it, everyone gets a new turn, in the usual order. That includes a line that drops or is replaced. A `HANGUP` only passes the call on. A caller who could decide it doesn't count as found, and losing someone who is only being rung gives nobody a new turn.
 - A person may be on several calls, but has one connection. A new one replaces the old, as if its line had dropped. So if they were being rung, the next person who's due is rung, and the new connection gets its turn afterwards, or at once if nobody else is due.
 - Someone whose line drops or is replaced while they're being rung goes, for the rest of that call, behind everyone due who has never been rung for it.

@@ -61,7 +61,7 @@ A name is up to 32 lower-case letters, digits and hyphens. An amount is like `80
 | `QUIET from until [zone]`, `QUIET off` | anyone | Sets your quiet hours, as in `QUIET 22:00 07:00 Asia/Tokyo`. Equal times mean all day. The default zone is the stable's. |
 | `WHO horse matter amount` | staff or the owner | Lists `PERSON name ready\|quiet\|away` for all who could say yes, in ringing order. |
 | `CALL horse matter estimate routine\|urgent reason…` | staff | Places a call, and replies `OK id`. |
-| `ANSWER id` | anyone who has been rung for it, while nobody is found | Joins the call, and replies `OK estimate`. |
+| `ANSWER id` | anyone who has been rung for it, while nobody is found, and its owner even then | Joins the call, and replies `OK estimate`. |
 | `SAY id words…` | anyone on the call | Speaks to the others. It replies `OK unattended` if the caller is away, and so may never hear it. |
 | `ESTIMATE id amount`, `URGENT id` | the caller | Revises the call. |
 | `KEEP id minutes` | the caller | Keeps the call for 1 to 4,320 minutes from now, even if their line drops or the relay restarts. They're back on it when they sign in as staff. |

@@ -144,16 +144,18 @@ pub fn Call.ringing_at(self, now: MonotonicTime) -> Name? {
 pub fn Call.involves(self, name: Name) -> Bool { @has_member(name) or @ringing() == name }
 
 // Anyone who has been rung may pick up, however their ring ended, as long as nobody has been found.
+// The owner may even then, or a silent deputy could shut them out.
 pub fn Call.join(edit self, name: Name) {
   claim succeeds
     == old (@ever_rung.has(name)
       and name != @caller
       and not @answerers.has(name)
-      and @search is not :found(_))
+      and (@search is not :found(_) or name == @owner))
   claim @answerers == if succeeds { old @answerers + [name] } else { old @answerers }
 
   is_outsider = name != @caller and not @answerers.has(name)
-  if not @ever_rung.has(name) or not is_outsider or @search is :found(_) { fail Refusal.no_call }
+  is_too_late = @search is :found(_) and name != @owner
+  if not @ever_rung.has(name) or not is_outsider or is_too_late { fail Refusal.no_call }
 
   // The ring is over. If it were left to run out, they'd count as having had their turn.
   if @ringing() == name { @search = :starting }

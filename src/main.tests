@@ -219,7 +219,7 @@ test "a call rings each in turn until someone answers" {
     expect send("bo", "HANGUP 1") == "{ring}\nOK"
     expect send("cy", "ANSWER 1") == "{ring}\n* FOUND 1 cy\nOK 80.00"
     expect receive("hal") == "* RINGING 1 bo\n* RINGING 1 cy\n* JOINED 1 cy\n* FOUND 1 cy"
-    expect send("ann", "ANSWER 1") == "ERR no_call"
+    expect send("bo", "ANSWER 1") == "ERR no_call"
 
     close("hal")
     expect receive("cy") == "* ENDED 1 dropped"
@@ -338,7 +338,8 @@ test "nothing that an outsider is sent depends on what has been said" {
         "ANSWER 1", "SAY 1 hi", "HANGUP 1", "ESTIMATE 1 9", "URGENT 1", "APPROVE 1 80", "DENY 1 9",
         "KEEP 1 5",
       ] {
-        expect send(name, line) == "ERR no_call"
+        may_join = name == "ann" and line == "ANSWER 1"
+        if not may_join { expect send(name, line) == "ERR no_call" }
         expect send(name, line.replace(" 1", " 2")) == "ERR no_call"
       }
     }

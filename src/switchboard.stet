@@ -404,7 +404,7 @@ pub fn answer(edit state: State, name: Name, id: Int, now: Now) {
       and asked.ever_rung.has(name)
       and name != asked.caller
       and not asked.answerers.has(name)
-      and asked.search is not :found(_))
+      and (asked.search is not :found(_) or name == asked.owner))
 
   // Nothing that anyone else does on a call can keep its owner off it, once they've been rung.
   claim if (old state).calls.row(id) is some(asked) and name == asked.owner {
