@@ -1,4 +1,5 @@
 """Starts the built relay, and talks to it."""
+import itertools
 import os
 import socket
 import subprocess
@@ -35,6 +36,18 @@ class Client:
     def do(self, line):
         reply = self.ask(line)[-1]
         assert reply.startswith("OK"), f"{line[:60]}: {reply}"
+
+
+def fill_memory(meg):
+    """Meg places calls about her own horse and approves each, until she's refused."""
+    meg.do("BOARD own meg")
+    for decided in itertools.count():
+        reply = meg.ask("CALL own vet 1 routine ".ljust(1024, "x"))
+        if reply[-1].startswith("OK "):
+            reply = meg.ask(f"APPROVE {reply[-1][3:]} 1")
+        if reply[-1] != "OK":
+            assert reply == ["ERR unavailable"], reply
+            return decided
 
 
 @contextmanager
