@@ -7,6 +7,7 @@ write_people({"meg": 2, "hal": 1, "ann": 0, "bo": 0})
 with relay(STET_MEMORY="48M"):
     meg, hal, ann, bo = map(Client, ["meg", "hal", "ann", "bo"])
     meg.do("BOARD star ann")
+    meg.do("BOARD own meg")
     ann.do("DELEGATE ann bo vet 300 2000-01-01 9999-12-31")
     ann.do("QUIET 00:00 00:00")
     hal.do("CALL star vet 400 routine abscess")

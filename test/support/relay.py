@@ -4,6 +4,7 @@ import os
 import socket
 import subprocess
 import time
+from collections import Counter
 from contextlib import contextmanager
 
 PORT = int(os.environ["PORT"])
@@ -37,10 +38,17 @@ class Client:
         reply = self.ask(line)[-1]
         assert reply.startswith("OK"), f"{line[:60]}: {reply}"
 
+    def count_notices(self):
+        """Reads the notices that are due, and counts them by kind."""
+        return Counter(line.split()[1] for line in self.ask("DELEGATIONS nobody")[:-1])
+
+    def drop(self):
+        self.lines.close()
+        self.socket.close()
+
 
 def fill_memory(meg):
     """Meg places calls about her own horse and approves each, until she's refused."""
-    meg.do("BOARD own meg")
     for decided in itertools.count():
         reply = meg.ask("CALL own vet 1 routine ".ljust(1024, "x"))
         if reply[-1].startswith("OK "):
