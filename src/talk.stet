@@ -118,10 +118,14 @@ fn run_request(session: Session, person: Person, request: Request, stable_zone: 
     }
     :command(command) => {
       if command.beneficiary() is some(name) and not people.exists(name) { fail Refusal.no_person }
-      changes.make(stable_zone, (state, now) => {
-        if not state.phones.is_current(session) { fail Refusal.forbidden }
-        commands.run(edit state, person, command, now)
-      }, is_vital: command is :revoke(_, _))
+      changes.make(
+        stable_zone,
+        (state, now) => {
+          if not state.phones.is_current(session) { fail Refusal.forbidden }
+          commands.run(edit state, person, command, now)
+        },
+        is_vital: command is :revoke(_, _) | :set_limit(_, _, _),
+      )
     }
   }
 }
