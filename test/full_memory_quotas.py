@@ -1,0 +1,79 @@
+#!/usr/bin/env python3
+"""Whatever has filled the memory, everyone can sign in at once, be rung and take back authority.
+
+All but one of the open calls that the quota allows are kept, with the longest reasons and talk.
+"""
+import shutil
+from concurrent.futures import ThreadPoolExecutor
+
+from support.relay import Client, fill_memory, relay, timed, write_people
+
+HANDS = [f"hand-{n}".ljust(32, "x") for n in range(10)]
+OWNERS = [f"owner-{n}".ljust(32, "x") for n in range(300)]
+CALLS = range(1, 200)
+
+
+def send_until_refused(requests):
+    """Returns how many went through."""
+    done = 0
+    for client, line in requests:
+        reply = client.ask(line)[-1]
+        if reply == "ERR unavailable":
+            break
+        assert reply.startswith("OK"), f"{line[:60]}: {reply}"
+        done += 1
+    return done
+
+
+def talk(hands):
+    for call in [*CALLS] * 50:
+        yield hands[call % 10], f"SAY {call} ".ljust(1024, "x")
+
+
+def horses_and_delegations(meg):
+    for n in range(4990):
+        yield meg, f"BOARD horse-{n:026} {OWNERS[0]}"
+    for name in OWNERS:
+        owner = Client(name)
+        for _ in range(200):
+            yield owner, f"DELEGATE {name} {HANDS[0]} all 1 2000-01-01 9999-12-31"
+        owner.drop()
+
+
+def check_that_all_goes_on(said):
+    for _ in range(3):
+        with ThreadPoolExecutor(len(HANDS)) as pool:
+            hands = list(pool.map(Client, HANDS))
+        heard = [hand.count_notices() for hand in hands]
+        assert sum(kinds["JOINED"] for kinds in heard) == len(CALLS)
+        assert sum(kinds["SAID"] for kinds in heard) == said
+
+    bo, ann = Client("bo"), Client("ann")
+    assert bo.count_notices() == {"RING": len(CALLS)}
+    for line, kind in [("LIMIT ann 1 0", "STOP"), ("LIMIT ann 1 300", "RING")] * 3:
+        ann.do(line)
+        assert bo.count_notices() == {kind: len(CALLS)}
+    ann.do("REVOKE ann 1")
+    assert bo.count_notices() == {"STOP": len(CALLS)}
+
+
+write_people({"meg": 2, "ann": 0, "bo": 0, **dict.fromkeys(HANDS, 1), **dict.fromkeys(OWNERS, 0)})
+
+with relay(STET_MEMORY="48M"):
+    meg, ann, hands = Client("meg"), Client("ann"), [Client(name) for name in HANDS]
+    meg.do("BOARD star ann")
+    meg.do("BOARD own meg")
+    ann.do("DELEGATE ann bo vet 300 2000-01-01 9999-12-31")
+    ann.do("QUIET 00:00 00:00")
+    for call in CALLS:
+        hands[call % 10].do("CALL star vet 5 routine ".ljust(1024, "x"))
+        hands[call % 10].do(f"KEEP {call} 600")
+
+    with timed("fill the calls with talk"):
+        said = send_until_refused(talk(hands))
+    with timed("fill the memory with decisions"):
+        print(fill_memory(meg))
+    with timed("fill what's left with horses and delegations"):
+        print(send_until_refused(horses_and_delegations(meg)))
+    with timed("sign in, ring and revoke"):
+        check_that_all_goes_on(said)
