@@ -24,6 +24,8 @@ pub spec fn Question.is_graver_than(self, other: Question) -> Bool {
 
 pub data Remark { speaker: Name, words: Speech }
 
+pub fn Remark.notice(self, id: Int) -> Text { "SAID {id} {@speaker} {@words}" }
+
 // Someone who has the authority for a call's present estimate.
 pub data Candidate { name: Name, presence: Presence }
 

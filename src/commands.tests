@@ -547,7 +547,7 @@ fn Stable.take_step(edit self) {
 }
 
 fn Stable.take_news(edit self, name: Name) -> Text {
-  @state.phones.take_outbox(session_of(name)).text
+  @state.phones.take_outbox(session_of(name)).pieces.map(piece => piece.to_send()).join("")
 }
 
 // Takes those that the model predicts. That leaves out what's played back to someone who answers.
@@ -661,8 +661,8 @@ test "a caller who returns to 20 calls that are full of talk hears it all, and s
   }
 
   switchboard.connect(edit stable.state, session_of("hal"), true, stable.now())
-  outbox = stable.state.phones.take_outbox(session_of("hal"))
-  expect not outbox.is_last and outbox.text.count("* SAID") == 1_000
+  news = stable.take_news("hal")
+  expect not news.contains("BYE") and news.count("* SAID") == 1_000
 }
 
 test "however far behind a reader is, they get a decision with its words or not at all" {

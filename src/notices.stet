@@ -4,6 +4,7 @@ import time
 import ./calls { Remark }
 import ./decisions { with_note }
 import ./now { Now }
+import ./phones { Phones }
 import ./state { State, Verdict }
 import ./values { Amount, Name, Speech }
 
@@ -32,7 +33,7 @@ fn Notice.line(self, id: Int) -> Text {
     :waiting(false) => "WAITING {id} nobody"
     :joined(name) => "JOINED {id} {name}"
     :left(name) => "LEFT {id} {name}"
-    :said(remark) => "SAID {id} {remark.speaker} {remark.words}"
+    :said(remark) => remark.notice(id)
     :estimate(amount) => "ESTIMATE {id} {amount}"
     :urgent => "URGENT {id}"
     :kept(deadline) => "KEPT {id} {time.format(deadline)}"
@@ -54,7 +55,7 @@ pub spec fn is_on_record(state: State, id: Int, notice: Notice) -> Bool {
   }
 }
 
-pub fn tell(edit state: State, name: Name, id: Int, notice: Notice, is_playback: Bool = false) {
+pub fn tell(edit state: State, name: Name, id: Int, notice: Notice) {
   // **Only the people on a call hear it.** Someone who is being rung hears only that the question
   // has changed, or that their ring has stopped.
   proved require state.calls.row(id) is some(call)
@@ -64,7 +65,7 @@ pub fn tell(edit state: State, name: Name, id: Int, notice: Notice, is_playback:
   proved require is_on_record(state, id, notice)
   claim state.phones.has_same_people(old state.phones)
 
-  state.phones.tell(name, notice.line(id), is_playback)
+  state.phones.tell(name, notice.line(id))
 }
 
 pub fn tell_members(edit state: State, id: Int, notice: Notice) {
@@ -84,12 +85,10 @@ pub fn tell_rung(edit state: State, id: Int, notice: Notice) {
 // Plays back what was said to someone who has just joined. Nothing else reads what a call keeps.
 pub fn replay(edit state: State, name: Name, id: Int) {
   proved require state.calls.row(id) is some(call) and call.has_member(name)
-  claim before tell(_, _, told_id, _, _) { told_id == id }
+  claim before Phones.play_back(_, hearer, told_id, _) { hearer == name and told_id == id }
 
   call = state.open_call(id)
-  for remark in call.latest_remarks() {
-    tell(edit state, name, id, :said(remark), is_playback: true)
-  }
+  for remark in call.latest_remarks() { state.phones.play_back(name, id, remark) }
 }
 
 pub fn ring(edit state: State, name: Name, id: Int, now: ProofOnly<Now>) {

@@ -1,6 +1,7 @@
 // Who is connected, and the notices that each has yet to be sent. Only a connection's own task
 // writes to its socket, so a slow reader holds up nobody else.
 import server/store
+import ./calls { Remark }
 import ./values { Name }
 
 // This has room for every open call to ring one person at once.
@@ -9,13 +10,29 @@ const max_outbox_size = 512 << 10
 // One connection of one person. Their next connection takes its place.
 pub data Session { name: Name, id: List<u8> }
 
-// If `is_last` is set, the connection ends after `text` is sent.
-pub data Outbox { text: Text = "", is_last: Bool = false }
+// Talk that's played back shares its call's copy until it's sent. Ten callers who return at once
+// can be due 10 MB of it.
+pub type Piece = lines(Text) | playback(id: Int, remark: Frozen<Remark>)
+
+pub fn Piece.to_send(self) -> Text {
+  match self {
+    :lines(lines) => lines
+    :playback(id, remark) => "* {remark.notice(id)}\n"
+  }
+}
+
+// If `is_last` is set, the connection ends after these are sent.
+pub data Outbox { pieces: List<Piece> = [], is_last: Bool = false }
+
+fn Outbox.add(edit self, line: Str) {
+  if edit @pieces.last() is some(:lines(lines)) { return lines.add(line) }
+  @pieces.push(:lines(line))
+}
 
 data Phone {
   session: Session,
   outbox: Outbox = Outbox {},
-  playback_size: Int = 0,  // How much of the outbox is talk that's being played back.
+  unread_size: Int = 0,  // The bytes in the outbox, apart from playback.
 }
 
 pub type Phones { by_name: store.Table<Name, Phone, store.Unsaved> = store.Table() }
@@ -43,9 +60,7 @@ pub spec fn Phones.has_same_people(self, other: Phones) -> Bool {
   every name: Name { @is_connected(name) == other.is_connected(name) }
 }
 
-// Playback doesn't count towards the limit on an outbox. A caller who returns to 20 calls can be
-// due twice that much at once, and would be cut off each time that they signed in.
-pub fn Phones.tell(edit self, name: Name, notice: Str, is_playback: Bool = false) {
+pub fn Phones.tell(edit self, name: Name, notice: Str) {
   // It goes to nobody else.
   claim @by_name.differs_only_at(old @by_name, name)
   claim @has_same_people(old self)
@@ -53,15 +68,27 @@ pub fn Phones.tell(edit self, name: Name, notice: Str, is_playback: Bool = false
   edit phone = @by_name.get_to_edit(name) else panic("whoever disconnects leaves their calls")
   if phone.outbox.is_last { return }
   line = "* {notice}\n"
-  if is_playback { phone.playback_size += line.size }
-  edit outbox = phone.outbox
-  outbox.is_last = outbox.text.size + notice.size - phone.playback_size > max_outbox_size
-  outbox.text.add(if outbox.is_last { "BYE too_slow\n" } else { line })
+  phone.outbox.is_last = phone.unread_size + notice.size > max_outbox_size
+  phone.outbox.add(if phone.outbox.is_last { "BYE too_slow\n" } else { line })
+  phone.unread_size += line.size
+}
+
+// Playback doesn't count towards the limit on an outbox. A caller who returns to 20 calls can be
+// due twice that much at once, and would be cut off each time that they signed in.
+pub fn Phones.play_back(edit self, name: Name, id: Int, remark: Frozen<Remark>) {
+  // It goes to nobody else.
+  claim @by_name.differs_only_at(old @by_name, name)
+  claim @has_same_people(old self)
+
+  edit phone = @by_name.get_to_edit(name) else panic("whoever disconnects leaves their calls")
+  if not phone.outbox.is_last { phone.outbox.pieces.push(:playback(id, remark)) }
 }
 
 pub fn Phones.has_news(self, session: Session) -> Bool {
-  @by_name.read(session.name, phone => phone.session != session or phone.outbox.text != "")
-    else true
+  @by_name.read(
+    session.name,
+    phone => phone.session != session or not phone.outbox.pieces.is_empty(),
+  ) else true
 }
 
 pub fn Phones.take_outbox(edit self, session: Session) -> Outbox {
@@ -69,11 +96,14 @@ pub fn Phones.take_outbox(edit self, session: Session) -> Outbox {
   claim if (old @by_name).row(session.name) is some(phone) and phone.session == session {
     result == phone.outbox
   } else {
-    result.text == "BYE replaced\n" and result.is_last
+    result.pieces == [:lines("BYE replaced\n")] and result.is_last
   }
 
-  if not @is_current(session) { return Outbox { text: "BYE replaced\n", is_last: true } }
+  if not @is_current(session) {
+    return Outbox { pieces: [:lines("BYE replaced\n")], is_last: true }
+  }
+
   edit phone = @by_name.get_to_edit(session.name) else panic("the session is current")
-  phone.playback_size = 0
-  Outbox { text: replace(edit phone.outbox.text, ""), is_last: phone.outbox.is_last }
+  phone.unread_size = 0
+  Outbox { pieces: replace(edit phone.outbox.pieces, []), is_last: phone.outbox.is_last }
 }

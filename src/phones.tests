@@ -1,5 +1,9 @@
 const ann = Session { name: "ann", id: [1] }
 
+fn long_remark() -> Frozen<Remark> {
+  Frozen.of(Remark { speaker: "bo", words: "x".repeat(1_000) })
+}
+
 test "notices are handed over once, in order, and only to the current session" {
   var phones = Phones()
   phones.connect(ann)
@@ -8,8 +12,8 @@ test "notices are handed over once, in order, and only to the current session" {
   phones.tell("ann", "two")
   expect phones.has_news(ann)
   expect phones.take_outbox(Session { ..ann, id: [2] })
-    == Outbox { text: "BYE replaced\n", is_last: true }
-  expect phones.take_outbox(ann) == Outbox { text: "* one\n* two\n" }
+    == Outbox { pieces: [:lines("BYE replaced\n")], is_last: true }
+  expect phones.take_outbox(ann) == Outbox { pieces: [:lines("* one\n* two\n")] }
   expect not phones.has_news(ann)
 }
 
@@ -18,14 +22,17 @@ test "someone who falls too far behind is cut off, and not left with a gap" {
   phones.connect(ann)
   for _ in 0..600 { phones.tell("ann", "x".repeat(1_000)) }
   phones.tell("ann", "short")
+  phones.play_back("ann", 1, long_remark())
   outbox = phones.take_outbox(ann)
-  expect outbox.is_last and outbox.text.ends_with("x\nBYE too_slow\n")
+  expect outbox.is_last
+    and outbox.pieces is [:lines(lines)]
+    and lines.ends_with("x\nBYE too_slow\n")
 }
 
 test "playback neither fills an outbox nor leaves more room in the next" {
   var phones = Phones()
   phones.connect(ann)
-  for _ in 0..1_000 { phones.tell("ann", "x".repeat(1_000), is_playback: true) }
+  for _ in 0..1_000 { phones.play_back("ann", 1, long_remark()) }
   for _ in 0..500 { phones.tell("ann", "x".repeat(1_000)) }
   expect not phones.take_outbox(ann).is_last
   for _ in 0..600 { phones.tell("ann", "x".repeat(1_000)) }

@@ -468,7 +468,7 @@ pub fn end_call(edit state: State, id: Int, notice: Notice) {
 pub fn say(edit state: State, id: Int, remark: Remark) {
   // Only someone on the call may speak, and their words go to that call and no other.
   claim succeeds == ((old state).calls.row(id) is some(asked) and asked.has_member(remark.speaker))
-  claim before tell(_, _, told_id, _, _) { told_id == id }
+  claim before tell(_, _, told_id, _) { told_id == id }
   claim if succeeds {
     keeps_the_found(old state, state) and keeps_the_kept(old state, state)
   }

@@ -67,7 +67,7 @@ fn converse(
 
     // The notices go first, since a reply may only make sense after them.
     outbox = changes.take_outbox(session)
-    connection.send(outbox.text)
+    for piece in outbox.pieces { connection.send(piece.to_send()) }
     if outbox.is_last { return }
     connection.send(reply)
   }
