@@ -21,6 +21,7 @@
 15. Changing a limit changes nothing else about that delegation, and nothing about any other that stands.
 16. Whoever is shown my decision is shown the words that I gave with it.
 17. However often other phones reconnect, someone who can say yes and stays ready gets each of their turns.
+18. Full memory never stops me from signing in, being rung, or taking back my authority.
 
 ## Other rules
 - A limit is a total for the life of the delegation, shared by all of the owner's horses. It never refills, but `LIMIT` changes the total, up or down, even before the delegation starts or when the quotas or the relay's memory are full.
@@ -53,7 +54,8 @@
 - `TAKE` is refused with `forbidden` for a client, then `no_call` unless the call is unattended, then `forbidden` for someone who has ever answered it, even before it was kept or before a restart, and then `full` for someone with 20 calls. It stops the taker's ring, and doesn't tell them who is on the call. The former caller is then like anyone else.
 - Someone who takes a call over may decide it, like any caller who is a deputy, even at an estimate that they lowered.
 - `CALLS` shows staff every call, and anyone else those that were placed while they owned the horse. An expired call's 7 days run from its deadline.
-- With a full disk, a kept call still expires, and people can still talk on it, come and go. But it can't be kept longer, revised, taken over, answered by someone new or ended by a command. A full disk also refuses a new call, and can prevent a restart until there's room. Full memory also refuses someone new who answers.
+- With a full disk, a kept call still expires, and people can still talk on it, come and go. But it can't be kept longer, revised, taken over, answered by someone new or ended by a command. A full disk also refuses a new call, and can prevent a restart until there's room.
+- With memory full, a request that would be refused anyway gets that refusal, and not `ERR unavailable`.
 - `CALLS` has no pages. If its reply would take about a fifth of the relay's memory, the connection that asked is closed instead.
 - A ring isn't cut short because someone earlier in the order becomes available.
 - Each person is rung once for a call. They get another turn if the estimate rises, the call becomes urgent, or they connect again. For whoever is being rung at the time, that turn is a fresh 30 seconds of the same ring.

@@ -11,6 +11,11 @@ Build it with `stet build`. The people file has a name, a role and a secret toke
 
 Data is saved in `data`, or in the folder that `--data` names. The relay speaks plain TCP, so put a TLS proxy or a VPN between it and any network that you don't trust.
 
+Decisions are kept in memory as well as on disk. `STET_MEMORY` sets the relay's limit, which is otherwise all that the machine or container has. Memory counts as full once data takes half of it. `CALL` and `SAY` then get `ERR unavailable`, and so does `DELEGATE` at 55%. The rest is left for signing in, ringing, playing talk back, deciding the open calls, `LIMIT` and `REVOKE`.
+- `STET_MEMORY=48M` holds about 16,000 decisions of 1 KB. What's left is enough for 200 open calls, with a few dozen people connected and a few of them rung for each call.
+- **The full quotas need `STET_MEMORY=512M`.** That's for 200 calls that each go through 200 connected deputies. Ringing them all was run in 192M. The rest is an estimate, for their all answering and hanging up too.
+- If the data already takes over half of the limit, as an older build could leave it, raise the limit.
+
 Connect with any line client, such as `nc 127.0.0.1 7000`, and send `HELLO` and your token. Here all four have done that. `>` marks what each sends, and `<` what they receive:
 
     meg> BOARD star ann
@@ -89,7 +94,7 @@ A call's status is `open` (not kept), `kept`, `unattended`, `approved`, `denied`
 | `NOTE id words…` | The words that were given with the decision, if any. It directly follows `DECIDED`. |
 | `ENDED id hangup\|dropped\|unboarded\|expired` | The call is over, with no decision. |
 
-src/refusal.stet explains each word that can follow `ERR`, except two. `unavailable` means that the change couldn't be saved. After `uncertain`, or no reply, it may have been, so look before you send it again. NOTES.md has the finer rules.
+src/refusal.stet explains each word that can follow `ERR`, except two. `unavailable` means that the change couldn't be saved, or that memory is full. After `uncertain`, or no reply, it may have been, so look before you send it again. NOTES.md has the finer rules.
 
 ## How sure it is
 The numbers are those of the rules in NOTES.md. The proofs are about calls that return, and a panic in a change saves and sends nothing. They trust the libraries for the store and for time zones.

@@ -5,6 +5,7 @@ import server/listener
 import ./changes
 import ./commands
 import ./lines { Lines }
+import ./memory
 import ./now { Now, TimeZone }
 import ./people { Credential, Person }
 import ./phones { Session }
@@ -118,14 +119,14 @@ fn run_request(session: Session, person: Person, request: Request, stable_zone: 
     }
     :command(command) => {
       if command.beneficiary() is some(name) and not people.exists(name) { fail Refusal.no_person }
-      changes.make(
-        stable_zone,
-        (state, now) => {
-          if not state.phones.is_current(session) { fail Refusal.forbidden }
-          commands.run(edit state, person, command, now)
-        },
-        is_vital: command is :revoke(_, _) | :set_limit(_, _, _),
-      )
+      has_room = memory.has_room_for(command)
+      is_vital = command is :revoke(_, _) | :set_limit(_, _, _)
+      changes.make(stable_zone, (state, now) => {
+        if not state.phones.is_current(session) { fail Refusal.forbidden }
+        reply = commands.run(edit state, person, command, now)  // Its own refusal comes first.
+        if not has_room { fail error.failed("memory is full", :no_memory, :app) }
+        reply
+      }, is_vital)
     }
   }
 }

@@ -1,28 +1,26 @@
 #!/usr/bin/env python3
 """Whatever has filled the memory, everyone can sign in at once, be rung and take back authority.
 
-All but one of the open calls that the quota allows are kept, with the longest reasons and talk.
+All the open calls that the quota allows are kept, with the longest reasons and all the talk that fits.
 """
-import shutil
 from concurrent.futures import ThreadPoolExecutor
 
-from support.relay import Client, fill_memory, relay, timed, write_people
+from support.relay import Client, relay, timed, write_people
 
 HANDS = [f"hand-{n}".ljust(32, "x") for n in range(10)]
 OWNERS = [f"owner-{n}".ljust(32, "x") for n in range(300)]
-CALLS = range(1, 200)
+DECIDED = 10_000
+CALLS = range(DECIDED + 1, DECIDED + 201)
 
 
 def send_until_refused(requests):
     """Returns how many went through."""
-    done = 0
-    for client, line in requests:
+    for done, (client, line) in enumerate(requests):
         reply = client.ask(line)[-1]
         if reply == "ERR unavailable":
-            break
+            return done
         assert reply.startswith("OK"), f"{line[:60]}: {reply}"
-        done += 1
-    return done
+    raise AssertionError("the memory never filled")
 
 
 def talk(hands):
@@ -30,9 +28,7 @@ def talk(hands):
         yield hands[call % 10], f"SAY {call} ".ljust(1024, "x")
 
 
-def horses_and_delegations(meg):
-    for n in range(4990):
-        yield meg, f"BOARD horse-{n:026} {OWNERS[0]}"
+def delegations():
     for name in OWNERS:
         owner = Client(name)
         for _ in range(200):
@@ -55,6 +51,7 @@ def check_that_all_goes_on(said):
         assert bo.count_notices() == {kind: len(CALLS)}
     ann.do("REVOKE ann 1")
     assert bo.count_notices() == {"STOP": len(CALLS)}
+    return ann, hands
 
 
 write_people({"meg": 2, "ann": 0, "bo": 0, **dict.fromkeys(HANDS, 1), **dict.fromkeys(OWNERS, 0)})
@@ -65,15 +62,30 @@ with relay(STET_MEMORY="48M"):
     meg.do("BOARD own meg")
     ann.do("DELEGATE ann bo vet 300 2000-01-01 9999-12-31")
     ann.do("QUIET 00:00 00:00")
+    for n in range(4998):
+        meg.do(f"BOARD horse-{n:026} {OWNERS[0]}")
+    for call in range(1, DECIDED + 1):
+        meg.do("CALL own vet 1 routine lame")
+        meg.do(f"APPROVE {call} 1 ".ljust(1024, "x"))
     for call in CALLS:
         hands[call % 10].do("CALL star vet 5 routine ".ljust(1024, "x"))
         hands[call % 10].do(f"KEEP {call} 600")
 
-    with timed("fill the calls with talk"):
+    with timed("fill the memory with talk"):
         said = send_until_refused(talk(hands))
-    with timed("fill the memory with decisions"):
-        print(fill_memory(meg))
-    with timed("fill what's left with horses and delegations"):
-        print(send_until_refused(horses_and_delegations(meg)))
+    assert meg.ask(f"SAY {CALLS[0]} hello") == ["ERR no_call"]
+    with timed("fill what's left with delegations"):
+        assert send_until_refused(delegations()) >= 200
     with timed("sign in, ring and revoke"):
-        check_that_all_goes_on(said)
+        ann, hands = check_that_all_goes_on(said)
+
+    with timed("answer and decide every call"):
+        ann.do("QUIET off")
+        for call in CALLS:
+            ann.do(f"ANSWER {call}")
+            ann.do(f"DENY {call} 5 ".ljust(1024, "x"))
+    for listing, notes in [("CALLS", 200), ("DECISIONS ann", 100)]:
+        assert sum(line.startswith("NOTE") for line in ann.ask(listing)) == notes
+
+    # Their talk is gone, so there's room again.
+    meg.do("CALL own vet 1 routine lame")
