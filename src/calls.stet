@@ -31,7 +31,7 @@ pub data Candidate { name: Name, presence: Presence }
 
 // How far a call has got in finding someone to decide.
 pub type Search =
-  | starting  // The call is new, or its last ring was answered or ran out. It's about to move on.
+  | starting  // The call is new, or its last ring was answered or ran out. It's being advanced.
   // The same, but this person has hung up on the ring, lost their line or taken the call over.
   | interrupted(name: Name)
   | ringing(name: Name, until: MonotonicTime)
@@ -182,6 +182,9 @@ pub fn Call.leave(edit self, name: Name, has_passed: Bool) {
         or (other == name and (old self).ringing() == name and not has_passed))
   }
 
+  // A phone that comes and goes can't start the wait again, or hide that it has been rung.
+  claim @waiting_since == old @waiting_since and @rung_this_round == old @rung_this_round
+
   if @ringing() == name {
     @search = :interrupted(name)
     if not has_passed { @bad_phones.push_unique(name) }
@@ -328,6 +331,7 @@ pub fn Call.advance(edit self, candidates: [Candidate], now: MonotonicTime) {
     }
   }
 
+  claim if @search is :ringing(name, _) { not @passed.has(name) }
   claim if @search is :waiting(_) {
     not any candidate in candidates { @is_due_a_ring(candidate) }
   }
@@ -489,8 +493,8 @@ fn Call.next_search(self, candidates: [Candidate], now: MonotonicTime) -> Search
   // has been rung in this round.
   is_anyone_owed =
     candidates.any(candidate => @may_ring(candidate) and not @rung_this_round.has(candidate.name))
-  is_anyone_new =
-    candidates.any(candidate => @may_ring(candidate) and not @ever_rung.has(candidate.name))
+  is_anyone_new = is_anyone_owed
+    and candidates.any(candidate => @may_ring(candidate) and not @ever_rung.has(candidate.name))
   next = candidates.first_where(
     candidate => @may_ring(candidate)
       and @search != :interrupted(candidate.name)

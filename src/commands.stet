@@ -155,10 +155,16 @@ pub fn run(edit state: State, person: Person, command: Command, now: Now) -> Tex
   }
 
   switchboard.expire(edit state, now)
+  spec unexpired = state
   reply = apply(edit state, person, command, now)
 
   // Talk is most of the traffic, and can't change who is rung.
   if command is not :say(_, _) { switchboard.advance(edit state, now) }
+  prove every id: Int {
+    if not unexpired.calls.has(id) and state.calls.row(id) is some(call) { call.passed.is_empty() }
+  }
+
+  prove if command is not :hang_up(_) { switchboard.renews_turns(unexpired, state) }
   reply
 }
 
@@ -181,6 +187,15 @@ fn apply(edit state: State, person: Person, command: Command, now: Now) -> Text 
   }
 
   claim if succeeds and command is not :hang_up(_) { switchboard.keeps_the_found(old state, state) }
+
+  // A new call has yet to ring anyone.
+  claim if succeeds {
+    every id: Int {
+      if not (old state).calls.has(id) and state.calls.row(id) is some(call) {
+        call.search is :starting and call.passed.is_empty()
+      }
+    }
+  }
 
   match command {
     :board(horse, owner) => board(edit state, person, horse, owner)

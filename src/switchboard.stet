@@ -329,8 +329,8 @@ fn advanced(state: State, before: Call, now: Now, edit presences: Map<Name, Pres
 
   var call = before
   call.advance(candidates, now.steady)
-  prove every i, candidate in candidates {
-    call.is_due_a_ring(candidate) == is_due_a_ring(state, chains[i].holder, call, now)
+  prove every candidate in candidates {
+    call.is_due_a_ring(candidate) == is_due_a_ring(state, candidate.name, call, now)
   }
 
   // The candidates are exactly those who can decide.
@@ -341,7 +341,11 @@ fn advanced(state: State, before: Call, now: Now, edit presences: Map<Name, Pres
     }
   }
 
-  prove is_up_to_date(state, call, now)
+  prove if call.search is :ringing(name, _) {
+    any candidate in candidates { candidate.name == name and call.is_due_a_ring(candidate) }
+  }
+
+  prove is_up_to_date(state, call, now) by { cases call.search }
   prove if call.ringing() is some(name) and before.ringing_at(now.steady) != name {
     is_next(state, name, before, call, now)
   } by {
@@ -361,6 +365,28 @@ fn advanced(state: State, before: Call, now: Now, edit presences: Map<Name, Pres
         and not (is_anyone_owed and call.is_repeat(candidate.name))
     ) is some(first) {
       prove call.ringing() == chains[first].holder
+      prove every at, chain in chains {
+        if is_due_a_ring(state, chain.holder, call, now)
+            and not before.puts_back(chain.holder, is_anyone_new)
+            and not (is_anyone_owed and call.is_repeat(chain.holder)) {
+          candidates[at].name == chain.holder and first <= at
+        }
+      }
+
+      prove is_next(state, chains[first].holder, before, call, now)
+    } else if call.ringing() is some(rung) {
+      prove before.search == :interrupted(rung) and call.is_repeat(rung)
+      prove every other: Name {
+        if call.is_repeat(other) { before.ever_rung.has(other) }
+      }
+
+      prove not is_anyone_new
+      prove not is_anyone_owed
+      prove every candidate in candidates {
+        if call.is_due_a_ring(candidate) { candidate.name == rung }
+      }
+
+      prove is_the_only_one_due(state, rung, call, now)
     }
   }
 
@@ -407,7 +433,9 @@ pub fn answer(edit state: State, name: Name, id: Int, now: Now) {
       and (asked.search is not :found(_) or name == asked.owner))
 
   // Nothing that anyone else does on a call can keep its owner off it, once they've been rung.
-  claim if (old state).calls.row(id) is some(asked) and name == asked.owner {
+  claim if (old state).calls.row(id) is some(asked)
+      and name == asked.owner
+      and name == (old state).book_of(name).owner {
     succeeds
       == (asked.ever_rung.has(name) and name != asked.caller and not asked.answerers.has(name))
   }
