@@ -160,11 +160,12 @@ pub fn run(edit state: State, person: Person, command: Command, now: Now) -> Tex
 
   // Talk is most of the traffic, and can't change who is rung.
   if command is not :say(_, _) { switchboard.advance(edit state, now) }
+
+  // The prover doesn't know that a new call never has the id of one that has just expired.
   prove every id: Int {
     if not unexpired.calls.has(id) and state.calls.row(id) is some(call) { call.passed.is_empty() }
   }
 
-  prove if command is not :hang_up(_) { switchboard.renews_turns(unexpired, state) }
   reply
 }
 

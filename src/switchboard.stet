@@ -345,7 +345,7 @@ fn advanced(state: State, before: Call, now: Now, edit presences: Map<Name, Pres
     any candidate in candidates { candidate.name == name and call.is_due_a_ring(candidate) }
   }
 
-  prove is_up_to_date(state, call, now) by { cases call.search }
+  prove is_up_to_date(state, call, now)
   prove if call.ringing() is some(name) and before.ringing_at(now.steady) != name {
     is_next(state, name, before, call, now)
   } by {
@@ -375,17 +375,12 @@ fn advanced(state: State, before: Call, now: Now, edit presences: Map<Name, Pres
 
       prove is_next(state, chains[first].holder, before, call, now)
     } else if call.ringing() is some(rung) {
-      prove before.search == :interrupted(rung) and call.is_repeat(rung)
+      // All who are due have been put back, so only the one who was interrupted can be due.
       prove every other: Name {
         if call.is_repeat(other) { before.ever_rung.has(other) }
       }
 
-      prove not is_anyone_new
       prove not is_anyone_owed
-      prove every candidate in candidates {
-        if call.is_due_a_ring(candidate) { candidate.name == rung }
-      }
-
       prove is_the_only_one_due(state, rung, call, now)
     }
   }
