@@ -104,11 +104,11 @@ Two gaps apply throughout:
 - "Goes through exactly when" is about the rule's own answer. A command that the rule allows is still refused if it can't be saved, as when the disk or memory is full. That nothing else refuses it on the way is only tested.
 - The rules go by a call's present owner, deadline and question, which includes its estimate and urgency. What `CALL`, `ESTIMATE`, `URGENT` and `KEEP` set is proved. That other commands, such as `ANSWER` and `TAKE`, leave these alone is only tested.
 
-**Authority and money (1, 2, 3, 6, 14, 15),** in src/delegations.stet, src/books.stet, src/decisions.stet and src/notices.stet:
+**Authority and money (1, 2, 3, 6, 14, 15, 16),** in src/delegations.stet, src/books.stet, src/decisions.stet and src/notices.stet:
 - A new call's owner is whoever owns the horse then.
 - A yes or a no goes through exactly when the person is on the open call, names its present estimate, and is its owner or has a chain of delegations from them. Each link has to allow that matter, the stable's date, and that amount on top of what it has spent.
-- A yes charges its amount once to each link of the person's shortest such chain, and to no other delegation. A no charges nothing. Either one ends the call, and is recorded with its question, its caller and who decided.
-- A `DECIDED` notice gives only the verdict, the amount and the person that are in that record.
+- A yes charges its amount once to each link of the person's shortest such chain, and to no other delegation. A no charges nothing. Either one ends the call, and is recorded with its question, its caller, who decided and their words.
+- A `DECIDED` notice is made from just the verdict, the amount, the person and the words that are in that record.
 - The chain that's used passes nobody twice, and going round a circle would qualify nobody more.
 - `DELEGATE` to someone in the people file goes through exactly when the giver is the owner or has an unexpired chain from them, the dates make sense, and there's room. The owner has room while fewer than 200 of their delegations stand, and anyone else while fewer than 180 do.
 - A new delegation's giver is the person who asked, and its id has never been used for that owner.
@@ -120,15 +120,15 @@ Two gaps apply throughout:
 - Those who qualify are in this order: the owner, then by the length of their shortest chain, and then by the older delegation where those chains part.
 - An update follows every command that goes through, but `SAY`. Then for each call, either someone who answered can decide it at its present estimate, or someone who can is being rung, or there's nobody who may be rung.
 - A new ring goes to the first in that order who is due one: they're connected, may be disturbed, aren't the caller and haven't had their turn.
-- There are two exceptions. Someone who replaces their connection while being rung gets the next ring only if nobody else is due. Someone whose line dropped during a ring comes after everyone due who has never been rung.
+- There are three exceptions. Someone due a repeat (NOTES.md) comes after everyone else who's due. Someone who replaces their connection while being rung gets the next ring only if nobody else is due. Someone whose line dropped during a ring comes after everyone due who has never been rung.
 - A ring is set for 30 seconds, and is over at the first update after that. When a call becomes dearer or urgent, everyone gets a new turn, and any ring that goes on is set for 30 seconds from then.
 - When a call loses the last person who answered and could decide it, everyone gets a new turn, unless it was by a `HANGUP`.
-- Once an urgent call has had nobody to ring for 60 seconds, the next update gives everyone a new turn. A routine call takes 30 minutes, and leaves out those who hung up on their last turn.
+- Once an urgent call has had nobody found and no ring but repeats for 60 seconds, the next update gives everyone a new turn, and any ring that goes on is set for 30 seconds from then. A routine call takes 30 minutes, and leaves out those who hung up on their last turn.
 - Unboarding a horse ends its calls and no others.
 
 **Who hears a call (7, 9, 10),** in src/notices.stet, src/switchboard.stet and src/queries.stet:
 - A notice about a call is queued only for those who are on it at that moment, or being rung for it. Someone who is being rung gets only `RING`, `ESTIMATE`, `URGENT` and `STOP`.
-- A person joins only by their own `ANSWER` or `TAKE`, or by signing in. `ANSWER` goes through exactly when they have been rung for the call, aren't on it or its caller, and can decide it, and nobody is found. Nobody is on a call twice, and hanging up takes them off it.
+- A person joins only by their own `ANSWER` or `TAKE`, or by signing in. `ANSWER` goes through exactly when they have been rung for the call, aren't on it or its caller, and can decide it, and either nobody is found or they're its owner. Nobody is on a call twice, and hanging up takes them off it.
 - `TAKE` goes through only for staff who have never answered the call. Signing in puts someone back on their own calls if they're staff, and changes no call's caller.
 - Each update takes off exactly those who answered and to whom no unexpired chain leads from the owner. So none of them is left on a call after a `REVOKE`, or any other command but `SAY`.
 - What a call keeps of its talk is read only to play it back to someone on it.
@@ -139,7 +139,7 @@ Two gaps apply throughout:
 - Only a caller who is on the call can keep it, and its deadline is then that many minutes away. Before its deadline, nobody's signing in or out ends it, and no command does but a decision on it, its caller's `HANGUP` or its horse's `UNBOARD`.
 - No yes or no goes through from the deadline on, whatever the timer is doing.
 - A call's caller never changes while they're on it.
-- `CALLS` has every open call, and every call whose end was recorded for a time in the last 7 days, with that outcome and time. It has no call that ended earlier. Clearing out old records spares any that's under 7 days old.
+- `CALLS` has every open call, and every call whose end was recorded for a time in the last 7 days, with that outcome and time, and the words of any decision on it. It has no call that ended earlier. Clearing out old records spares any that's under 7 days old.
 - A client's `CALLS` list has exactly those placed while they owned the horse. That each person is sent their own list is only tested.
 
 **Signing in,** in src/people.stet: nobody signs in unless the library's limit on wrong guesses has let their try through. That limit doesn't apply to local and private addresses, such as a proxy's, or to tokens of 16 bytes or more.
@@ -161,8 +161,10 @@ These are tested as the relay runs (src/state.stet and src/audit.stet), and a ch
 - **After they end:** the wording of notices and replies, which refusal is given, that each notice which is due is sent, and its way from the queue to the socket.
 - **Between commands:** that the calls are brought up to date every second, which is what takes off a deputy at midnight, ends a call at its deadline and rings people again, and when someone comes or goes, and that someone leaves their calls when their line drops or their token is taken away.
 - **The disk:** that nobody is told of an approval, a new limit or a kept call until it's saved, that it then survives a crash, and that kept calls are opened again after a restart.
-- **Turns:** that a `HANGUP` is noted as hanging up, and a line that's lost during a ring as a lost ring.
+- **Turns:** that a `HANGUP` is noted as hanging up, and a line that's lost during a ring as a lost ring. The proofs cover one update at a time, so it's only tested that the updates add up to rule 17, that other phones can't keep a ready person from their turns.
+- **A decision's words:** that the `NOTE` is written out after each notice and each line of a listing, and that `SAY` replies `OK unattended`.
+- **Full memory:** all of rule 18, and the sizes under "Running it".
 - **Taking over:** that `TAKE` goes through when it should, and the quota on it.
 - **The listings:** the order of `CALLS` and the rest of what its lines say, what `HORSES`, `DELEGATIONS`, `WHO` and `DECISIONS` show, and to whom, and that no reply tells a client about another owner's horses.
 
-Random days at a stable are compared with a plain model (src/commands.tests). The whole server is run across the stable's midnight, and against races, crashes and a failing disk (src/main.tests), and tokens are guessed from a public address (src/talk.tests). The built relay is run with its quotas and its memory full (test/).
+Random days at a stable are compared with a plain model (src/commands.tests). The whole server is run across the stable's midnight, and against races, crashes and a failing disk (src/main.tests), and tokens are guessed from a public address (src/talk.tests). The built relay is run with its quotas and its memory full (test/). The script in slow/ rings calls for five minutes with memory full, and is run by hand.
