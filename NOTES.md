@@ -1,7 +1,5 @@
 # Notes
-
-## Open questions
-- **Does a repeat still count as waiting once it has had its fresh 30 seconds?** It doesn't, since those are that person's new turn. So if Bo alone can be rung, and his repeat runs on from 120 seconds to 150, the next turns come at 210, and not at 180.
+There are no open questions.
 
 ## Rules that must always hold
 1. Nobody spends my money unless a chain of delegations leads from me to them, and every link of it allows that matter, that day and that amount.
@@ -24,51 +22,52 @@
 18. Full memory never stops me from signing in, being rung, or taking back my authority.
 
 ## Other rules
-- A limit is a total for the life of the delegation, shared by all of the owner's horses. It never refills, but `LIMIT` changes the total, up or down, even before the delegation starts or when the quotas or the relay's memory are full.
-- `LIMIT` is refused with `no_delegation` unless `DELEGATIONS` lists it for that person, then `forbidden` unless they're the owner or its giver, and then `spent`. To stop further spending, name exactly what has been spent.
-- A giver may raise a limit that the owner has lowered. The last word counts.
-- A new limit counts at once, also for open calls, which go on as for anyone who has gained or lost authority. It has no notice of its own, and leaves past decisions as they are.
-- The owner is rung first, then the deputies with the shortest chains, and among those, the one whose chain has the older delegation where the two part.
-- Chains aren't added together. One has to cover the whole expense, and the shortest that does is charged.
-- A hand who is also a deputy may approve their own call, within their authority, even at an estimate that they lowered. The others are still rung.
-- Being a hand or a manager gives no authority over expenses.
-- A client can't find out whether someone else's horse boards here, unless they're that owner's deputy. So `WHO` refuses them with `forbidden` for any name but their own horse's.
-- Saying no takes the same authority as saying yes, costs nothing, and ends the call. Someone who only doesn't want to decide hangs up.
-- Authority is judged at the moment of the decision, by the stable's date.
-- Someone who answered is taken off the call as soon as no unexpired chain leads to them from the owner, for any matter or amount: at once for a revocation, and within a second for an expiry. Everyone on the call, themselves included, gets `LEFT`, and then the search goes on. Several go one by one, in the order that they answered.
-- The caller is never taken off. Someone who has only spent their limit or had it lowered, whom the estimate outgrew, or whose only chain has yet to start, stays and may still talk.
-- A deputy may delegate wider terms than their own, but only what every link allows can be used.
-- A delegation ends for good when it expires, or when no unexpired chain leads to its giver. Appointing that giver again doesn't bring it back. But a clock that's set back can revive an expired delegation, and those that hang from it.
-- Taking someone out of the people file, or changing their token or role, cuts them off within a few seconds, as if their line had dropped. It leaves the delegations to and from them for the owner to revoke. Don't give their name to someone else.
+
+### Authority
+- Authority is judged at the moment of the decision, by the stable's date. A role gives none, and a no takes as much as a yes, but costs nothing.
+- Chains aren't added together. One has to cover the whole expense, and the shortest that does is charged. A deputy may delegate wider terms than their own, but only what every link allows can be used.
+- A limit is a total for the life of the delegation, shared by all of the owner's horses, and never refills.
+- `LIMIT` works up or down, even before the delegation starts or when the quotas are full, and a giver may raise what the owner has lowered. It has no notice of its own, and open calls go on as for anyone who has gained or lost authority. Its refusals are `no_delegation` unless `DELEGATIONS` lists it for that person, then `forbidden`, and then `spent`.
+- A delegation ends for good when it expires, or when no unexpired chain leads to its giver, even if that giver is appointed again. But a clock that's set back can revive an expired delegation, and those that hang from it.
+- A caller who is also a deputy may decide their own call, even one that they took over, or whose estimate they lowered. They don't count as found, so the others are still rung.
+
+### Whose turn it is
+- **The order** is the owner, then the deputies with the shortest chains, and among those, the one whose chain has the older delegation where the two part.
+- **A ring** goes to someone who is *due* one: they can decide the call, are connected, may be disturbed, aren't its caller and haven't had their turn. Quiet hours stop a routine ring within a second, but don't end a conversation. No ring is cut short for someone earlier in the order. If nobody is due, the call stays open until somebody is.
+- **A turn** is used up by hanging up, or by letting the ring run out. Someone who connects again gets theirs back. A ring for someone who has already been rung in this round is a *repeat*.
+- **Three kinds of people lose their place.** Someone whose line has ever dropped or been replaced while this call was ringing them goes behind everyone due who has never been rung for it. Someone due a repeat goes behind everyone else who's due. Someone whose ring has just been cut off by their own new connection goes last of all, and so is rung at once only if nobody else is due.
+- **A new round** gives everyone a new turn. One starts when the estimate rises, when the call becomes urgent, and when it loses the last person who answered and can decide it, other than by their `HANGUP`. One also starts when the call has waited, with nobody found and no ring but repeats, for 60 seconds on end, or 30 minutes if it's routine. After that wait, a routine call leaves out those whose last turn ended in their hanging up.
+- **A ring that goes on into a new round** gets a fresh 30 seconds, with no notice. That's its person's new turn, so even if it began as a repeat, it no longer counts as waiting.
+
+### Being on a call
+- Someone who is being rung isn't on the call. They're told the question and any change to it, and none of the talk.
+- Someone who has been rung may answer late, however their ring ended and whatever has changed since, so long as they can decide the call now. If the owner joins a deputy, the owner is the one who's found, the deputy stays on, and either may decide. An `ANSWER` that's too late or uninvited gets `no_call`, before any `no_authority`.
+- Whoever answers, returns or takes over hears the last 50 things that were said.
+- Someone who answered is taken off as soon as no unexpired chain leads to them from the owner, for any matter or amount: at once for a revocation, and within a second for an expiry. Everyone on the call gets `LEFT` for each, in the order that they answered, and then the search goes on. The caller is never taken off, and nor is someone who only lacks the limit or the matter, or whose chain has yet to start.
+- A person may be on several calls, but has one connection. A new one replaces the old, as if its line had dropped.
+
+### Kept calls
+- A kept call is over for every command from its deadline on, by the wall clock, and its people are told within a second. Until then it counts towards both quotas on calls, even while it's unattended. If it expires, its 7 days in `CALLS` run from the deadline.
+- While its caller is away, it's rung, answered and decided under their name. The others get `LEFT` when the caller goes, and everyone gets `JOINED` when they return. A caller who comes back as a client isn't on the call, and isn't rung for it or able to answer it, even if they own the horse, unless someone takes it over.
+- After a restart it has its id, caller, owner, deadline and latest estimate and urgency, or has expired if its deadline has passed. It's unattended, nobody is on it or counts as rung, and its talk is gone.
+- `TAKE` stops the taker's ring, and doesn't tell them who is on the call. The former caller is then like anyone else. Its refusals are `forbidden` for a client, then `no_call` unless the call is unattended, then `forbidden` for someone who has ever answered it, even before it was kept or before a restart, and then `full`.
+
+### People and horses
+- Taking someone out of the people file, or changing their token or role, cuts them off within a few seconds, as if their line had dropped. It leaves the delegations to and from them for the owner to revoke, so don't give their name to someone else.
 - A people file that has a malformed line, or no tokens, is ignored with a line in the log, and the last good one stays in force. But a bad name or role on a well-formed line, as in `Hal 1` or `hal 11`, cuts that person off.
-- Words with an invisible direction mark, such as U+200F, get `ERR usage`.
-- A public address gets 30 wrong tokens, and then one more every 2 seconds. While it has no tries left, even a right token gets `BYE unauthorized`, unless it has 16 bytes or more. Local and private addresses aren't limited, so behind a local proxy nobody is.
 - A person may have several tokens, and each has the role on its own line.
-- While the disk is failing, and not just full, every command is refused and calls stand still, so `CALLS` may show one as open past its deadline. Whoever left meanwhile is taken off their calls within a second of its recovery.
-- An urgent call rings in the same order as any other. Quiet hours stop a routine ring within a second, but don't end a conversation.
-- A call with nobody to ring stays open, and rings whoever becomes available. It ends if its caller hangs up. Unless it's kept, it also ends with its caller's line or a restart.
-- A kept call ends within a second of its deadline, by the wall clock, and every command treats it as over from the deadline on. Until then it counts towards both quotas on calls, even while it's unattended.
-- When a kept call's caller loses their line, the others get `LEFT`, and it's rung, answered and decided as ever, under that caller's name. When they sign in again as staff, everyone on it gets `JOINED`, themselves included. Replacing a connection is leaving and returning.
-- A kept call doesn't ring its own caller if they come back as a client, even if they own the horse. They aren't on it, and can't answer it, until they sign in as staff or someone takes it over.
-- After a restart, a kept call has its id, caller, owner, deadline and latest estimate and urgency. It's unattended, nobody is on it or counts as rung, and its talk is gone. If its deadline has passed, it has expired.
-- `TAKE` is refused with `forbidden` for a client, then `no_call` unless the call is unattended, then `forbidden` for someone who has ever answered it, even before it was kept or before a restart, and then `full` for someone with 20 calls. It stops the taker's ring, and doesn't tell them who is on the call. The former caller is then like anyone else.
-- Someone who takes a call over may decide it, like any caller who is a deputy, even at an estimate that they lowered.
-- `CALLS` shows staff every call, and anyone else those that were placed while they owned the horse. An expired call's 7 days run from its deadline.
-- With a full disk, a kept call still expires, and people can still talk on it, come and go. But it can't be kept longer, revised, taken over, answered by someone new or ended by a command. A full disk also refuses a new call, and can prevent a restart until there's room.
-- With memory full, a request that would be refused anyway gets that refusal, and not `ERR unavailable`.
-- `CALLS` has no pages. If its reply would take about a fifth of the relay's memory, the connection that asked is closed instead.
-- A ring isn't cut short because someone earlier in the order becomes available.
-- Each person is rung once for a call. They get another turn if the estimate rises, the call becomes urgent, or they connect again. For whoever is being rung at the time, that turn is a fresh 30 seconds of the same ring.
-- A ring is a *repeat* if that person has already been rung since everyone last got a new turn, counting a ring that went on through that moment. Someone due a repeat goes behind everyone else who's due.
-- When an urgent call has had nobody found, and no ring but repeats, for 60 seconds on end, everyone gets a new turn. A routine call does that after 30 minutes, but not for those who hung up. If that comes during a ring, the ring gets its fresh 30 seconds, with no notice. Quiet hours hold throughout.
-- Hanging up on a routine call counts only until that person's next turn. If they're rung again, as for a higher estimate, and let that ring out, they're rung again after 30 minutes.
-- Anyone who has ever been rung for a call, and isn't on it, may answer while it has nobody found, however their ring ended and whatever has changed since. If they can't decide it now, they get `ERR no_authority`. Its owner, once rung, may answer even though a deputy is found. The owner is then the one who's found, the deputy stays on, and either may decide. Any other `ANSWER` gets `ERR no_call`.
-- When a call had found someone, and is left with nobody who answered and can decide it, everyone gets a new turn, in the usual order. That includes a line that drops or is replaced. A `HANGUP` only passes the call on. A caller who could decide it doesn't count as found, and losing someone who is only being rung gives nobody a new turn.
-- A person may be on several calls, but has one connection. A new one replaces the old, as if its line had dropped. So if they were being rung, the next person who's due is rung, and the new connection gets its turn afterwards, or at once if nobody else is due.
-- Someone whose line drops or is replaced while they're being rung goes, for the rest of that call, behind everyone due who has never been rung for it.
-- Being rung isn't being on a call. That person is told the question and any change to it, and none of the talk.
-- `DECISIONS` is in the order that the calls were placed, which may not be the order that they were decided.
-- Whoever answers, returns or takes over hears the last 50 things that were said. Talk isn't saved, and has no speed limit.
+- A public address gets 30 wrong tokens, and then one more every 2 seconds. While it has no tries left, even a right token gets `BYE unauthorized`, unless it has 16 bytes or more. Local and private addresses aren't limited, so behind a local proxy nobody is.
+- A client can't find out whether someone else's horse boards here, unless they're that owner's deputy. So `WHO` refuses them with `forbidden` for any name but their own horse's.
 - To change a horse's owner, unboard it and board it again.
-- The last 20 of an owner's 200 delegations are their own: with 180 or more standing, anyone else gets `ERR full`. Saved delegations all stay, whoever gave them.
-- The quotas are 5,000 horses, 200 delegations for each owner, 200 open calls, 20 for each caller, and 1,000,000,000.00 in one amount. Someone with 512 KB of notices unread is disconnected, not counting talk that's played back to them. Decisions are kept for good, in memory as well as on disk.
+
+### Words and listings
+- Words with an invisible direction mark, such as U+200F, get `ERR usage`. Extra spaces between words are dropped.
+- `DECISIONS` is in the order that the calls were placed, which may not be the order that they were decided.
+- `CALLS` has no pages. If its reply would take about a fifth of the relay's memory, the connection that asked is closed instead.
+
+### Quotas and shortages
+- The quotas are 5,000 horses, 200 delegations for each owner, 200 open calls, 20 for each caller, and 1,000,000,000.00 in one amount. The last 20 of an owner's delegations are their own, so with 180 or more standing, anyone else gets `ERR full`.
+- Someone with 512 KB of notices unread is disconnected, not counting talk that's played back to them.
+- With memory full, a request that would be refused anyway gets that refusal, and not `ERR unavailable`.
+- With a full disk, a kept call still expires, and people can still talk on it, come and go. But it can't be kept longer, revised, taken over, answered by someone new or ended by a command. A full disk also refuses a new call, and can prevent a restart until there's room.
+- While the disk is failing, and not just full, every command is refused and calls stand still, so `CALLS` may show one as open past its deadline. Whoever left meanwhile is taken off their calls within a second of its recovery.
