@@ -2,13 +2,22 @@
 import tasks
 import time
 import server/scenarios {
-  checkpoint, close, count_writes_containing, kill, move_clock, power_loss, send_sigterm,
-  set_disk_fault, start, wait, write_bytes, write_file,
+  checkpoint, close, count_writes_containing, move_clock, power_loss, send_sigterm, set_disk_fault,
+  start, wait, write_bytes, write_file,
+}
+import ./scenes/setups {
+  listing_with_limits, with_120_spent, with_bo_on_the_call, with_chain_of_two, with_hands_alone,
+  with_one_deputy,
+}
+import ./scenes/steps {
+  abscess, bo_answers, bo_answers_for_150, colic_ring, decided_at, drop_line, hello, keep_for,
+  keep_the_call, last_words, reach, receive, restart, send, set_clock, sign_in, sign_in_on,
+  wait_until,
 }
 
 with scenarios
 
-const people_file = """
+pub const people_file = """
   meg 2 meg-0123456789abcdef
   hal 1 hal-0123456789abcdef
   ida 1 ida-0123456789abcdef
@@ -18,29 +27,13 @@ const people_file = """
 
   """
 
-fn with_server(scenario: fn()) {
+pub fn with_server(scenario: fn()) {
   scenarios.run(
     main,
     settings: ["--listen", "127.0.0.1:8090", "--people", "people", "--zone", "America/New_York"],
     files: [("people", people_file)],
     scenario,
   )
-}
-
-// Sends a line on the named connection, which stays open, and returns the lines that arrive.
-fn send(connection: Str, line: Str) -> Text {
-  write_bytes(connection, "{line}\n", 10s).bytes().utf8_lossy().trim_end()
-}
-
-fn receive(connection: Str) -> Text {
-  write_bytes(connection, "", 200ms).bytes().utf8_lossy().trim_end()
-}
-
-fn sign_in(name: Str) -> Text { send(name, "HELLO {name}-0123456789abcdef") }
-
-fn set_clock(timestamp: Str) {
-  target = time.parse(timestamp) else panic("that isn't a timestamp")
-  move_clock(target - Moment.from_ms(checkpoint().at))
 }
 
 // ## Signing in
@@ -74,9 +67,9 @@ test "a token has the role on its own line, whatever the person's other tokens h
     ]
     write_file("people", lines.join("\n"))
     wait(3s)
-    expect send("thief", "HELLO lost-0123456789abcdef") == "BYE unauthorized"
+    expect send("thief", hello("lost")) == "BYE unauthorized"
     expect sign_in("hal") == "OK hal hand"
-    expect send("office", "HELLO office-0123456789abcdef") == "OK hal manager"
+    expect send("office", hello("office")) == "OK hal manager"
   })
 }
 
@@ -94,7 +87,7 @@ test "a person's new connection replaces their old one" {
   with_server(() => {
     _ = sign_in("meg")
     expect send("meg", "BOARD star meg") == "OK"
-    expect send("tablet", "HELLO meg-0123456789abcdef") == "OK meg manager"
+    expect sign_in_on("tablet", "meg") == "OK meg manager"
     expect receive("meg") == "BYE replaced"
     expect send("tablet", "WHO star vet 1") == "PERSON meg ready\nOK"
   })
@@ -150,25 +143,6 @@ test "delegations are saved, and end at the stable's midnight" {
   })
 }
 
-// It's noon. Ann owns Star, and lets Bo spend 300.00. All are connected.
-fn with_one_deputy(scenario: fn()) {
-  with_server(() => {
-    set_clock("2027-01-07T12:00:00-05:00")
-    for name in ["meg", "hal", "ann", "bo", "cy"] { expect sign_in(name).starts_with("OK") }
-    expect send("meg", "BOARD star ann") == "OK"
-    expect send("ann", "DELEGATE ann bo all 300 2027-01-01 2027-01-31") == "OK 1"
-    scenario()
-  })
-}
-
-// Bo also lets Cy spend 100.00.
-fn with_stable(scenario: fn()) {
-  with_one_deputy(() => {
-    expect send("bo", "DELEGATE ann cy all 100 2027-01-01 2027-01-31") == "OK 2"
-    scenario()
-  })
-}
-
 test "a deputy can't use up the owner's last 20 delegations" {
   with_one_deputy(() => {
     line = "DELEGATE ann cy all 1 2027-01-01 2027-01-31"
@@ -180,7 +154,7 @@ test "a deputy can't use up the owner's last 20 delegations" {
 }
 
 test "WHO lists those who can say yes, and whether they can be rung" {
-  with_stable(() => {
+  with_chain_of_two(() => {
     expect send("ann", "QUIET 22:00 07:00 Asia/Tokio") == "ERR usage"
     expect send("ann", "QUIET 22:00 07:00 Asia/Tokyo") == "OK"
     expect send("bo", "QUIET 22:00 07:00") == "OK"
@@ -196,7 +170,7 @@ test "WHO lists those who can say yes, and whether they can be rung" {
 }
 
 test "WHO doesn't tell a client whether someone else's horse boards here" {
-  with_stable(() => {
+  with_chain_of_two(() => {
     expect send("bo", "WHO moon vet 1") == send("bo", "WHO star vet 1")
     expect send("hal", "WHO moon vet 1") == "ERR no_horse"
   })
@@ -205,7 +179,7 @@ test "WHO doesn't tell a client whether someone else's horse boards here" {
 // ## Calls
 
 test "a call rings each in turn until someone answers" {
-  with_stable(() => {
+  with_chain_of_two(() => {
     expect send("bo", "CALL star farrier 80 routine lost a shoe") == "ERR forbidden"
     expect send("hal", "CALL star farrier 80 routine lost a shoe") == "* RINGING 1 ann\nOK 1"
     ring = "* RING 1 hal star farrier 80.00 routine lost a shoe"
@@ -227,7 +201,7 @@ test "a call rings each in turn until someone answers" {
 }
 
 test "a waiting call rings someone when their quiet hours end, or when they connect" {
-  with_stable(() => {
+  with_chain_of_two(() => {
     expect send("ann", "QUIET 11:00 12:01") == "OK"
     close("bo")
     wait(1s)
@@ -248,7 +222,7 @@ test "a waiting call rings someone when their quiet hours end, or when they conn
 }
 
 test "a ring stops within a second of the start of quiet hours, by the person's own clock" {
-  with_stable(() => {
+  with_chain_of_two(() => {
     expect send("ann", "QUIET 02:01 07:00 Asia/Tokyo") == "OK"
     set_clock("2027-01-07T12:00:50-05:00")
     _ = send("hal", "CALL star vet 80 routine lame")
@@ -261,7 +235,7 @@ test "a ring stops within a second of the start of quiet hours, by the person's 
 }
 
 test "a call moves on when a line drops, and ends when its horse leaves" {
-  with_stable(() => {
+  with_chain_of_two(() => {
     _ = send("hal", "CALL star vet 80 routine lame")
     expect send("ann", "ANSWER 1").ends_with("OK 80.00")
     close("ann")
@@ -274,7 +248,7 @@ test "a call moves on when a line drops, and ends when its horse leaves" {
 }
 
 test "a horse's leaving ends all of its calls, and no others" {
-  with_stable(() => {
+  with_chain_of_two(() => {
     for line in ["BOARD moon ann", "BOARD dusty bo"] { expect send("meg", line) == "OK" }
     for horse in ["star", "moon", "dusty", "star"] {
       _ = send("hal", "CALL {horse} vet 80 routine lame")
@@ -288,7 +262,7 @@ test "a horse's leaving ends all of its calls, and no others" {
 }
 
 test "only the caller's hanging up ends a call" {
-  with_stable(() => {
+  with_chain_of_two(() => {
     _ = send("hal", "CALL star vet 80 routine lame")
     expect send("meg", "HANGUP 1") == "ERR no_call"
     expect send("hal", "HANGUP 1") == "* ENDED 1 hangup\nOK"
@@ -297,18 +271,17 @@ test "only the caller's hanging up ends a call" {
 }
 
 test "someone who changes phones during a call is rung again on the new one" {
-  with_stable(() => {
+  with_chain_of_two(() => {
     _ = send("hal", "CALL star vet 80 routine lame")
     expect send("ann", "ANSWER 1").ends_with("OK 80.00")
-    expect send("tablet", "HELLO ann-0123456789abcdef")
-      == "OK ann client\n* RING 1 hal star vet 80.00 routine lame"
+    expect sign_in_on("tablet", "ann") == "OK ann client\n* RING 1 hal star vet 80.00 routine lame"
     expect receive("ann") == "BYE replaced"
     expect receive("hal").ends_with("* LEFT 1 ann\n* RINGING 1 ann")
   })
 }
 
 test "only the people on a call hear it, and whoever joins hears what they missed" {
-  with_stable(() => {
+  with_chain_of_two(() => {
     _ = send("hal", "CALL star vet 80 routine lame")
     expect send("hal", "SAY 1 left fore, since this morning") == "OK"
     expect send("ann", "SAY 1 hello?") == "* RING 1 hal star vet 80.00 routine lame\nERR no_call"
@@ -327,7 +300,7 @@ test "only the people on a call hear it, and whoever joins hears what they misse
 
 // Ann has left the call, Bo is on it, Cy was never rung, and Meg manages the stable.
 test "nothing that an outsider is sent depends on what has been said" {
-  with_stable(() => {
+  with_chain_of_two(() => {
     _ = send("hal", "CALL star vet 80 routine lame")
     for line in ["ANSWER 1", "HANGUP 1"] { expect send("ann", line).contains("OK") }
     expect send("bo", "ANSWER 1").ends_with("OK 80.00")
@@ -370,7 +343,7 @@ test "nothing that an outsider is sent depends on what has been said" {
 }
 
 test "someone who is taken out of the people file hears no more" {
-  with_stable(() => {
+  with_chain_of_two(() => {
     _ = send("hal", "CALL star vet 80 routine lame")
     expect send("ann", "ANSWER 1").ends_with("OK 80.00")
     write_file("people", people_file.replace("ann 0", "# ann 0"))
@@ -382,7 +355,7 @@ test "someone who is taken out of the people file hears no more" {
 }
 
 test "a call moves on from someone who is taken out of the people file, though nobody speaks" {
-  with_stable(() => {
+  with_chain_of_two(() => {
     reach("bo", 1, "80")
     write_file("people", people_file.replace("bo 0", "# bo 0"))
     wait(3s)
@@ -393,25 +366,8 @@ test "a call moves on from someone who is taken out of the people file, though n
 
 // ## Decisions
 
-// Hal places a call with this id, and everyone before `decider` passes it on.
-fn reach(decider: Str, id: Int, estimate: Str) {
-  expect send("hal", "CALL star vet {estimate} routine lame").ends_with("OK {id}")
-  for name in ["ann", "bo", "cy"] {
-    if name == decider { break }
-    expect send(name, "HANGUP {id}").ends_with("OK")
-  }
-
-  expect send(decider, "ANSWER {id}").contains("* FOUND {id} {decider}")
-  _ = receive("hal")
-}
-
-// The last word of each line of a listing.
-fn last_words(listing: Str) -> Text {
-  listing.lines().map(line => line.words().last() else "").join(" ")
-}
-
 test "an approval ends its call, and is saved with its charges" {
-  with_stable(() => {
+  with_chain_of_two(() => {
     reach("cy", 1, "80.25")
     expect send("hal", "APPROVE 1 80.25") == "ERR no_authority"
     expect send("ann", "APPROVE 1 80.25") == "ERR no_call"
@@ -422,7 +378,7 @@ test "an approval ends its call, and is saved with its charges" {
 
     power_loss()
     start([])
-    _ = send("laptop", "HELLO ann-0123456789abcdef")
+    _ = sign_in_on("laptop", "ann")
     expect last_words(send("laptop", "DELEGATIONS ann")) == "80.25 80.25 OK"
     listing = send("laptop", "DECISIONS ann")
     expect listing.starts_with("DECISION 1 2027-01-07T17:00:")
@@ -431,7 +387,7 @@ test "an approval ends its call, and is saved with its charges" {
 }
 
 test "a denial costs nothing, and a deputy sees only the decisions that went through them" {
-  with_stable(() => {
+  with_chain_of_two(() => {
     reach("bo", 1, "80")
     expect send("bo", "DENY 1 80") == "* DECIDED 1 denied 80.00 bo\nOK"
     expect last_words(send("ann", "DELEGATIONS ann")) == "0.00 0.00 OK"
@@ -446,7 +402,7 @@ test "a denial costs nothing, and a deputy sees only the decisions that went thr
 }
 
 test "a deputy who is revoked during a call can't decide it, and the search goes on" {
-  with_stable(() => {
+  with_chain_of_two(() => {
     reach("cy", 1, "80")
     expect send("ann", "REVOKE ann 1") == "* RING 1 hal star vet 80.00 routine lame\nOK"
     expect send("cy", "{each("APPROVE", "DENY")} 1 80") == "* LEFT 1 cy\nERR no_call"
@@ -458,7 +414,7 @@ test "a deputy who is revoked during a call can't decide it, and the search goes
 // By 23:58 at the stable, it has been the next day in UTC for five hours.
 
 test "on a delegation's last evening its deputy is rung and decides, but not after midnight" {
-  with_stable(() => {
+  with_chain_of_two(() => {
     set_clock("2027-01-31T23:58:00-05:00")
     expect send("hal", "WHO star vet 200") == "PERSON ann ready\nPERSON bo ready\nOK"
     expect send("bo", "DELEGATE ann meg feed 1 2027-01-31 2027-01-31") == "OK 3"
@@ -476,7 +432,7 @@ test "on a delegation's last evening its deputy is rung and decides, but not aft
 }
 
 test "on the evening before a delegation starts its deputy can't decide, and is rung at midnight" {
-  with_stable(() => {
+  with_chain_of_two(() => {
     set_clock("2027-01-07T23:58:00-05:00")
     reach("cy", 1, "80")
     expect send("ann", "QUIET 22:00 07:00") == "OK"
@@ -498,7 +454,7 @@ test "on the evening before a delegation starts its deputy can't decide, and is 
 // ## Rising estimates
 
 test "an estimate that outgrows the deputy brings in someone with more authority" {
-  with_stable(() => {
+  with_chain_of_two(() => {
     reach("cy", 1, "80")
     expect send("cy", "ESTIMATE 1 10") == "ERR forbidden"
     expect send("hal", "ESTIMATE 1 100") == "* ESTIMATE 1 100.00\nOK"
@@ -517,7 +473,7 @@ test "an estimate that outgrows the deputy brings in someone with more authority
 }
 
 test "a rising estimate doesn't break quiet hours, until the call is made urgent" {
-  with_stable(() => {
+  with_chain_of_two(() => {
     expect send("ann", "QUIET 09:00 17:00") == "OK"
     _ = send("hal", "CALL star vet 200 routine off his feed")
     expect send("hal", "ESTIMATE 1 2000") == "* ESTIMATE 1 2000.00\n* WAITING 1 quiet\nOK"
@@ -530,7 +486,7 @@ test "a rising estimate doesn't break quiet hours, until the call is made urgent
 }
 
 test "whoever is being rung when a call becomes dearer or urgent gets a whole turn at it" {
-  with_stable(() => {
+  with_chain_of_two(() => {
     _ = send("hal", "CALL star vet 500 routine lame")
     wait(29s)
     expect send("hal", each("ESTIMATE 1 2000", "URGENT 1")).ends_with("OK")
@@ -544,19 +500,6 @@ test "whoever is being rung when a call becomes dearer or urgent gets a whole tu
 }
 
 // ## Losing the person who was found
-
-const colic_ring = "* RING 1 hal star vet 200.00 urgent colic"
-
-// Ann has passed an urgent call on, and Bo has answered it.
-fn with_bo_on_the_call(scenario: fn()) {
-  with_one_deputy(() => {
-    _ = send("hal", "CALL star vet 200 urgent colic")
-    expect send("ann", "HANGUP 1") == "{colic_ring}\nOK"
-    expect send("bo", "ANSWER 1") == "{colic_ring}\n* FOUND 1 bo\nOK 200.00"
-    _ = receive("hal")
-    scenario()
-  })
-}
 
 test "the owner is rung again when the deputy who took the call spends their limit elsewhere" {
   with_bo_on_the_call(() => {
@@ -584,7 +527,7 @@ test "the owner is rung again when the deputy's line drops or is replaced" {
     if each(true, false) {
       close("bo")
     } else {
-      expect send("tablet", "HELLO bo-0123456789abcdef") == "OK bo client"
+      expect sign_in_on("tablet", "bo") == "OK bo client"
     }
 
     expect receive("hal") == "* LEFT 1 bo\n* RINGING 1 ann"
@@ -640,7 +583,7 @@ test "a deputy is taken off the call within a second of the midnight that ends t
 }
 
 test "a revocation takes off all whom it cuts off, but not the caller, nor from other owners' calls" {
-  with_stable(() => {
+  with_chain_of_two(() => {
     reach("cy", 1, "80")
     _ = send("hal", "ESTIMATE 1 200")
     expect send("ann", "HANGUP 1").ends_with("OK")
@@ -668,7 +611,7 @@ test "when the person being rung replaces their connection, the next is rung bef
   with_one_deputy(() => {
     _ = send("hal", "CALL star vet 200 urgent colic")
     wait(20s)
-    expect send("tablet", "HELLO ann-0123456789abcdef") == "OK ann client"
+    expect sign_in_on("tablet", "ann") == "OK ann client"
     expect receive("hal") == "* RINGING 1 bo"
     wait(28s)
     expect receive("tablet") == ""
@@ -679,11 +622,11 @@ test "when the person being rung replaces their connection, the next is rung bef
 }
 
 test "a phone that keeps replacing its connection doesn't keep a call from anyone behind it" {
-  with_stable(() => {
+  with_chain_of_two(() => {
     _ = send("hal", "CALL star vet 80 urgent cut")
     for number in 1..=4 {
       wait(20s)
-      _ = send("phone-{number}", "HELLO ann-0123456789abcdef")
+      _ = sign_in_on("phone-{number}", "ann")
     }
 
     wait(2s)  // Cy's ring runs out.
@@ -702,7 +645,7 @@ test "two bad phones go behind everyone who has never been rung" {
         wait(1s)
       }
 
-      expect send("{name}-2", "HELLO {name}-0123456789abcdef") == "OK {name} client"
+      expect sign_in_on("{name}-2", name) == "OK {name} client"
       expect receive("hal") == "* RINGING 1 {next}"
     }
 
@@ -715,7 +658,7 @@ test "a new connection is rung at once if nobody else is due" {
   with_one_deputy(() => {
     expect send("bo", "QUIET 00:00 00:00") == "OK"
     _ = send("hal", "CALL star vet 200 routine colic")
-    expect send("tablet", "HELLO ann-0123456789abcdef")
+    expect sign_in_on("tablet", "ann")
       == "OK ann client\n* RING 1 hal star vet 200.00 routine colic"
     expect receive("hal") == "* RINGING 1 ann"
   })
@@ -778,7 +721,7 @@ fn rings_as_bo_reconnects(times: [Int], until: Int) -> List<Text> {
   var heard = List<Text>()
   for second in 5..=until by 5 {
     wait_until(time.format(began), 1s * second)
-    if times.has(second) { _ = send("phone-{second}", "HELLO bo-0123456789abcdef") }
+    if times.has(second) { _ = sign_in_on("phone-{second}", "bo") }
     wait(2s)
     for line in receive("hal").lines() { heard.push("{second} {last_words(line)}") }
   }
@@ -804,7 +747,7 @@ test "two bad phones don't keep a call that has become urgent from someone who h
     for name in ["ann", "bo", "cy"] { expect send(name, "HANGUP 1").ends_with("OK") }
     expect send("hal", "URGENT 1").ends_with("* URGENT 1\n* RINGING 1 ann\nOK")
     for (name, next) in [("ann", "bo"), ("bo", "cy")] {
-      expect send("{name}-2", "HELLO {name}-0123456789abcdef") == "OK {name} client"
+      expect sign_in_on("{name}-2", name) == "OK {name} client"
       expect receive("hal") == "* RINGING 1 {next}"
     }
 
@@ -887,43 +830,6 @@ test "an owner who was never rung can't join a deputy" {
 
 // ## Kept calls
 
-const abscess = "star vet 200.00 routine abscess"
-
-// The stable of `with_one_deputy`, but only the hands Hal and Ida are connected.
-fn with_hands_alone(scenario: fn()) {
-  with_one_deputy(() => {
-    for name in ["meg", "ann", "bo", "cy"] { close(name) }
-    expect sign_in("ida") == "OK ida hand"
-    scenario()
-  })
-}
-
-// Hal keeps call 1. Returns its deadline.
-fn keep_for(minutes: Int) -> Text {
-  due = Moment.from_ms(checkpoint().at) + 1m * minutes
-  ["*", "KEPT", "1", deadline, "OK"] =
-    send("hal", "KEEP 1 {minutes}").words().list() else panic("the call is kept")
-  expect time.parse(deadline) is some(moment) and (moment - due).abs() < 100ms
-  deadline
-}
-
-// Hal places call 1, and keeps it for ten hours. Returns its deadline.
-fn keep_the_call() -> Text {
-  expect send("hal", "CALL star vet 200 routine abscess").ends_with("OK 1")
-  keep_for(600)
-}
-
-fn bo_answers() {
-  expect sign_in("bo") == "OK bo client\n* RING 1 hal {abscess}"
-  expect send("bo", "ANSWER 1") == "* FOUND 1 bo\nOK 200.00"
-  expect receive("hal") == "* RINGING 1 bo\n* JOINED 1 bo\n* FOUND 1 bo"
-}
-
-fn wait_until(timestamp: Str, offset: Duration) {
-  target = time.parse(timestamp) else panic("that isn't a timestamp")
-  wait(target + offset - Moment.from_ms(checkpoint().at))
-}
-
 test "only its caller keeps a call, and only those on it are told" {
   with_hands_alone(() => {
     _ = keep_the_call()
@@ -958,11 +864,6 @@ test "a kept call ends at its latest deadline, and nothing is spent" {
 
 // ## While the caller is away
 
-fn drop_line(name: Str) {
-  close(name)
-  wait(100ms)
-}
-
 test "a caller who returns is back on their kept call, and hears what they missed" {
   with_hands_alone(() => {
     _ = keep_the_call()
@@ -982,7 +883,7 @@ test "a caller's new connection leaves and returns, which ends only the calls th
     bo_answers()
     _ = send("hal", "CALL star feed 20 routine hay")
     expect send("bo", "ANSWER 2").ends_with("OK 20.00")
-    expect send("tablet", "HELLO hal-0123456789abcdef") == "OK hal hand\n* JOINED 1 hal"
+    expect sign_in_on("tablet", "hal") == "OK hal hand\n* JOINED 1 hal"
     expect receive("bo") == "* ENDED 2 dropped\n* LEFT 1 hal\n* JOINED 1 hal"
   })
 }
@@ -997,7 +898,7 @@ test "a caller who comes back as a client isn't on the call, and can do nothing 
     write_file("people", people_file.replace("hal 1", "hal 0"))
     wait(3s)
     expect receive("hal") == "BYE unauthorized"
-    expect send("tablet", "HELLO hal-0123456789abcdef") == "OK hal client"
+    expect sign_in_on("tablet", "hal") == "OK hal client"
     expect send("bo", "SAY 1 private") == "* LEFT 1 hal\nOK unattended"
     expect send("bo", "HANGUP 1") == "OK"
     for line in [
@@ -1009,19 +910,6 @@ test "a caller who comes back as a client isn't on the call, and can do nothing 
 }
 
 // ## Restarts
-
-// The relay stops in each way while these people are connected, and starts again.
-fn restart(connected: [Str], downtime: Duration = 0s) {
-  match each("kill", "power loss", "shutdown") {
-    "kill" => kill()
-    "power loss" => power_loss()
-    else => send_sigterm()
-  }
-
-  for name in connected { close(name) }
-  move_clock(downtime)
-  start([])
-}
 
 test "a kept call survives a restart as it was last revised, and one that isn't kept doesn't" {
   with_hands_alone(() => {
@@ -1158,9 +1046,6 @@ test "someone with 20 calls can't take another over" {
 }
 
 // ## The board
-
-// The time of Ann's latest decision, which she looks up.
-fn decided_at() -> Text { send("ann", "DECISIONS ann").words().list()[2] }
 
 test "an unattended call is rung, answered and approved, and the board shows it" {
   with_hands_alone(() => {
@@ -1315,29 +1200,6 @@ test "a decision's words are sent only if it goes through, and only to those on 
 
 // ## Changing a limit
 
-// Ann lets Bo spend 300.00 on the vet, and Bo lets Cy spend 200.00. Cy has approved call 1, for
-// 120.00. All are connected, and Ann is quiet all day.
-fn with_120_spent(scenario: fn()) {
-  with_server(() => {
-    set_clock("2027-01-07T12:00:00-05:00")
-    for name in ["meg", "hal", "ann", "bo", "cy"] { expect sign_in(name).starts_with("OK") }
-    expect send("meg", "BOARD star ann") == "OK"
-    expect send("ann", "DELEGATE ann bo vet 300 2027-01-01 2099-12-31") == "OK 1"
-    expect send("bo", "DELEGATE ann cy vet 200 2027-01-01 2099-12-31") == "OK 2"
-    reach("cy", 1, "120")
-    expect send("cy", "APPROVE 1 120").ends_with("OK")
-    expect receive("hal") == "* DECIDED 1 approved 120.00 cy"
-    expect send("ann", "QUIET 00:00 00:00") == "OK"
-    scenario()
-  })
-}
-
-// Ann's listing of those two delegations.
-fn listing_with_limits(bos: Str, cys: Str) -> Text {
-  rest = "2027-01-01 2099-12-31 120.00"
-  "DELEGATION 1 ann bo vet {bos} {rest}\nDELEGATION 2 bo cy vet {cys} {rest}\nOK"
-}
-
 test "a new limit is saved, and changes nothing else" {
   with_120_spent(() => {
     for _ in 0..2 { expect send("ann", "LIMIT ann 1 400") == "OK" }
@@ -1422,12 +1284,6 @@ test "a lower limit stops its deputy's ring" {
   })
 }
 
-fn bo_answers_for_150() {
-  expect send("hal", "CALL star vet 150 routine abscess") == "* RINGING 2 bo\nOK 2"
-  expect send("bo", "ANSWER 2").ends_with("* FOUND 2 bo\nOK 150.00")
-  expect receive("hal") == "* JOINED 2 bo\n* FOUND 2 bo"
-}
-
 test "a deputy whose limit is lowered stays on the call, and can decide once it's raised" {
   with_120_spent(() => {
     bo_answers_for_150()
@@ -1453,7 +1309,7 @@ fn send_together(requests: [(Str, Str)]) -> List<Text> {
 }
 
 test "when two deputies spend one limit at once, only one succeeds" {
-  with_stable(() => {
+  with_chain_of_two(() => {
     reach("bo", 1, "250")
     reach("cy", 2, "50.01")
     replies =
@@ -1471,7 +1327,7 @@ test "when two deputies spend one limit at once, only one succeeds" {
 }
 
 test "an approval that crosses a new estimate is never for the new amount" {
-  with_stable(() => {
+  with_chain_of_two(() => {
     reach("bo", 1, "80")
     replies =
       simulate(only: [], () => send_together([("bo", "APPROVE 1 80"), ("hal", "ESTIMATE 1 90")]))
@@ -1498,7 +1354,7 @@ test "whatever fails, a limit that got its OK is kept, and nothing else changes"
 
     power_loss()
     start([])
-    _ = send("laptop", "HELLO ann-0123456789abcdef")
+    _ = sign_in_on("laptop", "ann")
     listing = send("laptop", "DELEGATIONS ann")
     expect listing == listing_with_limits("250.00", "200.00")
       or (listing == listing_with_limits("300.00", "200.00") and not reply.starts_with("OK"))
@@ -1510,7 +1366,7 @@ test "when two people go for an unattended call at once, only one gets it" {
     _ = keep_the_call()
     drop_line("hal")
     _ = sign_in("meg")
-    (rival, line) = each(("meg", "TAKE 1"), ("hal", "HELLO hal-0123456789abcdef"))
+    (rival, line) = each(("meg", "TAKE 1"), ("hal", hello("hal")))
     replies = simulate(only: [], () => send_together([("ida", "TAKE 1"), (rival, line)]))
     (winner, loser) = if replies[0] == "OK 200.00" { ("ida", rival) } else { (rival, "ida") }
     expect send(winner, "URGENT 1") == "* URGENT 1\nOK"
@@ -1537,9 +1393,9 @@ test "words that cross a revocation reach the deputy only if they came first" {
 
 // A call that the old connection places in time is ended by the new one.
 test "a command that crosses a new sign-in isn't run for the connection that was replaced" {
-  with_stable(() => {
+  with_chain_of_two(() => {
     _ = simulate(only: [], () => send_together([
-      ("tablet", "HELLO hal-0123456789abcdef"),
+      ("tablet", hello("hal")),
       ("hal", "CALL star vet 80 routine lame"),
     ]))
 
@@ -1548,11 +1404,11 @@ test "a command that crosses a new sign-in isn't run for the connection that was
 }
 
 test "whatever fails, an approval is saved whole or not at all, and one that was heard is kept" {
-  with_stable(() => {
+  with_chain_of_two(() => {
     reach("cy", 1, "80")
     heard = simulate(() => send("cy", "APPROVE 1 80") + receive("hal"))
 
-    _ = send("laptop", "HELLO ann-0123456789abcdef")
+    _ = sign_in_on("laptop", "ann")
     spent = last_words(send("laptop", "DELEGATIONS ann"))
     decisions = last_words(send("laptop", "DECISIONS ann"))
     was_saved = spent == "80.00 80.00 OK" and decisions == "lame OK"
@@ -1562,7 +1418,7 @@ test "whatever fails, an approval is saved whole or not at all, and one that was
 }
 
 test "while an approval is on its way to the disk, nobody is told of it or can look it up" {
-  with_stable(() => {
+  with_chain_of_two(() => {
     reach("cy", 1, "80")
     set_disk_fault(:slow(5s))
     heard = tasks.map(["cy", "hal", "ann", "bo"], name => {
@@ -1604,7 +1460,7 @@ test "whatever fails, a call that anyone was told is kept is still there" {
 
     power_loss()
     start([])
-    _ = send("laptop", "HELLO ann-0123456789abcdef")
+    _ = sign_in_on("laptop", "ann")
     listing = send("laptop", "CALLS")
     if heard.cut_text("* KEPT 1 ").1 is some(rest) {
       expect listing == "CALL 1 unattended {rest.words().list()[0]} hal {abscess}\nOK"
@@ -1622,7 +1478,7 @@ test "whatever fails, a kept call is approved and charged, or is still open and 
 
     power_loss()
     start([])
-    _ = send("laptop", "HELLO ann-0123456789abcdef")
+    _ = sign_in_on("laptop", "ann")
     outcome =
       (send("laptop", "CALLS").words().list()[2], last_words(send("laptop", "DELEGATIONS ann")))
     expect outcome == ("approved", "200.00 OK")
@@ -1631,7 +1487,7 @@ test "whatever fails, a kept call is approved and charged, or is still open and 
 }
 
 test "when two people on a call approve it at once, it's charged once" {
-  with_stable(() => {
+  with_chain_of_two(() => {
     reach("cy", 1, "80")
     _ = send("hal", "ESTIMATE 1 200")
     expect send("ann", "HANGUP 1").ends_with("OK")
@@ -1646,7 +1502,7 @@ test "when two people on a call approve it at once, it's charged once" {
 }
 
 test "with a full disk nothing is approved, but people can still talk, come and go" {
-  with_stable(() => {
+  with_chain_of_two(() => {
     reach("cy", 1, "80")
     set_disk_fault(:full)
     expect send("cy", "APPROVE 1 80") == "ERR unavailable"
@@ -1679,7 +1535,7 @@ test "with a full disk a kept call still expires, and holds up no other" {
 }
 
 test "a line that drops while the disk is failing leaves its call once the disk is back" {
-  with_stable(() => {
+  with_chain_of_two(() => {
     reach("bo", 1, "80")
     set_disk_fault(:error)
     expect send("ann", "QUIET 01:00 02:00") == "ERR uncertain"
@@ -1693,7 +1549,7 @@ test "a line that drops while the disk is failing leaves its call once the disk 
 
 // Hal has called, Cy is on the call, Ann is being rung, and Bo has yet to be. Meg looks on.
 fn with_everyone_in_a_part(scenario: fn()) {
-  with_stable(() => {
+  with_chain_of_two(() => {
     reach("cy", 1, "80")
     expect send("ann", "DELEGATE ann hal feed 1 2027-01-01 2027-01-31") == "OK 3"
     expect send("hal", "ESTIMATE 1 200").ends_with("* RINGING 1 ann\nOK")
@@ -1725,7 +1581,7 @@ test "whatever the disk is doing when a line ends, and however it ends, its pers
     match each("closes", "is cut off", "tries another phone") {
       "is cut off" => _ = write_bytes(leaver, "x".repeat(2_000), 200ms)
       "tries another phone" => {
-        _ = write_bytes("tablet", "HELLO {leaver}-0123456789abcdef\n", 200ms)
+        _ = write_bytes("tablet", "{hello(leaver)}\n", 200ms)
         close("tablet")
       }
       else => {}
@@ -1760,7 +1616,7 @@ test "whatever their part in a call, someone whose line in the people file chang
 }
 
 test "a shutdown says goodbye, and a call's id isn't used again" {
-  with_stable(() => {
+  with_chain_of_two(() => {
     reach("ann", 1, "80")
     since = checkpoint()
     send_sigterm()
@@ -1768,7 +1624,7 @@ test "a shutdown says goodbye, and a call's id isn't used again" {
     expect receive("hal").ends_with("BYE shutdown")
 
     start([])
-    _ = send("tablet", "HELLO hal-0123456789abcdef")
+    _ = sign_in_on("tablet", "hal")
     expect send("tablet", "CALL star vet 80 routine lame") == "* WAITING 2 nobody\nOK 2"
   })
 }
