@@ -167,4 +167,4 @@ These are tested as the relay runs (src/state.stet and src/audit.stet), and a ch
 - **Taking over:** that `TAKE` goes through when it should, and the quota on it.
 - **The listings:** the order of `CALLS` and the rest of what its lines say, what `HORSES`, `DELEGATIONS`, `WHO` and `DECISIONS` show, and to whom, and that no reply tells a client about another owner's horses.
 
-Random days at a stable are compared with a plain model (src/commands.tests). The whole server is run across the stable's midnight, and against races, crashes and a failing disk (src/main.tests), and tokens are guessed from a public address (src/talk.tests). The built relay is run with its quotas and its memory full (test/). The script in slow/ rings calls for five minutes with memory full, and is run by hand.
+Random days at a stable are compared with a plain model (src/commands.tests). The whole server is run across the stable's midnight, and against races, crashes and a failing disk (src/scenes/), and tokens are guessed from a public address (src/talk.tests). The built relay is run with its quotas and its memory full (test/). The script in slow/ rings calls for five minutes with memory full, and is run by hand.
