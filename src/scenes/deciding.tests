@@ -1,6 +1,6 @@
 // Approvals and denials.
 import server/scenarios { count_writes_containing, power_loss, start }
-import ./setups { with_chain_of_two, with_one_deputy }
+import ./setups { with_chain_of_two, with_one_deputy, with_vet_deputy }
 import ./steps {
   decided_at, drop_line, keep_for, last_words, reach, receive, restart, send, sign_in, sign_in_on,
 }
@@ -42,6 +42,25 @@ test "a denial costs nothing, and a deputy sees only the decisions that went thr
   })
 }
 
+test "the largest amounts are decided to the cent" {
+  with_vet_deputy(() => {
+    expect send("ann", "LIMIT ann 1 1000000000") == "OK"
+    for (id, decider, verb, verdict, amount) in [
+      (1, "bo", "APPROVE", "approved", 1_000),
+      (2, "bo", "DENY", "denied", 999_999_000),
+      (3, "ann", "APPROVE", "approved", 1_000_000_000),
+    ] {
+      expect send("hal", "CALL star vet {amount} urgent colic").ends_with("OK {id}")
+      if decider == "bo" { expect send("ann", "HANGUP {id}").ends_with("OK") }
+      expect send(decider, "ANSWER {id}").ends_with("OK {amount}.00")
+      expect send(decider, "{verb} {id} {amount}")
+        == "* DECIDED {id} {verdict} {amount}.00 {decider}\nOK"
+    }
+
+    expect last_words(send("ann", "DELEGATIONS ann")) == "1000.00 OK"
+  })
+}
+
 // ## Words with a decision
 
 test "a condition on a yes reaches a caller who was away, even after a restart" {
@@ -78,5 +97,21 @@ test "a decision's words are sent only if it goes through, and only to those on 
     expect send("ann", "DENY 1 200 wait until morning") == "{news}\nOK"
     expect receive("hal") == news
     for name in ["bo", "meg"] { expect receive(name) == "" }
+  })
+}
+
+test "a decision's words lose their extra spaces, and may not hide a direction mark" {
+  with_vet_deputy(() => {
+    _ = send("hal", "CALL star vet 200 urgent colic")
+    expect send("ann", "ANSWER 1").ends_with("OK 200.00")
+    _ = receive("hal")
+    expect send("ann", "APPROVE 1 200 no\u{200F} bute") == "ERR usage"
+    expect receive("hal") == ""
+
+    news = "* DECIDED 1 approved 200.00 ann\n* NOTE 1 50 at most"
+    expect send("ann", "APPROVE 1 200  50   at  most") == "{news}\nOK"
+    expect receive("hal") == news
+    expect send("hal", "DECISIONS ann").ends_with(" urgent colic\nNOTE 1 50 at most\nOK")
+    expect send("hal", "CALLS") == "OK"
   })
 }

@@ -1,6 +1,8 @@
 // Who gets onto a call, who hears it, and how they leave it.
 import server/scenarios { close, count_writes_containing, wait }
-import ./setups { with_bo_on_the_call, with_chain_of_two, with_hands_alone, with_one_deputy }
+import ./setups {
+  with_bo_on_the_call, with_chain_of_two, with_hands_alone, with_one_deputy, with_vet_deputy,
+}
 import ./steps {
   abscess, bo_answers, colic_ring, drop_line, last_words, reach, receive, send, set_clock, sign_in,
 }
@@ -69,6 +71,25 @@ test "an owner who joins a deputy and leaves again leaves the call with them" {
     for name in ["hal", "bo"] {
       expect receive(name) == "* JOINED 1 ann\n* FOUND 1 ann\n* LEFT 1 ann\n* FOUND 1 bo"
     }
+  })
+}
+
+test "an owner who joins a deputy hears their talk, and can take them off and decide alone" {
+  with_vet_deputy(() => {
+    _ = send("hal", "CALL star vet 200 urgent colic")
+    expect send("ann", "HANGUP 1").ends_with("OK")
+    expect send("bo", "ANSWER 1").ends_with("OK 200.00")
+    expect send("bo", "SAY 1 go ahead") == "OK"
+    expect send("ann", "ANSWER 1") == "* SAID 1 bo go ahead\n* FOUND 1 ann\nOK 200.00"
+    for name in ["hal", "bo"] { _ = receive(name) }
+
+    expect send("ann", "REVOKE ann 1") == "* LEFT 1 bo\nOK"
+    for name in ["hal", "bo"] { expect receive(name) == "* LEFT 1 bo" }
+
+    news = "* DECIDED 1 denied 200.00 ann\n* NOTE 1 wait"
+    expect send("ann", "DENY 1 200 wait") == "{news}\nOK"
+    expect receive("hal") == news
+    expect receive("bo") == ""
   })
 }
 

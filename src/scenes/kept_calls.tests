@@ -2,10 +2,10 @@
 import time
 import server/scenarios { checkpoint, close, count_writes_containing, move_clock, wait, write_file }
 import ../main { people_file }
-import ./setups { with_hands_alone, with_one_deputy }
+import ./setups { with_hands_alone, with_one_deputy, with_vet_deputy }
 import ./steps {
-  abscess, bo_answers, decided_at, drop_line, keep_for, keep_the_call, last_words, receive, restart,
-  send, set_clock, sign_in, sign_in_on, wait_until,
+  abscess, bo_answers, colic_ring, decided_at, drop_line, keep_for, keep_the_call, last_words,
+  receive, restart, send, set_clock, sign_in, sign_in_on, wait_until,
 }
 
 with scenarios
@@ -193,6 +193,22 @@ test "taking a call over stops one's own ring, and the search goes on" {
   })
 }
 
+test "a deputy who takes a call over may lower its estimate, and decide it within their limit" {
+  with_vet_deputy(() => {
+    expect send("ann", "DELEGATE ann ida vet 100 2027-01-01 2099-12-31") == "OK 2"
+    _ = send("hal", "CALL star vet 200 urgent colic")
+    _ = keep_for(600)
+    drop_line("hal")
+    expect receive("ann") == colic_ring
+    expect send("ida", "TAKE 1") == "* JOINED 1 ida\nOK 200.00"
+    expect send("ida", "APPROVE 1 200") == "ERR no_authority"
+    expect send("ida", "ESTIMATE 1 100") == "* ESTIMATE 1 100.00\nOK"
+    expect send("ida", "APPROVE 1 100") == "* DECIDED 1 approved 100.00 ida\nOK"
+    expect receive("ann") == "* ESTIMATE 1 100.00\n* STOP 1"
+    expect last_words(send("ann", "DELEGATIONS ann")) == "0.00 100.00 OK"
+  })
+}
+
 test "someone who has ever answered a call can't take it over, even after a restart" {
   with_ida_a_deputy(() => {
     _ = send("hal", "CALL star vet 200 routine abscess")
@@ -337,6 +353,26 @@ test "the board goes by id, and shows a client the calls placed while they owned
     ] {
       calls = send(name, "CALLS").lines().filter(line => line.starts_with("CALL "))
       expect calls.map(line => line.words().list()[1..3].join(" ")).join(",") == expected
+    }
+  })
+}
+
+test "another owner learns nothing of a kept call, whether or not its caller is there" {
+  with_vet_deputy(() => {
+    expect send("meg", "BOARD moon cy") == "OK"
+    _ = send("hal", "CALL star vet 200 urgent colic")
+    _ = keep_for(600)
+    for stage in ["kept", "unattended", "restarted"] {
+      if stage == "unattended" { drop_line("hal") }
+      if stage == "restarted" {
+        restart(["cy"])
+        expect sign_in("cy") == "OK cy client"
+      }
+
+      expect send("cy", "HORSES") == "HORSE moon cy\nOK"
+      for line in ["DELEGATIONS ann", "DECISIONS ann", "CALLS"] { expect send("cy", line) == "OK" }
+      expect send("cy", "WHO star vet 200") == "ERR forbidden"
+      expect send("cy", "WHO moon vet 200") == "PERSON cy ready\nOK"
     }
   })
 }

@@ -49,6 +49,15 @@ pub fn with_hands_alone(scenario: fn()) {
   })
 }
 
+// Ann lets Bo spend 300.00 on the vet alone, and Ida is connected too.
+pub fn with_vet_deputy(scenario: fn()) {
+  with_star_boarded(() => {
+    expect sign_in("ida") == "OK ida hand"
+    expect send("ann", "DELEGATE ann bo vet 300 2027-01-01 2099-12-31") == "OK 1"
+    scenario()
+  })
+}
+
 // Ann lets Bo spend 300.00 on the vet, and Bo lets Cy spend 200.00. Cy has approved call 1, for
 // 120.00. Ann is quiet all day.
 pub fn with_120_spent(scenario: fn()) {

@@ -1,7 +1,7 @@
 // Connections, and the people file.
 import server/scenarios { checkpoint, send_sigterm, start, wait, write_bytes, write_file }
 import ../main { people_file, with_server }
-import ./setups { with_chain_of_two }
+import ./setups { with_chain_of_two, with_vet_deputy }
 import ./steps { hello, reach, receive, send, sign_in, sign_in_on }
 
 with scenarios
@@ -61,6 +61,21 @@ test "a change to the people file applies to open connections" {
     wait(3s)
     expect send("meg", "BOARD star meg") == "BYE unauthorized"
     expect sign_in("dee") == "BYE unauthorized"
+  })
+}
+
+test "a people file with a malformed line is ignored until it's mended" {
+  with_vet_deputy(() => {
+    without_bo = people_file.replace("bo 0 bo-0123456789abcdef\n", "")
+    write_file("people", without_bo + "dee 0\n")
+    wait(3s)
+    expect send("bo", "HORSES") == "OK"
+    expect send("ann", "DELEGATE ann dee vet 5 2027-01-01 2099-12-31") == "ERR no_person"
+
+    write_file("people", without_bo)
+    expect write_bytes("bo", "", 3s).bytes() == "BYE unauthorized\n"
+    expect send("ann", "DELEGATIONS ann")
+      == "DELEGATION 1 ann bo vet 300.00 2027-01-01 2099-12-31 0.00\nOK"
   })
 }
 
