@@ -17,6 +17,8 @@ type Trial {
   keeps_calls: Bool = false,  // Callers also come and go, and the relay restarts.
 }
 
+// ## Steps at the stable
+
 fn Trial.delegate(edit self, giver: Name) {
   if @model.grants.size == 7 { return }  // The model's search is exponential.
   (deputy, covered, left) =
@@ -112,145 +114,132 @@ fn Trial.keep_or_take(edit self, name: Name, id: Int) -> List<Text> {
   ["{name} JOINED {id}"]
 }
 
-// Returns the start of each SAID and DECIDED that should be sent.
-fn Trial.act_on_call(edit self, name: Name, id: Int) -> List<Text> {
-  var asking = @model.asking[id]
-  chains = @model.chains_for(asking)
-  own_chain = chains.first_where(((_, holder)) => holder == name)
-  is_on = asking.on_call.has(name)
-  is_attended = asking.on_call.has(asking.caller)
-  var heard = List<Text>()
-  match @rng.below(8) {
-    0..=2 if not is_on => {
-      is_found = chains.any(((_, holder)) => holder != asking.caller and asking.on_call.has(holder))
-      if (is_found and name != "ann") or not asking.ever_rung.has(name) {
-        expect @stable.reply_to_client(name, "ANSWER {id}") == "no_call"
-      } else if own_chain is none {
-        expect @stable.reply_to_client(name, "ANSWER {id}") == "no_authority"
-      } else {
-        expect @stable.send(name, "ANSWER {id}") is not none
-        asking.on_call.push(name)
-        asking.ever_answered.push(name)
-        asking.had_turn.retain(other => other != name)
-      }
-    }
-    0..=3 => {
-      may = is_on and own_chain is not none
-      (verb, charge) = if @rng.below(5) == 0 { ("DENY", 0) } else { ("APPROVE", asking.cents) }
-      words: Text = if @steps % 3 == 0 { "" } else { "only until {@steps}" }
-      expect @stable.send(name, "{verb} {id} {money(asking.cents + 1)} {words}") is none
-      expect (@stable.send(name, "{verb} {id} {money(asking.cents)} {words}") is not none) == may
-      if is_on and own_chain is some((ids, _)) {
-        for edit grant in @model.grants {
-          if ids.has(grant.id) {
-            grant.left -= charge
-            grant.spent += charge
-          }
-        }
+fn Trial.let_time_pass(edit self) {
+  @model.seconds += [10, 30, 60, 30 * 60, 8 * 3_600, 8 * 3_600][@rng.below(6)]
+  @stable.seconds = @model.seconds
+  switchboard.expire(edit @stable.state, @stable.now())
+  switchboard.advance(edit @stable.state, @stable.now())
+  if @keeps_calls and @rng.below(2) == 0 { keeping.record_expiries(edit @stable.state) }
+}
 
-        @model.end(id, if verb == "DENY" { "denied" } else { "approved" }, @model.seconds)
-        deputies = @model.grants.filter(grant => ids.has(grant.id)).map(grant => grant.deputy)
-        @model.rulings.push(Ruling { id, deputies, words })
-        return asking.on_call.map(other => "{other} DECIDED {id}{@model.note(id, "* ")}")
-      }
-    }
-    4 if name == asking.caller and @keeps_calls => {
+fn Trial.set_quiet_hours(edit self, name: Name) {
+  from = @rng.below(24)
+  (zone, hours_ahead) = [("", 0), ("Asia/Tokyo", 14)][@rng.below(2)]
+  @stable.send(name, "QUIET {from.zero_pad(2)}:00 {((from + 12) % 24).zero_pad(2)}:00 {zone}")
+  @model.quiet_from_hour[name] = from - hours_ahead
+}
+
+// ## Steps on a call
+
+// A larger weight makes an action likelier.
+table Action       | weight: Size {
+  answer_or_decide | 3
+  decide           | 1
+  hang_up          | 1
+  set_estimate     | 1
+  make_urgent      | 1
+  say              | 1
+}
+
+// Returns the start of each SAID and DECIDED that should be sent. Someone who is in no position to
+// take the action tries to speak instead.
+fn Trial.act_on_call(edit self, name: Name, id: Int) -> List<Text> {
+  asking = @model.asking[id]
+  is_caller = name == asking.caller
+  actions = Action.all.flat_map(action => List.filled(action.weight, action))
+  match actions[@rng.below(actions.size)] {
+    :answer_or_decide if not asking.on_call.has(name) => @answer(name, id)
+    :answer_or_decide | :decide => return @decide(name, id)
+    :hang_up if not is_caller => @pass_on(name, id)
+    :hang_up if @keeps_calls => {
       expect @stable.send(name, "HANGUP {id}") is not none
       @model.end(id, "hangup", @model.seconds)
-      return []
     }
-    4 if name != asking.caller => {
-      may = is_on or asking.rung == name
-      expect (@stable.send(name, "HANGUP {id}") is not none) == may
-      asking.on_call.retain(other => other != name)
-      if may {
-        asking.had_turn.push(name)
-        asking.hung_up.push(name)
-        asking.had_decider = false
-      }
-    }
-    5 if is_attended => {
-      cents = @rng.below(10)
-      @stable.send(asking.caller, "ESTIMATE {id} {money(cents)}")
-      if cents > asking.cents { asking.start_turns_again(@model.seconds) }
-      asking.cents = cents
-    }
-    6 if name == asking.caller => {
-      @stable.send(name, "URGENT {id}")
-      if not asking.is_urgent { asking.start_turns_again(@model.seconds) }
-      asking.is_urgent = true
-    }
-    else => {
-      expect (@stable.send(name, "SAY {id} step-{@steps}") is not none) == is_on
-      if is_on {
-        expect @stable.reply_to_client(name, "SAY {id} hi")
-          == if is_attended { "OK" } else { "OK unattended" }
-        heard = asking.on_call.filter(other => other != name).map(other => "{other} SAID {id}")
-      }
+    :set_estimate if asking.on_call.has(asking.caller) => @set_estimate(id)
+    :make_urgent if is_caller => @make_urgent(id)
+    :hang_up | :set_estimate | :make_urgent | :say => return @say(name, id)
+  }
+
+  []
+}
+
+fn Trial.answer(edit self, name: Name, id: Int) {
+  able = @model.chains_for(@model.asking[id]).map(((_, holder)) => holder)
+  edit asking = @model.asking[id]
+  is_found = able.any(holder => holder != asking.caller and asking.on_call.has(holder))
+  if (is_found and name != "ann") or not asking.ever_rung.has(name) {
+    expect @stable.reply_to_client(name, "ANSWER {id}") == "no_call"
+  } else if not able.has(name) {
+    expect @stable.reply_to_client(name, "ANSWER {id}") == "no_authority"
+  } else {
+    expect @stable.send(name, "ANSWER {id}") is not none
+    asking.on_call.push(name)
+    asking.ever_answered.push(name)
+    asking.had_turn.retain(other => other != name)
+  }
+}
+
+fn Trial.decide(edit self, name: Name, id: Int) -> List<Text> {
+  asking = @model.asking[id]
+  chains = @model.chains_for(asking)
+  own_chain = chains.first_where(((_, holder)) => holder == name and asking.on_call.has(name))
+  (verb, charge) = if @rng.below(5) == 0 { ("DENY", 0) } else { ("APPROVE", asking.cents) }
+  words: Text = if @steps % 3 == 0 { "" } else { "only until {@steps}" }
+  expect @stable.send(name, "{verb} {id} {money(asking.cents + 1)} {words}") is none
+  reply = @stable.send(name, "{verb} {id} {money(asking.cents)} {words}")
+  expect (reply is none) == (own_chain is none)
+
+  (ids, _) = own_chain else return []
+  for edit grant in @model.grants {
+    if ids.has(grant.id) {
+      grant.left -= charge
+      grant.spent += charge
     }
   }
 
-  @model.asking[id] = asking
-  heard
+  @model.end(id, if verb == "DENY" { "denied" } else { "approved" }, @model.seconds)
+  deputies = @model.grants.filter(grant => ids.has(grant.id)).map(grant => grant.deputy)
+  @model.rulings.push(Ruling { id, deputies, words })
+  asking.on_call.map(other => "{other} DECIDED {id}{@model.note(id, "* ")}")
 }
 
-fn Trial.take_step(edit self) {
-  @steps += 1
-  name = names[@rng.below(5)]
-  var expected = List<Text>()
-  match @rng.below(if @keeps_calls { 28 } else { 22 }) {
-    0 => expected = @come_or_go(name)
-    1 => {
-      @model.seconds += [10, 30, 60, 30 * 60, 8 * 3_600, 8 * 3_600][@rng.below(6)]
-      @stable.seconds = @model.seconds
-      switchboard.expire(edit @stable.state, @stable.now())
-      switchboard.advance(edit @stable.state, @stable.now())
-      if @keeps_calls and @rng.below(2) == 0 { keeping.record_expiries(edit @stable.state) }
-    }
-    _ if @model.away.has(name) => expected = @come_or_go(name)
-    2..=6 => @delegate(name)
-    7 => @revoke(name)
-    8 => {
-      from = @rng.below(24)
-      (zone, hours_ahead) = [("", 0), ("Asia/Tokyo", 14)][@rng.below(2)]
-      @stable.send(name, "QUIET {from.zero_pad(2)}:00 {((from + 12) % 24).zero_pad(2)}:00 {zone}")
-      @model.quiet_from_hour[name] = from - hours_ahead
-    }
-    9..=10 => @call()
-    20..=21 => @set_limit(name)
-    22..=24 => {
-      if @model.asking.keys().get(@rng.below(2)) is some(id) { expected = @keep_or_take(name, id) }
-    }
-    25 if @rng.below(4) == 0 => @restart()
-    25..=27 => {
-      if @model.asking.values().get(@rng.below(2)) is some(asking) {
-        expected = @come_or_go(asking.caller)
-      }
-    }
-    else => {
-      if @model.asking.keys().get(@rng.below(2)) is some(id) { expected = @act_on_call(name, id) }
-    }
-  }
-
-  expected.append(@model.settle())
-  expect @take_notices().sorted() == expected.sorted()
-
-  expect @stable.reply_to_client("ann", "CALLS") == (@model.board() + ["OK"]).join("\n")
-
-  listed = @stable.reply_to_client(name, "DECISIONS ann").lines().map(line => {
-    if line.starts_with("DECISION") { line.words().list()[..2].join(" ") } else { "{line}" }
-  })
-
-  expect listed.join("\n") == (@model.decisions_for(name) + ["OK"]).join("\n")
-
-  left = @stable.state.book_of("ann")
-    .standing_delegations(@stable.now().today())
-    .map(delegation => {
-      (delegation.id, (delegation.terms.limit - delegation.spent).units)
-    })
-
-  expect left == @model.grants.map(grant => (grant.id, grant.left))
+fn Trial.pass_on(edit self, name: Name, id: Int) {
+  edit asking = @model.asking[id]
+  may = asking.on_call.has(name) or asking.rung == name
+  expect (@stable.send(name, "HANGUP {id}") is not none) == may
+  if not may { return }
+  asking.on_call.retain(other => other != name)
+  asking.had_turn.push(name)
+  asking.hung_up.push(name)
+  asking.had_decider = false
 }
+
+fn Trial.set_estimate(edit self, id: Int) {
+  edit asking = @model.asking[id]
+  cents = @rng.below(10)
+  @stable.send(asking.caller, "ESTIMATE {id} {money(cents)}")
+  if cents > asking.cents { asking.start_turns_again(@model.seconds) }
+  asking.cents = cents
+}
+
+fn Trial.make_urgent(edit self, id: Int) {
+  edit asking = @model.asking[id]
+  @stable.send(asking.caller, "URGENT {id}")
+  if not asking.is_urgent { asking.start_turns_again(@model.seconds) }
+  asking.is_urgent = true
+}
+
+fn Trial.say(edit self, name: Name, id: Int) -> List<Text> {
+  asking = @model.asking[id]
+  is_on = asking.on_call.has(name)
+  expect (@stable.send(name, "SAY {id} step-{@steps}") is not none) == is_on
+  if not is_on { return [] }
+  expect @stable.reply_to_client(name, "SAY {id} hi")
+    == if asking.on_call.has(asking.caller) { "OK" } else { "OK unattended" }
+  asking.on_call.filter(other => other != name).map(other => "{other} SAID {id}")
+}
+
+// ## Comparing
 
 // Takes those that the model predicts. That leaves out what's played back to someone who answers.
 fn Trial.take_notices(edit self) -> List<Text> {
@@ -274,6 +263,73 @@ fn Trial.take_notices(edit self) -> List<Text> {
 
   found
 }
+
+// `caused` has the notices that the step itself should have sent.
+fn Trial.compare(edit self, name: Name, caused: List<Text>) {
+  expected = caused + @model.settle()
+  expect @take_notices().sorted() == expected.sorted()
+
+  expect @stable.reply_to_client("ann", "CALLS") == (@model.board() + ["OK"]).join("\n")
+
+  listed = @stable.reply_to_client(name, "DECISIONS ann").lines().map(line => {
+    if line.starts_with("DECISION") { line.words().list()[..2].join(" ") } else { "{line}" }
+  })
+
+  expect listed.join("\n") == (@model.decisions_for(name) + ["OK"]).join("\n")
+
+  left = @stable.state.book_of("ann")
+    .standing_delegations(@stable.now().today())
+    .map(delegation => {
+      (delegation.id, (delegation.terms.limit - delegation.spent).units)
+    })
+
+  expect left == @model.grants.map(grant => (grant.id, grant.left))
+}
+
+// ## Choosing a step
+
+table Step             | weight: Size | needs_kept_calls: Bool = false {
+  come_or_go           | 1
+  let_time_pass        | 1
+  delegate             | 5
+  revoke               | 1
+  set_quiet_hours      | 1
+  call                 | 2
+  act_on_call          | 9
+  set_limit            | 2
+  keep_or_take         | 3            | true
+  perhaps_restart      | 1            | true
+  caller_comes_or_goes | 2            | true
+}
+
+fn Trial.take_step(edit self) {
+  @steps += 1
+  name = names[@rng.below(5)]
+  steps = Step.all
+    .filter(step => @keeps_calls or not step.needs_kept_calls)
+    .flat_map(step => List.filled(step.weight, step))
+  var caused = List<Text>()
+  match steps[@rng.below(steps.size)] {
+    :come_or_go => caused = @come_or_go(name)
+    :let_time_pass => @let_time_pass()
+    _ if @model.away.has(name) => caused = @come_or_go(name)
+    :delegate => @delegate(name)
+    :revoke => @revoke(name)
+    :set_quiet_hours => @set_quiet_hours(name)
+    :call => @call()
+    :act_on_call => if @pick_call() is some(id) { caused = @act_on_call(name, id) }
+    :set_limit => @set_limit(name)
+    :keep_or_take => if @pick_call() is some(id) { caused = @keep_or_take(name, id) }
+    :perhaps_restart if @rng.below(4) == 0 => @restart()
+    :perhaps_restart | :caller_comes_or_goes => if @pick_call() is some(id) {
+      caused = @come_or_go(@model.asking[id].caller)
+    }
+  }
+
+  @compare(name, caused)
+}
+
+fn Trial.pick_call(edit self) -> Int? { @model.asking.keys().get(@rng.below(2)) }
 
 test "who is rung, who hears, who may approve and what's left all match the model" {
   set_time_limit(120s)
