@@ -1,24 +1,29 @@
 // How the State is changed, and the timer that keeps calls moving between requests.
+import error
 import tasks
 import server/rules
 import ./keeping
 import ./lines
+import ./memory { Room }
 import ./now { Now, TimeZone }
 import ./phones { Outbox, Session }
 import ./state { State, database }
 import ./switchboard
 
 // Runs `apply` on a draft of the State, and waits until its edits are on disk. If it's refused,
-// nothing changes and nobody is told anything. A vital change may use the store's reserve of disk
-// and memory.
+// nothing changes and nobody is told anything.
 pub fn make<T: Copy + Owned, E: Copy + Owned>(
   stable_zone: TimeZone,
+  room: Room,
   apply: pure fn(edit State, Now) -> T fails E uses nothing,
-  is_vital: Bool = false,
 ) -> T {
   database.change(rules.no_caller(), (state, tx) => {
-    if is_vital { tx.allow_when_full() }
-    apply(edit state, Now.read(stable_zone))
+    if room is :reserve { tx.allow_when_full() }
+
+    // It's tried even with no room, so that a request that's wrong anyway is told why.
+    reply = apply(edit state, Now.read(stable_zone))
+    if room is :used_up { fail error.failed("memory is full", :no_memory, :app) }
+    reply
   })
 }
 
@@ -33,7 +38,7 @@ pub fn take_outbox(session: Session) -> Outbox {
 // This has to come before any other change, which would take a kept call that isn't open to have
 // expired.
 pub fn restore_calls(stable_zone: TimeZone) {
-  make(stable_zone, (state, now) => switchboard.start(edit state, now), is_vital: true)
+  make(stable_zone, :reserve, (state, now) => switchboard.start(edit state, now))
 }
 
 // Rings run out, quiet hours begin and end, and delegations and calls expire, without anyone
@@ -64,12 +69,12 @@ fn update_records(stable_zone: TimeZone) {
     or not keeping.unrecorded_expiries(database.state()).is_empty()
     or not keeping.old_calls(database.state(), Clock.now()).is_empty()
   if not is_due { return }
-  make(stable_zone, (state, now) => {
+  make(stable_zone, :reserve, (state, now) => {
     // This comes first, since a call's end may not be recorded and forgotten in one change.
     keeping.forget_old_calls(edit state, now.moment)
     switchboard.expire(edit state, now)
     keeping.record_expiries(edit state)
-  }, is_vital: true)
+  })
 }
 
 fn has_overdue_call() -> Bool {
@@ -95,9 +100,9 @@ fn time_to_next_tick() -> Duration {
 fn catch_up(stable_zone: TimeZone) {
   gone = database.state().phones.sessions().filter(session => not lines.is_live(session))
   if gone.is_empty() and database.state().calls.size() == 0 { return }
-  make(stable_zone, (state, now) => {
+  make(stable_zone, :reserve, (state, now) => {
     switchboard.expire(edit state, now)
     for session in gone { switchboard.disconnect(edit state, session, now) }
     switchboard.advance(edit state, now)
-  }, is_vital: true)
+  })
 }

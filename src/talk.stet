@@ -78,8 +78,8 @@ fn sign_in(session: Session, credential: Credential, stable_zone: TimeZone) {
   Lines.open(session, credential)
   changes.make(
     stable_zone,
+    :reserve,
     (state, now) => switchboard.connect(edit state, session, credential.person.is_staff(), now),
-    is_vital: true,
   )
 }
 
@@ -87,8 +87,8 @@ fn sign_out(session: Session, stable_zone: TimeZone) {
   Lines.close(session)
   changes.make(
     stable_zone,
+    :reserve,
     (state, now) => switchboard.disconnect(edit state, session, now),
-    is_vital: true,
   ) catch e {
     Log.line("can't sign {session.name} out yet: {e}")
   }
@@ -119,14 +119,10 @@ fn run_request(session: Session, person: Person, request: Request, stable_zone: 
     }
     :command(command) => {
       if command.beneficiary() is some(name) and not people.exists(name) { fail Refusal.no_person }
-      has_room = memory.has_room_for(command)
-      is_vital = command is :revoke(_, _) | :set_limit(_, _, _)
-      changes.make(stable_zone, (state, now) => {
+      changes.make(stable_zone, memory.room_for(command), (state, now) => {
         if not state.phones.is_current(session) { fail Refusal.forbidden }
-        reply = commands.run(edit state, person, command, now)  // Its own refusal comes first.
-        if not has_room { fail error.failed("memory is full", :no_memory, :app) }
-        reply
-      }, is_vital)
+        commands.run(edit state, person, command, now)
+      })
     }
   }
 }
