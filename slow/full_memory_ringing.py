@@ -12,7 +12,8 @@ from itertools import cycle
 from pathlib import Path
 
 sys.path.insert(0, str(Path(__file__).resolve().parent.parent / "test"))
-from support.relay import Client, fill_memory, relay, write_people
+from support.full_memory import fill_memory, small_relay
+from support.relay import Client
 
 HANDS = [f"hand-{n}" for n in range(10)]
 ROUND = [("ann", 30), ("bo", 30), ("nobody", 60)]
@@ -27,12 +28,8 @@ def listen(hand):
         steps_by_call[call].append((who, time.monotonic()))
 
 
-write_people({"meg": 2, "ida": 1, "ann": 0, "bo": 0, "cy": 0, **dict.fromkeys(HANDS, 1)})
-
-with relay(STET_MEMORY="48M"):
-    meg, ann, cy = map(Client, ["meg", "ann", "cy"])
-    meg.do("BOARD star ann")
-    meg.do("BOARD own meg")
+with small_relay({"ida": 1, "bo": 0, "cy": 0, **dict.fromkeys(HANDS, 1)}) as meg:
+    ann, cy = Client("ann"), Client("cy")
     meg.do("BOARD moon cy")
     cy.do("DELEGATE cy bo vet 300 2000-01-01 9999-12-31")
     ann.do("DELEGATE ann bo vet 300 2000-01-01 9999-12-31")

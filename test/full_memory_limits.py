@@ -1,6 +1,7 @@
 #!/usr/bin/env python3
 """With memory full, authority can be changed or taken back, whatever its deputy is doing."""
-from support.relay import Client, fill_memory, relay, write_people
+from support.full_memory import fill_memory, small_relay
+from support.relay import Client
 
 # The deputy's part in a call, the owner's command, and the notices that it sends the deputy.
 CASES = [
@@ -16,11 +17,8 @@ CASES = [
 ]
 NAMES = [f"{part}-{n + 1}" for n in range(len(CASES)) for part in ["owner", "deputy"]]
 
-write_people({"meg": 2, "hal": 1, **dict.fromkeys(NAMES, 0)})
-
-with relay(STET_MEMORY="48M"):
-    meg, hal, clients = Client("meg"), Client("hal"), {name: Client(name) for name in NAMES}
-    meg.do("BOARD own meg")
+with small_relay({"hal": 1, **dict.fromkeys(NAMES, 0)}) as meg:
+    hal, clients = Client("hal"), {name: Client(name) for name in NAMES}
     for call, (part, _, _) in enumerate(CASES, 1):
         owner, limit = clients[f"owner-{call}"], 400 if part == "found" else 300
         meg.do(f"BOARD horse-{call} owner-{call}")

@@ -5,22 +5,13 @@ All the open calls that the quota allows are kept, with the longest reasons and 
 """
 from concurrent.futures import ThreadPoolExecutor
 
-from support.relay import Client, relay, timed, write_people
+from support.full_memory import send_until_refused, small_relay
+from support.relay import Client, timed
 
 HANDS = [f"hand-{n}".ljust(32, "x") for n in range(10)]
 OWNERS = [f"owner-{n}".ljust(32, "x") for n in range(300)]
 DECIDED = 10_000
 CALLS = range(DECIDED + 1, DECIDED + 201)
-
-
-def send_until_refused(requests):
-    """Returns how many went through."""
-    for done, (client, line) in enumerate(requests):
-        reply = client.ask(line)[-1]
-        if reply == "ERR unavailable":
-            return done
-        assert reply.startswith("OK"), f"{line[:60]}: {reply}"
-    raise AssertionError("the memory never filled")
 
 
 def talk(hands):
@@ -54,12 +45,8 @@ def check_that_all_goes_on(said):
     return ann, hands
 
 
-write_people({"meg": 2, "ann": 0, "bo": 0, **dict.fromkeys(HANDS, 1), **dict.fromkeys(OWNERS, 0)})
-
-with relay(STET_MEMORY="48M"):
-    meg, ann, hands = Client("meg"), Client("ann"), [Client(name) for name in HANDS]
-    meg.do("BOARD star ann")
-    meg.do("BOARD own meg")
+with small_relay({"bo": 0, **dict.fromkeys(HANDS, 1), **dict.fromkeys(OWNERS, 0)}) as meg:
+    ann, hands = Client("ann"), [Client(name) for name in HANDS]
     ann.do("DELEGATE ann bo vet 300 2000-01-01 9999-12-31")
     ann.do("QUIET 00:00 00:00")
     for n in range(4998):

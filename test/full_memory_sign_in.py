@@ -1,17 +1,12 @@
 #!/usr/bin/env python3
 """When the relay's memory is full, people can sign in however much is waiting for them."""
-import shutil
-
-from support.relay import Client, fill_memory, relay, write_people
+from support.full_memory import fill_memory, small_relay
+from support.relay import Client
 
 HANDS = ["hal", "ida", "jo"]
 
-write_people({"meg": 2, "ann": 0, **dict.fromkeys(HANDS, 1)})
-
-with relay(STET_MEMORY="48M"):
-    meg, hal = Client("meg"), Client("hal")
-    meg.do("BOARD star ann")
-    meg.do("BOARD own meg")
+with small_relay(dict.fromkeys(HANDS, 1)) as meg:
+    hal = Client("hal")
     for call in range(1, 11):
         hal.do("CALL star vet 200 urgent colic")
         hal.do(f"KEEP {call} 600")
@@ -25,11 +20,8 @@ with relay(STET_MEMORY="48M"):
         assert hal.count_notices() == {"JOINED": 10, "SAID": 500}
         hal.drop()
 
-shutil.rmtree("data")
-with relay(STET_MEMORY="48M"):
-    meg, hands = Client("meg"), [Client(name) for name in HANDS]
-    meg.do("BOARD star ann")
-    meg.do("BOARD own meg")
+with small_relay(dict.fromkeys(HANDS, 1)) as meg:
+    hands = [Client(name) for name in HANDS]
     for hand in hands * 20:
         hand.do("CALL star vet 5 urgent colic")
     fill_memory(meg)

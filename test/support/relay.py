@@ -1,5 +1,4 @@
 """Starts the built relay, and talks to it."""
-import itertools
 import os
 import socket
 import subprocess
@@ -32,7 +31,9 @@ class Client:
     def ask(self, line):
         """Returns the lines that arrive, up to and including the reply."""
         self.socket.sendall(f"{line}\n".encode())
-        return self.read_until("OK", "ERR")
+        lines = self.read_until("OK", "ERR")
+        self.last_reply = lines[-1]
+        return lines
 
     def do(self, line):
         reply = self.ask(line)[-1]
@@ -45,17 +46,6 @@ class Client:
     def drop(self):
         self.lines.close()
         self.socket.close()
-
-
-def fill_memory(meg):
-    """Meg places calls about her own horse and approves each, until she's refused."""
-    for decided in itertools.count():
-        reply = meg.ask("CALL own vet 1 routine ".ljust(1024, "x"))
-        if reply[-1].startswith("OK "):
-            reply = meg.ask(f"APPROVE {reply[-1][3:]} 1")
-        if reply[-1] != "OK":
-            assert reply == ["ERR unavailable"], reply
-            return decided
 
 
 @contextmanager

@@ -1,13 +1,13 @@
 #!/usr/bin/env python3
-"""When the relay's memory is full, an owner can still sign in and take back their authority."""
-from support.relay import Client, fill_memory, relay, write_people
+"""Over 15,000 decisions fill the memory, and the owner is still in control.
 
-write_people({"meg": 2, "hal": 1, "ann": 0, "bo": 0})
+Her LIMIT starts and stops her deputy's ring. She can sign in again, lower it further and REVOKE.
+"""
+from support.full_memory import fill_memory, small_relay
+from support.relay import Client
 
-with relay(STET_MEMORY="48M"):
-    meg, hal, ann, bo = map(Client, ["meg", "hal", "ann", "bo"])
-    meg.do("BOARD star ann")
-    meg.do("BOARD own meg")
+with small_relay({"hal": 1, "bo": 0}) as meg:
+    hal, ann, bo = map(Client, ["hal", "ann", "bo"])
     ann.do("DELEGATE ann bo vet 300 2000-01-01 9999-12-31")
     ann.do("QUIET 00:00 00:00")
     hal.do("CALL star vet 400 routine abscess")
