@@ -24,8 +24,6 @@ pub spec fn Question.is_graver_than(self, other: Question) -> Bool {
 
 pub data Remark { speaker: Name, words: Speech }
 
-pub fn Remark.notice(self, id: Int) -> Text { "SAID {id} {@speaker} {@words}" }
-
 // Someone who has the authority for a call's present estimate.
 pub data Candidate { name: Name, presence: Presence }
 
@@ -283,9 +281,9 @@ fn Call.start_round(edit self, now: MonotonicTime) {
 
 pub fn Call.latest_remarks(self) -> [Frozen<Remark>] { @remarks }
 
-pub fn Call.remember(edit self, remark: Remark) {
+pub fn Call.remember(edit self, remark: Frozen<Remark>) {
   if @remarks.size == max_remarks_kept { _ = @remarks.remove(0) }
-  @remarks.push(Frozen.of(remark))
+  @remarks.push(remark)
 }
 
 // Brings the search up to date. The candidates are in the order that they should be rung.

@@ -45,6 +45,9 @@ test "a ring stops when quiet hours begin, and that doesn't use up the person's 
 
 test "a call keeps its latest 50 remarks" {
   var call = new_call()
-  for number in 1..=51 { call.remember(Remark { speaker: "hal", words: "{number}" }) }
+  for number in 1..=51 {
+    call.remember(Frozen.of(Remark { speaker: "hal", words: "{number}" }))
+  }
+
   expect call.remarks.size == 50 and call.remarks[0].words == "2"
 }

@@ -87,7 +87,7 @@ test "however far behind a reader is, they get a decision with its words or not 
   stable.send("ann", "ANSWER 1")
   room = each(0..12) * 10
   _ = stable.take_news("hal")
-  stable.state.phones.tell("hal", "x".repeat((512 << 10) - room))
+  stable.state.phones.tell("hal", "* {"x".repeat((512 << 10) - room)}\n")
   stable.send("ann", "APPROVE 1 1 no penicillin")
 
   whole = "x\n* DECIDED 1 approved 1.00 ann\n* NOTE 1 no penicillin\n"

@@ -1,6 +1,7 @@
 // A yes or a no, which ends its call and is kept for good.
 import ./delegations { Chain }
 import ./keeping
+import ./notices { note_line }
 import ./now { Now }
 import ./refusal { Refusal }
 import ./state { Decision, Link, State, Verdict, asked_for }
@@ -85,8 +86,8 @@ pub fn decide(
   switchboard.end_call(edit state, id, :decided(verdict, amount, decider, words))
 }
 
-// Returns a line that shows a decision, along with any words that it has. They're kept in one text,
-// so that no limit on a page or an outbox can come between them.
-pub fn with_note(line: Str, id: Int, words: Speech?, prefix: Str = "") -> Text {
-  if words is some(note) { "{line}\n{prefix}NOTE {id} {note}" } else { line }
+// Returns a listing's line for a decision, along with any words that it has. They're kept in one
+// text, so that the limit on a page can't come between them.
+pub fn with_note(line: Str, id: Int, words: Speech?) -> Text {
+  if words is some(note) { "{line}\n{note_line(id, note)}" } else { line }
 }

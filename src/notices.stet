@@ -1,8 +1,7 @@
-// Every notice is sent from here. Each caller has to prove that the person may be sent it, by the
-// State as it stands at that moment.
+// Every notice is worded and sent here. Each caller has to prove that the person may be sent it, by
+// the State as it stands at that moment.
 import time
-import ./calls { Remark }
-import ./decisions { with_note }
+import ./calls { Question, Remark }
 import ./now { Now }
 import ./phones { Phones }
 import ./state { State, Verdict }
@@ -11,21 +10,37 @@ import ./values { Amount, Name, Speech }
 pub type Ending = hangup | dropped | unboarded | expired
 
 pub type Notice =
+  | ring(caller: Name, question: Question)
   | stop
   | ringing(Name)
   | found(Name)
   | waiting(is_anyone_quiet: Bool)
   | joined(Name)
   | left(Name)
-  | said(Remark)
+  | said(Frozen<Remark>)
   | estimate(Amount)
   | urgent
   | kept(deadline: Moment)
   | decided(verdict: Verdict, amount: Amount, decider: Name, words: Speech?)
   | ended(Ending)
 
-fn Notice.line(self, id: Int) -> Text {
+// ## Wording
+
+// Returns the notice as it's sent. A decision's words are in the same text as the decision, so that
+// the limit on an outbox can't come between them.
+pub fn Notice.to_send(self, id: Int) -> Text {
+  text = marked(@first_line(id))
+  if self is :decided(_, _, _, some(words)) { text + marked(note_line(id, words)) } else { text }
+}
+
+fn marked(line: Str) -> Text { "* {line}\n" }
+
+// The listings show a decision's words by this line too.
+pub fn note_line(id: Int, words: Speech) -> Text { "NOTE {id} {words}" }
+
+fn Notice.first_line(self, id: Int) -> Text {
   match self {
+    :ring(caller, question) => "RING {id} {caller} {question.describe()}"
     :stop => "STOP {id}"
     :ringing(name) => "RINGING {id} {name}"
     :found(name) => "FOUND {id} {name}"
@@ -33,15 +48,16 @@ fn Notice.line(self, id: Int) -> Text {
     :waiting(false) => "WAITING {id} nobody"
     :joined(name) => "JOINED {id} {name}"
     :left(name) => "LEFT {id} {name}"
-    :said(remark) => remark.notice(id)
+    :said(remark) => "SAID {id} {remark.speaker} {remark.words}"
     :estimate(amount) => "ESTIMATE {id} {amount}"
     :urgent => "URGENT {id}"
     :kept(deadline) => "KEPT {id} {time.format(deadline)}"
-    :decided(verdict, amount, decider, words) =>
-      with_note("DECIDED {id} {verdict.name} {amount} {decider}", id, words, prefix: "* ")
+    :decided(verdict, amount, decider, _) => "DECIDED {id} {verdict.name} {amount} {decider}"
     :ended(ending) => "ENDED {id} {ending.name}"
   }
 }
+
+// ## Sending
 
 // A decision is announced only as it stands in the record.
 pub spec fn is_on_record(state: State, id: Int, notice: Notice) -> Bool {
@@ -62,14 +78,15 @@ pub fn tell(edit state: State, name: Name, id: Int, notice: Notice) {
     and ((name == call.caller and call.is_attended)
       or call.answerers.has(name)
       or (call.ringing() == name and notice is :estimate(_) | :urgent | :stop))
+  proved require notice is not :ring(_, _)  // Only `ring` may send that.
   proved require is_on_record(state, id, notice)
   claim state.phones.has_same_people(old state.phones)
 
-  state.phones.tell(name, notice.line(id))
+  state.phones.tell(name, notice.to_send(id))
 }
 
 pub fn tell_members(edit state: State, id: Int, notice: Notice) {
-  proved require is_on_record(state, id, notice)
+  proved require notice is not :ring(_, _) and is_on_record(state, id, notice)
   claim state.phones.has_same_people(old state.phones)
 
   for name in state.open_call(id).members() { tell(edit state, name, id, notice) }
@@ -101,5 +118,5 @@ pub fn ring(edit state: State, name: Name, id: Int, now: ProofOnly<Now>) {
   claim state.phones.has_same_people(old state.phones)
 
   call = state.open_call(id)
-  state.phones.tell(name, "RING {id} {call.caller} {call.question.describe()}")
+  state.phones.tell(name, Notice.ring(call.caller, call.question).to_send(id))
 }

@@ -2,10 +2,12 @@
 // writes to its socket, so a slow reader holds up nobody else.
 import server/store
 import ./calls { Remark }
+import ./notices { Notice }
 import ./values { Name }
 
-// This has room for every open call to ring one person at once.
-const max_outbox_size = 512 << 10
+// This has room for every open call to ring one person at once. The last notice's opening "* " and
+// closing newline come on top of the 512 KB.
+const max_outbox_size = (512 << 10) + 3
 
 // One connection of one person. Their next connection takes its place.
 pub data Session { name: Name, id: List<u8> }
@@ -17,7 +19,7 @@ pub type Piece = lines(Text) | playback(id: Int, remark: Frozen<Remark>)
 pub fn Piece.to_send(self) -> Text {
   match self {
     :lines(lines) => lines
-    :playback(id, remark) => "* {remark.notice(id)}\n"
+    :playback(id, remark) => Notice.said(remark).to_send(id)
   }
 }
 
@@ -60,17 +62,16 @@ pub spec fn Phones.has_same_people(self, other: Phones) -> Bool {
   every name: Name { @is_connected(name) == other.is_connected(name) }
 }
 
-pub fn Phones.tell(edit self, name: Name, notice: Str) {
+pub fn Phones.tell(edit self, name: Name, text: Str) {
   // It goes to nobody else.
   claim @by_name.differs_only_at(old @by_name, name)
   claim @has_same_people(old self)
 
   edit phone = @by_name.get_to_edit(name) else panic("whoever disconnects leaves their calls")
   if phone.outbox.is_last { return }
-  line = "* {notice}\n"
-  phone.outbox.is_last = phone.unread_size + notice.size > max_outbox_size
-  phone.outbox.add(if phone.outbox.is_last { "BYE too_slow\n" } else { line })
-  phone.unread_size += line.size
+  phone.unread_size += text.size
+  phone.outbox.is_last = phone.unread_size > max_outbox_size
+  phone.outbox.add(if phone.outbox.is_last { "BYE too_slow\n" } else { text })
 }
 
 // Playback doesn't count towards the limit on an outbox. A caller who returns to 20 calls can be

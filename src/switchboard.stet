@@ -479,7 +479,7 @@ fn leave(edit state: State, name: Name, id: Int, has_passed: Bool) {
 }
 
 pub fn end_call(edit state: State, id: Int, notice: Notice) {
-  proved require is_on_record(state, id, notice)
+  proved require notice is not :ring(_, _) and is_on_record(state, id, notice)
 
   tell_rung(edit state, id, :stop)
   tell_members(edit state, id, notice)
@@ -500,11 +500,12 @@ pub fn say(edit state: State, id: Int, remark: Remark) {
 
   var call = state.call(id)
   if not call.has_member(remark.speaker) { fail Refusal.no_call }
+  said = Frozen.of(remark)
   for name in call.members() {
-    if name != remark.speaker { tell(edit state, name, id, :said(remark)) }
+    if name != said.speaker { tell(edit state, name, id, :said(said)) }
   }
 
-  call.remember(remark)
+  call.remember(said)
   state.calls.put(id, call)
 }
 
