@@ -4,7 +4,7 @@ import ./books { Book, still_standing }
 import ./calls { Remark }
 import ./decisions
 import ./delegations { Delegation }
-import ./keeping
+import ./endings { end_call }
 import ./now { Now }
 import ./people { Person }
 import ./protocol { Command }
@@ -278,7 +278,6 @@ fn unboard(edit state: State, person: Person, horse: Name, now: Now) {
         == if ids[..done].has(other) { none } else { (old state).calls.row(other) }
     }
 
-    keeping.record_end(edit state, id, :unboarded, now.moment)
-    switchboard.end_call(edit state, id, :ended(:unboarded))
+    end_call(edit state, id, :unboarded, now)
   }
 }

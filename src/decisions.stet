@@ -1,11 +1,10 @@
 // A yes or a no, which ends its call and is kept for good.
 import ./delegations { Chain }
-import ./keeping
+import ./endings { end_call }
 import ./notices { note_line }
 import ./now { Now }
 import ./refusal { Refusal }
 import ./state { Decision, Link, State, Verdict, asked_for }
-import ./switchboard
 import ./values { Amount, Name, Speech }
 
 // The decider names the amount, so that an estimate that changes as they speak isn't what they
@@ -77,13 +76,7 @@ pub fn decide(
     words,
   })
 
-  keeping.record_end(
-    edit state,
-    id,
-    if verdict is :approved { :approved } else { :denied },
-    now.moment,
-  )
-  switchboard.end_call(edit state, id, :decided(verdict, amount, decider, words))
+  end_call(edit state, id, :decided(verdict, amount, decider, words), now)
 }
 
 // Returns a listing's line for a decision, along with any words that it has. They're kept in one

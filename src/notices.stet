@@ -2,12 +2,11 @@
 // the State as it stands at that moment.
 import time
 import ./calls { Question, Remark }
+import ./endings { Ending }
 import ./now { Now }
 import ./phones { Phones }
-import ./state { State, Verdict }
+import ./state { State }
 import ./values { Amount, Name, Speech }
-
-pub type Ending = hangup | dropped | unboarded | expired
 
 pub type Notice =
   | ring(caller: Name, question: Question)
@@ -21,7 +20,6 @@ pub type Notice =
   | estimate(Amount)
   | urgent
   | kept(deadline: Moment)
-  | decided(verdict: Verdict, amount: Amount, decider: Name, words: Speech?)
   | ended(Ending)
 
 // ## Wording
@@ -30,7 +28,8 @@ pub type Notice =
 // the limit on an outbox can't come between them.
 pub fn Notice.to_send(self, id: Int) -> Text {
   text = marked(@first_line(id))
-  if self is :decided(_, _, _, some(words)) { text + marked(note_line(id, words)) } else { text }
+  :ended(:decided(_, _, _, some(words))) = self else return text
+  text + marked(note_line(id, words))
 }
 
 fn marked(line: Str) -> Text { "* {line}\n" }
@@ -52,8 +51,12 @@ fn Notice.first_line(self, id: Int) -> Text {
     :estimate(amount) => "ESTIMATE {id} {amount}"
     :urgent => "URGENT {id}"
     :kept(deadline) => "KEPT {id} {time.format(deadline)}"
-    :decided(verdict, amount, decider, _) => "DECIDED {id} {verdict.name} {amount} {decider}"
-    :ended(ending) => "ENDED {id} {ending.name}"
+    :ended(:decided(verdict, amount, decider, _)) =>
+      "DECIDED {id} {verdict.name} {amount} {decider}"
+    :ended(:hangup) => "ENDED {id} hangup"
+    :ended(:dropped) => "ENDED {id} dropped"
+    :ended(:unboarded) => "ENDED {id} unboarded"
+    :ended(:expired) => "ENDED {id} expired"
   }
 }
 
@@ -61,7 +64,7 @@ fn Notice.first_line(self, id: Int) -> Text {
 
 // A decision is announced only as it stands in the record.
 pub spec fn is_on_record(state: State, id: Int, notice: Notice) -> Bool {
-  if notice is :decided(verdict, amount, decider, words) {
+  if notice is :ended(:decided(verdict, amount, decider, words)) {
     state.calls.row(id) is some(call)
       and state.decisions.row((call.owner, id)) is some(saved)
       and saved.verdict == verdict

@@ -93,9 +93,9 @@ fn describe_decision(owner: Name, id: Int, decision: Decision) -> Text {
 
 // ## What a reply can't give away
 
-type Outcome = replied(Text) | refused(Refusal)
+type Response = replied(Text) | refused(Refusal)
 
-fn outcome(state: State, person: Person, query: Query, now: Now) -> Outcome {
+fn response(state: State, person: Person, query: Query, now: Now) -> Response {
   :replied(run(state, person, query, now) catch reason { return :refused(reason) })
 }
 
@@ -111,7 +111,7 @@ pub fn keeps_calls_private(
 ) -> Bool fails nothing {
   claim result or query is :calls
 
-  before = outcome(state, person, query, now)
+  before = response(state, person, query, now)
   if other is some(call) { state.calls.put(id, call) } else { state.calls.remove(id) }
-  before == outcome(state, person, query, now)
+  before == response(state, person, query, now)
 }

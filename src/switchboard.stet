@@ -1,7 +1,8 @@
 // Connects people to calls, and tells them what happens.
 import ./calls { Call, Candidate, Question, Remark }
+import ./endings { end_call }
 import ./keeping
-import ./notices { Notice, is_on_record, replay, ring, tell, tell_members, tell_rung }
+import ./notices { Notice, replay, ring, tell, tell_members, tell_rung }
 import ./now { Now }
 import ./phones { Session }
 import ./refusal { Refusal }
@@ -460,8 +461,7 @@ pub fn hang_up(edit state: State, name: Name, id: Int, now: Now) {
   call = state.call(id)
   if not call.involves(name) { fail Refusal.no_call }
   if name != call.caller { return leave(edit state, name, id, has_passed: true) }
-  keeping.record_end(edit state, id, :hangup, now.moment)
-  end_call(edit state, id, :ended(:hangup))
+  end_call(edit state, id, :hangup, now)
 }
 
 fn leave(edit state: State, name: Name, id: Int, has_passed: Bool) {
@@ -476,14 +476,6 @@ fn leave(edit state: State, name: Name, id: Int, has_passed: Bool) {
   if name == call.caller { call.lose_caller() } else { call.leave(name, has_passed) }
   state.calls.put(id, call)
   if was_on_call { tell_members(edit state, id, :left(name)) }
-}
-
-pub fn end_call(edit state: State, id: Int, notice: Notice) {
-  proved require notice is not :ring(_, _) and is_on_record(state, id, notice)
-
-  tell_rung(edit state, id, :stop)
-  tell_members(edit state, id, notice)
-  state.calls.remove(id)
 }
 
 // ## Talking
@@ -647,7 +639,7 @@ pub fn expire(edit state: State, now: Now) {
         == if ids[..done].has(other) { none } else { (old state).calls.row(other) }
     }
 
-    end_call(edit state, id, :ended(:expired))
+    end_call(edit state, id, :expired, now)
   }
 }
 
@@ -687,7 +679,7 @@ pub fn connect(edit state: State, session: Session, is_staff: Bool, now: Now) {
   }
 
   expire(edit state, now)
-  if state.phones.is_connected(session.name) { drop_from_calls(edit state, session.name) }
+  if state.phones.is_connected(session.name) { drop_from_calls(edit state, session.name, now) }
   state.phones.connect(session)
   if is_staff { return_to_calls(edit state, session.name) }
   advance(edit state, now)
@@ -732,13 +724,13 @@ pub fn disconnect(edit state: State, session: Session, now: Now) {
 
   if not state.phones.is_current(session) { return }
   expire(edit state, now)
-  drop_from_calls(edit state, session.name)
+  drop_from_calls(edit state, session.name, now)
   state.phones.disconnect(session.name)
   advance(edit state, now)
 }
 
 // A dropped line isn't a refusal, so the person gets a new turn if they come back.
-fn drop_from_calls(edit state: State, name: Name) {
+fn drop_from_calls(edit state: State, name: Name, now: Now) {
   claim every id: Int {
     if state.calls.row(id) is some(call) { not call.involves(name) and not call.passed.has(name) }
   }
@@ -754,7 +746,7 @@ fn drop_from_calls(edit state: State, name: Name) {
         or (state.calls.row(other) is none and before?.caller == name and before?.deadline is none)
     }
 
-    end_call(edit state, id, :ended(:dropped))
+    end_call(edit state, id, :dropped, now)
   }
 
   ids = state.calls_where(call => call.involves(name) or call.passed.has(name))
