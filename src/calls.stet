@@ -3,6 +3,7 @@ import time
 import ./delegations { Expense }
 import ./keeping { KeptCall }
 import ./refusal { Refusal }
+import ./turns { Round, Turns }
 import ./values { Amount, Matter, Name, Presence, Speech }
 
 const ring_time = 30s
@@ -44,16 +45,10 @@ pub type Call {
   pub readonly is_attended: Bool = true,  // Its caller is on it.
   pub readonly search: Search = :starting,
   pub readonly answerers: List<Name> = [],  // Those who answered, and are still on the call.
-  // Those who hung up or let it ring out. They've had their turn.
-  pub readonly passed: List<Name> = [],
-  pub readonly hung_up: List<Name> = [],  // Those of them who hung up.
+  pub readonly ever_answered: List<Name> = [],
+  pub readonly turns: Turns = Turns(),
   // Since then it has had nobody found, and no ring but repeats.
   pub readonly waiting_since: MonotonicTime? = none,
-  // A round starts when everyone gets a new turn. Another ring for one of these is a repeat.
-  pub readonly rung_this_round: List<Name> = [],
-  pub readonly ever_rung: List<Name> = [],
-  pub readonly ever_answered: List<Name> = [],
-  pub readonly bad_phones: List<Name> = [],  // Those who have lost their line while being rung.
   // The latest that were said, for whoever joins next. Copies of a call share them.
   remarks: List<Frozen<Remark>> = [],
 }
@@ -62,23 +57,20 @@ pub type Call {
 
   // Nobody is on a call twice, or has a way to join it again while they're on it.
   claim every name in @answerers { name != @caller and @answerers.count_of(name) == 1 }
-  claim every name in @passed { name != @caller and not @answerers.has(name) }
+  claim every name in @turns.used { name != @caller and not @answerers.has(name) }
   claim if @search is :ringing(name, _) { name != @caller and not @answerers.has(name) }
 
-  claim every name in @hung_up { @passed.has(name) }
   claim if @search is :waiting(_) { @waiting_since is not none }
   claim if @search is :found(_) { @waiting_since is none }
 
   // Whoever is on it or being rung counts as having been rung.
-  claim every name in @answerers { @ever_rung.has(name) }
-  claim if @search is :ringing(name, _) | :interrupted(name) { @rung_this_round.has(name) }
-  claim every name in @rung_this_round { @ever_rung.has(name) }
-  claim every name in @bad_phones { @ever_rung.has(name) }
+  claim every name in @answerers { @turns.ever_rung.has(name) }
+  claim if @search is :ringing(name, _) | :interrupted(name) { @turns.rung_this_round.has(name) }
 
   // Only a ring makes someone count so, and nothing undoes it.
   claim every method {
     every name: Name {
-      @ever_rung.has(name) == ((old @ever_rung).has(name) or @ringing() == name)
+      @turns.ever_rung.has(name) == ((old @turns.ever_rung).has(name) or @ringing() == name)
     }
   }
 
@@ -102,7 +94,7 @@ pub fn Call.new(caller: Name, owner: Name, question: Question) -> Call {
 // Nobody is on it or counts as rung, and its talk is gone.
 pub fn Call.restored(kept: KeptCall) -> Call {
   claim result.to_keep() == kept
-  claim not result.is_attended and result.answerers.is_empty() and result.ever_rung.is_empty()
+  claim not result.is_attended and result.answerers.is_empty() and result.turns.ever_rung.is_empty()
 
   KeptCall { caller, owner, question, deadline, ever_answered } = kept
   Call { caller, owner, question, deadline, ever_answered, is_attended: false }
@@ -147,7 +139,7 @@ pub fn Call.involves(self, name: Name) -> Bool { @has_member(name) or @ringing()
 // The owner may even then, or a silent deputy could shut them out.
 pub fn Call.join(edit self, name: Name) {
   claim succeeds
-    == old (@ever_rung.has(name)
+    == old (@turns.ever_rung.has(name)
       and name != @caller
       and not @answerers.has(name)
       and (@search is not :found(_) or name == @owner))
@@ -155,55 +147,47 @@ pub fn Call.join(edit self, name: Name) {
 
   is_outsider = name != @caller and not @answerers.has(name)
   is_too_late = @search is :found(_) and name != @owner
-  if not @ever_rung.has(name) or not is_outsider or is_too_late { fail Refusal.no_call }
+  if not @turns.ever_rung.has(name) or not is_outsider or is_too_late { fail Refusal.no_call }
 
   // The ring is over. If it were left to run out, they'd count as having had their turn.
   if @ringing() == name { @search = :starting }
-  @give_turn_back(name)
+  @turns.give_back(name)
   @ever_answered.push_unique(name)
   @answerers.push(name)
 }
 
-// Takes this person off the call, or stops their ring. `has_passed` says that it was their choice,
-// which uses up their turn.
-pub fn Call.leave(edit self, name: Name, has_passed: Bool) {
+// Takes this person off the call, or stops their ring. Only hanging up uses up their turn.
+pub fn Call.leave(edit self, name: Name, has_hung_up: Bool) {
   require name != @caller
-  claim not @involves(name) and @passed.has(name) == has_passed
+  claim not @involves(name) and @turns.used.has(name) == has_hung_up
   claim every other: Name {
-    @hung_up.has(other) == if other == name { has_passed } else { (old @hung_up).has(other) }
+    @turns.hung_up.has(other)
+      == if other == name { has_hung_up } else { (old @turns.hung_up).has(other) }
   }
 
   claim @answerers == (old @answerers).filter(other => other != name)
   claim every other: Name {
-    @bad_phones.has(other)
-      == ((old @bad_phones).has(other)
-        or (other == name and (old self).ringing() == name and not has_passed))
+    @turns.bad_phones.has(other)
+      == ((old @turns.bad_phones).has(other)
+        or (other == name and (old self).ringing() == name and not has_hung_up))
   }
 
   // A phone that comes and goes can't start the wait again, or hide that it has been rung.
-  claim @waiting_since == old @waiting_since and @rung_this_round == old @rung_this_round
+  claim @waiting_since == old @waiting_since
+    and @turns.rung_this_round == old @turns.rung_this_round
 
   if @ringing() == name {
     @search = :interrupted(name)
-    if not has_passed { @bad_phones.push_unique(name) }
+    if not has_hung_up { @turns.note_bad_phone(name) }
   }
 
   @answerers.retain(other => other != name)
-  @give_turn_back(name)
-  if has_passed {
-    @passed.push(name)
-    @hung_up.push(name)
-  }
-}
-
-fn Call.give_turn_back(edit self, name: Name) {
-  @hung_up.retain(other => other != name)
-  @passed.retain(other => other != name)
+  if has_hung_up { @turns.note_hang_up(name) } else { @turns.give_back(name) }
 }
 
 // Nobody has had their turn, or any part of it.
 pub spec fn Call.has_fresh_turns(self, now: MonotonicTime) -> Bool {
-  @passed.is_empty() and if @search is :ringing(_, until) { until == now + 30s }
+  @turns.used.is_empty() and if @search is :ringing(_, until) { until == now + 30s }
 }
 
 pub fn Call.set_estimate(edit self, estimate: Amount, now: MonotonicTime) {
@@ -211,18 +195,18 @@ pub fn Call.set_estimate(edit self, estimate: Amount, now: MonotonicTime) {
   claim if estimate > old @question.estimate {
     @has_fresh_turns(now)
   } else {
-    @passed == old @passed
+    @turns.used == old @turns.used
   }
 
-  if estimate > @question.estimate { @start_turns_again(now) }
+  if estimate > @question.estimate { @start_round(:for_everyone, now) }
   @question.estimate = estimate
 }
 
 pub fn Call.make_urgent(edit self, now: MonotonicTime) {
   claim @question == Question { ..old @question, is_urgent: true }
-  claim if old @question.is_urgent { @passed == old @passed } else { @has_fresh_turns(now) }
+  claim if old @question.is_urgent { @turns.used == old @turns.used } else { @has_fresh_turns(now) }
 
-  if not @question.is_urgent { @start_turns_again(now) }
+  if not @question.is_urgent { @start_round(:for_everyone, now) }
   @question.is_urgent = true
 }
 
@@ -254,7 +238,7 @@ pub fn Call.take_over(edit self, name: Name) {
   if @ever_answered.has(name) { fail Refusal.forbidden }
 
   if @ringing() == name { @search = :interrupted(name) }
-  @give_turn_back(name)
+  @turns.give_back(name)
   @caller = name
   @is_attended = true
 }
@@ -262,17 +246,11 @@ pub fn Call.take_over(edit self, name: Name) {
 pub fn Call.is_overdue(self, now: Moment) -> Bool { @deadline is some(end) and now >= end }
 
 // Whoever passed a call on, or is letting it ring, may be counting on someone further down to take
-// it. So when it becomes dearer or urgent, or loses whoever took it, everyone gets a new turn.
-fn Call.start_turns_again(edit self, now: MonotonicTime) {
-  @hung_up.clear()
-  @start_round(now)
-}
-
-// All who haven't hung up get a new turn. A ring that goes on becomes its person's turn, even if it
-// began as a repeat.
-fn Call.start_round(edit self, now: MonotonicTime) {
-  @passed = @hung_up
-  @rung_this_round = if @search is :ringing(name, _) | :interrupted(name) { [name] } else { [] }
+// it. So everyone gets a new turn when it becomes dearer or urgent, or loses whoever took it. A
+// ring that goes on becomes its person's turn, even if it began as a repeat.
+fn Call.start_round(edit self, round: Round, now: MonotonicTime) {
+  being_rung: Name? = if @search is :ringing(name, _) | :interrupted(name) { name } else { none }
+  @turns.start_round(round, being_rung)
   if @ringing() is some(name) {
     @search = :ringing(name, now + ring_time)
     @waiting_since = none
@@ -303,7 +281,7 @@ pub fn Call.advance(edit self, candidates: [Candidate], now: MonotonicTime) {
   spec carried_on = (old self).ringing_at(now)
   claim if @search is :ringing(name, _) and carried_on != name {
     is_anyone_new = any candidate in candidates {
-      @is_due_a_ring(candidate) and not (old @ever_rung).has(candidate.name)
+      @is_due_a_ring(candidate) and not (old @turns.ever_rung).has(candidate.name)
     }
 
     is_anyone_owed = any candidate in candidates {
@@ -318,18 +296,18 @@ pub fn Call.advance(edit self, candidates: [Candidate], now: MonotonicTime) {
     if first is some(next) {
       next.name == name
     } else {
-      old @search == :interrupted(name) and not @passed.has(name)
+      old @search == :interrupted(name) and not @turns.used.has(name)
     }
   }
 
   // However many bad phones there are, they keep nobody from their first ring.
-  claim if @search is :ringing(name, _) and carried_on != name and @bad_phones.has(name) {
+  claim if @search is :ringing(name, _) and carried_on != name and @turns.bad_phones.has(name) {
     every candidate in candidates {
-      if @is_due_a_ring(candidate) { (old @ever_rung).has(candidate.name) }
+      if @is_due_a_ring(candidate) { (old @turns.ever_rung).has(candidate.name) }
     }
   }
 
-  claim if @search is :ringing(name, _) { not @passed.has(name) }
+  claim if @search is :ringing(name, _) { not @turns.used.has(name) }
   claim if @search is :waiting(_) {
     not any candidate in candidates { @is_due_a_ring(candidate) }
   }
@@ -360,19 +338,19 @@ pub fn Call.advance(edit self, candidates: [Candidate], now: MonotonicTime) {
   // is lost, unless they could still decide and chose to hang up. They're also given back after a
   // long wait, but a routine call leaves out those who hung up.
   spec was_passed_on = old @search is :found(name)
-    and (old @passed).has(name)
+    and (old @turns.used).has(name)
     and any candidate in candidates { candidate.name == name }
   spec has_lost_decider = old @search is :found(_)
     and not was_passed_on
     and not any candidate in candidates { (old @answerers).has(candidate.name) }
-  claim @passed == match old @search {
+  claim @turns.used == match old @search {
     _ if has_lost_decider => []
-    _ if has_waited_long => if @question.is_urgent { [] } else { old @hung_up }
-    :ringing(name, until) if now >= until => old @passed + [name]
-    else => old @passed
+    _ if has_waited_long => if @question.is_urgent { [] } else { old @turns.hung_up }
+    :ringing(name, until) if now >= until => old @turns.used + [name]
+    else => old @turns.used
   }
 
-  claim @hung_up == if @passed.is_empty() { [] } else { old @hung_up }
+  claim @turns.hung_up == if @turns.used.is_empty() { [] } else { old @turns.hung_up }
 
   // **Repeats.** A ring is one if its person was rung earlier in the round, or as it started.
   claim every name: Name {
@@ -383,7 +361,7 @@ pub fn Call.advance(edit self, candidates: [Candidate], now: MonotonicTime) {
       } else if goes_on {
         (old self).is_repeat(name)
       } else {
-        (old @rung_this_round).has(name)
+        (old @turns.rung_this_round).has(name)
       }
   }
 
@@ -393,22 +371,15 @@ pub fn Call.advance(edit self, candidates: [Candidate], now: MonotonicTime) {
     since == if has_waited_long { now } else { old @waiting_since else now }
   }
 
-  claim self == Call {
-    ..old self,
-    search: @search,
-    passed: @passed,
-    hung_up: @hung_up,
-    waiting_since: @waiting_since,
-    rung_this_round: @rung_this_round,
-    ever_rung: @ever_rung,
-  }
+  claim self == Call { ..old self, search: @search, turns: @turns, waiting_since: @waiting_since }
+  claim @turns.bad_phones == old @turns.bad_phones
 
   if @search is :ringing(name, until) and now >= until {
-    @passed.push(name)
+    @turns.note_run_out(name)
     @search = :starting
   }
 
-  if @has_lost_its_decider(candidates) { @start_turns_again(now) }
+  if @has_lost_its_decider(candidates) { @start_round(:for_everyone, now) }
   @ring_again_if_due(now)
   next = @next_search(candidates, now)
   if next != @search { @move_to(next, now) }
@@ -418,18 +389,15 @@ fn Call.move_to(edit self, next: Search, now: MonotonicTime) {
   proved require next is not :interrupted(_)
   proved require if next is :ringing(name, _) { name != @caller and not @answerers.has(name) }
 
-  is_repeat = next is :ringing(name, _) and @rung_this_round.has(name)
+  is_repeat = next is :ringing(name, _) and @turns.rung_this_round.has(name)
   @search = next
   @waiting_since = if is_repeat or next is :waiting(_) { @waiting_since else now } else { none }
-  if next is :ringing(name, _) {
-    @rung_this_round.push_unique(name)
-    @ever_rung.push_unique(name)
-  }
+  if next is :ringing(name, _) { @turns.note_ring(name) }
 }
 
 // This person's ring is a repeat, and so counts as waiting. If they have none, their next would be.
 pub spec fn Call.is_repeat(self, name: Name) -> Bool {
-  if @ringing() == name { @waiting_since is not none } else { @rung_this_round.has(name) }
+  if @ringing() == name { @waiting_since is not none } else { @turns.rung_this_round.has(name) }
 }
 
 pub spec fn Call.has_waited_long(self, now: MonotonicTime) -> Bool {
@@ -441,7 +409,7 @@ fn Call.ring_again_if_due(edit self, now: MonotonicTime) {
   pause = if @question.is_urgent { urgent_pause } else { routine_pause }
   if now < since + pause { return }
   @waiting_since = now
-  if @question.is_urgent { @start_turns_again(now) } else { @start_round(now) }
+  @start_round(if @question.is_urgent { :for_everyone } else { :without_those_who_hung_up }, now)
 }
 
 pub spec fn Call.asks_the_same(self, other: Call) -> Bool {
@@ -453,7 +421,7 @@ pub spec fn Call.asks_the_same(self, other: Call) -> Bool {
 }
 
 pub spec fn Call.is_due_a_ring(self, candidate: Candidate) -> Bool {
-  candidate.name != @caller and not @passed.has(candidate.name) and match candidate.presence {
+  candidate.name != @caller and not @turns.used.has(candidate.name) and match candidate.presence {
     :ready => true
     :quiet => @question.is_urgent
     :away => false
@@ -463,14 +431,14 @@ pub spec fn Call.is_due_a_ring(self, candidate: Candidate) -> Bool {
 // This person has lost their place in the order. `is_anyone_new` says that someone who has never
 // been rung for the call is due a ring.
 pub spec fn Call.puts_back(self, name: Name, is_anyone_new: Bool) -> Bool {
-  @search == :interrupted(name) or (is_anyone_new and @bad_phones.has(name))
+  @search == :interrupted(name) or (is_anyone_new and @turns.bad_phones.has(name))
 }
 
 // Someone who could decide and hangs up isn't lost. They've only passed the call on.
 fn Call.has_lost_its_decider(self, candidates: [Candidate]) -> Bool {
   :found(decider) = @search else return false
   not candidates.any(candidate => {
-    @answerers.has(candidate.name) or (candidate.name == decider and @passed.has(decider))
+    @answerers.has(candidate.name) or (candidate.name == decider and @turns.used.has(decider))
   })
 }
 
@@ -489,15 +457,18 @@ fn Call.next_search(self, candidates: [Candidate], now: MonotonicTime) -> Search
   // would keep the call from everyone behind it. Two such phones could still pass the ring between
   // them, so they also wait until everyone has been rung once, and any repeat waits until everyone
   // has been rung in this round.
-  is_anyone_owed =
-    candidates.any(candidate => @may_ring(candidate) and not @rung_this_round.has(candidate.name))
+  is_anyone_owed = candidates.any(
+    candidate => @may_ring(candidate) and not @turns.rung_this_round.has(candidate.name)
+  )
   is_anyone_new = is_anyone_owed
-    and candidates.any(candidate => @may_ring(candidate) and not @ever_rung.has(candidate.name))
+    and candidates.any(
+      candidate => @may_ring(candidate) and not @turns.ever_rung.has(candidate.name)
+    )
   next = candidates.first_where(
     candidate => @may_ring(candidate)
       and @search != :interrupted(candidate.name)
-      and not (is_anyone_new and @bad_phones.has(candidate.name))
-      and not (is_anyone_owed and @rung_this_round.has(candidate.name))
+      and not (is_anyone_new and @turns.bad_phones.has(candidate.name))
+      and not (is_anyone_owed and @turns.rung_this_round.has(candidate.name))
   ) else candidates.first_where(candidate => @may_ring(candidate))
   if next is some(candidate) { return :ringing(candidate.name, now + ring_time) }
 
@@ -513,5 +484,5 @@ fn Call.next_search(self, candidates: [Candidate], now: MonotonicTime) -> Search
 fn Call.may_ring(self, candidate: Candidate) -> Bool {
   is_reachable =
     candidate.presence is :ready or (candidate.presence is :quiet and @question.is_urgent)
-  is_reachable and candidate.name != @caller and not @passed.has(candidate.name)
+  is_reachable and candidate.name != @caller and not @turns.used.has(candidate.name)
 }

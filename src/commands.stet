@@ -163,7 +163,9 @@ pub fn run(edit state: State, person: Person, command: Command, now: Now) -> Tex
 
   // The prover doesn't know that a new call never has the id of one that has just expired.
   prove every id: Int {
-    if not unexpired.calls.has(id) and state.calls.row(id) is some(call) { call.passed.is_empty() }
+    if not unexpired.calls.has(id) and state.calls.row(id) is some(call) {
+      call.turns.used.is_empty()
+    }
   }
 
   reply
@@ -193,7 +195,7 @@ fn apply(edit state: State, person: Person, command: Command, now: Now) -> Text 
   claim if succeeds {
     every id: Int {
       if not (old state).calls.has(id) and state.calls.row(id) is some(call) {
-        call.search is :starting and call.passed.is_empty()
+        call.search is :starting and call.turns.used.is_empty()
       }
     }
   }

@@ -18,7 +18,7 @@ spec fn is_due_a_ring(state: State, name: Name, call: Call, now: Now) -> Bool {
   state.phones.is_connected(name)
     and (call.question.is_urgent or not state.is_quiet(name, now))
     and name != call.caller
-    and not call.passed.has(name)
+    and not call.turns.used.has(name)
 }
 
 // Someone on the call can decide it. Or else someone who can is being rung, unless nobody may be.
@@ -63,7 +63,7 @@ spec fn is_anyone_new_due(state: State, was: Call, call: Call, now: Now) -> Bool
   any name: Name {
     state.can_decide(name, call, now)
       and is_due_a_ring(state, name, call, now)
-      and not was.ever_rung.has(name)
+      and not was.turns.ever_rung.has(name)
   }
 }
 
@@ -93,15 +93,15 @@ spec fn is_advanced(state: State, before: Call?, after: Call?, now: Now) -> Bool
   call = after else return false
   has_run_out = was.search is :ringing(_, until) and now.steady >= until
   call.asks_the_same(was)
-    and every name in call.passed {
-      was.passed.has(name) or (has_run_out and was.ringing() == name)
+    and every name in call.turns.used {
+      was.turns.used.has(name) or (has_run_out and was.ringing() == name)
     }
     and is_up_to_date(state, call, now)
     and if was.search is :found(name) and call.search is not :found(_) {
-      call.passed.is_empty() or (was.passed.has(name) and state.can_decide(name, was, now))
+      call.turns.used.is_empty() or (was.turns.used.has(name) and state.can_decide(name, was, now))
     }
     and if was.has_waited_long(now.steady) {
-      every name in call.passed { not call.question.is_urgent and was.hung_up.has(name) }
+      every name in call.turns.used { not call.question.is_urgent and was.turns.hung_up.has(name) }
     }
     and if call.search is :ringing(name, until) {
       if was.ringing_at(now.steady) == name {
@@ -123,8 +123,8 @@ spec fn is_advanced(state: State, before: Call?, after: Call?, now: Now) -> Bool
 pub spec fn renews_turns(before: State, after: State) -> Bool {
   every id: Int {
     if before.calls.row(id) is some(was) and after.calls.row(id) is some(call) {
-      if was.search is :found(name) and not was.passed.has(name) {
-        call.search is :found(_) or call.passed.is_empty()
+      if was.search is :found(name) and not was.turns.used.has(name) {
+        call.search is :found(_) or call.turns.used.is_empty()
       }
     }
   }
@@ -134,8 +134,8 @@ pub spec fn renews_turns(before: State, after: State) -> Bool {
 pub spec fn keeps_the_found(before: State, after: State) -> Bool {
   every id: Int {
     if before.calls.row(id) is some(was) and after.calls.row(id) is some(call) {
-      if was.search is :found(name) and not was.passed.has(name) {
-        call.search == was.search and not call.passed.has(name)
+      if was.search is :found(name) and not was.turns.used.has(name) {
+        call.search == was.search and not call.turns.used.has(name)
       }
     }
   }
@@ -198,12 +198,8 @@ spec fn has_same_search(before: Call?, after: Call?) -> Bool {
   after is some(call)
     and call.asks_the_same(was)
     and call.search == was.search
-    and call.passed == was.passed
-    and call.hung_up == was.hung_up
+    and call.turns == was.turns
     and call.waiting_since == was.waiting_since
-    and call.rung_this_round == was.rung_this_round
-    and call.ever_rung == was.ever_rung
-    and call.bad_phones == was.bad_phones
 }
 
 fn take_off_the_cut_off(edit state: State, now: Now) {
@@ -233,7 +229,7 @@ fn take_off_the_cut_off(edit state: State, now: Now) {
     prove (old state).is_cut_off(name, id, now)
     tell_members(edit state, id, :left(name))  // They're told too, so it comes first.
     var call = state.open_call(id)
-    call.leave(name, has_passed: false)
+    call.leave(name, has_hung_up: false)
     state.calls.put(id, call)
   }
 }
@@ -351,7 +347,7 @@ fn advanced(state: State, before: Call, now: Now, edit presences: Map<Name, Pres
     is_next(state, name, before, call, now)
   } by {
     is_anyone_new = any candidate in candidates {
-      call.is_due_a_ring(candidate) and not before.ever_rung.has(candidate.name)
+      call.is_due_a_ring(candidate) and not before.turns.ever_rung.has(candidate.name)
     }
 
     prove is_anyone_new == is_anyone_new_due(state, before, call, now)
@@ -378,7 +374,7 @@ fn advanced(state: State, before: Call, now: Now, edit presences: Map<Name, Pres
     } else if call.ringing() is some(rung) {
       // All who are due have been put back, so only the one who was interrupted can be due.
       prove every other: Name {
-        if call.is_repeat(other) { before.ever_rung.has(other) }
+        if call.is_repeat(other) { before.turns.ever_rung.has(other) }
       }
 
       prove not is_anyone_owed
@@ -423,7 +419,7 @@ pub fn answer(edit state: State, name: Name, id: Int, now: Now) {
   claim succeeds
     == ((old state).calls.row(id) is some(asked)
       and (old state).can_decide(name, asked, now)
-      and asked.ever_rung.has(name)
+      and asked.turns.ever_rung.has(name)
       and name != asked.caller
       and not asked.answerers.has(name)
       and (asked.search is not :found(_) or name == asked.owner))
@@ -433,7 +429,9 @@ pub fn answer(edit state: State, name: Name, id: Int, now: Now) {
       and name == asked.owner
       and name == (old state).book_of(name).owner {
     succeeds
-      == (asked.ever_rung.has(name) and name != asked.caller and not asked.answerers.has(name))
+      == (asked.turns.ever_rung.has(name)
+        and name != asked.caller
+        and not asked.answerers.has(name))
   }
 
   claim before Call.join(_, joiner) { joiner == name }
@@ -460,20 +458,20 @@ pub fn hang_up(edit state: State, name: Name, id: Int, now: Now) {
 
   call = state.call(id)
   if not call.involves(name) { fail Refusal.no_call }
-  if name != call.caller { return leave(edit state, name, id, has_passed: true) }
+  if name != call.caller { return leave(edit state, name, id, has_hung_up: true) }
   end_call(edit state, id, :hangup, now)
 }
 
-fn leave(edit state: State, name: Name, id: Int, has_passed: Bool) {
-  proved require not has_passed or state.calls.row(id)?.caller != name
+fn leave(edit state: State, name: Name, id: Int, has_hung_up: Bool) {
+  proved require not has_hung_up or state.calls.row(id)?.caller != name
   claim state.calls.row(id) is some(after)
     and not after.involves(name)
-    and after.passed.has(name) == has_passed
+    and after.turns.used.has(name) == has_hung_up
   claim state.calls.differs_only_at(old state.calls, id)
 
   var call = state.open_call(id)
   was_on_call = call.has_member(name)
-  if name == call.caller { call.lose_caller() } else { call.leave(name, has_passed) }
+  if name == call.caller { call.lose_caller() } else { call.leave(name, has_hung_up) }
   state.calls.put(id, call)
   if was_on_call { tell_members(edit state, id, :left(name)) }
 }
@@ -714,7 +712,7 @@ spec fn has_regained(name: Name, before: Call?, after: Call?) -> Bool {
     and call.caller == was.caller
     and call.deadline == was.deadline
     and call.search == was.search
-    and call.passed == was.passed
+    and call.turns.used == was.turns.used
     and call.is_attended == (was.is_attended or was.caller == name)
 }
 
@@ -732,7 +730,9 @@ pub fn disconnect(edit state: State, session: Session, now: Now) {
 // A dropped line isn't a refusal, so the person gets a new turn if they come back.
 fn drop_from_calls(edit state: State, name: Name, now: Now) {
   claim every id: Int {
-    if state.calls.row(id) is some(call) { not call.involves(name) and not call.passed.has(name) }
+    if state.calls.row(id) is some(call) {
+      not call.involves(name) and not call.turns.used.has(name)
+    }
   }
 
   claim every id: Int {
@@ -749,10 +749,11 @@ fn drop_from_calls(edit state: State, name: Name, now: Now) {
     end_call(edit state, id, :dropped, now)
   }
 
-  ids = state.calls_where(call => call.involves(name) or call.passed.has(name))
+  ids = state.calls_where(call => call.involves(name) or call.turns.used.has(name))
   for done, id in ids {
     invariant every other: Int {
-      if state.calls.row(other) is some(call) and (call.involves(name) or call.passed.has(name)) {
+      if state.calls.row(other) is some(call)
+          and (call.involves(name) or call.turns.used.has(name)) {
         ids[done..].has(other)
       }
     }
@@ -762,7 +763,7 @@ fn drop_from_calls(edit state: State, name: Name, now: Now) {
         or (ids[done..].has(other) and state.calls.row(other) == (old state).calls.row(other))
     }
 
-    leave(edit state, name, id, has_passed: false)
+    leave(edit state, name, id, has_hung_up: false)
   }
 }
 
@@ -775,5 +776,5 @@ spec fn has_only_lost(name: Name, before: Call?, after: Call?) -> Bool {
     and call.deadline == was.deadline
     and call.is_attended == (was.is_attended and was.caller != name)
     and call.search == if was.ringing() == name { :interrupted(name) } else { was.search }
-    and every other in call.passed { was.passed.has(other) }
+    and every other in call.turns.used { was.turns.used.has(other) }
 }
