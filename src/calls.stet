@@ -3,7 +3,7 @@ import time
 import ./delegations { Expense }
 import ./keeping { KeptCall }
 import ./refusal { Refusal }
-import ./turns { Round, Turns }
+import ./turns { Place, Round, Turns }
 import ./values { Amount, Matter, Name, Presence, Speech }
 
 const ring_time = 30s
@@ -33,9 +33,13 @@ pub type Search =
   | starting  // The call is new, or its last ring was answered or ran out. It's being advanced.
   // The same, but this person has hung up on the ring, lost their line or taken the call over.
   | interrupted(name: Name)
-  | ringing(name: Name, until: MonotonicTime)
+  // A ring is a repeat if its person has already been rung in this round.
+  | ringing(name: Name, until: MonotonicTime, is_repeat: Bool)
   | found(name: Name)               // This person is on the call, and can decide.
   | waiting(is_anyone_quiet: Bool)  // There's nobody to ring, unless the call becomes urgent.
+
+// Repeats count as waiting, or a phone that kept connecting could put the next round off for ever.
+fn Search.counts_as_waiting(self) -> Bool { self is :waiting(_) | :ringing(_, _, true) }
 
 pub type Call {
   pub readonly caller: Name,
@@ -47,8 +51,7 @@ pub type Call {
   pub readonly answerers: List<Name> = [],  // Those who answered, and are still on the call.
   pub readonly ever_answered: List<Name> = [],
   pub readonly turns: Turns = Turns(),
-  // Since then it has had nobody found, and no ring but repeats.
-  pub readonly waiting_since: MonotonicTime? = none,
+  pub readonly waiting_since: MonotonicTime? = none,  // This times the pause before a new round.
   // The latest that were said, for whoever joins next. Copies of a call share them.
   remarks: List<Frozen<Remark>> = [],
 }
@@ -58,14 +61,15 @@ pub type Call {
   // Nobody is on a call twice, or has a way to join it again while they're on it.
   claim every name in @answerers { name != @caller and @answerers.count_of(name) == 1 }
   claim every name in @turns.used { name != @caller and not @answerers.has(name) }
-  claim if @search is :ringing(name, _) { name != @caller and not @answerers.has(name) }
+  claim if @search is :ringing(name, _, _) { name != @caller and not @answerers.has(name) }
 
   claim if @search is :waiting(_) { @waiting_since is not none }
   claim if @search is :found(_) { @waiting_since is none }
+  claim if @search is :ringing(_, _, is_repeat) { is_repeat == (@waiting_since is not none) }
 
   // Whoever is on it or being rung counts as having been rung.
   claim every name in @answerers { @turns.ever_rung.has(name) }
-  claim if @search is :ringing(name, _) | :interrupted(name) { @turns.rung_this_round.has(name) }
+  claim if @search is :ringing(name, _, _) | :interrupted(name) { @turns.rung_this_round.has(name) }
 
   // Only a ring makes someone count so, and nothing undoes it.
   claim every method {
@@ -124,12 +128,12 @@ pub fn Call.members(self) -> List<Name> {
 pub fn Call.has_member(self, name: Name) -> Bool { @is_attended_by(name) or @answerers.has(name) }
 
 pub fn Call.ringing(self) -> Name? {
-  if @search is :ringing(name, _) { name } else { none }
+  if @search is :ringing(name, _, _) { name } else { none }
 }
 
 // The same, unless that ring has run out.
 pub fn Call.ringing_at(self, now: MonotonicTime) -> Name? {
-  if @search is :ringing(name, until) and now < until { name } else { none }
+  if @search is :ringing(name, until, _) and now < until { name } else { none }
 }
 
 // Whether this person is on the call, or being rung for it.
@@ -187,7 +191,7 @@ pub fn Call.leave(edit self, name: Name, has_hung_up: Bool) {
 
 // Nobody has had their turn, or any part of it.
 pub spec fn Call.has_fresh_turns(self, now: MonotonicTime) -> Bool {
-  @turns.used.is_empty() and if @search is :ringing(_, until) { until == now + 30s }
+  @turns.used.is_empty() and if @search is :ringing(_, until, _) { until == now + 30s }
 }
 
 pub fn Call.set_estimate(edit self, estimate: Amount, now: MonotonicTime) {
@@ -249,10 +253,10 @@ pub fn Call.is_overdue(self, now: Moment) -> Bool { @deadline is some(end) and n
 // it. So everyone gets a new turn when it becomes dearer or urgent, or loses whoever took it. A
 // ring that goes on becomes its person's turn, even if it began as a repeat.
 fn Call.start_round(edit self, round: Round, now: MonotonicTime) {
-  being_rung: Name? = if @search is :ringing(name, _) | :interrupted(name) { name } else { none }
+  being_rung: Name? = if @search is :ringing(name, _, _) | :interrupted(name) { name } else { none }
   @turns.start_round(round, being_rung)
   if @ringing() is some(name) {
-    @search = :ringing(name, now + ring_time)
+    @search = :ringing(name, now + ring_time, is_repeat: false)
     @waiting_since = none
   }
 }
@@ -267,7 +271,7 @@ pub fn Call.remember(edit self, remark: Frozen<Remark>) {
 // Brings the search up to date. The candidates are in the order that they should be rung.
 pub fn Call.advance(edit self, candidates: [Candidate], now: MonotonicTime) {
   // **Quiet hours.** Only an urgent call rings in them, or goes on ringing into them.
-  claim if @search is :ringing(name, _) {
+  claim if @search is :ringing(name, _, _) {
     any candidate in candidates {
       candidate.name == name
         and (candidate.presence is :ready or (candidate.presence is :quiet and @question.is_urgent))
@@ -279,7 +283,7 @@ pub fn Call.advance(edit self, candidates: [Candidate], now: MonotonicTime) {
   // that's due, and a bad phone comes after everyone due who has never been rung.
   spec has_waited_long = (old self).has_waited_long(now)
   spec carried_on = (old self).ringing_at(now)
-  claim if @search is :ringing(name, _) and carried_on != name {
+  claim if @search is :ringing(name, _, _) and carried_on != name {
     is_anyone_new = any candidate in candidates {
       @is_due_a_ring(candidate) and not (old @turns.ever_rung).has(candidate.name)
     }
@@ -301,26 +305,26 @@ pub fn Call.advance(edit self, candidates: [Candidate], now: MonotonicTime) {
   }
 
   // However many bad phones there are, they keep nobody from their first ring.
-  claim if @search is :ringing(name, _) and carried_on != name and @turns.bad_phones.has(name) {
+  claim if @search is :ringing(name, _, _) and carried_on != name and @turns.bad_phones.has(name) {
     every candidate in candidates {
       if @is_due_a_ring(candidate) { (old @turns.ever_rung).has(candidate.name) }
     }
   }
 
-  claim if @search is :ringing(name, _) { not @turns.used.has(name) }
+  claim if @search is :ringing(name, _, _) { not @turns.used.has(name) }
   claim if @search is :waiting(_) {
     not any candidate in candidates { @is_due_a_ring(candidate) }
   }
 
   // A ring lasts for 30 seconds, and then the call moves on. It stops sooner only if someone is
   // found, or its person is no longer due one. They start again if the wait runs out meanwhile.
-  claim if @search is :ringing(name, until) and carried_on != name { until == now + 30s }
-  claim if old @search is :ringing(name, until) {
+  claim if @search is :ringing(name, until, _) and carried_on != name { until == now + 30s }
+  claim if old @search is :ringing(name, until, _) {
     if now >= until {
       @ringing() != name or has_waited_long
     } else if any candidate in candidates { candidate.name == name and @is_due_a_ring(candidate) } {
-      @search == :ringing(name, if has_waited_long { now + 30s } else { until })
-        or @search is :found(_)
+      @search is :found(_)
+        or @search == if has_waited_long { :ringing(name, now + 30s, false) } else { old @search }
     } else {
       @ringing() != name
     }
@@ -346,7 +350,7 @@ pub fn Call.advance(edit self, candidates: [Candidate], now: MonotonicTime) {
   claim @turns.used == match old @search {
     _ if has_lost_decider => []
     _ if has_waited_long => if @question.is_urgent { [] } else { old @turns.hung_up }
-    :ringing(name, until) if now >= until => old @turns.used + [name]
+    :ringing(name, until, _) if now >= until => old @turns.used + [name]
     else => old @turns.used
   }
 
@@ -374,7 +378,7 @@ pub fn Call.advance(edit self, candidates: [Candidate], now: MonotonicTime) {
   claim self == Call { ..old self, search: @search, turns: @turns, waiting_since: @waiting_since }
   claim @turns.bad_phones == old @turns.bad_phones
 
-  if @search is :ringing(name, until) and now >= until {
+  if @search is :ringing(name, until, _) and now >= until {
     @turns.note_run_out(name)
     @search = :starting
   }
@@ -387,17 +391,17 @@ pub fn Call.advance(edit self, candidates: [Candidate], now: MonotonicTime) {
 
 fn Call.move_to(edit self, next: Search, now: MonotonicTime) {
   proved require next is not :interrupted(_)
-  proved require if next is :ringing(name, _) { name != @caller and not @answerers.has(name) }
+  proved require if next is :ringing(name, _, _) { name != @caller and not @answerers.has(name) }
 
-  is_repeat = next is :ringing(name, _) and @turns.rung_this_round.has(name)
   @search = next
-  @waiting_since = if is_repeat or next is :waiting(_) { @waiting_since else now } else { none }
-  if next is :ringing(name, _) { @turns.note_ring(name) }
+  @waiting_since = if next.counts_as_waiting() { @waiting_since else now } else { none }
+  if next is :ringing(name, _, _) { @turns.note_ring(name) }
 }
 
 // This person's ring is a repeat, and so counts as waiting. If they have none, their next would be.
 pub spec fn Call.is_repeat(self, name: Name) -> Bool {
-  if @ringing() == name { @waiting_since is not none } else { @turns.rung_this_round.has(name) }
+  if @search is :ringing(rung, _, is_repeat) and rung == name { return is_repeat }
+  @turns.rung_this_round.has(name)
 }
 
 pub spec fn Call.has_waited_long(self, now: MonotonicTime) -> Bool {
@@ -448,29 +452,14 @@ fn Call.next_search(self, candidates: [Candidate], now: MonotonicTime) -> Search
   }
 
   // A ring isn't cut short for someone earlier in the order who has just become available.
-  if @search is :ringing(name, _)
+  if @search is :ringing(name, _, _)
       and candidates.any(candidate => candidate.name == name and @may_ring(candidate)) {
     return @search
   }
 
-  // Someone whose ring was interrupted comes last, or a phone that kept replacing its connection
-  // would keep the call from everyone behind it. Two such phones could still pass the ring between
-  // them, so they also wait until everyone has been rung once, and any repeat waits until everyone
-  // has been rung in this round.
-  is_anyone_owed = candidates.any(
-    candidate => @may_ring(candidate) and not @turns.rung_this_round.has(candidate.name)
-  )
-  is_anyone_new = is_anyone_owed
-    and candidates.any(
-      candidate => @may_ring(candidate) and not @turns.ever_rung.has(candidate.name)
-    )
-  next = candidates.first_where(
-    candidate => @may_ring(candidate)
-      and @search != :interrupted(candidate.name)
-      and not (is_anyone_new and @turns.bad_phones.has(candidate.name))
-      and not (is_anyone_owed and @turns.rung_this_round.has(candidate.name))
-  ) else candidates.first_where(candidate => @may_ring(candidate))
-  if next is some(candidate) { return :ringing(candidate.name, now + ring_time) }
+  if @next_to_ring(candidates) is some(name) {
+    return :ringing(name, now + ring_time, is_repeat: @turns.rung_this_round.has(name))
+  }
 
   :waiting(
     candidates.any(
@@ -479,6 +468,23 @@ fn Call.next_search(self, candidates: [Candidate], now: MonotonicTime) -> Search
         and not @question.is_urgent
     )
   )
+}
+
+// Of those who may be rung, it's the first candidate in the earliest Place.
+fn Call.next_to_ring(self, candidates: [Candidate]) -> Name? {
+  if not candidates.any(candidate => @may_ring(candidate)) { return none }
+  interrupted: Name? = if @search is :interrupted(name) { name } else { none }
+  is_anyone_new =
+    candidates.any(candidate => @may_ring(candidate) and not @turns.ever_rung.has(candidate.name))
+  for place in Place.all {
+    first = candidates.first_where(candidate => {
+      @may_ring(candidate) and @turns.place_of(candidate.name, interrupted, is_anyone_new) == place
+    })
+
+    if first is some(candidate) { return candidate.name }
+  }
+
+  panic("everyone has a place")
 }
 
 fn Call.may_ring(self, candidate: Candidate) -> Bool {

@@ -26,7 +26,7 @@ spec fn is_up_to_date(state: State, call: Call, now: Now) -> Bool {
   match call.search {
     :starting | :interrupted(_) => false
     :found(name) => call.answerers.has(name) and state.can_decide(name, call, now)
-    :ringing(name, _) => state.can_decide(name, call, now)
+    :ringing(name, _, _) => state.can_decide(name, call, now)
       and is_due_a_ring(state, name, call, now)
       and every answerer in call.answerers { not state.can_decide(answerer, call, now) }
     :waiting(_) => every name: Name {
@@ -91,7 +91,7 @@ spec fn is_the_only_one_due(state: State, name: Name, call: Call, now: Now) -> B
 spec fn is_advanced(state: State, before: Call?, after: Call?, now: Now) -> Bool {
   was = before else return after is none
   call = after else return false
-  has_run_out = was.search is :ringing(_, until) and now.steady >= until
+  has_run_out = was.search is :ringing(_, until, _) and now.steady >= until
   call.asks_the_same(was)
     and every name in call.turns.used {
       was.turns.used.has(name) or (has_run_out and was.ringing() == name)
@@ -103,7 +103,7 @@ spec fn is_advanced(state: State, before: Call?, after: Call?, now: Now) -> Bool
     and if was.has_waited_long(now.steady) {
       every name in call.turns.used { not call.question.is_urgent and was.turns.hung_up.has(name) }
     }
-    and if call.search is :ringing(name, until) {
+    and if call.search is :ringing(name, until, _) {
       if was.ringing_at(now.steady) == name {
         if was.has_waited_long(now.steady) {
           until == now.steady + 30s
@@ -282,7 +282,7 @@ fn advance_searches(edit state: State, now: Now) {
     state.calls.put(id, call)
     match call.search {
       :starting | :interrupted(_) => panic("the call has been advanced")
-      :ringing(name, _) => {
+      :ringing(name, _, _) => {
         ring(edit state, name, id, proof_only(now))
         tell_members(edit state, id, :ringing(name))
       }
@@ -338,7 +338,7 @@ fn advanced(state: State, before: Call, now: Now, edit presences: Map<Name, Pres
     }
   }
 
-  prove if call.search is :ringing(name, _) {
+  prove if call.search is :ringing(name, _, _) {
     any candidate in candidates { candidate.name == name and call.is_due_a_ring(candidate) }
   }
 

@@ -1,5 +1,13 @@
-// Who has been rung for one call, and how their turns went.
+// Who has been rung for one call, and so where each person stands in line.
 import ./values { Name }
+
+// The order of ringing. Within each place, people keep the order of their chains. The later places
+// stop a phone that keeps connecting from taking the ring again and again.
+pub type Place =
+  | in_turn
+  | bad_phone    // They've lost a ring with their line, and someone who was never rung is due.
+  | repeat       // They've been rung in this round already.
+  | interrupted  // Their ring has only just been cut off.
 
 // A round starts when people get a new turn.
 pub type Round = for_everyone | without_those_who_hung_up
@@ -19,6 +27,13 @@ pub type Turns {
   claim every name in @bad_phones { @ever_rung.has(name) }
 
 pub fn Turns.new() -> Turns { Turns {} }
+
+// `is_anyone_new` says that someone who has never been rung for the call is due a ring.
+pub fn Turns.place_of(self, name: Name, interrupted: Name?, is_anyone_new: Bool) -> Place {
+  if interrupted == name { return :interrupted }
+  if @rung_this_round.has(name) { return :repeat }
+  if is_anyone_new and @bad_phones.has(name) { :bad_phone } else { :in_turn }
+}
 
 pub fn Turns.note_ring(edit self, name: Name) {
   @rung_this_round.push_unique(name)
