@@ -1,4 +1,6 @@
 // One open call, and the rule for whom it rings next.
+part specs/calls
+
 import time
 import ./delegations { Expense }
 import ./keeping { KeptCall }
@@ -17,10 +19,6 @@ pub data Question { horse: Name, matter: Matter, estimate: Amount, is_urgent: Bo
 pub fn Question.describe(self) -> Text {
   urgency = if @is_urgent { "urgent" } else { "routine" }
   "{@horse} {@matter.name} {@estimate} {urgency} {@reason}"
-}
-
-pub spec fn Question.is_graver_than(self, other: Question) -> Bool {
-  @estimate > other.estimate or (@is_urgent and not other.is_urgent)
 }
 
 pub data Remark { speaker: Name, words: Speech }
@@ -139,6 +137,8 @@ pub fn Call.ringing_at(self, now: MonotonicTime) -> Name? {
 // Whether this person is on the call, or being rung for it.
 pub fn Call.involves(self, name: Name) -> Bool { @has_member(name) or @ringing() == name }
 
+// ## Joining and leaving
+
 // Anyone who has been rung may pick up, however their ring ended, as long as nobody has been found.
 // The owner may even then, or a silent deputy could shut them out.
 pub fn Call.join(edit self, name: Name) {
@@ -189,10 +189,7 @@ pub fn Call.leave(edit self, name: Name, has_hung_up: Bool) {
   if has_hung_up { @turns.note_hang_up(name) } else { @turns.give_back(name) }
 }
 
-// Nobody has had their turn, or any part of it.
-pub spec fn Call.has_fresh_turns(self, now: MonotonicTime) -> Bool {
-  @turns.used.is_empty() and if @search is :ringing(_, until, _) { until == now + 30s }
-}
+// ## Changing the question
 
 pub fn Call.set_estimate(edit self, estimate: Amount, now: MonotonicTime) {
   claim @question == Question { ..old @question, estimate }
@@ -213,6 +210,8 @@ pub fn Call.make_urgent(edit self, now: MonotonicTime) {
   if not @question.is_urgent { @start_round(:for_everyone, now) }
   @question.is_urgent = true
 }
+
+// ## Keeping
 
 pub fn Call.keep(edit self, deadline: Moment) {
   claim self == Call { ..old self, deadline }
@@ -249,6 +248,45 @@ pub fn Call.take_over(edit self, name: Name) {
 
 pub fn Call.is_overdue(self, now: Moment) -> Bool { @deadline is some(end) and now >= end }
 
+// ## Talk
+
+pub fn Call.latest_remarks(self) -> [Frozen<Remark>] { @remarks }
+
+pub fn Call.remember(edit self, remark: Frozen<Remark>) {
+  if @remarks.size == max_remarks_kept { _ = @remarks.remove(0) }
+  @remarks.push(remark)
+}
+
+// ## The search
+
+// Brings the search up to date. The candidates are in the order that they should be rung.
+pub fn Call.advance(edit self, candidates: [Candidate], now: MonotonicTime) {
+  claim @rings_only_the_due(candidates) and @stops_for_a_decider(candidates)
+  claim @rings_in_order(old self, candidates, now)
+  claim @rings_bad_phones_after_the_new(old self, candidates, now)
+  claim @times_the_ring(old self, candidates, now) and @times_the_wait(old self, now)
+  claim @counts_turns(old self, candidates, now) and @marks_repeats(old self, candidates, now)
+  claim self == Call { ..old self, search: @search, turns: @turns, waiting_since: @waiting_since }
+
+  if @search is :ringing(name, until, _) and now >= until {
+    @turns.note_run_out(name)
+    @search = :starting
+  }
+
+  if @has_lost_its_decider(candidates) { @start_round(:for_everyone, now) }
+  @start_round_after_pause(now)
+  next = @next_search(candidates, now)
+  if next != @search { @move_to(next, now) }
+}
+
+// Someone who could decide and hangs up isn't lost. They've only passed the call on.
+fn Call.has_lost_its_decider(self, candidates: [Candidate]) -> Bool {
+  :found(decider) = @search else return false
+  not candidates.any(candidate => {
+    @answerers.has(candidate.name) or (candidate.name == decider and @turns.used.has(decider))
+  })
+}
+
 // Whoever passed a call on, or is letting it ring, may be counting on someone further down to take
 // it. So everyone gets a new turn when it becomes dearer or urgent, or loses whoever took it. A
 // ring that goes on becomes its person's turn, even if it began as a repeat.
@@ -261,189 +299,12 @@ fn Call.start_round(edit self, round: Round, now: MonotonicTime) {
   }
 }
 
-pub fn Call.latest_remarks(self) -> [Frozen<Remark>] { @remarks }
-
-pub fn Call.remember(edit self, remark: Frozen<Remark>) {
-  if @remarks.size == max_remarks_kept { _ = @remarks.remove(0) }
-  @remarks.push(remark)
-}
-
-// Brings the search up to date. The candidates are in the order that they should be rung.
-pub fn Call.advance(edit self, candidates: [Candidate], now: MonotonicTime) {
-  // **Quiet hours.** Only an urgent call rings in them, or goes on ringing into them.
-  claim if @search is :ringing(name, _, _) {
-    any candidate in candidates {
-      candidate.name == name
-        and (candidate.presence is :ready or (candidate.presence is :quiet and @question.is_urgent))
-    }
-  }
-
-  // **Turns.** A new ring goes to the first who's due one, and the call waits only if nobody is.
-  // Someone whose ring has just been interrupted comes last, a repeat comes after every other ring
-  // that's due, and a bad phone comes after everyone due who has never been rung.
-  spec has_waited_long = (old self).has_waited_long(now)
-  spec carried_on = (old self).ringing_at(now)
-  claim if @search is :ringing(name, _, _) and carried_on != name {
-    is_anyone_new = any candidate in candidates {
-      @is_due_a_ring(candidate) and not (old @turns.ever_rung).has(candidate.name)
-    }
-
-    is_anyone_owed = any candidate in candidates {
-      @is_due_a_ring(candidate) and not @is_repeat(candidate.name)
-    }
-
-    first = candidates.first_where(
-      candidate => @is_due_a_ring(candidate)
-        and not (old self).puts_back(candidate.name, is_anyone_new)
-        and not (is_anyone_owed and @is_repeat(candidate.name))
-    )
-    if first is some(next) {
-      next.name == name
-    } else {
-      old @search == :interrupted(name) and not @turns.used.has(name)
-    }
-  }
-
-  // However many bad phones there are, they keep nobody from their first ring.
-  claim if @search is :ringing(name, _, _) and carried_on != name and @turns.bad_phones.has(name) {
-    every candidate in candidates {
-      if @is_due_a_ring(candidate) { (old @turns.ever_rung).has(candidate.name) }
-    }
-  }
-
-  claim if @search is :ringing(name, _, _) { not @turns.used.has(name) }
-  claim if @search is :waiting(_) {
-    not any candidate in candidates { @is_due_a_ring(candidate) }
-  }
-
-  // A ring lasts for 30 seconds, and then the call moves on. It stops sooner only if someone is
-  // found, or its person is no longer due one. They start again if the wait runs out meanwhile.
-  claim if @search is :ringing(name, until, _) and carried_on != name { until == now + 30s }
-  claim if old @search is :ringing(name, until, _) {
-    if now >= until {
-      @ringing() != name or has_waited_long
-    } else if any candidate in candidates { candidate.name == name and @is_due_a_ring(candidate) } {
-      @search is :found(_)
-        or @search == if has_waited_long { :ringing(name, now + 30s, false) } else { old @search }
-    } else {
-      @ringing() != name
-    }
-  }
-
-  // **Escalation.** The search stops exactly when someone who answered has enough authority.
-  claim (@search is :found(_)) == any candidate in candidates { @answerers.has(candidate.name) }
-  claim if @search is :found(name) {
-    @answerers.has(name) and any candidate in candidates { candidate.name == name }
-  }
-
-  claim @search is not :starting | :interrupted(_)
-
-  // A turn is lost only by letting a ring run out. All are given back when the person who was found
-  // is lost, unless they could still decide and chose to hang up. They're also given back after a
-  // long wait, but a routine call leaves out those who hung up.
-  spec was_passed_on = old @search is :found(name)
-    and (old @turns.used).has(name)
-    and any candidate in candidates { candidate.name == name }
-  spec has_lost_decider = old @search is :found(_)
-    and not was_passed_on
-    and not any candidate in candidates { (old @answerers).has(candidate.name) }
-  claim @turns.used == match old @search {
-    _ if has_lost_decider => []
-    _ if has_waited_long => if @question.is_urgent { [] } else { old @turns.hung_up }
-    :ringing(name, until, _) if now >= until => old @turns.used + [name]
-    else => old @turns.used
-  }
-
-  claim @turns.hung_up == if @turns.used.is_empty() { [] } else { old @turns.hung_up }
-
-  // **Repeats.** A ring is one if its person was rung earlier in the round, or as it started.
-  claim every name: Name {
-    goes_on = carried_on == name and @ringing() == name
-    @is_repeat(name)
-      == if has_lost_decider or has_waited_long {
-        (carried_on == name and not goes_on) or old @search == :interrupted(name)
-      } else if goes_on {
-        (old self).is_repeat(name)
-      } else {
-        (old @turns.rung_this_round).has(name)
-      }
-  }
-
-  // The wait is timed from when it began, or from when it last gave everyone a new turn. No repeat
-  // starts it again.
-  claim if @waiting_since is some(since) {
-    since == if has_waited_long { now } else { old @waiting_since else now }
-  }
-
-  claim self == Call { ..old self, search: @search, turns: @turns, waiting_since: @waiting_since }
-  claim @turns.bad_phones == old @turns.bad_phones
-
-  if @search is :ringing(name, until, _) and now >= until {
-    @turns.note_run_out(name)
-    @search = :starting
-  }
-
-  if @has_lost_its_decider(candidates) { @start_round(:for_everyone, now) }
-  @ring_again_if_due(now)
-  next = @next_search(candidates, now)
-  if next != @search { @move_to(next, now) }
-}
-
-fn Call.move_to(edit self, next: Search, now: MonotonicTime) {
-  proved require next is not :interrupted(_)
-  proved require if next is :ringing(name, _, _) { name != @caller and not @answerers.has(name) }
-
-  @search = next
-  @waiting_since = if next.counts_as_waiting() { @waiting_since else now } else { none }
-  if next is :ringing(name, _, _) { @turns.note_ring(name) }
-}
-
-// This person's ring is a repeat, and so counts as waiting. If they have none, their next would be.
-pub spec fn Call.is_repeat(self, name: Name) -> Bool {
-  if @search is :ringing(rung, _, is_repeat) and rung == name { return is_repeat }
-  @turns.rung_this_round.has(name)
-}
-
-pub spec fn Call.has_waited_long(self, now: MonotonicTime) -> Bool {
-  @waiting_since is some(since) and now >= since + if @question.is_urgent { 60s } else { 1_800s }
-}
-
-fn Call.ring_again_if_due(edit self, now: MonotonicTime) {
+fn Call.start_round_after_pause(edit self, now: MonotonicTime) {
   since = @waiting_since else return
   pause = if @question.is_urgent { urgent_pause } else { routine_pause }
   if now < since + pause { return }
   @waiting_since = now
   @start_round(if @question.is_urgent { :for_everyone } else { :without_those_who_hung_up }, now)
-}
-
-pub spec fn Call.asks_the_same(self, other: Call) -> Bool {
-  @caller == other.caller
-    and @owner == other.owner
-    and @question == other.question
-    and @deadline == other.deadline
-    and @is_attended == other.is_attended
-}
-
-pub spec fn Call.is_due_a_ring(self, candidate: Candidate) -> Bool {
-  candidate.name != @caller and not @turns.used.has(candidate.name) and match candidate.presence {
-    :ready => true
-    :quiet => @question.is_urgent
-    :away => false
-  }
-}
-
-// This person has lost their place in the order. `is_anyone_new` says that someone who has never
-// been rung for the call is due a ring.
-pub spec fn Call.puts_back(self, name: Name, is_anyone_new: Bool) -> Bool {
-  @search == :interrupted(name) or (is_anyone_new and @turns.bad_phones.has(name))
-}
-
-// Someone who could decide and hangs up isn't lost. They've only passed the call on.
-fn Call.has_lost_its_decider(self, candidates: [Candidate]) -> Bool {
-  :found(decider) = @search else return false
-  not candidates.any(candidate => {
-    @answerers.has(candidate.name) or (candidate.name == decider and @turns.used.has(decider))
-  })
 }
 
 fn Call.next_search(self, candidates: [Candidate], now: MonotonicTime) -> Search {
@@ -472,7 +333,9 @@ fn Call.next_search(self, candidates: [Candidate], now: MonotonicTime) -> Search
 
 // Of those who may be rung, it's the first candidate in the earliest Place.
 fn Call.next_to_ring(self, candidates: [Candidate]) -> Name? {
+  // A call that's waiting asks at every update, so it gets its answer in one pass.
   if not candidates.any(candidate => @may_ring(candidate)) { return none }
+
   interrupted: Name? = if @search is :interrupted(name) { name } else { none }
   is_anyone_new =
     candidates.any(candidate => @may_ring(candidate) and not @turns.ever_rung.has(candidate.name))
@@ -484,11 +347,20 @@ fn Call.next_to_ring(self, candidates: [Candidate]) -> Name? {
     if first is some(candidate) { return candidate.name }
   }
 
-  panic("everyone has a place")
+  none
 }
 
 fn Call.may_ring(self, candidate: Candidate) -> Bool {
   is_reachable =
     candidate.presence is :ready or (candidate.presence is :quiet and @question.is_urgent)
   is_reachable and candidate.name != @caller and not @turns.used.has(candidate.name)
+}
+
+fn Call.move_to(edit self, next: Search, now: MonotonicTime) {
+  proved require next is not :interrupted(_)
+  proved require if next is :ringing(name, _, _) { name != @caller and not @answerers.has(name) }
+
+  @search = next
+  @waiting_since = if next.counts_as_waiting() { @waiting_since else now } else { none }
+  if next is :ringing(name, _, _) { @turns.note_ring(name) }
 }
