@@ -189,7 +189,13 @@ fn apply(edit state: State, person: Person, command: Command, now: Now) -> Text 
     }
   }
 
-  claim if succeeds and command is not :hang_up(_) { switchboard.keeps_the_found(old state, state) }
+  claim if succeeds and command is not :hang_up(_) {
+    switchboard.loses_no_decider(old state, state)
+  }
+
+  claim if succeeds and command is not :hang_up(_) | :decide(_, _, _, _) | :unboard(_) {
+    switchboard.ends_no_kept_call(old state, state)
+  }
 
   // A new call has yet to ring anyone.
   claim if succeeds {

@@ -131,7 +131,7 @@ pub spec fn renews_turns(before: State, after: State) -> Bool {
 }
 
 // Whoever had been found for a call is still found, and hasn't spent their turn.
-pub spec fn keeps_the_found(before: State, after: State) -> Bool {
+pub spec fn loses_no_decider(before: State, after: State) -> Bool {
   every id: Int {
     if before.calls.row(id) is some(was) and after.calls.row(id) is some(call) {
       if was.search is :found(name) and not was.turns.used.has(name) {
@@ -398,10 +398,6 @@ pub fn place_call(edit state: State, caller: Name, question: Question) -> Int {
       and call.answerers.is_empty()
   }
 
-  claim if succeeds {
-    keeps_the_found(old state, state) and keeps_the_kept(old state, state)
-  }
-
   owner = state.owner_of(question.horse)
   if state.calls.size() >= max_calls or is_at_quota(state, caller) { fail Refusal.full }
 
@@ -435,9 +431,6 @@ pub fn answer(edit state: State, name: Name, id: Int, now: Now) {
   }
 
   claim before Call.join(_, joiner) { joiner == name }
-  claim if succeeds {
-    keeps_the_found(old state, state) and keeps_the_kept(old state, state)
-  }
 
   var call = state.call(id)
   call.join(name)
@@ -453,7 +446,7 @@ pub fn answer(edit state: State, name: Name, id: Int, now: Now) {
 // The caller ends a call by hanging up, and anyone else passes it on.
 pub fn hang_up(edit state: State, name: Name, id: Int, now: Now) {
   claim if succeeds and state.calls.row(id) is some(after) { not after.involves(name) }
-  claim if succeeds and not is_own_call(old state, name, id) { keeps_the_kept(old state, state) }
+  claim if succeeds and not is_own_call(old state, name, id) { ends_no_kept_call(old state, state) }
   claim if succeeds { state.calls.differs_only_at(old state.calls, id) }
 
   call = state.call(id)
@@ -482,9 +475,6 @@ pub fn say(edit state: State, id: Int, remark: Remark) {
   // Only someone on the call may speak, and their words go to that call and no other.
   claim succeeds == ((old state).calls.row(id) is some(asked) and asked.has_member(remark.speaker))
   claim before tell(_, _, told_id, _) { told_id == id }
-  claim if succeeds {
-    keeps_the_found(old state, state) and keeps_the_kept(old state, state)
-  }
 
   claim if succeeds { state.calls.differs_only_at(old state.calls, id) }
 
@@ -514,10 +504,6 @@ pub fn set_estimate(edit state: State, name: Name, id: Int, estimate: Amount, no
       and if estimate > before.question.estimate { after.has_fresh_turns(now.steady) }
   }
 
-  claim if succeeds {
-    keeps_the_found(old state, state) and keeps_the_kept(old state, state)
-  }
-
   revise(edit state, name, id, :estimate(estimate), call => call.set_estimate(estimate, now.steady))
 }
 
@@ -527,10 +513,6 @@ pub fn make_urgent(edit state: State, name: Name, id: Int, now: Now) {
     state.calls.row(id) is some(after)
       and after.question == Question { ..before.question, is_urgent: true }
       and if not before.question.is_urgent { after.has_fresh_turns(now.steady) }
-  }
-
-  claim if succeeds {
-    keeps_the_found(old state, state) and keeps_the_kept(old state, state)
   }
 
   revise(edit state, name, id, :urgent, call => call.make_urgent(now.steady))
@@ -564,7 +546,7 @@ pub spec fn is_still_kept(id: Int, before: State, after: State, now: Now) -> Boo
 }
 
 // Every call that was kept is still open and kept.
-pub spec fn keeps_the_kept(before: State, after: State) -> Bool {
+pub spec fn ends_no_kept_call(before: State, after: State) -> Bool {
   every id: Int {
     if before.calls.row(id)?.deadline is not none { after.calls.row(id)?.deadline is not none }
   }
@@ -574,10 +556,6 @@ pub fn keep(edit state: State, name: Name, id: Int, minutes: Minutes, now: Now) 
   claim succeeds == is_own_call(old state, name, id)
   claim if succeeds {
     state.calls.row(id)?.deadline == now.moment + Duration.from_seconds(60 * minutes)
-  }
-
-  claim if succeeds {
-    keeps_the_found(old state, state) and keeps_the_kept(old state, state)
   }
 
   var call = own_call(state, name, id)
@@ -597,9 +575,6 @@ pub fn take_over(edit state: State, name: Name, id: Int) {
   }
 
   claim if succeeds { state.calls.differs_only_at(old state.calls, id) }
-  claim if succeeds {
-    keeps_the_found(old state, state) and keeps_the_kept(old state, state)
-  }
 
   var call = state.call(id)
   was_being_rung = call.ringing() == name
