@@ -176,6 +176,11 @@ pub fn Call.leave(edit self, name: Name, has_hung_up: Bool) {
         or (other == name and (old self).ringing() == name and not has_hung_up))
   }
 
+  // Losing someone who has neither a ring nor a used turn leaves the search as it was.
+  claim if not has_hung_up and (old self).ringing() != name and not (old @turns).used.has(name) {
+    @search == old @search and @turns == old @turns
+  }
+
   // A phone that comes and goes can't start the wait again, or hide that it has been rung.
   claim @waiting_since == old @waiting_since
     and @turns.rung_this_round == old @turns.rung_this_round

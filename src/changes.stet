@@ -9,6 +9,7 @@ import ./now { Now, TimeZone }
 import ./phones { Outbox, Session }
 import ./state { State, database }
 import ./switchboard
+import ./switchboard/ringing
 
 // Runs `apply` on a draft of the State, and waits until its edits are on disk. If it's refused,
 // nothing changes and nobody is told anything.
@@ -103,6 +104,6 @@ fn catch_up(stable_zone: TimeZone) {
   make(stable_zone, :reserve, (state, now) => {
     switchboard.expire(edit state, now)
     for session in gone { switchboard.disconnect(edit state, session, now) }
-    switchboard.advance(edit state, now)
+    ringing.update_calls(edit state, now)
   })
 }

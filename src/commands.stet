@@ -11,6 +11,7 @@ import ./protocol { Command }
 import ./refusal { Refusal }
 import ./state { Horse, State }
 import ./switchboard
+import ./switchboard/ringing
 import ./values { Name }
 
 const max_horses = 5_000
@@ -81,20 +82,21 @@ pub fn run(edit state: State, person: Person, command: Command, now: Now) -> Tex
   }
 
   // The calls are then brought up to date.
-  claim before switchboard.advance(_, at) { at == now and apply returned _ }
-  claim if succeeds and command is not :say(_, _) { switchboard.advance called }
+  claim before ringing.update_calls(_, at) { at == now and apply returned _ }
+  claim if succeeds and command is not :say(_, _) { ringing.update_calls called }
 
   // **A new turn.** When a call becomes dearer or urgent, nobody's turn is spent on what it was
-  // before, and that includes whoever is being rung. The steady clock stops after 18,000 years.
-  spec clock_runs = now.steady < now.steady + 30s
-  claim if succeeds and clock_runs and command is :set_estimate(id, _) | :make_urgent(id) {
+  // before, and that includes whoever is being rung.
+  claim if succeeds
+      and now.has_time_for_a_ring()
+      and command is :set_estimate(id, _) | :make_urgent(id) {
     (old state).calls.row(id) is some(before)
       and state.calls.row(id) is some(after)
       and if after.question.is_graver_than(before.question) { after.has_fresh_turns(now.steady) }
   }
 
   // Only hanging up can leave a call with nobody to decide it and turns that are spent.
-  claim if succeeds and command is not :hang_up(_) { switchboard.renews_turns(old state, state) }
+  claim if succeeds and command is not :hang_up(_) { ringing.renews_turns(old state, state) }
 
   // **Cut off.** Whatever ended a deputy's authority, they're no longer there to hear the call.
   claim if succeeds and command is not :say(_, _) { state.has_nobody_cut_off(now) }
@@ -159,7 +161,7 @@ pub fn run(edit state: State, person: Person, command: Command, now: Now) -> Tex
   reply = apply(edit state, person, command, now)
 
   // Talk is most of the traffic, and can't change who is rung.
-  if command is not :say(_, _) { switchboard.advance(edit state, now) }
+  if command is not :say(_, _) { ringing.update_calls(edit state, now) }
 
   // The prover doesn't know that a new call never has the id of one that has just expired.
   prove every id: Int {
@@ -189,9 +191,7 @@ fn apply(edit state: State, person: Person, command: Command, now: Now) -> Text 
     }
   }
 
-  claim if succeeds and command is not :hang_up(_) {
-    switchboard.loses_no_decider(old state, state)
-  }
+  claim if succeeds and command is not :hang_up(_) { ringing.loses_no_decider(old state, state) }
 
   claim if succeeds and command is not :hang_up(_) | :decide(_, _, _, _) | :unboard(_) {
     switchboard.ends_no_kept_call(old state, state)

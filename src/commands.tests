@@ -29,7 +29,7 @@ test "however the other phones come and go, someone who stays ready is rung agai
       }
     }
 
-    switchboard.advance(edit stable.state, stable.now())
+    ringing.update_calls(edit stable.state, stable.now())
     news = stable.take_news(steady)
     if news.contains("* STOP") { expect seconds - last_news == 30 }
     if news != "" { last_news = seconds }
@@ -176,7 +176,7 @@ test "a repeat that ends just as the wait does is over, and one that lasts longe
     each((60, "* STOP 1\n* RING 1 hal star vet 1.00 urgent why\n"), (61, ""))
   for seconds in 1..=180 {
     stable.seconds = seconds
-    switchboard.advance(edit stable.state, stable.now())
+    ringing.update_calls(edit stable.state, stable.now())
     if seconds == connects_at { stable.connect("ann", is_staff: false) }
 
     news = stable.take_news("ann")

@@ -21,13 +21,14 @@ import ./people
 import ./phones
 import ./state { database }
 import ./switchboard
+import ./switchboard/ringing
 import ./talk
 
 // There's no way round the rules on who is sent a notice, or on who hears what a call has kept.
 claim never uses phones.Phones.tell except [notices.tell, notices.ring]
 claim never uses phones.Phones.play_back except [notices.replay]
-claim never uses notices.ring except [switchboard.advance_searches]
-claim never uses switchboard.advance_searches except [switchboard.advance]
+claim never uses notices.ring except [ringing.continue_searches]
+claim never uses ringing.continue_searches except [ringing.update_calls]
 claim never uses calls.Call.latest_remarks except [notices.replay]
 
 // Nor is there another way to join a call, to make one urgent, or to give, change, end or spend a

@@ -31,3 +31,7 @@ pub fn Now.read(stable_zone: TimeZone) -> Now {
 }
 
 pub fn Now.today(self) -> time.Date { @at_stable.date }
+
+// The steady clock stops after 18,000 years, and a ring that began then would be over at once. The
+// prover allows for that, so a claim that a ring goes on has to rule it out.
+pub spec fn Now.has_time_for_a_ring(self) -> Bool { @steady < @steady + 30s }

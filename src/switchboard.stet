@@ -1,389 +1,17 @@
 // Connects people to calls, and tells them what happens.
-import ./calls { Call, Candidate, Question, Remark }
+import ./calls { Call, Question, Remark }
 import ./endings { end_call }
 import ./keeping
-import ./notices { Notice, replay, ring, tell, tell_members, tell_rung }
+import ./notices { Notice, replay, tell, tell_members, tell_rung }
 import ./now { Now }
 import ./phones { Session }
 import ./refusal { Refusal }
-import ./state { State, asked_for }
-import ./values { Amount, Minutes, Name, Presence }
+import ./state { State }
+import ./switchboard/ringing { is_the_only_one_due, renews_turns, update_calls }
+import ./values { Amount, Minutes, Name }
 
 const max_calls = 200
 const max_calls_per_caller = 20
-
-// ## Ringing
-
-spec fn is_due_a_ring(state: State, name: Name, call: Call, now: Now) -> Bool {
-  state.phones.is_connected(name)
-    and (call.question.is_urgent or not state.is_quiet(name, now))
-    and name != call.caller
-    and not call.turns.used.has(name)
-}
-
-// Someone on the call can decide it. Or else someone who can is being rung, unless nobody may be.
-spec fn is_up_to_date(state: State, call: Call, now: Now) -> Bool {
-  match call.search {
-    :starting | :interrupted(_) => false
-    :found(name) => call.answerers.has(name) and state.can_decide(name, call, now)
-    :ringing(name, _, _) => state.can_decide(name, call, now)
-      and is_due_a_ring(state, name, call, now)
-      and every answerer in call.answerers { not state.can_decide(answerer, call, now) }
-    :waiting(_) => every name: Name {
-      if state.can_decide(name, call, now) {
-        not call.answerers.has(name) and not is_due_a_ring(state, name, call, now)
-      }
-    }
-  }
-}
-
-// Nobody who's due a ring comes before this person, in the order that `deciders` is proved to give.
-// But someone whose ring has just been interrupted comes after everyone else, a repeat comes after
-// every other ring that's due, and a bad phone comes after everyone due who has never been rung.
-spec fn is_next(state: State, name: Name, was: Call, call: Call, now: Now) -> Bool {
-  if was.search == :interrupted(name) { return is_the_only_one_due(state, name, call, now) }
-  chains = state.book_of(call.owner).deciders(asked_for(call, now))
-  is_anyone_new = is_anyone_new_due(state, was, call, now)
-  is_anyone_owed = is_anyone_owed_a_turn(state, call, now)
-  if was.puts_back(name, is_anyone_new) or (is_anyone_owed and call.is_repeat(name)) {
-    return false
-  }
-
-  every at, chain in chains {
-    if is_due_a_ring(state, chain.holder, call, now)
-        and not was.puts_back(chain.holder, is_anyone_new)
-        and not (is_anyone_owed and call.is_repeat(chain.holder)) {
-      any earlier in 0..=at { chains[earlier].holder == name }
-    }
-  }
-}
-
-// Someone who can decide the call is due a ring, and has never had one.
-spec fn is_anyone_new_due(state: State, was: Call, call: Call, now: Now) -> Bool {
-  any name: Name {
-    state.can_decide(name, call, now)
-      and is_due_a_ring(state, name, call, now)
-      and not was.turns.ever_rung.has(name)
-  }
-}
-
-// Someone who can decide the call is due a ring that isn't a repeat.
-spec fn is_anyone_owed_a_turn(state: State, call: Call, now: Now) -> Bool {
-  any name: Name {
-    state.can_decide(name, call, now)
-      and is_due_a_ring(state, name, call, now)
-      and not call.is_repeat(name)
-  }
-}
-
-spec fn is_the_only_one_due(state: State, name: Name, call: Call, now: Now) -> Bool {
-  every other: Name {
-    if state.can_decide(other, call, now) and is_due_a_ring(state, other, call, now) {
-      other == name
-    }
-  }
-}
-
-// **Turns.** The call is open if it was, and is up to date. A ring that has run out is over, and
-// nobody else loses their turn. A new ring goes to whoever is next, for 30 seconds. If the call has
-// lost the person who was found, everyone has a new turn, unless that person chose to pass it on.
-// After a long wait everyone has one too, but for those who hung up on a routine call.
-spec fn is_advanced(state: State, before: Call?, after: Call?, now: Now) -> Bool {
-  was = before else return after is none
-  call = after else return false
-  has_run_out = was.search is :ringing(_, until, _) and now.steady >= until
-  call.asks_the_same(was)
-    and every name in call.turns.used {
-      was.turns.used.has(name) or (has_run_out and was.ringing() == name)
-    }
-    and is_up_to_date(state, call, now)
-    and if was.search is :found(name) and call.search is not :found(_) {
-      call.turns.used.is_empty() or (was.turns.used.has(name) and state.can_decide(name, was, now))
-    }
-    and if was.has_waited_long(now.steady) {
-      every name in call.turns.used { not call.question.is_urgent and was.turns.hung_up.has(name) }
-    }
-    and if call.search is :ringing(name, until, _) {
-      if was.ringing_at(now.steady) == name {
-        if was.has_waited_long(now.steady) {
-          until == now.steady + 30s
-        } else {
-          call.search == was.search
-        }
-      } else {
-        until == now.steady + 30s
-          and (was.ringing() != name or was.has_waited_long(now.steady))
-          and is_next(state, name, was, call, now)
-      }
-    }
-}
-
-// **No stall.** Wherever a call had found someone who hadn't hung up, and now has nobody, nobody's
-// turn at it is spent.
-pub spec fn renews_turns(before: State, after: State) -> Bool {
-  every id: Int {
-    if before.calls.row(id) is some(was) and after.calls.row(id) is some(call) {
-      if was.search is :found(name) and not was.turns.used.has(name) {
-        call.search is :found(_) or call.turns.used.is_empty()
-      }
-    }
-  }
-}
-
-// Whoever had been found for a call is still found, and hasn't spent their turn.
-pub spec fn loses_no_decider(before: State, after: State) -> Bool {
-  every id: Int {
-    if before.calls.row(id) is some(was) and after.calls.row(id) is some(call) {
-      if was.search is :found(name) and not was.turns.used.has(name) {
-        call.search == was.search and not call.turns.used.has(name)
-      }
-    }
-  }
-}
-
-// Brings every call up to date with the time, and with whatever has just changed. It looks at them
-// all, so that no command has to work out which it affects.
-pub fn advance(edit state: State, now: Now) {
-  claim every id: Int {
-    is_advanced(old state, (old state).calls.row(id), state.calls.row(id), now)
-  }
-
-  claim has_lost_only_the_cut_off(old state, state, now)
-  claim state.has_nobody_cut_off(now)
-  claim renews_turns(old state, state)
-
-  // New turns that a command has just given are left whole.
-  claim every id: Int {
-    if (old state).calls.row(id) is some(was) and state.calls.row(id) is some(call) {
-      if was.has_fresh_turns(now.steady) and now.steady < now.steady + 30s {
-        call.has_fresh_turns(now.steady)
-      }
-    }
-  }
-
-  claim state.phones.has_same_people(old state.phones)
-
-  take_off_the_cut_off(edit state, now)
-  spec midway = state
-  advance_searches(edit state, now)
-  prove every id: Int {
-    is_advanced(old state, (old state).calls.row(id), state.calls.row(id), now)
-  } by {
-    prove has_same_search((old state).calls.row(id), midway.calls.row(id))
-    prove is_advanced(midway, midway.calls.row(id), state.calls.row(id), now)
-    if (old state).calls.row(id) is some(was) and state.calls.row(id) is some(call) {
-      prove is_up_to_date(old state, call, now)
-      prove if call.ringing() is some(name) and was.ringing_at(now.steady) != name {
-        is_next(old state, name, was, call, now)
-      }
-    }
-  }
-}
-
-// Exactly those who answered, and aren't cut off, are still on each call.
-spec fn has_lost_only_the_cut_off(before: State, after: State, now: Now) -> Bool {
-  every id: Int {
-    if before.calls.row(id) is some(was) and after.calls.row(id) is some(call) {
-      every name: Name {
-        call.answerers.has(name)
-          == (was.answerers.has(name) and not before.is_cut_off(name, id, now))
-      }
-    }
-  }
-}
-
-// The call is open if it was, and its search has got just as far.
-spec fn has_same_search(before: Call?, after: Call?) -> Bool {
-  was = before else return after is none
-  after is some(call)
-    and call.asks_the_same(was)
-    and call.search == was.search
-    and call.turns == was.turns
-    and call.waiting_since == was.waiting_since
-}
-
-fn take_off_the_cut_off(edit state: State, now: Now) {
-  claim has_lost_only_the_cut_off(old state, state, now)
-  claim every id: Int {
-    has_same_search((old state).calls.row(id), state.calls.row(id))
-  }
-
-  claim state.phones.has_same_people(old state.phones)
-
-  cut_off = state.answerers_cut_off(now)
-  for done, (id, name) in cut_off {
-    invariant state.phones.has_same_people(old state.phones)
-    invariant every other: Int {
-      has_same_search((old state).calls.row(other), state.calls.row(other))
-    }
-
-    invariant every other: Int {
-      if (old state).calls.row(other) is some(was) and state.calls.row(other) is some(call) {
-        every person: Name {
-          call.answerers.has(person)
-            == (was.answerers.has(person) and not cut_off[..done].has((other, person)))
-        }
-      }
-    }
-
-    prove (old state).is_cut_off(name, id, now)
-    tell_members(edit state, id, :left(name))  // They're told too, so it comes first.
-    var call = state.open_call(id)
-    call.leave(name, has_hung_up: false)
-    state.calls.put(id, call)
-  }
-}
-
-fn advance_searches(edit state: State, now: Now) {
-  claim every id: Int {
-    is_advanced(old state, (old state).calls.row(id), state.calls.row(id), now)
-  }
-
-  claim every id: Int {
-    state.calls.row(id)?.answerers == (old state).calls.row(id)?.answerers
-  }
-
-  claim state.phones.has_same_people(old state.phones)
-
-  var presences = Map<Name, Presence>()  // Many calls may ask about one person's time zone.
-  open_calls = state.calls.all().to_list()
-  for done, (id, before) in open_calls {
-    invariant is_fresh(presences, state, now) and state.phones.has_same_people(old state.phones)
-    invariant every at in 0..done {
-      is_advanced(old state, open_calls[at].1, state.calls.row(open_calls[at].0), now)
-    }
-
-    invariant every at in done..open_calls.size {
-      state.calls.row(open_calls[at].0) == open_calls[at].1
-    }
-
-    invariant every other: Int { state.calls.has(other) == (old state).calls.has(other) }
-    invariant every other: Int {
-      state.calls.row(other)?.answerers == (old state).calls.row(other)?.answerers
-    }
-
-    call = advanced(state, before, now, edit presences)
-
-    // Who is connected hasn't changed since the start, so neither has whom to ring.
-    prove is_up_to_date(old state, call, now)
-    prove if call.ringing() is some(name) and before.ringing_at(now.steady) != name {
-      is_next(old state, name, before, call, now)
-    }
-
-    prove is_advanced(old state, before, call, now)
-    rings_on = call.ringing() is some(rung) and before.ringing_at(now.steady) == rung
-    if rings_on or call.search == before.search {
-      // New turns aren't news while the same ring goes on, or there's still nobody to ring.
-      if call != before { state.calls.put(id, call) }
-      continue
-    }
-
-    tell_rung(edit state, id, :stop)
-    state.calls.put(id, call)
-    match call.search {
-      :starting | :interrupted(_) => panic("the call has been advanced")
-      :ringing(name, _, _) => {
-        ring(edit state, name, id, proof_only(now))
-        tell_members(edit state, id, :ringing(name))
-      }
-      :found(name) => tell_members(edit state, id, :found(name))
-      :waiting(is_anyone_quiet) => tell_members(edit state, id, :waiting(is_anyone_quiet))
-    }
-  }
-
-  prove every id: Int {
-    is_advanced(old state, (old state).calls.row(id), state.calls.row(id), now)
-  } by {
-    if open_calls.find_where(entry => entry.0 == id) is some(at) {
-      prove is_advanced(old state, open_calls[at].1, state.calls.row(open_calls[at].0), now)
-      prove identical(state.calls.row(id), state.calls.row(open_calls[at].0))
-      prove is_advanced(old state, open_calls[at].1, state.calls.row(id), now)
-    }
-  }
-}
-
-spec fn is_fresh(presences: Map<Name, Presence>, state: State, now: Now) -> Bool {
-  every name, presence in presences { state.is_shown_as(name, presence, now) }
-}
-
-fn advanced(state: State, before: Call, now: Now, edit presences: Map<Name, Presence>) -> Call {
-  proved require is_fresh(presences, state, now)
-  claim is_fresh(presences, state, now)
-  claim is_advanced(state, before, result, now) and result.answerers == before.answerers
-
-  chains = state.book_of(before.owner).deciders(before.expense(now.today()))
-  var candidates = List<Candidate>()
-  for at, chain in chains {
-    invariant is_fresh(presences, state, now) and candidates.size == at
-    invariant every i, candidate in candidates {
-      candidate.name == chains[i].holder
-        and state.is_shown_as(candidate.name, candidate.presence, now)
-    }
-
-    presence = presences.get_or_insert_by(chain.holder, () => state.presence(chain.holder, now))
-    candidates.push(Candidate { name: chain.holder, presence })
-  }
-
-  var call = before
-  call.advance(candidates, now.steady)
-  prove every candidate in candidates {
-    call.is_due_a_ring(candidate) == is_due_a_ring(state, candidate.name, call, now)
-  }
-
-  // The candidates are exactly those who can decide.
-  prove every candidate in candidates { state.can_decide(candidate.name, call, now) }
-  prove every name: Name {
-    if state.can_decide(name, call, now) {
-      any candidate in candidates { candidate.name == name }
-    }
-  }
-
-  prove if call.search is :ringing(name, _, _) {
-    any candidate in candidates { candidate.name == name and call.is_due_a_ring(candidate) }
-  }
-
-  prove is_up_to_date(state, call, now)
-  prove if call.ringing() is some(name) and before.ringing_at(now.steady) != name {
-    is_next(state, name, before, call, now)
-  } by {
-    is_anyone_new = any candidate in candidates {
-      call.is_due_a_ring(candidate) and not before.turns.ever_rung.has(candidate.name)
-    }
-
-    prove is_anyone_new == is_anyone_new_due(state, before, call, now)
-    is_anyone_owed = any candidate in candidates {
-      call.is_due_a_ring(candidate) and not call.is_repeat(candidate.name)
-    }
-
-    prove is_anyone_owed == is_anyone_owed_a_turn(state, call, now)
-    if candidates.find_where(
-      candidate => call.is_due_a_ring(candidate)
-        and not before.puts_back(candidate.name, is_anyone_new)
-        and not (is_anyone_owed and call.is_repeat(candidate.name))
-    ) is some(first) {
-      prove call.ringing() == chains[first].holder
-      prove every at, chain in chains {
-        if is_due_a_ring(state, chain.holder, call, now)
-            and not before.puts_back(chain.holder, is_anyone_new)
-            and not (is_anyone_owed and call.is_repeat(chain.holder)) {
-          candidates[at].name == chain.holder and first <= at
-        }
-      }
-
-      prove is_next(state, chains[first].holder, before, call, now)
-    } else if call.ringing() is some(rung) {
-      // All who are due have been put back, so only the one who was interrupted can be due.
-      prove every other: Name {
-        if call.is_repeat(other) { before.turns.ever_rung.has(other) }
-      }
-
-      prove not is_anyone_owed
-      prove is_the_only_one_due(state, rung, call, now)
-    }
-  }
-
-  call
-}
 
 // ## Joining and leaving
 
@@ -616,11 +244,11 @@ pub fn expire(edit state: State, now: Now) {
   }
 }
 
-// After a restart, each kept call waits for someone to ring, unless its deadline has passed.
+// After a restart, each kept call waits for someone to unless its deadline has passed.
 pub fn start(edit state: State, now: Now) {
   keeping.restore(edit state)
   expire(edit state, now)
-  advance(edit state, now)
+  update_calls(edit state, now)
 }
 
 // ## Connections
@@ -655,7 +283,7 @@ pub fn connect(edit state: State, session: Session, is_staff: Bool, now: Now) {
   if state.phones.is_connected(session.name) { drop_from_calls(edit state, session.name, now) }
   state.phones.connect(session)
   if is_staff { return_to_calls(edit state, session.name) }
-  advance(edit state, now)
+  update_calls(edit state, now)
 }
 
 fn return_to_calls(edit state: State, name: Name) {
@@ -699,7 +327,7 @@ pub fn disconnect(edit state: State, session: Session, now: Now) {
   expire(edit state, now)
   drop_from_calls(edit state, session.name, now)
   state.phones.disconnect(session.name)
-  advance(edit state, now)
+  update_calls(edit state, now)
 }
 
 // A dropped line isn't a refusal, so the person gets a new turn if they come back.

@@ -113,7 +113,7 @@ pub spec fn Call.rings_in_order(
 }
 
 // However many bad phones there are, they keep nobody from their first ring.
-spec fn Call.rings_bad_phones_after_the_new(
+pub spec fn Call.rings_bad_phones_after_the_new(
   self,
   was: Call,
   candidates: [Candidate],
@@ -130,7 +130,12 @@ spec fn Call.rings_bad_phones_after_the_new(
 
 // A ring lasts for 30 seconds, and then the call moves on. It stops sooner only if someone is
 // found, or its person is no longer due one. They start again if the wait runs out meanwhile.
-spec fn Call.times_the_ring(self, was: Call, candidates: [Candidate], now: MonotonicTime) -> Bool {
+pub spec fn Call.times_the_ring(
+  self,
+  was: Call,
+  candidates: [Candidate],
+  now: MonotonicTime,
+) -> Bool {
   if @search is :ringing(name, until, _) and was.ringing_at(now) != name and until != now + 30s {
     return false
   }
@@ -150,7 +155,12 @@ spec fn Call.times_the_ring(self, was: Call, candidates: [Candidate], now: Monot
 // A turn is lost only by letting a ring run out. All are given back when the person who was found
 // is lost. They're also given back after a long wait, but a routine call leaves out those who hung
 // up.
-spec fn Call.counts_turns(self, was: Call, candidates: [Candidate], now: MonotonicTime) -> Bool {
+pub spec fn Call.counts_turns(
+  self,
+  was: Call,
+  candidates: [Candidate],
+  now: MonotonicTime,
+) -> Bool {
   @turns.hung_up == (if @turns.used.is_empty() { [] } else { was.turns.hung_up })
     and @turns.bad_phones == was.turns.bad_phones
     and @turns.used == match was.search {
@@ -185,7 +195,7 @@ pub spec fn Call.marks_repeats(
 
 // The wait is timed from when it began, or from when it last gave everyone a new turn. No repeat
 // starts it again.
-spec fn Call.times_the_wait(self, was: Call, now: MonotonicTime) -> Bool {
+pub spec fn Call.times_the_wait(self, was: Call, now: MonotonicTime) -> Bool {
   if @waiting_since is some(since) {
     since == if was.has_waited_long(now) { now } else { was.waiting_since else now }
   }
