@@ -4,13 +4,16 @@ import ./books { Book, still_standing }
 import ./calls { Remark }
 import ./decisions
 import ./delegations { Delegation }
-import ./endings { end_call }
+import ./switchboard/endings { end_call }
 import ./now { Now }
 import ./people { Person }
 import ./protocol { Command }
 import ./refusal { Refusal }
 import ./state { Horse, State }
 import ./switchboard
+import ./switchboard/conversation
+import ./switchboard/joining
+import ./switchboard/revising
 import ./switchboard/ringing
 import ./values { Name }
 
@@ -49,23 +52,23 @@ pub fn run(edit state: State, person: Person, command: Command, now: Now) -> Tex
     command == :decide(id, verdict, amount, words) and decider == person.name and at == now
   }
 
-  claim before switchboard.answer(_, name, id, at) {
+  claim before joining.answer(_, name, id, at) {
     command == :answer(id) and name == person.name and at == now
   }
 
-  claim before switchboard.say(_, id, remark) {
+  claim before conversation.say(_, id, remark) {
     command == :say(id, remark.words) and remark.speaker == person.name
   }
 
-  claim before switchboard.place_call(_, caller, question) {
+  claim before joining.place_call(_, caller, question) {
     command == :call(question) and caller == person.name
   }
 
-  claim before switchboard.set_estimate(_, name, id, estimate, at) {
+  claim before revising.set_estimate(_, name, id, estimate, at) {
     command == :set_estimate(id, estimate) and name == person.name and at == now
   }
 
-  claim before switchboard.make_urgent(_, name, id, at) {
+  claim before revising.make_urgent(_, name, id, at) {
     command == :make_urgent(id) and name == person.name and at == now
   }
 
@@ -77,7 +80,7 @@ pub fn run(edit state: State, person: Person, command: Command, now: Now) -> Tex
     command == :take_over(id) and name == person.name and person.role is :hand | :manager
   }
 
-  claim before switchboard.hang_up(_, name, id, at) {
+  claim before joining.hang_up(_, name, id, at) {
     command == :hang_up(id) and name == person.name and at == now
   }
 
@@ -229,22 +232,21 @@ fn apply(edit state: State, person: Person, command: Command, now: Now) -> Text 
     :set_quiet_hours(none) => state.quiet_hours.remove(person.name)
     :call(question) => {
       if not person.is_staff() { fail Refusal.forbidden }
-      return "OK {switchboard.place_call(edit state, person.name, question)}"
+      return "OK {joining.place_call(edit state, person.name, question)}"
     }
     :answer(id) => {
-      switchboard.answer(edit state, person.name, id, now)
+      joining.answer(edit state, person.name, id, now)
 
       // The estimate may have changed since a late answerer was rung.
       return "OK {state.call(id).question.estimate}"
     }
-    :hang_up(id) => switchboard.hang_up(edit state, person.name, id, now)
+    :hang_up(id) => joining.hang_up(edit state, person.name, id, now)
     :say(id, words) => {
-      switchboard.say(edit state, id, Remark { speaker: person.name, words })
+      conversation.say(edit state, id, Remark { speaker: person.name, words })
       if not state.call(id).is_attended { return "OK unattended" }
     }
-    :set_estimate(id, estimate) =>
-      switchboard.set_estimate(edit state, person.name, id, estimate, now)
-    :make_urgent(id) => switchboard.make_urgent(edit state, person.name, id, now)
+    :set_estimate(id, estimate) => revising.set_estimate(edit state, person.name, id, estimate, now)
+    :make_urgent(id) => revising.make_urgent(edit state, person.name, id, now)
     :keep(id, minutes) => switchboard.keep(edit state, person.name, id, minutes, now)
     :take_over(id) => {
       if not person.is_staff() { fail Refusal.forbidden }

@@ -1,6 +1,6 @@
 // A yes or a no, which ends its call and is kept for good.
 import ./delegations { Chain }
-import ./endings { end_call }
+import ./switchboard/endings { end_call }
 import ./notices { note_line }
 import ./now { Now }
 import ./refusal { Refusal }

@@ -2,7 +2,7 @@
 // the State as it stands at that moment.
 import time
 import ./calls { Question, Remark }
-import ./endings { Ending }
+import ./switchboard/endings { Ending }
 import ./now { Now }
 import ./phones { Phones }
 import ./state { State }

@@ -1,168 +1,16 @@
 // Connects people to calls, and tells them what happens.
-import ./calls { Call, Question, Remark }
-import ./endings { end_call }
+import ./calls { Call }
 import ./keeping
-import ./notices { Notice, replay, tell, tell_members, tell_rung }
+import ./notices { replay, tell_members, tell_rung }
 import ./now { Now }
 import ./phones { Session }
 import ./refusal { Refusal }
 import ./state { State }
+import ./switchboard/endings { end_call }
+import ./switchboard/joining { is_at_quota, leave }
+import ./switchboard/revising { is_own_call, own_call }
 import ./switchboard/ringing { is_the_only_one_due, renews_turns, update_calls }
-import ./values { Amount, Minutes, Name }
-
-const max_calls = 200
-const max_calls_per_caller = 20
-
-// ## Joining and leaving
-
-// Returns the call's id.
-pub fn place_call(edit state: State, caller: Name, question: Question) -> Int {
-  // The call is about the money of the horse's owner, and starts with just its caller on it.
-  claim if succeeds {
-    state.calls.row(result) is some(call)
-      and state.horses.row(question.horse)?.owner == call.owner
-      and call.caller == caller
-      and call.question == question
-      and call.answerers.is_empty()
-  }
-
-  owner = state.owner_of(question.horse)
-  if state.calls.size() >= max_calls or is_at_quota(state, caller) { fail Refusal.full }
-
-  state.last_call_id += 1
-  state.calls.insert(state.last_call_id, Call(caller, owner, question))
-  state.last_call_id
-}
-
-fn is_at_quota(state: State, caller: Name) -> Bool {
-  state.calls_where(call => call.caller == caller).size >= max_calls_per_caller
-}
-
-pub fn answer(edit state: State, name: Name, id: Int, now: Now) {
-  // Only someone who was rung, and who can decide the call, gets to join it.
-  claim succeeds
-    == ((old state).calls.row(id) is some(asked)
-      and (old state).can_decide(name, asked, now)
-      and asked.turns.ever_rung.has(name)
-      and name != asked.caller
-      and not asked.answerers.has(name)
-      and (asked.search is not :found(_) or name == asked.owner))
-
-  // Nothing that anyone else does on a call can keep its owner off it, once they've been rung.
-  claim if (old state).calls.row(id) is some(asked)
-      and name == asked.owner
-      and name == (old state).book_of(name).owner {
-    succeeds
-      == (asked.turns.ever_rung.has(name)
-        and name != asked.caller
-        and not asked.answerers.has(name))
-  }
-
-  claim before Call.join(_, joiner) { joiner == name }
-
-  var call = state.call(id)
-  call.join(name)
-
-  // This fails without one.
-  _ = state.book_of(call.owner).chain_for(name, call.expense(now.today()))
-
-  tell_members(edit state, id, :joined(name))
-  keeping.save(edit state, id, call)
-  replay(edit state, name, id)
-}
-
-// The caller ends a call by hanging up, and anyone else passes it on.
-pub fn hang_up(edit state: State, name: Name, id: Int, now: Now) {
-  claim if succeeds and state.calls.row(id) is some(after) { not after.involves(name) }
-  claim if succeeds and not is_own_call(old state, name, id) { ends_no_kept_call(old state, state) }
-  claim if succeeds { state.calls.differs_only_at(old state.calls, id) }
-
-  call = state.call(id)
-  if not call.involves(name) { fail Refusal.no_call }
-  if name != call.caller { return leave(edit state, name, id, has_hung_up: true) }
-  end_call(edit state, id, :hangup, now)
-}
-
-fn leave(edit state: State, name: Name, id: Int, has_hung_up: Bool) {
-  proved require not has_hung_up or state.calls.row(id)?.caller != name
-  claim state.calls.row(id) is some(after)
-    and not after.involves(name)
-    and after.turns.used.has(name) == has_hung_up
-  claim state.calls.differs_only_at(old state.calls, id)
-
-  var call = state.open_call(id)
-  was_on_call = call.has_member(name)
-  if name == call.caller { call.lose_caller() } else { call.leave(name, has_hung_up) }
-  state.calls.put(id, call)
-  if was_on_call { tell_members(edit state, id, :left(name)) }
-}
-
-// ## Talking
-
-pub fn say(edit state: State, id: Int, remark: Remark) {
-  // Only someone on the call may speak, and their words go to that call and no other.
-  claim succeeds == ((old state).calls.row(id) is some(asked) and asked.has_member(remark.speaker))
-  claim before tell(_, _, told_id, _) { told_id == id }
-
-  claim if succeeds { state.calls.differs_only_at(old state.calls, id) }
-
-  var call = state.call(id)
-  if not call.has_member(remark.speaker) { fail Refusal.no_call }
-  said = Frozen.of(remark)
-  for name in call.members() {
-    if name != said.speaker { tell(edit state, name, id, :said(said)) }
-  }
-
-  call.remember(said)
-  state.calls.put(id, call)
-}
-
-// ## Changing the question
-
-// This person is the call's caller, and is on it.
-spec fn is_own_call(state: State, name: Name, id: Int) -> Bool {
-  state.calls.row(id) is some(call) and call.caller == name and call.is_attended
-}
-
-pub fn set_estimate(edit state: State, name: Name, id: Int, estimate: Amount, now: Now) {
-  claim succeeds == is_own_call(old state, name, id)
-  claim if succeeds and (old state).calls.row(id) is some(before) {
-    state.calls.row(id) is some(after)
-      and after.question == Question { ..before.question, estimate }
-      and if estimate > before.question.estimate { after.has_fresh_turns(now.steady) }
-  }
-
-  revise(edit state, name, id, :estimate(estimate), call => call.set_estimate(estimate, now.steady))
-}
-
-pub fn make_urgent(edit state: State, name: Name, id: Int, now: Now) {
-  claim succeeds == is_own_call(old state, name, id)
-  claim if succeeds and (old state).calls.row(id) is some(before) {
-    state.calls.row(id) is some(after)
-      and after.question == Question { ..before.question, is_urgent: true }
-      and if not before.question.is_urgent { after.has_fresh_turns(now.steady) }
-  }
-
-  revise(edit state, name, id, :urgent, call => call.make_urgent(now.steady))
-}
-
-fn revise(edit state: State, name: Name, id: Int, notice: Notice, change: fn(edit Call)) {
-  proved require notice is :estimate(_) | :urgent
-
-  var call = own_call(state, name, id)
-  change(edit call)
-  keeping.save(edit state, id, call)
-  tell_members(edit state, id, notice)
-  tell_rung(edit state, id, notice)
-}
-
-// Only the caller may change a call, or a deputy could lower an estimate to fit their own limit.
-fn own_call(state: State, name: Name, id: Int) -> Call {
-  call = state.call(id)
-  if not call.has_member(name) { fail Refusal.no_call }
-  if name != call.caller { fail Refusal.forbidden }
-  call
-}
+import ./values { Minutes, Name }
 
 // ## Kept calls
 

@@ -1,9 +1,9 @@
 // The ways that a call ends. Every one of them goes through `end_call`.
-import ./keeping { Outcome }
-import ./notices { is_on_record, tell_members, tell_rung }
-import ./now { Now }
-import ./state { State, Verdict }
-import ./values { Amount, Name, Speech }
+import ../keeping { Outcome }
+import ../notices { is_on_record, tell_members, tell_rung }
+import ../now { Now }
+import ../state { State, Verdict }
+import ../values { Amount, Name, Speech }
 
 pub type Ending =
   | decided(verdict: Verdict, amount: Amount, decider: Name, words: Speech?)
