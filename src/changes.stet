@@ -8,7 +8,8 @@ import ./memory { Room }
 import ./now { Now, TimeZone }
 import ./phones { Outbox, Session }
 import ./state { State, database }
-import ./switchboard
+import ./switchboard/connections
+import ./switchboard/kept_calls
 import ./switchboard/ringing
 
 // Runs `apply` on a draft of the State, and waits until its edits are on disk. If it's refused,
@@ -39,7 +40,7 @@ pub fn take_outbox(session: Session) -> Outbox {
 // This has to come before any other change, which would take a kept call that isn't open to have
 // expired.
 pub fn restore_calls(stable_zone: TimeZone) {
-  make(stable_zone, :reserve, (state, now) => switchboard.start(edit state, now))
+  make(stable_zone, :reserve, (state, now) => kept_calls.start(edit state, now))
 }
 
 // Rings run out, quiet hours begin and end, and delegations and calls expire, without anyone
@@ -73,7 +74,7 @@ fn update_records(stable_zone: TimeZone) {
   make(stable_zone, :reserve, (state, now) => {
     // This comes first, since a call's end may not be recorded and forgotten in one change.
     keeping.forget_old_calls(edit state, now.moment)
-    switchboard.expire(edit state, now)
+    kept_calls.expire(edit state, now)
     keeping.record_expiries(edit state)
   })
 }
@@ -102,8 +103,8 @@ fn catch_up(stable_zone: TimeZone) {
   gone = database.state().phones.sessions().filter(session => not lines.is_live(session))
   if gone.is_empty() and database.state().calls.size() == 0 { return }
   make(stable_zone, :reserve, (state, now) => {
-    switchboard.expire(edit state, now)
-    for session in gone { switchboard.disconnect(edit state, session, now) }
+    kept_calls.expire(edit state, now)
+    for session in gone { connections.disconnect(edit state, session, now) }
     ringing.update_calls(edit state, now)
   })
 }

@@ -10,9 +10,9 @@ import ./people { Person }
 import ./protocol { Command }
 import ./refusal { Refusal }
 import ./state { Horse, State }
-import ./switchboard
 import ./switchboard/conversation
 import ./switchboard/joining
+import ./switchboard/kept_calls
 import ./switchboard/revising
 import ./switchboard/ringing
 import ./values { Name }
@@ -72,11 +72,11 @@ pub fn run(edit state: State, person: Person, command: Command, now: Now) -> Tex
     command == :make_urgent(id) and name == person.name and at == now
   }
 
-  claim before switchboard.keep(_, name, id, minutes, at) {
+  claim before kept_calls.keep(_, name, id, minutes, at) {
     command == :keep(id, minutes) and name == person.name and at == now
   }
 
-  claim before switchboard.take_over(_, name, id) {
+  claim before kept_calls.take_over(_, name, id) {
     command == :take_over(id) and name == person.name and person.role is :hand | :manager
   }
 
@@ -154,12 +154,11 @@ pub fn run(edit state: State, person: Person, command: Command, now: Now) -> Tex
   // Before then, only a decision, its caller's hanging up or its horse's leaving ends it.
   claim if succeeds {
     every id: Int {
-      switchboard.is_still_kept(id, old state, state, now)
-        or may_end(id, old state, person, command)
+      kept_calls.is_still_kept(id, old state, state, now) or may_end(id, old state, person, command)
     }
   }
 
-  switchboard.expire(edit state, now)
+  kept_calls.expire(edit state, now)
   spec unexpired = state
   reply = apply(edit state, person, command, now)
 
@@ -189,15 +188,14 @@ spec fn may_end(id: Int, state: State, person: Person, command: Command) -> Bool
 fn apply(edit state: State, person: Person, command: Command, now: Now) -> Text {
   claim if succeeds {
     every id: Int {
-      switchboard.is_still_kept(id, old state, state, now)
-        or may_end(id, old state, person, command)
+      kept_calls.is_still_kept(id, old state, state, now) or may_end(id, old state, person, command)
     }
   }
 
   claim if succeeds and command is not :hang_up(_) { ringing.loses_no_decider(old state, state) }
 
   claim if succeeds and command is not :hang_up(_) | :decide(_, _, _, _) | :unboard(_) {
-    switchboard.ends_no_kept_call(old state, state)
+    kept_calls.ends_no_kept_call(old state, state)
   }
 
   // A new call has yet to ring anyone.
@@ -247,10 +245,10 @@ fn apply(edit state: State, person: Person, command: Command, now: Now) -> Text 
     }
     :set_estimate(id, estimate) => revising.set_estimate(edit state, person.name, id, estimate, now)
     :make_urgent(id) => revising.make_urgent(edit state, person.name, id, now)
-    :keep(id, minutes) => switchboard.keep(edit state, person.name, id, minutes, now)
+    :keep(id, minutes) => kept_calls.keep(edit state, person.name, id, minutes, now)
     :take_over(id) => {
       if not person.is_staff() { fail Refusal.forbidden }
-      switchboard.take_over(edit state, person.name, id)
+      kept_calls.take_over(edit state, person.name, id)
       return "OK {state.call(id).question.estimate}"
     }
     :decide(id, verdict, amount, words) =>

@@ -20,8 +20,9 @@ import ./now { TimeZone }
 import ./people
 import ./phones
 import ./state { database }
-import ./switchboard
+import ./switchboard/connections
 import ./switchboard/joining
+import ./switchboard/kept_calls
 import ./switchboard/revising
 import ./switchboard/ringing
 import ./talk
@@ -36,15 +37,15 @@ claim never uses calls.Call.latest_remarks except [notices.replay]
 // Nor is there another way to join a call, to make one urgent, or to give, change, end or spend a
 // delegation.
 claim never uses calls.Call.join except [joining.answer]
-claim never uses calls.Call.take_over except [switchboard.take_over]
-claim never uses calls.Call.regain_caller except [switchboard.connect]
+claim never uses calls.Call.take_over except [kept_calls.take_over]
+claim never uses calls.Call.regain_caller except [connections.connect]
 claim never uses calls.Call.make_urgent except [revising.make_urgent]
 claim never uses books.Book.approve except [decisions.decide]
 claim never uses books.Book.delegate except [commands.run]
 claim never uses books.Book.revoke except [commands.run]
 claim never uses books.Book.set_limit except [commands.run]
 claim never uses joining.answer except [commands.run]
-claim never uses switchboard.take_over except [commands.run]
+claim never uses kept_calls.take_over except [commands.run]
 claim never uses decisions.decide except [commands.run]
 claim never uses commands.run except [talk.run_request]
 

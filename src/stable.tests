@@ -8,7 +8,8 @@ import ./phones { Phones, Session }
 import ./protocol
 import ./queries
 import ./state { State }
-import ./switchboard
+import ./switchboard/connections
+import ./switchboard/kept_calls
 import ./values { Name }
 
 pub const names: List<Name> = ["ann", "bo", "cy", "dee", "hal"]
@@ -42,11 +43,11 @@ pub fn date(day: Int) -> time.Date { time.date(Moment.from_seconds(day * day_sec
 fn session_of(name: Name) -> Session { Session { name, id: [] } }
 
 pub fn Stable.connect(edit self, name: Name, is_staff: Bool = true) {
-  switchboard.connect(edit @state, session_of(name), is_staff, @now())
+  connections.connect(edit @state, session_of(name), is_staff, @now())
 }
 
 pub fn Stable.disconnect(edit self, name: Name) {
-  switchboard.disconnect(edit @state, session_of(name), @now())
+  connections.disconnect(edit @state, session_of(name), @now())
 }
 
 pub fn Stable.take_news(edit self, name: Name) -> Text {
@@ -57,7 +58,7 @@ pub fn Stable.take_news(edit self, name: Name) -> Text {
 pub fn Stable.restart(edit self) {
   @state.calls.clear()
   @state.phones = Phones()
-  switchboard.start(edit @state, @now())
+  kept_calls.start(edit @state, @now())
 }
 
 // ## Requests

@@ -13,7 +13,7 @@ import ./protocol { Request }
 import ./queries
 import ./refusal { Refusal }
 import ./state { database }
-import ./switchboard
+import ./switchboard/connections
 
 const max_line_size = 1_024
 
@@ -79,7 +79,7 @@ fn sign_in(session: Session, credential: Credential, stable_zone: TimeZone) {
   changes.make(
     stable_zone,
     :reserve,
-    (state, now) => switchboard.connect(edit state, session, credential.person.is_staff(), now),
+    (state, now) => connections.connect(edit state, session, credential.person.is_staff(), now),
   )
 }
 
@@ -88,7 +88,7 @@ fn sign_out(session: Session, stable_zone: TimeZone) {
   changes.make(
     stable_zone,
     :reserve,
-    (state, now) => switchboard.disconnect(edit state, session, now),
+    (state, now) => connections.disconnect(edit state, session, now),
   ) catch e {
     Log.line("can't sign {session.name} out yet: {e}")
   }

@@ -2,7 +2,7 @@
 import random
 import ../keeping
 import ../stable { Stable, date, names }
-import ../switchboard
+import ../switchboard/kept_calls
 import ../switchboard/ringing
 import ../values { Name }
 import ./model { Asking, Grant, Model, Ruling, money }
@@ -118,7 +118,7 @@ fn Trial.keep_or_take(edit self, name: Name, id: Int) -> List<Text> {
 fn Trial.let_time_pass(edit self) {
   @model.seconds += [10, 30, 60, 30 * 60, 8 * 3_600, 8 * 3_600][@rng.below(6)]
   @stable.seconds = @model.seconds
-  switchboard.expire(edit @stable.state, @stable.now())
+  kept_calls.expire(edit @stable.state, @stable.now())
   ringing.update_calls(edit @stable.state, @stable.now())
   if @keeps_calls and @rng.below(2) == 0 { keeping.record_expiries(edit @stable.state) }
 }

@@ -7,7 +7,7 @@ import ../refusal { Refusal }
 import ../state { State }
 import ../values { Name }
 import ./endings { end_call }
-import ../switchboard { ends_no_kept_call }
+import ./kept_calls { ends_no_kept_call }
 import ./revising { is_own_call }
 
 const max_calls = 200
@@ -32,7 +32,7 @@ pub fn place_call(edit state: State, caller: Name, question: Question) -> Int {
   state.last_call_id
 }
 
-pub fn is_at_quota(state: State, caller: Name) -> Bool {
+internal fn is_at_quota(state: State, caller: Name) -> Bool {
   state.calls_where(call => call.caller == caller).size >= max_calls_per_caller
 }
 
@@ -83,7 +83,7 @@ pub fn hang_up(edit state: State, name: Name, id: Int, now: Now) {
   end_call(edit state, id, :hangup, now)
 }
 
-pub fn leave(edit state: State, name: Name, id: Int, has_hung_up: Bool) {
+internal fn leave(edit state: State, name: Name, id: Int, has_hung_up: Bool) {
   proved require not has_hung_up or state.calls.row(id)?.caller != name
   claim state.calls.row(id) is some(after)
     and not after.involves(name)

@@ -45,7 +45,7 @@ fn revise(edit state: State, name: Name, id: Int, notice: Notice, change: fn(edi
 }
 
 // Only the caller may change a call, or a deputy could lower an estimate to fit their own limit.
-pub fn own_call(state: State, name: Name, id: Int) -> Call {
+internal fn own_call(state: State, name: Name, id: Int) -> Call {
   call = state.call(id)
   if not call.has_member(name) { fail Refusal.no_call }
   if name != call.caller { fail Refusal.forbidden }
