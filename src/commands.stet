@@ -192,8 +192,8 @@ fn apply(edit state: State, person: Person, command: Command, now: Now) -> Text 
     }
   }
 
+  // Only hanging up takes a call from whoever was found, and only three commands end one.
   claim if succeeds and command is not :hang_up(_) { ringing.loses_no_decider(old state, state) }
-
   claim if succeeds and command is not :hang_up(_) | :decide(_, _, _, _) | :unboard(_) {
     kept_calls.ends_no_kept_call(old state, state)
   }

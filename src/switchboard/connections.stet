@@ -14,28 +14,8 @@ import ./ringing { is_the_only_one_due, renews_turns, update_calls }
 pub fn connect(edit state: State, session: Session, is_staff: Bool, now: Now) {
   claim renews_turns(old state, state)
   claim every id: Int { is_still_kept(id, old state, state, now) }
-
-  // They're back on their own calls exactly if they're staff, and no other caller comes or goes.
-  claim every id: Int {
-    if (old state).calls.row(id) is some(was) and state.calls.row(id) is some(call) {
-      call.caller == was.caller
-        and call.is_attended
-          == if was.caller != session.name {
-            was.is_attended
-          } else {
-            is_staff or (was.is_attended and not (old state).phones.is_connected(session.name))
-          }
-    }
-  }
-
-  // Signing in again keeps a ring only if nobody else could take it.
-  claim every id: Int {
-    was_rung = (old state).phones.is_connected(session.name)
-      and (old state).calls.row(id)?.ringing() == session.name
-    if was_rung and state.calls.row(id) is some(call) {
-      call.ringing() != session.name or is_the_only_one_due(state, session.name, call, now)
-    }
-  }
+  claim restores_just_their_calls(session.name, is_staff, old state, state)
+  claim passes_their_rings_on(session.name, old state, state, now)
 
   expire(edit state, now)
   if state.phones.is_connected(session.name) { drop_from_calls(edit state, session.name, now) }
@@ -113,6 +93,9 @@ fn drop_from_calls(edit state: State, name: Name, now: Now) {
         or (ids[done..].has(other) and state.calls.row(other) == (old state).calls.row(other))
     }
 
+    spec was = state.calls.row(id)
     leave(edit state, name, id, has_hung_up: false)
+    prove has_only_lost(name, was, state.calls.row(id))
+    prove has_only_lost(name, (old state).calls.row(id), state.calls.row(id))
   }
 }

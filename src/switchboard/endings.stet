@@ -26,6 +26,7 @@ fn Ending.outcome_to_record(self) -> Outcome? {
 
 pub fn end_call(edit state: State, id: Int, ending: Ending, now: Now) {
   proved require is_on_record(state, id, :ended(ending))
+  claim not state.calls.has(id) and state.calls.differs_only_at(old state.calls, id)
 
   if ending.outcome_to_record() is some(outcome) {
     keeping.record_end(edit state, id, outcome, now.moment)
