@@ -86,6 +86,13 @@ pub type Call {
 
   claim every method { @caller == old @caller or not @ever_answered.has(@caller) }
 
+  // Whoever is found stays so, with their turn unused, until they leave or the search moves.
+  claim every method except [leave, advance, move_to] {
+    if old @search is :found(name) and not (old @turns).used.has(name) {
+      @search == old @search and not @turns.used.has(name)
+    }
+  }
+
   // Nobody takes a call over while its caller is on it.
   claim every method { @caller == old @caller or not old @is_attended }
 
