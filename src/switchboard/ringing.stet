@@ -29,17 +29,12 @@ fn take_off_the_cut_off(edit state: State, now: Now) {
 
   cut_off = state.answerers_cut_off(now)
   for done, (id, name) in cut_off {
-    invariant state.phones.has_same_people(old state.phones)
-    invariant have_same_searches(old state, state)
     invariant has_lost_just(cut_off[..done], old state, state)
 
     prove (old state).is_cut_off(name, id, now)
     tell_members(edit state, id, :left(name))  // They're told too, so it comes first.
     var call = state.open_call(id)
-    prove has_same_search((old state).calls.row(id), call)
-    prove call.ringing() != name and not call.turns.used.has(name)
     call.leave(name, has_hung_up: false)
-    prove has_same_search((old state).calls.row(id), call)
     state.calls.put(id, call)
   }
 }
@@ -52,7 +47,6 @@ fn continue_searches(edit state: State, now: Now) {
   open_calls = state.calls.all().to_list()
   for done, (id, was) in open_calls {
     invariant is_fresh(presences, state, now) and state.phones.has_same_people(old state.phones)
-    invariant have_same_answerers(old state, state)
     invariant has_got_to(done, open_calls, old state, state, now)
 
     candidates = candidates_for(state, was, now, edit presences)

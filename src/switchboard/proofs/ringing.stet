@@ -228,7 +228,6 @@ proof fn new_ring_is_next(
       and not was.puts_back(candidate.name, is_anyone_new)
       and not (is_anyone_owed and call.is_repeat(candidate.name))
   ) is some(first) {
-    prove name == chains[first].holder
     prove every at, chain in chains {
       if is_due_a_ring(state, chain.holder, call, now)
           and not was.puts_back(chain.holder, is_anyone_new)
@@ -236,8 +235,6 @@ proof fn new_ring_is_next(
         candidates[at].name == chain.holder and first <= at
       }
     }
-
-    prove is_next(state, chains[first].holder, was, call, now)
   } else {
     // All who are due have been put back, so only the one who was interrupted can be due.
     prove not is_anyone_owed
